@@ -1,0 +1,17 @@
+// A volunteer's own schedule.
+import calls { Edit }
+import server/backend { User }
+import ./access
+import ./state { State, Volunteer }
+
+pub type Profile = state.Profile
+
+export query profile(user: User, db: State) -> Profile? { access.own_profile(db, user) }
+
+// Saving a profile for the first time is how someone volunteers.
+export mutation save_profile(user: User, edit db: State, change: Edit<Profile?>) -> Profile? {
+  edited = change.over(access.own_profile(db, user))
+    else fail calls.invalid("Choose at least one office day.")
+  db.volunteers.put(user.id, Volunteer { profile: edited })
+  edited
+}
