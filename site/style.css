@@ -13,6 +13,7 @@
   --primary-wash: color-mix(in oklab, var(--primary) 11%, var(--card));
 }
 
+.pair { display: grid; grid-template-columns: repeat(auto-fit, minmax(10rem, 1fr)); gap: 1rem }
 .columns { align-items: start }
 
 .sign-in { width: 100%; max-width: 24rem; margin-inline: auto }

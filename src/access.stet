@@ -1,7 +1,27 @@
 // Who may see and do what. Queries and mutations get their rows from these functions, and don't
 // test the user themselves. An export that takes `Staff` is only for coordinators and admins.
+import calls
 import server/backend { User }
-import ./state { Profile, State }
+import server/private_rows
+import ./state { Absence, Profile, State, Volunteer }
+
+// ## Your own schedule
 
 // This is none until the user has volunteered.
 pub fn own_profile(db: State, user: User) -> Profile? { db.volunteers.get(user.id)?.profile }
+
+pub fn own_volunteer(db: State, user: User) -> Volunteer {
+  db.volunteers.get(user.id) else fail calls.invalid("Enter your office days first.")
+}
+
+pub fn own_absences(db: State, user: User) -> List<Absence> {
+  db.volunteers.get(user.id)?.absences else []
+}
+
+// No other function can look inside a reason, which main.stet claims.
+pub fn own_reason(db: State, user: User, absence_id: Str) -> Text? {
+  claim if result is not none { db.reasons.row(absence_id)?.owner == user.id }
+
+  stored = try db.reasons.get(absence_id)
+  Text(try stored.read(private_rows.read_as(user.id)))
+}

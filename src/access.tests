@@ -4,6 +4,8 @@ import server/two_worlds
 import ./account { joined, signed_in }
 import ./main { play }
 import ./people { invited }
+import ./scenes { march, volunteered }
+import ./time_off
 
 // This fails if a user can see or change what's another's, or use what's only for staff. It finds
 // each export by itself. What the app is meant to share is listed here.
@@ -16,17 +18,29 @@ test "each route keeps users apart" with scenarios {
 }
 
 // The test above lets a `:shared` route send anything. This one plays a scene twice, changing only
-// a secret, and fails if any route then sends an outsider something different. Copy it for each
-// thing that your app hides, such as a private title or a bid.
+// a secret, and fails if any route then sends an outsider something different.
 test "only staff can tell what a member's email address is" with scenarios {
   set_time_limit(5m)
   two_worlds.run(play, worlds => {
-    (admin, (bo, _)) = (signed_in("admin"), invited("bo"))
+    (admin, bo) = (signed_in("admin"), volunteered("bo", [:monday]))
     _ = worlds.secretly_either(
       owner: admin,
       outsiders: [bo, anonymous()],
       () => admin.post_call(Server.people.invite("Ann", "ann@example.com", :member)),
       () => admin.post_call(Server.people.invite("Ann", "amy@example.com", :member)),
+    )
+  })
+}
+
+test "nobody else can tell why someone is away, not even an admin" with scenarios {
+  set_time_limit(5m)
+  two_worlds.run(play, worlds => {
+    (ann, bo) = (volunteered("Ann", [:monday]), volunteered("Bo", [:monday]))
+    _ = worlds.secretly_either(
+      owner: ann,
+      outsiders: [bo, signed_in("admin"), anonymous()],
+      () => ann.post_call(Server.time_off.add(march(8), none, "Surgery")),
+      () => ann.post_call(Server.time_off.add(march(8), none, "A job interview")),
     )
   })
 }
@@ -40,7 +54,9 @@ const only_for_admins = """
 // This is called for each of two users, on one server. If the test can't make an export work, it
 // prints a line to add here, and a release waits for that.
 fn set_up_users(name: Str) -> Customer {
-  (user, signed_out, admin) = (joined(name), joined("old-{name}"), signed_in("admin"))
+  (user, signed_out, admin) =
+    (volunteered(name, [:monday]), joined("old-{name}"), signed_in("admin"))
+  user.send(Server.time_off.add(march(9), none, "{name}'s secret"))
   expect signed_out.post("/_calls/sign_out", "").status() == 204
   ((clerk, _), (leaver, leaver_id)) =
     (invited("clerk-{name}", :coordinator), invited("left-{name}", :coordinator))

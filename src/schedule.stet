@@ -12,6 +12,7 @@ export query profile(user: User, db: State) -> Profile? { access.own_profile(db,
 export mutation save_profile(user: User, edit db: State, change: Edit<Profile?>) -> Profile? {
   edited = change.over(access.own_profile(db, user))
     else fail calls.invalid("Choose at least one office day.")
-  db.volunteers.put(user.id, Volunteer { profile: edited })
+  is_known = db.volunteers.update(user.id, volunteer => { volunteer.profile = edited })
+  if not is_known { db.volunteers.insert(user.id, Volunteer { profile: edited }) }
   edited
 }

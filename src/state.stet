@@ -1,8 +1,10 @@
 // What the server saves, and the rules that it follows. Rows are held in memory, and each change is
 // synced to a log on disk before the reply is sent.
 import server/members
+import server/private_rows { Private }
 import server/saved_state
 import server/store
+import ../share/span { Span }
 import ../share/weekdays { Weekdays }
 import ./roles { Role }
 
@@ -22,12 +24,19 @@ pub data Profile {
   is_paused: Bool = false,
 }
 
-pub data Volunteer { profile: Profile }
+// The reason for an absence isn't here, but in `State.reasons`.
+pub data Absence { id: Text, span: Span }
+
+pub data Volunteer { profile: Profile, absences: List<Absence> = [] }
 
 pub type State {
   // By user id. Show these to others, and not email addresses.
   pub names: store.Table<Text, UserName> = store.Table(),
   pub volunteers: store.Table<Text, Volunteer> = store.Table(),  // by user id
+
+  // By the absence's id. Each is private to the person who is away.
+  pub reasons: store.Table<Text, Private<Line>> = store.Table(),
+  pub time_zone: Text = "UTC",
 }
 
 pub State is store.Tables
@@ -54,7 +63,7 @@ pub State is saved_state.Stored {
   // nothing is saved.
   fn rules(before: State, after: State, edit tx: saved_state.Tx) {
     // A new table won't compile until it's listed here. Give it a rule, or write `name: _`.
-    State { names, volunteers } = after
+    State { names, volunteers, reasons, time_zone: _ } = after
 
     only_own_name = names.all_changes(before.names, (member_id, _, _) => member_id == tx.user_id)
     tx.guard_rule(
@@ -62,7 +71,11 @@ pub State is saved_state.Stored {
       only_own_name or tx.role >= Role.coordinator.rank(),
     )
 
-    only_own_profile = volunteers.all_changes(before.volunteers, (id, _, _) => id == tx.user_id)
-    tx.guard_rule("only you can change your office days", only_own_profile)
+    only_own_schedule = volunteers.all_changes(before.volunteers, (id, _, _) => id == tx.user_id)
+    tx.guard_rule("only you can change your office days and time off", only_own_schedule)
+
+    only_own_reasons = reasons.all_old_rows(before.reasons, reason => reason.owner == tx.user_id)
+      and reasons.all_new_values(before.reasons, reason => reason.owner, id => id == tx.user_id)
+    tx.guard_rule("only you can say why you're away", only_own_reasons)
   }
 }

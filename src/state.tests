@@ -5,6 +5,7 @@
 fn sample_state() -> State {
   var sample = State {}
   sample.volunteers.insert("ann", Volunteer { profile: Profile { weekdays: [:monday] } })
+  sample.reasons.insert("1", Private<Line>("ann", "Dentist"))
   sample
 }
 
@@ -23,9 +24,15 @@ test "only staff can set someone else's name" {
   expect is_allowed("bo", Role.coordinator.rank(), current => current.names.put("ann", "Ann"))
 }
 
-test "only you can change your office days" {
+test "only you can change your office days and time off" {
   fridays = Volunteer { profile: Profile { weekdays: [:friday] } }
   expect is_allowed("ann", current => current.volunteers.put("ann", fridays))
   expect not is_allowed("bo", Role.admin.rank(), current => current.volunteers.put("ann", fridays))
   expect not is_allowed("bo", current => current.volunteers.remove("ann"))
+}
+
+test "only you can say why you're away" {
+  expect is_allowed("ann", current => current.reasons.remove("1"))
+  expect not is_allowed("bo", current => current.reasons.remove("1"))
+  expect not is_allowed("bo", current => current.reasons.put("2", Private<Line>("ann", "Golf")))
 }

@@ -2,11 +2,14 @@
 import editing { Draft }
 import widgets/toasts
 import ../../src/schedule { Profile }
+import ../../src/time_off
 import ./form_parts { Field, WeekdayPicker }
 import ./layout { Shell }
+import ./time_off_card { TimeOffCard }
 
 view ScheduleScreen() at "/schedule" in Shell {
   live profile = await Server.schedule.profile()
+  live entries = await Server.time_off.list()
 
   <title>"My schedule"</title>
   <header>
@@ -19,6 +22,7 @@ view ScheduleScreen() at "/schedule" in Shell {
   </header>
   <div class="columns">
     <ProfileForm profile={@profile}/>
+    if @profile is not none { <TimeOffCard entries={@entries}/> }
   </div>
 }
 

@@ -1,0 +1,69 @@
+import test_tabs { css }
+import server/scenarios { wait }
+import ./account { joined }
+import ./main { play }
+import ./scenes { march, take_off, volunteered }
+
+with scenarios
+
+test "time off is listed by date with its reason, until it's removed" with test_tabs {
+  play(() => {
+    ann = volunteered("Ann", [:monday])
+    take_off(ann, 15, 19)
+    tab = ann.open_tab("/schedule")
+    tab.type("First day away", "2027-03-09")
+    tab.type("Reason, which only you can see", "Dentist")
+    tab.click("Add time off")
+    tab.click("Fri")
+    tab.click("Save")
+    expect tab.texts(css("#coming b")) == ["Mar 9, 2027", "Mar 15 – Mar 19, 2027"]
+    expect tab.texts(css("#coming small")) == ["Dentist", "Surgery"]
+
+    tab.click("Remove Mar 9, 2027")
+    expect tab.texts(css("#coming small")) == ["Surgery"]
+  })
+}
+
+test "time off can't be backward or over, but it can be under way" {
+  play(() => {
+    ann = volunteered("Ann", [:monday])
+    wait(48h)
+    expect take_off(ann, 9, 8) fails e and e.message == "The last day can't be before the first."
+    expect take_off(ann, 1, 2) fails e and e.message == "That time has already passed."
+    take_off(ann, 1, 3)
+    expect not ann.send(Server.time_off.list())[0].is_over
+    wait(24h)
+    expect ann.send(Server.time_off.list())[0].is_over
+  })
+}
+
+test "only a volunteer has time off, and only they can remove it" {
+  play(() => {
+    (ann, bo) = (volunteered("Ann", [:monday]), volunteered("Bo", [:monday]))
+    expect take_off(joined("Cy"), 8, 9) fails e and e.message == "Enter your office days first."
+    take_off(ann, 8, 9)
+    removing = Server.time_off.remove(ann.send(Server.time_off.list())[0].id)
+    expect bo.send(removing) fails e and e.kind is :not_found
+    expect ann.send(Server.time_off.list()).map(entry => entry.reason) == ["Surgery"]
+  })
+}
+
+test "time off is added once, whatever the network does" with test_tabs {
+  play(() => {
+    ann = volunteered("Ann", [:monday])
+    tab = ann.open_tab("/schedule")
+    tab.type("First day away", "2027-03-09")
+    tab.set_network(each(:lost_request(1), :lost_reply(1), :repeat(5s)))
+    tab.click("Add time off")
+    wait(45s)
+    expect ann.send(Server.time_off.list()).map(entry => entry.span.last) == [march(9)]
+  })
+}
+
+test "a full list takes no more" {
+  play(() => {
+    ann = volunteered("Ann", [:monday])
+    for _ in 0..200 { take_off(ann, 8, 9) }
+    expect take_off(ann, 8, 9) fails e and e.message.contains("is full")
+  })
+}
