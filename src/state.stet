@@ -15,6 +15,9 @@ pub type UserName = Text
 pub type Line = Text where it.char_count() <= 100, "Keep this to 100 characters."
 pub type Paragraph = Text where it.char_count() <= 500, "Keep this to 500 characters."
 
+// A copy of what queries and rules need to know about an account. `has_left` means it's disabled.
+pub data Contact { name: UserName, email: Text, has_left: Bool = false }
+
 // What a volunteer says about themselves.
 pub data Profile {
   weekdays: Weekdays,
@@ -30,9 +33,11 @@ pub data Absence { id: Text, span: Span }
 pub data Volunteer { profile: Profile, absences: List<Absence> = [] }
 
 pub type State {
-  // By user id. Show these to others, and not email addresses.
-  pub names: store.Table<Text, UserName> = store.Table(),
+  pub contacts: store.Table<Text, Contact> = store.Table(),      // by user id
   pub volunteers: store.Table<Text, Volunteer> = store.Table(),  // by user id
+
+  // For each approved volunteer, the id of the coordinator who approved them.
+  pub approvals: store.Table<Text, Text> = store.Table(),
 
   // By the absence's id. Each is private to the person who is away.
   pub reasons: store.Table<Text, Private<Line>> = store.Table(),
@@ -40,6 +45,10 @@ pub type State {
 }
 
 pub State is store.Tables
+
+pub fn State.contact(self, user_id: Str) -> Contact {
+  @contacts.get(user_id) else panic("every account is made with a contact")
+}
 
 pub const database = saved_state.Database<State>.new()
 
@@ -63,13 +72,17 @@ pub State is saved_state.Stored {
   // nothing is saved.
   fn rules(before: State, after: State, edit tx: saved_state.Tx) {
     // A new table won't compile until it's listed here. Give it a rule, or write `name: _`.
-    State { names, volunteers, reasons, time_zone: _ } = after
+    State { contacts, volunteers, approvals, reasons, time_zone: _ } = after
+    is_coordinator = tx.role >= Role.coordinator.rank()
 
-    only_own_name = names.all_changes(before.names, (member_id, _, _) => member_id == tx.user_id)
+    only_own_contact = contacts.all_changes(before.contacts, (id, _, _) => id == tx.user_id)
     tx.guard_rule(
-      "only staff can set someone else's name",
-      only_own_name or tx.role >= Role.coordinator.rank(),
+      "only a coordinator can set someone else's name",
+      is_coordinator or only_own_contact,
     )
+
+    same_approvals = approvals.all_changes(before.approvals, (_, _, _) => false)
+    tx.guard_rule("only a coordinator can approve a volunteer", is_coordinator or same_approvals)
 
     only_own_schedule = volunteers.all_changes(before.volunteers, (id, _, _) => id == tx.user_id)
     tx.guard_rule("only you can change your office days and time off", only_own_schedule)

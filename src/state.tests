@@ -18,10 +18,18 @@ fn is_allowed(user_id: Str, role: Int = 0, make_edit: fn(edit State)) -> Bool {
   tx.broken_rule is none  // It's an Error, whose text() is the rule's message, or else its name.
 }
 
-test "only staff can set someone else's name" {
-  expect is_allowed("ann", current => current.names.put("ann", "Ann"))
-  expect not is_allowed("bo", current => current.names.put("ann", "Ann"))
-  expect is_allowed("bo", Role.coordinator.rank(), current => current.names.put("ann", "Ann"))
+const coordinator = Role.coordinator.rank()
+
+test "only a coordinator can set someone else's name" {
+  ann = Contact { name: "Ann", email: "ann@example.com" }
+  expect is_allowed("ann", current => current.contacts.put("ann", ann))
+  expect not is_allowed("bo", current => current.contacts.put("ann", ann))
+  expect is_allowed("bo", coordinator, current => current.contacts.put("ann", ann))
+}
+
+test "only a coordinator can approve a volunteer" {
+  expect not is_allowed("ann", current => current.approvals.put("ann", "ann"))
+  expect is_allowed("bo", coordinator, current => current.approvals.put("ann", "bo"))
 }
 
 test "only you can change your office days and time off" {

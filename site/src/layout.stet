@@ -37,6 +37,7 @@ pub view Shell(children: view()) in Layout {
       <a class="brand" href="/"><Icon name={icons.sunrise}/>"There on Day One"</a>
       <nav>
         if @is_coordinator {
+          <NavLink to="buddies"><Icon name={icons.users}/>"Buddies"</NavLink>
           <NavLink to="people"><Icon name={icons.contact}/>"People"</NavLink>
         }
         <NavLink to="schedule"><Icon name={icons.calendar_clock}/>"My schedule"</NavLink>

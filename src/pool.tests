@@ -1,0 +1,57 @@
+import calls { Edit }
+import test_tabs { css }
+import server/scenarios { wait }
+import ./account { signed_in }
+import ./main { play }
+import ./people { id_of }
+import ./scenes { buddy, pause, take_off, volunteered }
+
+with scenarios
+
+test "a volunteer only counts once they're approved, and not while on a break" with test_tabs {
+  play(() => {
+    admin = signed_in("admin")
+    tab = admin.open_tab("/buddies")
+    expect tab.has_text(css("main"), "Nobody has volunteered yet.")
+
+    _ = buddy(admin, "Ann", [:tuesday, :monday])
+    pause(buddy(admin, "Bo", [:monday]).client)
+    _ = volunteered("Cy", [:tuesday, :saturday])
+    tab.reload()
+    expect tab.texts(css("tbody .person b")) == ["Cy", "Ann", "Bo"]
+    expect tab.texts(css(".weekdays")) == ["Tue, Sat", "Mon, Tue", "Mon"]
+    expect tab.texts(css("tbody .status")) == ["Waiting", "Available", "On a break"]
+    expect tab.texts(css(".stats dd")) == ["1", "1", "0", "0", "0"]
+
+    tab.click("Approve Cy")
+    expect tab.texts(css(".stats dd")) == ["1", "2", "0", "0", "0", "1"]
+  })
+}
+
+test "a coordinator sees the dates of time off that's still to come, but not why" with test_tabs {
+  play(() => {
+    ann = volunteered("Ann", [:monday])
+    take_off(ann, 15, 19)
+    take_off(ann, 1, 1)
+    take_off(ann, 2, 2)
+    wait(24h)
+    tab = signed_in("admin").open_tab("/buddies")
+    expect tab.texts(css(".time-off")) == ["Mar 2, 2027", "Mar 15 – Mar 19, 2027"]
+    expect not tab.screen().contains("Surgery")
+  })
+}
+
+test "a member can't approve themselves, and nobody approves someone who has left" {
+  play(() => {
+    (admin, ann) = (signed_in("admin"), volunteered("Ann", [:monday]))
+    id = id_of(admin, "Ann")
+    expect ann.send(Server.pool.approve(id)) fails e and e.kind is :forbidden
+
+    admin.send(Server.pool.approve(id))
+    admin.send(Server.people.set_disabled(id, true))
+    expect admin.send(Server.pool.list()).is_empty()
+    expect admin.send(Server.pool.approve(id)) fails e and e.kind is :not_found
+    admin.send(Server.people.set_disabled(id, false))
+    expect admin.send(Server.pool.list())[0].standing is :waiting
+  })
+}
