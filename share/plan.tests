@@ -1,0 +1,35 @@
+fn date(text: Str) -> Date { Date.parse(text) else panic("that isn't a date") }
+
+fn days_of(plan: Plan) -> Text { plan.days().map(day => "{day.month}/{day.day}").join(" ") }
+
+test "the start date is the first office day, whatever its weekday" {
+  plan = Plan { start: date("2027-03-08"), weekdays: [:thursday, :tuesday] }
+  expect days_of(plan) == "3/8 3/9 3/11 3/16 3/18 3/23 3/25 3/30 4/1 4/6"
+  expect plan.span() == Span { first: date("2027-03-08"), last: date("2027-04-06") }
+}
+
+test "an exception skips a usual day or adds another, but can't move the start" {
+  exceptions = ["2027-12-27", "2027-12-21", "2027-12-20", "2027-12-17"].map(text => date(text))
+  plan = Plan { start: date("2027-12-20"), weekdays: [:monday, :wednesday], exceptions }
+  expect days_of(plan) == "12/20 12/21 12/22 12/29 1/3 1/5 1/10 1/12 1/17 1/19"
+}
+
+test "the thinnest and latest plan still has ten days" {
+  start = date("2999-12-31")
+  exceptions = List.filled_by(40, week => start.plus_days(7 * week + 7) else never)
+  plan = Plan { start, weekdays: [weekday_of(start)], exceptions }
+  expect time.days_between(start, plan.span().last) == 49 * 7
+}
+
+test "no office day is left out or repeated" (offset: u16, weekdays: Weekdays, flips: [u8; 6]) {
+  start = date("2027-01-01").plus_days(offset) else never
+  exceptions = flips.map(flip => start.plus_days(flip % 30) else never)
+  plan = Plan { start, weekdays, exceptions }
+  expect plan.days() == start.through(plan.span().last).filter(day => plan.is_office_day(day))
+}
+
+test "spans overlap if they share just one day" {
+  march = Span { first: date("2027-03-01"), last: date("2027-03-31") }
+  expect march.overlaps(Span { first: date("2027-03-31"), last: date("2027-04-09") })
+  expect not march.overlaps(Span { first: date("2027-04-01"), last: date("2027-04-09") })
+}
