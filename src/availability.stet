@@ -1,0 +1,28 @@
+// All that matching knows about a volunteer, which doesn't include why they're ever away.
+import time { Date }
+import ../share/span { Span }
+import ../share/weekdays { Weekday, weekday_of }
+
+// `commitments` has the first ten days of each other new hire that they've accepted.
+pub data Availability {
+  id: Text,
+  name: Text,
+  weekdays: List<Weekday>,
+  time_off: List<Span> = [],
+  commitments: List<Span> = [],
+}
+
+pub fn Availability.is_in(self, day: Date) -> Bool {
+  // Nobody is expected in the office during their time off, even on its first or last day.
+  claim every off in @time_off {
+    if off.first <= day and day <= off.last { not result }
+  }
+
+  @weekdays.has(weekday_of(day)) and not @time_off.any(off => off.has(day))
+}
+
+pub fn Availability.count_in(self, days: [Date]) -> Size { days.count(day => @is_in(day)) }
+
+pub fn Availability.is_busy_during(self, span: Span) -> Bool {
+  @commitments.any(commitment => commitment.overlaps(span))
+}

@@ -1,0 +1,35 @@
+// Puts buddies in order for one new hire.
+import ../share/plan { Plan }
+import ./availability { Availability }
+
+// The best come first. A tie goes to whoever is free, and then to whoever has had fewer new hires.
+pub fn rank(buddies: [Availability], plan: Plan) -> List<Availability> {
+  claim is_permutation(result, buddies)
+  claim every below in 0..result.size {
+    every above in 0..below { may_rank_above(result[above], result[below], plan) }
+  }
+
+  // Whoever takes the top pick never leaves a new hire alone on a day one that anyone could cover.
+  claim every buddy in buddies {
+    if buddy.is_in(plan.start) { result[0].is_in(plan.start) }
+  }
+
+  (days, span) = (plan.days(), plan.span())
+  buddies.sorted_by(
+    buddy => (
+      not buddy.is_in(plan.start),
+      -Int(buddy.count_in(days)),
+      buddy.is_busy_during(span),
+      buddy.commitments.size,
+      buddy.name,
+    )
+  )
+}
+
+spec fn may_rank_above(upper: Availability, lower: Availability, plan: Plan) -> Bool {
+  if upper.is_in(plan.start) == lower.is_in(plan.start) {
+    upper.count_in(plan.days()) >= lower.count_in(plan.days())
+  } else {
+    upper.is_in(plan.start)
+  }
+}
