@@ -8,12 +8,17 @@ pub const day_count = 10
 pub type StartDate = Date where 2000 <= it.year <= 2999, "Check the year of the start date."
 pub type Exceptions = List<Date> where it.size <= 40, "Change at most 40 single days."
 
-// Each of the `exceptions` turns the usual week around for one date, to skip a holiday or to add
-// an extra day.
-pub data Plan { start: StartDate, weekdays: Weekdays, exceptions: Exceptions = [] }
+// `skipped` and `added` are single days that differ from the usual week, such as a public holiday.
+pub data Plan {
+  start: StartDate,
+  weekdays: Weekdays,
+  skipped: Exceptions = [],
+  added: Exceptions = [],
+}
 
 pub fn Plan.is_office_day(self, day: Date) -> Bool {
-  day == @start or (@start < day and @weekdays.has(weekday_of(day)) != @exceptions.has(day))
+  if day <= @start { return day == @start }
+  not @skipped.has(day) and (@weekdays.has(weekday_of(day)) or @added.has(day))
 }
 
 // The first ten office days, in order.
@@ -23,7 +28,7 @@ pub fn Plan.days(self) -> List<Date> {
 
   var days: List<Date> = [@start], day: Date = @start
   while days.size < day_count {
-    day = day.plus_days(1) else panic("the exceptions run out within a year")
+    day = day.plus_days(1) else panic("the skipped days run out within a year")
     if @is_office_day(day) { days.push(day) }
   }
 

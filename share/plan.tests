@@ -8,23 +8,28 @@ test "the start date is the first office day, whatever its weekday" {
   expect plan.span() == Span { first: date("2027-03-08"), last: date("2027-04-06") }
 }
 
-test "an exception skips a usual day or adds another, but can't move the start" {
-  exceptions = ["2027-12-27", "2027-12-21", "2027-12-20", "2027-12-17"].map(text => date(text))
-  plan = Plan { start: date("2027-12-20"), weekdays: [:monday, :wednesday], exceptions }
+test "a day can be skipped or added, but that can't move the start" {
+  plan = Plan {
+    start: date("2027-12-20"),
+    weekdays: [:monday, :wednesday],
+    skipped: [date("2027-12-27"), date("2027-12-20"), date("2027-12-24")],
+    added: [date("2027-12-21"), date("2027-12-17"), date("2027-12-22")],
+  }
+
   expect days_of(plan) == "12/20 12/21 12/22 12/29 1/3 1/5 1/10 1/12 1/17 1/19"
 }
 
 test "the thinnest and latest plan still has ten days" {
   start = date("2999-12-31")
-  exceptions = List.filled_by(40, week => start.plus_days(7 * week + 7) else never)
-  plan = Plan { start, weekdays: [weekday_of(start)], exceptions }
+  skipped = List.filled_by(40, week => start.plus_days(7 * week + 7) else never)
+  plan = Plan { start, weekdays: [weekday_of(start)], skipped }
   expect time.days_between(start, plan.span().last) == 49 * 7
 }
 
-test "no office day is left out or repeated" (offset: u16, weekdays: Weekdays, flips: [u8; 6]) {
+test "no office day is left out or repeated" (offset: u16, weekdays: Weekdays, picks: [u8; 6]) {
   start = date("2027-01-01").plus_days(offset) else never
-  exceptions = flips.map(flip => start.plus_days(flip % 30) else never)
-  plan = Plan { start, weekdays, exceptions }
+  singles = picks.map(pick => start.plus_days(pick % 30) else never)
+  plan = Plan { start, weekdays, skipped: singles[..3], added: singles[3..] }
   expect plan.days() == start.through(plan.span().last).filter(day => plan.is_office_day(day))
 }
 
