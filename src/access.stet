@@ -1,9 +1,9 @@
 // Who may see and do what. Queries and mutations get their rows from these functions, and don't
 // test the user themselves. An export that takes `Staff` is only for coordinators and admins.
 import calls
-import server/backend { User }
+import server/backend { Staff, User }
 import server/private_rows
-import ./state { Absence, Profile, State, Volunteer }
+import ./state { Absence, Hire, Profile, State, Volunteer }
 
 // ## Your own schedule
 
@@ -24,4 +24,10 @@ pub fn own_reason(db: State, user: User, absence_id: Str) -> Text? {
 
   stored = try db.reasons.get(absence_id)
   Text(try stored.read(private_rows.read_as(user.id)))
+}
+
+// ## New hires
+
+pub fn hire(db: State, _staff: Staff, id: Str) -> Hire {
+  db.hires.get(id) else fail calls.not_found("That new hire has been removed.")
 }

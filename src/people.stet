@@ -4,6 +4,7 @@
 //
 // Nothing here sets a password or an address, since whoever can do that can sign in as anyone, and
 // read what's private to them. People choose their own passwords, by a link that's mailed to them.
+import calls
 import server/backend { After, Staff, Tx }
 import server/members
 import server/password_reset
@@ -63,16 +64,41 @@ data Invitation { name: UserName, email: Text, role: Role }
 Invitation is backend.Change {
   fn save(self, staff: Staff, edit db: State, edit tx: Tx) {
     if @role is not :member { roles.check_at_least(staff.role, :admin) }
-    member = password_reset.invite(edit tx, @email, members.as_staff(staff), database)
-    members.set_role(edit tx, member.id, @role.rank(), members.as_staff(staff), database)
-    db.contacts.put(member.id, Contact { name: @name, email: member.name })
+    id = send_invitation(staff, edit db, edit tx, @name, @email)
+    members.set_role(edit tx, id, @role.rank(), members.as_staff(staff), database)
   }
+}
+
+fn send_invitation(staff: Staff, edit db: State, edit tx: Tx, name: UserName, email: Str) -> Text {
+  member = password_reset.invite(edit tx, email, members.as_staff(staff), database)
+  db.contacts.put(member.id, Contact { name, email: member.name })
+  member.id
+}
+
+// Returns the id of the account that has this address.
+pub fn find_or_invite(
+  staff: Staff,
+  edit db: State,
+  edit tx: Tx,
+  name: UserName,
+  email: Str,
+) -> Text {
+  if tx.members.by_name(email) is some(member) {
+    if member.disabled {
+      fail calls.invalid("That account is disabled. Enable it under People first.", field: "email")
+    }
+
+    if not member.invited { return member.id }
+  }
+
+  send_invitation(staff, edit db, edit tx, name, email)
 }
 
 // Removes someone who hasn't accepted, which ends their link and frees their address.
 export mutation withdraw(staff: Staff, edit db: State, edit tx: Tx, id: Text) {
   members.withdraw_invitation(edit tx, id, members.as_staff(staff), database)
   db.contacts.remove(id)
+  db.hires.remove(id)
 }
 
 export mutation set_role(staff: Staff, edit _db: State, edit tx: Tx, id: Text, role: Role) {
@@ -80,7 +106,8 @@ export mutation set_role(staff: Staff, edit _db: State, edit tx: Tx, id: Text, r
   members.set_role(edit tx, id, role.rank(), members.as_staff(staff), database)
 }
 
-// For someone who has left. They're signed out and can't sign in, and their rows stay.
+// For someone who has left. They're signed out and can't sign in, and are no longer a new hire or a
+// buddy.
 export mutation set_disabled(
   staff: Staff,
   edit db: State,
@@ -91,6 +118,7 @@ export mutation set_disabled(
   _ = db.contacts.update(id, contact => { contact.has_left = is_disabled })
   if is_disabled {
     members.disable(edit tx, id, members.as_staff(staff), database)
+    db.hires.remove(id)
     pool.remove(edit db, id)
   } else {
     members.enable(edit tx, id, members.as_staff(staff), database)

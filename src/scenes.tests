@@ -1,11 +1,14 @@
 // What the scenes share. Each of them starts on Monday, March 1, 2027.
 import calls { Edit }
 import time { Date }
-import server/scenarios { TestClient }
+import server/scenarios { TestClient, anonymous, checkpoint }
+import ../share/plan { Plan }
 import ../share/weekdays { Weekdays }
-import ./account { joined }
+import ./account { joined, mailed_code, signed_in }
+import ./hires { Details }
 import ./people { id_of }
 import ./pool
+import ./reset
 import ./schedule { Profile }
 import ./time_off
 
@@ -37,4 +40,28 @@ pub fn pause(volunteer: TestClient) {
   profile = volunteer.send(Server.schedule.profile()) else panic("they haven't volunteered")
   paused = Profile { ..profile, is_paused: true }
   _ = volunteer.send(Server.schedule.save_profile(Edit.of(some(profile), paused)))
+}
+
+// New hires come in on Mondays, Tuesdays and Thursdays. From March 8, their ten days are March 8,
+// 9, 11, 15, 16, 18, 22, 23, 25 and 29.
+pub fn details_from(start: Int) -> Details {
+  plan = Plan { start: march(start), weekdays: [:monday, :tuesday, :thursday] }
+  Details { job: "Analyst", note: "Come to reception at 9:30.", plan }
+}
+
+pub fn add_hire(admin: TestClient, name: Str, start: Int) -> Text {
+  admin.send(Server.hires.add(name, "{name.lower_ascii()}@example.com", details_from(start)))
+}
+
+// A new hire who has followed their invitation.
+pub fn new_hire(admin: TestClient, name: Str, start: Int) -> Actor {
+  since = checkpoint()
+  id = add_hire(admin, name, start)
+  anonymous().send(Server.reset.set_password(mailed_code(name, since), "a-password"))
+  Actor { id, client: signed_in(name) }
+}
+
+pub fn move_start(admin: TestClient, hire_id: Str, start: Int) {
+  saved = admin.send(Server.hires.one(hire_id)).details
+  _ = admin.send(Server.hires.update(hire_id, Edit.of(saved, details_from(start))))
 }

@@ -1,9 +1,11 @@
 // What the server saves, and the rules that it follows. Rows are held in memory, and each change is
 // synced to a log on disk before the reply is sent.
+import time { Date }
 import server/members
 import server/private_rows { Private }
 import server/saved_state
 import server/store
+import ../share/plan { Plan }
 import ../share/span { Span }
 import ../share/weekdays { Weekdays }
 import ./roles { Role }
@@ -32,9 +34,17 @@ pub data Absence { id: Text, span: Span }
 
 pub data Volunteer { profile: Profile, absences: List<Absence> = [] }
 
+// What a coordinator says about a new hire. The note tells them what to do on day one.
+pub data Details { job: Line = "", note: Paragraph = "", plan: Plan }
+
+pub data Hire { details: Details }
+
+pub fn Hire.days(self) -> List<Date> { @details.plan.days() }
+
 pub type State {
   pub contacts: store.Table<Text, Contact> = store.Table(),      // by user id
   pub volunteers: store.Table<Text, Volunteer> = store.Table(),  // by user id
+  pub hires: store.Table<Text, Hire> = store.Table(),            // by user id
 
   // For each approved volunteer, the id of the coordinator who approved them.
   pub approvals: store.Table<Text, Text> = store.Table(),
@@ -72,7 +82,7 @@ pub State is saved_state.Stored {
   // nothing is saved.
   fn rules(before: State, after: State, edit tx: saved_state.Tx) {
     // A new table won't compile until it's listed here. Give it a rule, or write `name: _`.
-    State { contacts, volunteers, approvals, reasons, time_zone: _ } = after
+    State { contacts, volunteers, hires, approvals, reasons, time_zone: _ } = after
     is_coordinator = tx.role >= Role.coordinator.rank()
 
     only_own_contact = contacts.all_changes(before.contacts, (id, _, _) => id == tx.user_id)
@@ -90,5 +100,11 @@ pub State is saved_state.Stored {
     only_own_reasons = reasons.all_old_rows(before.reasons, reason => reason.owner == tx.user_id)
       and reasons.all_new_values(before.reasons, reason => reason.owner, id => id == tx.user_id)
     tx.guard_rule("only you can say why you're away", only_own_reasons)
+
+    same_details = hires.all_changes(before.hires, (_, was, now) => was?.details == now?.details)
+    tx.guard_rule(
+      "only a coordinator can add, change or remove a new hire",
+      is_coordinator or same_details,
+    )
   }
 }

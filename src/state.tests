@@ -1,11 +1,14 @@
 // These tests break each rule in `State.rules` on purpose. The mutations never do, so nothing else
 // would notice if a rule were weakened or removed.
 
-// Ann has volunteered.
+import ./scenes { details_from }
+
+// Ann has volunteered, and Maya starts on March 8.
 fn sample_state() -> State {
   var sample = State {}
   sample.volunteers.insert("ann", Volunteer { profile: Profile { weekdays: [:monday] } })
   sample.reasons.insert("1", Private<Line>("ann", "Dentist"))
+  sample.hires.insert("maya", Hire { details: details_from(8) })
   sample
 }
 
@@ -43,4 +46,11 @@ test "only you can say why you're away" {
   expect is_allowed("ann", current => current.reasons.remove("1"))
   expect not is_allowed("bo", current => current.reasons.remove("1"))
   expect not is_allowed("bo", current => current.reasons.put("2", Private<Line>("ann", "Golf")))
+}
+
+test "only a coordinator can add, change or remove a new hire" {
+  (id, later) = (each("maya", "noor"), Hire { details: details_from(15) })
+  expect is_allowed("bo", coordinator, current => current.hires.put(id, later))
+  expect not is_allowed("maya", current => current.hires.put(id, later))
+  expect not is_allowed("maya", current => current.hires.remove("maya"))
 }

@@ -1,0 +1,79 @@
+// Adding, changing and removing new hires.
+import calls { Edit, Seen }
+import time { Date }
+import server/backend { After, Staff, Tx }
+import ../share/plan { Plan }
+import ./access
+import ./account { UserName }
+import ./account_mail
+import ./office
+import ./people
+import ./state { Hire, State }
+
+pub type Details = state.Details
+pub data NewHire { id: Text, name: Text, email: Text, details: Details }
+
+pub fn shown(db: State, id: Str, hire: Hire) -> NewHire {
+  contact = db.contact(id)
+  NewHire { id, name: contact.name, email: contact.email, details: hire.details }
+}
+
+export query one(staff: Staff, db: State, id: Text) -> NewHire {
+  shown(db, id, access.hire(db, staff, id))
+}
+
+// Returns the new hire's id. They're invited by mail, unless they can sign in already.
+export mutation add(
+  _: Staff,
+  name: UserName,
+  email: Text,
+  details: Details,
+) -> After<Arrival, Text> {
+  account_mail.check_can_send()
+  After(Arrival { name, email, details })
+}
+
+data Arrival { name: UserName, email: Text, details: Details }
+
+Arrival is backend.Change {
+  fn save(self, staff: Staff, edit db: State, edit tx: Tx) -> Text {
+    check_not_over(@details.plan, office.today(db, tx.now))
+    id = people.find_or_invite(staff, edit db, edit tx, @name, @email)
+    if db.hires.has(id) {
+      fail calls.invalid("{db.contact(id).name} is already a new hire.", field: "email")
+    }
+
+    db.hires.insert(id, Hire { details: @details })
+    id
+  }
+}
+
+export mutation update(
+  staff: Staff,
+  edit db: State,
+  edit tx: Tx,
+  id: Text,
+  change: Edit<Details>,
+) -> Details {
+  var hire = access.hire(db, staff, id)
+  details = change.over(hire.details)
+  if details.plan.days() != hire.days() { check_not_over(details.plan, office.today(db, tx.now)) }
+
+  hire.details = details
+  db.hires.put(id, hire)
+  details
+}
+
+// Their account stays.
+export mutation remove(staff: Staff, edit db: State, seen: Seen<NewHire>) {
+  id = seen.value.id
+  hire = access.hire(db, staff, id)
+  seen.check_unchanged(shown(db, id, hire))
+  db.hires.remove(id)
+}
+
+pub fn check_not_over(plan: Plan, today: Date) {
+  if plan.span().last < today {
+    fail calls.invalid("Those ten office days have already passed.")
+  }
+}

@@ -1,0 +1,56 @@
+import server/scenarios { wait }
+import ./account { joined, signed_in }
+import ./main { play }
+import ./scenes { add_hire, details_from, move_start, new_hire }
+
+with scenarios
+
+test "a new hire is invited by mail, and can't be added twice" {
+  play(() => {
+    admin = signed_in("admin")
+    expect new_hire(admin, "Maya", 8).client.send(Server.account.my_name()) == "Maya"
+    again = Server.hires.add("Maya", "MAYA@example.com", details_from(15))
+    expect admin.send(again) fails e and e.message.contains("is already a new hire")
+  })
+}
+
+test "someone who has already joined keeps their account and their name" {
+  play(() => {
+    (admin, _) = (signed_in("admin"), joined("Maya"))
+    id = admin.send(Server.hires.add("Mia", "maya@example.com", details_from(8)))
+    expect id == people.id_of(admin, "Maya") and admin.send(Server.hires.one(id)).name == "Maya"
+  })
+}
+
+test "someone who has started can be added until their tenth day has passed" {
+  play(() => {
+    // Ten days from March 1 end on March 22, and ten from March 2 end on March 23.
+    wait(24h * 22)
+    admin = signed_in("admin")
+    expect add_hire(admin, "Maya", 1) fails e and e.message.contains("already passed")
+    id = add_hire(admin, "Maya", 2)
+    expect move_start(admin, id, 1) fails e and e.message.contains("already passed")
+  })
+}
+
+test "a screen that's out of date can't change or remove a new hire" {
+  play(() => {
+    admin = signed_in("admin")
+    id = add_hire(admin, "Maya", 8)
+    as_it_was = admin.send(Server.hires.one(id))
+    move_start(admin, id, 15)
+    expect admin.send(Server.hires.update(id, Edit.of(details_from(8), details_from(9)))) fails e
+      and e.code == "changed_elsewhere"
+    expect admin.send(Server.hires.remove(Seen.of(as_it_was))) fails e
+      and e.code == "changed_elsewhere"
+  })
+}
+
+test "a new hire goes when their invitation is withdrawn or their account is disabled" {
+  play(() => {
+    admin = signed_in("admin")
+    id = add_hire(admin, "Maya", 8)
+    admin.send(each(Server.people.withdraw(id), Server.people.set_disabled(id, true)))
+    expect admin.send(Server.hires.one(id)) fails e and e.kind is :not_found
+  })
+}
