@@ -23,3 +23,4 @@
 .sign-in-again > .row { order: -1 }
 .sign-in-again::backdrop { background: var(--background) }
 fieldset[name=code] { display: contents }
+.facts > * + *::before { content: "·"; margin-inline: .5em }

@@ -1,3 +1,4 @@
+import test_tabs { BrowserTab, css }
 import server/scenarios { wait }
 import ./account { joined, signed_in }
 import ./main { play }
@@ -52,5 +53,50 @@ test "a new hire goes when their invitation is withdrawn or their account is dis
     id = add_hire(admin, "Maya", 8)
     admin.send(each(Server.people.withdraw(id), Server.people.set_disabled(id, true)))
     expect admin.send(Server.hires.one(id)) fails e and e.kind is :not_found
+  })
+}
+
+// ## Through the page
+
+test "a coordinator previews the ten days, skips one and adds another" with test_tabs {
+  play(() => {
+    tab = signed_in("admin").open_tab("/hires/new")
+    tab.type("Name", "Maya")
+    tab.type("Email", "maya@example.com")
+    tab.type("Start date", "2027-03-08")
+    tab.click("Add and find a buddy")
+    expect tab.has_text(css("form"), "Choose at least one office day.")
+
+    for weekday in ["Mon", "Tue", "Thu"] { tab.click(weekday) }
+    expect previewed(tab) == "8 9 11 15 16 18 22 23 25 29"
+    tab.click("Mon, Mar 15")
+    expect previewed(tab) == "8 9 11 16 18 22 23 25 29 30"
+    tab.click("Wed, Mar 10")
+    tab.click("Fri, Mar 12")
+    tab.click("Add and find a buddy")
+    expect tab.is_visible("Mar 8 – Mar 25, 2027")
+
+    tab.click("Edit")
+    expect previewed(tab) == "8 9 10 11 12 16 18 22 23 25"
+    tab.click("Mon, Mar 15")
+    tab.click("Save")
+    expect tab.is_visible("Mar 8 – Mar 23, 2027")
+  })
+}
+
+fn previewed(tab: BrowserTab) -> Text {
+  tab.texts(css(".plan-picker [aria-pressed=true] span")).join(" ").replace("Mar ", "")
+}
+
+test "a coordinator removes a new hire" with test_tabs {
+  play(() => {
+    admin = signed_in("admin")
+    id = add_hire(admin, "Maya", 8)
+    tab = admin.open_tab("/hires/{id}")
+    tab.click("Remove")
+    tab.click("Remove them")
+    expect tab.address() == "/hires"
+    tab.visit("/hires/{id}")
+    expect tab.is_visible("That new hire has been removed.")
   })
 }

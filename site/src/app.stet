@@ -4,6 +4,8 @@ import calls { CallError }
 import site
 import ./account_screen
 import ./buddies_screen
+import ./hire_forms
+import ./hire_screen
 import ./home_screen
 import ./layout { Layout }
 import ./people_screen

@@ -15,3 +15,8 @@ pub fn range(span: Span) -> Text {
   if span.first.year != span.last.year { return "{locale.date(span.first)} – {last}" }
   "{locale.date(span.first, :month_and_day)} – {last}"
 }
+
+// Every day from the Monday of the span's first week to the Sunday of its last.
+pub fn whole_weeks(span: Span) -> List<Date> {
+  span.first.monday().through(span.last.monday().plus_days(6) else span.last)
+}
