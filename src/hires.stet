@@ -57,7 +57,12 @@ export mutation update(
 ) -> Details {
   var hire = access.hire(db, staff, id)
   details = change.over(hire.details)
-  if details.plan.days() != hire.days() { check_not_over(details.plan, office.today(db, tx.now)) }
+  if details.plan.days() != hire.days() {
+    check_not_over(details.plan, office.today(db, tx.now))
+
+    // The buddy agreed to other days, and may have someone else on these.
+    if hire.pairing is :accepted(buddy_id) { hire.pairing = :asked(buddy_id) }
+  }
 
   hire.details = details
   db.hires.put(id, hire)

@@ -10,6 +10,7 @@ import server/members
 import server/password_reset
 import ./account { UserName }
 import ./account_mail
+import ./office
 import ./pool
 import ./roles { Role }
 import ./state { Contact, database, State }
@@ -119,7 +120,7 @@ export mutation set_disabled(
   if is_disabled {
     members.disable(edit tx, id, members.as_staff(staff), database)
     db.hires.remove(id)
-    pool.remove(edit db, id)
+    pool.remove(edit db, id, office.today(db, tx.now))
   } else {
     members.enable(edit tx, id, members.as_staff(staff), database)
   }

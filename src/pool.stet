@@ -2,6 +2,7 @@
 // shown to a new hire, or told of one, until a coordinator has approved them.
 import calls
 import fields
+import time { Date }
 import server/backend { Now, Staff, Tx }
 import ../share/span { Span }
 import ../share/weekdays { Weekday }
@@ -59,4 +60,11 @@ export mutation approve(_staff: Staff, edit db: State, edit tx: Tx, id: Text) {
 }
 
 // For someone whose account is disabled. If they come back, they have to be approved again.
-pub fn remove(edit db: State, id: Str) { db.approvals.remove(id) }
+pub fn remove(edit db: State, id: Str, today: Date) {
+  db.approvals.remove(id)
+  for hire_id in db.hires.all_with_key(it => it.buddy, id).keys() {
+    _ = db.hires.update(hire_id, hire => {
+      if today <= hire.span().last { hire.pairing = :open }
+    })
+  }
+}

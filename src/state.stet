@@ -37,14 +37,34 @@ pub data Volunteer { profile: Profile, absences: List<Absence> = [] }
 // What a coordinator says about a new hire. The note tells them what to do on day one.
 pub data Details { job: Line = "", note: Paragraph = "", plan: Plan }
 
-pub data Hire { details: Details }
+// These hold the buddy's id.
+pub type Pairing = open | asked(Text) | accepted(Text)
+
+pub fn Pairing.buddy_id(self) -> Text? {
+  match self {
+    :open => none
+    :asked(id) | :accepted(id) => id
+  }
+}
+
+// `declined_by` has the buddies who said no, or stepped down.
+pub data Hire { details: Details, pairing: Pairing = :open, declined_by: List<Text> = [] }
 
 pub fn Hire.days(self) -> List<Date> { @details.plan.days() }
+pub fn Hire.span(self) -> Span { @details.plan.span() }
+
+pub data HireIndexes { buddy: store.Index<Text> }
+
+pub HireIndexes is store.Indexes<Text, Hire> {
+  fn add_keys(edit self, _id: Text, hire: Hire) {
+    if hire.pairing.buddy_id() is some(id) { @buddy.add(id) }
+  }
+}
 
 pub type State {
-  pub contacts: store.Table<Text, Contact> = store.Table(),      // by user id
-  pub volunteers: store.Table<Text, Volunteer> = store.Table(),  // by user id
-  pub hires: store.Table<Text, Hire> = store.Table(),            // by user id
+  pub contacts: store.Table<Text, Contact> = store.Table(),                         // by user id
+  pub volunteers: store.Table<Text, Volunteer> = store.Table(),                     // by user id
+  pub hires: store.Table<Text, Hire, store.InMemory, HireIndexes> = store.Table(),  // by user id
 
   // For each approved volunteer, the id of the coordinator who approved them.
   pub approvals: store.Table<Text, Text> = store.Table(),
@@ -58,6 +78,26 @@ pub State is store.Tables
 
 pub fn State.contact(self, user_id: Str) -> Contact {
   @contacts.get(user_id) else panic("every account is made with a contact")
+}
+
+// Returns the id of another new hire whom the buddy has accepted for days that overlap `span`.
+pub fn State.clash(self, buddy_id: Str, hire_id: Str, span: Span) -> Text? {
+  claim (result is none) == every id: Text {
+    if id != hire_id and @hires.row(id) is some(hire) and hire.pairing == :accepted(buddy_id) {
+      not hire.span().overlaps(span)
+    }
+  }
+
+  for row in @hires.all_with_key(it => it.buddy, buddy_id) {
+    other = row.value()
+    if row.key() != hire_id
+        and other.pairing == :accepted(buddy_id)
+        and other.span().overlaps(span) {
+      return row.key()
+    }
+  }
+
+  none
 }
 
 pub const database = saved_state.Database<State>.new()
@@ -106,5 +146,49 @@ pub State is saved_state.Stored {
       "only a coordinator can add, change or remove a new hire",
       is_coordinator or same_details,
     )
+
+    only_answers = hires.all_changes(before.hires, (_, was, now) => {
+      was?.pairing == now?.pairing or is_answer_from(tx.user_id, was, now)
+    })
+
+    tx.guard_rule("only a coordinator chooses whom to ask", is_coordinator or only_answers)
+
+    has_consent = hires.all_changes(before.hires, (_, was, now) => is_agreed(tx.user_id, was, now))
+    tx.guard_rule("a buddy was asked, and accepted those very days", has_consent)
   }
+
+  // A release also tests these on the rows that it starts with.
+  fn invariants(before: State, after: State, edit checks: saved_state.Checks) {
+    not_own_buddy = after.hires.all_changes(before.hires, (id, _, now) => {
+      hire = now else return true
+      hire.pairing.buddy_id() != id
+    })
+
+    checks.guard_rule("nobody is their own buddy", not_own_buddy)
+
+    no_overlap = after.hires.all_changes(before.hires, (id, _, now) => {
+      hire = now else return true
+      :accepted(buddy_id) = hire.pairing else return true
+      after.clash(buddy_id, id, hire.span()) is none
+    })
+
+    checks.guard_rule("nobody has two new hires whose first ten days overlap", no_overlap)
+  }
+}
+
+// Whether the user was the chosen buddy, and has just said yes or no.
+fn is_answer_from(user_id: Str, was: Hire?, now: Hire?) -> Bool {
+  previous = was else return false
+  hire = now else return false
+  previous.pairing.buddy_id() == user_id
+    and (hire.pairing == :open or hire.pairing == :accepted(user_id))
+}
+
+// Whether the new hire's buddy, if they now have one, has agreed to their days.
+fn is_agreed(user_id: Str, was: Hire?, now: Hire?) -> Bool {
+  hire = now else return true
+  :accepted(buddy_id) = hire.pairing else return true
+  previous = was else return false
+  is_accepting = previous.pairing == :asked(buddy_id) and buddy_id == user_id
+  previous.days() == hire.days() and (is_accepting or previous.pairing == hire.pairing)
 }

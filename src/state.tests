@@ -3,12 +3,19 @@
 
 import ./scenes { details_from }
 
-// Ann has volunteered, and Maya starts on March 8.
+fn hire_from(start: Int, pairing: Pairing) -> Hire {
+  Hire { details: details_from(start), pairing }
+}
+
+// Ann has accepted Maya, whose ten days are from March 8 to 29. She has been asked to take Noor,
+// who starts on the last of them, and Omar, who starts a day later.
 fn sample_state() -> State {
   var sample = State {}
   sample.volunteers.insert("ann", Volunteer { profile: Profile { weekdays: [:monday] } })
   sample.reasons.insert("1", Private<Line>("ann", "Dentist"))
-  sample.hires.insert("maya", Hire { details: details_from(8) })
+  sample.hires.insert("maya", hire_from(8, :accepted("ann")))
+  sample.hires.insert("noor", hire_from(29, :asked("ann")))
+  sample.hires.insert("omar", hire_from(30, :asked("ann")))
   sample
 }
 
@@ -49,8 +56,38 @@ test "only you can say why you're away" {
 }
 
 test "only a coordinator can add, change or remove a new hire" {
-  (id, later) = (each("maya", "noor"), Hire { details: details_from(15) })
+  (id, later) = (each("maya", "pia"), Hire { details: details_from(15) })
   expect is_allowed("bo", coordinator, current => current.hires.put(id, later))
   expect not is_allowed("maya", current => current.hires.put(id, later))
   expect not is_allowed("maya", current => current.hires.remove("maya"))
+}
+
+// Cy is the only coordinator.
+fn may_pair(user_id: Str, hire_id: Str, pairing: Pairing) -> Bool {
+  role = if user_id == "cy" { coordinator } else { 0 }
+  is_allowed(user_id, role, current => {
+    _ = current.hires.update(hire_id, hire => { hire.pairing = pairing })
+  })
+}
+
+test "only a coordinator chooses whom to ask" {
+  expect may_pair("cy", "omar", :asked("bo"))
+  expect not may_pair(each("ann", "bo", "omar"), "omar", :asked("bo"))
+  expect may_pair("ann", "maya", :open) and not may_pair("bo", "maya", :open)
+}
+
+test "a buddy was asked, and accepted those very days" {
+  expect may_pair("ann", "omar", :accepted("ann"))
+  expect not may_pair("cy", "omar", :accepted(each("ann", "cy")))
+  expect not is_allowed(
+    "cy",
+    coordinator,
+    current => current.hires.put("maya", hire_from(1, :accepted("ann"))),
+  )
+}
+
+test "nobody is their own buddy" { expect not may_pair("cy", "omar", :asked("omar")) }
+
+test "nobody has two new hires whose first ten days overlap" {
+  expect not may_pair("ann", "noor", :accepted("ann"))
 }
