@@ -26,3 +26,10 @@ pub fn Availability.count_in(self, days: [Date]) -> Size { days.count(day => @is
 pub fn Availability.is_busy_during(self, span: Span) -> Bool {
   @commitments.any(commitment => commitment.overlaps(span))
 }
+
+// What others are told about someone's day.
+pub data Presence { day: Date, is_in: Bool }
+
+pub fn Availability.presence(self, days: [Date]) -> List<Presence> {
+  days.map(day => Presence { day, is_in: @is_in(day) })
+}

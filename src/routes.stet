@@ -5,6 +5,7 @@ import ./account
 import ./account_mail
 import ./hires
 import ./people
+import ./picking
 import ./pool
 import ./reset
 import ./schedule
@@ -23,6 +24,7 @@ pub fn add(edit router: backend.Router) {
   account.add_routes(edit router)
   hires.add_routes(edit router)
   people.add_routes(edit router)
+  picking.add_routes(edit router)
   pool.add_routes(edit router)
   reset.add_routes(edit router)
   schedule.add_routes(edit router)

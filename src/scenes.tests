@@ -1,5 +1,5 @@
 // What the scenes share. Each of them starts on Monday, March 1, 2027.
-import calls { Edit }
+import calls { Edit, ExportCall, Seen }
 import time { Date }
 import server/scenarios { TestClient, anonymous, checkpoint }
 import ../share/plan { Plan }
@@ -7,6 +7,7 @@ import ../share/weekdays { Weekdays }
 import ./account { joined, mailed_code, signed_in }
 import ./hires { Details }
 import ./people { id_of }
+import ./picking
 import ./pool
 import ./reset
 import ./schedule { Profile }
@@ -64,4 +65,11 @@ pub fn new_hire(admin: TestClient, name: Str, start: Int) -> Actor {
 pub fn move_start(admin: TestClient, hire_id: Str, start: Int) {
   saved = admin.send(Server.hires.one(hire_id)).details
   _ = admin.send(Server.hires.update(hire_id, Edit.of(saved, details_from(start))))
+}
+
+// The call that Ask would make now, for a new hire who has nobody yet.
+pub fn asking(admin: TestClient, hire_id: Str, buddy_id: Str) -> ExportCall<()> {
+  offers = admin.send(Server.picking.candidates(hire_id)).map(candidate => candidate.offer)
+  offer = offers.first_where(it => it.buddy_id == buddy_id) else panic("they aren't ranked")
+  Server.picking.ask(hire_id, Seen.of(:open), Seen.of(offer))
 }

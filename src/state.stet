@@ -80,6 +80,10 @@ pub fn State.contact(self, user_id: Str) -> Contact {
   @contacts.get(user_id) else panic("every account is made with a contact")
 }
 
+pub fn State.volunteer(self, buddy_id: Str) -> Volunteer {
+  @volunteers.get(buddy_id) else panic("every buddy has volunteered")
+}
+
 // Returns the id of another new hire whom the buddy has accepted for days that overlap `span`.
 pub fn State.clash(self, buddy_id: Str, hire_id: Str, span: Span) -> Text? {
   claim (result is none) == every id: Text {
@@ -98,6 +102,10 @@ pub fn State.clash(self, buddy_id: Str, hire_id: Str, span: Span) -> Text? {
   }
 
   none
+}
+
+pub fn State.clash_name(self, buddy_id: Str, hire_id: Str, span: Span) -> Text? {
+  @contact(try @clash(buddy_id, hire_id, span)).name
 }
 
 pub const database = saved_state.Database<State>.new()
