@@ -1,7 +1,7 @@
 // Who may see and do what. Queries and mutations get their rows from these functions, and don't
 // test the user themselves. An export that takes `Staff` is only for coordinators and admins.
 import calls
-import server/backend { Staff, User }
+import server/backend { Staff, Tx, User }
 import server/private_rows
 import ./state { Absence, Hire, Profile, State, Volunteer }
 
@@ -30,4 +30,17 @@ pub fn own_reason(db: State, user: User, absence_id: Str) -> Text? {
 
 pub fn hire(db: State, _staff: Staff, id: Str) -> Hire {
   db.hires.get(id) else fail calls.not_found("That new hire has been removed.")
+}
+
+// The new hires whom the user has been asked to take, or has accepted, by id.
+pub fn hires_of_buddy(db: State, user: User) -> Map<Text, Hire> {
+  claim every _, found in result { found.pairing.buddy_id() == user.id }
+
+  db.hires.all_with_key(it => it.buddy, user.id).to_map()
+}
+
+// One of those, for the user that the change is made for.
+pub fn hire_of_buddy(db: State, tx: Tx, id: Str) -> Hire {
+  if db.hires.get(id) is some(found) and found.pairing.buddy_id() == tx.user_id { return found }
+  fail calls.not_found("That request is no longer open.")
 }

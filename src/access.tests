@@ -4,7 +4,7 @@ import server/two_worlds
 import ./account { joined, signed_in }
 import ./main { play }
 import ./people { invited }
-import ./scenes { march, volunteered }
+import ./scenes { accepting, add_hire, asking, buddy, march, volunteered }
 import ./time_off
 
 // This fails if a user can see or change what's another's, or use what's only for staff. It finds
@@ -54,14 +54,17 @@ const only_for_admins = """
 // This is called for each of two users, on one server. If the test can't make an export work, it
 // prints a line to add here, and a release waits for that.
 fn set_up_users(name: Str) -> Customer {
-  (user, signed_out, admin) =
-    (volunteered(name, [:monday]), joined("old-{name}"), signed_in("admin"))
-  user.send(Server.time_off.add(march(9), none, "{name}'s secret"))
+  (signed_out, admin) = (joined("old-{name}"), signed_in("admin"))
+  user = buddy(admin, name, [:monday])
+  user.client.send(Server.time_off.add(march(9), none, "{name}'s secret"))
   expect signed_out.post("/_calls/sign_out", "").status() == 204
   ((clerk, _), (leaver, leaver_id)) =
     (invited("clerk-{name}", :coordinator), invited("left-{name}", :coordinator))
+  hire_id = add_hire(admin, "hire-{name}", 8)
+  admin.send(asking(admin, hire_id, user.id))
+  user.client.send(accepting(user, hire_id))
   Customer {
-    people: [user],
+    people: [user.client],
     staff: [copy admin, copy clerk],  // They may see every user's data.
     staff_only: ["/_calls/people/*", "/_calls/pool/*", "/_calls/hires/*", "/_calls/picking/*"],
     refused: [(signed_out, "/_calls/account/my_name"), (clerk, only_for_admins)],

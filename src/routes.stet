@@ -7,6 +7,7 @@ import ./hires
 import ./people
 import ./picking
 import ./pool
+import ./requests
 import ./reset
 import ./schedule
 import ./state { database }
@@ -26,6 +27,7 @@ pub fn add(edit router: backend.Router) {
   people.add_routes(edit router)
   picking.add_routes(edit router)
   pool.add_routes(edit router)
+  requests.add_routes(edit router)
   reset.add_routes(edit router)
   schedule.add_routes(edit router)
   time_off.add_routes(edit router)

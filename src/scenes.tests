@@ -9,6 +9,7 @@ import ./hires { Details }
 import ./people { id_of }
 import ./picking
 import ./pool
+import ./requests { Terms }
 import ./reset
 import ./schedule { Profile }
 import ./time_off
@@ -72,4 +73,22 @@ pub fn asking(admin: TestClient, hire_id: Str, buddy_id: Str) -> ExportCall<()> 
   offers = admin.send(Server.picking.candidates(hire_id)).map(candidate => candidate.offer)
   offer = offers.first_where(it => it.buddy_id == buddy_id) else panic("they aren't ranked")
   Server.picking.ask(hire_id, Seen.of(:open), Seen.of(offer))
+}
+
+fn seen_terms(asked: Actor, hire_id: Str) -> Seen<Terms> {
+  all_terms = asked.client.send(Server.requests.mine()).map(request => request.terms)
+  Seen.of(all_terms.first_where(it => it.hire_id == hire_id) else panic("they weren't asked"))
+}
+
+pub fn accepting(asked: Actor, hire_id: Str) -> ExportCall<()> {
+  Server.requests.accept(seen_terms(asked, hire_id))
+}
+
+pub fn declining(asked: Actor, hire_id: Str) -> ExportCall<()> {
+  Server.requests.decline(seen_terms(asked, hire_id))
+}
+
+pub fn pair(admin: TestClient, hire_id: Str, chosen: Actor) {
+  admin.send(asking(admin, hire_id, chosen.id))
+  chosen.client.send(accepting(chosen, hire_id))
 }
