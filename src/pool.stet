@@ -7,7 +7,7 @@ import server/backend { Now, Staff, Tx }
 import ../share/span { Span }
 import ../share/weekdays { Weekday }
 import ./office
-import ./state { State, Volunteer }
+import ./state { Profile, State }
 
 pub type Standing = waiting | available | paused
 
@@ -23,9 +23,9 @@ pub data Listed {
 
 pub Listed is fields.Fields
 
-pub fn standing(db: State, id: Str, volunteer: Volunteer) -> Standing {
+pub fn standing(db: State, id: Str, profile: Profile) -> Standing {
   if not db.approvals.has(id) { return :waiting }
-  if volunteer.profile.is_paused { :paused } else { :available }
+  if profile.is_paused { :paused } else { :available }
 }
 
 // Those who are waiting come first.
@@ -44,7 +44,7 @@ export query list(_staff: Staff, db: State, now: Now) -> List<Listed> {
       team: volunteer.profile.team,
       weekdays: volunteer.profile.weekdays,
       time_off: spans.filter(span => today <= span.last).sorted_by(span => span.first),
-      standing: standing(db, id, volunteer),
+      standing: standing(db, id, volunteer.profile),
     })
   }
 

@@ -1,8 +1,9 @@
 import tasks
+import test_tabs { css }
 import server/scenarios { TestClient, kill, start, wait }
 import ./account { signed_in }
 import ./main { play }
-import ./scenes { accepting, add_hire, asking, buddy, declining, move_start, pair }
+import ./scenes { accepting, add_hire, asking, buddy, declining, move_start, pair, take_off }
 
 with scenarios
 
@@ -106,5 +107,57 @@ test "only the buddy who was asked can see the request or answer it" {
       expect other.send(accepting(ann, maya)) fails e and e.kind is :not_found
       expect other.send(declining(ann, maya)) fails e and e.kind is :not_found
     }
+  })
+}
+
+// ## Through the page
+
+test "a buddy sees which days they'd share, accepts one request and declines another"
+    with test_tabs {
+  play(() => {
+    admin = signed_in("admin")
+    ann = buddy(admin, "Ann", [:monday, :thursday])
+    take_off(ann.client, 15, 18)
+    for id in [add_hire(admin, "Noor", 9), add_hire(admin, "Maya", 8)] {
+      admin.send(asking(admin, id, ann.id))
+    }
+
+    tab = ann.client.open_tab("/buddying")
+    expect tab.texts(css("#asked .person b")) == ["Maya", "Noor"]
+    expect tab.texts(css("article:first-child .in b")) == ["8", "11", "22", "25", "29"]
+    expect tab.texts(css(".day-one")) == ["In on day one", "Away on day one"]
+    expect tab.texts(css(".facts span")) == [
+      "Mar 8 – Mar 29, 2027",
+      "You're in on 5 of 10 days",
+      "Mar 9 – Mar 30, 2027",
+      "You're in on 4 of 10 days",
+    ]
+    expect not tab.is_visible("maya@example.com")
+
+    tab.set_network(each(:ok, :lost_reply(1)))
+    tab.click("Accept Maya")
+    wait(45s)
+    expect tab.texts(css("#accepted .person b")) == ["Maya"] and tab.is_visible("maya@example.com")
+    expect tab.is_visible("These days overlap Maya's, so you can't accept.")
+    expect not tab.is_visible("Accept Noor")
+    tab.click("Decline Noor")
+    tab.click("Step down for Maya")
+    tab.click("Stop")
+    expect tab.is_visible("You have no requests right now.")
+  })
+}
+
+test "after the tenth day, a buddy sees whom they welcomed and has nothing to answer"
+    with test_tabs {
+  play(() => {
+    admin = signed_in("admin")
+    ann = buddy(admin, "Ann", [:monday])
+    admin.send(asking(admin, add_hire(admin, "Noor", 1), ann.id))
+    pair(admin, add_hire(admin, "Maya", 1), ann)
+    wait(24h * 21)
+    expect ann.client.send(Server.requests.mine()).all(request => not request.is_over)
+    wait(24h)
+    tab = ann.client.open_tab("/buddying")
+    expect tab.texts(css("#earlier .person b")) == ["Maya"] and tab.count(css("article")) == 0
   })
 }

@@ -29,5 +29,5 @@ pub fn all(db: State, hire_id: Str) -> List<Availability> {
 
 pub fn is_candidate(db: State, buddy_id: Str, hire_id: Str) -> Bool {
   volunteer = db.volunteers.get(buddy_id) else return false
-  buddy_id != hire_id and pool.standing(db, buddy_id, volunteer) is :available
+  buddy_id != hire_id and pool.standing(db, buddy_id, volunteer.profile) is :available
 }

@@ -2,11 +2,16 @@
 import calls { Edit }
 import server/backend { User }
 import ./access
+import ./pool
 import ./state { State, Volunteer }
 
 pub type Profile = state.Profile
 
 export query profile(user: User, db: State) -> Profile? { access.own_profile(db, user) }
+
+export query standing(user: User, db: State) -> pool.Standing? {
+  pool.standing(db, user.id, try access.own_profile(db, user))
+}
 
 // Saving a profile for the first time is how someone volunteers.
 export mutation save_profile(user: User, edit db: State, change: Edit<Profile?>) -> Profile? {

@@ -4,6 +4,7 @@ import calls { CallError }
 import site
 import ./account_screen
 import ./buddies_screen
+import ./buddying_screen
 import ./hire_forms
 import ./hire_screen
 import ./home_screen

@@ -3,5 +3,5 @@ import router
 import ./layout { Shell }
 
 view Home() at "/" in Shell {
-  task go_on { router.replace("/schedule") }
+  task go_on { router.replace("/buddying") }
 }
