@@ -66,7 +66,10 @@ fn set_up_users(name: Str) -> Customer {
   Customer {
     people: [user.client],
     staff: [copy admin, copy clerk],  // They may see every user's data.
-    staff_only: ["/_calls/people/*", "/_calls/pool/*", "/_calls/hires/*", "/_calls/picking/*"],
+    staff_only: [
+      "/_calls/people/*", "/_calls/pool/*", "/_calls/hires/*", "/_calls/board/*",
+      "/_calls/picking/*",
+    ],
     refused: [(signed_out, "/_calls/account/my_name"), (clerk, only_for_admins)],
     leavers: [(leaver, admin.new_call(Server.people.set_disabled(leaver_id, true)))],
   }

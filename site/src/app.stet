@@ -3,6 +3,7 @@
 import calls { CallError }
 import site
 import ./account_screen
+import ./board_screen
 import ./buddies_screen
 import ./buddying_screen
 import ./hire_forms

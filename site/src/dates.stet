@@ -20,3 +20,12 @@ pub fn range(span: Span) -> Text {
 pub fn whole_weeks(span: Span) -> List<Date> {
   span.first.monday().through(span.last.monday().plus_days(6) else span.last)
 }
+
+pub fn relative(days_to_go: Int) -> Text {
+  match days_to_go {
+    -1 => "yesterday"
+    0 => "today"
+    1 => "tomorrow"
+    else => if days_to_go > 0 { "in {days_to_go} days" } else { "{-days_to_go} days ago" }
+  }
+}

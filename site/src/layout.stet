@@ -39,6 +39,7 @@ pub view Shell(children: view()) in Layout {
       <a class="brand" href="/"><Icon name={icons.sunrise}/>"There on Day One"</a>
       <nav>
         if @is_coordinator {
+          <NavLink to="hires"><Icon name={icons.door_open}/>"New hires"</NavLink>
           <NavLink to="buddies"><Icon name={icons.users}/>"Buddies"</NavLink>
           <NavLink to="people"><Icon name={icons.contact}/>"People"</NavLink>
         }
