@@ -1,8 +1,12 @@
-import server/scenarios { wait }
+import test_tabs { css }
+import server/scenarios { becomes_true, wait }
 import ./account { signed_in }
 import ./main { play }
 import ./people { id_of }
-import ./scenes { add_hire, asking, buddy, move_start, pause, take_off, volunteered }
+import ./scenes {
+  accepting, add_hire, asking, buddy, declining, move_start, pair, pause, take_off, volunteered,
+}
+import ./requests
 
 with scenarios
 
@@ -65,5 +69,57 @@ test "nobody is asked or released once the ten days have passed" {
     for call in [asking(admin, maya, ann.id), Server.picking.release(maya, Seen.of(:open))] {
       expect admin.send(call) fails e and e.message == "Those ten office days have already passed."
     }
+  })
+}
+
+// ## Through the page
+
+test "the ranking shows day one first, then shared days, and follows new time off" with test_tabs {
+  play(() => {
+    admin = signed_in("admin")
+    tab = admin.open_tab("/hires/{add_hire(admin, "Maya", 8)}")
+    expect tab.has_text(css("#ranking"), "No buddies are available.")
+
+    take_off(buddy(admin, "Ann", [:monday, :tuesday, :thursday]).client, 5, 8)
+    _ = buddy(admin, "Bo", [:monday, :wednesday, :friday])
+    cy = buddy(admin, "Cy", [:monday, :tuesday])
+    tab.reload()
+    expect tab.texts(css("#ranking .person b")) == ["Cy", "Bo", "Ann"]
+    expect tab.texts(css(".place")) == ["1", "2", "3"]
+    expect tab.texts(css(".shared")) == ["7 of 10", "4 of 10", "9 of 10"]
+    expect tab.texts(css(".day-one")) == ["In on day one", "In on day one", "Away on day one"]
+    expect tab.texts(css("tbody tr:first-child .away b")) == ["11", "18", "25"]
+
+    take_off(cy.client, 8, 8)
+    expect becomes_true(15s, () => tab.texts(css("#ranking .person b")) == ["Bo", "Ann", "Cy"])
+  })
+}
+
+test "a coordinator asks a buddy, sees them decline, and is warned about the next" with test_tabs {
+  play(() => {
+    admin = signed_in("admin")
+    (ann, bo) = (buddy(admin, "Ann", [:monday]), buddy(admin, "Bo", [:tuesday]))
+    pair(admin, add_hire(admin, "Noor", 1), buddy(admin, "Cy", [:monday]))
+    maya = add_hire(admin, "Maya", 8)
+    tab = admin.open_tab("/hires/{maya}")
+    expect tab.is_visible("Busy with Noor") and not tab.is_visible("Ask Cy")
+    tab.click("Ask Ann")
+    expect tab.is_visible("Ann has been asked.")
+
+    ann.client.send(declining(ann, maya))
+    expect becomes_true(15s, () => tab.is_visible("Declined"))
+    tab.click("Ask Bo")
+    expect tab.is_visible("They're away on day one.")
+    tab.click("Ask anyway")
+    bo.client.send(accepting(bo, maya))
+
+    tab.reload()
+    tab.click("Ask Ann")
+    expect tab.is_visible("This releases Bo.")
+    tab.click("Ask anyway")
+    expect bo.client.send(Server.requests.mine()).is_empty()
+    tab.click("Release Ann")
+    tab.click("Release")
+    expect tab.is_visible("Needs a buddy") and not tab.is_visible("Declined")
   })
 }

@@ -2,15 +2,25 @@
 import calls
 import router
 import widgets/dialog
+import ../../src/board { Progress }
 import ../../src/hires { NewHire }
+import ../../src/picking
 import ./dates
 import ./layout { Shell }
+import ./ranking_table { RankingTable }
+import ./status_label { StatusLabel }
 
 view HireScreen(id: Text) at "/hires/{id}" in Shell {
   live hire = await Server.hires.one(id)
+  live progress = await Server.board.one(id)
+  live candidates = await Server.picking.candidates(id)
 
   <title>{@hire.name}</title>
   <HireHeader hire={@hire}/>
+  <PairingCard hire={@progress}/>
+  if @progress.status is not :finished {
+    <RankingTable hire={@progress} candidates={@candidates}/>
+  }
 }
 
 view HireHeader(hire: NewHire) {
@@ -41,4 +51,41 @@ view HireHeader(hire: NewHire) {
     <a class="button" href="/hires/{hire.id}/edit">"Edit"</a>
     <button class="ghost" on.click={await remove()}>"Remove"</button>
   </header>
+}
+
+view PairingCard(hire: Progress) {
+  live decision = calls.deciding_on(hire.pairing)
+
+  fn release() {
+    if await dialog.confirm(
+      "Release {hire.buddy}?",
+      "{hire.name} will have no buddy.",
+      accept: "Release",
+    ) {
+      await Server.picking.release(hire.id, @decision.seen)
+    }
+  }
+
+  <div class="card row" id="pairing">
+    <div>
+      <b><StatusLabel status={hire.status}/></b>
+      <p>{explain(hire)}</p>
+    </div>
+    if hire.pairing is not :open and hire.status is not :finished {
+      <button class="end" on.click={await release()}>"Release {hire.buddy}"</button>
+    }
+  </div>
+}
+
+fn explain(hire: Progress) -> Text {
+  match hire.status {
+    :needs_buddy => "Ask someone from the ranking below."
+    :cannot_accept =>
+      "{hire.buddy} has accepted another new hire for overlapping days. Ask someone else."
+    :away_on_day_one => "{hire.buddy} has accepted, but won't be there on the first day."
+    :asked => "{hire.buddy} has been asked."
+    :ready => "{hire.buddy} has accepted, and will be there on day one."
+    :under_way => "{hire.buddy} is their buddy."
+    :finished => "Their first ten office days are over."
+  }
 }
