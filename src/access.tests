@@ -2,9 +2,10 @@ import server/access_test { Customer }
 import server/scenarios { anonymous }
 import server/two_worlds
 import ./account { joined, signed_in }
+import ./calendars { Office, mayas_office }
 import ./main { play }
 import ./people { invited }
-import ./scenes { accepting, add_hire, asking, buddy, march, volunteered }
+import ./scenes { accepting, asking, buddy, march, new_hire, volunteered }
 import ./time_off
 
 // This fails if a user can see or change what's another's, or use what's only for staff. It finds
@@ -32,15 +33,29 @@ test "only staff can tell what a member's email address is" with scenarios {
   })
 }
 
-test "nobody else can tell why someone is away, not even an admin" with scenarios {
+test "nobody else can tell why someone is away, neither their new hire nor an admin"
+    with scenarios {
   set_time_limit(5m)
   two_worlds.run(play, worlds => {
-    (ann, bo) = (volunteered("Ann", [:monday]), volunteered("Bo", [:monday]))
+    Office { admin, maya, ann, bo, .. } = mayas_office()
     _ = worlds.secretly_either(
-      owner: ann,
-      outsiders: [bo, signed_in("admin"), anonymous()],
-      () => ann.post_call(Server.time_off.add(march(8), none, "Surgery")),
-      () => ann.post_call(Server.time_off.add(march(8), none, "A job interview")),
+      owner: ann.client,
+      outsiders: [maya.client, bo.client, admin, anonymous()],
+      () => ann.client.post_call(Server.time_off.add(march(8), none, "Surgery")),
+      () => ann.client.post_call(Server.time_off.add(march(8), none, "A job interview")),
+    )
+  })
+}
+
+// Ann is at home on Thursdays anyway.
+test "a new hire can't tell time off from a day at home" with scenarios {
+  set_time_limit(5m)
+  two_worlds.run(play, worlds => {
+    Office { maya, ann, .. } = mayas_office()
+    _ = worlds.secretly(
+      owner: ann.client,
+      outsiders: [maya.client],
+      () => ann.client.post_call(Server.time_off.add(march(10), march(12), "Surgery")),
     )
   })
 }
@@ -60,15 +75,15 @@ fn set_up_users(name: Str) -> Customer {
   expect signed_out.post("/_calls/sign_out", "").status() == 204
   ((clerk, _), (leaver, leaver_id)) =
     (invited("clerk-{name}", :coordinator), invited("left-{name}", :coordinator))
-  hire_id = add_hire(admin, "hire-{name}", 8)
-  admin.send(asking(admin, hire_id, user.id))
-  user.client.send(accepting(user, hire_id))
+  hire = new_hire(admin, "hire-{name}", 8)
+  admin.send(asking(admin, hire.id, user.id))
+  user.client.send(accepting(user, hire.id))
   Customer {
-    people: [user.client],
+    people: [user.client, hire.client],
     staff: [copy admin, copy clerk],  // They may see every user's data.
     staff_only: [
-      "/_calls/people/*", "/_calls/pool/*", "/_calls/hires/*", "/_calls/board/*",
-      "/_calls/picking/*",
+      "/_calls/people/*", "/_calls/pool/*", "/_calls/hires/*", "/_calls/calendars/of_hire",
+      "/_calls/board/*", "/_calls/picking/*",
     ],
     refused: [(signed_out, "/_calls/account/my_name"), (clerk, only_for_admins)],
     leavers: [(leaver, admin.new_call(Server.people.set_disabled(leaver_id, true)))],

@@ -1,7 +1,9 @@
 // Reads from the saved rows what matching needs to know.
+import time { Date }
 import ./availability { Availability }
 import ./pool
-import ./state { State }
+import ./stand_in
+import ./state { Hire, State }
 
 // A volunteer's availability for one new hire, who is therefore not among their commitments.
 pub fn one(db: State, buddy_id: Str, hire_id: Str) -> Availability {
@@ -30,4 +32,16 @@ pub fn all(db: State, hire_id: Str) -> List<Availability> {
 pub fn is_candidate(db: State, buddy_id: Str, hire_id: Str) -> Bool {
   volunteer = db.volunteers.get(buddy_id) else return false
   buddy_id != hire_id and pool.standing(db, buddy_id, volunteer.profile) is :available
+}
+
+// A day on which the buddy is away.
+pub data Gap { day: Date, stand_in_id: Text? }
+
+// These aren't saved, so they follow everyone's schedules. There are none until a buddy accepts.
+pub fn gaps(db: State, hire_id: Str, hire: Hire) -> List<Gap> {
+  :accepted(buddy_id) = hire.pairing else return []
+  buddy = one(db, buddy_id, hire_id)
+  days_away = hire.days().filter(day => not buddy.is_in(day))
+  everyone = all(db, hire_id)
+  days_away.map(day => Gap { day, stand_in_id: stand_in.suggest(everyone, day, days_away)?.id })
 }

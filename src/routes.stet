@@ -4,6 +4,7 @@ import server/http
 import ./account
 import ./account_mail
 import ./board
+import ./calendars
 import ./hires
 import ./people
 import ./picking
@@ -25,6 +26,7 @@ pub fn config() -> http.Config {
 pub fn add(edit router: backend.Router) {
   account.add_routes(edit router)
   board.add_routes(edit router)
+  calendars.add_routes(edit router)
   hires.add_routes(edit router)
   people.add_routes(edit router)
   picking.add_routes(edit router)

@@ -1,0 +1,25 @@
+import ./availability { in_march, in_on }
+import ./scenes { march }
+
+// The buddy is away on Tuesday the 9th and Thursday the 11th.
+fn for_tuesday(others: [Availability]) -> Text? {
+  suggest(others, march(9), [march(9), march(11)])?.name
+}
+
+test "someone who can cover more of the buddy's days away is preferred" {
+  expect for_tuesday([
+    in_on("Ann", [:monday, :tuesday, :friday]),
+    in_on("Bo", [:tuesday, :thursday]),
+  ]) == "Bo"
+}
+
+test "someone with a new hire of their own is the last resort" {
+  busy = Availability { ..in_on("Ann", [:tuesday, :thursday]), commitments: [in_march(1, 9)] }
+  expect for_tuesday([busy, in_on("Bo", [:tuesday])]) == "Bo"
+  expect for_tuesday([busy, in_on("Bo", [:thursday])]) == "Ann"
+}
+
+test "nobody is suggested if nobody is in" {
+  on_leave = Availability { ..in_on("Ann", [:tuesday]), time_off: [in_march(9, 9)] }
+  expect for_tuesday([on_leave, in_on("Bo", [:thursday])]) is none
+}
