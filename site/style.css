@@ -8,9 +8,11 @@
 
   /* The sunrise's colors mark day one, and the days that need a stand-in. */
   --sun: #f5a524;
+  --on-sun: #3b2405;
   --sun-text: light-dark(#854a06, #fbc875);
   --sun-wash: color-mix(in oklab, var(--sun) 14%, var(--card));
   --primary-wash: color-mix(in oklab, var(--primary) 11%, var(--card));
+  --sunrise: linear-gradient(20deg, color-mix(in oklab, var(--sun) 32%, var(--card)), var(--primary-wash) 75%);
 }
 
 .pair { display: grid; grid-template-columns: repeat(auto-fit, minmax(10rem, 1fr)); gap: 1rem }

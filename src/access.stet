@@ -32,9 +32,7 @@ pub fn hire(db: State, _staff: Staff, id: Str) -> Hire {
   db.hires.get(id) else fail calls.not_found("That new hire has been removed.")
 }
 
-pub fn own_hire(db: State, user: User) -> Hire {
-  db.hires.get(user.id) else fail calls.not_found("You haven't been added as a new hire.")
-}
+pub fn own_hire(db: State, user: User) -> Hire? { db.hires.get(user.id) }
 
 // The new hires whom the user has been asked to take, or has accepted, by id.
 pub fn hires_of_buddy(db: State, user: User) -> Map<Text, Hire> {

@@ -71,11 +71,11 @@ const only_for_admins = """
 fn set_up_users(name: Str) -> Customer {
   (signed_out, admin) = (joined("old-{name}"), signed_in("admin"))
   user = buddy(admin, name, [:monday])
+  hire = new_hire(admin, "hire-{name}", 8)
   user.client.send(Server.time_off.add(march(9), none, "{name}'s secret"))
   expect signed_out.post("/_calls/sign_out", "").status() == 204
   ((clerk, _), (leaver, leaver_id)) =
     (invited("clerk-{name}", :coordinator), invited("left-{name}", :coordinator))
-  hire = new_hire(admin, "hire-{name}", 8)
   admin.send(asking(admin, hire.id, user.id))
   user.client.send(accepting(user, hire.id))
   Customer {

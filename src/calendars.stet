@@ -1,4 +1,5 @@
 // A new hire's calendar: who will be there on each of their first ten office days.
+import calls
 import time { Date }
 import server/backend { Now, Staff, User }
 import ../share/span { Span }
@@ -17,8 +18,15 @@ pub data Day { date: Date, company: Company }
 // `buddy` is none until one has accepted.
 pub data Calendar { today: Date, span: Span, note: Text, buddy: Colleague?, days: List<Day> }
 
+// Whether the user is a new hire whose tenth day hasn't passed.
+export query is_starting(user: User, db: State, now: Now) -> Bool {
+  access.own_hire(db, user) is some(hire) and office.today(db, now) <= hire.span().last
+}
+
 export query mine(user: User, db: State, now: Now) -> Calendar {
-  calendar_for(db, user.id, access.own_hire(db, user), now)
+  hire =
+    access.own_hire(db, user) else fail calls.not_found("You haven't been added as a new hire.")
+  calendar_for(db, user.id, hire, now)
 }
 
 export query of_hire(staff: Staff, db: State, now: Now, id: Text) -> Calendar {

@@ -1,4 +1,5 @@
-import server/scenarios { TestClient }
+import test_tabs { css }
+import server/scenarios { TestClient, wait }
 import ./account { signed_in }
 import ./main { play }
 import ./scenes { Actor, add_hire, asking, buddy, new_hire, pair, pause, take_off, volunteered }
@@ -59,5 +60,62 @@ test "only a coordinator can open someone else's calendar" {
     Office { maya, bo, .. } = mayas_office()
     expect bo.client.send(Server.calendars.of_hire(maya.id)) fails e and e.kind is :forbidden
     expect bo.client.send(Server.calendars.mine()) fails e and e.kind is :not_found
+  })
+}
+
+// ## Through the page
+
+test "a new hire sees their buddy, who is away when, and the stand-ins, but no reason"
+    with test_tabs {
+  play(() => {
+    Office { admin, maya, .. } = mayas_office()
+    tab = maya.client.open_tab("/")
+    expect tab.texts(css(".welcome .facts > *")) == ["Day one: Mon, Mar 8", "in 7 days"]
+    for text in ["Come to reception at 9:30.", "Hi from Ann", "Ann's desk", "Ann@example.com"] {
+      expect tab.has_text(css(".welcome"), text)
+    }
+
+    expect tab.texts(css(".office-day .person b")).join(" ") == "Ann Ann Bo Bo Bo Ann Ann Cy Ann"
+    expect tab.texts(css(".gap .when b"))
+      == ["Thu, Mar 11", "Mon, Mar 15", "Tue, Mar 16", "Thu, Mar 18", "Thu, Mar 25"]
+    expect tab.texts(css(".gap .when span")) == [3, 4, 5, 6, 9].map(n => "Day {n}")
+    expect tab.count(css(".absence", text: "Ann is away")) == 5
+    expect tab.is_visible("No stand-in is available") and not tab.screen().contains("Surgery")
+    expect tab.texts(css("#stand-ins .person b")) == ["Bo", "Cy"]
+
+    // Five headings and four weeks of five days.
+    expect tab.count(css(".calendar li")) == 25
+    expect admin.open_tab("/hires/{maya.id}").texts(css(".office-day"))
+      == tab.texts(css(".office-day"))
+  })
+}
+
+test "a weekend start gets columns for the weekend, and today is marked" with test_tabs {
+  play(() => {
+    maya = new_hire(signed_in("admin"), "Maya", 6)
+    wait(24h * 8)
+    tab = maya.client.open_tab("/")
+    expect tab.count(css(".weekday")) == 7
+      and tab.has_text(css(".calendar li:nth-child(13)"), "Sat, Mar 6")
+    expect tab.texts(css(".past .when b")) == ["Sat, Mar 6", "Mon, Mar 8"]
+    expect tab.texts(css(".office-day[aria-current] .when > *")) == ["Today", "Day 3"]
+    expect tab.has_text(css(".welcome"), "We're finding you a buddy")
+  })
+}
+
+test "each person starts on their own screen" with test_tabs {
+  play(() => {
+    Office { admin, maya, ann, .. } = mayas_office()
+    expect admin.open_tab("/").address() == "/hires"
+      and ann.client.open_tab("/").address() == "/buddying"
+    expect maya.client.open_tab("/").address() == "/first-days"
+  })
+}
+
+test "after day ten, a new hire is invited to volunteer" with test_tabs {
+  play(() => {
+    maya = new_hire(signed_in("admin"), "Maya", 1)
+    wait(24h * 22)
+    expect maya.client.open_tab("/").is_visible("Volunteer as a buddy")
   })
 }

@@ -5,6 +5,6 @@
 }
 small { font-size: .62rem; color: inherit }
 .in { background: var(--primary); color: var(--primary-foreground) }
-.in:first-child { background: var(--sun); color: #3b2405 }
+.in:first-child { background: var(--sun); color: var(--on-sun) }
 .away { border: 1px dashed var(--input); color: var(--muted-foreground) }
 .away b { font-weight: 400 }

@@ -3,8 +3,10 @@ import calls
 import router
 import widgets/dialog
 import ../../src/board { Progress }
+import ../../src/calendars
 import ../../src/hires { NewHire }
 import ../../src/picking
+import ./calendar_grid { CalendarGrid }
 import ./dates
 import ./layout { Shell }
 import ./ranking_table { RankingTable }
@@ -14,10 +16,14 @@ view HireScreen(id: Text) at "/hires/{id}" in Shell {
   live hire = await Server.hires.one(id)
   live progress = await Server.board.one(id)
   live candidates = await Server.picking.candidates(id)
+  live calendar = await Server.calendars.of_hire(id)
 
   <title>{@hire.name}</title>
   <HireHeader hire={@hire}/>
   <PairingCard hire={@progress}/>
+  if @calendar.buddy is not none {
+    <section><h2>"The calendar that they see"</h2><CalendarGrid calendar={@calendar}/></section>
+  }
   if @progress.status is not :finished {
     <RankingTable hire={@progress} candidates={@candidates}/>
   }

@@ -7,6 +7,7 @@ import widgets/menus
 import widgets/toasts
 import widgets/tooltips
 import ../../src/account
+import ../../src/calendars
 import ./sign_in { SignInAgain }
 
 // Goes around every screen.
@@ -31,6 +32,7 @@ pub view Lobby(children: view()) in Layout { <main class="flow narrow">children(
 pub view Shell(children: view()) in Layout {
   live name = await Server.account.my_name()
   live is_coordinator = await Server.account.is_coordinator()
+  live is_starting = await Server.calendars.is_starting()
 
   task live { await Server.follow_changes() }
 
@@ -38,6 +40,9 @@ pub view Shell(children: view()) in Layout {
     <header>
       <a class="brand" href="/"><Icon name={icons.sunrise}/>"There on Day One"</a>
       <nav>
+        if @is_starting {
+          <NavLink to="first-days"><Icon name={icons.calendar_heart}/>"My first days"</NavLink>
+        }
         if @is_coordinator {
           <NavLink to="hires"><Icon name={icons.door_open}/>"New hires"</NavLink>
           <NavLink to="buddies"><Icon name={icons.users}/>"Buddies"</NavLink>

@@ -6,4 +6,4 @@ button {
 button:enabled:hover { box-shadow: inset 0 0 0 1px var(--primary) }
 button:disabled:not(.day-one) { opacity: .45 }
 button[aria-pressed=true] { background: var(--primary-wash); color: var(--primary-text) }
-button.day-one { background: var(--sun); color: #3b2405 }
+button.day-one { background: var(--sun); color: var(--on-sun) }

@@ -1,0 +1,61 @@
+// A new hire's first weeks, with who will be there on each office day. On a phone it's a list.
+import locale
+import time { Date }
+import ../../share/weekdays { Weekday }
+import ../../src/calendars { Calendar, Company, Day }
+import ./dates
+import ./person { PersonLabel }
+
+pub view CalendarGrid(calendar: Calendar) {
+  live width = if calendar.days.any(day => day.date.weekday() > 5) { 7 } else { 5 }
+
+  <ol class="calendar" class.with-weekend={@width == 7}>
+    for weekday in Weekday.all[..@width] {
+      <li class="weekday" aria-hidden="true">{weekday.short_name}</li>
+    }
+    for date in dates.whole_weeks(calendar.span) key date.day_number() {
+      if calendar.days.find_where(day => day.date == date) is some(index) {
+        <OfficeDay
+          number={index + 1}
+          day={calendar.days[index]}
+          today={calendar.today}
+          buddy={calendar.buddy?.name else ""}
+        />
+      } else if date.weekday() <= @width {
+        <li class="other-day" aria-hidden="true">{locale.date(date, :month_and_day)}</li>
+      }
+    }
+  </ol>
+}
+
+view OfficeDay(number: Int, day: Day, today: Date, buddy: Str) {
+  <li
+    class="office-day"
+    class.gap={day.company is :stand_in(_) | :nobody}
+    class.past={day.date < today}
+    aria-current={if day.date == today { "date" }}
+  >
+    <div class="when">
+      <b>
+        if day.date == today { "Today" } else { "{dates.short(day.date)}" }
+      </b>
+      <span class.first={number == 1}>"Day {number}"</span>
+    </div>
+    <Who company={day.company} buddy={buddy}/>
+  </li>
+}
+
+view Who(company: Company, buddy: Str) {
+  match company {
+    :undecided => <small class="muted">"In the office"</small>
+    :buddy => <PersonLabel name={buddy} detail="Buddy"/>
+    :stand_in(other) => {
+      <PersonLabel name={other.name} detail="Suggested stand-in"/>
+      <small class="absence">"{buddy} is away"</small>
+    }
+    :nobody => {
+      <span>"No stand-in is available"</span>
+      <small class="absence">"{buddy} is away"</small>
+    }
+  }
+}
