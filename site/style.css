@@ -16,7 +16,11 @@
 }
 
 .pair { display: grid; grid-template-columns: repeat(auto-fit, minmax(10rem, 1fr)); gap: 1rem }
-.columns { align-items: start }
+.columns { --column-width: 22rem; align-items: start }
+.card-grid { display: grid; grid-template-columns: repeat(auto-fill, minmax(min(100%, 26rem), 1fr)); gap: 1rem; align-items: start }
+.facts > * + *::before { content: "·"; margin-inline: .5em }
+.flow > section { border-top: 1px solid var(--border) }
+.card.stack > p { margin: 0; overflow-wrap: anywhere }
 
 .sign-in { width: 100%; max-width: 24rem; margin-inline: auto }
 .signed-out { visibility: hidden }
@@ -25,5 +29,3 @@
 .sign-in-again > .row { order: -1 }
 .sign-in-again::backdrop { background: var(--background) }
 fieldset[name=code] { display: contents }
-.facts > * + *::before { content: "·"; margin-inline: .5em }
-.card-grid { display: grid; grid-template-columns: repeat(auto-fill, minmax(min(100%, 26rem), 1fr)); gap: 1rem; align-items: start }

@@ -29,7 +29,7 @@ view BuddiesScreen() at "/buddies" in Shell {
       <h1>"Buddies"</h1>
       <p>"Volunteers are ranked, and suggested as stand-ins, once you've approved them."</p>
     </hgroup>
-    <data_table.Search table={@table}/>
+    <div><data_table.Search table={@table}/></div>
   </header>
   <Coverage available={@everyone.filter(listed => listed.standing is :available)}/>
   <data_table.Table

@@ -24,7 +24,7 @@ pub view DayOneBadge(presence: [Presence]) {
   if is_in_on_day_one(presence) {
     <span class="badge success day-one">"In on day one"</span>
   } else {
-    <span class="badge warning day-one">"Away on day one"</span>
+    <span class="badge danger day-one">"Away on day one"</span>
   }
 }
 

@@ -25,7 +25,7 @@ pub view RankingTable(hire: Progress, candidates: List<Candidate>) {
         <h2>"Who will be there"</h2>
         <p>"Those who are in on day one come first, and then those who share the most days."</p>
       </hgroup>
-      <data_table.Search table={@table}/>
+      <div><data_table.Search table={@table}/></div>
     </header>
     <data_table.Table
       table={@table}
