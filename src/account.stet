@@ -1,5 +1,5 @@
 // Joining, signing in, and a user's own account.
-import calls
+import calls { Edit }
 import server/backend { Password, Session, User }
 import ../share/joining { anyone_may_join }
 import ./account_mail
@@ -8,7 +8,7 @@ import ./state { Contact, database, State }
 
 pub type UserName = state.UserName
 
-export query my_name(user: User, db: State) -> Text { db.contact(user.id).name }
+export query my_name(user: User, db: State) -> UserName { db.contact(user.id).name }
 
 export query is_coordinator(user: User) -> Bool { user.role >= Role.coordinator.rank() }
 export query is_admin(user: User) -> Bool { user.role >= Role.admin.rank() }
@@ -37,6 +37,13 @@ export mutation sign_in(edit session: Session, email: Text, password: Password) 
   safe to repeat
 
   backend.sign_in(edit session, email, password, database)
+}
+
+export mutation rename(user: User, edit db: State, change: Edit<UserName>) -> UserName {
+  var contact = db.contact(user.id)
+  contact.name = change.over(contact.name)
+  db.contacts.put(user.id, contact)
+  contact.name
 }
 
 export mutation change_password(

@@ -91,3 +91,13 @@ test "a sign-out clears every tab" with scenarios, test_tabs {
     expect tab.is_visible("Sign in") and not tab.is_visible("ann")
   })
 }
+
+test "someone corrects their own name" with scenarios, test_tabs {
+  play(() => {
+    ann = joined("ann")
+    tab = ann.open_tab("/account")
+    tab.type("Your name", "Ann Lee")
+    tab.click("Change name")
+    expect ann.send(Server.account.my_name()) == "Ann Lee"
+  })
+}

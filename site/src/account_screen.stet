@@ -1,13 +1,27 @@
 // A user's own account.
+import editing { Draft }
 import ../../src/account
 import ./form_parts { Field }
 import ./layout { Shell }
 
 view AccountScreen() at "/account" in Shell {
-  var is_changed = false
+  live name = await Server.account.my_name()
+  var draft = Draft.of(@name)
 
   <title>"Your account"</title>
   <h1>"Your account"</h1>
+  <div class="columns">
+    <form class="card" edits={edit @draft} key={1} on.submit={await Server.account.rename(form)}>
+      <Field label="Your name" value={edit @draft} required autocomplete="name"/>
+      <button>"Change name"</button>
+    </form>
+    <PasswordForm/>
+  </div>
+}
+
+view PasswordForm() {
+  var is_changed = false
+
   <form
     class="card"
     on.submit={
@@ -31,7 +45,7 @@ view AccountScreen() at "/account" in Shell {
       required
       autocomplete="new-password"
     />
-    <button class="primary">"Change password"</button>
+    <button>"Change password"</button>
     <p role="status">
       if @is_changed { "Your password has been changed." }
     </p>
