@@ -1,8 +1,10 @@
 // Who may see and do what. Queries and mutations get their rows from these functions, and don't
 // test the user themselves. An export that takes `Staff` is only for coordinators and admins.
 import calls
+import time { Date }
 import server/backend { Staff, Tx, User }
 import server/private_rows
+import ./roster
 import ./state { Absence, Hire, Profile, State, Volunteer }
 
 // ## Your own schedule
@@ -16,6 +18,10 @@ pub fn own_volunteer(db: State, user: User) -> Volunteer {
 
 pub fn own_absences(db: State, user: User) -> List<Absence> {
   db.volunteers.get(user.id)?.absences else []
+}
+
+pub fn own_passes(db: State, user: User) -> List<Date> {
+  db.volunteers.get(user.id)?.passes else []
 }
 
 // No other function can look inside a reason, which main.stet claims.
@@ -45,4 +51,21 @@ pub fn hires_of_buddy(db: State, user: User) -> Map<Text, Hire> {
 pub fn hire_of_buddy(db: State, tx: Tx, id: Str) -> Hire {
   if db.hires.get(id) is some(found) and found.pairing.buddy_id() == tx.user_id { return found }
   fail calls.not_found("That request is no longer open.")
+}
+
+// A stand-in is only told the coming days that they're suggested for, and each new hire's name.
+pub fn stand_in_days(db: State, user: User, today: Date) -> List<(Date, Text)> {
+  var days = List<(Date, Text)>()
+  if not db.approvals.has(user.id) { return days }
+  for row in db.hires.all() {
+    (id, new_hire) = (row.key(), row.value())
+    if new_hire.span().last < today { continue }
+    for gap in roster.gaps(db, id, new_hire) {
+      if today <= gap.day and gap.stand_in_id == user.id {
+        days.push((gap.day, db.contact(id).name))
+      }
+    }
+  }
+
+  days
 }

@@ -10,6 +10,7 @@ pub data Availability {
   weekdays: List<Weekday>,
   time_off: List<Span> = [],
   commitments: List<Span> = [],
+  passes: List<Date> = [],
 }
 
 pub fn Availability.is_in(self, day: Date) -> Bool {

@@ -13,6 +13,7 @@ pub fn one(db: State, buddy_id: Str, hire_id: Str) -> Availability {
     name: db.contact(buddy_id).name,
     weekdays: volunteer.profile.weekdays,
     time_off: volunteer.absences.map(absence => absence.span),
+    passes: volunteer.passes,
   }
 
   for row in db.hires.all_with_key(it => it.buddy, buddy_id) {

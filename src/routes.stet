@@ -5,6 +5,7 @@ import ./account
 import ./account_mail
 import ./board
 import ./calendars
+import ./cover
 import ./hires
 import ./people
 import ./picking
@@ -27,6 +28,7 @@ pub fn add(edit router: backend.Router) {
   account.add_routes(edit router)
   board.add_routes(edit router)
   calendars.add_routes(edit router)
+  cover.add_routes(edit router)
   hires.add_routes(edit router)
   people.add_routes(edit router)
   picking.add_routes(edit router)

@@ -32,7 +32,8 @@ pub data Profile {
 // The reason for an absence isn't here, but in `State.reasons`.
 pub data Absence { id: Text, span: Span }
 
-pub data Volunteer { profile: Profile, absences: List<Absence> = [] }
+// `passes` has the days on which they won't stand in, though they're in the office.
+pub data Volunteer { profile: Profile, absences: List<Absence> = [], passes: List<Date> = [] }
 
 // What a coordinator says about a new hire. The note tells them what to do on day one.
 pub data Details { job: Line = "", note: Paragraph = "", plan: Plan }

@@ -1,7 +1,9 @@
 // A buddy's home: the requests to answer, and the new hires that they've accepted.
+import ../../src/cover
 import ../../src/pool { Standing }
 import ../../src/requests { Request }
 import ../../src/schedule
+import ./cover_list { CoverList }
 import ./dates
 import ./layout { Shell }
 import ./person { PersonLabel }
@@ -10,6 +12,7 @@ import ./request_card { RequestCard }
 view BuddyingScreen() at "/buddying" in Shell {
   live standing = await Server.schedule.standing()
   live mine = await Server.requests.mine()
+  live my_cover = await Server.cover.mine()
   live current = @mine.filter(request => not request.is_over)
   live earlier = @mine.filter(request => request.is_over and request.terms.is_accepted)
 
@@ -28,6 +31,7 @@ view BuddyingScreen() at "/buddying" in Shell {
     title="Your new hires"
     shown={@current.filter(it => it.terms.is_accepted)}
   />
+  <CoverList mine={@my_cover}/>
   if not @earlier.is_empty() {
     <section id="earlier">
       <h2>"People you've welcomed"</h2>

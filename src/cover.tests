@@ -1,0 +1,35 @@
+import test_tabs { css }
+import server/scenarios { wait }
+import ./calendars { Office, companions, mayas_office }
+import ./main { play }
+import ./scenes { march }
+
+with scenarios
+
+test "a stand-in sees their days, and passing on one hands it to the next best" with test_tabs {
+  play(() => {
+    Office { maya, bo, .. } = mayas_office()
+    tab = bo.client.open_tab("/buddying")
+    expect tab.texts(css("#cover .person b")) == ["Maya", "Maya", "Maya"]
+    expect tab.texts(css("#cover .person small")) == ["Thu, Mar 11", "Tue, Mar 16", "Thu, Mar 18"]
+
+    tab.click("Pass on Thu, Mar 11")
+    tab.click("Pass on Tue, Mar 16")
+    expect companions(maya) == "buddy buddy Cy nobody nobody Bo buddy buddy Cy buddy"
+    tab.click("Undo Thu, Mar 11")
+    expect companions(maya) == "buddy buddy Bo nobody nobody Bo buddy buddy Cy buddy"
+  })
+}
+
+test "nobody passes on a day that's over, or that isn't theirs" {
+  play(() => {
+    Office { bo, .. } = mayas_office()
+    wait(24h * 15)
+    expect bo.client.send(Server.cover.mine()).duties.map(duty => duty.day)
+      == [march(16), march(18)]
+    for day in [11, 25] {
+      expect bo.client.send(Server.cover.pass(march(day))) fails e
+        and e.message == "You're no longer the stand-in on that day."
+    }
+  })
+}
