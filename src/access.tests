@@ -3,9 +3,10 @@ import server/scenarios { anonymous }
 import server/two_worlds
 import ./account { joined, signed_in }
 import ./calendars { Office, mayas_office }
+import ./cover
 import ./main { play }
 import ./people { invited }
-import ./scenes { accepting, asking, buddy, march, new_hire, volunteered }
+import ./scenes { Actor, accepting, asking, buddy, march, new_hire, volunteered }
 import ./time_off
 
 // This fails if a user can see or change what's another's, or use what's only for staff. It finds
@@ -71,15 +72,16 @@ const only_for_admins = """
 fn set_up_users(name: Str) -> Customer {
   (signed_out, admin) = (joined("old-{name}"), signed_in("admin"))
   user = buddy(admin, name, [:monday])
-  hire = new_hire(admin, "hire-{name}", 8)
+  (hire, helper) = hire_and_stand_in(admin, name)
   user.client.send(Server.time_off.add(march(9), none, "{name}'s secret"))
   expect signed_out.post("/_calls/sign_out", "").status() == 204
   ((clerk, _), (leaver, leaver_id)) =
     (invited("clerk-{name}", :coordinator), invited("left-{name}", :coordinator))
   admin.send(asking(admin, hire.id, user.id))
   user.client.send(accepting(user, hire.id))
+  helper.client.send(Server.cover.pass(helper.client.send(Server.cover.mine()).duties[0].day))
   Customer {
-    people: [user.client, hire.client],
+    people: [user.client, hire.client, helper.client],
     staff: [copy admin, copy clerk],  // They may see every user's data.
     staff_only: [
       "/_calls/people/*", "/_calls/pool/*", "/_calls/hires/*", "/_calls/calendars/of_hire",
@@ -88,4 +90,13 @@ fn set_up_users(name: Str) -> Customer {
     refused: [(signed_out, "/_calls/account/my_name"), (clerk, only_for_admins)],
     leavers: [(leaver, admin.new_call(Server.people.set_disabled(leaver_id, true)))],
   }
+}
+
+// Stand-ins come from the whole office. So that each user's is only suggested to their own new
+// hire, they're off while the other's starts.
+fn hire_and_stand_in(admin: scenarios.TestClient, name: Str) -> (Actor, Actor) {
+  (start, other_start) = if name == access_test.names[0] { (1, 29) } else { (29, 1) }
+  helper = buddy(admin, "helper-{name}", [:tuesday])
+  helper.client.send(Server.time_off.add(march(other_start), march(other_start).plus_days(25), ""))
+  (new_hire(admin, "hire-{name}", start), helper)
 }
