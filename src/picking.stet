@@ -80,9 +80,11 @@ export mutation ask(
     fail calls.invalid("They aren't available as a buddy.")
   }
 
+  // Another coordinator has made the same choice.
+  if hire.pairing.buddy_id() == buddy_id { return }
+
   pairing.check_unchanged(hire.pairing)
   offer.check_unchanged(offer_from(roster.one(db, buddy_id, hire_id), hire))
-  if hire.pairing.buddy_id() == buddy_id { fail calls.invalid("They've already been asked.") }
   if db.clash_name(buddy_id, hire_id, hire.span()) is some(name) {
     fail calls.invalid("They've accepted {name}, whose first ten days overlap these.")
   }

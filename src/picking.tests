@@ -47,6 +47,17 @@ test "a choice is refused if what it rested on has changed" {
   })
 }
 
+test "asking the same buddy a second time doesn't undo their yes" {
+  play(() => {
+    admin = signed_in("admin")
+    (ann, maya) = (buddy(admin, "Ann", [:monday]), add_hire(admin, "Maya", 8))
+    late = asking(admin, maya, ann.id)
+    pair(admin, maya, ann)
+    admin.send(late)
+    expect ann.client.send(Server.requests.mine())[0].terms.is_accepted
+  })
+}
+
 test "a request can be taken back, but not from a screen that shows another" {
   play(() => {
     admin = signed_in("admin")
