@@ -90,6 +90,7 @@ export mutation ask(
   }
 
   hire.pairing = :asked(buddy_id)
+  hire.asked_by = tx.user_id
   hire.declined_by.retain(id => id != buddy_id)
   db.hires.put(hire_id, hire)
 }

@@ -7,6 +7,7 @@ import ./board
 import ./calendars
 import ./cover
 import ./hires
+import ./notices
 import ./people
 import ./picking
 import ./pool
@@ -40,6 +41,7 @@ pub fn add(edit router: backend.Router) {
   backend.add_sign_out(edit router, database)
   router.background(() => account_mail.send_codes(database))
   router.background(() => account_mail.send_links(database))
+  router.background(() => notices.send_queued())
 }
 
 // Says who sent each request.

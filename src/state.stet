@@ -8,6 +8,7 @@ import server/store
 import ../share/plan { Plan }
 import ../share/span { Span }
 import ../share/weekdays { Weekdays }
+import ./notices
 import ./roles { Role }
 
 // A form shows the message that follows each `where`.
@@ -48,8 +49,14 @@ pub fn Pairing.buddy_id(self) -> Text? {
   }
 }
 
-// `declined_by` has the buddies who said no, or stepped down.
-pub data Hire { details: Details, pairing: Pairing = :open, declined_by: List<Text> = [] }
+// `asked_by` is the coordinator who last asked someone, and `declined_by` has the buddies who said
+// no, or stepped down.
+pub data Hire {
+  details: Details,
+  pairing: Pairing = :open,
+  asked_by: Text = "",
+  declined_by: List<Text> = [],
+}
 
 pub fn Hire.days(self) -> List<Date> { @details.plan.days() }
 pub fn Hire.span(self) -> Span { @details.plan.span() }
@@ -126,6 +133,10 @@ pub State is saved_state.Stored {
   keeps_members = true
   keeps_jobs = true
   staff_role = Role.coordinator.rank()  // The lowest rank for an export that takes `Staff`.
+
+  fn add_to_change(before: State, edit after: State, edit tx: saved_state.Tx) {
+    notices.queue(before, after, edit tx)
+  }
 
   // This runs after every change, whichever mutation, job or sign-up made it. If a rule is broken,
   // nothing is saved.

@@ -11,6 +11,10 @@ fn hire_from(start: Int, pairing: Pairing) -> Hire {
 // who starts on the last of them, and Omar, who starts a day later.
 fn sample_state() -> State {
   var sample = State {}
+  for id in ["ann", "maya", "noor", "omar"] {
+    sample.contacts.insert(id, Contact { name: id, email: "{id}@example.com" })
+  }
+
   sample.volunteers.insert("ann", Volunteer { profile: Profile { weekdays: [:monday] } })
   sample.reasons.insert("1", Private<Line>("ann", "Dentist"))
   sample.hires.insert("maya", hire_from(8, :accepted("ann")))
