@@ -1,5 +1,7 @@
-// What the server saves, and the rules that it follows. Rows are held in memory, and each change is
-// synced to a log on disk before the reply is sent.
+// What the server saves. Rows are held in memory, and each change is synced to a log on disk before
+// the reply is sent.
+part rules
+
 import time { Date }
 import server/members
 import server/private_rows { Private }
@@ -123,92 +125,7 @@ pub const store_options: saved_state.Options = saved_state.Options {
   members: members.Options {
     token_transport: :cookie,
     names: :confirmed_emails,
-    // So that an admin who leaves can be removed by another. Any admin can then demote or disable
-    // the rest, so say that in your README.
+    // So that an admin who leaves can be removed by another.
     top_role: Role.admin.rank(),
   },
-}
-
-pub State is saved_state.Stored {
-  keeps_members = true
-  keeps_jobs = true
-  staff_role = Role.coordinator.rank()  // The lowest rank for an export that takes `Staff`.
-
-  fn add_to_change(before: State, edit after: State, edit tx: saved_state.Tx) {
-    notices.queue(before, after, edit tx)
-  }
-
-  // This runs after every change, whichever mutation, job or sign-up made it. If a rule is broken,
-  // nothing is saved.
-  fn rules(before: State, after: State, edit tx: saved_state.Tx) {
-    // A new table won't compile until it's listed here. Give it a rule, or write `name: _`.
-    State { contacts, volunteers, hires, approvals, reasons, time_zone: _ } = after
-    is_coordinator = tx.role >= Role.coordinator.rank()
-
-    only_own_contact = contacts.all_changes(before.contacts, (id, _, _) => id == tx.user_id)
-    tx.guard_rule(
-      "only a coordinator can set someone else's name",
-      is_coordinator or only_own_contact,
-    )
-
-    same_approvals = approvals.all_changes(before.approvals, (_, _, _) => false)
-    tx.guard_rule("only a coordinator can approve a volunteer", is_coordinator or same_approvals)
-
-    only_own_schedule = volunteers.all_changes(before.volunteers, (id, _, _) => id == tx.user_id)
-    tx.guard_rule("only you can change your office days and time off", only_own_schedule)
-
-    only_own_reasons = reasons.all_old_rows(before.reasons, reason => reason.owner == tx.user_id)
-      and reasons.all_new_values(before.reasons, reason => reason.owner, id => id == tx.user_id)
-    tx.guard_rule("only you can say why you're away", only_own_reasons)
-
-    same_details = hires.all_changes(before.hires, (_, was, now) => was?.details == now?.details)
-    tx.guard_rule(
-      "only a coordinator can add, change or remove a new hire",
-      is_coordinator or same_details,
-    )
-
-    only_answers = hires.all_changes(before.hires, (_, was, now) => {
-      was?.pairing == now?.pairing or is_answer_from(tx.user_id, was, now)
-    })
-
-    tx.guard_rule("only a coordinator chooses whom to ask", is_coordinator or only_answers)
-
-    has_consent = hires.all_changes(before.hires, (_, was, now) => is_agreed(tx.user_id, was, now))
-    tx.guard_rule("a buddy was asked, and accepted those very days", has_consent)
-  }
-
-  // A release also tests these on the rows that it starts with.
-  fn invariants(before: State, after: State, edit checks: saved_state.Checks) {
-    not_own_buddy = after.hires.all_changes(before.hires, (id, _, now) => {
-      hire = now else return true
-      hire.pairing.buddy_id() != id
-    })
-
-    checks.guard_rule("nobody is their own buddy", not_own_buddy)
-
-    no_overlap = after.hires.all_changes(before.hires, (id, _, now) => {
-      hire = now else return true
-      :accepted(buddy_id) = hire.pairing else return true
-      after.clash(buddy_id, id, hire.span()) is none
-    })
-
-    checks.guard_rule("nobody has two new hires whose first ten days overlap", no_overlap)
-  }
-}
-
-// Whether the user was the chosen buddy, and has just said yes or no.
-fn is_answer_from(user_id: Str, was: Hire?, now: Hire?) -> Bool {
-  previous = was else return false
-  hire = now else return false
-  previous.pairing.buddy_id() == user_id
-    and (hire.pairing == :open or hire.pairing == :accepted(user_id))
-}
-
-// Whether the new hire's buddy, if they now have one, has agreed to their days.
-fn is_agreed(user_id: Str, was: Hire?, now: Hire?) -> Bool {
-  hire = now else return true
-  :accepted(buddy_id) = hire.pairing else return true
-  previous = was else return false
-  is_accepting = previous.pairing == :asked(buddy_id) and buddy_id == user_id
-  previous.days() == hire.days() and (is_accepting or previous.pairing == hire.pairing)
 }

@@ -42,7 +42,7 @@ export mutation add(
   id = tx.new_id()
   volunteer.absences.push(Absence { id, span })
   db.volunteers.put(user.id, volunteer)
-  db.reasons.put(id, Private(user.id, reason))
+  db.reasons.insert(id, Private(user.id, reason))
 }
 
 fn check_span(span: Span, today: Date) {
@@ -57,10 +57,12 @@ fn check_span(span: Span, today: Date) {
 
 // Time off is never edited, so its id says all that the user saw.
 export mutation remove(user: User, edit db: State, id: Text) {
+  if access.own_reason(db, user, id) is none {
+    fail calls.not_found("That time off has already been removed.")
+  }
+
   var volunteer = access.own_volunteer(db, user)
-  position = volunteer.absences.find_where(absence => absence.id == id)
-    else fail calls.not_found("That time off has already been removed.")
-  _ = volunteer.absences.remove(position)
+  volunteer.absences.retain(absence => absence.id != id)
   db.volunteers.put(user.id, volunteer)
   db.reasons.remove(id)
 }

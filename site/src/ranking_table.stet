@@ -61,7 +61,7 @@ view AskCell(hire: Progress, candidate: Candidate) {
   live decision = calls.deciding_on(candidate.offer)
 
   fn ask() {
-    // The question is about the pairing as it is now, which may change while that's open.
+    // allow(unchecked-edit): if this has a buddy in it, the question below names them.
     pairing = Seen.of(hire.pairing)
     doubts = doubts_about(hire, candidate)
     if doubts.is_empty()

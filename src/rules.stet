@@ -1,0 +1,94 @@
+// The rules that every change has to pass, whichever mutation, job or sign-up made it. Each is
+// proved for all of them, and is also tested before the change is saved.
+part of state
+
+pub State is saved_state.Stored {
+  keeps_members = true
+  keeps_jobs = true
+  staff_role = Role.coordinator.rank()  // The lowest rank for an export that takes `Staff`.
+
+  fn add_to_change(before: State, edit after: State, edit tx: saved_state.Tx) {
+    notices.queue(before, after, edit tx)
+  }
+
+  fn rules(before: State, after: State, edit tx: saved_state.Tx) {
+    // A new table won't compile until it's listed here. Give it a rule, or write `name: _`.
+    State { contacts, volunteers, hires, approvals, reasons, time_zone: _ } = after
+    is_coordinator = tx.role >= Role.coordinator.rank()
+
+    may_name =
+      is_coordinator or contacts.all_changes(before.contacts, (id, _, _) => id == tx.user_id)
+    kept_names = tx.keeps_rule("only a coordinator can set someone else's name", may_name)
+    proved require kept_names
+
+    may_approve = is_coordinator or approvals.all_changes(before.approvals, (_, _, _) => false)
+    kept_approvals = tx.keeps_rule("only a coordinator can approve a volunteer", may_approve)
+    proved require kept_approvals
+
+    own_days = volunteers.all_changes(before.volunteers, (id, _, _) => id == tx.user_id)
+    kept_days = tx.keeps_rule("only you can change your office days and time off", own_days)
+    proved require kept_days
+
+    own_reasons = reasons.all_old_rows(before.reasons, reason => reason.owner == tx.user_id)
+      and reasons.all_new_values(before.reasons, reason => reason.owner, id => id == tx.user_id)
+    kept_reasons = tx.keeps_rule("only you can say why you're away", own_reasons)
+    proved require kept_reasons
+
+    may_edit = is_coordinator
+      or hires.all_changes(before.hires, (_, was, now) => was?.details == now?.details)
+    kept_hires = tx.keeps_rule("only a coordinator can add, change or remove a new hire", may_edit)
+    proved require kept_hires
+
+    may_pair = is_coordinator
+      or hires.all_changes(before.hires, (_, was, now) => is_just_an_answer(tx.user_id, was, now))
+    kept_pairings = tx.keeps_rule("only a coordinator chooses whom to ask", may_pair)
+    proved require kept_pairings
+
+    has_consent = hires.all_changes(before.hires, (_, was, now) => is_agreed(tx.user_id, was, now))
+    kept_consent = tx.keeps_rule("a buddy was asked, and accepted those very days", has_consent)
+    proved require kept_consent
+  }
+
+  // A release also tests these on the rows that it starts with, all of which then count as new.
+  fn invariants(before: State, after: State, edit checks: saved_state.Checks) {
+    not_self = after.hires.all_changes(before.hires, (id, was, now) => {
+      is_own_buddy(id, was) or not is_own_buddy(id, now)
+    })
+
+    kept_not_self = checks.keeps_rule("nobody is their own buddy", not_self)
+    proved require kept_not_self
+
+    no_overlap = after.hires.all_changes(before.hires, (id, was, now) => {
+      hire = now else return true
+      :accepted(buddy_id) = hire.pairing else return true
+      is_unchanged = was is some(previous)
+        and previous.pairing == hire.pairing
+        and previous.span() == hire.span()
+      is_unchanged or after.clash(buddy_id, id, hire.span()) is none
+    })
+
+    kept_no_overlap =
+      checks.keeps_rule("nobody has two new hires whose first ten days overlap", no_overlap)
+    proved require kept_no_overlap
+  }
+}
+
+fn is_own_buddy(id: Str, row: Hire?) -> Bool { row is some(hire) and hire.pairing.buddy_id() == id }
+
+// Whether the pairing is as it was, or else the user is the chosen buddy and has said yes or no.
+fn is_just_an_answer(user_id: Str, was: Hire?, now: Hire?) -> Bool {
+  previous = was else return false
+  hire = now else return false
+  if hire.pairing == previous.pairing { return true }
+  previous.pairing.buddy_id() == user_id
+    and (hire.pairing == :open or hire.pairing == :accepted(user_id))
+}
+
+// Whether the new hire's buddy, if they now have one, has agreed to their days.
+fn is_agreed(user_id: Str, was: Hire?, now: Hire?) -> Bool {
+  hire = now else return true
+  :accepted(buddy_id) = hire.pairing else return true
+  previous = was else return false
+  is_accepting = previous.pairing == :asked(buddy_id) and buddy_id == user_id
+  previous.days() == hire.days() and (is_accepting or previous.pairing == hire.pairing)
+}
