@@ -2,7 +2,7 @@ import test_tabs { css }
 import server/scenarios { wait }
 import ./account { signed_in }
 import ./main { play }
-import ./scenes { add_hire, asking, buddy, pair, take_off }
+import ./scenes { add_hire, asking, buddy, move_start, pair, take_off }
 import ./people
 
 with scenarios
@@ -62,6 +62,18 @@ test "when a buddy leaves the company, their new hire needs another" {
     (ann, maya) = (buddy(admin, "Ann", [:monday]), add_hire(admin, "Maya", 8))
     pair(admin, maya, ann)
     admin.send(Server.people.set_disabled(ann.id, true))
+    expect admin.send(Server.board.one(maya)).status is :needs_buddy
+  })
+}
+
+test "a start that's put off isn't offered to a buddy who has left since" {
+  play(() => {
+    admin = signed_in("admin")
+    (ann, maya) = (buddy(admin, "Ann", [:monday]), add_hire(admin, "Maya", 1))
+    pair(admin, maya, ann)
+    wait(24h * 22)
+    admin.send(Server.people.set_disabled(ann.id, true))
+    move_start(admin, maya, 29)
     expect admin.send(Server.board.one(maya)).status is :needs_buddy
   })
 }

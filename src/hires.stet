@@ -8,7 +8,7 @@ import ./account { UserName }
 import ./account_mail
 import ./office
 import ./people
-import ./state { Hire, State }
+import ./state { Hire, Pairing, State }
 
 pub type Details = state.Details
 pub data NewHire { id: Text, name: Text, email: Text, details: Details }
@@ -59,14 +59,18 @@ export mutation update(
   details = change.over(hire.details)
   if details.plan.days() != hire.days() {
     check_not_over(details.plan, office.today(db, tx.now))
-
-    // The buddy agreed to other days, and may have someone else on these.
-    if hire.pairing is :accepted(buddy_id) { hire.pairing = :asked(buddy_id) }
+    hire.pairing = asked_again(db, hire.pairing)
   }
 
   hire.details = details
   db.hires.put(id, hire)
   details
+}
+
+// The buddy agreed to other days, and may have someone else on the new ones. If the old days were
+// over, they may even have left since.
+fn asked_again(db: State, pairing: Pairing) -> Pairing {
+  if pairing.buddy_id() is some(id) and db.approvals.has(id) { :asked(id) } else { :open }
 }
 
 // Their account stays.

@@ -31,6 +31,15 @@ test "nobody is ranked or asked who is waiting, on a break, gone, or the new hir
   })
 }
 
+test "a volunteer who hasn't started yet is away until they do" {
+  play(() => {
+    admin = signed_in("admin")
+    _ = (buddy(admin, "Noor", [:monday]), add_hire(admin, "Noor", 15))
+    presence = admin.send(Server.picking.candidates(add_hire(admin, "Maya", 8)))[0].offer.presence
+    expect presence.filter(it => it.is_in).map(it => it.day.day) == [15, 22, 29]
+  })
+}
+
 test "a choice is refused if what it rested on has changed" {
   play(() => {
     admin = signed_in("admin")

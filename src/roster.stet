@@ -1,5 +1,6 @@
 // Reads from the saved rows what matching needs to know.
 import time { Date }
+import ../share/span { Span }
 import ./availability { Availability }
 import ./pool
 import ./stand_in
@@ -14,6 +15,11 @@ pub fn one(db: State, buddy_id: Str, hire_id: Str) -> Availability {
     weekdays: volunteer.profile.weekdays,
     time_off: volunteer.absences.map(absence => absence.span),
     passes: volunteer.passes,
+  }
+
+  // A volunteer who is a new hire too isn't in the building before their own start.
+  if db.hires.get(buddy_id) is some(own) and own.details.plan.start.plus_days(-1) is some(eve) {
+    buddy.time_off.push(Span { first: time.date(Moment.epoch()), last: eve })
   }
 
   for row in db.hires.all_with_key(it => it.buddy, buddy_id) {
