@@ -18,7 +18,8 @@
 .pair { display: grid; grid-template-columns: repeat(auto-fit, minmax(10rem, 1fr)); gap: 1rem }
 .columns { --column-width: 22rem; align-items: start }
 .card-grid { display: grid; grid-template-columns: repeat(auto-fill, minmax(min(100%, 26rem), 1fr)); gap: 1rem; align-items: start }
-.facts > * + *::before { content: "·"; margin-inline: .5em }
+.facts > * { display: inline-block }
+.facts > :not(:last-child)::after { content: "·"; margin-inline: .5em }
 .flow > section { border-top: 1px solid var(--border) }
 .card.stack > p { margin: 0; overflow-wrap: anywhere }
 

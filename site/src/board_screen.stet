@@ -32,7 +32,7 @@ view BoardScreen(edit finished: Bool = false) at "/hires" in Shell {
       <button aria-pressed={not @finished} on.click={@finished = false}>"Current"</button>
       <button aria-pressed={@finished} on.click={@finished = true}>"Finished"</button>
     </div>
-    <div class="end"><data_table.Search table={@table}/></div>
+    <div class="end search"><data_table.Search table={@table}/></div>
   </div>
   <data_table.Table table={@table} label="New hires" empty="There's nobody here yet.">
     view cell(hire, field) { <HireCell hire={hire} field={field}/> }

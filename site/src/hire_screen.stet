@@ -54,8 +54,10 @@ view HireHeader(hire: NewHire) {
         <span>{hire.email}</span>
       </p>
     </hgroup>
-    <a class="button" href="/hires/{hire.id}/edit">"Edit"</a>
-    <button class="ghost" on.click={await remove()}>"Remove"</button>
+    <div class="row">
+      <a class="button" href="/hires/{hire.id}/edit">"Edit"</a>
+      <button class="ghost" on.click={await remove()}>"Remove"</button>
+    </div>
   </header>
 }
 
