@@ -1,0 +1,134 @@
+#!/usr/bin/env python3
+"""Fills the built server with a large office, and checks its answers against plain Python."""
+import datetime, http.client, json, os, random, re, subprocess, tempfile, time, uuid
+
+BUDDY_COUNT, HIRE_COUNT = 80, 300
+WEEKDAYS = ["monday", "tuesday", "wednesday", "thursday", "friday", "saturday", "sunday"]
+PASSWORD = "a-long-password"
+PORT = int(os.environ["PORT"])
+rng = random.Random(1)
+
+
+class Client:
+    def __init__(self, email):
+        self.cookie = ""
+        self.call("account/sign_in", email=email, password=PASSWORD)
+
+    def call(self, export, **arguments):
+        result, cookie = post(export, arguments, self.cookie)
+        self.cookie = cookie or self.cookie
+        return result
+
+
+def post(export, arguments, cookie=""):
+    connection = http.client.HTTPConnection("127.0.0.1", PORT, timeout=30)
+    connection.request("POST", f"/_calls/{export}", json.dumps(arguments), {
+        "content-type": "application/json",
+        "origin": f"http://127.0.0.1:{PORT}",
+        "idempotency-key": str(uuid.uuid4()),
+        "cookie": cookie,
+    })
+    reply = connection.getresponse()
+    body = reply.read()
+    assert reply.status < 300, (export, reply.status, body)
+    cookies = reply.headers.get_all("set-cookie") or []
+    return json.loads(body or "null"), "; ".join(line.split(";")[0] for line in cookies)
+
+
+def wait_for_log(log, pattern):
+    for _ in range(3000):
+        with open(log) as lines:
+            if found := re.search(pattern, lines.read(), re.DOTALL):
+                return found
+        time.sleep(0.01)
+    raise TimeoutError(pattern)
+
+
+def dates_from(days_ahead, count):
+    return [datetime.date.today() + datetime.timedelta(days_ahead + n) for n in range(count)]
+
+
+def on_weekdays(dates, weekdays):
+    return [str(date) for date in dates if WEEKDAYS[date.weekday()] in weekdays]
+
+
+def add_buddy(admin, log, name):
+    email = f"{name}@example.com"
+    admin.call("people/invite", name=name, email=email, role="member")
+    code = wait_for_log(log, rf'to "{email}".*?reset#(\w+)"')[1]
+    post("reset/set_password", {"code": code, "password": PASSWORD})
+
+    buddy, weekdays = Client(email), rng.sample(WEEKDAYS[:5], rng.randint(1, 3))
+    buddy.call("schedule/save_profile", change={"was": None, "now": {"weekdays": weekdays}})
+    buddy.days_in, buddy.spans = set(on_weekdays(dates_from(0, 500), weekdays)), []
+    for _ in range(8):
+        off = [str(date) for date in dates_from(rng.randint(2, 365), rng.randint(1, 14))]
+        buddy.call("time_off/add", first=off[0], last=off[-1], reason="Private")
+        buddy.days_in -= set(off)
+    return buddy
+
+
+def add_hire(admin, name):
+    dates, weekdays = dates_from(rng.randint(2, 365), 70), rng.sample(WEEKDAYS[:6], rng.randint(2, 5))
+    details = {"plan": {"start": str(dates[0]), "weekdays": weekdays}}
+    hire_id = admin.call("hires/add", name=name, email=f"{name}@example.com", details=details)
+    return hire_id, [str(dates[0])] + on_weekdays(dates[1:], weekdays)[:9]
+
+
+def check_ranking(ranking, buddies, days):
+    assert sorted(candidate["name"] for candidate in ranking) == sorted(buddies)
+    scores = []
+    for candidate in ranking:
+        buddy = buddies[candidate["name"]]
+        scores.append((days[0] in buddy.days_in, len(buddy.days_in & set(days))))
+        is_busy = any(first <= days[-1] and days[0] <= last for first, last in buddy.spans)
+        assert is_busy == bool(candidate.get("busy_with"))
+    assert scores == sorted(scores, reverse=True)
+
+
+def check_calendar(calendar, buddies, chosen, days):
+    assert [day["date"] for day in calendar["days"]] == days
+    for day in calendar["days"]:
+        present = [name for name, buddy in buddies.items() if day["date"] in buddy.days_in]
+        if day["date"] in chosen.days_in:
+            assert day["company"] == "buddy"
+        elif present:
+            assert day["company"]["stand_in"]["name"] in present
+        else:
+            assert day["company"] == "nobody"
+
+
+def run_office(log):
+    wait_for_log(log, "listening on")
+    admin = Client("admin@example.com")
+    buddies = {f"buddy{n}": add_buddy(admin, log, f"buddy{n}") for n in range(BUDDY_COUNT)}
+    for listed in admin.call("pool/list"):
+        admin.call("pool/approve", id=listed["id"])
+
+    for n in range(HIRE_COUNT):
+        hire_id, days = add_hire(admin, f"hire{n}")
+        ranking = admin.call("picking/candidates", hire_id=hire_id)
+        check_ranking(ranking, buddies, days)
+        best = next(candidate for candidate in ranking if not candidate.get("busy_with"))
+        admin.call("picking/ask", hire_id=hire_id, pairing="open", offer=best["offer"])
+        chosen = buddies[best["name"]]
+        chosen.call("requests/accept", seen={"hire_id": hire_id, "days": days, "is_accepted": False})
+        chosen.spans.append((days[0], days[-1]))
+        check_calendar(admin.call("calendars/of_hire", id=hire_id), buddies, chosen, days)
+
+    for client, export in [(admin, "board/list"), (chosen, "cover/mine")]:
+        began = time.monotonic()
+        client.call(export)
+        print(f"{export} took {time.monotonic() - began:.3f} s")
+
+
+with tempfile.TemporaryDirectory() as folder, open(f"{folder}/log", "w") as log:
+    server = subprocess.Popen([os.environ["PROGRAM"]], stderr=log, env={
+        "PORT": str(PORT), "DATA": f"{folder}/data", "SMTP": "log", "TIME_ZONE": "Europe/Berlin",
+        "ADMIN_EMAIL": "admin@example.com", "ADMIN_PASSWORD": PASSWORD,
+    })
+    try:
+        run_office(log.name)
+    finally:
+        server.terminate()
+        server.wait()
