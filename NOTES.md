@@ -12,7 +12,7 @@
 4. Nobody becomes a buddy unless a coordinator asked them and they accepted those very days.
 5. Nobody is their own buddy.
 6. Only the person who is away can see why.
-7. A suggested stand-in is in the office on that day, and there is one whenever anyone is available.
+7. A suggested stand-in is in the office on that day, and there is one whenever an available volunteer is in and hasn't passed on that day.
 8. Only you can change your office days and your time off.
 9. Only a coordinator can add, change or remove a new hire, or approve a volunteer.
 
@@ -21,10 +21,23 @@
 |-|-|-|
 | Anyone who has joined | Their own schedule | Volunteers, by entering their office days and time off |
 | An approved volunteer | Also the new hires that they've been asked to take or have accepted, and the days on which they're the suggested stand-in | Accepts, declines or steps down, and passes on a stand-in day |
-| A new hire | Their own ten days, their buddy once that's accepted, whether the buddy is in on each day, and the stand-ins | |
+| A new hire | Their own ten days, their buddy once that's accepted, whether the buddy is in on each day, and the stand-ins, with the desk and email address of each | |
 | A coordinator | Every new hire, ranking and calendar, and each volunteer's office days and dates off | Adds new hires, asks buddies, approves volunteers, and invites or disables members |
 | An admin | The same as a coordinator | Also gives roles |
 
 ## Other rules
 - The start date is always the first of the ten office days, whatever its weekday.
 - A new hire sees "away" both for time off and for a day that their buddy doesn't usually come in.
+- A coordinator can skip or add single days, up to 40 of each. The app doesn't know public holidays.
+- A volunteer is available once they're approved, unless they're on a break. Only those who are available are ranked or stand in. A break doesn't end the requests and new hires that they already have.
+- A volunteer who is a new hire too counts as away until their own start date.
+- A tie in the ranking goes to whoever is free, then to whoever has accepted fewer new hires, and then by name.
+- A buddy who has accepted overlapping days keeps their place in the ranking, but can't be asked. One who is away on day one can be asked, after a warning.
+- A new hire has one request at a time. A buddy may have several that overlap, and can accept only one of them.
+- If a new hire's ten days change, their buddy is asked again. If the buddy's schedule changes, they stay the buddy, and the board warns if they'll miss day one.
+- A stand-in is preferably someone with no new hire of their own then, and next whoever covers the most of the buddy's days away. Suggestions follow everyone's schedules, so they can change. Standing in isn't accepting, so it may overlap.
+- Someone who has already started can be added, and buddies can be asked, answer or be released, until the tenth day has passed.
+- A buddy sees a new hire's email address only after accepting.
+- Time off that's already over can't be added. A volunteer can have 200 entries.
+- A buddy is emailed when they're asked or released, a new hire when a buddy accepts, and the coordinator who asked when the buddy declines, steps down or is released by someone else. Nobody is emailed about what they did themselves, or about standing in.
+- Disabling an account removes that person as a new hire, takes back their approval, and releases them from every new hire who hasn't finished.

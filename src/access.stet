@@ -1,5 +1,5 @@
-// Who may see and do what. Queries and mutations get their rows from these functions, and don't
-// test the user themselves. An export that takes `Staff` is only for coordinators and admins.
+// Who may see and do what. Every test of who the user is belongs here. An export that takes `Staff`
+// is only for coordinators and admins, who may read every row but the reasons for time off.
 import calls
 import time { Date }
 import server/backend { Staff, Tx, User }

@@ -71,6 +71,7 @@ pub HireIndexes is store.Indexes<Text, Hire> {
   }
 }
 
+// access.stet says who may see these rows.
 pub type State {
   pub contacts: store.Table<Text, Contact> = store.Table(),                         // by user id
   pub volunteers: store.Table<Text, Volunteer> = store.Table(),                     // by user id
