@@ -37,15 +37,22 @@ test "the board shows where each new hire stands, and adds them up" with test_ta
   })
 }
 
+fn totals(admin: scenarios.TestClient) -> List<Text> {
+  tab = admin.open_tab("/hires")
+  shown = tab.texts(css(".stats dd"))
+  tab.close()
+  shown
+}
+
 test "a new hire is under way after day one, and finished after day ten" with test_tabs {
   play(() => {
     admin = signed_in("admin")
     maya = add_hire(admin, "Maya", 1)
     pair(admin, maya, buddy(admin, "Ann", [:monday]))
-    expect admin.send(Server.board.one(maya)).status is :ready
+    expect totals(admin) == ["0", "0", "1", "0"]
     for days in [1, 20] {
       wait(24h * days)
-      expect admin.send(Server.board.one(maya)).status is :under_way
+      expect totals(admin) == ["0", "0", "0", "1"]
     }
 
     wait(24h)
@@ -61,6 +68,7 @@ test "when a buddy leaves the company, their new hire needs another" {
     admin = signed_in("admin")
     (ann, maya) = (buddy(admin, "Ann", [:monday]), add_hire(admin, "Maya", 8))
     pair(admin, maya, ann)
+    wait(24h * each(0, 28))  // The later one is Maya's tenth day.
     admin.send(Server.people.set_disabled(ann.id, true))
     expect admin.send(Server.board.one(maya)).status is :needs_buddy
   })

@@ -81,6 +81,21 @@ test "a request can be taken back, but not from a screen that shows another" {
   })
 }
 
+test "an unanswered request doesn't cost a place, and is only mentioned where it overlaps"
+    with test_tabs {
+  play(() => {
+    admin = signed_in("admin")
+    (ann, _) = (buddy(admin, "Ann", [:monday]), buddy(admin, "Bo", [:monday]))
+    for id in [add_hire(admin, "Noor", 1), add_hire(admin, "Omar", 30)] {
+      admin.send(asking(admin, id, ann.id))
+    }
+
+    tab = admin.open_tab("/hires/{add_hire(admin, "Maya", 8)}")
+    expect tab.texts(css("#ranking .person b")) == ["Ann", "Bo"]
+    expect tab.texts(css(".ask small")) == ["Also asked for Noor"]
+  })
+}
+
 test "nobody is asked or released once the ten days have passed" {
   play(() => {
     admin = signed_in("admin")
