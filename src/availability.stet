@@ -14,6 +14,11 @@ pub data Availability {
 }
 
 pub fn Availability.is_in(self, day: Date) -> Bool {
+  // Someone is in on each of their usual days that they haven't taken off, and on no other.
+  claim result
+    == (@weekdays.has(weekday_of(day))
+      and every off in @time_off { day < off.first or off.last < day })
+
   // Nobody is expected in the office during their time off, even on its first or last day.
   claim every off in @time_off {
     if off.first <= day and day <= off.last { not result }
@@ -32,5 +37,8 @@ pub fn Availability.is_busy_during(self, span: Span) -> Bool {
 pub data Presence { day: Date, is_in: Bool }
 
 pub fn Availability.presence(self, days: [Date]) -> List<Presence> {
+  claim result.map(it => it.day) == days
+  claim every told in result { told.is_in == @is_in(told.day) }
+
   days.map(day => Presence { day, is_in: @is_in(day) })
 }

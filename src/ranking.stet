@@ -28,7 +28,7 @@ pub fn rank(buddies: [Availability], plan: Plan) -> List<Availability> {
 
 spec fn may_rank_above(upper: Availability, lower: Availability, plan: Plan) -> Bool {
   if upper.is_in(plan.start) == lower.is_in(plan.start) {
-    upper.count_in(plan.days()) >= lower.count_in(plan.days())
+    plan.days().count(day => upper.is_in(day)) >= plan.days().count(day => lower.is_in(day))
   } else {
     upper.is_in(plan.start)
   }
