@@ -1,7 +1,7 @@
 // A new hire's planned office days. The page uses this too, to preview them as they're entered.
 import time { Date }
 import ./span { Span }
-import ./weekdays { weekday_of, Weekdays }
+import ./weekdays { Weekday, weekday_of, Weekdays }
 
 pub const day_count = 10
 
@@ -17,6 +17,9 @@ pub data Plan {
 }
 
 pub fn Plan.is_office_day(self, day: Date) -> Bool {
+  spec is_planned = @weekdays.has(weekday_of(day)) or @added.has(day)
+  claim result == (day == @start or (@start < day and is_planned and not @skipped.has(day)))
+
   if day <= @start { return day == @start }
   not @skipped.has(day) and (@weekdays.has(weekday_of(day)) or @added.has(day))
 }
@@ -26,9 +29,34 @@ pub fn Plan.days(self) -> List<Date> {
   claim result.size == 10 and result[0] == @start
   claim every day in result { @is_office_day(day) }
 
+  // None is repeated, and none is left out before the tenth.
+  claim is_ascending(result)
+  claim every day: Date {
+    if @is_office_day(day) and day <= result[9] { result.has(day) }
+  }
+
+  // Every plan has ten days, however thin or late it is.
+  claim terminates
+  claim never panics
+
   var days: List<Date> = [@start], day: Date = @start
   while days.size < day_count {
+    invariant 1 <= days.size <= day_count and days[0] == @start
+    invariant is_ascending(days) and every found in days { found <= day and @is_office_day(found) }
+    invariant days.size < day_count or days[day_count - 1] == day
+    invariant every earlier: Date {
+      if @is_office_day(earlier) and earlier <= day { days.has(earlier) }
+    }
+
+    // Each week has a usual day, which is either found or skipped. So this takes under a year.
+    invariant next_on(@weekdays[0], day)
+      <= time.epoch_day(@start) + 7 * (days.size + count_through(@skipped, day))
+    decreases 3_000_000 - time.epoch_day(day)
+
+    spec eve = day
     day = day.plus_days(1) else panic("the skipped days run out within a year")
+    proof next_day(eve, day)
+    proof count_grows(@skipped, eve, day)
     if @is_office_day(day) { days.push(day) }
   }
 
@@ -36,4 +64,41 @@ pub fn Plan.days(self) -> List<Date> {
 }
 
 // From the first office day to the tenth.
-pub fn Plan.span(self) -> Span { Span { first: @start, last: @days()[day_count - 1] } }
+pub fn Plan.span(self) -> Span {
+  claim result.first == @start and result.last == @days()[9]
+  claim every day in @days() { result.first <= day and day <= result.last }
+
+  Span { first: @start, last: @days()[day_count - 1] }
+}
+
+pub spec fn is_ascending(days: [Date]) -> Bool {
+  every later in 0..days.size {
+    every earlier in 0..later { days[earlier] < days[later] }
+  }
+}
+
+// ## For the proof of `Plan.days`
+
+// The number of the first day after `day` that falls on `weekday`.
+spec fn next_on(weekday: Weekday, day: Date) -> Int {
+  time.epoch_day(day) + 1 + (Int(weekday) - Int(weekday_of(day)) + 6) % 7
+}
+
+spec fn count_through(days: [Date], last: Date) -> Int { days.count(day => day <= last) }
+
+proof fn count_grows(days: [Date], eve: Date, day: Date) {
+  require eve < day
+  claim count_through(days, day) >= count_through(days, eve) + Int(days.has(day))
+}
+
+proof fn next_day(eve: Date, day: Date) {
+  require eve.plus_days(1) == day
+  claim time.epoch_day(day) == time.epoch_day(eve) + 1
+  claim every other: Date { (other < day) == (other <= eve) }
+
+  time.date_round_trip_from_day(time.epoch_day(eve) + 1)
+  prove every other: Date { (other < day) == (other <= eve) } by {
+    time.epoch_day_is_monotonic(other, day)
+    time.epoch_day_is_monotonic(eve, other)
+  }
+}
