@@ -70,7 +70,60 @@ pub State is saved_state.Stored {
     kept_no_overlap =
       checks.keeps_rule("nobody has two new hires whose first ten days overlap", no_overlap)
     proved require kept_no_overlap
+
+    // The proof can't follow the rule above through a start, so that walks all the rows instead.
+    starts_apart = before.hires.size() > 0 or after.has_no_clash()
+    checks.guard_rule("no saved new hires with the same buddy overlap", starts_apart)
+
+    // So both rules are true of all the saved rows, and not only of those that have just changed.
+    proved require if before.has_no_own_buddy() and checks.have_passed() {
+      after.has_no_own_buddy()
+    }
+
+    proved require if before.has_no_overlap() and checks.have_passed() { after.has_no_overlap() }
   }
+}
+
+pub proof fn new_state_is_valid() {
+  claim State {}.has_no_own_buddy() and State {}.has_no_overlap()
+}
+
+spec fn State.has_no_own_buddy(self) -> Bool {
+  every id: Text {
+    if @hires.row(id) is some(hire) { hire.pairing != :asked(id) and hire.pairing != :accepted(id) }
+  }
+}
+
+// Of any two new hires with the same buddy, one has had their tenth day before the other starts.
+// This doesn't use `clash`, `span` or `overlaps`, so a mistake in one of those can't change it too.
+spec fn State.has_no_overlap(self) -> Bool {
+  every id: Text {
+    every other_id: Text {
+      if id != other_id
+          and @hires.row(id) is some(hire)
+          and @hires.row(other_id) is some(other)
+          and hire.pairing is :accepted(_)
+          and hire.pairing == other.pairing {
+        are_apart(hire.details.plan, other.details.plan)
+      }
+    }
+  }
+}
+
+pub spec fn are_apart(one: Plan, other: Plan) -> Bool {
+  one.days()[9] < other.start or other.days()[9] < one.start
+}
+
+fn State.has_no_clash(self) -> Bool {
+  claim if result { @has_no_overlap() }
+
+  for row in @hires.all() {
+    hire = row.value()
+    :accepted(buddy_id) = hire.pairing else continue
+    if @clash(buddy_id, row.key(), hire.span()) is not none { return false }
+  }
+
+  true
 }
 
 fn is_own_buddy(id: Str, row: Hire?) -> Bool { row is some(hire) and hire.pairing.buddy_id() == id }

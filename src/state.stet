@@ -61,7 +61,12 @@ pub data Hire {
 }
 
 pub fn Hire.days(self) -> List<Date> { @details.plan.days() }
-pub fn Hire.span(self) -> Span { @details.plan.span() }
+
+pub fn Hire.span(self) -> Span {
+  claim result == Span { first: @details.plan.start, last: @details.plan.days()[9] }
+
+  @details.plan.span()
+}
 
 pub data HireIndexes { buddy: store.Index<Text> }
 

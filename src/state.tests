@@ -95,3 +95,12 @@ test "nobody is their own buddy" { expect not may_pair("cy", "omar", :asked("oma
 test "nobody has two new hires whose first ten days overlap" {
   expect not may_pair("ann", "noor", :accepted("ann"))
 }
+
+test "a start refuses saved rows that overlap, and only those" {
+  var saved = sample_state()
+  saved.hires.put("omar", hire_from(30, :accepted("ann")))
+  saved.hires.put("noor", hire_from(29, :accepted("bo")))
+  expect saved.has_no_clash()
+  saved.hires.put("noor", hire_from(29, :accepted("ann")))
+  expect not saved.has_no_clash()
+}
