@@ -3,11 +3,21 @@ import time { Date }
 import ../share/span { Span }
 import ./availability { Availability }
 import ./pool
+import ./saved_facts { has_passed_on, is_available, is_in_office }
 import ./stand_in
 import ./state { Hire, State }
 
+// Whether this says what the saved rows do about a volunteer's name and days.
+pub spec fn is_as_saved(db: State, buddy: Availability) -> Bool {
+  db.contacts.row(buddy.id)?.name == buddy.name
+    and every day: Date { buddy.is_in(day) == is_in_office(db, buddy.id, day) }
+    and every day: Date { buddy.passes.has(day) == has_passed_on(db, buddy.id, day) }
+}
+
 // A volunteer's availability for one new hire, who is therefore not among their commitments.
 pub fn one(db: State, buddy_id: Str, hire_id: Str) -> Availability {
+  claim result.id == buddy_id and is_as_saved(db, result)
+
   volunteer = db.volunteer(buddy_id)
   var buddy = Availability {
     id: buddy_id,
@@ -19,7 +29,7 @@ pub fn one(db: State, buddy_id: Str, hire_id: Str) -> Availability {
 
   // A volunteer who is a new hire too isn't in the building before their own start.
   if db.hires.get(buddy_id) is some(own) and own.details.plan.start.plus_days(-1) is some(eve) {
-    buddy.time_off.push(Span { first: time.date(Moment.epoch()), last: eve })
+    buddy.time_off.push(Span { first: Date { year: 0, month: 1, day: 1 }, last: eve })
   }
 
   for row in db.hires.all_with_key(it => it.buddy, buddy_id) {
@@ -32,11 +42,27 @@ pub fn one(db: State, buddy_id: Str, hire_id: Str) -> Availability {
 
 // Everyone who could be this new hire's buddy or stand-in.
 pub fn all(db: State, hire_id: Str) -> List<Availability> {
+  claim every buddy in result {
+    is_available(db, buddy.id, hire_id) and is_as_saved(db, buddy)
+  }
+
+  claim every id: Text {
+    if is_available(db, id, hire_id) {
+      any buddy in result { buddy.id == id }
+    }
+  }
+
+  claim every later in 0..result.size {
+    every earlier in 0..later { result[earlier].id != result[later].id }
+  }
+
   ids = db.approvals.all().keys().filter(id => is_candidate(db, id, hire_id))
   ids.map(id => one(db, id, hire_id))
 }
 
 pub fn is_candidate(db: State, buddy_id: Str, hire_id: Str) -> Bool {
+  claim result == is_available(db, buddy_id, hire_id)
+
   volunteer = db.volunteers.get(buddy_id) else return false
   buddy_id != hire_id and pool.standing(db, buddy_id, volunteer.profile) is :available
 }

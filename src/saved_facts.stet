@@ -1,0 +1,23 @@
+// What the saved rows mean, in the words of NOTES.md. The claims about replies are written in these
+// terms. None of this is built, and it mustn't call the matching code, or a slip would change both.
+import time { Date }
+import ../share/weekdays { weekday_of }
+import ./state { State }
+
+// It's one of their usual days, they haven't taken it off, and they've started at the company.
+pub spec fn is_in_office(db: State, id: Text, day: Date) -> Bool {
+  volunteer = db.volunteers.row(id) else return false
+  if db.hires.row(id) is some(own) and day < own.details.plan.start { return false }
+  volunteer.profile.weekdays.has(weekday_of(day))
+    and every absence in volunteer.absences { day < absence.span.first or absence.span.last < day }
+}
+
+// They're an approved volunteer who isn't on a break, and isn't the new hire.
+pub spec fn is_available(db: State, id: Text, hire_id: Text) -> Bool {
+  volunteer = db.volunteers.row(id) else return false
+  db.approvals.row(id) is not none and not volunteer.profile.is_paused and id != hire_id
+}
+
+pub spec fn has_passed_on(db: State, id: Text, day: Date) -> Bool {
+  db.volunteers.row(id) is some(volunteer) and volunteer.passes.has(day)
+}
