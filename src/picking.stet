@@ -2,12 +2,14 @@
 import calls { Seen }
 import fields
 import server/backend { Staff, Tx }
+import ../share/plan { Plan }
 import ./access
 import ./availability { Availability }
 import ./hires
 import ./office
 import ./ranking
 import ./roster
+import ./saved_facts { is_available, is_free, is_in_office, is_presence_of, shared_days }
 import ./state { Hire, State }
 
 pub type Pairing = state.Pairing
@@ -31,9 +33,32 @@ pub data Candidate {
 pub Candidate is fields.Fields
 
 export query candidates(staff: Staff, db: State, hire_id: Text) -> List<Candidate> {
+  claim succeeds == (db.hires.row(hire_id) is not none)
+  claim if succeeds { has_everyone_once(db, hire_id, ids_of(result)) }
+  claim if succeeds and db.hires.row(hire_id) is some(saved) {
+    is_in_order(db, saved.details.plan, ids_of(result))
+  }
+
+  claim if succeeds and db.hires.row(hire_id) is some(saved) {
+    every index, shown in result {
+      shown.place == index + 1 and is_truthful(db, hire_id, saved.details.plan, shown)
+    }
+  }
+
+  // The top pick never leaves a new hire alone on a day one that anyone available could cover.
+  claim every id: Text {
+    if succeeds
+        and db.hires.row(hire_id) is some(saved)
+        and is_available(db, id, hire_id)
+        and is_in_office(db, id, saved.details.plan.start) {
+      ids_of(result).first() is some(top) and is_in_office(db, top, saved.details.plan.start)
+    }
+  }
+
   hire = access.hire(db, staff, hire_id)
+  buddies = best_first(db, hire_id, hire.details.plan)
   var ranked = List<Candidate>()
-  for index, buddy in ranking.rank(roster.all(db, hire_id), hire.details.plan) {
+  for index, buddy in buddies {
     ranked.push(Candidate {
       place: index + 1,
       name: buddy.name,
@@ -45,7 +70,28 @@ export query candidates(staff: Staff, db: State, hire_id: Text) -> List<Candidat
     })
   }
 
+  prove ids_of(ranked) == buddies.map(buddy => buddy.id)
   ranked
+}
+
+fn best_first(db: State, hire_id: Str, plan: Plan) -> List<Availability> {
+  claim has_everyone_once(db, hire_id, result.map(buddy => buddy.id))
+  claim is_in_order(db, plan, result.map(buddy => buddy.id))
+  claim every buddy in result { roster.is_as_saved(db, buddy) }
+
+  everyone = roster.all(db, hire_id)
+  buddies = ranking.rank(everyone, plan)
+  prove every buddy in buddies {
+    roster.is_as_saved(db, buddy) and is_available(db, buddy.id, hire_id)
+  }
+
+  prove every buddy in buddies {
+    plan.days().count(day => buddy.is_in(day)) == shared_days(db, buddy.id, plan)
+  } by {
+    count_same(plan.days(), day => buddy.is_in(day), day => is_in_office(db, buddy.id, day))
+  }
+
+  buddies
 }
 
 fn offer_from(buddy: Availability, hire: Hire) -> Offer {
@@ -108,4 +154,35 @@ export mutation release(
   pairing.check_unchanged(hire.pairing)
   hire.pairing = :open
   db.hires.put(hire_id, hire)
+}
+
+// ## What the claims about a ranking mean
+
+spec fn ids_of(ranked: [Candidate]) -> [Text] { ranked.map(shown => shown.offer.buddy_id) }
+
+// Every available volunteer is ranked once, and nobody else is.
+spec fn has_everyone_once(db: State, hire_id: Text, ids: [Text]) -> Bool {
+  ids.all_distinct(id => id) and every id: Text { ids.has(id) == is_available(db, id, hire_id) }
+}
+
+spec fn is_in_order(db: State, plan: Plan, ids: [Text]) -> Bool {
+  every below in 0..ids.size {
+    every above in 0..below { may_be_above(db, plan, ids[above], ids[below]) }
+  }
+}
+
+// Being there on day one decides, and then the number of shared days.
+spec fn may_be_above(db: State, plan: Plan, upper: Text, lower: Text) -> Bool {
+  if is_in_office(db, upper, plan.start) == is_in_office(db, lower, plan.start) {
+    shared_days(db, upper, plan) >= shared_days(db, lower, plan)
+  } else {
+    is_in_office(db, upper, plan.start)
+  }
+}
+
+spec fn is_truthful(db: State, hire_id: Text, plan: Plan, shown: Candidate) -> Bool {
+  id = shown.offer.buddy_id
+  db.contacts.row(id)?.name == shown.name
+    and is_presence_of(db, id, plan, shown.offer.presence)
+    and (shown.busy_with is none) == is_free(db, id, hire_id, plan)
 }

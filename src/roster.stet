@@ -52,9 +52,7 @@ pub fn all(db: State, hire_id: Str) -> List<Availability> {
     }
   }
 
-  claim every later in 0..result.size {
-    every earlier in 0..later { result[earlier].id != result[later].id }
-  }
+  claim result.all_distinct(buddy => buddy.id)
 
   ids = db.approvals.all().keys().filter(id => is_candidate(db, id, hire_id))
   ids.map(id => one(db, id, hire_id))

@@ -1,8 +1,10 @@
 // What the saved rows mean, in the words of NOTES.md. The claims about replies are written in these
 // terms. None of this is built, and it mustn't call the matching code, or a slip would change both.
 import time { Date }
+import ../share/plan { Plan }
 import ../share/weekdays { weekday_of }
-import ./state { State }
+import ./availability { Presence }
+import ./state { are_apart, State }
 
 // It's one of their usual days, they haven't taken it off, and they've started at the company.
 pub spec fn is_in_office(db: State, id: Text, day: Date) -> Bool {
@@ -20,4 +22,24 @@ pub spec fn is_available(db: State, id: Text, hire_id: Text) -> Bool {
 
 pub spec fn has_passed_on(db: State, id: Text, day: Date) -> Bool {
   db.volunteers.row(id) is some(volunteer) and volunteer.passes.has(day)
+}
+
+// How many of the plan's ten days they're in the office.
+pub spec fn shared_days(db: State, id: Text, plan: Plan) -> Int {
+  plan.days().count(day => is_in_office(db, id, day))
+}
+
+// Whether this lists the plan's ten days, and says truly of each whether they're in the office.
+pub spec fn is_presence_of(db: State, id: Text, plan: Plan, presence: [Presence]) -> Bool {
+  presence.map(told => told.day) == plan.days()
+    and every told in presence { told.is_in == is_in_office(db, id, told.day) }
+}
+
+// They've accepted no other new hire whose first ten days overlap the plan's.
+pub spec fn is_free(db: State, id: Text, hire_id: Text, plan: Plan) -> Bool {
+  every other_id: Text {
+    if other_id != hire_id and db.hires.row(other_id) is some(other) and other.pairing == :accepted(id) {
+      are_apart(other.details.plan, plan)
+    }
+  }
 }
