@@ -6,6 +6,7 @@ import ../share/span { Span }
 import ./access
 import ./office
 import ./roster
+import ./saved_facts { can_stand_in, is_in_office }
 import ./state { Hire, State }
 
 pub data Colleague { name: Text, email: Text, team: Text, desk: Text, greeting: Text }
@@ -24,16 +25,26 @@ export query is_starting(user: User, db: State, now: Now) -> Bool {
 }
 
 export query mine(user: User, db: State, now: Now) -> Calendar {
+  claim succeeds == (db.hires.row(user.id) is not none)
+  claim if succeeds and db.hires.row(user.id) is some(saved) {
+    is_calendar_of(db, user.id, saved, result)
+  }
+
   hire =
     access.own_hire(db, user) else fail calls.not_found("You haven't been added as a new hire.")
   calendar_for(db, user.id, hire, now)
 }
 
 export query of_hire(staff: Staff, db: State, now: Now, id: Text) -> Calendar {
+  claim succeeds == (db.hires.row(id) is not none)
+  claim if succeeds and db.hires.row(id) is some(saved) { is_calendar_of(db, id, saved, result) }
+
   calendar_for(db, id, access.hire(db, staff, id), now)
 }
 
 fn calendar_for(db: State, hire_id: Str, hire: Hire, now: Moment) -> Calendar {
+  claim is_calendar_of(db, hire_id, hire, result)
+
   gaps = roster.gaps(db, hire_id, hire)
   buddy = if hire.pairing is :accepted(id) { some(colleague(db, id)) } else { none }
   days = hire.days().map(date => Day {
@@ -56,4 +67,36 @@ fn colleague(db: State, id: Str) -> Colleague {
     desk: profile.desk,
     greeting: profile.greeting,
   }
+}
+
+// ## What the claims about a calendar mean
+
+// It has the new hire's ten days, and names nobody until a buddy has accepted.
+spec fn is_calendar_of(db: State, hire_id: Text, hire: Hire, calendar: Calendar) -> Bool {
+  if calendar.days.map(day => day.date) != hire.details.plan.days() { return false }
+  :accepted(buddy_id) = hire.pairing
+    else return calendar.buddy is none and calendar.days.all(day => day.company is :undecided)
+
+  calendar.buddy is some(shown)
+    and describes(db, buddy_id, shown)
+    and every day in calendar.days { has_right_company(db, hire_id, buddy_id, day) }
+}
+
+spec fn has_right_company(db: State, hire_id: Text, buddy_id: Text, day: Day) -> Bool {
+  if is_in_office(db, buddy_id, day.date) { return day.company is :buddy }
+  match day.company {
+    :undecided | :buddy => false
+    :stand_in(shown) => any id: Text {
+      can_stand_in(db, id, hire_id, day.date) and describes(db, id, shown)
+    }
+    :nobody => every id: Text { not can_stand_in(db, id, hire_id, day.date) }
+  }
+}
+
+spec fn describes(db: State, id: Text, shown: Colleague) -> Bool {
+  contact = db.contacts.row(id) else return false
+  volunteer = db.volunteers.row(id) else return false
+  shown.name == contact.name
+    and shown.email == contact.email
+    and shown.desk == volunteer.profile.desk
 }

@@ -3,7 +3,7 @@ import time { Date }
 import ../share/span { Span }
 import ./availability { Availability }
 import ./pool
-import ./saved_facts { has_passed_on, is_available, is_in_office }
+import ./saved_facts { can_stand_in, has_passed_on, is_available, is_in_office }
 import ./stand_in
 import ./state { Hire, State }
 
@@ -70,9 +70,23 @@ pub data Gap { day: Date, stand_in_id: Text? }
 
 // These aren't saved, so they follow everyone's schedules. There are none until a buddy accepts.
 pub fn gaps(db: State, hire_id: Str, hire: Hire) -> List<Gap> {
+  claim every day: Date {
+    result.any(gap => gap.day == day)
+      == (hire.pairing is :accepted(id) and hire.days().has(day) and not is_in_office(db, id, day))
+  }
+
+  claim every gap in result { is_filled_if_possible(db, hire_id, gap) }
+
   :accepted(buddy_id) = hire.pairing else return []
   buddy = one(db, buddy_id, hire_id)
   days_away = hire.days().filter(day => not buddy.is_in(day))
   everyone = all(db, hire_id)
   days_away.map(day => Gap { day, stand_in_id: stand_in.suggest(everyone, day, days_away)?.id })
+}
+
+pub spec fn is_filled_if_possible(db: State, hire_id: Text, gap: Gap) -> Bool {
+  match gap.stand_in_id {
+    some(id) => can_stand_in(db, id, hire_id, gap.day)
+    none => every id: Text { not can_stand_in(db, id, hire_id, gap.day) }
+  }
 }

@@ -24,6 +24,10 @@ pub spec fn has_passed_on(db: State, id: Text, day: Date) -> Bool {
   db.volunteers.row(id) is some(volunteer) and volunteer.passes.has(day)
 }
 
+pub spec fn can_stand_in(db: State, id: Text, hire_id: Text, day: Date) -> Bool {
+  is_available(db, id, hire_id) and is_in_office(db, id, day) and not has_passed_on(db, id, day)
+}
+
 // How many of the plan's ten days they're in the office.
 pub spec fn shared_days(db: State, id: Text, plan: Plan) -> Int {
   plan.days().count(day => is_in_office(db, id, day))
