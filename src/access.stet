@@ -5,6 +5,7 @@ import time { Date }
 import server/backend { Staff, Tx, User }
 import server/private_rows
 import ./roster
+import ./saved_facts { can_stand_in, is_day_away, may_cover }
 import ./state { Absence, Hire, Profile, State, Volunteer }
 
 // ## Your own schedule
@@ -43,6 +44,10 @@ pub fn own_hire(db: State, user: User) -> Hire? { db.hires.get(user.id) }
 // The new hires whom the user has been asked to take, or has accepted, by id.
 pub fn hires_of_buddy(db: State, user: User) -> Map<Text, Hire> {
   claim every _, found in result { found.pairing.buddy_id() == user.id }
+  claim every id, found in result { db.hires.row(id) == found }
+  claim every id: Text {
+    if db.hires.row(id)?.pairing.buddy_id() == user.id { result.has(id) }
+  }
 
   db.hires.all_with_key(it => it.buddy, user.id).to_map()
 }
@@ -55,17 +60,52 @@ pub fn hire_of_buddy(db: State, tx: Tx, id: Str) -> Hire {
 
 // A stand-in is only told the coming days that they're suggested for, and each new hire's name.
 pub fn stand_in_days(db: State, user: User, today: Date) -> List<(Date, Text)> {
+  claim every duty in result { today <= duty.0 and may_cover(db, user.id, duty.0, duty.1) }
+  claim every id: Text { has_each_suggestion(db, user.id, id, today, result) }
+
   var days = List<(Date, Text)>()
   if not db.approvals.has(user.id) { return days }
   for row in db.hires.all() {
-    (id, new_hire) = (row.key(), row.value())
-    if new_hire.span().last < today { continue }
-    for gap in roster.gaps(db, id, new_hire) {
-      if today <= gap.day and gap.stand_in_id == user.id {
-        days.push((gap.day, db.contact(id).name))
-      }
+    invariant every duty in days { today <= duty.0 and may_cover(db, user.id, duty.0, duty.1) }
+    invariant every done: Text {
+      _rest.rows_left().has(done) or has_each_suggestion(db, user.id, done, today, days)
     }
+
+    id = row.key()
+    days += days_with(db, user.id, id, row.value(), today).map(day => (day, db.contact(id).name))
   }
 
   days
+}
+
+fn days_with(db: State, user_id: Str, hire_id: Str, new_hire: Hire, today: Date) -> List<Date> {
+  claim every day in result {
+    today <= day and is_day_away(db, new_hire, day) and can_stand_in(db, user_id, hire_id, day)
+  }
+
+  claim if roster.gaps(db, hire_id, new_hire) returns gaps {
+    every gap in gaps {
+      if today <= gap.day and gap.stand_in_id == user_id { result.has(gap.day) }
+    }
+  }
+
+  if new_hire.span().last < today { return [] }
+  roster.gaps(db, hire_id, new_hire)
+    .filter(gap => today <= gap.day and gap.stand_in_id == user_id)
+    .map(gap => gap.day)
+}
+
+// Whether `told` has each coming day on which this new hire's calendar suggests the user.
+spec fn has_each_suggestion(
+  db: State,
+  user_id: Text,
+  hire_id: Text,
+  today: Date,
+  told: [(Date, Text)],
+) -> Bool {
+  if db.hires.row(hire_id) is some(saved) and roster.gaps(db, hire_id, saved) returns gaps {
+    every gap in gaps {
+      if today <= gap.day and gap.stand_in_id == user_id { told.any(duty => duty.0 == gap.day) }
+    }
+  }
 }

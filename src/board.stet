@@ -7,6 +7,7 @@ import ./availability { Presence }
 import ./office
 import ./picking { Pairing }
 import ./roster
+import ./saved_facts { is_in_office }
 import ./state { Hire, State }
 
 pub type Status =
@@ -35,16 +36,39 @@ pub Progress is fields.Fields
 
 // The earliest start comes first.
 export query list(_staff: Staff, db: State, now: Now) -> List<Progress> {
+  claim succeeds and every id: Text {
+    result.any(shown => shown.id == id) == (db.hires.row(id) is not none)
+  }
+
+  claim succeeds and every shown in result { is_right_about_day_one(db, shown) }
+
   today = office.today(db, now)
   everyone = db.hires.all().map(row => progress(db, row.key(), row.value(), today))
   everyone.sorted_by(it => (it.start, it.name))
 }
 
 export query one(staff: Staff, db: State, now: Now, id: Text) -> Progress {
+  claim if succeeds { result.id == id and is_right_about_day_one(db, result) }
+
   progress(db, id, access.hire(db, staff, id), office.today(db, now))
 }
 
+// Until day one, a new hire whose buddy has accepted is ready if the buddy will be there, and is
+// flagged if not. Nobody else is called ready.
+spec fn is_right_about_day_one(db: State, shown: Progress) -> Bool {
+  hire = db.hires.row(shown.id) else return false
+  start = hire.details.plan.start
+  if shown.days_to_go >= 0 and hire.pairing is :accepted(id) {
+    shown.status == (if is_in_office(db, id, start) { :ready } else { :away_on_day_one })
+  } else {
+    shown.status is not :ready
+  }
+}
+
 fn progress(db: State, id: Str, hire: Hire, today: Date) -> Progress {
+  claim result.id == id
+  claim if db.hires.row(id) == hire { is_right_about_day_one(db, result) }
+
   buddy = hire.pairing.buddy_id().map(buddy_id => roster.one(db, buddy_id, id))
   Progress {
     id,

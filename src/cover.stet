@@ -4,6 +4,7 @@ import time { Date }
 import server/backend { Now, Tx, User }
 import ./access
 import ./office
+import ./saved_facts { may_cover }
 import ./state { State }
 
 pub data Duty { day: Date, hire_name: Text }
@@ -12,6 +13,14 @@ pub data Duty { day: Date, hire_name: Text }
 pub data Cover { duties: List<Duty>, passed: List<Date> }
 
 export query mine(user: User, db: State, now: Now) -> Cover {
+  claim succeeds
+    and every duty in result.duties { may_cover(db, user.id, duty.day, duty.hire_name) }
+  claim if succeeds
+      and office.today(db, now) returns date
+      and access.stand_in_days(db, user, date) returns days {
+    every day in days { result.duties.any(duty => (duty.day, duty.hire_name) == day) }
+  }
+
   today = office.today(db, now)
   Cover {
     duties: access.stand_in_days(db, user, today)

@@ -8,6 +8,7 @@ import ./availability { Presence }
 import ./hires
 import ./office
 import ./roster
+import ./saved_facts { is_free, is_presence_of }
 import ./state { Hire, State }
 
 // What an answer is about.
@@ -32,24 +33,50 @@ fn terms_of(hire_id: Str, hire: Hire) -> Terms {
 
 // The earliest start comes first.
 export query mine(user: User, db: State, now: Now) -> List<Request> {
-  today = office.today(db, now)
-  var requests = List<Request>()
-  for id, hire in access.hires_of_buddy(db, user) {
-    (contact, terms) = (db.contact(id), terms_of(id, hire))
-    requests.push(Request {
-      terms,
-      name: contact.name,
-      email: if terms.is_accepted { contact.email } else { none },
-      job: hire.details.job,
-      note: hire.details.note,
-      span: hire.span(),
-      presence: roster.one(db, user.id, id).presence(terms.days),
-      busy_with: db.clash_name(user.id, id, hire.span()),
-      is_over: hire.span().last < today,
-    })
+  claim succeeds and every request in result { is_request_to(db, user.id, request) }
+  claim succeeds and every id: Text {
+    if db.hires.row(id) is some(hire)
+        and (hire.pairing == :asked(user.id) or hire.pairing == :accepted(user.id)) {
+      result.any(request => request.terms.hire_id == id)
+    }
   }
 
+  today = office.today(db, now)
+  requests =
+    access.hires_of_buddy(db, user).map((id, hire) => request_for(db, user.id, id, hire, today))
   requests.sorted_by(request => request.span.first)
+}
+
+fn request_for(db: State, buddy_id: Str, hire_id: Str, hire: Hire, today: Date) -> Request {
+  claim result.terms.hire_id == hire_id
+  claim if db.hires.row(hire_id) == hire and hire.pairing.buddy_id() == buddy_id {
+    is_request_to(db, buddy_id, result)
+  }
+
+  (contact, terms) = (db.contact(hire_id), terms_of(hire_id, hire))
+  Request {
+    terms,
+    name: contact.name,
+    email: if terms.is_accepted { contact.email } else { none },
+    job: hire.details.job,
+    note: hire.details.note,
+    span: hire.span(),
+    presence: roster.one(db, buddy_id, hire_id).presence(terms.days),
+    busy_with: db.clash_name(buddy_id, hire_id, hire.span()),
+    is_over: hire.span().last < today,
+  }
+}
+
+// It's for this buddy, it's true to the saved rows, and it has no address until they've accepted.
+spec fn is_request_to(db: State, buddy_id: Text, request: Request) -> Bool {
+  terms = request.terms
+  hire = db.hires.row(terms.hire_id) else return false
+  plan = hire.details.plan
+  hire.pairing == (if terms.is_accepted { :accepted(buddy_id) } else { :asked(buddy_id) })
+    and (terms.is_accepted or request.email is none)
+    and terms.days == plan.days()
+    and is_presence_of(db, buddy_id, plan, request.presence)
+    and (request.busy_with is none) == is_free(db, buddy_id, terms.hire_id, plan)
 }
 
 export mutation accept(_user: User, edit db: State, edit tx: Tx, seen: Seen<Terms>) {

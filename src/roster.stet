@@ -3,7 +3,7 @@ import time { Date }
 import ../share/span { Span }
 import ./availability { Availability }
 import ./pool
-import ./saved_facts { can_stand_in, has_passed_on, is_available, is_in_office }
+import ./saved_facts { can_stand_in, has_passed_on, is_available, is_day_away, is_in_office }
 import ./stand_in
 import ./state { Hire, State }
 
@@ -71,10 +71,10 @@ pub data Gap { day: Date, stand_in_id: Text? }
 // These aren't saved, so they follow everyone's schedules. There are none until a buddy accepts.
 pub fn gaps(db: State, hire_id: Str, hire: Hire) -> List<Gap> {
   claim every day: Date {
-    result.any(gap => gap.day == day)
-      == (hire.pairing is :accepted(id) and hire.days().has(day) and not is_in_office(db, id, day))
+    result.any(gap => gap.day == day) == is_day_away(db, hire, day)
   }
 
+  claim result.all_distinct(gap => gap.day)
   claim every gap in result { is_filled_if_possible(db, hire_id, gap) }
 
   :accepted(buddy_id) = hire.pairing else return []

@@ -4,7 +4,7 @@ import time { Date }
 import ../share/plan { Plan }
 import ../share/weekdays { weekday_of }
 import ./availability { Presence }
-import ./state { are_apart, State }
+import ./state { are_apart, Hire, State }
 
 // It's one of their usual days, they haven't taken it off, and they've started at the company.
 pub spec fn is_in_office(db: State, id: Text, day: Date) -> Bool {
@@ -24,8 +24,24 @@ pub spec fn has_passed_on(db: State, id: Text, day: Date) -> Bool {
   db.volunteers.row(id) is some(volunteer) and volunteer.passes.has(day)
 }
 
+// It's one of the new hire's ten days, and the buddy who has accepted them isn't in.
+pub spec fn is_day_away(db: State, hire: Hire, day: Date) -> Bool {
+  :accepted(buddy_id) = hire.pairing else return false
+  hire.details.plan.days().has(day) and not is_in_office(db, buddy_id, day)
+}
+
 pub spec fn can_stand_in(db: State, id: Text, hire_id: Text, day: Date) -> Bool {
   is_available(db, id, hire_id) and is_in_office(db, id, day) and not has_passed_on(db, id, day)
+}
+
+// They can stand in for a new hire of this name, whose buddy is away on this one of the ten days.
+pub spec fn may_cover(db: State, id: Text, day: Date, hire_name: Text) -> Bool {
+  any hire_id: Text {
+    db.hires.row(hire_id) is some(hire)
+      and db.contacts.row(hire_id)?.name == hire_name
+      and is_day_away(db, hire, day)
+      and can_stand_in(db, id, hire_id, day)
+  }
 }
 
 // How many of the plan's ten days they're in the office.
@@ -42,7 +58,9 @@ pub spec fn is_presence_of(db: State, id: Text, plan: Plan, presence: [Presence]
 // They've accepted no other new hire whose first ten days overlap the plan's.
 pub spec fn is_free(db: State, id: Text, hire_id: Text, plan: Plan) -> Bool {
   every other_id: Text {
-    if other_id != hire_id and db.hires.row(other_id) is some(other) and other.pairing == :accepted(id) {
+    if other_id != hire_id
+        and db.hires.row(other_id) is some(other)
+        and other.pairing == :accepted(id) {
       are_apart(other.details.plan, plan)
     }
   }
