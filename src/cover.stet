@@ -4,7 +4,7 @@ import time { Date }
 import server/backend { Now, Tx, User }
 import ./access
 import ./office
-import ./saved_facts { may_cover }
+import ./saved_facts { has_passed_on, may_cover }
 import ./state { State }
 
 pub data Duty { day: Date, hire_name: Text }
@@ -32,6 +32,12 @@ export query mine(user: User, db: State, now: Now) -> Cover {
 
 // The next best stand-in is then suggested for that day.
 export mutation pass(user: User, edit db: State, edit tx: Tx, day: Date) {
+  claim if succeeds {
+    every date: Date {
+      has_passed_on(db, user.id, date) == (date == day or has_passed_on(old db, user.id, date))
+    }
+  }
+
   today = office.today(db, tx.now)
   if not access.stand_in_days(db, user, today).any(duty => duty.0 == day) {
     fail calls.invalid("You're no longer the stand-in on that day.")
@@ -43,6 +49,12 @@ export mutation pass(user: User, edit db: State, edit tx: Tx, day: Date) {
 }
 
 export mutation undo_pass(user: User, edit db: State, day: Date) {
+  claim if succeeds {
+    every date: Date {
+      has_passed_on(db, user.id, date) == (date != day and has_passed_on(old db, user.id, date))
+    }
+  }
+
   var volunteer = access.own_volunteer(db, user)
   volunteer.passes.retain(other => other != day)
   db.volunteers.put(user.id, volunteer)

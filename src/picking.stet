@@ -119,6 +119,12 @@ export mutation ask(
   pairing: Seen<Pairing>,
   offer: Seen<Offer>,
 ) {
+  // Whoever is asked is the one who was chosen, and is available.
+  claim if succeeds {
+    db.hires.row(hire_id)?.pairing.buddy_id() == offer.value.buddy_id
+      and is_available(db, offer.value.buddy_id, hire_id)
+  }
+
   var hire = access.hire(db, staff, hire_id)
   buddy_id = offer.value.buddy_id
   hires.check_not_over(hire.details.plan, office.today(db, tx.now))

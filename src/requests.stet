@@ -80,6 +80,15 @@ spec fn is_request_to(db: State, buddy_id: Text, request: Request) -> Bool {
 }
 
 export mutation accept(_user: User, edit db: State, edit tx: Tx, seen: Seen<Terms>) {
+  // A buddy can accept if they were asked, have seen the days and are free, and not otherwise.
+  claim if office.today(old db, old tx.now) returns today and not seen.value.is_accepted {
+    succeeds == may_accept(old db, old tx.user_id, seen.value, today)
+  }
+
+  claim if succeeds {
+    db.hires.row(seen.value.hire_id)?.pairing == :accepted(tx.user_id)
+  }
+
   hire_id = seen.value.hire_id
   var hire = hire_to_answer(db, tx, seen)
   if db.clash_name(tx.user_id, hire_id, hire.span()) is some(name) {
@@ -104,4 +113,13 @@ fn hire_to_answer(db: State, tx: Tx, seen: Seen<Terms>) -> Hire {
   seen.check_unchanged(terms_of(hire_id, hire))
   hires.check_not_over(hire.details.plan, office.today(db, tx.now))
   hire
+}
+
+spec fn may_accept(db: State, buddy_id: Text, seen: Terms, today: Date) -> Bool {
+  hire = db.hires.row(seen.hire_id) else return false
+  plan = hire.details.plan
+  hire.pairing == :asked(buddy_id)
+    and seen.days == plan.days()
+    and today <= plan.days()[9]
+    and is_free(db, buddy_id, seen.hire_id, plan)
 }

@@ -6,6 +6,7 @@ import server/private_rows { Private }
 import ../share/span { Span }
 import ./access
 import ./office
+import ./saved_facts { is_in_office }
 import ./state { Absence, Line, State }
 
 pub type Reason = Line
@@ -32,6 +33,14 @@ export mutation add(
   last: Date?,
   reason: Reason,
 ) {
+  // The user is then away on each of those days, and their other days are as they were.
+  claim if succeeds {
+    every day: Date {
+      is_in_office(db, user.id, day)
+        == (is_in_office(old db, user.id, day) and (day < first or (last else first) < day))
+    }
+  }
+
   var volunteer = access.own_volunteer(db, user)
   span = Span { first, last: last else first }
   check_span(span, office.today(db, tx.now))
@@ -57,6 +66,11 @@ fn check_span(span: Span, today: Date) {
 
 // Time off is never edited, so its id says all that the user saw.
 export mutation remove(user: User, edit db: State, id: Text) {
+  claim if succeeds {
+    access.own_absences(db, user)
+      == access.own_absences(old db, user).filter(absence => absence.id != id)
+  }
+
   if access.own_reason(db, user, id) is none {
     fail calls.not_found("That time off has already been removed.")
   }
