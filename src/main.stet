@@ -15,11 +15,13 @@ import server/saved_state
 import ./access
 import ./office
 import ./people
+import ./privacy  // so that its claims are proved
 import ./routes
 import ./state { database }
 
 // Only the person who is away can read why.
 claim never uses private_rows.read_as except [access.own_reason]
+claim never uses private_rows.Private.read_for_index
 
 fn main() {
   system.private_file_modes()  // so that this machine's other users can't read what it saves
