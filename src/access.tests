@@ -1,12 +1,15 @@
+import calls { ExportCall }
 import server/access_test { Customer }
-import server/scenarios { anonymous }
+import server/scenarios { TestClient, anonymous }
 import server/two_worlds
 import ./account { joined, signed_in }
 import ./calendars { Office, mayas_office }
 import ./cover
 import ./main { play }
 import ./people { invited }
-import ./scenes { Actor, accepting, asking, buddy, march, new_hire, volunteered }
+import ./scenes {
+  Actor, accepting, add_hire, asking, buddy, declining, march, new_hire, volunteered,
+}
 import ./time_off
 
 // This fails if a user can see or change what's another's, or use what's only for staff. It finds
@@ -24,13 +27,16 @@ test "each route keeps users apart" with scenarios {
 test "only staff can tell what a member's email address is" with scenarios {
   set_time_limit(5m)
   two_worlds.run(play, worlds => {
-    (admin, bo) = (signed_in("admin"), volunteered("bo", [:monday]))
+    office = mayas_office()
+    outsiders = [office.maya.client, office.bo.client, volunteered("Di", [:monday]), anonymous()]
     _ = worlds.secretly_either(
-      owner: admin,
-      outsiders: [bo, anonymous()],
-      () => admin.post_call(Server.people.invite("Ann", "ann@example.com", :member)),
-      () => admin.post_call(Server.people.invite("Ann", "amy@example.com", :member)),
+      owner: office.admin,
+      outsiders: outsiders,
+      () => office.admin.post_call(Server.people.invite("Eve", "eve@example.com", :member)),
+      () => office.admin.post_call(Server.people.invite("Eve", "eva@example.com", :member)),
     )
+
+    try_each_decision(office, outsiders)
   })
 }
 
@@ -38,13 +44,17 @@ test "nobody else can tell why someone is away, neither their new hire nor an ad
     with scenarios {
   set_time_limit(5m)
   two_worlds.run(play, worlds => {
-    Office { admin, maya, ann, bo, .. } = mayas_office()
+    office = mayas_office()
+    Office { admin, maya, ann, bo, .. } = office
+    outsiders = [maya.client, bo.client, admin, anonymous()]
     _ = worlds.secretly_either(
       owner: ann.client,
-      outsiders: [maya.client, bo.client, admin, anonymous()],
+      outsiders: outsiders,
       () => ann.client.post_call(Server.time_off.add(march(8), none, "Surgery")),
       () => ann.client.post_call(Server.time_off.add(march(8), none, "A job interview")),
     )
+
+    try_each_decision(office, outsiders)
   })
 }
 
@@ -52,13 +62,35 @@ test "nobody else can tell why someone is away, neither their new hire nor an ad
 test "a new hire can't tell time off from a day at home" with scenarios {
   set_time_limit(5m)
   two_worlds.run(play, worlds => {
-    Office { maya, ann, .. } = mayas_office()
+    office = mayas_office()
+    Office { maya, ann, .. } = office
     _ = worlds.secretly(
       owner: ann.client,
       outsiders: [maya.client],
       () => ann.client.post_call(Server.time_off.add(march(10), march(12), "Surgery")),
     )
+
+    try_each_decision(office, [maya.client])
   })
+}
+
+// two_worlds can't make up arguments for these writes. Noor has the same ten days as Maya, so
+// they're all about the days on which Ann is away.
+fn try_each_decision(office: Office, outsiders: [TestClient]) {
+  Office { admin, ann, bo, .. } = office
+  noor = add_hire(admin, "Noor", 8)
+  for outsider in outsiders { _ = outsider.post_call(asking(admin, noor, ann.id)) }
+  send_from_all(admin, outsiders, asking(admin, noor, bo.id))
+  send_from_all(bo.client, outsiders, accepting(bo, noor))
+  send_from_all(bo.client, outsiders, declining(bo, noor))
+  send_from_all(bo.client, outsiders, Server.cover.pass(march(11)))
+  send_from_all(bo.client, outsiders, Server.cover.undo_pass(march(11)))
+}
+
+// The call has to work for `sender`, or the scene would only compare refusals.
+fn send_from_all(sender: TestClient, outsiders: [TestClient], call: ExportCall<()>) {
+  sender.send(call)
+  for outsider in outsiders { _ = outsider.post_call(call) }
 }
 
 // List what a lower role may use after `except`, so that a route that's added later is refused too.
@@ -94,7 +126,7 @@ fn set_up_users(name: Str) -> Customer {
 
 // Stand-ins come from the whole office. So that each user's is only suggested to their own new
 // hire, they're off while the other's starts.
-fn hire_and_stand_in(admin: scenarios.TestClient, name: Str) -> (Actor, Actor) {
+fn hire_and_stand_in(admin: TestClient, name: Str) -> (Actor, Actor) {
   (start, other_start) = if name == access_test.names[0] { (1, 29) } else { (29, 1) }
   helper = buddy(admin, "helper-{name}", [:tuesday])
   helper.client.send(Server.time_off.add(march(other_start), march(other_start).plus_days(25), ""))
