@@ -125,10 +125,11 @@ fn set_up_users(name: Str) -> Customer {
 }
 
 // Stand-ins come from the whole office. So that each user's is only suggested to their own new
-// hire, they're off while the other's starts.
+// hire, they're off while the other's starts. They also top the ranking, since the test asks
+// whoever does, and the user is refused once they've accepted someone.
 fn hire_and_stand_in(admin: TestClient, name: Str) -> (Actor, Actor) {
   (start, other_start) = if name == access_test.names[0] { (1, 29) } else { (29, 1) }
-  helper = buddy(admin, "helper-{name}", [:tuesday])
+  helper = buddy(admin, "helper-{name}", [:monday, :tuesday])
   helper.client.send(Server.time_off.add(march(other_start), march(other_start).plus_days(25), ""))
   (new_hire(admin, "hire-{name}", start), helper)
 }
