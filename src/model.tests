@@ -1,0 +1,329 @@
+// Plays generated steps on the server and on a plain model of NOTES.md, and compares what everyone
+// is sent. That covers what the claims leave out: ties, who is preferred as a stand-in, days that
+// pass, people who leave, and calls that panic. The model mustn't call the server's own helpers.
+import calls { Edit, Seen }
+import time { Date }
+import server/scenarios { TestClient, wait }
+import ../share/plan { Plan }
+import ../share/weekdays { Weekday, Weekdays }
+import ./account { signed_in }
+import ./board
+import ./calendars { companions }
+import ./cover
+import ./hires { Details }
+import ./main { play }
+import ./people
+import ./picking { Offer }
+import ./pool
+import ./scenes { Actor, accepting, buddy, declining, march }
+import ./schedule
+import ./time_off
+
+// With so few people, a buddy is often a new hire too.
+type Who = ann | bo | cy | di | ed
+
+// Days are counted from Monday, March 1.
+type Day = Int where 0 <= it <= 27
+type Length = Int where 1 <= it <= 9
+
+type Step =
+  | set_weekdays(Who, Weekdays)
+  | set_break(Who, Bool)
+  | take_off(Who, first: Day, length: Length)
+  | plan_start(Who, start: Day, weekdays: Weekdays)
+  | ask(hire: Who, buddy: Who)
+  | accept(hire: Who)
+  | decline(hire: Who)
+  | pass_on_next(Who)
+  | leave_and_return(Who)
+  | approve(Who)
+  | wait_a_while
+
+type Steps = List<Step> where 6 <= it.size <= 14
+
+// Ann has accepted Di. She has also been asked to take Ed, who starts on Di's tenth day.
+const opening: List<Step> = [
+  :plan_start(:di, 0, [:monday, :tuesday, :wednesday, :thursday, :friday]),
+  :plan_start(:ed, 11, [:monday, :tuesday, :thursday]),
+  :set_weekdays(:ann, [:monday, :friday]),
+  :ask(:ed, :ann),
+  :ask(:di, :ann),
+  :accept(:di),
+]
+
+test "the server agrees with a plain model" (steps: Steps) with scenarios {
+  set_time_limit(5m)
+  play(() => compare_after_each(steps))
+}
+
+test "the server agrees with the model as days run out, and people come and go" with scenarios {
+  play(() => compare_after_each([
+    :accept(:ed),
+    :pass_on_next(:bo),
+    :take_off(:cy, 8, 1),
+    :set_break(:bo, true),
+    :wait_a_while,
+    :wait_a_while,
+    :decline(:di),
+    :accept(:ed),
+    :plan_start(:ed, 12, [:tuesday, :friday]),
+    :accept(:ed),
+    :leave_and_return(:ann),
+    :ask(:ed, :ann),
+    :approve(:ann),
+    :ask(:ed, :di),
+    :accept(:ed),
+    :plan_start(:di, 20, [:monday]),
+    :leave_and_return(:di),
+  ]))
+}
+
+fn compare_after_each(steps: [Step]) {
+  admin = signed_in("admin")
+  var office = Office { admin, actors: Who.all.map(who => buddy(admin, who.name, usual_days)) }
+  var model = Model { people: Who.all.map(_ => Person {}) }
+  for index, step in opening + steps {
+    expect office.apply(step) == model.apply(step)
+    if index >= opening.size { compare(office, model) }
+  }
+}
+
+fn compare(office: Office, model: Model) {
+  for who in Who.all {
+    actor = office.actor(who)
+    duties = actor.client.send(Server.cover.mine()).duties
+    expect duties.map(it => (it.day, it.hire_name))
+      == model.duties(who).map(((day, hire)) => (date(day), Text(hire.name)))
+    if model.hire(who) is none { continue }
+
+    ranked = office.admin.send(Server.picking.candidates(actor.id))
+    expect ranked.map(it => it.name) == model.ranking(who).map(it => Text(it.name))
+    expect companions(actor) == model.days(who).map(day => model.company(who, day)).join(" ")
+  }
+
+  expect office.admin.send(Server.board.list()).map(it => (it.name, it.buddy)).sorted()
+    == Who.all.filter_map(
+      who => some((Text(who.name), Text((try model.hire(who)).buddy?.name else "")))
+    )
+}
+
+const usual_days: Weekdays = [:tuesday, :thursday]
+
+fn date(day: Int) -> Date { march(1).plus_days(day) else never }
+
+// ## The model
+
+data Hire { days: List<Int>, buddy: Who? = none, is_accepted: Bool = false }
+
+data Person {
+  weekdays: List<Weekday> = usual_days,
+  days_off: List<Int> = [],
+  passes: List<Int> = [],
+  is_approved: Bool = true,
+  is_on_break: Bool = false,
+  hire: Hire? = none,
+}
+
+data Model { people: List<Person>, today: Int = 0 }
+
+fn Model.hire(self, who: Who) -> Hire? { @people[Int(who)].hire }
+fn Model.days(self, hire: Who) -> List<Int> { @hire(hire)?.days else [] }
+fn Model.is_current(self, hire: Who) -> Bool { @days(hire).any(day => day >= @today) }
+
+fn Model.is_in(self, who: Who, day: Int) -> Bool {
+  person = @people[Int(who)]
+  has_started = day >= (@days(who).first() else 0)
+  has_started and person.weekdays.has(Weekday.all[day % 7]) and not person.days_off.has(day)
+}
+
+fn Model.available(self, hire: Who) -> List<Who> {
+  Who.all.filter(
+    who => who != hire and @people[Int(who)].is_approved and not @people[Int(who)].is_on_break
+  )
+}
+
+// The new hires that `who` has accepted, apart from `hire`.
+fn Model.others_of(self, who: Who, hire: Who) -> List<Hire> {
+  others = Who.all.filter(other => other != hire).filter_map(other => @hire(other))
+  others.filter(other => other.is_accepted and other.buddy == who)
+}
+
+fn Model.is_busy(self, who: Who, hire: Who, first: Int, last: Int) -> Bool {
+  @others_of(who, hire).any(other => max(first, other.days[0]) <= min(last, other.days[9]))
+}
+
+fn Model.is_free(self, who: Who, hire: Who) -> Bool {
+  not @is_busy(who, hire, @days(hire)[0], @days(hire)[9])
+}
+
+fn Model.ranking(self, hire: Who) -> List<Who> {
+  days = @days(hire)
+  @available(hire).sorted_by(who => {
+    missed = days.count(day => not @is_in(who, day))
+    (
+      not @is_in(who, days[0]),
+      missed,
+      not @is_free(who, hire),
+      @others_of(who, hire).size,
+      who.name,
+    )
+  })
+}
+
+// In the words that `companions` uses.
+fn Model.company(self, hire: Who, day: Int) -> Text {
+  some(Hire { days, buddy: some(buddy), is_accepted: true }) = @hire(hire) else return "?"
+  if @is_in(buddy, day) { return "buddy" }
+  willing =
+    @available(hire).filter(who => @is_in(who, day) and not @people[Int(who)].passes.has(day))
+  best = willing.min_by(who => {
+    uncovered = days.count(other => not @is_in(buddy, other) and not @is_in(who, other))
+    (@is_busy(who, hire, day, day), uncovered, who.name)
+  })
+
+  best?.name else "nobody"
+}
+
+fn Model.duties(self, who: Who) -> List<(Int, Who)> {
+  all_days = Who.all.flat_map(hire => @days(hire).map(day => (day, hire)))
+  all_days
+    .filter(((day, hire)) => day >= @today and @company(hire, day) == who.name)
+    .sorted_by(it => it.0)
+}
+
+// Returns whether the step is allowed.
+fn Model.apply(edit self, step: Step) -> Bool {
+  match step {
+    :set_weekdays(who, weekdays) => @people[Int(who)].weekdays = weekdays
+    :set_break(who, is_on) => @people[Int(who)].is_on_break = is_on
+    :take_off(who, first, length) => {
+      if first + length <= @today { return false }
+      @people[Int(who)].days_off += List.filled_by(length, n => first + n)
+    }
+    :plan_start(who, start, weekdays) => {
+      weeks = List.filled_by(70, n => start + n)
+      days = weeks.filter(day => day == start or weekdays.has(Weekday.all[day % 7]))[..10].list()
+      if days == @days(who) { return true }
+      if days[9] < @today { return false }
+      was_asked = @hire(who)?.buddy
+      asked = Who.all.first_where(it => it == was_asked and @people[Int(it)].is_approved)
+      @people[Int(who)].hire = Hire { days, buddy: asked }
+    }
+    :ask(hire, who) => {
+      if not @is_current(hire) or not @available(hire).has(who) { return false }
+      if @hire(hire)?.buddy == who { return true }
+      if not @is_free(who, hire) { return false }
+      @pair(hire, who)
+    }
+    :accept(hire) => {
+      who = @hire(hire)?.buddy else return false
+      if not @is_current(hire) or not @is_free(who, hire) { return false }
+      @pair(hire, who, is_accepted: true)
+    }
+    :decline(hire) => {
+      if not @is_current(hire) or @hire(hire)?.buddy is none { return false }
+      @pair(hire, none)
+    }
+    :pass_on_next(who) => {
+      (day, _) = @duties(who).first() else return false
+      @people[Int(who)].passes.push(day)
+    }
+    :leave_and_return(who) => {
+      @people[Int(who)].hire = none
+      @people[Int(who)].is_approved = false
+      for hire in Who.all {
+        if @is_current(hire) and @hire(hire)?.buddy == who { @pair(hire, none) }
+      }
+    }
+    :approve(who) => @people[Int(who)].is_approved = true
+    :wait_a_while => @today += 6
+  }
+
+  true
+}
+
+fn Model.pair(edit self, hire: Who, buddy: Who?, is_accepted: Bool = false) {
+  @people[Int(hire)].hire = Hire { days: @days(hire), buddy, is_accepted }
+}
+
+// ## The same steps on the server
+
+data Office { admin: TestClient, actors: List<Actor> }
+
+fn Office.actor(self, who: Who) -> Actor { @actors[Int(who)] }
+
+// Returns whether the step was allowed. Anything but a plain refusal fails the test.
+fn Office.apply(edit self, step: Step) -> Bool {
+  @send(step) catch refusal {
+    expect refusal.kind is :invalid | :not_found
+    false
+  }
+}
+
+// Returns false if the page would have no button for the step.
+fn Office.send(edit self, step: Step) -> Bool {
+  match step {
+    :set_weekdays(who, weekdays) => @edit_profile(who, profile => { profile.weekdays = weekdays })
+    :set_break(who, is_on) => @edit_profile(who, profile => { profile.is_paused = is_on })
+    :take_off(who, first, length) =>
+      @actor(who).client.send(Server.time_off.add(date(first), date(first + length - 1), ""))
+    :plan_start(who, start, weekdays) => @plan_start(who, Plan { start: date(start), weekdays })
+    :ask(hire, who) => @ask(@actor(hire).id, @actor(who).id)
+    :accept(hire) | :decline(hire) => {
+      id = @actor(hire).id
+      buddy_id = @admin.send(Server.board.one(id)).pairing.buddy_id()
+      asked = @actors.first_where(it => it.id == buddy_id) else return false
+      asked.client.send(
+        if step is :accept(_) { accepting(asked, id) } else { declining(asked, id) }
+      )
+    }
+    :pass_on_next(who) => {
+      client = @actor(who).client
+      duty = client.send(Server.cover.mine()).duties.first() else return false
+      client.send(Server.cover.pass(duty.day))
+    }
+    :leave_and_return(who) => {
+      for is_disabled in [true, false] {
+        @admin.send(Server.people.set_disabled(@actor(who).id, is_disabled))
+      }
+
+      @actors[Int(who)].client = signed_in(who.name)
+    }
+    :approve(who) => @admin.send(Server.pool.approve(@actor(who).id))
+    :wait_a_while => {
+      wait(24h * 6)
+
+      // A session only lasts 30 days.
+      @admin = signed_in("admin")
+      for who in Who.all { @actors[Int(who)].client = signed_in(who.name) }
+    }
+  }
+
+  true
+}
+
+fn Office.edit_profile(self, who: Who, change: fn(edit schedule.Profile)) {
+  client = @actor(who).client
+  saved = client.send(Server.schedule.profile()) else panic("everyone here has volunteered")
+  var edited = copy saved
+  change(edit edited)
+  _ = client.send(Server.schedule.save_profile(Edit.of(some(saved), edited)))
+}
+
+fn Office.plan_start(self, who: Who, plan: Plan) {
+  (id, details) = (@actor(who).id, Details { plan })
+  if @admin.send(Server.board.list()).any(it => it.id == id) {
+    saved = @admin.send(Server.hires.one(id)).details
+    _ = @admin.send(Server.hires.update(id, Edit.of(saved, details)))
+  } else {
+    _ = @admin.send(Server.hires.add(who.name, "{who.name}@example.com", details))
+  }
+}
+
+// This sends the call even for someone who isn't ranked, so that it's the server that refuses.
+fn Office.ask(self, hire_id: Str, buddy_id: Str) {
+  pairing = @admin.send(Server.board.one(hire_id)).pairing
+  offers = @admin.send(Server.picking.candidates(hire_id)).map(it => it.offer)
+  offer = offers.first_where(it => it.buddy_id == buddy_id) else Offer { buddy_id, presence: [] }
+  @admin.send(Server.picking.ask(hire_id, Seen.of(pairing), Seen.of(offer)))
+}
