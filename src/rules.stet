@@ -128,12 +128,13 @@ fn State.has_no_clash(self) -> Bool {
 
 fn is_own_buddy(id: Str, row: Hire?) -> Bool { row is some(hire) and hire.pairing.buddy_id() == id }
 
-// Whether the pairing is as it was, or else the user is the chosen buddy and has said yes or no.
+// Whether the row is as it was, or else the user is the chosen buddy and has said yes or no.
 fn is_just_an_answer(user_id: Str, was: Hire?, now: Hire?) -> Bool {
   previous = was else return false
   hire = now else return false
-  if hire.pairing == previous.pairing { return true }
+  if hire == previous { return true }
   previous.pairing.buddy_id() == user_id
+    and hire.asked_by == previous.asked_by
     and (hire.pairing == :open or hire.pairing == :accepted(user_id))
 }
 

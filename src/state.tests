@@ -80,6 +80,16 @@ test "only a coordinator chooses whom to ask" {
   expect may_pair("ann", "maya", :open) and not may_pair("bo", "maya", :open)
 }
 
+test "a member can't change who is mailed about a request, or mark someone else's as declined" {
+  expect not is_allowed(each("ann", "bo"), current => {
+    _ = current.hires.update("omar", hire => { (hire.asked_by, hire.pairing) = ("bo", :open) })
+  })
+
+  expect not is_allowed("bo", current => {
+    _ = current.hires.update("omar", hire => hire.declined_by.push("ann"))
+  })
+}
+
 test "a buddy was asked, and accepted those very days" {
   expect may_pair("ann", "omar", :accepted("ann"))
   expect not may_pair("cy", "omar", :accepted(each("ann", "cy")))
