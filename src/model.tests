@@ -78,6 +78,16 @@ test "the server agrees with the model as days run out, and people come and go" 
   ]))
 }
 
+test "the server agrees with the model when two new hires share a stand-in" with scenarios {
+  play(() => compare_after_each([
+    :set_weekdays(:cy, [:monday]),
+    :plan_start(:ed, 1, [:tuesday, :thursday]),
+    :ask(:ed, :cy),
+    :accept(:ed),
+    :pass_on_next(:bo),
+  ]))
+}
+
 fn compare_after_each(steps: [Step]) {
   admin = signed_in("admin")
   var office = Office { admin, actors: Who.all.map(who => buddy(admin, who.name, usual_days)) }
