@@ -115,7 +115,7 @@ pub spec fn are_apart(one: Plan, other: Plan) -> Bool {
 }
 
 fn State.has_no_clash(self) -> Bool {
-  claim if result { @has_no_overlap() }
+  claim result == @has_no_overlap()
 
   for row in @hires.all() {
     hire = row.value()
