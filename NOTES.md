@@ -3,6 +3,7 @@
 ## Open questions
 - **When do two people's "first ten days" overlap?** We compare the whole stretch from each one's first office day to their tenth. So someone who comes in on Mondays and someone who comes in on Tuesdays of the same weeks overlap, though they share no date. That's the stricter reading.
 - **May a coordinator see why a buddy is away?** The brief only hides it from new hires. We hide it from everyone, since matching doesn't need it.
+- **Does it matter that a new hire can guess at time off?** They only see "away", but a buddy who is in on one Monday and away on the next has plainly taken it off. We only hide why.
 - **Is there more than one building?** We assume one office, in one time zone.
 
 ## Rules that always hold

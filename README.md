@@ -12,24 +12,34 @@ NOTES.md has the rules, and the open questions.
     stet prove --thorough
     stet test --thorough --scripts    # the scripts need Chromium and Python 3
 
+Most proofs run from the saved rows to the server's reply.
+
 | Proved | Only tested |
 |-|-|
-| A ranking has everyone that it's given. Nobody absent on day one is above somebody present, and shared days decide next | Gathering the volunteers and their schedules, counting the shared days, and showing the order |
-| Nobody counts as present during their time off | That they do on their other usual days, and only on those |
-| A plan gives ten office days, beginning with the start date | That those are the earliest ten, in order |
-| No change gives a buddy two new hires whose first ten days overlap, or makes someone their own buddy | Finding where each stretch of ten days begins and ends, and that a buddy who is free can accept |
-| Nobody becomes a buddy unless they were asked and accepted, or stays one if the days change | Refusing an answer from a screen that's out of date |
-| Only you can change your schedule. Only a coordinator or an admin can edit new hires, ask a buddy or approve a volunteer | Who may see new hires, calendars and schedules |
-| A saved reason for time off can only be read on behalf of the person who gave it | That no reply to anyone else depends on it, and that a new hire can't tell time off from a day at home |
-| A stand-in is in on that day and hasn't passed on it, and one is chosen if any candidate is like that | Finding the candidates and the days that need one, and who is preferred |
+| A volunteer counts as in on exactly their usual days, apart from their time off and any days before their own start | |
+| Every plan gives its earliest ten office days, in order, beginning with the start date | That the plan which a coordinator enters is the one that's saved |
+| A ranking has every available volunteer once, and nobody else. Nobody absent on day one is above somebody present, and shared days decide next. Each row has the right name and days, and says truly whether they're free | How ties are broken, and the rest of each row |
+| In the saved rows, no buddy ever has two new hires whose first ten days overlap, and nobody is their own buddy | |
+| A buddy who was asked can accept exactly when they've seen the current days, are free, and the tenth day hasn't passed. Only an available volunteer can be chosen from the ranking | What today's date is, and that asking, declining and releasing go through |
+| Nobody becomes a buddy unless they were asked and accepted, or stays one if the days change | Refusing a coordinator's choice from a screen that's out of date |
+| A calendar has the new hire's ten days, and names nobody until a buddy accepts. Each day then shows the buddy if they're in. If not, it shows an available volunteer who is in and hasn't passed on that day, whenever there is one | Which stand-in is preferred |
+| A volunteer is told each coming day on which a calendar suggests them, and only days that they could cover | That they aren't also told a day for which someone else was preferred, and the list's order |
+| A buddy is sent all of their requests and nobody else's, with the right days, and no email address before they accept | The rest of each request |
+| The board has every new hire. Until day one, one whose buddy has accepted is ready if the buddy will be there, and flagged if not | Its other statuses and columns, including the count of days that says whether day one has passed |
+| Office days, time off and passes are saved as they're entered, unless they're refused. Changing office days loses no time off | Which entries are refused |
+| Only you can change your schedule. Only a coordinator or an admin can edit new hires, ask a buddy or approve a volunteer | Signing in, and that only coordinators and admins can read rankings, the board, and other people's calendars and schedules |
+| A reason for time off is saved in no other table, and makes no difference to a query's reply or refusal to anyone else. That covers the queries in src/privacy.stet, which today are all that take the State | The same for the People list and for mutations. That time off which changes none of a new hire's days changes nothing that they're sent |
 
-Nothing about the page or the mail is proved. The tests use the page as each kind of person, and cover races, lost replies, crashes and dates that have passed. test/large_office.py compares 300 rankings and calendars from the built server with a plain model.
+The proofs trust Stet's store, and say nothing about a call that panics, as on a missing contact. The rules in src/rules.stet are also checked before each change is saved, and no change may skip their proof. Rows that another release saved aren't proved: the server checks them for overlaps and for someone who is their own buddy, and won't start if it finds one.
+
+Nothing about the page or the mail is proved. The tests use the page as each kind of person, and cover races, lost replies, crashes and dates that have passed. src/access.tests tries each route as the wrong person, and looks for leaks. src/model.tests compares the server with a plain model over generated steps, and test/large_office.py does that for 300 rankings and calendars from the built server.
 
 ## Reading the code
 - src/state.stet has the saved data, src/rules.stet the rules for changing it, and src/access.stet who may see it.
 - share/plan.stet, and availability, ranking and stand_in in src/, do the matching, as pure functions.
+- src/roster.stet reads the saved rows for them. src/saved_facts.stet says what those rows mean, for the claims alone.
 - Most other files in src/ export what the screens in site/src/ call. src/scenes.tests has the tests' helpers.
-- After changing a saved type, run `stet accept`.
+- After changing a saved type, run `stet accept`. After adding a query, list it in src/privacy.stet.
 
 The page uses Stet's look, data table, dialog, menus, toasts, tooltips, avatars and icons. The calendar isn't a data table, since it has no records to sort. Office days are seven checkboxes and not a MultiSelect, so that the whole week shows at once. Current and Finished aren't tabs, since they filter one table.
 
