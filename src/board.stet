@@ -44,6 +44,7 @@ export query list(_staff: Staff, db: State, now: Now) -> List<Progress> {
 
   today = office.today(db, now)
   everyone = db.hires.all().map(row => progress(db, row.key(), row.value(), today))
+  prove every shown in everyone { is_right_about_day_one(db, shown) }
   everyone.sorted_by(it => (it.start, it.name))
 }
 
@@ -56,6 +57,7 @@ export query one(staff: Staff, db: State, now: Now, id: Text) -> Progress {
 // Until day one, a new hire whose buddy has accepted is ready if the buddy will be there, and is
 // flagged if not. Nobody else is called ready.
 spec fn is_right_about_day_one(db: State, shown: Progress) -> Bool {
+  opaque
   hire = db.hires.row(shown.id) else return false
   start = hire.details.plan.start
   if shown.days_to_go >= 0 and hire.pairing is :accepted(id) {

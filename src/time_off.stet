@@ -33,6 +33,12 @@ export mutation add(
   last: Date?,
   reason: Reason,
 ) {
+  claim if succeeds {
+    access.own_absences(db, user).map(absence => absence.span)
+      == access.own_absences(old db, user).map(absence => absence.span)
+        + [Span { first, last: last else first }]
+  }
+
   // The user is then away on each of those days, and their other days are as they were.
   claim if succeeds {
     every day: Date {
