@@ -1,8 +1,10 @@
 import calls { Seen }
-import server/scenarios { checkpoint, last_as_reply, wait }
+import server/scenarios { checkpoint, last_as_reply, set_peer, wait }
 import ./account { signed_in }
 import ./hires
 import ./main { play }
+import ./people { invited }
+import ./picking
 import ./scenes { accepting, asking, buddy, declining, move_start, new_hire, pair }
 
 with scenarios
@@ -45,5 +47,37 @@ test "a buddy is told when their new hire is removed, unless the ten days are ov
       mail_after(() => admin.send(Server.hires.remove(Seen.of(admin.send(Server.hires.one(maya))))))
     expect sent.join("")
       == if days == 21 { "Ann: You're no longer needed as Maya's buddy" } else { "" }
+  })
+}
+
+test "a buddy who has accepted again isn't told afterward that they're no longer needed" {
+  play(() => {
+    admin = signed_in("admin")
+    (ann, maya) = (buddy(admin, "Ann", [:monday]), new_hire(admin, "Maya", 8).id)
+    pair(admin, maya, ann)
+    wait(1m)
+    set_peer("smtp", :down)
+    admin.send(Server.picking.release(maya, Seen.of(:accepted(ann.id))))
+    wait(30m)
+    set_peer("smtp", :ok)
+    pair(admin, maya, ann)
+
+    since = checkpoint()
+    wait(30m)
+    expect not since.outgoing_calls("MAIL").any(sent => sent.body.contains("no longer needed"))
+  })
+}
+
+test "someone who is no longer a coordinator isn't told what became of their request" {
+  play(() => {
+    (admin, (cy, cy_id)) = (signed_in("admin"), invited("cy", :coordinator))
+    (ann, maya) = (buddy(admin, "Ann", [:monday]), new_hire(admin, "Maya", 8).id)
+    pair(cy, maya, ann)
+    admin.send(Server.people.set_role(cy_id, :member))
+
+    since = checkpoint()
+    ann.client.send(declining(ann, maya))
+    wait(1m)
+    expect since.outgoing_calls("MAIL cy@example.com").is_empty()
   })
 }
