@@ -1,11 +1,12 @@
 import calls { Seen }
-import server/scenarios { checkpoint, last_as_reply, set_peer, wait }
+import server/scenarios { TestClient, checkpoint, last_as_reply, set_peer, wait }
 import ./account { signed_in }
+import ./board { Progress }
 import ./hires
 import ./main { play }
 import ./people { invited }
 import ./picking
-import ./scenes { accepting, asking, buddy, declining, move_start, new_hire, pair }
+import ./scenes { Actor, accepting, add_hire, asking, buddy, declining, move_start, new_hire, pair }
 
 with scenarios
 
@@ -80,4 +81,104 @@ test "someone who is no longer a coordinator isn't told what became of their req
     wait(1m)
     expect since.outgoing_calls("MAIL cy@example.com").is_empty()
   })
+}
+
+// ## Mail that's late
+
+type Buddy = ann | bo
+
+type Step =
+  | ask(Buddy)
+  | accept
+  | decline
+  | release
+  | move_start
+  | remove_and_add
+  | set_coordinator(Bool)
+  | let_mail_through
+
+type Steps = List<Step> where 4 <= it.size <= 12
+
+// Cy does the asking for Maya, for as long as she's a coordinator.
+data Office { admin: TestClient, cy: Actor, buddies: List<Actor>, maya: Text }
+
+test "however late the mail is, it's true when it arrives, and nobody is left out" (steps: Steps) {
+  set_time_limit(5m)
+  play(() => {
+    (admin, (client, id)) = (signed_in("admin"), invited("cy", :coordinator))
+    office = Office {
+      admin,
+      cy: Actor { id, client },
+      buddies: Buddy.all.map(who => buddy(admin, who.name, [:monday])),
+      maya: new_hire(admin, "Maya", 8).id,
+    }
+
+    var known = office.progress()
+    set_peer("smtp", :down, optional: true)
+    for step in [Step.ask(:ann)] + steps + [Step.let_mail_through] {
+      office.apply(step, edit known)
+    }
+  })
+}
+
+fn Office.progress(self) -> Progress { @admin.send(Server.board.one(@maya)) }
+
+fn Office.is_cy_coordinator(self) -> Bool { @cy.client.send(Server.account.is_coordinator()) }
+
+// `known` is how things stood when mail last got through.
+fn Office.check_mail_since(self, known: Progress) {
+  since = checkpoint()
+  set_peer("smtp", :ok)
+  wait(15m)
+  set_peer("smtp", :down, optional: true)
+
+  now = @progress()
+  for who in Buddy.all {
+    (id, sent) = (@buddies[Int(who)].id, since.outgoing_calls("MAIL {who.name}@example.com"))
+    is_asked = sent.any(it => it.body.contains("You've been asked"))
+    is_released = sent.any(it => it.body.contains("no longer needed"))
+    if is_asked { expect now.pairing == :asked(id) }
+    if is_released { expect now.pairing.buddy_id() != id }
+    if now.pairing == :asked(id) and known.pairing != now.pairing { expect is_asked }
+    if known.pairing.buddy_id() == id and now.pairing.buddy_id() != id { expect is_released }
+  }
+
+  has_buddy = not since.outgoing_calls("MAIL maya@example.com").is_empty()
+  if has_buddy { expect now.pairing is :accepted(_) }
+  if now.pairing is :accepted(_) and known.pairing != now.pairing { expect has_buddy }
+
+  if not since.outgoing_calls("MAIL admin@example.com").is_empty() { expect now.pairing is :open }
+  if not since.outgoing_calls("MAIL cy@example.com").is_empty() {
+    expect now.pairing is :open and @is_cy_coordinator()
+  }
+}
+
+fn Office.apply(self, step: Step, edit known: Progress) {
+  now = @progress()
+  match step {
+    :ask(who) => {
+      asker = if @is_cy_coordinator() { @cy.client } else { @admin }
+      ranked = asker.send(Server.picking.candidates(@maya))
+      chosen = ranked.first_where(it => it.name == who.name) else panic("both are available")
+      asker.send(Server.picking.ask(@maya, Seen.of(now.pairing), Seen.of(chosen.offer)))
+    }
+    :accept | :decline => {
+      asked = @buddies.first_where(it => it.id == now.pairing.buddy_id()) else return
+      asked.client.send(
+        if step is :accept { accepting(asked, @maya) } else { declining(asked, @maya) }
+      )
+    }
+    :release => @admin.send(Server.picking.release(@maya, Seen.of(now.pairing)))
+    :move_start => move_start(@admin, @maya, now.start.day + 1)
+    :remove_and_add => {
+      @admin.send(Server.hires.remove(Seen.of(@admin.send(Server.hires.one(@maya)))))
+      _ = add_hire(@admin, "Maya", now.start.day)
+    }
+    :set_coordinator(is_on) =>
+      @admin.send(Server.people.set_role(@cy.id, if is_on { :coordinator } else { :member }))
+    :let_mail_through => {
+      @check_mail_since(known)
+      known = now
+    }
+  }
 }
