@@ -7,13 +7,15 @@ import server/mail
 import server/saved_state { Tx }
 import ./mail_settings { Mailer }
 import ./office
+import ./roles { Role }
 import ./state { Hire, State, database }
 
 pub type News = asked | released | accepted | declined
 
 pub News is Json { is_saved = true }
 
-data Notice { to_id: Text, news: News, hire_name: Text }
+// `hire_id` is none in a notice that an earlier release queued.
+data Notice { to_id: Text, news: News, hire_name: Text, hire_id: Text? = none }
 
 Notice is Json { is_saved = true }
 
@@ -31,7 +33,8 @@ pub fn queue(before: State, after: State, edit tx: Tx) {
     if now is none and previous.span().last < office.today(before, tx.now) { return true }
     for (to_id, news) in who_to_tell(id, previous, now) {
       if to_id == tx.user_id { continue }
-      Notices {}.add(edit tx, to_id, Notice { to_id, news, hire_name: before.contact(id).name })
+      notice = Notice { to_id, news, hire_name: before.contact(id).name, hire_id: id }
+      Notices {}.add(edit tx, to_id, notice)
     }
 
     true
@@ -51,6 +54,23 @@ fn who_to_tell(hire_id: Text, was: Hire, now: Hire?) -> List<(Text, News)> {
   }
 
   told
+}
+
+// A mail can be days late, and can be overtaken by a later one. So each try asks this again.
+fn Notice.is_still_true(self, db: State) -> Bool {
+  hire_id = @hire_id else return true
+  pairing = db.hires.get(hire_id)?.pairing else :open
+  match @news {
+    :asked => pairing == :asked(@to_id)
+    :released => pairing.buddy_id() != @to_id
+    :accepted => pairing is :accepted(_)
+    :declined => pairing is :open and db.hires.has(hire_id)
+  }
+}
+
+table least_role_for(news: News) -> Role {
+  :declined                        => :coordinator
+  :asked or :released or :accepted => :member
 }
 
 // Returns the subject, and the text that goes above the link.
@@ -73,16 +93,26 @@ fn Notice.wording(self) -> (Text, Text) {
 // Sends them until the server stops. account_mail logs what's wrong with the settings.
 pub fn send_queued() {
   (mailer, site_url) = (mail_settings.mailer(), mail_settings.site_url()) catch _ { return }
-  Notices {}.run_calls(database, :one_peer, job => send(mailer, site_url, job))
+
+  // Otherwise a slow mail that was true when it left could arrive after the one that corrects it.
+  one_at_a_time = jobs.Options { max_concurrent_per_owner: 1 }
+  Notices {}.run_calls(
+    database,
+    :one_peer,
+    job => send(mailer, site_url, job),
+    options: one_at_a_time,
+  )
 }
 
 fn send(mailer: Mailer, site_url: Href, job: jobs.Job<Notice>) {
-  contact = database.state().contacts.get(job.value.to_id) else return
-  if contact.has_left { return }
+  notice = job.value
+  member = database.members().get(notice.to_id) else return
+  if member.disabled or member.role < least_role_for(notice.news).rank() { return }
+  if not notice.is_still_true(database.state()) { return }
 
-  address = smtp.Address.parse_international(contact.email)
-    else fail jobs.give_up(error.other("bad address"))
-  (subject, text) = job.value.wording()
+  address =
+    smtp.Address.parse_international(member.name) else fail jobs.give_up(error.other("bad address"))
+  (subject, text) = notice.wording()
   message = smtp.Mail {
     sender: smtp.Mailbox { name: "There on Day One", address: mailer.sender },
     to: [smtp.Mailbox { name: "", address }],

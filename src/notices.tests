@@ -69,6 +69,26 @@ test "a buddy who has accepted again isn't told afterward that they're no longer
   })
 }
 
+test "a slow mail isn't overtaken by the one that corrects it" {
+  play(() => {
+    admin = signed_in("admin")
+    (ann, maya) = (buddy(admin, "Ann", [:monday]), new_hire(admin, "Maya", 8).id)
+    pair(admin, maya, ann)
+    wait(1m)
+
+    since = checkpoint()
+    set_peer("smtp", :slow(5s))
+    admin.send(Server.picking.release(maya, Seen.of(:accepted(ann.id))))
+    wait(1s)
+    set_peer("smtp", :ok)
+    admin.send(asking(admin, maya, ann.id))
+    wait(1s)
+    expect not since.outgoing_calls("MAIL").any(sent => sent.body.contains("You've been asked"))
+    wait(1m)
+    expect last_as_reply(since.outgoing_calls("MAIL")).contains("You've been asked")
+  })
+}
+
 test "someone who is no longer a coordinator isn't told what became of their request" {
   play(() => {
     (admin, (cy, cy_id)) = (signed_in("admin"), invited("cy", :coordinator))
@@ -167,6 +187,9 @@ fn Office.apply(self, step: Step, edit known: Progress) {
       asked.client.send(
         if step is :accept { accepting(asked, @maya) } else { declining(asked, @maya) }
       )
+
+      // Nobody is mailed about what they did themselves.
+      if step is :decline and known.pairing.buddy_id() == asked.id { known.pairing = :open }
     }
     :release => @admin.send(Server.picking.release(@maya, Seen.of(now.pairing)))
     :move_start => move_start(@admin, @maya, now.start.day + 1)
