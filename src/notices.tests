@@ -51,6 +51,17 @@ test "a buddy is told when their new hire is removed, unless the ten days are ov
   })
 }
 
+test "a buddy who let a request run out is mailed when it comes back with new days" {
+  play(() => {
+    admin = signed_in("admin")
+    (ann, maya) = (buddy(admin, "Ann", [:monday]), new_hire(admin, "Maya", 1).id)
+    admin.send(asking(admin, maya, ann.id))
+    wait(24h * 22)
+    expect mail_after(() => move_start(admin, maya, 29))
+      == ["Ann: You've been asked to be Maya's buddy"]
+  })
+}
+
 test "a buddy who has accepted again isn't told afterward that they're no longer needed" {
   play(() => {
     admin = signed_in("admin")
