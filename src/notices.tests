@@ -1,4 +1,5 @@
 import calls { Seen }
+import time
 import server/scenarios { TestClient, checkpoint, last_as_reply, set_peer, wait }
 import ./account { signed_in }
 import ./board { Progress }
@@ -154,6 +155,8 @@ test "however late the mail is, it's true when it arrives, and nobody is left ou
 
 fn Office.progress(self) -> Progress { @admin.send(Server.board.one(@maya)) }
 
+fn days_of(hire: Progress) -> List<time.Date> { hire.presence.map(it => it.day) }
+
 fn Office.is_cy_coordinator(self) -> Bool { @cy.client.send(Server.account.is_coordinator()) }
 
 // `known` is how things stood when mail last got through.
@@ -164,19 +167,20 @@ fn Office.check_mail_since(self, known: Progress) {
   set_peer("smtp", :down, optional: true)
 
   now = @progress()
+  has_changed = known.pairing != now.pairing or days_of(known) != days_of(now)
   for who in Buddy.all {
     (id, sent) = (@buddies[Int(who)].id, since.outgoing_calls("MAIL {who.name}@example.com"))
     is_asked = sent.any(it => it.body.contains("You've been asked"))
     is_released = sent.any(it => it.body.contains("no longer needed"))
     if is_asked { expect now.pairing == :asked(id) }
     if is_released { expect now.pairing.buddy_id() != id }
-    if now.pairing == :asked(id) and known.pairing != now.pairing { expect is_asked }
+    if now.pairing == :asked(id) and has_changed { expect is_asked }
     if known.pairing.buddy_id() == id and now.pairing.buddy_id() != id { expect is_released }
   }
 
   has_buddy = not since.outgoing_calls("MAIL maya@example.com").is_empty()
   if has_buddy { expect now.pairing is :accepted(_) }
-  if now.pairing is :accepted(_) and known.pairing != now.pairing { expect has_buddy }
+  if now.pairing is :accepted(_) and has_changed { expect has_buddy }
 
   if not since.outgoing_calls("MAIL admin@example.com").is_empty() { expect now.pairing is :open }
   if not since.outgoing_calls("MAIL cy@example.com").is_empty() {
