@@ -40,6 +40,6 @@
 - Someone who has already started can be added, and buddies can be asked, answer or be released, until the tenth day has passed.
 - A buddy sees a new hire's email address only after accepting.
 - Time off that's already over can't be added. A volunteer can have 200 entries.
-- A buddy is emailed when they're asked or released, a new hire when a buddy accepts, and the coordinator who asked when the buddy declines, steps down or is released by someone else. Nobody is emailed about what they did themselves, or about standing in.
+- A buddy is emailed when they're asked, asked again for other days or released, a new hire when a buddy accepts, and the coordinator who asked when the buddy declines, steps down or is released by someone else. Nobody is emailed about what they did themselves, or about standing in.
 - A mail is dropped if it's no longer true by the time that it can be sent, or is for a coordinator who no longer is one.
 - Disabling an account removes that person as a new hire, takes back their approval, and releases them from every new hire who hasn't finished.

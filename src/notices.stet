@@ -44,7 +44,8 @@ pub fn queue(before: State, after: State, edit tx: Tx) {
 fn who_to_tell(hire_id: Text, was: Hire, now: Hire?) -> List<(Text, News)> {
   var told = List<(Text, News)>()
   pairing = now?.pairing else :open
-  if pairing == was.pairing { return told }
+  is_asked_again = pairing is :asked(_) and now?.days() != was.days()
+  if pairing == was.pairing and not is_asked_again { return told }
 
   if was.pairing.buddy_id() is some(id) and pairing.buddy_id() != id { told.push((id, :released)) }
   match pairing {
