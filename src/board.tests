@@ -2,7 +2,7 @@ import test_tabs { css }
 import server/scenarios { wait }
 import ./account { signed_in }
 import ./main { play }
-import ./scenes { add_hire, asking, buddy, move_start, pair, take_off }
+import ./scenes { add_hire, asking, buddy, move_start, pair, pause, take_off }
 import ./people
 
 with scenarios
@@ -83,5 +83,18 @@ test "a start that's put off isn't offered to a buddy who has left since" {
     admin.send(Server.people.set_disabled(ann.id, true))
     move_start(admin, maya, 29)
     expect admin.send(Server.board.one(maya)).status is :needs_buddy
+  })
+}
+
+test "a buddy on a break is asked about new days only if the old ones aren't over" {
+  play(() => {
+    admin = signed_in("admin")
+    (ann, maya) = (buddy(admin, "Ann", [:monday]), add_hire(admin, "Maya", 1))
+    pair(admin, maya, ann)
+    pause(ann.client)
+    (days, expected) = each((21, Status.asked), (22, Status.needs_buddy))
+    wait(24h * days)
+    move_start(admin, maya, 29)
+    expect admin.send(Server.board.one(maya)).status == expected
   })
 }
