@@ -44,6 +44,11 @@ pub State is saved_state.Stored {
     kept_pairings = tx.keeps_rule("only a coordinator chooses whom to ask", may_pair)
     proved require kept_pairings
 
+    is_willing =
+      hires.all_changes(before.hires, (_, was, now) => after.may_be_asked(was, now, tx.now))
+    kept_willing = tx.keeps_rule("only an available volunteer gets a new request", is_willing)
+    proved require kept_willing
+
     has_consent = hires.all_changes(before.hires, (_, was, now) => is_agreed(tx.user_id, was, now))
     kept_consent = tx.keeps_rule("a buddy was asked, and accepted those very days", has_consent)
     proved require kept_consent
@@ -136,6 +141,18 @@ fn is_just_an_answer(user_id: Str, was: Hire?, now: Hire?) -> Bool {
   previous.pairing.buddy_id() == user_id
     and hire.asked_by == previous.asked_by
     and (hire.pairing == :open or hire.pairing == :accepted(user_id))
+}
+
+// A break doesn't end what a buddy already has, so until that's over they may be asked again.
+fn State.may_be_asked(self, was: Hire?, now: Hire?, moment: Moment) -> Bool {
+  hire = now else return true
+  :asked(buddy_id) = hire.pairing else return true
+  if was is some(previous) and previous.pairing.buddy_id() == buddy_id {
+    if previous.pairing == hire.pairing and previous.days() == hire.days() { return true }
+    if office.today(self, moment) <= previous.span().last { return @approvals.has(buddy_id) }
+  }
+
+  @approvals.has(buddy_id) and @volunteers.get(buddy_id)?.profile.is_paused == false
 }
 
 // Whether the new hire's buddy, if they now have one, has agreed to their days.

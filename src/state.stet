@@ -11,6 +11,7 @@ import ../share/plan { Plan }
 import ../share/span { Span }
 import ../share/weekdays { Weekdays }
 import ./notices
+import ./office
 import ./roles { Role }
 
 // A form shows the message that follows each `where`.

@@ -11,11 +11,15 @@ fn hire_from(start: Int, pairing: Pairing) -> Hire {
 // who starts on the last of them, and Omar, who starts a day later.
 fn sample_state() -> State {
   var sample = State {}
-  for id in ["ann", "maya", "noor", "omar"] {
+  for id in ["ann", "bo", "maya", "noor", "omar"] {
     sample.contacts.insert(id, Contact { name: id, email: "{id}@example.com" })
   }
 
-  sample.volunteers.insert("ann", Volunteer { profile: Profile { weekdays: [:monday] } })
+  for id in ["ann", "bo", "omar"] {
+    sample.volunteers.insert(id, Volunteer { profile: Profile { weekdays: [:monday] } })
+    sample.approvals.insert(id, "cy")
+  }
+
   sample.reasons.insert("1", Private<Line>("ann", "Dentist"))
   sample.hires.insert("maya", hire_from(8, :accepted("ann")))
   sample.hires.insert("noor", hire_from(29, :asked("ann")))
@@ -78,6 +82,16 @@ test "only a coordinator chooses whom to ask" {
   expect may_pair("cy", "omar", :asked("bo"))
   expect not may_pair(each("ann", "bo", "omar"), "omar", :asked("bo"))
   expect may_pair("ann", "maya", :open) and not may_pair("bo", "maya", :open)
+}
+
+test "only an available volunteer gets a new request" {
+  expect not is_allowed("bo", coordinator, current => {
+    current.hires.put("omar", hire_from(30, :asked("bo")))
+    match each("waiting", "on a break") {
+      "waiting" => current.approvals.remove("bo")
+      else => _ = current.volunteers.update("bo", bo => { bo.profile.is_paused = true })
+    }
+  })
 }
 
 test "a member can't change who is mailed about a request, or mark someone else's as declined" {
