@@ -16,6 +16,7 @@
 7. A suggested stand-in is in the office on that day, and there is one whenever an available volunteer is in and hasn't passed on that day.
 8. Only you can change your office days and your time off.
 9. Only a coordinator can add, change or remove a new hire, or approve a volunteer.
+10. Only an available volunteer gets a new request.
 
 ### Who may see and do what
 | Who | Sees | Does |
@@ -35,7 +36,7 @@
 - A tie in the ranking goes to whoever is free, then to whoever has accepted fewer new hires, and then by name.
 - A buddy who has accepted overlapping days keeps their place in the ranking, but can't be asked. One who is away on day one can be asked, after a warning.
 - A new hire has one request at a time. A buddy may have several that overlap, and can accept only one of them.
-- If a new hire's ten days change, their buddy is asked again. If the buddy's schedule changes, they stay the buddy, and the board warns if they'll miss day one.
+- If a new hire's ten days change, their buddy is asked again. If the old days were over, that's a new request. If the buddy's schedule changes, they stay the buddy, and the board warns if they'll miss day one.
 - A stand-in is preferably someone with no new hire of their own then, and next whoever covers the most of the buddy's days away. Suggestions follow everyone's schedules, so they can change. Standing in isn't accepting, so it may overlap.
 - Someone who has already started can be added, and buddies can be asked, answer or be released, until the tenth day has passed.
 - A buddy sees a new hire's email address only after accepting.

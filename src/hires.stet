@@ -8,6 +8,7 @@ import ./account { UserName }
 import ./account_mail
 import ./office
 import ./people
+import ./roster
 import ./state { Hire, Pairing, State }
 
 pub type Details = state.Details
@@ -58,8 +59,9 @@ export mutation update(
   var hire = access.hire(db, staff, id)
   details = change.over(hire.details)
   if details.plan.days() != hire.days() {
-    check_not_over(details.plan, office.today(db, tx.now))
-    hire.pairing = asked_again(db, hire.pairing)
+    today = office.today(db, tx.now)
+    check_not_over(details.plan, today)
+    hire.pairing = asked_again(db, id, hire, today)
   }
 
   hire.details = details
@@ -68,9 +70,11 @@ export mutation update(
 }
 
 // The buddy agreed to other days, and may have someone else on the new ones. If the old days were
-// over, they may even have left since.
-fn asked_again(db: State, pairing: Pairing) -> Pairing {
-  if pairing.buddy_id() is some(id) and db.approvals.has(id) { :asked(id) } else { :open }
+// over, this is a new request, and they may have left or gone on a break since.
+fn asked_again(db: State, hire_id: Str, hire: Hire, today: Date) -> Pairing {
+  id = hire.pairing.buddy_id() else return :open
+  is_still_theirs = today <= hire.span().last and db.approvals.has(id)
+  if is_still_theirs or roster.is_candidate(db, id, hire_id) { :asked(id) } else { :open }
 }
 
 // Their account stays.

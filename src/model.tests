@@ -216,7 +216,12 @@ fn Model.apply(edit self, step: Step) -> Bool {
       if days == @days(who) { return true }
       if days[9] < @today { return false }
       was_asked = @hire(who)?.buddy
-      asked = Who.all.first_where(it => it == was_asked and @people[Int(it)].is_approved)
+      asked = if @is_current(who) {
+        was_asked
+      } else {
+        @available(who).first_where(it => it == was_asked)
+      }
+
       @people[Int(who)].hire = Hire { days, buddy: asked }
     }
     :ask(hire, who) => {
