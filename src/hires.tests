@@ -23,6 +23,14 @@ test "someone who has already joined keeps their account and their name" {
   })
 }
 
+test "a coordinator can add a new hire who has been invited to be a coordinator too" {
+  play(() => {
+    (admin, (cy, _)) = (signed_in("admin"), people.invited("cy", :coordinator))
+    admin.send(Server.people.invite("Maya", "maya@example.com", :coordinator))
+    expect add_hire(cy, "Maya", 8) == people.id_of(admin, "maya")
+  })
+}
+
 test "someone who has started can be added until their tenth day has passed" {
   play(() => {
     // Ten days from March 1 end on March 22, and ten from March 2 end on March 23.
