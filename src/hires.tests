@@ -1,7 +1,10 @@
 import test_tabs { BrowserTab, css }
-import server/scenarios { wait }
-import ./account { joined, signed_in }
+import server/scenarios { anonymous, checkpoint, wait }
+import ./account { joined, mailed_code, signed_in }
+import ./calendars
 import ./main { play }
+import ./reset
+import ./roles { Role }
 import ./scenes { add_hire, details_from, move_start, new_hire }
 
 with scenarios
@@ -29,6 +32,26 @@ test "a coordinator can add a new hire who has been invited to be a coordinator 
     admin.send(Server.people.invite("Maya", "maya@example.com", :coordinator))
     expect add_hire(cy, "Maya", 8) == people.id_of(admin, "maya")
   })
+}
+
+test "any coordinator can add anyone, who keeps their role and can get to their calendar" {
+  play(() => {
+    (admin, (cy, _)) =
+      (signed_in("admin"), people.invited("cy", each(Role.coordinator, Role.admin)))
+    (role, has_password, since) = (each(Role.all), each(false, true), checkpoint())
+    admin.send(Server.people.invite("Maya", "maya@example.com", role))
+    if has_password { follow_newest_link("maya", since) }
+
+    id = add_hire(cy, "Maya", 8)
+    if not has_password { follow_newest_link("maya", since) }
+    expect signed_in("maya").send(Server.calendars.is_starting())
+    expect admin.send(Server.people.list()).first_where(it => it.id == id)?.role == role
+  })
+}
+
+fn follow_newest_link(name: Str, since: scenarios.Checkpoint) {
+  wait(1m)
+  anonymous().send(Server.reset.set_password(mailed_code(name, since), "a-password"))
 }
 
 test "someone who has started can be added until their tenth day has passed" {
