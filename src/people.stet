@@ -50,9 +50,13 @@ export query list(staff: Staff) -> List<Person> {
     role: roles.with_rank(member.role),
     is_invited: member.invited,
     is_disabled: member.disabled,
-    may_change: member.role < staff.role
-      or (member.role == staff.role and staff.role >= Role.admin.rank() and member.id != staff.id),
+    may_change: may_change(staff, member),
   })
+}
+
+fn may_change(staff: Staff, member: members.Member) -> Bool {
+  member.role < staff.role
+    or (member.role == staff.role and staff.role >= Role.admin.rank() and member.id != staff.id)
 }
 
 // Adds a member, and mails them a link. Until they've used it, inviting them again sends a new one.
@@ -79,7 +83,8 @@ fn send_invitation(staff: Staff, edit db: State, edit tx: Tx, name: UserName, em
   member.id
 }
 
-// Returns the id of the account that has this address.
+// Returns the id of the account that has this address. Someone who has yet to use their invitation
+// is sent a new one, if the caller's rank allows that.
 pub fn find_or_invite(
   staff: Staff,
   edit db: State,
@@ -92,7 +97,7 @@ pub fn find_or_invite(
       fail calls.invalid("That account is disabled. Enable it under People first.", field: "email")
     }
 
-    if not member.invited { return member.id }
+    if not member.invited or not may_change(staff, member) { return member.id }
   }
 
   send_invitation(staff, edit db, edit tx, name, email)
