@@ -2,9 +2,10 @@ import calls { Edit }
 import test_tabs { css }
 import server/scenarios { wait }
 import ./account { signed_in }
+import ./board
 import ./main { play }
 import ./people { id_of }
-import ./scenes { buddy, pause, take_off, volunteered }
+import ./scenes { add_hire, buddy, pause, take_off, volunteered }
 
 with scenarios
 
@@ -53,5 +54,14 @@ test "a member can't approve themselves, and nobody approves someone who has lef
     expect admin.send(Server.pool.approve(id)) fails e and e.kind is :not_found
     admin.send(Server.people.set_disabled(id, false))
     expect admin.send(Server.pool.list())[0].standing is :waiting
+  })
+}
+
+test "the volunteers and the board are in alphabetical order, whatever a name's case" {
+  play(() => {
+    admin = signed_in("admin")
+    for name in ["Zoe", "ann"] { _ = (volunteered(name, [:monday]), add_hire(admin, name, 8)) }
+    expect admin.send(Server.pool.list()).map(it => it.name) == ["ann", "Zoe"]
+    expect admin.send(Server.board.list()).map(it => it.name) == ["ann", "Zoe"]
   })
 }

@@ -34,6 +34,11 @@ test "a tie goes to whoever is free, then to whoever has had fewer new hires, th
   expect ranked(buddies) == ["Cy", "Di", "Bo", "Ann"]
 }
 
+test "names are in alphabetical order, whatever their case or accents" {
+  buddies = ["Zoe", "Émile", "ann", "Bo"].map(name => in_on(name, [:monday]))
+  expect ranked(buddies) == ["ann", "Bo", "Émile", "Zoe"]
+}
+
 test "someone who is busy but present still ranks above someone who is absent" {
   busy = Availability { ..in_on("Zed", [:monday]), commitments: [in_march(1, 31)] }
   expect ranked([in_on("Ann", [:tuesday, :thursday]), busy]) == ["Zed", "Ann"]
