@@ -1,6 +1,7 @@
 // Where each new hire stands, so that a coordinator can see who needs them.
 import fields
 import time { Date }
+import extra/text_order
 import server/backend { Now, Staff }
 import ./access
 import ./availability { Presence }
@@ -45,7 +46,7 @@ export query list(_staff: Staff, db: State, now: Now) -> List<Progress> {
   today = office.today(db, now)
   everyone = db.hires.all().map(row => progress(db, row.key(), row.value(), today))
   prove every shown in everyone { is_right_about_day_one(db, shown) }
-  everyone.sorted_by(it => (it.start, it.name))
+  everyone.sorted_by(it => (it.start, text_order.sort_key(it.name)))
 }
 
 export query one(staff: Staff, db: State, now: Now, id: Text) -> Progress {

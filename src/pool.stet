@@ -3,6 +3,7 @@
 import calls
 import fields
 import time { Date }
+import extra/text_order
 import server/backend { Now, Staff, Tx }
 import ../share/span { Span }
 import ../share/weekdays { Weekday }
@@ -48,7 +49,7 @@ export query list(_staff: Staff, db: State, now: Now) -> List<Listed> {
     })
   }
 
-  everyone.sorted_by(listed => (listed.standing is not :waiting, listed.name))
+  everyone.sorted_by(listed => (listed.standing is not :waiting, text_order.sort_key(listed.name)))
 }
 
 export mutation approve(_staff: Staff, edit db: State, edit tx: Tx, id: Text) {

@@ -1,4 +1,5 @@
 // Puts buddies in order for one new hire.
+import extra/text_order
 import ../share/plan { Plan }
 import ./availability { Availability }
 
@@ -21,7 +22,7 @@ pub fn rank(buddies: [Availability], plan: Plan) -> List<Availability> {
       -Int(buddy.count_in(days)),
       buddy.is_busy_during(span),
       buddy.commitments.size,
-      buddy.name,
+      text_order.sort_key(buddy.name),
     )
   )
 }
