@@ -2,7 +2,7 @@ import test_tabs { css }
 import server/scenarios { wait }
 import ./calendars { Office, companions, mayas_office }
 import ./main { play }
-import ./scenes { march }
+import ./scenes { march, take_off }
 
 with scenarios
 
@@ -31,5 +31,18 @@ test "nobody passes on a day that's over, or that isn't theirs" {
       expect bo.client.send(Server.cover.pass(march(day))) fails e
         and e.message == "You're no longer the stand-in on that day."
     }
+  })
+}
+
+test "a stand-in passes on the day that they chose, though an earlier one has just been added"
+    with test_tabs {
+  play(() => {
+    Office { ann, bo, .. } = mayas_office()
+    tab = bo.client.open_tab("/buddying")
+    tab.press_in("Pass on Thu, Mar 11", "shift")
+    take_off(ann.client, 9, 9)
+    wait(15s)
+    tab.press("enter")
+    expect bo.client.send(Server.cover.mine()).passed == [march(11)]
   })
 }
