@@ -2,7 +2,7 @@ import test_tabs { css }
 import server/scenarios { wait }
 import ./calendars { Office, companions, mayas_office }
 import ./main { play }
-import ./scenes { march, take_off }
+import ./scenes { add_hire, buddy, march, pair, take_off }
 
 with scenarios
 
@@ -44,5 +44,16 @@ test "a stand-in passes on the day that they chose, though an earlier one has ju
     wait(15s)
     tab.press("enter")
     expect bo.client.send(Server.cover.mine()).passed == [march(11)]
+  })
+}
+
+test "two new hires on one day share a row, and a pass" with test_tabs {
+  play(() => {
+    Office { admin, bo, .. } = mayas_office()
+    pair(admin, add_hire(admin, "Noor", 18), buddy(admin, "Di", [:monday]))
+    tab = bo.client.open_tab("/buddying")
+    expect tab.texts(css("#cover .person b"))[..4] == ["Maya", "Maya", "Maya and Noor", "Noor"]
+    tab.click("Pass on Thu, Mar 18")
+    expect not tab.is_visible("Maya and Noor")
   })
 }

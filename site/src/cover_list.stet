@@ -1,4 +1,5 @@
 // The days on which a volunteer is the suggested stand-in.
+import locale
 import ../../src/cover { Cover }
 import ./dates
 import ./person { PersonLabel }
@@ -11,13 +12,15 @@ pub view CoverList(mine: Cover) {
       <p>"Their own buddy is away on these days, so they may come to you."</p>
     </hgroup>
     <ul class="list">
-      for i, duty in mine.duties key i {
+      // A pass is for the whole day, so new hires on the same day share a row.
+      for day, duties in mine.duties.group_by(duty => duty.day) key day.day_number() {
+        names = duties.map(duty => duty.hire_name)
         <li>
-          <div><PersonLabel name={duty.hire_name} detail={dates.short(duty.day)}/></div>
+          <div><PersonLabel name={locale.list(names)} detail={dates.short(day)}/></div>
           <button
             class="small"
-            aria-label="Pass on {dates.short(duty.day)}"
-            on.click={await Server.cover.pass(duty.day)}
+            aria-label="Pass on {dates.short(day)}"
+            on.click={await Server.cover.pass(day)}
           >
             "Pass on this day"
           </button>
