@@ -1,6 +1,6 @@
 #!/usr/bin/env python3
 """Fills the built server with a large office, and checks its answers against plain Python."""
-import datetime, http.client, json, os, random, re, subprocess, tempfile, time, uuid
+import datetime, http.client, json, os, random, re, subprocess, tempfile, time, timeit, uuid
 
 BUDDY_COUNT, HIRE_COUNT = 80, 300
 WEEKDAYS = ["monday", "tuesday", "wednesday", "thursday", "friday", "saturday", "sunday"]
@@ -98,6 +98,19 @@ def check_calendar(calendar, buddies, chosen, days):
             assert day["company"] == "nobody"
 
 
+def best_time(client, export, **arguments):
+    seconds = min(timeit.repeat(lambda: client.call(export, **arguments), number=1, repeat=15))
+    print(f"{export} took {seconds:.4f} s")
+    return seconds
+
+
+def check_speed(admin, buddy):
+    """Each open screen runs its queries again after every save. The board reads each new hire once,
+    so it's the measure of what a query may cost, whatever the machine."""
+    limit = 5 * best_time(admin, "board/list")
+    assert best_time(buddy, "cover/mine") < limit
+
+
 def run_office(log):
     wait_for_log(log, "listening on")
     admin = Client("admin@example.com")
@@ -116,10 +129,7 @@ def run_office(log):
         chosen.spans.append((days[0], days[-1]))
         check_calendar(admin.call("calendars/of_hire", id=hire_id), buddies, chosen, days)
 
-    for client, export in [(admin, "board/list"), (chosen, "cover/mine")]:
-        began = time.monotonic()
-        client.call(export)
-        print(f"{export} took {time.monotonic() - began:.3f} s")
+    check_speed(admin, chosen)
 
 
 with tempfile.TemporaryDirectory() as folder, open(f"{folder}/log", "w") as log:
