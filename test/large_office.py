@@ -104,11 +104,17 @@ def best_time(client, export, **arguments):
     return seconds
 
 
-def check_speed(admin, buddy):
+def check_speed(admin, buddy, hire_id):
     """Each open screen runs its queries again after every save. The board reads each new hire once,
     so it's the measure of what a query may cost, whatever the machine."""
     limit = 5 * best_time(admin, "board/list")
-    assert best_time(buddy, "cover/mine") < limit
+    for export in ["cover/mine", "requests/mine", "time_off/list", "schedule/standing"]:
+        assert best_time(buddy, export) < limit, export
+    for export in ["pool/list", "people/list", "calendars/is_starting"]:
+        assert best_time(admin, export) < limit, export
+    for export in ["board/one", "hires/one", "calendars/of_hire"]:
+        assert best_time(admin, export, id=hire_id) < limit, export
+    assert best_time(admin, "picking/candidates", hire_id=hire_id) < limit
 
 
 def run_office(log):
@@ -129,7 +135,7 @@ def run_office(log):
         chosen.spans.append((days[0], days[-1]))
         check_calendar(admin.call("calendars/of_hire", id=hire_id), buddies, chosen, days)
 
-    check_speed(admin, chosen)
+    check_speed(admin, chosen, hire_id)
 
 
 with tempfile.TemporaryDirectory() as folder, open(f"{folder}/log", "w") as log:
