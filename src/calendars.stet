@@ -46,7 +46,8 @@ fn calendar_for(db: State, hire_id: Str, hire: Hire, now: Moment) -> Calendar {
   claim is_calendar_of(db, hire_id, hire, result)
 
   // It names the stand-ins from `roster.gaps`, who are the ones that `cover.mine` tells.
-  claim if roster.gaps(db, hire_id, hire) returns suggested {
+  claim if roster.stand_ins(db) returns everyone
+      and roster.gaps(db, everyone, hire_id, hire) returns suggested {
     every gap in suggested {
       every day in result.days {
         if day.date == gap.day and gap.stand_in_id is some(id) {
@@ -56,7 +57,7 @@ fn calendar_for(db: State, hire_id: Str, hire: Hire, now: Moment) -> Calendar {
     }
   }
 
-  gaps = roster.gaps(db, hire_id, hire)
+  gaps = roster.gaps(db, roster.stand_ins(db), hire_id, hire)
   buddy = if hire.pairing is :accepted(id) { some(colleague(db, id)) } else { none }
   days = hire.days().map(date => Day {
     date,

@@ -3,7 +3,9 @@ import time { Date }
 import ../share/span { Span }
 import ./availability { Availability }
 import ./pool
-import ./saved_facts { can_stand_in, has_passed_on, is_available, is_day_away, is_in_office }
+import ./saved_facts {
+  can_stand_in, has_passed_on, is_active, is_available, is_day_away, is_in_office,
+}
 import ./stand_in
 import ./state { Hire, State }
 
@@ -14,8 +16,8 @@ pub spec fn is_as_saved(db: State, buddy: Availability) -> Bool {
     and every day: Date { buddy.passes.has(day) == has_passed_on(db, buddy.id, day) }
 }
 
-// A volunteer's availability for one new hire, who is therefore not among their commitments.
-pub fn one(db: State, buddy_id: Str, hire_id: Str) -> Availability {
+// A volunteer's availability. If it's for one new hire, they aren't among the commitments.
+pub fn one(db: State, buddy_id: Str, hire_id: Str?) -> Availability {
   claim result.id == buddy_id and is_as_saved(db, result)
 
   volunteer = db.volunteer(buddy_id)
@@ -40,7 +42,7 @@ pub fn one(db: State, buddy_id: Str, hire_id: Str) -> Availability {
   buddy
 }
 
-// Everyone who could be this new hire's buddy or stand-in.
+// Everyone who could be this new hire's buddy.
 pub fn all(db: State, hire_id: Str) -> List<Availability> {
   claim every buddy in result {
     is_available(db, buddy.id, hire_id) and is_as_saved(db, buddy)
@@ -58,18 +60,38 @@ pub fn all(db: State, hire_id: Str) -> List<Availability> {
   ids.map(id => one(db, id, hire_id))
 }
 
+// Everyone who could stand in. This reads every pairing, so call it once for all of the new hires.
+pub fn stand_ins(db: State) -> List<Availability> {
+  claim are_stand_ins(db, result)
+
+  db.approvals.all().keys().filter(id => is_in_pool(db, id)).map(id => one(db, id, none))
+}
+
+pub spec fn are_stand_ins(db: State, everyone: [Availability]) -> Bool {
+  everyone.all(buddy => is_active(db, buddy.id) and is_as_saved(db, buddy)) and every id: Text {
+    if is_active(db, id) {
+      any buddy in everyone { buddy.id == id }
+    }
+  }
+}
+
 pub fn is_candidate(db: State, buddy_id: Str, hire_id: Str) -> Bool {
   claim result == is_available(db, buddy_id, hire_id)
 
-  volunteer = db.volunteers.get(buddy_id) else return false
-  buddy_id != hire_id and pool.standing(db, buddy_id, volunteer.profile) is :available
+  buddy_id != hire_id and is_in_pool(db, buddy_id)
+}
+
+fn is_in_pool(db: State, id: Str) -> Bool {
+  volunteer = db.volunteers.get(id) else return false
+  pool.standing(db, id, volunteer.profile) is :available
 }
 
 // A day on which the buddy is away.
 pub data Gap { day: Date, stand_in_id: Text? }
 
 // These aren't saved, so they follow everyone's schedules. There are none until a buddy accepts.
-pub fn gaps(db: State, hire_id: Str, hire: Hire) -> List<Gap> {
+pub fn gaps(db: State, everyone: [Availability], hire_id: Str, hire: Hire) -> List<Gap> {
+  proved require are_stand_ins(db, everyone)
   claim every day: Date {
     result.any(gap => gap.day == day) == is_day_away(db, hire, day)
   }
@@ -80,8 +102,18 @@ pub fn gaps(db: State, hire_id: Str, hire: Hire) -> List<Gap> {
   :accepted(buddy_id) = hire.pairing else return []
   buddy = one(db, buddy_id, hire_id)
   days_away = hire.days().filter(day => not buddy.is_in(day))
-  everyone = all(db, hire_id)
-  days_away.map(day => Gap { day, stand_in_id: stand_in.suggest(everyone, day, days_away)?.id })
+  others = everyone.filter(other => other.id != hire_id)
+  prove every other in others {
+    is_available(db, other.id, hire_id) and is_as_saved(db, other)
+  }
+
+  prove every id: Text {
+    if is_available(db, id, hire_id) {
+      any other in others { other.id == id }
+    }
+  }
+
+  days_away.map(day => Gap { day, stand_in_id: stand_in.suggest(others, day, days_away)?.id })
 }
 
 pub spec fn is_filled_if_possible(db: State, hire_id: Text, gap: Gap) -> Bool {

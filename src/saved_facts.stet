@@ -14,10 +14,14 @@ pub spec fn is_in_office(db: State, id: Text, day: Date) -> Bool {
     and every absence in volunteer.absences { day < absence.span.first or absence.span.last < day }
 }
 
-// They're an approved volunteer who isn't on a break, and isn't the new hire.
-pub spec fn is_available(db: State, id: Text, hire_id: Text) -> Bool {
+// They're an approved volunteer who isn't on a break.
+pub spec fn is_active(db: State, id: Text) -> Bool {
   volunteer = db.volunteers.row(id) else return false
-  db.approvals.row(id) is not none and not volunteer.profile.is_paused and id != hire_id
+  db.approvals.row(id) is not none and not volunteer.profile.is_paused
+}
+
+pub spec fn is_available(db: State, id: Text, hire_id: Text) -> Bool {
+  is_active(db, id) and id != hire_id
 }
 
 pub spec fn has_passed_on(db: State, id: Text, day: Date) -> Bool {
