@@ -26,6 +26,10 @@ pub fn own_passes(db: State, user: User) -> List<Date> {
   db.volunteers.get(user.id)?.passes else []
 }
 
+pub fn owns_reason(db: State, user: User, absence_id: Str) -> Bool {
+  db.reasons.get(absence_id)?.owner == user.id
+}
+
 // No other function can look inside a reason, which main.stet claims.
 pub fn own_reason(db: State, user: User, absence_id: Str) -> Text? {
   claim if result is not none { db.reasons.row(absence_id)?.owner == user.id }

@@ -18,10 +18,18 @@ import ./people
 import ./privacy  // so that its claims are proved
 import ./routes
 import ./state { database }
+import ./time_off
 
 // Only the person who is away can read why.
 claim never uses private_rows.read_as except [access.own_reason]
 claim never uses private_rows.Private.read_for_index
+
+// Even they can only have it listed, so no other query can show it, and no mutation can copy it.
+claim never uses access.own_reason except [time_off.list]
+claim never uses time_off.list except [time_off.add_routes]
+
+// Nor can code make a reason of its own, to compare with someone's.
+claim never uses private_rows.Private.new except [time_off.add]
 
 fn main() {
   system.private_file_modes()  // so that this machine's other users can't read what it saves

@@ -20,7 +20,7 @@ export query list(user: User, db: State, now: Now) -> List<TimeOff> {
   access.own_absences(db, user).sorted_by(absence => absence.span.first).map(absence => TimeOff {
     id: absence.id,
     span: absence.span,
-    reason: access.own_reason(db, user, absence.id) else "",
+    reason: access.own_reason(db, user, absence.id) else panic("time off is saved with its reason"),
     is_over: absence.span.last < today,
   })
 }
@@ -33,6 +33,7 @@ export mutation add(
   last: Date?,
   reason: Reason,
 ) {
+  claim never uses access.own_reason
   claim if succeeds {
     access.own_absences(db, user).map(absence => absence.span)
       == access.own_absences(old db, user).map(absence => absence.span)
@@ -72,12 +73,13 @@ fn check_span(span: Span, today: Date) {
 
 // Time off is never edited, so its id says all that the user saw.
 export mutation remove(user: User, edit db: State, id: Text) {
+  claim never uses access.own_reason
   claim if succeeds {
     access.own_absences(db, user)
       == access.own_absences(old db, user).filter(absence => absence.id != id)
   }
 
-  if access.own_reason(db, user, id) is none {
+  if not access.owns_reason(db, user, id) {
     fail calls.not_found("That time off has already been removed.")
   }
 
