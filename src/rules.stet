@@ -21,6 +21,14 @@ pub State is saved_state.Stored {
     kept_names = tx.keeps_rule("only a coordinator can set someone else's name", may_name)
     proved require kept_names
 
+    keeps_account = is_coordinator or contacts.all_changes(before.contacts, (_, was, now) => {
+      was is none or (was?.email == now?.email and was?.has_left == now?.has_left)
+    })
+
+    kept_account =
+      tx.keeps_rule("a member can change only the name in their contact", keeps_account)
+    proved require kept_account
+
     may_approve = is_coordinator or approvals.all_changes(before.approvals, (_, _, _) => false)
     kept_approvals = tx.keeps_rule("only a coordinator can approve a volunteer", may_approve)
     proved require kept_approvals

@@ -45,6 +45,14 @@ test "only a coordinator can set someone else's name" {
   expect is_allowed("bo", coordinator, current => current.contacts.put("ann", ann))
 }
 
+test "a member can change only the name in their contact" {
+  expect not is_allowed("ann", current => match each("address", "has left", "remove") {
+    "address" => _ = current.contacts.update("ann", ann => { ann.email = "bo@example.com" })
+    "has left" => _ = current.contacts.update("ann", ann => { ann.has_left = true })
+    else => _ = current.contacts.remove("ann")
+  })
+}
+
 test "only a coordinator can approve a volunteer" {
   expect not is_allowed("ann", current => current.approvals.put("ann", "ann"))
   expect is_allowed("bo", coordinator, current => current.approvals.put("ann", "bo"))
