@@ -64,6 +64,10 @@ pub State is saved_state.Stored {
 
   // A release also tests these on the rows that it starts with, all of which then count as new.
   fn invariants(before: State, after: State, edit checks: saved_state.Checks) {
+    // Queries panic on a missing row, so one bad change would take the board from everyone.
+    checks.guard_rule("each new hire and volunteer has a contact", after.keeps_contacts(before))
+    checks.guard_rule("each buddy has volunteered", after.keeps_buddies(before))
+
     not_self = after.hires.all_changes(before.hires, (id, was, now) => {
       is_own_buddy(id, was) or not is_own_buddy(id, now)
     })
@@ -88,7 +92,8 @@ pub State is saved_state.Stored {
     starts_apart = before.hires.size() > 0 or after.has_no_clash()
     checks.guard_rule("no saved new hires with the same buddy overlap", starts_apart)
 
-    // So both rules are true of all the saved rows, and not only of those that have just changed.
+    // So both proved rules are true of all the saved rows, and not only of those that have just
+    // changed.
     proved require if before.has_no_own_buddy() and checks.have_passed() {
       after.has_no_own_buddy()
     }
@@ -137,6 +142,26 @@ fn State.has_no_clash(self) -> Bool {
   }
 
   true
+}
+
+fn State.keeps_contacts(self, before: State) -> Bool {
+  @contacts.all_changes(before.contacts, (id, _, _) => not @lacks_contact(id))
+    and @hires.all_changes(before.hires, (id, _, _) => not @lacks_contact(id))
+    and @volunteers.all_changes(before.volunteers, (id, _, _) => not @lacks_contact(id))
+}
+
+fn State.lacks_contact(self, id: Str) -> Bool {
+  (@hires.has(id) or @volunteers.has(id)) and not @contacts.has(id)
+}
+
+fn State.keeps_buddies(self, before: State) -> Bool {
+  @hires.all_changes(
+    before.hires,
+    (_, _, now) => @volunteers.has(now?.pairing.buddy_id() else return true),
+  )
+    and @volunteers.all_changes(before.volunteers, (id, _, now) => {
+      now is not none or @hires.count_by(it => it.buddy, id) == 0
+    })
 }
 
 fn is_own_buddy(id: Str, row: Hire?) -> Bool { row is some(hire) and hire.pairing.buddy_id() == id }

@@ -11,7 +11,7 @@ fn hire_from(start: Int, pairing: Pairing) -> Hire {
 // who starts on the last of them, and Omar, who starts a day later.
 fn sample_state() -> State {
   var sample = State {}
-  for id in ["ann", "bo", "maya", "noor", "omar"] {
+  for id in ["ann", "bo", "maya", "noor", "omar", "pia"] {
     sample.contacts.insert(id, Contact { name: id, email: "{id}@example.com" })
   }
 
@@ -46,10 +46,10 @@ test "only a coordinator can set someone else's name" {
 }
 
 test "a member can change only the name in their contact" {
-  expect not is_allowed("ann", current => match each("address", "has left", "remove") {
-    "address" => _ = current.contacts.update("ann", ann => { ann.email = "bo@example.com" })
-    "has left" => _ = current.contacts.update("ann", ann => { ann.has_left = true })
-    else => _ = current.contacts.remove("ann")
+  expect not is_allowed("pia", current => match each("address", "has left", "remove") {
+    "address" => _ = current.contacts.update("pia", pia => { pia.email = "bo@example.com" })
+    "has left" => _ = current.contacts.update("pia", pia => { pia.has_left = true })
+    else => _ = current.contacts.remove("pia")
   })
 }
 
@@ -62,7 +62,7 @@ test "only you can change your office days and time off" {
   fridays = Volunteer { profile: Profile { weekdays: [:friday] } }
   expect is_allowed("ann", current => current.volunteers.put("ann", fridays))
   expect not is_allowed("bo", Role.admin.rank(), current => current.volunteers.put("ann", fridays))
-  expect not is_allowed("bo", current => current.volunteers.remove("ann"))
+  expect not is_allowed("bo", current => current.volunteers.remove(each("ann", "omar")))
 }
 
 test "only you can say why you're away" {
@@ -120,6 +120,19 @@ test "a buddy was asked, and accepted those very days" {
     coordinator,
     current => current.hires.put("maya", hire_from(1, :accepted("ann"))),
   )
+}
+
+test "each new hire and volunteer has a contact" {
+  expect not is_allowed("cy", coordinator, current => current.contacts.remove(each("maya", "bo")))
+  expect not is_allowed("cy", coordinator, current => current.hires.put("zed", hire_from(8, :open)))
+  mondays = Volunteer { profile: Profile { weekdays: [:monday] } }
+  expect is_allowed("pia", current => current.volunteers.put("pia", mondays))
+  expect not is_allowed("zed", current => current.volunteers.put("zed", mondays))
+}
+
+test "each buddy has volunteered" {
+  expect is_allowed("bo", current => current.volunteers.remove("bo"))
+  expect not is_allowed("ann", current => current.volunteers.remove("ann"))
 }
 
 test "nobody is their own buddy" { expect not may_pair("cy", "omar", :asked("omar")) }
