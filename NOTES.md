@@ -1,6 +1,10 @@
 # Notes
 
 ## Open questions
+- **Should changing one day undo a buddy's yes?** It does, even in the middle of the ten days. Until they accept again, the new hire's calendar has no buddy and no stand-ins, and the buddy is free to accept someone who overlaps. We could keep them on while they're asked.
+- **Who should be emailed when a buddy drops out?** Only the coordinator who asked is. If that person has left or been demoted, only the board shows it, and the new hire is never emailed. We could tell every coordinator, and the new hire.
+- **Should past days be kept as they were?** A calendar is always worked out from today's schedules, and its new hire can open it for good. So a past day can name a buddy or a stand-in who came later, with their desk and address. We could close it after day ten.
+- **Should anyone be able to join?** Any address can, under any name, and names can be changed later. A stranger sees nobody until they're approved, but can fill the Buddies list, and an approval is only undone by disabling the account. A new hire's name goes into mails as they typed it. We could allow only invitations, or the company's addresses.
 - **When do two people's "first ten days" overlap?** We compare the whole stretch from each one's first office day to their tenth. So someone who comes in on Mondays and someone who comes in on Tuesdays of the same weeks overlap, though they share no date. That's the stricter reading.
 - **May a coordinator see why a buddy is away?** The brief only hides it from new hires. We hide it from everyone, since matching doesn't need it.
 - **Does it matter that a new hire can guess at time off?** They only see "away", but a buddy who is in on one Monday and away on the next has plainly taken it off. We only hide why.
@@ -39,6 +43,8 @@
 - If a new hire's ten days change, their buddy is asked again. If the old days were over, that's a new request. If the buddy's schedule changes, they stay the buddy, and the board warns if they'll miss day one.
 - A stand-in is preferably someone with no new hire of their own then, and next whoever covers the most of the buddy's days away. Suggestions follow everyone's schedules, so they can change. Standing in isn't accepting, so it may overlap.
 - Someone who has already started can be added, and buddies can be asked, answer or be released, until the tenth day has passed.
+- Passing on a day passes for every new hire on that day.
+- Adding a new hire who hasn't used their invitation sends a new one, unless they were invited as a coordinator or an admin. Only an admin can send that again.
 - A buddy sees a new hire's email address only after accepting.
 - Time off that's already over can't be added. A volunteer can have 200 entries.
 - A buddy is emailed when they're asked, asked again for other days or released, a new hire when a buddy accepts, and the coordinator who asked when the buddy declines, steps down or is released by someone else. Nobody is emailed about what they did themselves, or about standing in.

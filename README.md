@@ -20,19 +20,19 @@ Most proofs run from the saved rows to the server's reply.
 | Every plan gives its earliest ten office days, in order, beginning with the start date | That the plan which a coordinator enters is the one that's saved |
 | A ranking has every available volunteer once, and nobody else. Nobody absent on day one is above somebody present, and shared days decide next. Each row has the right name and days, and says truly whether they're free | How ties are broken, and the rest of each row |
 | In the saved rows, no buddy ever has two new hires whose first ten days overlap, and nobody is their own buddy | |
-| A buddy who was asked can accept exactly when they've seen the current days, are free, and the tenth day hasn't passed. Only an available volunteer can be chosen from the ranking | What today's date is, and that asking, declining and releasing go through |
+| A buddy who was asked can accept exactly when they've seen the current days, are free, and the tenth day hasn't passed. Only an available volunteer gets a new request, whether from the ranking or by new days for a new hire who had finished | What today's date is, and that asking, declining and releasing go through |
 | Nobody becomes a buddy unless they were asked and accepted, or stays one if the days change | Refusing a coordinator's choice from a screen that's out of date |
 | A calendar has the new hire's ten days, and names nobody until a buddy accepts. Each day then shows the buddy if they're in. If not, it shows an available volunteer who is in and hasn't passed on that day, whenever there is one | Which stand-in is preferred |
 | A volunteer is told each coming day on which a calendar suggests them, and only days that they could cover | That they aren't also told a day for which someone else was preferred, and the list's order |
 | A buddy is sent all of their requests and nobody else's, with the right days, and no email address before they accept | The rest of each request |
 | The board has every new hire. Until day one, one whose buddy has accepted is ready if the buddy will be there, and flagged if not | Its other statuses and columns, including the count of days that says whether day one has passed |
 | Office days, time off and passes are saved as they're entered, unless they're refused. Changing office days loses no time off | Which entries are refused |
-| Only you can change your schedule. Only a coordinator or an admin can edit new hires, ask a buddy or approve a volunteer | Signing in, and that only coordinators and admins can read rankings, the board, and other people's calendars and schedules |
-| A reason for time off is saved in no other table, and makes no difference to a query's reply or refusal to anyone else. That covers the queries in src/privacy.stet, which today are all that take the State | The same for the People list and for mutations. That time off which changes none of a new hire's days changes nothing that they're sent |
+| Only you can change your schedule, and a member can't change the address that others see. Only a coordinator or an admin can edit new hires, ask a buddy or approve a volunteer | Signing in, and that only coordinators and admins can read rankings, the board, and other people's calendars and schedules |
+| Adding time off saves its reason in no other table, and only its owner's list of time off can look inside a saved one. It makes no difference to a query's reply or refusal to anyone else. That last covers the queries in src/privacy.stet, which today are all that take the State | That it makes no difference to the People list, or to a mutation's reply. That time off which changes none of a new hire's days changes nothing that they're sent |
 
-The proofs trust Stet's store, and say nothing about a call that panics, as on a missing contact. The rules in src/rules.stet are also checked before each change is saved, and no change may skip their proof. Rows that another release saved aren't proved: the server checks them for overlaps and for someone who is their own buddy, and won't start if it finds one.
+The proofs trust Stet's store, and say nothing about a call that panics, as on a missing contact. That no contact or buddy goes missing isn't proved, but is checked before each change is saved. So are the other rules in src/rules.stet, and no change may skip their proof. Rows that another release saved aren't proved: the server checks them for overlaps, missing rows and someone who is their own buddy, and won't start if it finds one.
 
-Nothing about the page or the mail is proved. The tests use the page as each kind of person, and cover races, lost replies, crashes and dates that have passed. src/access.tests tries each route as the wrong person, and looks for leaks. src/model.tests compares the server with a plain model over generated steps, and test/large_office.py does that for 300 rankings and calendars from the built server.
+Nothing about the page or the mail is proved. The tests use the page as each kind of person, and cover races, lost replies, late mail, crashes and dates that have passed. src/access.tests tries each route as the wrong person, and looks for leaks. src/model.tests compares the server with a plain model over generated steps, and test/large_office.py does that for 300 rankings and calendars from the built server, and fails if a query is much slower than the board.
 
 ## Reading the code
 - src/state.stet has the saved data, src/rules.stet the rules for changing it, and src/access.stet who may see it.
@@ -49,7 +49,7 @@ Stet's pages are experimental, and `stet doc KNOWN.pages` lists their known bugs
 For a hosting service, run `stet release --verify --target x86_64-linux-gnu` and then `stet deploy docker`, which adds a Dockerfile and out/backup. Ship everything in out/, and give it these settings. `stet doc DEPLOY BACKUPS` has the rest.
 - HOST=0.0.0.0 serves other machines, and PORT is 8080 by default. HOSTS lists the names that people call it by, separated by commas, such as notes.example.com or a router's nas.lan or nas.fritz.box. The server refuses any other, apart from an address or a local name such as localhost.
 - STET_BEHIND_PROXY=https says that a proxy in front of it handles TLS. With no proxy, as on a local network, set it to `none`. Passwords and cookies then travel unencrypted.
-- DATA is the folder that it saves in, which has to be on a disk that lasts. After the first start, set DATA_THERE=1, so that it won't start empty if that disk is missing. Back it up with `out/backup --from FOLDER --to NEW_FOLDER`, and never with cp.
+- DATA is the folder that it saves in, which has to be on a disk that lasts. After the first start, set DATA_THERE=1, so that it won't start empty if that disk is missing. Back it up with `out/backup --from FOLDER --to NEW_FOLDER`, and never with cp. Whoever can read that folder or a backup can read the reasons for time off, including some that were removed.
 - ADMIN_EMAIL and ADMIN_PASSWORD add an admin. Use an address that's yours, since its mail can reset the password. If no admin can sign in, a new address adds another.
 - TIME_ZONE is the office's, such as Europe/Berlin, and decides when a day has passed. It's UTC by default.
 - SMTP is the mail relay's HOST:PORT, and SMTP_LOGIN is user:password@HOST if it needs a login. MAIL_FROM is the sender's address, and SITE_URL is where a mail's links lead.

@@ -1,5 +1,5 @@
 // The rules that every change has to pass, whichever mutation, job or sign-up made it. Each is
-// proved for all of them, and is also tested before the change is saved.
+// tested before the change is saved, and each `keeps_rule` is also proved for all of them.
 part of state
 
 pub State is saved_state.Stored {
