@@ -39,7 +39,7 @@ Nothing about the page or the mail is proved. The tests use the page as each kin
 - share/plan.stet, and availability, ranking and stand_in in src/, do the matching, as pure functions.
 - src/roster.stet reads the saved rows for them. src/saved_facts.stet says what those rows mean, for the claims alone.
 - Most other files in src/ export what the screens in site/src/ call. src/scenes.tests has the tests' helpers.
-- After changing a saved type, run `stet accept`. After adding a query, list it in src/privacy.stet.
+- After changing a saved type, run `stet accept`. After adding a query, list it in src/privacy.stet. A new export in src/time_off.stet needs the `never uses` claim that its mutations have.
 
 The page uses Stet's look, data table, dialog, menus, toasts, tooltips, avatars and icons. The calendar isn't a data table, since it has no records to sort. Office days are seven checkboxes and not a MultiSelect, so that the whole week shows at once. Current and Finished aren't tabs, since they filter one table.
 

@@ -24,7 +24,8 @@ import ./time_off
 claim never uses private_rows.read_as except [access.own_reason]
 claim never uses private_rows.Private.read_for_index
 
-// Even they can only have it listed, so no other query can show it, and no mutation can copy it.
+// Even they can only have it listed, so nothing can show it elsewhere or copy it. This lets off the
+// other exports in time_off.stet, so each of those has a claim of its own.
 claim never uses access.own_reason except [time_off.list]
 claim never uses time_off.list except [time_off.add_routes]
 

@@ -155,13 +155,14 @@ fn State.lacks_contact(self, id: Str) -> Bool {
 }
 
 fn State.keeps_buddies(self, before: State) -> Bool {
-  @hires.all_changes(
-    before.hires,
-    (_, _, now) => @volunteers.has(now?.pairing.buddy_id() else return true),
-  )
-    and @volunteers.all_changes(before.volunteers, (id, _, now) => {
-      now is not none or @hires.count_by(it => it.buddy, id) == 0
-    })
+  are_volunteers = @hires.all_changes(before.hires, (_, _, now) => {
+    buddy_id = now?.pairing.buddy_id() else return true
+    @volunteers.has(buddy_id)
+  })
+
+  are_volunteers and @volunteers.all_changes(before.volunteers, (id, _, now) => {
+    now is not none or @hires.count_by(it => it.buddy, id) == 0
+  })
 }
 
 fn is_own_buddy(id: Str, row: Hire?) -> Bool { row is some(hire) and hire.pairing.buddy_id() == id }
