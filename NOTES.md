@@ -3,12 +3,6 @@
 ## Open questions
 - **Should changing one day undo a buddy's yes?** It does, even in the middle of the ten days. Until they accept again, the new hire's calendar has no buddy and no stand-ins, and the buddy is free to accept someone who overlaps. We could keep them on while they're asked.
 - **Who should be emailed when a buddy drops out?** Only the coordinator who asked is. If that person has left or been demoted, only the board shows it, and the new hire is never emailed. We could tell every coordinator, and the new hire.
-- **Should past days be kept as they were?** A calendar is always worked out from today's schedules, and its new hire can open it for good. So a past day can name a buddy or a stand-in who came later, with their desk and address. We could close it after day ten.
-- **Should anyone be able to join?** Any address can, under any name, and names can be changed later. A stranger sees nobody until they're approved, but can fill the Buddies list, and an approval is only undone by disabling the account. A new hire's name goes into mails as they typed it. We could allow only invitations, or the company's addresses.
-- **When do two people's "first ten days" overlap?** We compare the whole stretch from each one's first office day to their tenth. So someone who comes in on Mondays and someone who comes in on Tuesdays of the same weeks overlap, though they share no date. That's the stricter reading.
-- **May a coordinator see why a buddy is away?** The brief only hides it from new hires. We hide it from everyone, since matching doesn't need it.
-- **Does it matter that a new hire can guess at time off?** They only see "away", but a buddy who is in on one Monday and away on the next has plainly taken it off. We only hide why.
-- **Is there more than one building?** We assume one office, in one time zone.
 
 ## Rules that always hold
 1. A buddy who is absent on the first day never ranks above one who is present.
@@ -32,6 +26,12 @@
 | An admin | The same as a coordinator | Also gives roles |
 
 ## Other rules
+- There's one office, in one time zone.
+- Anyone may join, with any address. A stranger sees nobody until they're approved, and an approval is only undone by disabling the account.
+- Overlap compares the whole stretch from day one to day ten. So someone who comes in on Mondays overlaps someone who comes in on Tuesdays of the same weeks.
+- A calendar stays open after day ten, and its past days follow today's schedules. So a past day can name a buddy or a stand-in who came later.
+- Reasons for time off are hidden from coordinators and admins too.
+- A new hire may guess at time off, as when a buddy is in on one Monday and away on the next. Only the reason is secret.
 - The start date is always the first of the ten office days, whatever its weekday.
 - A new hire sees "away" both for time off and for a day that their buddy doesn't usually come in.
 - A coordinator can skip or add single days, up to 40 of each. The app doesn't know public holidays.
