@@ -12,11 +12,11 @@ import ./scenes { Actor, accepting, add_hire, asking, buddy, declining, move_sta
 with scenarios
 
 // Does something, and returns the first sentence of the mail that each person then gets.
-fn mail_after(act: fn()) -> List<Text> {
+pub fn mail_after(act: fn()) -> List<Text> {
   since = checkpoint()
   act()
   wait(20s)
-  ["admin", "Ann", "maya"].filter_map(name => {
+  ["admin", "Ann", "Bo", "cy", "di", "maya"].filter_map(name => {
     sent = since.outgoing_calls("MAIL {name}@example.com")
     if sent.is_empty() { return none }
     expect sent.size == 1

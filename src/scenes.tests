@@ -1,12 +1,12 @@
 // What the scenes share. Each of them starts on Monday, March 1, 2027.
 import calls { Edit, ExportCall, Seen }
 import time { Date }
-import server/scenarios { TestClient, anonymous, checkpoint }
+import server/scenarios { TestClient, anonymous, checkpoint, wait }
 import ../share/plan { Plan }
 import ../share/weekdays { Weekdays }
 import ./account { joined, mailed_code, signed_in }
 import ./hires { Details }
-import ./people { id_of }
+import ./people { id_of, invited }
 import ./picking
 import ./pool
 import ./requests { Terms }
@@ -45,9 +45,10 @@ pub fn pause(volunteer: TestClient) {
 }
 
 // New hires come in on Mondays, Tuesdays and Thursdays. From March 8, their ten days are March 8,
-// 9, 11, 15, 16, 18, 22, 23, 25 and 29.
+// 9, 11, 15, 16, 18, 22, 23, 25 and 29. A start after 31 is in April.
 pub fn details_from(start: Int) -> Details {
-  plan = Plan { start: march(start), weekdays: [:monday, :tuesday, :thursday] }
+  first = march(1).plus_days(start - 1) else panic("that's no date")
+  plan = Plan { start: first, weekdays: [:monday, :tuesday, :thursday] }
   Details { job: "Analyst", note: "Come to reception at 9:30.", plan }
 }
 
@@ -66,6 +67,12 @@ pub fn new_hire(admin: TestClient, name: Str, start: Int) -> Actor {
 pub fn move_start(admin: TestClient, hire_id: Str, start: Int) {
   saved = admin.send(Server.hires.one(hire_id)).details
   _ = admin.send(Server.hires.update(hire_id, Edit.of(saved, details_from(start))))
+}
+
+pub fn skip_day(admin: TestClient, hire_id: Str, day: Int) {
+  saved = admin.send(Server.hires.one(hire_id)).details
+  plan = Plan { ..saved.plan, skipped: saved.plan.skipped + [march(day)] }
+  _ = admin.send(Server.hires.update(hire_id, Edit.of(saved, Details { ..saved, plan })))
 }
 
 // The call that Ask would make now, for a new hire who has nobody yet.
@@ -91,4 +98,23 @@ pub fn declining(asked: Actor, hire_id: Str) -> ExportCall<()> {
 pub fn pair(admin: TestClient, hire_id: Str, chosen: Actor) {
   admin.send(asking(admin, hire_id, chosen.id))
   chosen.client.send(accepting(chosen, hire_id))
+}
+
+pub data Staffed { admin: TestClient, cy: Actor, di: Actor, ann: Actor, bo: Actor, maya: Actor }
+
+// Cy and Di are coordinators. Cy asked Ann to take Maya from March 8, and Ann accepted. She's in on
+// Mondays and Tuesdays, and Bo on Thursdays.
+pub fn staffed_office() -> Staffed {
+  admin = signed_in("admin")
+  (cy, di) = (coordinator("cy"), coordinator("di"))
+  (ann, bo) = (buddy(admin, "Ann", [:monday, :tuesday]), buddy(admin, "Bo", [:thursday]))
+  maya = new_hire(cy.client, "Maya", 8)
+  pair(cy.client, maya.id, ann)
+  wait(1m)  // for the mail about that
+  Staffed { admin, cy, di, ann, bo, maya }
+}
+
+fn coordinator(name: Str) -> Actor {
+  (client, id) = invited(name, :coordinator)
+  Actor { id, client }
 }

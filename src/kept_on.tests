@@ -1,0 +1,69 @@
+// What becomes of a buddy who has accepted when the new hire's days change.
+import server/scenarios { wait }
+import ./board
+import ./calendars { companions }
+import ./cover
+import ./main { play }
+import ./notices { mail_after }
+import ./scenes {
+  Staffed, accepting, add_hire, asking, declining, march, move_start, pair, skip_day,
+  staffed_office,
+}
+
+with scenarios
+
+const nobody_named = "? ? ? ? ? ? ? ? ? ?"
+const ann_is_asked = "Ann: You've been asked to be Maya's buddy"
+
+test "skipping a day keeps the buddy on, for the days that she accepted" {
+  play(() => {
+    Staffed { cy, ann, bo, maya, .. } = staffed_office()
+    wait(24h * 14)
+    expect mail_after(() => skip_day(cy.client, maya.id, 18)) == [ann_is_asked]
+    expect companions(maya) == "buddy buddy Bo buddy buddy buddy buddy Bo buddy unconfirmed"
+    expect maya.client.send(Server.calendars.mine()).buddy?.name == "Ann"
+    expect bo.client.send(Server.cover.mine()).duties.map(duty => duty.day) == [march(25)]
+    expect cy.client.send(Server.board.one(maya.id)).status is :asked
+
+    ann.client.send(accepting(ann, maya.id))
+    expect companions(maya) == "buddy buddy Bo buddy buddy buddy buddy Bo buddy buddy"
+  })
+}
+
+test "a buddy who is kept on can't accept overlapping days until she declines" {
+  play(() => {
+    Staffed { cy, ann, maya, .. } = staffed_office()
+    noor = add_hire(cy.client, "Noor", 30)
+    cy.client.send(asking(cy.client, noor, ann.id))
+    skip_day(cy.client, maya.id, 18)
+    expect ann.client.send(accepting(ann, noor)) fails e and e.message.contains("accepted Maya")
+
+    ann.client.send(declining(ann, maya.id))
+    ann.client.send(accepting(ann, noor))
+    expect companions(maya) == nobody_named
+  })
+}
+
+test "a buddy isn't kept on for days that overlap another of her new hires" {
+  play(() => {
+    Staffed { cy, ann, maya, .. } = staffed_office()
+    noor = add_hire(cy.client, "Noor", 30)
+    pair(cy.client, noor, ann)
+    skip_day(cy.client, maya.id, 18)
+    expect companions(maya) == nobody_named
+    expect cy.client.send(Server.board.one(maya.id)).status is :cannot_accept
+    expect cy.client.send(Server.board.one(noor)).pairing == :accepted(ann.id)
+  })
+}
+
+test "once no accepted day is left, it's a plain request, even if the days come back" {
+  play(() => {
+    Staffed { cy, ann, maya, .. } = staffed_office()
+    move_start(cy.client, maya.id, 36)  // April 5
+    expect companions(maya) == nobody_named
+    move_start(cy.client, maya.id, 8)
+    expect companions(maya) == nobody_named
+    ann.client.send(accepting(ann, maya.id))
+    expect companions(maya) == "buddy buddy Bo buddy buddy Bo buddy buddy Bo buddy"
+  })
+}
