@@ -7,7 +7,7 @@ import server/scenarios { TestClient, wait }
 import ../share/plan { Plan }
 import ../share/weekdays { Weekday, Weekdays }
 import ./account { signed_in }
-import ./board
+import ./board { Status }
 import ./calendars { companions }
 import ./cover
 import ./hires { Details }
@@ -25,12 +25,14 @@ type Who = ann | bo | cy | di | ed
 // Days are counted from Monday, March 1.
 type Day = Int where 0 <= it <= 27
 type Length = Int where 1 <= it <= 9
+type LaterDay = Int where 1 <= it <= 9  // an index into the ten days
 
 type Step =
   | set_weekdays(Who, Weekdays)
   | set_break(Who, Bool)
   | take_off(Who, first: Day, length: Length)
   | plan_start(Who, start: Day, weekdays: Weekdays)
+  | skip_day(Who, LaterDay)
   | ask(hire: Who, buddy: Who)
   | accept(hire: Who)
   | decline(hire: Who)
@@ -88,6 +90,31 @@ test "the server agrees with the model when two new hires share a stand-in" with
   ]))
 }
 
+test "the server agrees with the model as the days change again and again" with scenarios {
+  play(() => compare_after_each([
+    :skip_day(:di, 4),
+    :accept(:ed),
+    // Day ten is the only accepted day here, and then day five, which had been skipped, is.
+    :plan_start(:di, 11, [:monday]),
+    :plan_start(:di, 4, [:saturday, :sunday]),
+    :plan_start(:di, 0, [:monday, :tuesday, :wednesday, :thursday, :friday]),
+    :plan_start(:di, 11, [:monday]),
+    // Nine of these were among the last ten, but she never accepted them.
+    :plan_start(:di, 14, [:monday]),
+    :plan_start(:di, 0, [:monday, :tuesday, :wednesday, :thursday, :friday]),
+    :accept(:di),
+    :skip_day(:di, 1),
+    :wait_a_while,
+    :wait_a_while,
+    :wait_a_while,
+    // The old days are over.
+    :plan_start(:di, 0, [:monday]),
+    :accept(:di),
+    :skip_day(:di, 9),
+    :leave_and_return(:ann),
+  ]))
+}
+
 fn compare_after_each(steps: [Step]) {
   admin = signed_in("admin")
   var office = Office { admin, actors: Who.all.map(who => buddy(admin, who.name, usual_days)) }
@@ -109,6 +136,7 @@ fn compare(office: Office, model: Model) {
     ranked = office.admin.send(Server.picking.candidates(actor.id))
     expect ranked.map(it => it.name) == model.ranking(who).map(it => Text(it.name))
     expect companions(actor) == model.days(who).map(day => model.company(who, day)).join(" ")
+    expect office.admin.send(Server.board.one(actor.id)).status == model.status(who)
   }
 
   expect office.admin.send(Server.board.list()).map(it => (it.name, it.buddy)).sorted()
@@ -123,7 +151,16 @@ fn date(day: Int) -> Date { march(1).plus_days(day) else never }
 
 // ## The model
 
-data Hire { days: List<Int>, buddy: Who? = none, is_accepted: Bool = false }
+// `accepted` has the days that the buddy last accepted. One who has some and is asked is kept on.
+data Hire {
+  days: List<Int>,
+  weekdays: List<Weekday>,
+  buddy: Who? = none,
+  accepted: List<Int> = [],
+  is_asked: Bool = false,
+}
+
+fn Hire.has_buddy(self) -> Bool { not @accepted.is_empty() }
 
 data Person {
   weekdays: List<Weekday> = usual_days,
@@ -152,10 +189,10 @@ fn Model.available(self, hire: Who) -> List<Who> {
   )
 }
 
-// The new hires that `who` has accepted, apart from `hire`.
+// The new hires that `who` has accepted or is kept on for, apart from `hire`.
 fn Model.others_of(self, who: Who, hire: Who) -> List<Hire> {
   others = Who.all.filter(other => other != hire).filter_map(other => @hire(other))
-  others.filter(other => other.is_accepted and other.buddy == who)
+  others.filter(other => other.has_buddy() and other.buddy == who)
 }
 
 fn Model.is_busy(self, who: Who, hire: Who, first: Int, last: Int) -> Bool {
@@ -180,9 +217,23 @@ fn Model.ranking(self, hire: Who) -> List<Who> {
   })
 }
 
+fn Model.status(self, who: Who) -> Status {
+  hire = @hire(who) else panic("only a new hire is on the board")
+  if not @is_current(who) { return :finished }
+  buddy = hire.buddy else return :needs_buddy
+  if hire.is_asked {
+    return if @is_free(buddy, who) { :asked } else { :cannot_accept }
+  }
+
+  if hire.days[0] < @today { return :under_way }
+  if @is_in(buddy, hire.days[0]) { :ready } else { :away_on_day_one }
+}
+
 // In the words that `companions` uses.
 fn Model.company(self, hire: Who, day: Int) -> Text {
-  some(Hire { days, buddy: some(buddy), is_accepted: true }) = @hire(hire) else return "?"
+  some(Hire { days, buddy: some(buddy), accepted, .. }) = @hire(hire) else return "?"
+  if accepted.is_empty() { return "?" }
+  if not accepted.has(day) { return "unconfirmed" }
   if @is_in(buddy, day) { return "buddy" }
   willing =
     @available(hire).filter(who => @is_in(who, day) and not @people[Int(who)].passes.has(day))
@@ -213,16 +264,13 @@ fn Model.apply(edit self, step: Step) -> Bool {
     :plan_start(who, start, weekdays) => {
       weeks = List.filled_by(70, n => start + n)
       days = weeks.filter(day => day == start or weekdays.has(Weekday.all[day % 7]))[..10].list()
-      if days == @days(who) { return true }
-      if days[9] < @today { return false }
-      was_asked = @hire(who)?.buddy
-      asked = if @is_current(who) {
-        was_asked
-      } else {
-        @available(who).first_where(it => it == was_asked)
-      }
-
-      @people[Int(who)].hire = Hire { days, buddy: asked }
+      return @change_days(who, days, weekdays)
+    }
+    :skip_day(who, index) => {
+      Hire { days, weekdays, .. } = @hire(who) else return false
+      next_week = List.filled_by(7, n => days[9] + 1 + n)
+      tenth = next_week.filter(day => weekdays.has(Weekday.all[day % 7]))[0]
+      return @change_days(who, days.filter(day => day != days[index]) + [tenth], weekdays)
     }
     :ask(hire, who) => {
       if not @is_current(hire) or not @available(hire).has(who) { return false }
@@ -257,8 +305,33 @@ fn Model.apply(edit self, step: Step) -> Bool {
   true
 }
 
-fn Model.pair(edit self, hire: Who, buddy: Who?, is_accepted: Bool = false) {
-  @people[Int(hire)].hire = Hire { days: @days(hire), buddy, is_accepted }
+fn Model.change_days(edit self, who: Who, days: [Int], weekdays: [Weekday]) -> Bool {
+  was = @hire(who) else Hire { days: [], weekdays }
+  var hire = Hire { ..was, days, weekdays }
+  if days != was.days {
+    if days[9] < @today { return false }
+    if not @is_current(who) {
+      hire.buddy = @available(who).first_where(it => it == was.buddy)
+    }
+
+    hire.is_asked = hire.buddy is not none
+    is_kept_on = @is_current(who)
+      and was.accepted.any(day => days.has(day))
+      and was.buddy is some(buddy)
+      and not @is_busy(buddy, who, days[0], days[9])
+    if not is_kept_on { hire.accepted = [] }
+  }
+
+  @people[Int(who)].hire = hire
+  true
+}
+
+fn Model.pair(edit self, who: Who, buddy: Who?, is_accepted: Bool = false) {
+  var hire = @hire(who) else panic("only a new hire has a buddy")
+  hire.buddy = buddy
+  hire.accepted = if is_accepted { hire.days } else { [] }
+  hire.is_asked = buddy is not none and not is_accepted
+  @people[Int(who)].hire = hire
 }
 
 // ## The same steps on the server
@@ -283,6 +356,11 @@ fn Office.send(edit self, step: Step) -> Bool {
     :take_off(who, first, length) =>
       @actor(who).client.send(Server.time_off.add(date(first), date(first + length - 1), ""))
     :plan_start(who, start, weekdays) => @plan_start(who, Plan { start: date(start), weekdays })
+    :skip_day(who, index) => {
+      var plan = @admin.send(Server.hires.one(@actor(who).id)).details.plan
+      plan.skipped.push(plan.days()[index])
+      @plan_start(who, plan)
+    }
     :ask(hire, who) => @ask(@actor(hire).id, @actor(who).id)
     :accept(hire) | :decline(hire) => {
       id = @actor(hire).id
