@@ -1,14 +1,13 @@
 # Notes
 
 ## Open questions
-- **Should changing one day undo a buddy's yes?** It does, even in the middle of the ten days. Until they accept again, the new hire's calendar has no buddy and no stand-ins, and the buddy is free to accept someone who overlaps. We could keep them on while they're asked.
 - **Who should be emailed when a buddy drops out?** Only the coordinator who asked is. If that person has left or been demoted, only the board shows it, and the new hire is never emailed. We could tell every coordinator, and the new hire.
 
 ## Rules that always hold
 1. A buddy who is absent on the first day never ranks above one who is present.
 2. Among those who are alike in that, one who shares fewer of the first ten office days never ranks above one who shares more.
-3. Nobody is the buddy of two new hires whose first ten days overlap.
-4. Nobody becomes a buddy unless a coordinator asked them and they accepted those very days.
+3. Nobody is the buddy, accepted or kept on, of two new hires whose first ten days overlap.
+4. Nobody becomes a buddy unless a coordinator asked them and they accepted. A calendar never promises a buddy for a day that they haven't accepted.
 5. Nobody is their own buddy.
 6. Only the person who is away can see why.
 7. A suggested stand-in is in the office on that day, and there is one whenever an available volunteer is in and hasn't passed on that day.
@@ -21,7 +20,7 @@
 |-|-|-|
 | Anyone who has joined | Their own schedule | Volunteers, by entering their office days and time off |
 | An approved volunteer | Also the new hires that they've been asked to take or have accepted, and the days on which they're the suggested stand-in | Accepts, declines or steps down, and passes on a stand-in day |
-| A new hire | Their own ten days, their buddy once that's accepted, whether the buddy is in on each day, and the stand-ins, with the desk and email address of each | |
+| A new hire | Their own ten days, their buddy if one has accepted or is kept on, whether the buddy is in on each accepted day, and the stand-ins, with the desk and email address of each | |
 | A coordinator | Every new hire, ranking and calendar, and each volunteer's office days and dates off | Adds new hires, asks buddies, approves volunteers, and invites or disables members |
 | An admin | The same as a coordinator | Also gives roles |
 
@@ -40,7 +39,10 @@
 - A tie in the ranking goes to whoever is free, then to whoever has accepted fewer new hires, and then by name.
 - A buddy who has accepted overlapping days keeps their place in the ranking, but can't be asked. One who is away on day one can be asked, after a warning.
 - A new hire has one request at a time. A buddy may have several that overlap, and can accept only one of them.
-- If a new hire's ten days change, their buddy is asked again. If the old days were over, that's a new request. If the buddy's schedule changes, they stay the buddy, and the board warns if they'll miss day one.
+- If a new hire's ten days change, their buddy is asked again. If the old days were over, that's a new request.
+- A buddy who is asked again is *kept on* until they answer, if the old days weren't over, a day that they last accepted is among the new ten, and the new ten overlap no other new hire whom they've accepted or are kept on for. Each further change is judged the same way, even one that brings the accepted days back. Once one fails, it's a plain request until they accept.
+- While a buddy is kept on, the calendar names them. The days that they accepted show them or a stand-in, and the others say that they have yet to confirm. The board says "Waiting for an answer", and their row in the ranking says "Kept on". In all else they count as having accepted the whole new stretch, and declining is stepping down.
+- If a buddy's schedule changes, they stay the buddy. The board warns if one who has accepted will miss day one.
 - A stand-in is preferably someone with no new hire of their own then, and next whoever covers the most of the buddy's days away. Suggestions follow everyone's schedules, so they can change. Standing in isn't accepting, so it may overlap.
 - Someone who has already started can be added, and buddies can be asked, answer or be released, until the tenth day has passed.
 - Passing on a day passes for every new hire on that day.

@@ -3,7 +3,7 @@ import time { Date }
 import ../share/span { Span }
 import ../share/weekdays { Weekday, weekday_of }
 
-// `commitments` has the first ten days of each other new hire that they've accepted.
+// `commitments` has the first ten days of each other new hire whose buddy they are.
 pub data Availability {
   id: Text,
   name: Text,

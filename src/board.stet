@@ -56,13 +56,15 @@ export query one(staff: Staff, db: State, now: Now, id: Text) -> Progress {
 }
 
 // Until day one, a new hire whose buddy has accepted is ready if the buddy will be there, and is
-// flagged if not. Nobody else is called ready.
+// flagged if not. One whose buddy is kept on is waiting for an answer. Nobody else is called ready.
 spec fn is_right_about_day_one(db: State, shown: Progress) -> Bool {
   opaque
   hire = db.hires.row(shown.id) else return false
   start = hire.details.plan.start
   if shown.days_to_go >= 0 and hire.pairing is :accepted(id) {
     shown.status == (if is_in_office(db, id, start) { :ready } else { :away_on_day_one })
+  } else if shown.days_to_go >= 0 and hire.pairing is :kept_on(_, _) {
+    shown.status is :asked
   } else {
     shown.status is not :ready
   }
@@ -92,7 +94,7 @@ fn status(db: State, id: Str, hire: Hire, today: Date) -> Status {
   match hire.pairing {
     :open => :needs_buddy
     :asked(buddy_id) if db.clash(buddy_id, id, span) is not none => :cannot_accept
-    :asked(_) => :asked
+    :asked(_) | :kept_on(_, _) => :asked
     :accepted(_) if span.first < today => :under_way
     :accepted(buddy_id) if roster.one(db, buddy_id, id).is_in(span.first) => :ready
     :accepted(_) => :away_on_day_one

@@ -6,17 +6,18 @@ import ../share/span { Span }
 import ./access
 import ./office
 import ./roster
-import ./saved_facts { can_stand_in, is_in_office }
-import ./state { Hire, State }
+import ./saved_facts { can_stand_in, is_accepted_day, is_in_office }
+import ./state { buddy_of, Hire, State }
 
 pub data Colleague { name: Text, email: Text, team: Text, desk: Text, greeting: Text }
 
-// In the last two the buddy is away, and nothing tells time off from a usual day at home.
-pub type Company = undecided | buddy | stand_in(Colleague) | nobody
+// A day is `unconfirmed` if the buddy is kept on and has yet to accept it. In the last two they're
+// away, and nothing tells time off from a usual day at home.
+pub type Company = undecided | unconfirmed | buddy | stand_in(Colleague) | nobody
 
 pub data Day { date: Date, company: Company }
 
-// `buddy` is none until one has accepted.
+// `buddy` is none unless one has accepted or is kept on.
 pub data Calendar { today: Date, span: Span, note: Text, buddy: Colleague?, days: List<Day> }
 
 // Whether the user is a new hire whose tenth day hasn't passed.
@@ -58,11 +59,13 @@ fn calendar_for(db: State, hire_id: Str, hire: Hire, now: Moment) -> Calendar {
   }
 
   gaps = roster.gaps(db, roster.stand_ins(db), hire_id, hire)
-  buddy = if hire.pairing is :accepted(id) { some(colleague(db, id)) } else { none }
+  buddy = hire.pairing.committed_id().map(id => colleague(db, id))
+  accepted_days = hire.accepted_days()
   days = hire.days().map(date => Day {
     date,
     company: match gaps.first_where(gap => gap.day == date) {
-      none => if buddy is none { :undecided } else { :buddy }
+      none if buddy is none => :undecided
+      none => if accepted_days.has(date) { :buddy } else { :unconfirmed }
       some(gap) => if gap.stand_in_id is some(id) { :stand_in(colleague(db, id)) } else { :nobody }
     },
   })
@@ -83,21 +86,26 @@ fn colleague(db: State, id: Str) -> Colleague {
 
 // ## What the claims about a calendar mean
 
-// It has the new hire's ten days, and names nobody until a buddy has accepted.
+// It has the new hire's ten days, and names nobody unless a buddy has accepted or is kept on. It
+// promises nobody for a day that the buddy hasn't accepted.
 spec fn is_calendar_of(db: State, hire_id: Text, hire: Hire, calendar: Calendar) -> Bool {
   if calendar.days.map(day => day.date) != hire.details.plan.days() { return false }
-  :accepted(buddy_id) = hire.pairing
+  buddy_id = buddy_of(hire)
     else return calendar.buddy is none and calendar.days.all(day => day.company is :undecided)
 
-  calendar.buddy is some(shown)
-    and describes(db, buddy_id, shown)
-    and every day in calendar.days { has_right_company(db, hire_id, buddy_id, day) }
+  calendar.buddy is some(shown) and describes(db, buddy_id, shown) and every day in calendar.days {
+    if is_accepted_day(hire, day.date) {
+      has_right_company(db, hire_id, buddy_id, day)
+    } else {
+      day.company is :unconfirmed
+    }
+  }
 }
 
 spec fn has_right_company(db: State, hire_id: Text, buddy_id: Text, day: Day) -> Bool {
   if is_in_office(db, buddy_id, day.date) { return day.company is :buddy }
   match day.company {
-    :undecided | :buddy => false
+    :undecided | :unconfirmed | :buddy => false
     :stand_in(shown) => any id: Text {
       can_stand_in(db, id, hire_id, day.date) and describes(db, id, shown)
     }

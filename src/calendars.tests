@@ -24,6 +24,7 @@ pub fn mayas_office() -> Office {
 pub fn companions(hire: Actor) -> Text {
   names = hire.client.send(Server.calendars.mine()).days.map(day => match day.company {
     :undecided => "?"
+    :unconfirmed => "unconfirmed"
     :buddy => "buddy"
     :stand_in(other) => other.name
     :nobody => "nobody"

@@ -9,7 +9,8 @@ import ./account_mail
 import ./office
 import ./people
 import ./roster
-import ./state { Hire, Pairing, State }
+import ./saved_facts { is_free }
+import ./state { buddy_of, Hire, Pairing, State }
 
 pub type Details = state.Details
 pub data NewHire { id: Text, name: Text, email: Text, details: Details }
@@ -56,12 +57,22 @@ export mutation update(
   id: Text,
   change: Edit<Details>,
 ) -> Details {
+  // New days keep a buddy on exactly when the rule allows it.
+  claim if succeeds
+      and office.today(old db, old tx.now) returns date
+      and (old db).hires.row(id) is some(was)
+      and result.plan.days() != was.details.plan.days() {
+    db.hires.row(id) is some(now)
+      and buddy_of(now)
+        == (if is_to_be_kept_on(old db, id, was, result.plan, date) { buddy_of(was) } else { none })
+  }
+
   var hire = access.hire(db, staff, id)
   details = change.over(hire.details)
   if details.plan.days() != hire.days() {
     today = office.today(db, tx.now)
     check_not_over(details.plan, today)
-    hire.pairing = asked_again(db, id, hire, today)
+    hire.pairing = asked_again(db, id, hire, details.plan, today)
   }
 
   hire.details = details
@@ -71,10 +82,28 @@ export mutation update(
 
 // The buddy agreed to other days, and may have someone else on the new ones. If the old days were
 // over, this is a new request, and they may have left or gone on a break since.
-fn asked_again(db: State, hire_id: Str, hire: Hire, today: Date) -> Pairing {
+fn asked_again(db: State, hire_id: Str, hire: Hire, plan: Plan, today: Date) -> Pairing {
   id = hire.pairing.buddy_id() else return :open
   is_still_theirs = today <= hire.span().last and db.approvals.has(id)
+  (accepted_days, days) = (hire.accepted_days(), plan.days())
+  if is_still_theirs
+      and accepted_days.any(day => days.has(day))
+      and db.clash(id, hire_id, plan.span()) is none {
+    return :kept_on(id, accepted_days)
+  }
+
   if is_still_theirs or roster.is_candidate(db, id, hire_id) { :asked(id) } else { :open }
+}
+
+// The old days weren't over, a day that the buddy last accepted is among the new ten, and they're
+// free for those. A buddy only loses their approval by leaving, which releases them.
+spec fn is_to_be_kept_on(db: State, hire_id: Text, was: Hire, plan: Plan, today: Date) -> Bool {
+  buddy_id = buddy_of(was) else return false
+  last_accepted = if was.pairing is :kept_on(_, days) { days } else { was.details.plan.days() }
+  today <= was.details.plan.days()[9]
+    and last_accepted.any(day => plan.days().has(day))
+    and is_free(db, buddy_id, hire_id, plan)
+    and db.approvals.row(buddy_id) is not none
 }
 
 // Their account stays.

@@ -1,4 +1,5 @@
 // What becomes of a buddy who has accepted when the new hire's days change.
+import test_tabs { css }
 import server/scenarios { wait }
 import ./board
 import ./calendars { companions }
@@ -65,5 +66,46 @@ test "once no accepted day is left, it's a plain request, even if the days come 
     expect companions(maya) == nobody_named
     ann.client.send(accepting(ann, maya.id))
     expect companions(maya) == "buddy buddy Bo buddy buddy Bo buddy buddy Bo buddy"
+  })
+}
+
+// ## Through the page
+
+test "everyone sees that a buddy is kept on, until she accepts or steps down" with test_tabs {
+  play(() => {
+    Staffed { cy, ann, maya, .. } = staffed_office()
+    skip_day(cy.client, maya.id, 18)
+    calendar = maya.client.open_tab("/")
+    expect calendar.has_text(css(".welcome"), "Ann's desk")
+    expect calendar.texts(css(".office-day .person b")).join(" ")
+      == "Ann Ann Bo Ann Ann Ann Ann Bo Ann"
+    expect calendar.texts(css(".office-day")).last()?.contains("Ann has yet to confirm this day")
+      == true
+
+    board = cy.client.open_tab("/hires")
+    expect board.texts(css("td .status")) == ["Waiting for an answer"]
+    board.click("Maya")
+    expect board.is_visible("Kept on") and not board.is_visible("Ask Ann")
+
+    tab = ann.client.open_tab("/buddying")
+    expect tab.texts(css("#asked .person b")) == ["Maya"] and tab.is_visible("maya@example.com")
+    expect tab.has_text(css("#asked"), "You're still their buddy")
+    if each(true, false) {
+      tab.click("Accept Maya")
+      expect tab.texts(css("#accepted .person b")) == ["Maya"]
+    } else {
+      tab.click("Decline Maya")
+      tab.click("Stop")
+      expect companions(maya) == nobody_named
+    }
+  })
+}
+
+test "a buddy who is still kept on after day ten has welcomed their new hire" with test_tabs {
+  play(() => {
+    Staffed { cy, ann, maya, .. } = staffed_office()
+    move_start(cy.client, maya.id, 1)
+    wait(24h * 22)
+    expect ann.client.open_tab("/buddying").texts(css("#earlier .person b")) == ["Maya"]
   })
 }

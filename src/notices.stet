@@ -44,12 +44,12 @@ pub fn queue(before: State, after: State, edit tx: Tx) {
 fn who_to_tell(hire_id: Text, was: Hire, now: Hire?) -> List<(Text, News)> {
   var told = List<(Text, News)>()
   pairing = now?.pairing else :open
-  is_asked_again = pairing is :asked(_) and now?.days() != was.days()
+  is_asked_again = pairing.asked_id() is not none and now?.days() != was.days()
   if pairing == was.pairing and not is_asked_again { return told }
 
   if was.pairing.buddy_id() is some(id) and pairing.buddy_id() != id { told.push((id, :released)) }
   match pairing {
-    :asked(id) => told.push((id, :asked))
+    :asked(id) | :kept_on(id, _) => told.push((id, :asked))
     :accepted(_) => told.push((hire_id, :accepted))
     :open => if now is not none { told.push((was.asked_by, :declined)) }
   }
@@ -62,9 +62,9 @@ fn Notice.is_still_true(self, db: State) -> Bool {
   hire_id = @hire_id else return true
   pairing = db.hires.get(hire_id)?.pairing else :open
   match @news {
-    :asked => pairing == :asked(@to_id)
+    :asked => pairing.asked_id() == @to_id
     :released => pairing.buddy_id() != @to_id
-    :accepted => pairing is :accepted(_)
+    :accepted => pairing.committed_id() is not none
     :declined => pairing is :open and db.hires.has(hire_id)
   }
 }

@@ -172,14 +172,14 @@ fn Office.check_mail_since(self, known: Progress) {
     (id, sent) = (@buddies[Int(who)].id, since.outgoing_calls("MAIL {who.name}@example.com"))
     is_asked = sent.any(it => it.body.contains("You've been asked"))
     is_released = sent.any(it => it.body.contains("no longer needed"))
-    if is_asked { expect now.pairing == :asked(id) }
+    if is_asked { expect now.pairing.asked_id() == id }
     if is_released { expect now.pairing.buddy_id() != id }
-    if now.pairing == :asked(id) and has_changed { expect is_asked }
+    if now.pairing.asked_id() == id and has_changed { expect is_asked }
     if known.pairing.buddy_id() == id and now.pairing.buddy_id() != id { expect is_released }
   }
 
   has_buddy = not since.outgoing_calls("MAIL maya@example.com").is_empty()
-  if has_buddy { expect now.pairing is :accepted(_) }
+  if has_buddy { expect now.pairing is :accepted(_) | :kept_on(_, _) }
   if now.pairing is :accepted(_) and has_changed { expect has_buddy }
 
   if not since.outgoing_calls("MAIL admin@example.com").is_empty() { expect now.pairing is :open }

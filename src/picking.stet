@@ -18,7 +18,7 @@ pub type Presence = availability.Presence
 // What the choice of a buddy rests on.
 pub data Offer { buddy_id: Text, presence: List<Presence> }
 
-// `busy_with` names a new hire whom they've accepted for overlapping days, and `also_asked_for`
+// `busy_with` names a new hire whose buddy they are for overlapping days, and `also_asked_for`
 // those whom they haven't answered yet.
 pub data Candidate {
   place: Int,

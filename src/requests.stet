@@ -9,14 +9,16 @@ import ./hires
 import ./office
 import ./roster
 import ./saved_facts { is_free, is_presence_of }
-import ./state { Hire, State }
+import ./state { buddy_of, Hire, State }
 
 // What an answer is about.
 pub data Terms { hire_id: Text, days: List<Date>, is_accepted: Bool }
 
-// `email` is none until the buddy accepts. `busy_with` names the new hire who keeps them from it.
+// `email` is none until the buddy first accepts. `busy_with` names the new hire who keeps them from
+// it.
 pub data Request {
   terms: Terms,
+  is_kept_on: Bool,
   name: Text,
   email: Text?,
   job: Text,
@@ -36,7 +38,7 @@ export query mine(user: User, db: State, now: Now) -> List<Request> {
   claim succeeds and every request in result { is_request_to(db, user.id, request) }
   claim succeeds and every id: Text {
     if db.hires.row(id) is some(hire)
-        and (hire.pairing == :asked(user.id) or hire.pairing == :accepted(user.id)) {
+        and (hire.pairing == :asked(user.id) or buddy_of(hire) == user.id) {
       result.any(request => request.terms.hire_id == id)
     }
   }
@@ -56,8 +58,9 @@ fn request_for(db: State, buddy_id: Str, hire_id: Str, hire: Hire, today: Date) 
   (contact, terms) = (db.contact(hire_id), terms_of(hire_id, hire))
   Request {
     terms,
+    is_kept_on: hire.pairing is :kept_on(_, _),
     name: contact.name,
-    email: if terms.is_accepted { contact.email } else { none },
+    email: if hire.pairing.committed_id() is not none { contact.email } else { none },
     job: hire.details.job,
     note: hire.details.note,
     span: hire.span(),
@@ -72,8 +75,10 @@ spec fn is_request_to(db: State, buddy_id: Text, request: Request) -> Bool {
   terms = request.terms
   hire = db.hires.row(terms.hire_id) else return false
   plan = hire.details.plan
-  hire.pairing == (if terms.is_accepted { :accepted(buddy_id) } else { :asked(buddy_id) })
-    and (terms.is_accepted or request.email is none)
+  (hire.pairing == :asked(buddy_id) or buddy_of(hire) == buddy_id)
+    and terms.is_accepted == (hire.pairing is :accepted(_))
+    and request.is_kept_on == (hire.pairing is :kept_on(_, _))
+    and (terms.is_accepted or request.is_kept_on or request.email is none)
     and terms.days == plan.days()
     and is_presence_of(db, buddy_id, plan, request.presence)
     and (request.busy_with is none) == is_free(db, buddy_id, terms.hire_id, plan)
@@ -99,7 +104,7 @@ export mutation accept(_user: User, edit db: State, edit tx: Tx, seen: Seen<Term
   db.hires.put(hire_id, hire)
 }
 
-// Says no to a request, or steps down after accepting it.
+// Says no to a request, or steps down after accepting it or being kept on.
 export mutation decline(_user: User, edit db: State, edit tx: Tx, seen: Seen<Terms>) {
   var hire = hire_to_answer(db, tx, seen)
   hire.pairing = :open
@@ -118,7 +123,7 @@ fn hire_to_answer(db: State, tx: Tx, seen: Seen<Terms>) -> Hire {
 spec fn may_accept(db: State, buddy_id: Text, seen: Terms, today: Date) -> Bool {
   hire = db.hires.row(seen.hire_id) else return false
   plan = hire.details.plan
-  hire.pairing == :asked(buddy_id)
+  (hire.pairing == :asked(buddy_id) or (hire.pairing is :kept_on(id, _) and id == buddy_id))
     and seen.days == plan.days()
     and today <= plan.days()[9]
     and is_free(db, buddy_id, seen.hire_id, plan)

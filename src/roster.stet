@@ -36,7 +36,9 @@ pub fn one(db: State, buddy_id: Str, hire_id: Str?) -> Availability {
 
   for row in db.hires.all_with_key(it => it.buddy, buddy_id) {
     hire = row.value()
-    if row.key() != hire_id and hire.pairing is :accepted(_) { buddy.commitments.push(hire.span()) }
+    if row.key() != hire_id and hire.pairing.committed_id() is not none {
+      buddy.commitments.push(hire.span())
+    }
   }
 
   buddy
@@ -89,7 +91,8 @@ fn is_in_pool(db: State, id: Str) -> Bool {
 // A day on which the buddy is away.
 pub data Gap { day: Date, stand_in_id: Text? }
 
-// These aren't saved, so they follow everyone's schedules. There are none until a buddy accepts.
+// These aren't saved, so they follow everyone's schedules. They're only on days that a buddy
+// accepted.
 pub fn gaps(db: State, everyone: [Availability], hire_id: Str, hire: Hire) -> List<Gap> {
   proved require are_stand_ins(db, everyone)
   claim every day: Date {
@@ -99,9 +102,11 @@ pub fn gaps(db: State, everyone: [Availability], hire_id: Str, hire: Hire) -> Li
   claim result.all_distinct(gap => gap.day)
   claim every gap in result { is_filled_if_possible(db, hire_id, gap) }
 
-  :accepted(buddy_id) = hire.pairing else return []
+  buddy_id = hire.pairing.committed_id() else return []
   buddy = one(db, buddy_id, hire_id)
-  days_away = hire.days().filter(day => not buddy.is_in(day))
+  accepted_days = hire.accepted_days()
+  days = hire.days().filter(day => accepted_days.has(day) and not buddy.is_in(day))
+  prove every day: Date { days.has(day) == is_day_away(db, hire, day) }
   others = everyone.filter(other => other.id != hire_id)
   prove every other in others {
     is_available(db, other.id, hire_id) and is_as_saved(db, other)
@@ -113,7 +118,9 @@ pub fn gaps(db: State, everyone: [Availability], hire_id: Str, hire: Hire) -> Li
     }
   }
 
-  days_away.map(day => Gap { day, stand_in_id: stand_in.suggest(others, day, days_away)?.id })
+  // The preference counts every day away, so a stand-in doesn't change when the rest are accepted.
+  days_away = hire.days().filter(day => not buddy.is_in(day))
+  days.map(day => Gap { day, stand_in_id: stand_in.suggest(others, day, days_away)?.id })
 }
 
 pub spec fn is_filled_if_possible(db: State, hire_id: Text, gap: Gap) -> Bool {

@@ -77,7 +77,7 @@ pub State is saved_state.Stored {
 
     no_overlap = after.hires.all_changes(before.hires, (id, was, now) => {
       hire = now else return true
-      :accepted(buddy_id) = hire.pairing else return true
+      buddy_id = hire.pairing.committed_id() else return true
       is_unchanged = was is some(previous)
         and previous.pairing == hire.pairing
         and previous.span() == hire.span()
@@ -108,7 +108,7 @@ pub proof fn new_state_is_valid() {
 
 spec fn State.has_no_own_buddy(self) -> Bool {
   every id: Text {
-    if @hires.row(id) is some(hire) { hire.pairing != :asked(id) and hire.pairing != :accepted(id) }
+    if @hires.row(id) is some(hire) { hire.pairing != :asked(id) and buddy_of(hire) != id }
   }
 }
 
@@ -120,11 +120,19 @@ spec fn State.has_no_overlap(self) -> Bool {
       if id != other_id
           and @hires.row(id) is some(hire)
           and @hires.row(other_id) is some(other)
-          and hire.pairing is :accepted(_)
-          and hire.pairing == other.pairing {
+          and buddy_of(hire) is not none
+          and buddy_of(hire) == buddy_of(other) {
         are_apart(hire.details.plan, other.details.plan)
       }
     }
+  }
+}
+
+// Whoever has accepted, or is kept on.
+pub spec fn buddy_of(hire: Hire) -> Text? {
+  match hire.pairing {
+    :accepted(id) | :kept_on(id, _) => id
+    :open | :asked(_) => none
   }
 }
 
@@ -137,7 +145,7 @@ fn State.has_no_clash(self) -> Bool {
 
   for row in @hires.all() {
     hire = row.value()
-    :accepted(buddy_id) = hire.pairing else continue
+    buddy_id = hire.pairing.committed_id() else continue
     if @clash(buddy_id, row.key(), hire.span()) is not none { return false }
   }
 
@@ -180,7 +188,7 @@ fn is_just_an_answer(user_id: Str, was: Hire?, now: Hire?) -> Bool {
 // A break doesn't end what a buddy already has, so until that's over they may be asked again.
 fn State.may_be_asked(self, was: Hire?, now: Hire?, moment: Moment) -> Bool {
   hire = now else return true
-  :asked(buddy_id) = hire.pairing else return true
+  buddy_id = hire.pairing.asked_id() else return true
   if was is some(previous) and previous.pairing.buddy_id() == buddy_id {
     if previous.pairing == hire.pairing and previous.days() == hire.days() { return true }
     if office.today(self, moment) <= previous.span().last { return @approvals.has(buddy_id) }
@@ -189,11 +197,17 @@ fn State.may_be_asked(self, was: Hire?, now: Hire?, moment: Moment) -> Bool {
   @approvals.has(buddy_id) and @volunteers.get(buddy_id)?.profile.is_paused == false
 }
 
-// Whether the new hire's buddy, if they now have one, has agreed to their days.
+// Whether the new hire's buddy, if they now have one, has agreed to the days that are saved as
+// accepted.
 fn is_agreed(user_id: Str, was: Hire?, now: Hire?) -> Bool {
   hire = now else return true
-  :accepted(buddy_id) = hire.pairing else return true
+  buddy_id = hire.pairing.committed_id() else return true
   previous = was else return false
-  is_accepting = previous.pairing == :asked(buddy_id) and buddy_id == user_id
+  if hire.pairing is :kept_on(_, accepted_days) {
+    return previous.pairing == hire.pairing
+      or (previous.pairing == :accepted(buddy_id) and previous.days() == accepted_days)
+  }
+
+  is_accepting = previous.pairing.asked_id() == buddy_id and buddy_id == user_id
   previous.days() == hire.days() and (is_accepting or previous.pairing == hire.pairing)
 }

@@ -4,7 +4,7 @@ import time { Date }
 import ../share/plan { Plan }
 import ../share/weekdays { weekday_of }
 import ./availability { Presence }
-import ./state { are_apart, Hire, State }
+import ./state { are_apart, buddy_of, Hire, State }
 
 // It's one of their usual days, they haven't taken it off, and they've started at the company.
 pub spec fn is_in_office(db: State, id: Text, day: Date) -> Bool {
@@ -28,10 +28,16 @@ pub spec fn has_passed_on(db: State, id: Text, day: Date) -> Bool {
   db.volunteers.row(id) is some(volunteer) and volunteer.passes.has(day)
 }
 
-// It's one of the new hire's ten days, and the buddy who has accepted them isn't in.
+// It's one of the new hire's ten days, and their buddy has accepted that very day.
+pub spec fn is_accepted_day(hire: Hire, day: Date) -> Bool {
+  hire.details.plan.days().has(day)
+    and (hire.pairing is :accepted(_) or (hire.pairing is :kept_on(_, days) and days.has(day)))
+}
+
+// The buddy has accepted this one of the ten days, and isn't in.
 pub spec fn is_day_away(db: State, hire: Hire, day: Date) -> Bool {
-  :accepted(buddy_id) = hire.pairing else return false
-  hire.details.plan.days().has(day) and not is_in_office(db, buddy_id, day)
+  buddy_id = buddy_of(hire) else return false
+  is_accepted_day(hire, day) and not is_in_office(db, buddy_id, day)
 }
 
 pub spec fn can_stand_in(db: State, id: Text, hire_id: Text, day: Date) -> Bool {
@@ -59,12 +65,10 @@ pub spec fn is_presence_of(db: State, id: Text, plan: Plan, presence: [Presence]
     and every told in presence { told.is_in == is_in_office(db, id, told.day) }
 }
 
-// They've accepted no other new hire whose first ten days overlap the plan's.
+// They're the buddy of no other new hire whose first ten days overlap the plan's.
 pub spec fn is_free(db: State, id: Text, hire_id: Text, plan: Plan) -> Bool {
   every other_id: Text {
-    if other_id != hire_id
-        and db.hires.row(other_id) is some(other)
-        and other.pairing == :accepted(id) {
+    if other_id != hire_id and db.hires.row(other_id) is some(other) and buddy_of(other) == id {
       are_apart(other.details.plan, plan)
     }
   }

@@ -42,14 +42,29 @@ pub data Volunteer { profile: Profile, absences: List<Absence> = [], passes: Lis
 // What a coordinator says about a new hire. The note tells them what to do on day one.
 pub data Details { job: Line = "", note: Paragraph = "", plan: Plan }
 
-// These hold the buddy's id.
-pub type Pairing = open | asked(Text) | accepted(Text)
+// These hold the buddy's id. One who is kept on has been asked about new days, and stays the buddy
+// until they answer. `accepted_days` has the ten that they last accepted.
+pub type Pairing =
+  | open
+  | asked(Text)
+  | accepted(Text)
+  | kept_on(id: Text, accepted_days: List<Date>)
 
 pub fn Pairing.buddy_id(self) -> Text? {
   match self {
     :open => none
-    :asked(id) | :accepted(id) => id
+    :asked(id) | :accepted(id) | :kept_on(id, _) => id
   }
+}
+
+// The buddy whom the new hire can count on, since they've accepted or are kept on.
+pub fn Pairing.committed_id(self) -> Text? {
+  if self is :asked(_) { none } else { @buddy_id() }
+}
+
+// The buddy who has yet to answer.
+pub fn Pairing.asked_id(self) -> Text? {
+  if self is :accepted(_) { none } else { @buddy_id() }
 }
 
 // `asked_by` is the coordinator who last asked someone, and `declined_by` has the buddies who said
@@ -62,6 +77,14 @@ pub data Hire {
 }
 
 pub fn Hire.days(self) -> List<Date> { @details.plan.days() }
+
+pub fn Hire.accepted_days(self) -> List<Date> {
+  match @pairing {
+    :open | :asked(_) => []
+    :accepted(_) => @days()
+    :kept_on(_, days) => days
+  }
+}
 
 pub fn Hire.span(self) -> Span {
   claim result == Span { first: @details.plan.start, last: @details.plan.days()[9] }
@@ -101,10 +124,10 @@ pub fn State.volunteer(self, buddy_id: Str) -> Volunteer {
   @volunteers.get(buddy_id) else panic("every buddy has volunteered")
 }
 
-// Returns the id of another new hire whom the buddy has accepted for days that overlap `span`.
+// Returns the id of another new hire whom the buddy is committed to for days that overlap `span`.
 pub fn State.clash(self, buddy_id: Str, hire_id: Str, span: Span) -> Text? {
   claim (result is none) == every id: Text {
-    if id != hire_id and @hires.row(id) is some(hire) and hire.pairing == :accepted(buddy_id) {
+    if id != hire_id and @hires.row(id) is some(hire) and buddy_of(hire) == buddy_id {
       not hire.span().overlaps(span)
     }
   }
@@ -112,7 +135,7 @@ pub fn State.clash(self, buddy_id: Str, hire_id: Str, span: Span) -> Text? {
   for row in @hires.all_with_key(it => it.buddy, buddy_id) {
     other = row.value()
     if row.key() != hire_id
-        and other.pairing == :accepted(buddy_id)
+        and other.pairing.committed_id() == buddy_id
         and other.span().overlaps(span) {
       return row.key()
     }

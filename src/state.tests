@@ -122,6 +122,19 @@ test "a buddy was asked, and accepted those very days" {
   )
 }
 
+// Cy moves the start, and saves that the buddy is kept on for the ten days from `accepted_start`.
+fn may_keep_on(buddy_id: Str, hire_id: Str, start: Int, accepted_start: Int) -> Bool {
+  pairing = Pairing.kept_on(buddy_id, details_from(accepted_start).plan.days())
+  is_allowed("cy", coordinator, current => current.hires.put(hire_id, hire_from(start, pairing)))
+}
+
+test "only a buddy who has accepted is kept on, and only for the days that they accepted" {
+  expect may_keep_on("ann", "maya", 9, 8)
+  expect not may_keep_on("ann", "maya", 9, 9)
+  expect not may_keep_on("bo", "maya", 9, 8)
+  expect not may_keep_on("ann", "omar", 32, 30)
+}
+
 test "each new hire and volunteer has a contact" {
   expect not is_allowed("cy", coordinator, current => current.contacts.remove(each("maya", "bo")))
   expect not is_allowed("cy", coordinator, current => current.hires.put("zed", hire_from(8, :open)))
@@ -146,6 +159,6 @@ test "a start refuses saved rows that overlap, and only those" {
   saved.hires.put("omar", hire_from(30, :accepted("ann")))
   saved.hires.put("noor", hire_from(29, :accepted("bo")))
   expect saved.has_no_clash()
-  saved.hires.put("noor", hire_from(29, :accepted("ann")))
+  saved.hires.put("noor", hire_from(29, each(Pairing.accepted("ann"), Pairing.kept_on("ann", []))))
   expect not saved.has_no_clash()
 }

@@ -14,7 +14,8 @@ view BuddyingScreen() at "/buddying" in Shell {
   live mine = await Server.requests.mine()
   live my_cover = await Server.cover.mine()
   live current = @mine.filter(request => not request.is_over)
-  live earlier = @mine.filter(request => request.is_over and request.terms.is_accepted)
+  live earlier =
+    @mine.filter(request => request.is_over and (request.terms.is_accepted or request.is_kept_on))
 
   <title>"Buddying"</title>
   <header>

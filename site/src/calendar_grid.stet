@@ -48,6 +48,7 @@ view OfficeDay(number: Int, day: Day, today: Date, buddy: Str) {
 view Who(company: Company, buddy: Str) {
   match company {
     :undecided => <small class="muted">"In the office"</small>
+    :unconfirmed => <small class="muted">"{buddy} has yet to confirm this day"</small>
     :buddy => <PersonLabel name={buddy} detail="Buddy"/>
     :stand_in(other) => {
       <PersonLabel name={other.name} detail="Suggested stand-in"/>

@@ -91,6 +91,8 @@ fn explain(hire: Progress) -> Text {
     :cannot_accept =>
       "{hire.buddy} has accepted another new hire for overlapping days. Ask someone else."
     :away_on_day_one => "{hire.buddy} has accepted, but won't be there on the first day."
+    :asked if hire.pairing is :kept_on(_, _) =>
+      "{hire.buddy} has been asked about the new days, and is kept on until they answer."
     :asked => "{hire.buddy} has been asked."
     :ready => "{hire.buddy} has accepted, and will be there on day one."
     :under_way => "{hire.buddy} is their buddy."

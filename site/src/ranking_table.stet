@@ -75,6 +75,8 @@ view AskCell(hire: Progress, candidate: Candidate) {
       <small class="muted">"Busy with {other}"</small>
     } else if hire.pairing == :accepted(candidate.offer.buddy_id) {
       <span class="badge success">"Accepted"</span>
+    } else if hire.pairing is :kept_on(id, _) and id == candidate.offer.buddy_id {
+      <span class="badge primary">"Kept on"</span>
     } else if hire.pairing == :asked(candidate.offer.buddy_id) {
       <span class="badge primary">"Asked"</span>
     } else {

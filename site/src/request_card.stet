@@ -19,6 +19,9 @@ pub view RequestCard(request: Request) {
       <span>"You're in on {shared_days(request.presence)} days"</span>
     </p>
     if not request.note.is_blank() { <p>"They've been told: “{request.note}”"</p> }
+    if request.is_kept_on {
+      <p class="alert">"Their days have changed. You're still their buddy, unless you decline."</p>
+    }
     if request.busy_with is some(other) {
       <p class="alert warning">"These days overlap {other}'s, so you can't accept."</p>
     }
@@ -47,6 +50,14 @@ view Answers(request: Request) {
     }
   }
 
+  fn decline() {
+    if request.is_kept_on {
+      await step_down()
+    } else {
+      await Server.requests.decline(@decision.seen)
+    }
+  }
+
   <div class="row">
     if request.email is some(address) { <a href="mailto:{address}">{address}</a> }
     if request.terms.is_accepted {
@@ -59,9 +70,7 @@ view Answers(request: Request) {
           "Accept"
         </button>
       }
-      <button aria-label="Decline {@name}" on.click={await Server.requests.decline(@decision.seen)}>
-        "Decline"
-      </button>
+      <button aria-label="Decline {@name}" on.click={await decline()}>"Decline"</button>
     }
   </div>
 }
