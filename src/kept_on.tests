@@ -5,7 +5,7 @@ import ./board
 import ./calendars { companions }
 import ./cover
 import ./main { play }
-import ./notices { mail_after }
+import ./notices { mail_after, maya_has_no_buddy }
 import ./scenes {
   Staffed, accepting, add_hire, asking, declining, march, move_start, pair, skip_day,
   staffed_office,
@@ -39,7 +39,9 @@ test "a buddy who is kept on can't accept overlapping days until she declines" {
     skip_day(cy.client, maya.id, 18)
     expect ann.client.send(accepting(ann, noor)) fails e and e.message.contains("accepted Maya")
 
-    ann.client.send(declining(ann, maya.id))
+    wait(1m)
+    expect mail_after(() => ann.client.send(declining(ann, maya.id)))
+      == ["cy: The person you asked won't be Maya's buddy", maya_has_no_buddy]
     ann.client.send(accepting(ann, noor))
     expect companions(maya) == nobody_named
   })
@@ -50,7 +52,8 @@ test "a buddy isn't kept on for days that overlap another of her new hires" {
     Staffed { cy, ann, maya, .. } = staffed_office()
     noor = add_hire(cy.client, "Noor", 30)
     pair(cy.client, noor, ann)
-    skip_day(cy.client, maya.id, 18)
+    wait(1m)
+    expect mail_after(() => skip_day(cy.client, maya.id, 18)) == [ann_is_asked, maya_has_no_buddy]
     expect companions(maya) == nobody_named
     expect cy.client.send(Server.board.one(maya.id)).status is :cannot_accept
     expect cy.client.send(Server.board.one(noor)).pairing == :accepted(ann.id)
@@ -60,7 +63,9 @@ test "a buddy isn't kept on for days that overlap another of her new hires" {
 test "once no accepted day is left, it's a plain request, even if the days come back" {
   play(() => {
     Staffed { cy, ann, maya, .. } = staffed_office()
-    move_start(cy.client, maya.id, 36)  // April 5
+    april_5 = 36
+    expect mail_after(() => move_start(cy.client, maya.id, april_5))
+      == [ann_is_asked, maya_has_no_buddy]
     expect companions(maya) == nobody_named
     move_start(cy.client, maya.id, 8)
     expect companions(maya) == nobody_named

@@ -7,7 +7,10 @@ import ./hires
 import ./main { play }
 import ./people { invited }
 import ./picking
-import ./scenes { Actor, accepting, add_hire, asking, buddy, declining, move_start, new_hire, pair }
+import ./scenes {
+  Actor, Staffed, accepting, add_hire, asking, buddy, declining, move_start, new_hire, pair,
+  staffed_office,
+}
 
 with scenarios
 
@@ -112,6 +115,28 @@ test "someone who is no longer a coordinator isn't told what became of their req
     ann.client.send(declining(ann, maya))
     wait(1m)
     expect since.outgoing_calls("MAIL cy@example.com").is_empty()
+  })
+}
+
+// ## When a buddy drops out
+
+pub const maya_has_no_buddy = "maya: You have no buddy for now"
+
+fn in_place_of_cy(name: Str) -> Text { "{name}: The person who was asked won't be Maya's buddy" }
+
+test "if the coordinator who asked is gone, the others hear that a buddy has dropped out" {
+  play(() => {
+    Staffed { admin, cy, di, ann, bo, maya } = staffed_office()
+    admin.send(
+      each(Server.people.set_disabled(cy.id, true), Server.people.set_role(cy.id, :member))
+    )
+    expect mail_after(() => ann.client.send(declining(ann, maya.id)))
+      == [in_place_of_cy("admin"), in_place_of_cy("di"), maya_has_no_buddy]
+
+    di.client.send(asking(di.client, maya.id, bo.id))
+    wait(1m)
+    expect mail_after(() => bo.client.send(declining(bo, maya.id)))
+      == ["di: The person you asked won't be Maya's buddy"]
   })
 }
 
