@@ -7,9 +7,10 @@ import ./hires
 import ./main { play }
 import ./people { invited }
 import ./picking
+import ./pool
 import ./scenes {
-  Actor, Staffed, accepting, add_hire, asking, buddy, declining, move_start, new_hire, pair,
-  staffed_office,
+  Actor, Staffed, accepting, add_hire, asking, buddy, declining, move_start, march, new_hire, pair,
+  skip_day, staffed_office,
 }
 
 with scenarios
@@ -140,6 +141,99 @@ test "if the coordinator who asked is gone, the others hear that a buddy has dro
   })
 }
 
+test "whatever took their buddy, a new hire is sent the same words" {
+  play(() => {
+    Staffed { cy, ann, bo, maya, .. } = staffed_office()
+    if each(false, true) { skip_day(cy.client, maya.id, 18) }
+    (since, seen) = (checkpoint(), Seen.of(cy.client.send(Server.board.one(maya.id)).pairing))
+    match each("steps down", "released", "replaced", "leaves", "put off") {
+      "steps down" => ann.client.send(declining(ann, maya.id))
+      "released" => cy.client.send(Server.picking.release(maya.id, seen))
+      "replaced" => {
+        offer = cy.client.send(Server.picking.candidates(maya.id))[1].offer
+        expect offer.buddy_id == bo.id
+        cy.client.send(Server.picking.ask(maya.id, seen, Seen.of(offer)))
+      }
+      "leaves" => cy.client.send(Server.people.set_disabled(ann.id, true))
+      else => move_start(cy.client, maya.id, 36)
+    }
+
+    wait(1m)
+    expect since.outgoing_calls("MAIL maya@example.com").map(it => it.body) == [no_buddy_mail]
+  })
+}
+
+const no_buddy_mail =
+  "You have no buddy for now. Once you have one, they'll appear here:\n\nhttps://app.example\n"
+
+test "a new hire isn't told that they have no buddy if they're removed, or their days were over" {
+  play(() => {
+    Staffed { cy, maya, .. } = staffed_office()
+    (since, shown) = (checkpoint(), cy.client.send(Server.hires.one(maya.id)))
+    match each("removed", "over") {
+      "removed" => cy.client.send(Server.hires.remove(Seen.of(shown)))
+      else => {
+        wait(24h * 29)
+        move_start(cy.client, maya.id, 29)
+      }
+    }
+
+    wait(1m)
+    expect since.outgoing_calls("MAIL").size == 1
+    expect since.outgoing_calls("MAIL Ann@example.com").size == 1
+  })
+}
+
+test "whoever releases a buddy isn't mailed in the asker's place, or as the new hire" {
+  play(() => {
+    Staffed { admin, cy, di, ann, maya, .. } = staffed_office()
+    admin.send(Server.people.set_disabled(cy.id, true))
+    releasing = Server.picking.release(maya.id, Seen.of(:accepted(ann.id)))
+    released = "Ann: You're no longer needed as Maya's buddy"
+    if each(true, false) {
+      expect mail_after(() => di.client.send(releasing))
+        == [in_place_of_cy("admin"), released, maya_has_no_buddy]
+    } else {
+      admin.send(Server.people.set_role(maya.id, :coordinator))
+      expect mail_after(() => signed_in("Maya").send(releasing))
+        == [in_place_of_cy("admin"), released, in_place_of_cy("di")]
+    }
+  })
+}
+
+test "the others hear when a buddy steps down who asked herself, and is now just a member" {
+  play(() => {
+    admin = signed_in("admin")
+    (ann, maya) = (buddy(admin, "Ann", [:monday]), new_hire(admin, "Maya", 8).id)
+    admin.send(Server.people.set_role(ann.id, :coordinator))
+    pair(ann.client, maya, ann)
+    admin.send(Server.people.set_role(ann.id, :member))
+    wait(1m)
+    expect mail_after(() => ann.client.send(declining(ann, maya)))
+      == [in_place_of_cy("admin"), maya_has_no_buddy]
+  })
+}
+
+test "the others hear if the coordinator who asked goes while their mail is held up" {
+  play(() => {
+    Staffed { admin, cy, di, ann, maya, .. } = staffed_office()
+    set_peer("smtp", :down)
+    di.client.send(Server.picking.release(maya.id, Seen.of(:accepted(ann.id))))
+    wait(1m)
+    admin.send(Server.people.set_disabled(cy.id, true))
+    sent = mail_after(() => {
+      set_peer("smtp", :ok)
+      wait(15m)
+    })
+
+    expect sent == [
+      in_place_of_cy("admin"),
+      "Ann: You're no longer needed as Maya's buddy",
+      maya_has_no_buddy,
+    ]
+  })
+}
+
 // ## Mail that's late
 
 type Buddy = ann | bo
@@ -150,6 +244,8 @@ type Step =
   | decline
   | release
   | move_start
+  | put_off
+  | buddy_leaves
   | remove_and_add
   | set_coordinator(Bool)
   | let_mail_through
@@ -157,13 +253,24 @@ type Step =
 type Steps = List<Step> where 4 <= it.size <= 12
 
 // Cy does the asking for Maya, for as long as she's a coordinator.
-data Office { admin: TestClient, cy: Actor, buddies: List<Actor>, maya: Text }
+// The last two say what Maya and the coordinators have yet to hear.
+data Office {
+  admin: TestClient,
+  cy: Actor,
+  buddies: List<Actor>,
+  maya: Text,
+  has_lost_buddy: Bool = false,
+  has_been_declined: Bool = false,
+}
 
-test "however late the mail is, it's true when it arrives, and nobody is left out" (steps: Steps) {
+test "however late the mail is, it's true when it arrives, and nobody is left out" (
+  is_accepted: Bool,
+  steps: Steps,
+) {
   set_time_limit(5m)
   play(() => {
     (admin, (client, id)) = (signed_in("admin"), invited("cy", :coordinator))
-    office = Office {
+    var office = Office {
       admin,
       cy: Actor { id, client },
       buddies: Buddy.all.map(who => buddy(admin, who.name, [:monday])),
@@ -172,8 +279,11 @@ test "however late the mail is, it's true when it arrives, and nobody is left ou
 
     var known = office.progress()
     set_peer("smtp", :down, optional: true)
-    for step in [Step.ask(:ann)] + steps + [Step.let_mail_through] {
+    opening: List<Step> = if is_accepted { [:ask(:ann), :accept] } else { [:ask(:ann)] }
+    for step in opening + steps + [Step.let_mail_through] {
+      was = office.progress()
       office.apply(step, edit known)
+      office.note_news(step, was)
     }
   })
 }
@@ -183,6 +293,17 @@ fn Office.progress(self) -> Progress { @admin.send(Server.board.one(@maya)) }
 fn days_of(hire: Progress) -> List<time.Date> { hire.presence.map(it => it.day) }
 
 fn Office.is_cy_coordinator(self) -> Bool { @cy.client.send(Server.account.is_coordinator()) }
+
+fn has_buddy(hire: Progress) -> Bool { hire.pairing is :accepted(_) | :kept_on(_, _) }
+
+fn Office.note_news(edit self, step: Step, was: Progress) {
+  now = @progress()
+  is_settled = step is :remove_and_add | :let_mail_through
+  @has_lost_buddy = (@has_lost_buddy or has_buddy(was)) and not has_buddy(now) and not is_settled
+  is_declining = step is :decline and was.pairing is not :open
+  @has_been_declined =
+    (@has_been_declined or is_declining) and now.pairing is :open and not is_settled
+}
 
 // `known` is how things stood when mail last got through.
 fn Office.check_mail_since(self, known: Progress) {
@@ -203,18 +324,22 @@ fn Office.check_mail_since(self, known: Progress) {
     if known.pairing.buddy_id() == id and now.pairing.buddy_id() != id { expect is_released }
   }
 
-  has_buddy = not since.outgoing_calls("MAIL maya@example.com").is_empty()
-  if has_buddy { expect now.pairing is :accepted(_) | :kept_on(_, _) }
-  if now.pairing is :accepted(_) and has_changed { expect has_buddy }
-
-  if not since.outgoing_calls("MAIL admin@example.com").is_empty() { expect now.pairing is :open }
-  if not since.outgoing_calls("MAIL cy@example.com").is_empty() {
-    expect now.pairing is :open and @is_cy_coordinator()
+  to_maya = since.outgoing_calls("MAIL maya@example.com")
+  expect to_maya.all(it => (it.body == no_buddy_mail) == not has_buddy(now))
+  if @has_lost_buddy or (now.pairing is :accepted(_) and has_changed) {
+    expect not to_maya.is_empty()
   }
+
+  is_admin_told = not since.outgoing_calls("MAIL admin@example.com").is_empty()
+  is_cy_told = not since.outgoing_calls("MAIL cy@example.com").is_empty()
+  if is_admin_told { expect now.pairing is :open }
+  if is_cy_told { expect now.pairing is :open and @is_cy_coordinator() }
+  if @has_been_declined { expect is_admin_told or is_cy_told }
 }
 
-fn Office.apply(self, step: Step, edit known: Progress) {
+fn Office.apply(edit self, step: Step, edit known: Progress) {
   now = @progress()
+  start = time.days_between(march(1), now.start) + 1
   match step {
     :ask(who) => {
       asker = if @is_cy_coordinator() { @cy.client } else { @admin }
@@ -232,10 +357,21 @@ fn Office.apply(self, step: Step, edit known: Progress) {
       if step is :decline and known.pairing.buddy_id() == asked.id { known.pairing = :open }
     }
     :release => @admin.send(Server.picking.release(@maya, Seen.of(now.pairing)))
-    :move_start => move_start(@admin, @maya, now.start.day + 1)
+    :move_start => move_start(@admin, @maya, start + 1)
+    :put_off => move_start(@admin, @maya, start + 28)
+    :buddy_leaves => {
+      index = @buddies.find_where(it => it.id == now.pairing.buddy_id()) else return
+      id = copy @buddies[index].id
+      for is_gone in [true, false] { @admin.send(Server.people.set_disabled(id, is_gone)) }
+      @admin.send(Server.pool.approve(id))
+      @buddies[index].client = signed_in(Buddy.all[index].name)
+
+      // Nobody is mailed while their account is disabled.
+      if known.pairing.buddy_id() == id { known.pairing = :open }
+    }
     :remove_and_add => {
       @admin.send(Server.hires.remove(Seen.of(@admin.send(Server.hires.one(@maya)))))
-      _ = add_hire(@admin, "Maya", now.start.day)
+      _ = add_hire(@admin, "Maya", start)
     }
     :set_coordinator(is_on) =>
       @admin.send(Server.people.set_role(@cy.id, if is_on { :coordinator } else { :member }))
