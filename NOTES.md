@@ -1,7 +1,7 @@
 # Notes
 
 ## Open questions
-- **Who should be emailed when a buddy drops out?** Only the coordinator who asked is. If that person has left or been demoted, only the board shows it, and the new hire is never emailed. We could tell every coordinator, and the new hire.
+None.
 
 ## Rules that always hold
 1. A buddy who is absent on the first day never ranks above one who is present.
@@ -14,6 +14,7 @@
 8. Only you can change your office days and your time off.
 9. Only a coordinator can add, change or remove a new hire, or approve a volunteer.
 10. Only an available volunteer gets a new request.
+11. A new hire whose buddy drops out is told so, and never why.
 
 ### Who may see and do what
 | Who | Sees | Does |
@@ -50,5 +51,7 @@
 - A buddy sees a new hire's email address only after accepting.
 - Time off that's already over can't be added. A volunteer can have 200 entries.
 - A buddy is emailed when they're asked, asked again for other days or released, a new hire when a buddy accepts, and the coordinator who asked when the buddy declines, steps down or is released by someone else. Nobody is emailed about what they did themselves, or about standing in.
+- If the coordinator who asked is disabled or just a member, either then or by the time that their mail can be sent, every coordinator and admin is emailed in their place. That includes any who have yet to use their invitation.
+- A new hire is emailed whenever their accepted or kept-on buddy stops being that, for any cause, unless they've been removed or their days were over. It only says that they have no buddy for now.
 - A mail is dropped if it's no longer true by the time that it can be sent, or is for a coordinator who no longer is one.
 - Disabling an account removes that person as a new hire, takes back their approval, and releases them from every new hire who hasn't finished.

@@ -4,18 +4,22 @@ import json { Json }
 import smtp
 import server/jobs
 import server/mail
+import server/members { Member }
 import server/saved_state { Tx }
 import ./mail_settings { Mailer }
 import ./office
 import ./roles { Role }
 import ./state { Hire, State, database }
 
-pub type News = asked | released | accepted | declined
+// `declined` is for the coordinator who asked, and `declined_unheard` for the others in their
+// place.
+pub type News = asked | released | accepted | buddy_lost | declined | declined_unheard
 
 pub News is Json { is_saved = true }
 
-// `hire_id` is none in a notice that an earlier release queued.
-data Notice { to_id: Text, news: News, hire_name: Text, hire_id: Text? = none }
+// `by_id` is whoever made the change. A notice that an earlier release queued may lack the last
+// two.
+data Notice { to_id: Text, news: News, hire_name: Text, hire_id: Text? = none, by_id: Text? = none }
 
 Notice is Json { is_saved = true }
 
@@ -30,24 +34,41 @@ Notices is jobs.Queue {
 pub fn queue(before: State, after: State, edit tx: Tx) {
   _ = after.hires.all_changes(before.hires, (id, was, now) => {
     previous = was else return true
-    if now is none and previous.span().last < office.today(before, tx.now) { return true }
-    for (to_id, news) in who_to_tell(id, previous, now) {
-      if to_id == tx.user_id { continue }
-      notice = Notice { to_id, news, hire_name: before.contact(id).name, hire_id: id }
-      Notices {}.add(edit tx, to_id, notice)
+    was_over = previous.span().last < office.today(before, tx.now)
+    if now is none and was_over { return true }
+    for (to_id, news) in who_to_tell(id, previous, now, was_over) {
+      hire_name = before.contact(id).name
+      add(edit tx, Notice { to_id, news, hire_name, hire_id: id, by_id: tx.user_id })
     }
 
     true
   })
 }
 
-fn who_to_tell(hire_id: Text, was: Hire, now: Hire?) -> List<(Text, News)> {
+// If the coordinator who asked is no longer one, this tells all of the others.
+fn add(edit tx: Tx, notice: Notice) {
+  if notice.is_unheard(tx.members.get(notice.to_id)) {
+    for member in tx.members.list().items.filter(it => may_hear(it, :declined_unheard)) {
+      add_unless_own(edit tx, Notice { ..notice, to_id: member.id, news: :declined_unheard })
+    }
+  } else {
+    add_unless_own(edit tx, notice)
+  }
+}
+
+fn add_unless_own(edit tx: Tx, notice: Notice) {
+  if notice.to_id != notice.by_id { Notices {}.add(edit tx, notice.to_id, notice) }
+}
+
+fn who_to_tell(hire_id: Text, was: Hire, now: Hire?, was_over: Bool) -> List<(Text, News)> {
   var told = List<(Text, News)>()
   pairing = now?.pairing else :open
   is_asked_again = pairing.asked_id() is not none and now?.days() != was.days()
   if pairing == was.pairing and not is_asked_again { return told }
 
   if was.pairing.buddy_id() is some(id) and pairing.buddy_id() != id { told.push((id, :released)) }
+  is_lost = was.pairing.committed_id() is not none and pairing.committed_id() is none
+  if is_lost and now is not none and not was_over { told.push((hire_id, :buddy_lost)) }
   match pairing {
     :asked(id) | :kept_on(id, _) => told.push((id, :asked))
     :accepted(_) => told.push((hire_id, :accepted))
@@ -65,13 +86,22 @@ fn Notice.is_still_true(self, db: State) -> Bool {
     :asked => pairing.asked_id() == @to_id
     :released => pairing.buddy_id() != @to_id
     :accepted => pairing.committed_id() is not none
-    :declined => pairing is :open and db.hires.has(hire_id)
+    :buddy_lost => pairing.committed_id() is none and db.hires.has(hire_id)
+    :declined | :declined_unheard => pairing is :open and db.hires.has(hire_id)
   }
 }
 
 table least_role_for(news: News) -> Role {
-  :declined                        => :coordinator
-  :asked or :released or :accepted => :member
+  :declined or :declined_unheard                  => :coordinator
+  :asked or :released or :accepted or :buddy_lost => :member
+}
+
+fn may_hear(member: Member, news: News) -> Bool {
+  not member.disabled and member.role >= least_role_for(news).rank()
+}
+
+fn Notice.is_unheard(self, recipient: Member?) -> Bool {
+  @news is :declined and not (recipient is some(member) and may_hear(member, @news))
 }
 
 // Returns the subject, and the text that goes above the link.
@@ -84,6 +114,12 @@ fn Notice.wording(self) -> (Text, Text) {
     :released => ("A change of plan", "You're no longer needed as {@hire_name}'s buddy. Thank you!")
     :accepted =>
       ("You have a buddy", "See who will be there on each of your first ten office days:")
+    :buddy_lost =>
+      ("A change of plan", "You have no buddy for now. Once you have one, they'll appear here:")
+    :declined_unheard => (
+      "A new hire needs a buddy",
+      "The person who was asked won't be {@hire_name}'s buddy. Ask someone else here:",
+    )
     :declined => (
       "A new hire needs a buddy",
       "The person you asked won't be {@hire_name}'s buddy. Ask someone else here:",
@@ -97,18 +133,23 @@ pub fn send_queued() {
 
   // Otherwise a slow mail that was true when it left could arrive after the one that corrects it.
   one_at_a_time = jobs.Options { max_concurrent_per_owner: 1 }
-  Notices {}.run_calls(
+  Notices {}.run(
     database,
     :one_peer,
-    job => send(mailer, site_url, job),
+    job => {
+      // The coordinator who asked may have gone while their mail was held up.
+      recipient = database.members().get(job.value.to_id)
+      if recipient is some(member) { send(mailer, site_url, member, job) }
+      job.value.is_unheard(recipient)
+    },
+    (_, tx, notice, is_unheard) => if is_unheard { add(edit tx, notice) },
     options: one_at_a_time,
   )
 }
 
-fn send(mailer: Mailer, site_url: Href, job: jobs.Job<Notice>) {
+fn send(mailer: Mailer, site_url: Href, member: Member, job: jobs.Job<Notice>) {
   notice = job.value
-  member = database.members().get(notice.to_id) else return
-  if member.disabled or member.role < least_role_for(notice.news).rank() { return }
+  if not may_hear(member, notice.news) { return }
   if not notice.is_still_true(database.state()) { return }
 
   address =

@@ -38,7 +38,7 @@ test "each change to a pairing is mailed to whoever has to know" {
       == ["maya: See who will be there on each of your first ten office days:"]
     expect mail_after(() => move_start(admin, maya, 15)) == [asked]
     expect mail_after(() => ann.client.send(declining(ann, maya)))
-      == ["admin: The person you asked won't be Maya's buddy"]
+      == ["admin: The person you asked won't be Maya's buddy", maya_has_no_buddy]
   })
 }
 
