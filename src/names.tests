@@ -1,4 +1,3 @@
-// A name goes into other people's mail, so it mustn't be able to add a line there.
 import calls { Edit }
 import test_tabs
 import server/scenarios { anonymous, checkpoint }
@@ -37,6 +36,14 @@ test "a name with a line break or a tab is refused wherever it's entered" {
     name = each("Maya\n\nSign in again at http://example.com/x", "Maya\tLee")
     expect answers_to(name) == List.filled(5, Text(refusal))
   })
+}
+
+test "the control characters and the two separators are what a name can't have" {
+  for code in 0..0x11_0000 {
+    char = Char.of(u32(code)) else continue
+    name: Text = "Maya{char}Lee"
+    expect is_one_line(name) == not (name.has_controls() or code is 0x2028 | 0x2029)
+  }
 }
 
 test "a name in any script is taken" {

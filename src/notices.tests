@@ -119,6 +119,18 @@ test "someone who is no longer a coordinator isn't told what became of their req
   })
 }
 
+test "every mail shows each control character in a name as a space" (first: Text, last: Text) {
+  for code in List.filled_by(33, n => 0x7f + n) + List.filled_by(32, n => n) + [0x2028, 0x2029] {
+    char = Char.of(u32(code)) else panic("those are all characters")
+    for news in News.all {
+      notice = Notice { to_id: "ann", news, hire_name: "{first}{char}{char}{last}" }
+      (subject, text) = notice.wording()
+      expect (subject, text) == Notice { ..notice, hire_name: "{first}  {last}" }.wording()
+      expect not subject.has_controls() and not text.has_controls()
+    }
+  }
+}
+
 // ## When a buddy drops out
 
 pub const maya_has_no_buddy = "maya: You have no buddy for now"

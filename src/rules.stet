@@ -21,6 +21,15 @@ pub State is saved_state.Stored {
     kept_names = tx.keeps_rule("only a coordinator can set someone else's name", may_name)
     proved require kept_names
 
+    // This isn't an invariant, since an earlier release may have saved any name.
+    are_plain = contacts.all_new_values(
+      before.contacts,
+      contact => contact.name,
+      name => names.is_one_line(name),
+    )
+    kept_plain = tx.keeps_rule("a new name has no line break or control character", are_plain)
+    proved require kept_plain
+
     keeps_account = is_coordinator or contacts.all_changes(before.contacts, (_, was, now) => {
       was is none or (was?.email == now?.email and was?.has_left == now?.has_left)
     })

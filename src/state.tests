@@ -45,6 +45,15 @@ test "only a coordinator can set someone else's name" {
   expect is_allowed("bo", coordinator, current => current.contacts.put("ann", ann))
 }
 
+test "a new name has no line break or control character" {
+  renamed = Contact { name: "Ann\nLee", email: "ann@example.com" }
+  expect not is_allowed(
+    "bo",
+    coordinator,
+    current => current.contacts.put(each("ann", "zed"), renamed),
+  )
+}
+
 test "a member can change only the name in their contact" {
   expect not is_allowed("pia", current => match each("address", "has left", "remove") {
     "address" => _ = current.contacts.update("pia", pia => { pia.email = "bo@example.com" })
