@@ -3,6 +3,7 @@ import calls { Edit }
 import server/backend { Password, Session, User }
 import ../share/joining { anyone_may_join }
 import ./account_mail
+import ./names
 import ./roles { Role }
 import ./state { Contact, database, State }
 
@@ -27,6 +28,7 @@ export mutation join(
   safe to repeat
 
   if not anyone_may_join { fail calls.forbidden("You need an invitation to join.") }
+  names.check_entered(name)
   account_mail.check_can_send()
   backend.sign_up_with_code(edit session, email, password, code, database, (draft, user) => {
     draft.state.contacts.insert(user.id, Contact { name, email: user.name })
@@ -42,6 +44,7 @@ export mutation sign_in(edit session: Session, email: Text, password: Password) 
 export mutation rename(user: User, edit db: State, change: Edit<UserName>) -> UserName {
   var contact = db.contact(user.id)
   contact.name = change.over(contact.name)
+  names.check_entered(contact.name, field: "change")
   db.contacts.put(user.id, contact)
   contact.name
 }

@@ -6,6 +6,7 @@ import ../share/plan { Plan }
 import ./access
 import ./account { UserName }
 import ./account_mail
+import ./names
 import ./office
 import ./people
 import ./roster
@@ -31,6 +32,7 @@ export mutation add(
   email: Text,
   details: Details,
 ) -> After<Arrival, Text> {
+  names.check_entered(name)
   account_mail.check_can_send()
   After(Arrival { name, email, details })
 }

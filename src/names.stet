@@ -1,4 +1,5 @@
 // A name goes into other people's mail, where a line break would let it pass for our own words.
+import calls
 
 // A control character, or the line or paragraph separator.
 fn is_control(char: Char) -> Bool {
@@ -6,3 +7,22 @@ fn is_control(char: Char) -> Bool {
 }
 
 pub fn is_one_line(name: Str) -> Bool { not name.chars.any(is_control) }
+
+// For a name that's being entered. This isn't a `where`, since saved names have to go on opening.
+pub fn check_entered(name: Str, field: Str = "name") {
+  if not is_one_line(name) {
+    fail calls.invalid(
+      "Enter a name with no line breaks, tabs or other control characters.",
+      field: field,
+    )
+  }
+}
+
+pub fn on_one_line(name: Str) -> Text {
+  var line = ""
+  for char in name.chars {
+    line.push_char(if is_control(char) { ' ' } else { char })
+  }
+
+  line
+}

@@ -7,6 +7,7 @@ import server/mail
 import server/members { Member }
 import server/saved_state { Tx }
 import ./mail_settings { Mailer }
+import ./names
 import ./office
 import ./roles { Role }
 import ./state { Hire, State, database }
@@ -106,23 +107,24 @@ fn Notice.is_unheard(self, recipient: Member?) -> Bool {
 
 // Returns the subject, and the text that goes above the link.
 fn Notice.wording(self) -> (Text, Text) {
+  name = names.on_one_line(@hire_name)
   match @news {
     :asked => (
       "Can you be a buddy?",
-      "You've been asked to be {@hire_name}'s buddy. Check the days, and answer here:",
+      "You've been asked to be {name}'s buddy. Check the days, and answer here:",
     )
-    :released => ("A change of plan", "You're no longer needed as {@hire_name}'s buddy. Thank you!")
+    :released => ("A change of plan", "You're no longer needed as {name}'s buddy. Thank you!")
     :accepted =>
       ("You have a buddy", "See who will be there on each of your first ten office days:")
     :buddy_lost =>
       ("A change of plan", "You have no buddy for now. Once you have one, they'll appear here:")
     :declined_unheard => (
       "A new hire needs a buddy",
-      "The person who was asked won't be {@hire_name}'s buddy. Ask someone else here:",
+      "The person who was asked won't be {name}'s buddy. Ask someone else here:",
     )
     :declined => (
       "A new hire needs a buddy",
-      "The person you asked won't be {@hire_name}'s buddy. Ask someone else here:",
+      "The person you asked won't be {name}'s buddy. Ask someone else here:",
     )
   }
 }

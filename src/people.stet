@@ -11,6 +11,7 @@ import server/members
 import server/password_reset
 import ./account { UserName }
 import ./account_mail
+import ./names
 import ./office
 import ./pool
 import ./roles { Role }
@@ -79,6 +80,9 @@ Invitation is backend.Change {
 
 fn send_invitation(staff: Staff, edit db: State, edit tx: Tx, name: UserName, email: Str) -> Text {
   member = password_reset.invite(edit tx, email, members.as_staff(staff), database)
+
+  // "Invite again" sends the saved name back, and nobody has entered that.
+  if db.contacts.get(member.id)?.name != name { names.check_entered(name) }
   db.contacts.put(member.id, Contact { name, email: member.name })
   member.id
 }
