@@ -28,7 +28,7 @@ Most proofs run from the saved rows to the server's reply.
 | The board has every new hire. Until day one, one whose buddy has accepted is ready if the buddy will be there, and flagged if not | Its other statuses and columns, including the count of days that says whether day one has passed |
 | Office days, time off and passes are saved as they're entered, unless they're refused. Changing office days loses no time off | Which entries are refused |
 | Only you can change your schedule, and a member can't change the address that others see. Only a coordinator or an admin can edit new hires, ask a buddy or approve a volunteer | Signing in, and that only coordinators and admins can read rankings, the board, and other people's calendars and schedules |
-| Adding time off saves its reason in no other table, and only its owner's list of time off can look inside a saved one. It makes no difference to a query's reply or refusal to anyone else. That last covers the queries in src/privacy.stet, which today are all that take the State | That it makes no difference to the People list, or to a mutation's reply. That time off which changes none of a new hire's days changes nothing that they're sent |
+| Adding time off saves its reason in no other table, and only its owner's list of time off can look inside a saved one. That list is only read to answer a query, so no mutation can copy from it. A reason makes no difference to a query's reply or refusal to anyone else. That last covers the queries in src/privacy.stet, which today are all that take the State | That a reason makes no difference to the People list, or to a mutation's reply. That time off which changes none of a new hire's days changes nothing that they're sent |
 
 The proofs trust Stet's store, and say nothing about a call that panics, as on a missing contact. That no contact or buddy goes missing isn't proved, but is checked before each change is saved. So are the other rules in src/rules.stet, and no change may skip their proof. Rows that another release saved aren't proved: the server checks them for overlaps, missing rows and someone who is their own buddy, and won't start if it finds one.
 
@@ -39,7 +39,7 @@ Nothing about the page or the mail is proved. The tests use the page as each kin
 - share/plan.stet, and availability, ranking and stand_in in src/, do the matching, as pure functions.
 - src/roster.stet reads the saved rows for them. src/saved_facts.stet says what those rows mean, for the claims alone.
 - Most other files in src/ export what the screens in site/src/ call. src/scenes.tests has the tests' helpers.
-- After changing a saved type, run `stet accept`. After adding a query, list it in src/privacy.stet. A new export in src/time_off.stet needs the `never uses` claim that its mutations have.
+- After changing a saved type, run `stet accept`. After adding a query, list it in src/privacy.stet.
 
 The page uses Stet's look, data table, dialog, menus, toasts, tooltips, avatars and icons. The calendar isn't a data table, since it has no records to sort. Office days are seven checkboxes and not a MultiSelect, so that the whole week shows at once. Current and Finished aren't tabs, since they filter one table.
 
