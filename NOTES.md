@@ -15,6 +15,7 @@ None.
 9. Only a coordinator can add, change or remove a new hire, or approve a volunteer.
 10. Only an available volunteer gets a new request.
 11. A new hire whose buddy drops out is told so, and never why.
+12. Only someone who said no, or stepped down, is marked "Declined".
 
 ### Who may see and do what
 | Who | Sees | Does |

@@ -41,7 +41,9 @@ export query candidates(staff: Staff, db: State, hire_id: Text) -> List<Candidat
 
   claim if succeeds and db.hires.row(hire_id) is some(saved) {
     every index, shown in result {
-      shown.place == index + 1 and is_truthful(db, hire_id, saved.details.plan, shown)
+      shown.place == index + 1
+        and is_truthful(db, hire_id, saved.details.plan, shown)
+        and shown.has_declined == saved.declined_by.has(shown.offer.buddy_id)
     }
   }
 

@@ -4,7 +4,8 @@ import ./account { signed_in }
 import ./main { play }
 import ./people { id_of }
 import ./scenes {
-  accepting, add_hire, asking, buddy, declining, move_start, pair, pause, take_off, volunteered,
+  Staffed, staffed_office, accepting, add_hire, asking, buddy, declining, move_start, pair, pause,
+  take_off, volunteered,
 }
 import ./requests
 
@@ -104,6 +105,15 @@ test "nobody is asked or released once the ten days have passed" {
     for call in [asking(admin, maya, ann.id), Server.picking.release(maya, Seen.of(:open))] {
       expect admin.send(call) fails e and e.message == "Those ten office days have already passed."
     }
+  })
+}
+
+test "a buddy who steps down is marked as having declined, and nobody else is" {
+  play(() => {
+    Staffed { cy, ann, maya, .. } = staffed_office()
+    ann.client.send(declining(ann, maya.id))
+    ranked = cy.client.send(Server.picking.candidates(maya.id))
+    expect ranked.map(it => (it.name, it.has_declined)) == [("Ann", true), ("Bo", false)]
   })
 }
 

@@ -106,6 +106,12 @@ export mutation accept(_user: User, edit db: State, edit tx: Tx, seen: Seen<Term
 
 // Says no to a request, or steps down after accepting it or being kept on.
 export mutation decline(_user: User, edit db: State, edit tx: Tx, seen: Seen<Terms>) {
+  claim if succeeds {
+    db.hires.row(seen.value.hire_id) is some(saved)
+      and saved.pairing == :open
+      and saved.declined_by.has(tx.user_id)
+  }
+
   var hire = hire_to_answer(db, tx, seen)
   hire.pairing = :open
   hire.declined_by.push(tx.user_id)

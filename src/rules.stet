@@ -61,6 +61,11 @@ pub State is saved_state.Stored {
     kept_pairings = tx.keeps_rule("only a coordinator chooses whom to ask", may_pair)
     proved require kept_pairings
 
+    is_own_no =
+      hires.all_changes(before.hires, (_, was, now) => marks_only_own_no(tx.user_id, was, now))
+    kept_own_no = tx.keeps_rule("only someone who said no is marked as having declined", is_own_no)
+    proved require kept_own_no
+
     is_willing =
       hires.all_changes(before.hires, (_, was, now) => after.may_be_asked(was, now, tx.now))
     kept_willing = tx.keeps_rule("only an available volunteer gets a new request", is_willing)
@@ -192,6 +197,14 @@ fn is_just_an_answer(user_id: Str, was: Hire?, now: Hire?) -> Bool {
   previous.pairing.buddy_id() == user_id
     and hire.asked_by == previous.asked_by
     and (hire.pairing == :open or hire.pairing == :accepted(user_id))
+}
+
+// Whether anyone who is newly marked is the user, who was the chosen buddy and no longer is.
+fn marks_only_own_no(user_id: Str, was: Hire?, now: Hire?) -> Bool {
+  hire = now else return true
+  previous = was else return hire.declined_by.is_empty()
+  has_said_no = previous.pairing.buddy_id() == user_id and hire.pairing == :open
+  hire.declined_by.all(id => previous.declined_by.has(id) or (has_said_no and id == user_id))
 }
 
 // A break doesn't end what a buddy already has, so until that's over they may be asked again.

@@ -121,6 +121,20 @@ test "a member can't change who is mailed about a request, or mark someone else'
   })
 }
 
+// Ann, who was asked to take Omar, leaves him with this pairing and marks these people.
+fn may_mark(role: Int, pairing: Pairing, marked: [Text]) -> Bool {
+  is_allowed("ann", role, current => {
+    current.hires.put("omar", Hire { ..hire_from(30, pairing), declined_by: marked })
+  })
+}
+
+test "only someone who said no is marked as having declined" {
+  role = each(0, coordinator)
+  expect may_mark(role, :open, ["ann"])
+  expect not may_mark(role, :open, ["ann", "bo"])
+  expect not may_mark(role, :accepted("ann"), ["ann"])
+}
+
 test "a buddy was asked, and accepted those very days" {
   expect may_pair("ann", "omar", :accepted("ann"))
   expect not may_pair("cy", "omar", :accepted(each("ann", "cy")))
