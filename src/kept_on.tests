@@ -1,13 +1,16 @@
 // What becomes of a buddy who has accepted when the new hire's days change.
+import calls { Edit }
+import tasks
 import test_tabs { css }
 import server/scenarios { wait }
 import ./board
 import ./calendars { companions }
 import ./cover
+import ./hires
 import ./main { play }
 import ./notices { mail_after, maya_has_no_buddy }
 import ./scenes {
-  Staffed, accepting, add_hire, asking, declining, march, move_start, pair, skip_day,
+  Staffed, accepting, add_hire, asking, declining, details_from, march, move_start, pair, skip_day,
   staffed_office,
 }
 
@@ -57,6 +60,24 @@ test "a buddy isn't kept on for days that overlap another of her new hires" {
     expect companions(maya) == nobody_named
     expect cy.client.send(Server.board.one(maya.id)).status is :cannot_accept
     expect cy.client.send(Server.board.one(noor)).pairing == :accepted(ann.id)
+  })
+}
+
+test "if a day is skipped as she accepts someone who then overlaps, she has just one of them" {
+  play(() => {
+    Staffed { cy, ann, maya, .. } = staffed_office()
+    noor = add_hire(cy.client, "Noor", 30)
+    cy.client.send(asking(cy.client, noor, ann.id))
+    var skipped = details_from(8)
+    skipped.plan.skipped.push(march(18))
+    requests = [
+      cy.client.new_call(Server.hires.update(maya.id, Edit.of(details_from(8), skipped))),
+      ann.client.new_call(accepting(ann, noor)),
+    ]
+
+    simulate(only: [], () => { _ = tasks.map_index(requests.size, i => requests[i].send()) })
+    statuses = [maya.id, noor].map(id => cy.client.send(Server.board.one(id)).status)
+    expect statuses is [:asked, :cannot_accept] | [:cannot_accept, :ready]
   })
 }
 

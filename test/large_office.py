@@ -98,6 +98,19 @@ def check_calendar(calendar, buddies, chosen, days):
             assert day["company"] == "nobody"
 
 
+def check_skipping_a_day(admin, hire_id, chosen, days):
+    was = admin.call("hires/one", id=hire_id)["details"]
+    now = {**was, "plan": {**was["plan"], "skipped": [days[5]]}}
+    admin.call("hires/update", id=hire_id, change={"was": was, "now": now})
+    shown = admin.call("calendars/of_hire", id=hire_id)["days"]
+    chosen.spans.remove((days[0], days[-1]))
+    if any(first <= shown[-1]["date"] and days[0] <= last for first, last in chosen.spans):
+        assert all(day["company"] == "undecided" for day in shown)
+    else:
+        chosen.spans.append((days[0], shown[-1]["date"]))
+        assert [day["company"] == "unconfirmed" for day in shown] == [False] * 9 + [True]
+
+
 def best_time(client, export, **arguments):
     seconds = min(timeit.repeat(lambda: client.call(export, **arguments), number=1, repeat=15))
     print(f"{export} took {seconds:.4f} s")
@@ -124,6 +137,7 @@ def run_office(log):
     for listed in admin.call("pool/list"):
         admin.call("pool/approve", id=listed["id"])
 
+    pairs = []
     for n in range(HIRE_COUNT):
         hire_id, days = add_hire(admin, f"hire{n}")
         ranking = admin.call("picking/candidates", hire_id=hire_id)
@@ -134,7 +148,10 @@ def run_office(log):
         chosen.call("requests/accept", seen={"hire_id": hire_id, "days": days, "is_accepted": False})
         chosen.spans.append((days[0], days[-1]))
         check_calendar(admin.call("calendars/of_hire", id=hire_id), buddies, chosen, days)
+        pairs.append((hire_id, chosen, days))
 
+    for pair in pairs[::2]:
+        check_skipping_a_day(admin, *pair)
     check_speed(admin, chosen, hire_id)
 
 
