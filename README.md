@@ -1,12 +1,12 @@
 # There on Day One
 
-A buddy picker for hybrid offices, written in Stet. Volunteers enter their office days and time off. A coordinator adds a new hire, sees the buddies ranked by who will actually be in the building, and asks one. Once that buddy accepts, the new hire gets a calendar of their first ten office days, with a suggested stand-in for each day that the buddy is away.
+A buddy picker for hybrid offices, written in Stet. Volunteers enter their office days and time off. A coordinator adds a new hire, sees the buddies ranked by who will actually be in the building, and asks one. Once that buddy accepts, the new hire gets a calendar of their first ten office days, with a suggested stand-in for each day that the buddy is away. If the days change, the buddy is asked again, and is usually kept on until they answer.
 
     ADMIN_EMAIL=you@example.com ADMIN_PASSWORD=a-long-password stet run --watch
 
 That needs Node 22.15 or later. Open http://127.0.0.1:8081 and sign in. As the admin you can coordinate, and make others coordinators under People. Volunteers create their own accounts, and you approve them under Buddies. With no mail settings, codes and invitations are printed in the terminal. Admins can demote or disable each other.
 
-NOTES.md has the rules, and the open questions.
+NOTES.md has the rules.
 
 ## What's proved and what's tested
     stet prove --thorough
@@ -19,20 +19,22 @@ Most proofs run from the saved rows to the server's reply.
 | A volunteer counts as in on exactly their usual days, apart from their time off and any days before their own start | |
 | Every plan gives its earliest ten office days, in order, beginning with the start date | That the plan which a coordinator enters is the one that's saved |
 | A ranking has every available volunteer once, and nobody else. Nobody absent on day one is above somebody present, and shared days decide next. Each row has the right name and days, and says truly whether they're free | How ties are broken, and the rest of each row |
-| In the saved rows, no buddy ever has two new hires whose first ten days overlap, and nobody is their own buddy | |
+| In the saved rows, no buddy, accepted or kept on, ever has two new hires whose first ten days overlap, and nobody is their own buddy | |
 | A buddy who was asked can accept exactly when they've seen the current days, are free, and the tenth day hasn't passed. Only an available volunteer gets a new request, whether from the ranking or by new days for a new hire who had finished | What today's date is, and that asking, declining and releasing go through |
-| Nobody becomes a buddy unless they were asked and accepted, or stays one if the days change | Refusing a coordinator's choice from a screen that's out of date |
-| A calendar has the new hire's ten days, and names nobody until a buddy accepts. Each day then shows the buddy if they're in. If not, it shows an available volunteer who is in and hasn't passed on that day, whenever there is one | Which stand-in is preferred |
+| Nobody becomes a buddy unless they were asked and accepted. When a coordinator changes the days, an approved buddy is kept on exactly if the old days weren't over, a day that they last accepted is left, and they're free | Refusing a coordinator's choice from a screen that's out of date |
+| Only someone who said no or stepped down is marked "Declined" in a ranking, and saying no leaves that mark | That asking them again removes it |
+| No name is saved with a line break or another control character, unless that very name was already there | Which characters those are, the message that refuses them, and that mail shows a saved one as a space |
+| A calendar has the new hire's ten days, and names nobody unless a buddy has accepted or is kept on. A day that the buddy hasn't accepted is marked unconfirmed, and promises nobody. Each of the others shows the buddy if they're in. If not, it shows an available volunteer who is in and hasn't passed on that day, whenever there is one | Which stand-in is preferred |
 | A volunteer is told each coming day on which a calendar suggests them, and only days that they could cover | That they aren't also told a day for which someone else was preferred, and the list's order |
 | A buddy is sent all of their requests and nobody else's, with the right days, and no email address before they accept | The rest of each request |
-| The board has every new hire. Until day one, one whose buddy has accepted is ready if the buddy will be there, and flagged if not | Its other statuses and columns, including the count of days that says whether day one has passed |
+| The board has every new hire. Until day one, one whose buddy has accepted is ready if the buddy will be there, and flagged if not. One whose buddy is kept on is waiting for an answer | Its other statuses and columns, including the count of days that says whether day one has passed |
 | Office days, time off and passes are saved as they're entered, unless they're refused. Changing office days loses no time off | Which entries are refused |
 | Only you can change your schedule, and a member can't change the address that others see. Only a coordinator or an admin can edit new hires, ask a buddy or approve a volunteer | Signing in, and that only coordinators and admins can read rankings, the board, and other people's calendars and schedules |
 | Adding time off saves its reason in no other table, and only its owner's list of time off can look inside a saved one. That list is only read to answer a query, so no mutation can copy from it. A reason makes no difference to a query's reply or refusal to anyone else. That last covers the queries in src/privacy.stet, which today are all that take the State | That a reason makes no difference to the People list, or to a mutation's reply. That time off which changes none of a new hire's days changes nothing that they're sent |
 
 The proofs trust Stet's store, and say nothing about a call that panics, as on a missing contact. That no contact or buddy goes missing isn't proved, but is checked before each change is saved. So are the other rules in src/rules.stet, and no change may skip their proof. Rows that another release saved aren't proved: the server checks them for overlaps, missing rows and someone who is their own buddy, and won't start if it finds one.
 
-Nothing about the page or the mail is proved. The tests use the page as each kind of person, and cover races, lost replies, late mail, crashes and dates that have passed. src/access.tests tries each route as the wrong person, and looks for leaks. src/model.tests compares the server with a plain model over generated steps, and test/large_office.py does that for 300 rankings and calendars from the built server, and fails if a query is much slower than the board.
+Nothing about the page or the mail is proved. The tests use the page as each kind of person, and cover races, lost replies, late mail, crashes and dates that have passed. src/notices.tests checks who hears that a buddy has dropped out, and that a new hire gets the same words whatever the cause. src/names.tests starts on src/earlier_data, which an earlier release saved. src/access.tests tries each route as the wrong person, and looks for leaks. src/model.tests compares the server with a plain model over generated steps, and test/large_office.py does that for 300 rankings and calendars from the built server, and fails if a query is much slower than the board.
 
 ## Reading the code
 - src/state.stet has the saved data, src/rules.stet the rules for changing it, and src/access.stet who may see it.
