@@ -30,7 +30,7 @@ Most proofs run from the saved rows to the server's reply.
 | The board has every new hire. Until day one, one whose buddy has accepted is ready if the buddy will be there, and flagged if not. One whose buddy is kept on is waiting for an answer | Its other statuses and columns, including the count of days that says whether day one has passed |
 | Office days, time off and passes are saved as they're entered, unless they're refused. Changing office days loses no time off | Which entries are refused |
 | Only you can change your schedule, and a member can't change the address that others see. Only a coordinator or an admin can edit new hires, ask a buddy or approve a volunteer | Signing in, and that only coordinators and admins can read rankings, the board, and other people's calendars and schedules |
-| Adding time off saves its reason in no other table, and only its owner's list of time off can look inside a saved one. That list is only read to answer a query, so no mutation can copy from it. A reason makes no difference to a query's reply or refusal to anyone else. That last covers the queries in src/privacy.stet, which today are all that take the State | That a reason makes no difference to the People list, or to a mutation's reply. That time off which changes none of a new hire's days changes nothing that they're sent |
+| Adding time off saves its reason in no other table, and only its owner's list of time off can look inside a saved one. Only the exports in src/time_off.stet can call that list, and never from inside a change. A reason makes no difference to a query's reply or refusal to anyone else. That last covers the queries in src/privacy.stet, which today are all that take the State | That a reason makes no difference to the People list, or to a mutation's reply. That none of those exports reads the list by hand first, and saves from it afterward. That time off which changes none of a new hire's days changes nothing that they're sent |
 
 The proofs trust Stet's store, and say nothing about a call that panics, as on a missing contact. That no contact or buddy goes missing isn't proved, but is checked before each change is saved. So are the other rules in src/rules.stet, and no change may skip their proof. Rows that another release saved aren't proved: the server checks them for overlaps, missing rows and someone who is their own buddy, and won't start if it finds one.
 

@@ -10,7 +10,6 @@ import server/compression
 import server/config
 import server/earlier_pages
 import server/http
-import server/page_calls_store
 import server/private_rows
 import server/saved_state
 import ./access
@@ -25,11 +24,11 @@ import ./time_off
 claim never uses private_rows.read_as except [access.own_reason]
 claim never uses private_rows.Private.read_for_index
 
-// Even they can only have it listed, and only while the server answers a query, which saves
-// nothing. So no mutation can copy it, even one in time_off.stet.
+// Even they can only have it listed, and only in a read of the store, as for a query. So no
+// change can look at it, even one in time_off.stet.
 claim never uses access.own_reason except [time_off.list]
 claim never uses time_off.list except [time_off.add_routes]
-claim before time_off.list inside page_calls_store.read { true }
+claim before time_off.list inside saved_state.Database.read { true }
 
 // Nor can code make a reason of its own, to compare with someone's.
 claim never uses private_rows.Private.new except [time_off.add]

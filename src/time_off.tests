@@ -1,8 +1,9 @@
 import test_tabs { css }
-import server/scenarios { wait }
+import server/scenarios { served_routes, stored_rows, wait }
 import ./account { joined }
+import ./calendars
 import ./main { play }
-import ./scenes { march, take_off, volunteered }
+import ./scenes { Staffed, march, staffed_office, take_off, volunteered }
 
 with scenarios
 
@@ -45,6 +46,26 @@ test "only a volunteer has time off, and only they can remove it" {
     removing = Server.time_off.remove(ann.send(Server.time_off.list())[0].id)
     expect bo.send(removing) fails e and e.kind is :not_found
     expect ann.send(Server.time_off.list()).map(entry => entry.reason) == ["Surgery"]
+  })
+}
+
+// The claims in main.stet let an export read the list first, and make its change afterward. This
+// finds each export by itself, but only gets into those that need no more than the entry's id.
+test "no call copies a reason to where a new hire could see it" {
+  play(() => {
+    Staffed { ann, maya, .. } = staffed_office()
+    take_off(ann.client, 15, 16)
+    for (_, path) in served_routes() {
+      if not path.starts_with("/_calls/time_off/") { continue }
+      take_off(ann.client, 22, 22)
+      id = copy ann.client.send(Server.time_off.list())[1].id
+      for body in ["\{}", "\{\"id\": \"{id}\"}"] { _ = ann.client.post(path, body) }
+    }
+
+    expect not maya.client.post_call(Server.calendars.mine()).contains("Surgery")
+    for table in ["contacts", "volunteers", "hires", "approvals"] {
+      expect stored_rows(table).all(row => not row.value.contains("Surgery"))
+    }
   })
 }
 
