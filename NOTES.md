@@ -1,7 +1,7 @@
 # Notes
 
 ## Open questions
-None.
+- Should a booking count for more than a suggestion when a gap has to share its stand-in? Today each counts as one, as the ticket says. So if Bo is booked for Maya and Eve is suggested for Noor, a third new hire may be given Bo, who can't confirm, though Eve could. A coordinator can still ask Eve.
 
 ## Rules that always hold
 1. A buddy who is absent on the first day never ranks above one who is present.
@@ -10,20 +10,24 @@ None.
 4. Nobody becomes a buddy unless a coordinator asked them and they accepted. A calendar never promises a buddy for a day that they haven't accepted.
 5. Nobody is their own buddy.
 6. Only the person who is away can see why.
-7. A suggested stand-in is in the office on that day, and there is one whenever an available volunteer is in and hasn't passed on that day.
+7. A suggested stand-in can cover the gap, and a gap has a stand-in, booked or suggested, whenever somebody can cover it.
 8. Only you can change your office days and your time off.
 9. Only a coordinator can add, change or remove a new hire, or approve a volunteer.
 10. Only an available volunteer gets a new request.
 11. A new hire whose buddy drops out is told so, and never why.
 12. Only someone who said no, or stepped down, is marked "Declined".
+13. Nobody is booked to stand in for two new hires on one day.
+14. A calendar calls a stand-in confirmed only if they themselves confirmed that day for that new hire, and are in the office on it.
+
+A *gap* is one of a new hire's ten days that their buddy has accepted and is away on. A volunteer *can cover* it if they're available, are in that day, haven't passed on it, and aren't the new hire.
 
 ### Who may see and do what
 | Who | Sees | Does |
 |-|-|-|
 | Anyone who has joined | Their own schedule | Volunteers, by entering their office days and time off |
-| An approved volunteer | Also the new hires that they've been asked to take or have accepted, and the days on which they're the suggested stand-in | Accepts, declines or steps down, and passes on a stand-in day |
-| A new hire | Their own ten days, their buddy if one has accepted or is kept on, whether the buddy is in on each accepted day, and the stand-ins, with the desk and email address of each | |
-| A coordinator | Every new hire, ranking and calendar, and each volunteer's office days and dates off | Adds new hires, asks buddies, approves volunteers, and invites or disables members |
+| An approved volunteer | Also the new hires that they've been asked to take or have accepted, and the coming days on which they're suggested, asked or booked as a stand-in | Accepts, declines or steps down. Confirms, passes on or withdraws from a stand-in day |
+| A new hire | Their own ten days, their buddy if one has accepted or is kept on, whether the buddy is in on each accepted day, and the stand-ins, confirmed or suggested, with the desk and email address of each | |
+| A coordinator | Every new hire, ranking and calendar, and each volunteer's office days and dates off | Adds new hires, asks buddies and stand-ins, takes back a stand-in's request or booking, approves volunteers, and invites or disables members |
 | An admin | The same as a coordinator | Also gives roles |
 
 ## Other rules
@@ -36,7 +40,7 @@ None.
 - The start date is always the first of the ten office days, whatever its weekday.
 - A new hire sees "away" both for time off and for a day that their buddy doesn't usually come in.
 - A coordinator can skip or add single days, up to 40 of each. The app doesn't know public holidays.
-- A volunteer is available once they're approved, unless they're on a break. Only those who are available are ranked or stand in. A break doesn't end the requests and new hires that they already have.
+- A volunteer is available once they're approved, unless they're on a break. Only those who are available are ranked, or are suggested or asked as stand-ins. A break doesn't end the new hires, the requests to be a buddy or the bookings that they already have.
 - A volunteer who is a new hire too counts as away until their own start date.
 - A tie in the ranking goes to whoever is free, then to whoever has accepted fewer new hires, and then by name.
 - A buddy who has accepted overlapping days keeps their place in the ranking, but can't be asked. One who is away on day one can be asked, after a warning.
@@ -45,15 +49,29 @@ None.
 - A buddy who is asked again is *kept on* until they answer, if the old days weren't over, a day that they last accepted is among the new ten, and the new ten overlap no other new hire whom they've accepted or are kept on for. Each further change is judged the same way, even one that brings the accepted days back. Once one fails, it's a plain request until they accept.
 - While a buddy is kept on, the calendar names them. The days that they accepted show them or a stand-in, and the others say that they have yet to confirm. The board says "Waiting for an answer", and their row in the ranking says "Kept on". In all else they count as having accepted the whole new stretch, and declining is stepping down.
 - If a buddy's schedule changes, they stay the buddy. The board warns if one who has accepted will miss day one.
-- A stand-in is preferably someone with no new hire of their own then, and next whoever covers the most of the buddy's days away. Suggestions follow everyone's schedules, so they can change. Standing in isn't accepting, so it may overlap.
 - Someone who has already started can be added, and buddies can be asked, answer or be released, until the tenth day has passed.
-- Passing on a day passes for every new hire on that day.
 - Adding a new hire who hasn't used their invitation sends a new one, unless they were invited as a coordinator or an admin. Only an admin can send that again.
 - A buddy sees a new hire's email address only after accepting, which includes while they're kept on.
 - Wherever a name is entered, it's refused if it has a control character (Unicode's Cc, which has tabs and line breaks), U+2028 or U+2029. A name that was saved with one stays as it is, even on "Invite again", and mail shows each such character as a space.
 - Time off that's already over can't be added. A volunteer can have 200 entries.
-- A buddy is emailed when they're asked, asked again for other days or released, a new hire when a buddy accepts, and the coordinator who asked when the buddy declines, steps down or is released by someone else. Nobody is emailed about what they did themselves, or about standing in.
+- A buddy is emailed when they're asked, asked again for other days or released, a new hire when a buddy accepts, and the coordinator who asked when the buddy declines, steps down or is released by someone else. Nobody is emailed about what they did themselves.
 - If the coordinator who asked is disabled or just a member, either then or by the time that their mail can be sent, every coordinator and admin is emailed in their place. That includes any who have yet to use their invitation.
 - A new hire is emailed whenever their accepted or kept-on buddy stops being that, for any cause, unless they've been removed or their days were over. It only says that they have no buddy for now.
 - A mail is dropped if it's no longer true by the time that it can be sent, or is for a coordinator who no longer is one.
 - Disabling an account removes that person as a new hire, takes back their approval, and releases them from every new hire who hasn't finished.
+
+### Stand-ins
+- On each day, bookings and requests are counted first. The other gaps then take turns, by the new hire's start date and then name. Each gets whoever can cover it and is standing in for the fewest new hires so far that day, even someone who is booked elsewhere and so can't confirm.
+- A tie goes to someone with no new hire of their own then, next to whoever covers the most of the buddy's days away, and then by name. Suggestions follow everyone's schedules, so they can change.
+- The suggested stand-in can confirm a gap, which *books* them. Having a new hire of their own is no bar.
+- For an unbooked gap, a coordinator can ask anyone who can cover it and isn't booked that day. That person becomes the suggestion, in place of anyone who was asked before. The new hire isn't shown that they were asked.
+- A request ends once that's no longer a gap that they could be asked for, as when they pass, go on a break or confirm someone else, or the day is over.
+- Asking, confirming, withdrawing and taking back are only for today or later. A coordinator can take back a request or a booking, which doesn't keep that person from being suggested.
+- Passing on a day passes for every new hire on that day, and ends no booking. Withdrawing ends the booking, and passes too.
+- A booking also ends when the stand-in is no longer in that day or is disabled, when the day is no longer among the new hire's ten, or when a buddy who has accepted that day is in. That goes for past days too. It outlasts losing the buddy, and the calendar still shows it.
+- A request or a booking that has ended doesn't come back when the cause is undone.
+- A volunteer is emailed the name and the day when they're asked, and when somebody else ends their request or booking.
+- When a booking ends, and the day is still among the ten with no buddy in, the new hire and the coordinator who last asked a buddy for them are emailed the day, and never why. That mail is no longer true once someone is booked again.
+- Nobody is emailed about a past day or a mere suggestion. The rules above about one's own actions, mail that's no longer true and a coordinator who has gone apply.
+- A row on the board says how many of the gaps from today on are booked, and how many have nobody. A new hire who has a gap with nobody counts once under "Need your attention". A booking that has outlasted the buddy isn't a gap, so it isn't counted.
+- Up to and on day one, a row also warns if a buddy who is asked or kept on will be away then.
