@@ -4,7 +4,7 @@ A buddy picker for hybrid offices, written in Stet. Volunteers enter their offic
 
     ADMIN_EMAIL=you@example.com ADMIN_PASSWORD=a-long-password stet run --watch
 
-That needs Node 22.15 or later. Open http://127.0.0.1:8081 and sign in. As the admin you can coordinate, and make others coordinators under People. Volunteers create their own accounts, and you approve them under Buddies. With no mail settings, codes and invitations are printed in the terminal. Admins can demote or disable each other.
+That needs Node 22.15 or later. Open http://127.0.0.1:8081 and sign in. As the admin you can coordinate, and make others coordinators under People. Volunteers create their own accounts, and you approve them under Volunteers. With no mail settings, codes and invitations are printed in the terminal. Admins can demote or disable each other.
 
 NOTES.md has the rules.
 

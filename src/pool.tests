@@ -29,6 +29,16 @@ test "a volunteer only counts once they're approved, and not while on a break" w
   })
 }
 
+test "the menu calls the list Volunteers" with test_tabs {
+  play(() => {
+    tab = signed_in("admin").open_tab("/hires")
+    expect tab.texts(css("nav a"))
+      == ["New hires", "Volunteers", "People", "Buddying", "My schedule"]
+    tab.click("Volunteers")
+    expect tab.texts(css("h1")) == ["Volunteers"]
+  })
+}
+
 test "a coordinator sees the dates of time off that's still to come, but not why" with test_tabs {
   play(() => {
     ann = volunteered("Ann", [:monday])

@@ -15,7 +15,7 @@ table describe(standing: Standing) -> (Str, Literal) {
 view BuddiesScreen() at "/buddies" in Shell {
   live everyone = await Server.pool.list()
   live columns = [
-    data_table.column("name", "Buddy", also_shows: ["email"]),
+    data_table.column("name", "Volunteer", also_shows: ["email"]),
     data_table.column("team", "Team"),
     data_table.column("weekdays", "Office days", sortable: false),
     data_table.column("time_off", "Time off", sortable: false, searchable: false),
@@ -23,10 +23,10 @@ view BuddiesScreen() at "/buddies" in Shell {
   ]
   live table = data_table.table(@everyone, listed => listed.id, @columns)
 
-  <title>"Buddies"</title>
+  <title>"Volunteers"</title>
   <header>
     <hgroup>
-      <h1>"Buddies"</h1>
+      <h1>"Volunteers"</h1>
       <p>"Volunteers are ranked, and suggested as stand-ins, once you've approved them."</p>
     </hgroup>
     <div><data_table.Search table={@table}/></div>
@@ -34,7 +34,7 @@ view BuddiesScreen() at "/buddies" in Shell {
   <Coverage available={@everyone.filter(listed => listed.standing is :available)}/>
   <data_table.Table
     table={@table}
-    label="Buddies"
+    label="Volunteers"
     empty="Nobody has volunteered yet. Send your colleagues this site's address."
   >
     view cell(listed, field) { <BuddyCell listed={listed} field={field}/> }

@@ -45,7 +45,7 @@ pub view Shell(children: view()) in Layout {
         }
         if @is_coordinator {
           <NavLink to="hires"><Icon name={icons.door_open}/>"New hires"</NavLink>
-          <NavLink to="buddies"><Icon name={icons.users}/>"Buddies"</NavLink>
+          <NavLink to="buddies"><Icon name={icons.users}/>"Volunteers"</NavLink>
           <NavLink to="people"><Icon name={icons.contact}/>"People"</NavLink>
         }
         <NavLink to="buddying"><Icon name={icons.handshake}/>"Buddying"</NavLink>

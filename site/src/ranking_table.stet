@@ -30,7 +30,7 @@ pub view RankingTable(hire: Progress, candidates: List<Candidate>) {
     <data_table.Table
       table={@table}
       label="Ranking"
-      empty="No buddies are available. You can approve volunteers under Buddies."
+      empty="No buddies are available. You can approve volunteers under Volunteers."
     >
       view cell(candidate, field) {
         <CandidateCell hire={hire} candidate={candidate} field={field}/>
