@@ -4,9 +4,8 @@ import calls
 import time { Date }
 import server/backend { Staff, Tx, User }
 import server/private_rows
-import ./availability { Availability }
-import ./roster
-import ./saved_facts { can_stand_in, is_day_away, may_cover }
+import ./rota
+import ./saved_facts { may_cover }
 import ./state { Absence, Hire, Profile, State, Volunteer }
 
 // ## Your own schedule
@@ -66,65 +65,20 @@ pub fn hire_of_buddy(db: State, tx: Tx, id: Str) -> Hire {
 // A stand-in is only told the coming days that they're suggested for, and each new hire's name.
 pub fn stand_in_days(db: State, user: User, today: Date) -> List<(Date, Text)> {
   claim every duty in result { today <= duty.0 and may_cover(db, user.id, duty.0, duty.1) }
-  claim if roster.stand_ins(db) returns all {
-    every id: Text { has_each_suggestion(db, all, user.id, id, today, result) }
+  claim every day: Date {
+    if today <= day and rota.load(db) returns loaded and loaded.on(db, day) returns chosen {
+      every _, id in chosen { id != user.id or result.any(duty => duty.0 == day) }
+    }
   }
 
   var days = List<(Date, Text)>()
   if not db.approvals.has(user.id) { return days }
-  everyone = roster.stand_ins(db)
-  for row in db.hires.all() {
-    invariant every duty in days { today <= duty.0 and may_cover(db, user.id, duty.0, duty.1) }
-    invariant every done: Text {
-      _rest.rows_left().has(done) or has_each_suggestion(db, everyone, user.id, done, today, days)
+  office_rota = rota.load(db)
+  for day in office_rota.days_from(today) {
+    for hire_id, id in office_rota.on(db, day) {
+      if id == user.id { days.push((day, db.contact(hire_id).name)) }
     }
-
-    id = row.key()
-    found = days_with(db, everyone, user.id, id, row.value(), today)
-    days += found.map(day => (day, db.contact(id).name))
   }
 
   days
-}
-
-fn days_with(
-  db: State,
-  everyone: [Availability],
-  user_id: Str,
-  hire_id: Str,
-  new_hire: Hire,
-  today: Date,
-) -> List<Date> {
-  proved require roster.are_stand_ins(db, everyone)
-  claim every day in result {
-    today <= day and is_day_away(db, new_hire, day) and can_stand_in(db, user_id, hire_id, day)
-  }
-
-  claim if roster.gaps(db, everyone, hire_id, new_hire) returns gaps {
-    every gap in gaps {
-      if today <= gap.day and gap.stand_in_id == user_id { result.has(gap.day) }
-    }
-  }
-
-  if new_hire.span().last < today { return [] }
-  roster.gaps(db, everyone, hire_id, new_hire)
-    .filter(gap => today <= gap.day and gap.stand_in_id == user_id)
-    .map(gap => gap.day)
-}
-
-// Whether `told` has each coming day on which this new hire's calendar suggests the user.
-spec fn has_each_suggestion(
-  db: State,
-  everyone: [Availability],
-  user_id: Text,
-  hire_id: Text,
-  today: Date,
-  told: [(Date, Text)],
-) -> Bool {
-  if db.hires.row(hire_id) is some(saved)
-      and roster.gaps(db, everyone, hire_id, saved) returns gaps {
-    every gap in gaps {
-      if today <= gap.day and gap.stand_in_id == user_id { told.any(duty => duty.0 == gap.day) }
-    }
-  }
 }

@@ -27,6 +27,11 @@ pub fn Availability.is_in(self, day: Date) -> Bool {
   @weekdays.has(weekday_of(day)) and not @time_off.any(off => off.has(day))
 }
 
+// This doesn't say whether they're approved, or on a break.
+pub fn Availability.can_cover(self, hire_id: Str, day: Date) -> Bool {
+  @is_in(day) and not @passes.has(day) and @id != hire_id
+}
+
 pub fn Availability.count_in(self, days: [Date]) -> Size { days.count(day => @is_in(day)) }
 
 pub fn Availability.is_busy_during(self, span: Span) -> Bool {

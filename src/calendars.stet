@@ -6,6 +6,7 @@ import ../share/span { Span }
 import ./access
 import ./office
 import ./roster
+import ./rota
 import ./saved_facts { can_stand_in, is_accepted_day, is_in_office }
 import ./state { buddy_of, Hire, State }
 
@@ -44,29 +45,27 @@ export query of_hire(staff: Staff, db: State, now: Now, id: Text) -> Calendar {
 }
 
 fn calendar_for(db: State, hire_id: Str, hire: Hire, now: Moment) -> Calendar {
+  proved require db.hires.row(hire_id) == hire
   claim is_calendar_of(db, hire_id, hire, result)
 
-  // It names the stand-ins from `roster.gaps`, who are the ones that `cover.mine` tells.
-  claim if roster.stand_ins(db) returns everyone
-      and roster.gaps(db, everyone, hire_id, hire) returns suggested {
-    every gap in suggested {
-      every day in result.days {
-        if day.date == gap.day and gap.stand_in_id is some(id) {
-          day.company is :stand_in(shown) and describes(db, id, shown)
-        }
-      }
+  // It names the stand-ins from the rota, who are the ones that `cover.mine` tells.
+  claim every day in result.days {
+    if rota.load(db) returns loaded
+        and loaded.on(db, day.date) returns chosen
+        and chosen.get(hire_id) is some(id) {
+      day.company is :stand_in(shown) and describes(db, id, shown)
     }
   }
 
-  gaps = roster.gaps(db, roster.stand_ins(db), hire_id, hire)
+  office_rota = rota.load(db)
   buddy = hire.pairing.committed_id().map(id => colleague(db, id))
-  accepted_days = hire.accepted_days()
   days = hire.days().map(date => Day {
     date,
-    company: match gaps.first_where(gap => gap.day == date) {
+    company: match office_rota.on(db, date).get(hire_id) {
+      some(id) => :stand_in(colleague(db, id))
       none if buddy is none => :undecided
-      none => if accepted_days.has(date) { :buddy } else { :unconfirmed }
-      some(gap) => if gap.stand_in_id is some(id) { :stand_in(colleague(db, id)) } else { :nobody }
+      none if not hire.has_accepted(date) => :unconfirmed
+      none => if roster.is_gap(db, hire, date) { :nobody } else { :buddy }
     },
   })
 

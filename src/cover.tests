@@ -49,7 +49,8 @@ test "a stand-in passes on the day that they chose, though an earlier one has ju
 
 test "two new hires on one day share a row, and a pass" with test_tabs {
   play(() => {
-    Office { admin, bo, .. } = mayas_office()
+    Office { admin, bo, cy, .. } = mayas_office()
+    take_off(cy.client, 18, 18)
     pair(admin, add_hire(admin, "Noor", 18), buddy(admin, "Di", [:monday]))
     tab = bo.client.open_tab("/buddying")
     expect tab.texts(css("#cover .person b"))[..4] == ["Maya", "Maya", "Maya and Noor", "Noor"]

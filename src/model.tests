@@ -231,18 +231,35 @@ fn Model.status(self, who: Who) -> Status {
 
 // In the words that `companions` uses.
 fn Model.company(self, hire: Who, day: Int) -> Text {
-  some(Hire { days, buddy: some(buddy), accepted, .. }) = @hire(hire) else return "?"
+  some(Hire { buddy: some(buddy), accepted, .. }) = @hire(hire) else return "?"
   if accepted.is_empty() { return "?" }
   if not accepted.has(day) { return "unconfirmed" }
   if @is_in(buddy, day) { return "buddy" }
-  willing =
-    @available(hire).filter(who => @is_in(who, day) and not @people[Int(who)].passes.has(day))
-  best = willing.min_by(who => {
-    uncovered = days.count(other => not @is_in(buddy, other) and not @is_in(who, other))
-    (@is_busy(who, hire, day, day), uncovered, who.name)
-  })
+  @stand_ins(day)[Int(hire)]?.name else "nobody"
+}
 
-  best?.name else "nobody"
+fn Model.is_gap(self, hire: Who, day: Int) -> Bool {
+  some(Hire { days, buddy: some(buddy), accepted, .. }) = @hire(hire) else return false
+  days.has(day) and accepted.has(day) and not @is_in(buddy, day)
+}
+
+fn Model.who_can_cover(self, hire: Who, day: Int) -> List<Who> {
+  @available(hire).filter(who => @is_in(who, day) and not @people[Int(who)].passes.has(day))
+}
+
+// Each person's stand-in on this day, if they have one.
+fn Model.stand_ins(self, day: Int) -> List<Who?> {
+  var chosen: List<Who?> = Who.all.map(_ => none)
+  waiting = Who.all.filter(hire => @is_gap(hire, day))
+  for hire in waiting.sorted_by(it => (@days(it)[0], it.name)) {
+    buddy = @hire(hire)?.buddy else panic("a gap is a buddy's")
+    chosen[Int(hire)] = @who_can_cover(hire, day).min_by(who => {
+      uncovered = @days(hire).count(other => not @is_in(buddy, other) and not @is_in(who, other))
+      (chosen.count(it => it == who), @is_busy(who, hire, day, day), uncovered, who.name)
+    })
+  }
+
+  chosen
 }
 
 fn Model.duties(self, who: Who) -> List<(Int, Who)> {

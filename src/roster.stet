@@ -3,10 +3,7 @@ import time { Date }
 import ../share/span { Span }
 import ./availability { Availability }
 import ./pool
-import ./saved_facts {
-  can_stand_in, has_passed_on, is_active, is_available, is_day_away, is_in_office,
-}
-import ./stand_in
+import ./saved_facts { has_passed_on, is_active, is_available, is_day_away, is_in_office }
 import ./state { Hire, State }
 
 // Whether this says what the saved rows do about a volunteer's name and days.
@@ -16,8 +13,8 @@ pub spec fn is_as_saved(db: State, buddy: Availability) -> Bool {
     and every day: Date { buddy.passes.has(day) == has_passed_on(db, buddy.id, day) }
 }
 
-// A volunteer's availability. If it's for one new hire, they aren't among the commitments.
-pub fn one(db: State, buddy_id: Str, hire_id: Str?) -> Availability {
+// A volunteer's availability, without their commitments, which take far longer to read.
+pub fn schedule(db: State, buddy_id: Str) -> Availability {
   claim result.id == buddy_id and is_as_saved(db, result)
 
   volunteer = db.volunteer(buddy_id)
@@ -34,6 +31,14 @@ pub fn one(db: State, buddy_id: Str, hire_id: Str?) -> Availability {
     buddy.time_off.push(Span { first: Date { year: 0, month: 1, day: 1 }, last: eve })
   }
 
+  buddy
+}
+
+// A volunteer's availability. If it's for one new hire, they aren't among the commitments.
+pub fn one(db: State, buddy_id: Str, hire_id: Str?) -> Availability {
+  claim result.id == buddy_id and is_as_saved(db, result)
+
+  var buddy = schedule(db, buddy_id)
   for row in db.hires.all_with_key(it => it.buddy, buddy_id) {
     hire = row.value()
     if row.key() != hire_id and hire.pairing.committed_id() is not none {
@@ -88,44 +93,9 @@ fn is_in_pool(db: State, id: Str) -> Bool {
   pool.standing(db, id, volunteer.profile) is :available
 }
 
-// A day on which the buddy is away.
-pub data Gap { day: Date, stand_in_id: Text? }
+pub fn is_gap(db: State, hire: Hire, day: Date) -> Bool {
+  claim result == is_day_away(db, hire, day)
 
-// These aren't saved, so they follow everyone's schedules. They're only on days that a buddy
-// accepted.
-pub fn gaps(db: State, everyone: [Availability], hire_id: Str, hire: Hire) -> List<Gap> {
-  proved require are_stand_ins(db, everyone)
-  claim every day: Date {
-    result.any(gap => gap.day == day) == is_day_away(db, hire, day)
-  }
-
-  claim result.all_distinct(gap => gap.day)
-  claim every gap in result { is_filled_if_possible(db, hire_id, gap) }
-
-  buddy_id = hire.pairing.committed_id() else return []
-  buddy = one(db, buddy_id, hire_id)
-  accepted_days = hire.accepted_days()
-  days = hire.days().filter(day => accepted_days.has(day) and not buddy.is_in(day))
-  prove every day: Date { days.has(day) == is_day_away(db, hire, day) }
-  others = everyone.filter(other => other.id != hire_id)
-  prove every other in others {
-    is_available(db, other.id, hire_id) and is_as_saved(db, other)
-  }
-
-  prove every id: Text {
-    if is_available(db, id, hire_id) {
-      any other in others { other.id == id }
-    }
-  }
-
-  // The preference counts every day away, so a stand-in doesn't change when the rest are accepted.
-  days_away = hire.days().filter(day => not buddy.is_in(day))
-  days.map(day => Gap { day, stand_in_id: stand_in.suggest(others, day, days_away)?.id })
-}
-
-pub spec fn is_filled_if_possible(db: State, hire_id: Text, gap: Gap) -> Bool {
-  match gap.stand_in_id {
-    some(id) => can_stand_in(db, id, hire_id, gap.day)
-    none => every id: Text { not can_stand_in(db, id, hire_id, gap.day) }
-  }
+  buddy_id = hire.pairing.committed_id() else return false
+  not schedule(db, buddy_id).is_in(day) and hire.has_accepted(day)
 }

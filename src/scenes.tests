@@ -118,3 +118,30 @@ fn coordinator(name: Str) -> Actor {
   (client, id) = invited(name, :coordinator)
   Actor { id, client }
 }
+
+pub data Intake {
+  admin: TestClient,
+  cy: Actor,
+  ann: Actor,
+  gus: Actor,
+  bo: Actor,
+  eve: Actor,
+  maya: Actor,
+  noor: Actor,
+}
+
+// Maya and Noor both start on March 8. Cy, a coordinator, asked Ann for Maya and Gus for Noor, who
+// accepted. Those two are in on Mondays and Tuesdays, and Bo and Eve on Thursdays. So each new hire
+// has gaps on March 11, 18 and 25.
+pub fn intake() -> Intake {
+  (admin, cy) = (signed_in("admin"), coordinator("cy"))
+  (ann, gus) = (buddy(admin, "Ann", [:monday, :tuesday]), buddy(admin, "Gus", [:monday, :tuesday]))
+
+  // These are added out of order, so that an id can't pass for a name.
+  (eve, bo) = (buddy(admin, "Eve", [:thursday]), buddy(admin, "Bo", [:thursday]))
+  (noor, maya) = (new_hire(cy.client, "Noor", 8), new_hire(cy.client, "Maya", 8))
+  pair(cy.client, maya.id, ann)
+  pair(cy.client, noor.id, gus)
+  wait(1m)  // for the mail about that
+  Intake { admin, cy, ann, gus, bo, eve, maya, noor }
+}

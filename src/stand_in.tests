@@ -2,8 +2,16 @@ import ./availability { in_march, in_on }
 import ./scenes { march }
 
 // The buddy is away on Tuesday the 9th and Thursday the 11th.
-fn for_tuesday(others: [Availability]) -> Text? {
-  suggest(others, march(9), [march(9), march(11)])?.name
+fn for_tuesday(others: [Availability], hire_counts: [(Text, Int)] = []) -> Text? {
+  suggest(others, "Maya", march(9), [march(9), march(11)], Map.of(hire_counts, it => it))?.name
+}
+
+test "standing in for fewer new hires counts for more than any preference" {
+  busy = Availability { ..in_on("Bo", [:tuesday]), commitments: [in_march(1, 9)] }
+  both = [in_on("Ann", [:tuesday, :thursday]), busy]
+  expect for_tuesday(both, [("Ann", 1)]) == "Bo"
+  expect for_tuesday(both, [("Ann", 2), ("Bo", 1)]) == "Bo"
+  expect for_tuesday(both, [("Ann", 1), ("Bo", 1)]) == "Ann"
 }
 
 test "someone who can cover more of the buddy's days away is preferred" {
@@ -13,7 +21,7 @@ test "someone who can cover more of the buddy's days away is preferred" {
   ]) == "Bo"
 }
 
-test "someone with a new hire of their own is the last resort" {
+test "someone with no new hire of their own is preferred" {
   busy = Availability { ..in_on("Ann", [:tuesday, :thursday]), commitments: [in_march(1, 9)] }
   expect for_tuesday([busy, in_on("Bo", [:tuesday])]) == "Bo"
   expect for_tuesday([busy, in_on("Bo", [:thursday])]) == "Ann"

@@ -87,6 +87,9 @@ pub fn Hire.accepted_days(self) -> List<Date> {
   }
 }
 
+// Whether this is one of the ten days, and the buddy has accepted it.
+pub fn Hire.has_accepted(self, day: Date) -> Bool { @accepted_days().has(day) and @days().has(day) }
+
 pub fn Hire.span(self) -> Span {
   claim result == Span { first: @details.plan.start, last: @details.plan.days()[9] }
 
