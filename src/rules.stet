@@ -13,7 +13,7 @@ pub State is saved_state.Stored {
 
   fn rules(before: State, after: State, edit tx: saved_state.Tx) {
     // A new table won't compile until it's listed here. Give it a rule, or write `name: _`.
-    State { contacts, volunteers, hires, approvals, reasons, time_zone: _ } = after
+    State { contacts, volunteers, hires, approvals, arrangements, reasons, time_zone: _ } = after
     is_coordinator = tx.role >= Role.coordinator.rank()
 
     may_name =
@@ -74,6 +74,18 @@ pub State is saved_state.Stored {
     has_consent = hires.all_changes(before.hires, (_, was, now) => is_agreed(tx.user_id, was, now))
     kept_consent = tx.keeps_rule("a buddy was asked, and accepted those very days", has_consent)
     proved require kept_consent
+
+    is_own_yes = arrangements.all_changes(before.arrangements, (_, _, now) => {
+      now?.is_booked != true or now?.stand_in_id == tx.user_id
+    })
+
+    kept_own_yes = tx.keeps_rule("a stand-in is only booked by their own yes", is_own_yes)
+    proved require kept_own_yes
+
+    may_ask = is_coordinator
+      or arrangements.all_changes(before.arrangements, (_, _, now) => now?.is_booked != false)
+    kept_asking = tx.keeps_rule("only a coordinator can ask a stand-in", may_ask)
+    proved require kept_asking
   }
 
   // A release also tests these on the rows that it starts with, all of which then count as new.
@@ -106,18 +118,31 @@ pub State is saved_state.Stored {
     starts_apart = before.hires.size() > 0 or after.has_no_clash()
     checks.guard_rule("no saved new hires with the same buddy overlap", starts_apart)
 
-    // So both proved rules are true of all the saved rows, and not only of those that have just
+    booked_once = after.arrangements.all_changes(before.arrangements, (key, _, now) => {
+      arranged = now else return true
+      not arranged.is_booked or not after.is_booked_elsewhere(arranged.stand_in_id, key.0, key.1)
+    })
+
+    kept_booked_once =
+      checks.keeps_rule("nobody is booked for two new hires on one day", booked_once)
+    proved require kept_booked_once
+
+    // So the proved rules are true of all the saved rows, and not only of those that have just
     // changed.
     proved require if before.has_no_own_buddy() and checks.have_passed() {
       after.has_no_own_buddy()
     }
 
     proved require if before.has_no_overlap() and checks.have_passed() { after.has_no_overlap() }
+    proved require if before.has_no_double_booking() and checks.have_passed() {
+      after.has_no_double_booking()
+    }
   }
 }
 
 pub proof fn new_state_is_valid() {
   claim State {}.has_no_own_buddy() and State {}.has_no_overlap()
+  claim State {}.has_no_double_booking()
 }
 
 spec fn State.has_no_own_buddy(self) -> Bool {
@@ -140,6 +165,24 @@ spec fn State.has_no_overlap(self) -> Bool {
       }
     }
   }
+}
+
+spec fn State.has_no_double_booking(self) -> Bool {
+  every id: Text {
+    every other_id: Text {
+      every day: Date {
+        if id != other_id and booked_id(self, id, day) is not none {
+          booked_id(self, id, day) != booked_id(self, other_id, day)
+        }
+      }
+    }
+  }
+}
+
+// Whoever is saved as having confirmed this day for this new hire.
+pub spec fn booked_id(db: State, hire_id: Text, day: Date) -> Text? {
+  arranged = try db.arrangements.row((hire_id, day))
+  if arranged.is_booked { arranged.stand_in_id } else { none }
 }
 
 // Whoever has accepted, or is kept on.

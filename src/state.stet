@@ -104,6 +104,18 @@ pub HireIndexes is store.Indexes<Text, Hire> {
   }
 }
 
+// A stand-in for one new hire on one day. A coordinator has asked them, or else they've confirmed
+// it and are booked.
+pub data Arrangement { stand_in_id: Text, is_booked: Bool }
+
+pub data ArrangementIndexes { stand_in: store.Index<(Text, Date)> }
+
+pub ArrangementIndexes is store.Indexes<(Text, Date), Arrangement> {
+  fn add_keys(edit self, key: (Text, Date), arranged: Arrangement) {
+    @stand_in.add((arranged.stand_in_id, key.1))
+  }
+}
+
 // access.stet says who may see these rows.
 pub type State {
   pub contacts: store.Table<Text, Contact> = store.Table(),                         // by user id
@@ -112,6 +124,10 @@ pub type State {
 
   // For each approved volunteer, the id of the coordinator who approved them.
   pub approvals: store.Table<Text, Text> = store.Table(),
+
+  // By the new hire's id and the day.
+  pub arrangements: store.Table<(Text, Date), Arrangement, store.InMemory, ArrangementIndexes> =
+    store.Table(),
 
   // By the absence's id. Each is private to the person who is away.
   pub reasons: store.Table<Text, Private<Line>> = store.Table(),
@@ -150,6 +166,19 @@ pub fn State.clash(self, buddy_id: Str, hire_id: Str, span: Span) -> Text? {
 
 pub fn State.clash_name(self, buddy_id: Str, hire_id: Str, span: Span) -> Text? {
   @contact(try @clash(buddy_id, hire_id, span)).name
+}
+
+// Whether the volunteer is booked on this day for anyone but this new hire.
+pub fn State.is_booked_elsewhere(self, stand_in_id: Text, hire_id: Str, day: Date) -> Bool {
+  claim result == any other_id: Text {
+    other_id != hire_id and booked_id(self, other_id, day) == stand_in_id
+  }
+
+  for row in @arrangements.all_with_key(it => it.stand_in, (stand_in_id, day)) {
+    if row.key().0 != hire_id and row.value().is_booked { return true }
+  }
+
+  false
 }
 
 pub const database = saved_state.Database<State>.new()

@@ -1,14 +1,15 @@
 // These tests break each rule in `State.rules` on purpose. The mutations never do, so nothing else
 // would notice if a rule were weakened or removed.
 
-import ./scenes { details_from }
+import ./scenes { details_from, march }
 
 fn hire_from(start: Int, pairing: Pairing) -> Hire {
   Hire { details: details_from(start), pairing }
 }
 
 // Ann has accepted Maya, whose ten days are from March 8 to 29. She has been asked to take Noor,
-// who starts on the last of them, and Omar, who starts a day later.
+// who starts on the last of them, and Omar, who starts a day later. Bo is booked to stand in for
+// Maya on the 29th.
 fn sample_state() -> State {
   var sample = State {}
   for id in ["ann", "bo", "maya", "noor", "omar", "pia"] {
@@ -24,6 +25,11 @@ fn sample_state() -> State {
   sample.hires.insert("maya", hire_from(8, :accepted("ann")))
   sample.hires.insert("noor", hire_from(29, :asked("ann")))
   sample.hires.insert("omar", hire_from(30, :asked("ann")))
+  sample.arrangements.insert(("maya", march(29)), Arrangement {
+    stand_in_id: "bo",
+    is_booked: true,
+  })
+
   sample
 }
 
@@ -157,6 +163,26 @@ test "only a buddy who has accepted is kept on, and only for the days that they 
   expect not may_keep_on("bo", "maya", 9, 8)
   expect not may_keep_on("ann", "omar", 32, 30)
 }
+
+// This saves that Bo is asked or booked for Noor.
+fn may_arrange(user_id: Str, day: Int, is_booked: Bool) -> Bool {
+  role = if user_id == "cy" { coordinator } else { 0 }
+  is_allowed(user_id, role, current => {
+    current.arrangements.put(("noor", march(day)), Arrangement { stand_in_id: "bo", is_booked })
+  })
+}
+
+test "a stand-in is only booked by their own yes" {
+  expect may_arrange("bo", 30, true)
+  expect not may_arrange(each("ann", "cy", "noor"), 30, true)
+}
+
+test "only a coordinator can ask a stand-in" {
+  expect may_arrange("cy", 30, false)
+  expect not may_arrange(each("ann", "bo", "noor"), 30, false)
+}
+
+test "nobody is booked for two new hires on one day" { expect not may_arrange("bo", 29, true) }
 
 test "each new hire and volunteer has a contact" {
   expect not is_allowed("cy", coordinator, current => current.contacts.remove(each("maya", "bo")))
