@@ -4,9 +4,8 @@ import calls
 import time { Date }
 import server/backend { Staff, Tx, User }
 import server/private_rows
-import ./rota
-import ./saved_facts { may_cover }
-import ./state { Absence, Hire, Profile, State, Volunteer }
+import ./rota { Stage, StandIn }
+import ./state { Absence, Arrangement, Hire, Profile, State, Volunteer }
 
 // ## Your own schedule
 
@@ -62,23 +61,50 @@ pub fn hire_of_buddy(db: State, tx: Tx, id: Str) -> Hire {
   fail calls.not_found("That request is no longer open.")
 }
 
-// A stand-in is only told the coming days that they're suggested for, and each new hire's name.
-pub fn stand_in_days(db: State, user: User, today: Date) -> List<(Date, Text)> {
-  claim every duty in result { today <= duty.0 and may_cover(db, user.id, duty.0, duty.1) }
-  claim every day: Date {
-    if today <= day and rota.load(db) returns loaded and loaded.on(db, day) returns chosen {
-      every _, id in chosen { id != user.id or result.any(duty => duty.0 == day) }
+// ## Standing in
+
+pub data Duty { day: Date, hire_id: Text, hire_name: Text, stage: Stage }
+
+// A stand-in is only told their own coming days, and each new hire's name.
+pub fn stand_in_days(db: State, user: User, today: Date) -> List<Duty> {
+  claim every duty in result { is_duty_of(db, user.id, today, duty) }
+  claim every day: Date { is_told(db, user.id, today, day, result) }
+
+  var duties = List<Duty>()
+  if not db.approvals.has(user.id) { return duties }
+  office_rota = rota.load(db, today)
+  for day in office_rota.coming_days() {
+    for hire_id, chosen in office_rota.on(db, day) {
+      if chosen.id != user.id { continue }
+      duties.push(Duty { day, hire_id, hire_name: db.contact(hire_id).name, stage: chosen.stage })
     }
   }
 
-  var days = List<(Date, Text)>()
-  if not db.approvals.has(user.id) { return days }
-  office_rota = rota.load(db)
-  for day in office_rota.days_from(today) {
-    for hire_id, id in office_rota.on(db, day) {
-      if id == user.id { days.push((day, db.contact(hire_id).name)) }
+  duties
+}
+
+// Whether the rota has the user that the change is made for as this new hire's stand-in.
+pub fn is_stand_in(db: State, tx: Tx, hire_id: Str, day: Date, today: Date) -> Bool {
+  rota.load(db, today).on(db, day).get(hire_id)?.id == tx.user_id
+}
+
+pub fn has_booking(db: State, tx: Tx, hire_id: Text, day: Date) -> Bool {
+  db.arrangements.get((hire_id, day)) == Arrangement { stand_in_id: tx.user_id, is_booked: true }
+}
+
+// It's today or later, and they really are booked, asked or able to cover it, as its stage says.
+pub spec fn is_duty_of(db: State, user_id: Text, today: Date, duty: Duty) -> Bool {
+  told = StandIn { id: user_id, stage: duty.stage }
+  today <= duty.day
+    and db.contacts.row(duty.hire_id)?.name == duty.hire_name
+    and rota.is_right_stand_in(db, duty.hire_id, duty.day, today, told)
+}
+
+// Whether `told` has each new hire whose calendar names the user as this coming day's stand-in.
+pub spec fn is_told(db: State, user_id: Text, today: Date, day: Date, told: [Duty]) -> Bool {
+  if today <= day and rota.load(db, today) returns loaded and loaded.on(db, day) returns all {
+    every hire_id, chosen in all {
+      chosen.id != user_id or told.any(duty => duty.day == day and duty.hire_id == hire_id)
     }
   }
-
-  days
 }

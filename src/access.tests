@@ -77,7 +77,7 @@ test "a new hire can't tell time off from a day at home" with scenarios {
 // two_worlds can't make up arguments for these writes. Noor has the same ten days as Maya, so
 // they're all about the days on which Ann is away.
 fn try_each_decision(office: Office, outsiders: [TestClient]) {
-  Office { admin, ann, bo, .. } = office
+  Office { admin, maya, ann, bo, .. } = office
   noor = add_hire(admin, "Noor", 8)
   for outsider in outsiders { _ = outsider.post_call(asking(admin, noor, ann.id)) }
   send_from_all(admin, outsiders, asking(admin, noor, bo.id))
@@ -85,6 +85,8 @@ fn try_each_decision(office: Office, outsiders: [TestClient]) {
   send_from_all(bo.client, outsiders, declining(bo, noor))
   send_from_all(bo.client, outsiders, Server.cover.pass(march(11)))
   send_from_all(bo.client, outsiders, Server.cover.undo_pass(march(11)))
+  send_from_all(bo.client, outsiders, Server.cover.confirm(maya.id, march(11)))
+  send_from_all(bo.client, outsiders, Server.cover.withdraw(maya.id, march(11)))
 }
 
 // The call has to work for `sender`, or the scene would only compare refusals.
@@ -111,7 +113,10 @@ fn set_up_users(name: Str) -> Customer {
     (invited("clerk-{name}", :coordinator), invited("left-{name}", :coordinator))
   admin.send(asking(admin, hire.id, user.id))
   user.client.send(accepting(user, hire.id))
-  helper.client.send(Server.cover.pass(helper.client.send(Server.cover.mine()).duties[0].day))
+  gaps = helper.client.send(Server.cover.mine()).duties.map(duty => duty.day)
+  helper.client.send(Server.cover.pass(gaps[0]))
+  for day in gaps[1..] { helper.client.send(Server.cover.confirm(hire.id, day)) }
+  helper.client.send(Server.cover.withdraw(hire.id, gaps[1]))
   Customer {
     people: [user.client, hire.client, helper.client],
     staff: [copy admin, copy clerk],  // They may see every user's data.

@@ -7,14 +7,21 @@ import ./access
 import ./office
 import ./roster
 import ./rota
-import ./saved_facts { can_stand_in, is_accepted_day, is_in_office }
-import ./state { buddy_of, Hire, State }
+import ./saved_facts { can_stand_in, is_accepted_day, is_booked, is_in_office }
+import ./state { booked_id, buddy_of, Hire, State }
 
 pub data Colleague { name: Text, email: Text, team: Text, desk: Text, greeting: Text }
 
-// A day is `unconfirmed` if the buddy is kept on and has yet to accept it. In the last two they're
-// away, and nothing tells time off from a usual day at home.
-pub type Company = undecided | unconfirmed | buddy | stand_in(Colleague) | nobody
+// A day is `unconfirmed` if the buddy is kept on and has yet to accept it. In the last three no
+// buddy is in, and nothing tells time off from a usual day at home. A `stand_in` is only suggested,
+// and one who is `booked` has confirmed.
+pub type Company =
+  | undecided
+  | unconfirmed
+  | buddy
+  | stand_in(Colleague)
+  | booked(Colleague)
+  | nobody
 
 pub data Day { date: Date, company: Company }
 
@@ -50,26 +57,28 @@ fn calendar_for(db: State, hire_id: Str, hire: Hire, now: Moment) -> Calendar {
 
   // It names the stand-ins from the rota, who are the ones that `cover.mine` tells.
   claim every day in result.days {
-    if rota.load(db) returns loaded
-        and loaded.on(db, day.date) returns chosen
-        and chosen.get(hire_id) is some(id) {
-      day.company is :stand_in(shown) and describes(db, id, shown)
+    if rota.load(db, result.today) returns loaded
+        and loaded.on(db, day.date) returns all
+        and all.get(hire_id) is some(chosen) {
+      day.company is :stand_in(shown) | :booked(shown) and describes(db, chosen.id, shown)
     }
   }
 
-  office_rota = rota.load(db)
+  today = office.today(db, now)
+  office_rota = rota.load(db, today)
   buddy = hire.pairing.committed_id().map(id => colleague(db, id))
   days = hire.days().map(date => Day {
     date,
     company: match office_rota.on(db, date).get(hire_id) {
-      some(id) => :stand_in(colleague(db, id))
+      some(chosen) if chosen.stage is :booked => :booked(colleague(db, chosen.id))
+      some(chosen) => :stand_in(colleague(db, chosen.id))
       none if buddy is none => :undecided
       none if not hire.has_accepted(date) => :unconfirmed
       none => if roster.is_gap(db, hire, date) { :nobody } else { :buddy }
     },
   })
 
-  Calendar { today: office.today(db, now), span: hire.span(), note: hire.details.note, buddy, days }
+  Calendar { today, span: hire.span(), note: hire.details.note, buddy, days }
 }
 
 fn colleague(db: State, id: Str) -> Colleague {
@@ -85,26 +94,30 @@ fn colleague(db: State, id: Str) -> Colleague {
 
 // ## What the claims about a calendar mean
 
-// It has the new hire's ten days, and names nobody unless a buddy has accepted or is kept on. It
-// promises nobody for a day that the buddy hasn't accepted.
+// It has the new hire's ten days, and only names a buddy who has accepted or is kept on.
 spec fn is_calendar_of(db: State, hire_id: Text, hire: Hire, calendar: Calendar) -> Bool {
-  if calendar.days.map(day => day.date) != hire.details.plan.days() { return false }
-  buddy_id = buddy_of(hire)
-    else return calendar.buddy is none and calendar.days.all(day => day.company is :undecided)
-
-  calendar.buddy is some(shown) and describes(db, buddy_id, shown) and every day in calendar.days {
-    if is_accepted_day(hire, day.date) {
-      has_right_company(db, hire_id, buddy_id, day)
-    } else {
-      day.company is :unconfirmed
-    }
+  has_right_buddy = match buddy_of(hire) {
+    some(id) => calendar.buddy is some(shown) and describes(db, id, shown)
+    none => calendar.buddy is none
   }
+
+  has_right_buddy
+    and calendar.days.map(day => day.date) == hire.details.plan.days()
+    and every day in calendar.days { has_right_company(db, hire_id, hire, day) }
 }
 
-spec fn has_right_company(db: State, hire_id: Text, buddy_id: Text, day: Day) -> Bool {
+// A booking is always shown, and nothing else is called one. Apart from that, a day that no buddy
+// has accepted promises nobody.
+spec fn has_right_company(db: State, hire_id: Text, hire: Hire, day: Day) -> Bool {
+  if booked_id(db, hire_id, day.date) is some(id) and is_booked(db, id, hire_id, day.date) {
+    return day.company is :booked(shown) and describes(db, id, shown)
+  }
+
+  buddy_id = buddy_of(hire) else return day.company is :undecided
+  if not is_accepted_day(hire, day.date) { return day.company is :unconfirmed }
   if is_in_office(db, buddy_id, day.date) { return day.company is :buddy }
   match day.company {
-    :undecided | :unconfirmed | :buddy => false
+    :undecided | :unconfirmed | :buddy | :booked(_) => false
     :stand_in(shown) => any id: Text {
       can_stand_in(db, id, hire_id, day.date) and describes(db, id, shown)
     }

@@ -21,12 +21,14 @@ pub fn mayas_office() -> Office {
   Office { admin, maya, ann, bo, cy }
 }
 
+// A stand-in who has confirmed gets a "!".
 pub fn companions(hire: Actor) -> Text {
   names = hire.client.send(Server.calendars.mine()).days.map(day => match day.company {
     :undecided => "?"
     :unconfirmed => "unconfirmed"
     :buddy => "buddy"
     :stand_in(other) => other.name
+    :booked(other) => "{other.name}!"
     :nobody => "nobody"
   })
 

@@ -2,22 +2,26 @@
 // at once. Suggestions aren't saved, so they follow everyone's schedules.
 import time { Date }
 import extra/text_order
+import ./arrangements
 import ./availability { Availability }
 import ./roster
-import ./saved_facts { can_stand_in, is_day_away }
+import ./saved_facts { can_stand_in, is_gap, is_in_force }
 import ./stand_in
 import ./state { State }
 
+pub type Stage = suggested | asked | booked
+pub data StandIn { id: Text, stage: Stage }
+
 // What every day's choices are made from. `days` has each new hire's ten, by their id.
-pub data Rota { everyone: List<Availability>, days: Map<Text, List<Date>> }
+pub data Rota { today: Date, everyone: List<Availability>, days: Map<Text, List<Date>> }
 
 // This reads every new hire, so call it once for all of the days.
-pub fn load(db: State) -> Rota {
-  claim is_up_to_date(db, result)
+pub fn load(db: State, today: Date) -> Rota {
+  claim is_up_to_date(db, result) and result.today == today
 
   var days = Map<Text, List<Date>>()
   for row in db.hires.all() { days[row.key()] = row.value().days() }
-  Rota { everyone: roster.stand_ins(db), days }
+  Rota { today, everyone: roster.stand_ins(db), days }
 }
 
 pub spec fn is_up_to_date(db: State, rota: Rota) -> Bool {
@@ -26,15 +30,28 @@ pub spec fn is_up_to_date(db: State, rota: Rota) -> Bool {
 }
 
 // The stand-in of each new hire who has one on this day, by the new hire's id.
-pub fn Rota.on(self, db: State, day: Date) -> Map<Text, Text> {
+pub fn Rota.on(self, db: State, day: Date) -> Map<Text, StandIn> {
   proved require is_up_to_date(db, self)
-  claim every hire_id: Text { is_right_stand_in(db, hire_id, day, result.get(hire_id)) }
+  claim every hire_id: Text {
+    is_right_stand_in(db, hire_id, day, @today, result.get(hire_id))
+  }
 
-  var chosen = Map<Text, Text>(), hire_counts = Map<Text, Int>()
-  for hire_id in @in_turn(db, day) {
+  hire_ids = @in_turn(db, day)
+  var chosen = Map<Text, StandIn>(), hire_counts = Map<Text, Int>()
+  for hire_id in hire_ids {
+    arranged = arrangements.current(db, hire_id, day, @today) else continue
+    hire_counts.get_or_insert(arranged.stand_in_id, 0) += 1
+    chosen[hire_id] = StandIn {
+      id: arranged.stand_in_id,
+      stage: if arranged.is_booked { :booked } else { :asked },
+    }
+  }
+
+  for hire_id in hire_ids {
+    if chosen.has(hire_id) { continue }
     id = @suggest(db, hire_id, day, hire_counts) else continue
     hire_counts.get_or_insert(id, 0) += 1
-    chosen[hire_id] = id
+    chosen[hire_id] = StandIn { id, stage: :suggested }
   }
 
   chosen
@@ -61,17 +78,31 @@ fn Rota.suggest(self, db: State, hire_id: Str, day: Date, hire_counts: Map<Text,
   stand_in.suggest(@everyone, hire_id, day, days_away, hire_counts)?.id
 }
 
-// The days from `today` on that are among some new hire's ten.
-pub fn Rota.days_from(self, today: Date) -> List<Date> {
-  coming = @days.values().flat_map(days => days.filter(day => today <= day))
+// The days from today on that are among some new hire's ten.
+pub fn Rota.coming_days(self) -> List<Date> {
+  coming = @days.values().flat_map(days => days.filter(day => @today <= day))
   Set.of(coming).keys()
 }
 
-// A gap has a stand-in who can cover it, whenever somebody can. No other day has one.
-pub spec fn is_right_stand_in(db: State, hire_id: Text, day: Date, found: Text?) -> Bool {
-  is_gap = db.hires.row(hire_id) is some(hire) and is_day_away(db, hire, day)
+// Whoever is booked or asked is the stand-in. Any other gap has a suggestion who can cover it,
+// whenever somebody can, and no other day has one.
+pub spec fn is_right_stand_in(
+  db: State,
+  hire_id: Text,
+  day: Date,
+  today: Date,
+  found: StandIn?,
+) -> Bool {
+  if is_in_force(db, hire_id, day, today) and db.arrangements.row((hire_id, day)) is some(saved) {
+    return found is some(it)
+      and it.id == saved.stand_in_id
+      and (if saved.is_booked { it.stage is :booked } else { it.stage is :asked })
+  }
+
   match found {
-    some(id) => is_gap and can_stand_in(db, id, hire_id, day)
-    none => not is_gap or every id: Text { not can_stand_in(db, id, hire_id, day) }
+    some(it) =>
+      it.stage is :suggested and is_gap(db, hire_id, day) and can_stand_in(db, it.id, hire_id, day)
+    none => not is_gap(db, hire_id, day)
+      or every id: Text { not can_stand_in(db, id, hire_id, day) }
   }
 }

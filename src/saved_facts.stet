@@ -4,7 +4,7 @@ import time { Date }
 import ../share/plan { Plan }
 import ../share/weekdays { weekday_of }
 import ./availability { Presence }
-import ./state { are_apart, buddy_of, Hire, State }
+import ./state { are_apart, booked_id, buddy_of, Hire, State }
 
 // It's one of their usual days, they haven't taken it off, and they've started at the company.
 pub spec fn is_in_office(db: State, id: Text, day: Date) -> Bool {
@@ -44,13 +44,43 @@ pub spec fn can_stand_in(db: State, id: Text, hire_id: Text, day: Date) -> Bool 
   is_available(db, id, hire_id) and is_in_office(db, id, day) and not has_passed_on(db, id, day)
 }
 
-// They can stand in for a new hire of this name, whose buddy is away on this one of the ten days.
-pub spec fn may_cover(db: State, id: Text, day: Date, hire_name: Text) -> Bool {
-  any hire_id: Text {
-    db.hires.row(hire_id) is some(hire)
-      and db.contacts.row(hire_id)?.name == hire_name
-      and is_day_away(db, hire, day)
-      and can_stand_in(db, id, hire_id, day)
+pub spec fn is_gap(db: State, hire_id: Text, day: Date) -> Bool {
+  db.hires.row(hire_id) is some(hire) and is_day_away(db, hire, day)
+}
+
+// It's one of the new hire's ten days, and no buddy who has accepted it is in.
+pub spec fn has_no_buddy_in(db: State, hire_id: Text, day: Date) -> Bool {
+  hire = db.hires.row(hire_id) else return false
+  hire.details.plan.days().has(day)
+    and not (buddy_of(hire) is some(id)
+      and is_accepted_day(hire, day)
+      and is_in_office(db, id, day))
+}
+
+// It's a gap, today or later, that they can cover, and they aren't booked for anyone else then.
+pub spec fn could_be_asked(db: State, id: Text, hire_id: Text, day: Date, today: Date) -> Bool {
+  today <= day
+    and is_gap(db, hire_id, day)
+    and can_stand_in(db, id, hire_id, day)
+    and every other_id: Text { other_id == hire_id or booked_id(db, other_id, day) != id }
+}
+
+// They confirmed this day for this new hire, who still has no buddy in. They're in the office on
+// it, and haven't been disabled, which is all that takes an approval away.
+pub spec fn is_booked(db: State, id: Text, hire_id: Text, day: Date) -> Bool {
+  booked_id(db, hire_id, day) == id
+    and has_no_buddy_in(db, hire_id, day)
+    and is_in_office(db, id, day)
+    and db.approvals.row(id) is not none
+}
+
+// A request or a booking is saved for this day, and nothing has ended it.
+pub spec fn is_in_force(db: State, hire_id: Text, day: Date, today: Date) -> Bool {
+  arranged = db.arrangements.row((hire_id, day)) else return false
+  if arranged.is_booked {
+    is_booked(db, arranged.stand_in_id, hire_id, day)
+  } else {
+    could_be_asked(db, arranged.stand_in_id, hire_id, day, today)
   }
 }
 

@@ -5,6 +5,8 @@ import server/scenarios { TestClient, anonymous, checkpoint, wait }
 import ../share/plan { Plan }
 import ../share/weekdays { Weekdays }
 import ./account { joined, mailed_code, signed_in }
+import ./calendars { companions }
+import ./cover
 import ./hires { Details }
 import ./people { id_of, invited }
 import ./picking
@@ -144,4 +146,14 @@ pub fn intake() -> Intake {
   pair(cy.client, noor.id, gus)
   wait(1m)  // for the mail about that
   Intake { admin, cy, ann, gus, bo, eve, maya, noor }
+}
+
+pub fn confirm(stand_in: Actor, hire: Actor, day: Int) {
+  stand_in.client.send(Server.cover.confirm(hire.id, march(day)))
+}
+
+// Who is with a new hire in that intake on March 11, 18 and 25.
+pub fn thursdays(hire: Actor) -> Text {
+  words = companions(hire).split(' ').list()
+  [2, 5, 8].map(index => words[index]).join(" ")
 }

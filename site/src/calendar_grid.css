@@ -5,12 +5,15 @@ li { margin: 0; padding: .65rem .75rem; border-radius: var(--radius); break-insi
 .other-day { border: 1px dashed var(--border); font-size: .8rem; color: var(--muted-foreground) }
 .office-day { display: grid; align-content: start; gap: .45rem; min-height: 6rem; background: var(--primary-wash) }
 .office-day.gap { background: var(--sun-wash) }
+.office-day.booked { background: color-mix(in oklab, var(--success) 14%, var(--card)) }
+.office-day.nobody { background: color-mix(in oklab, var(--danger) 9%, var(--card)); box-shadow: inset 0 0 0 2px var(--danger) }
 .office-day.past { background: var(--muted) }
 .office-day[aria-current] { outline: 2px solid var(--primary) }
 .when { display: flex; flex-wrap: wrap; justify-content: space-between; column-gap: .5rem; font-size: .8rem }
 .when span { color: var(--muted-foreground) }
 .when .first { padding-inline: .5rem; border-radius: 1rem; background: var(--sun); color: var(--on-sun); font-weight: 600 }
 .absence { color: var(--sun-text) }
+.booked .absence, .nobody .absence { color: var(--muted-foreground) }
 
 @media (width < 52rem) {
   .calendar, .calendar.with-weekend { grid-template-columns: repeat(auto-fill, minmax(14rem, 1fr)) }

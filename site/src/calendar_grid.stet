@@ -1,4 +1,5 @@
 // A new hire's first weeks, with who will be there on each office day. On a phone it's a list.
+import icons { Icon }
 import locale
 import time { Date }
 import ../../share/weekdays { Weekday }
@@ -31,7 +32,9 @@ pub view CalendarGrid(calendar: Calendar) {
 view OfficeDay(number: Int, day: Day, today: Date, buddy: Str) {
   <li
     class="office-day"
-    class.gap={day.company is :stand_in(_) | :nobody}
+    class.gap={day.company is :stand_in(_) | :booked(_) | :nobody}
+    class.booked={day.company is :booked(_)}
+    class.nobody={day.company is :nobody}
     class.past={day.date < today}
     aria-current={if day.date == today { "date" }}
   >
@@ -50,13 +53,13 @@ view Who(company: Company, buddy: Str) {
     :undecided => <small class="muted">"In the office"</small>
     :unconfirmed => <small class="muted">"{buddy} has yet to confirm this day"</small>
     :buddy => <PersonLabel name={buddy} detail="Buddy"/>
-    :stand_in(other) => {
-      <PersonLabel name={other.name} detail="Suggested stand-in"/>
-      <small class="absence">"{buddy} is away"</small>
-    }
-    :nobody => {
-      <span>"No stand-in is available"</span>
-      <small class="absence">"{buddy} is away"</small>
-    }
+    :stand_in(other) => <PersonLabel name={other.name} detail="Suggested stand-in"/>
+    :booked(other) => <PersonLabel name={other.name} detail="Confirmed stand-in"/>
+    :nobody => <b class="danger"><Icon name={icons.triangle_alert}/>" No stand-in is available"</b>
+  }
+
+  // A booking outlasts the buddy, so there may be nobody to name.
+  if company is :stand_in(_) | :booked(_) | :nobody and not buddy.is_empty() {
+    <small class="absence">"{buddy} is away"</small>
   }
 }

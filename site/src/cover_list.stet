@@ -1,30 +1,22 @@
-// The days on which a volunteer is the suggested stand-in.
-import locale
-import ../../src/cover { Cover }
+// The days on which a volunteer is suggested, asked or booked as a stand-in.
+import time { Date }
+import widgets/dialog
+import ../../src/cover { Cover, Duty }
 import ./dates
 import ./person { PersonLabel }
+import ./status_label { StageLabel }
 
 pub view CoverList(mine: Cover) {
   if mine.duties.is_empty() and mine.passed.is_empty() { return }
   <section id="cover">
     <hgroup>
       <h2>"Standing in"</h2>
-      <p>"Their own buddy is away on these days, so they may come to you."</p>
+      <p>"They have no buddy in on these days. Confirm a day, and they can count on you."</p>
     </hgroup>
     <ul class="list">
       // A pass is for the whole day, so new hires on the same day share a row.
       for day, duties in mine.duties.group_by(duty => duty.day) key day.day_number() {
-        names = duties.map(duty => duty.hire_name)
-        <li>
-          <div><PersonLabel name={locale.list(names)} detail={dates.short(day)}/></div>
-          <button
-            class="small"
-            aria-label="Pass on {dates.short(day)}"
-            on.click={await Server.cover.pass(day)}
-          >
-            "Pass on this day"
-          </button>
-        </li>
+        <CoverDay day={day} duties={duties}/>
       }
       for day in mine.passed key day.day_number() {
         <li>
@@ -40,4 +32,64 @@ pub view CoverList(mine: Cover) {
       }
     </ul>
   </section>
+}
+
+view CoverDay(day: Date, duties: [Duty]) {
+  booking = duties.first_where(duty => duty.stage is :booked)
+
+  <li>
+    <div class="stack">
+      for duty in duties key duty.hire_id {
+        <DutyLine duty={duty} booked_for={booking?.hire_name}/>
+      }
+    </div>
+    if duties.any(duty => duty.stage is not :booked) {
+      <button
+        class="small ghost"
+        aria-label="Pass on {dates.short(day)}"
+        on.click={await Server.cover.pass(day)}
+      >
+        "Pass on this day"
+      </button>
+    }
+  </li>
+}
+
+view DutyLine(duty: Duty, booked_for: Text?) {
+  live subject = "{duty.hire_name} on {dates.short(duty.day)}"
+
+  fn withdraw() {
+    if await dialog.confirm(
+      "Stop standing in for {@subject}?",
+      "This also passes on that day.",
+      accept: "Stop",
+      is_destructive: true,
+    ) {
+      await Server.cover.withdraw(duty.hire_id, duty.day)
+    }
+  }
+
+  <div class="row">
+    <PersonLabel name={duty.hire_name} detail={dates.short(duty.day)}/>
+    <StageLabel stage={duty.stage}/>
+    if duty.stage is :booked {
+      <button
+        class="small ghost end"
+        aria-label="Withdraw from {@subject}"
+        on.click={await withdraw()}
+      >
+        "Withdraw"
+      </button>
+    } else if booked_for is some(name) {
+      <small class="muted end">"You're booked for {name}, so you can't confirm."</small>
+    } else {
+      <button
+        class="small end"
+        aria-label="Confirm {@subject}"
+        on.click={await Server.cover.confirm(duty.hire_id, duty.day)}
+      >
+        "Confirm"
+      </button>
+    }
+  </div>
 }

@@ -60,7 +60,9 @@ view ColleagueCard(colleague: Colleague, badge: Str) {
 fn stand_ins_of(calendar: Calendar) -> List<Colleague> {
   var found = List<Colleague>()
   for day in calendar.days {
-    if day.company is :stand_in(other) and not found.has(other) { found.push(other) }
+    if day.company is :stand_in(other) | :booked(other) and not found.has(other) {
+      found.push(other)
+    }
   }
 
   found

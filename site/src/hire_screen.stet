@@ -21,7 +21,7 @@ view HireScreen(id: Text) at "/hires/{id}" in Shell {
   <title>{@hire.name}</title>
   <HireHeader hire={@hire}/>
   <PairingCard hire={@progress}/>
-  if @calendar.buddy is not none {
+  if @calendar.days.any(day => day.company is not :undecided) {
     <section><h2>"The calendar that they see"</h2><CalendarGrid calendar={@calendar}/></section>
   }
   if @progress.status is not :finished {

@@ -1,5 +1,6 @@
-// How a new hire's status is shown.
+// How a new hire's status is shown, and a stand-in's.
 import ../../src/board { Status }
+import ../../src/cover { Stage }
 
 // Gives its words, and the look's class for its color.
 table describe(status: Status) -> (Str, Literal) {
@@ -14,6 +15,18 @@ table describe(status: Status) -> (Str, Literal) {
 
 pub view StatusLabel(status: Status) {
   (label, tone) = describe(status)
+
+  <span class="status {tone}">{label}</span>
+}
+
+table describe_stage(stage: Stage) -> (Str, Literal) {
+  :suggested => ("Suggested", "muted")
+  :asked     => ("Asked", "primary")
+  :booked    => ("Booked", "success")
+}
+
+pub view StageLabel(stage: Stage) {
+  (label, tone) = describe_stage(stage)
 
   <span class="status {tone}">{label}</span>
 }
