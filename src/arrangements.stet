@@ -1,5 +1,6 @@
 // How long a stand-in's request or booking lasts.
 import time { Date }
+import ./office
 import ./roster
 import ./saved_facts { could_be_asked, has_no_buddy_in, is_in_force }
 import ./state { Arrangement, State }
@@ -42,4 +43,50 @@ pub fn may_ask(db: State, id: Text, hire_id: Str, day: Date, today: Date) -> Boo
     and roster.schedule(db, id).can_cover(hire_id, day)
     and not db.is_booked_elsewhere(id, hire_id, day)
     and roster.is_gap(db, hire, day)
+}
+
+// This is part of every change, so that what has ended can't come back when the cause is undone.
+pub fn remove_ended(before: State, edit after: State, now: Moment) {
+  claim identical(after, State { ..old after, arrangements: after.arrangements })
+  claim every key: (Text, Date) {
+    after.arrangements.row(key) is none
+      or after.arrangements.row(key) == (old after).arrangements.row(key)
+  }
+
+  ended = keys_at_risk(before, after)
+    .filter(((hire_id, day)) => current(after, hire_id, day, office.today(after, now)) is none)
+  for key in ended { after.arrangements.remove(key) }
+}
+
+// Rows are kept for good, so a change only looks at those whose stand-in, new hire or buddy it
+// touched.
+fn keys_at_risk(before: State, after: State) -> List<(Text, Date)> {
+  var keys = List<(Text, Date)>()
+  for id in people_touched(before, after) {
+    keys += after.arrangements.all_by(it => it.stand_in).under(id).keys()
+    keys += after.arrangements.all().under(id).keys()
+    for hire_id in after.hires.all_with_key(it => it.buddy, id).keys() {
+      keys += after.arrangements.all().under(hire_id).keys()
+    }
+  }
+
+  keys
+}
+
+fn people_touched(before: State, after: State) -> Set<Text> {
+  var ids = Set<Text>()
+  _ = after.hires.all_changes(before.hires, (id, _, _) => note(edit ids, id))
+  _ = after.volunteers.all_changes(before.volunteers, (id, _, _) => note(edit ids, id))
+  _ = after.approvals.all_changes(before.approvals, (id, _, _) => note(edit ids, id))
+  _ = after.arrangements.all_changes(before.arrangements, (_, _, now) => {
+    note(edit ids, now?.stand_in_id else return true)
+  })
+
+  ids
+}
+
+// Returns true, so that `all_changes` goes on.
+fn note(edit ids: Set<Text>, id: Str) -> Bool {
+  _ = ids.add(id)
+  true
 }

@@ -8,6 +8,7 @@ pub State is saved_state.Stored {
   staff_role = Role.coordinator.rank()  // The lowest rank for an export that takes `Staff`.
 
   fn add_to_change(before: State, edit after: State, edit tx: saved_state.Tx) {
+    arrangements.remove_ended(before, edit after, tx.now)
     notices.queue(before, after, edit tx)
   }
 

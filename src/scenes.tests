@@ -40,10 +40,25 @@ pub fn buddy(admin: TestClient, name: Str, weekdays: Weekdays) -> Actor {
   Actor { id, client }
 }
 
+pub fn edit_profile(volunteer: TestClient, change: fn(edit Profile)) {
+  saved = volunteer.send(Server.schedule.profile()) else panic("they haven't volunteered")
+  var edited = copy saved
+  change(edit edited)
+  _ = volunteer.send(Server.schedule.save_profile(Edit.of(some(saved), edited)))
+}
+
 pub fn pause(volunteer: TestClient) {
-  profile = volunteer.send(Server.schedule.profile()) else panic("they haven't volunteered")
-  paused = Profile { ..profile, is_paused: true }
-  _ = volunteer.send(Server.schedule.save_profile(Edit.of(some(profile), paused)))
+  edit_profile(volunteer, profile => { profile.is_paused = true })
+}
+
+pub fn set_weekdays(volunteer: TestClient, weekdays: Weekdays) {
+  edit_profile(volunteer, profile => { profile.weekdays = weekdays })
+}
+
+pub fn cancel_time_off(volunteer: TestClient) {
+  for entry in volunteer.send(Server.time_off.list()) {
+    volunteer.send(Server.time_off.remove(entry.id))
+  }
 }
 
 // New hires come in on Mondays, Tuesdays and Thursdays. From March 8, their ten days are March 8,

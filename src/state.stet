@@ -10,6 +10,7 @@ import server/store
 import ../share/plan { Plan }
 import ../share/span { Span }
 import ../share/weekdays { Weekdays }
+import ./arrangements
 import ./names
 import ./notices
 import ./office

@@ -8,8 +8,7 @@ fn hire_from(start: Int, pairing: Pairing) -> Hire {
 }
 
 // Ann has accepted Maya, whose ten days are from March 8 to 29. She has been asked to take Noor,
-// who starts on the last of them, and Omar, who starts a day later. Bo is booked to stand in for
-// Maya on the 29th.
+// who starts on the last of them, and Omar, who starts a day later.
 fn sample_state() -> State {
   var sample = State {}
   for id in ["ann", "bo", "maya", "noor", "omar", "pia"] {
@@ -25,17 +24,15 @@ fn sample_state() -> State {
   sample.hires.insert("maya", hire_from(8, :accepted("ann")))
   sample.hires.insert("noor", hire_from(29, :asked("ann")))
   sample.hires.insert("omar", hire_from(30, :asked("ann")))
-  sample.arrangements.insert(("maya", march(29)), Arrangement {
-    stand_in_id: "bo",
-    is_booked: true,
-  })
-
   sample
 }
 
 // Returns whether the rules let `user_id` make this edit to the sample.
 fn is_allowed(user_id: Str, role: Int = 0, make_edit: fn(edit State)) -> Bool {
-  before = sample_state()
+  is_allowed_on(sample_state(), user_id, role, make_edit)
+}
+
+fn is_allowed_on(before: State, user_id: Str, role: Int, make_edit: fn(edit State)) -> Bool {
   var after = copy before, tx = saved_state.fake_tx(user_id, Moment.epoch(), role)
   make_edit(edit after)
   saved_state.run_rules(before, after, edit tx)
@@ -164,25 +161,30 @@ test "only a buddy who has accepted is kept on, and only for the days that they 
   expect not may_keep_on("ann", "omar", 32, 30)
 }
 
-// This saves that Bo is asked or booked for Noor.
+// Maya and Pia both have gaps on Thursdays, when Bo is in, and he's booked for Maya on the 11th.
+// This saves that he's asked or booked for Pia.
 fn may_arrange(user_id: Str, day: Int, is_booked: Bool) -> Bool {
+  var before = sample_state()
+  before.volunteers.put("bo", Volunteer { profile: Profile { weekdays: [:thursday] } })
+  before.hires.insert("pia", hire_from(8, :accepted("omar")))
+  before.arrangements.put(("maya", march(11)), Arrangement { stand_in_id: "bo", is_booked: true })
   role = if user_id == "cy" { coordinator } else { 0 }
-  is_allowed(user_id, role, current => {
-    current.arrangements.put(("noor", march(day)), Arrangement { stand_in_id: "bo", is_booked })
+  is_allowed_on(before, user_id, role, current => {
+    current.arrangements.put(("pia", march(day)), Arrangement { stand_in_id: "bo", is_booked })
   })
 }
 
 test "a stand-in is only booked by their own yes" {
-  expect may_arrange("bo", 30, true)
-  expect not may_arrange(each("ann", "cy", "noor"), 30, true)
+  expect may_arrange("bo", 18, true)
+  expect not may_arrange(each("ann", "cy", "pia"), 18, true)
 }
 
 test "only a coordinator can ask a stand-in" {
-  expect may_arrange("cy", 30, false)
-  expect not may_arrange(each("ann", "bo", "noor"), 30, false)
+  expect may_arrange("cy", 18, false)
+  expect not may_arrange(each("ann", "bo", "pia"), 18, false)
 }
 
-test "nobody is booked for two new hires on one day" { expect not may_arrange("bo", 29, true) }
+test "nobody is booked for two new hires on one day" { expect not may_arrange("bo", 11, true) }
 
 test "each new hire and volunteer has a contact" {
   expect not is_allowed("cy", coordinator, current => current.contacts.remove(each("maya", "bo")))

@@ -1,0 +1,92 @@
+import calls { Seen }
+import server/scenarios { stored_rows, wait }
+import ./calendars { companions }
+import ./hires
+import ./main { play }
+import ./people
+import ./pool
+import ./scenes {
+  Intake, accepting, add_hire, asking, cancel_time_off, confirm, declining, intake, move_start,
+  pair, set_weekdays, skip_day, take_off, thursdays,
+}
+
+with scenarios
+
+test "a booking that has ended doesn't come back when the cause is undone" {
+  play(() => {
+    Intake { admin, ann, bo, maya, .. } = intake()
+    confirm(bo, maya, 11)
+    match each(
+      "time off",
+      "other days",
+      "starts later",
+      "disabled",
+      "moved",
+      "removed",
+      "buddy in",
+    ) {
+      "time off" => {
+        take_off(bo.client, 11, 11)
+        cancel_time_off(bo.client)
+      }
+      "other days" => {
+        set_weekdays(bo.client, [:friday])
+        set_weekdays(bo.client, [:thursday])
+      }
+      "starts later" => move_start(admin, add_hire(admin, "Bo", 15), 1)
+      "disabled" => {
+        for is_gone in [true, false] { admin.send(Server.people.set_disabled(bo.id, is_gone)) }
+        admin.send(Server.pool.approve(bo.id))
+      }
+      "moved" => {
+        for start in [15, 8] { move_start(admin, maya.id, start) }
+      }
+      "removed" => {
+        admin.send(Server.hires.remove(Seen.of(admin.send(Server.hires.one(maya.id)))))
+        pair(admin, add_hire(admin, "Maya", 8), ann)
+      }
+      else => {
+        set_weekdays(ann.client, [:thursday])
+        set_weekdays(ann.client, [:monday, :tuesday])
+      }
+    }
+
+    expect thursdays(maya) == "Bo Bo Bo"
+  })
+}
+
+test "a past booking ends for good too" {
+  play(() => {
+    Intake { bo, maya, .. } = intake()
+    confirm(bo, maya, 11)
+    wait(24h * 11)
+    set_weekdays(bo.client, [:friday])
+    expect thursdays(maya) == "Eve Eve Eve"
+    set_weekdays(bo.client, [:thursday])
+    expect thursdays(maya) == "Bo Bo Bo"
+  })
+}
+
+test "skipping a day ends only that day's booking" {
+  play(() => {
+    Intake { cy, bo, maya, .. } = intake()
+    for day in [11, 18] { confirm(bo, maya, day) }
+    skip_day(cy.client, maya.id, 18)
+    expect companions(maya) == "buddy buddy Bo! buddy buddy buddy buddy Bo buddy unconfirmed"
+    expect stored_rows("arrangements").size == 1
+  })
+}
+
+test "a buddy who is in only ends a booking by accepting" {
+  play(() => {
+    Intake { cy, ann, bo, eve, maya, .. } = intake()
+    confirm(bo, maya, 11)
+    ann.client.send(declining(ann, maya.id))
+    cy.client.send(asking(cy.client, maya.id, eve.id))
+    expect thursdays(maya) == "Bo! ? ?"
+    eve.client.send(accepting(eve, maya.id))
+    expect thursdays(maya) == "buddy buddy buddy"
+    eve.client.send(declining(eve, maya.id))
+    expect thursdays(maya) == "? ? ?"
+  })
+}
