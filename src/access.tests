@@ -8,7 +8,8 @@ import ./cover
 import ./main { play }
 import ./people { invited }
 import ./scenes {
-  Actor, accepting, add_hire, asking, buddy, declining, march, new_hire, volunteered,
+  Actor, accepting, add_hire, asking, asking_stand_in, buddy, declining, march, new_hire,
+  taking_back, volunteered,
 }
 import ./time_off
 
@@ -85,6 +86,8 @@ fn try_each_decision(office: Office, outsiders: [TestClient]) {
   send_from_all(bo.client, outsiders, declining(bo, noor))
   send_from_all(bo.client, outsiders, Server.cover.pass(march(11)))
   send_from_all(bo.client, outsiders, Server.cover.undo_pass(march(11)))
+  send_from_all(admin, outsiders, asking_stand_in(admin, bo, maya, 11))
+  send_from_all(admin, outsiders, taking_back(admin, maya, 11))
   send_from_all(bo.client, outsiders, Server.cover.confirm(maya.id, march(11)))
   send_from_all(bo.client, outsiders, Server.cover.withdraw(maya.id, march(11)))
 }
@@ -122,7 +125,7 @@ fn set_up_users(name: Str) -> Customer {
     staff: [copy admin, copy clerk],  // They may see every user's data.
     staff_only: [
       "/_calls/people/*", "/_calls/pool/*", "/_calls/hires/*", "/_calls/calendars/of_hire",
-      "/_calls/board/*", "/_calls/picking/*",
+      "/_calls/board/*", "/_calls/picking/*", "/_calls/gaps/*",
     ],
     refused: [(signed_out, "/_calls/account/my_name"), (clerk, only_for_admins)],
     leavers: [(leaver, admin.new_call(Server.people.set_disabled(leaver_id, true)))],

@@ -8,6 +8,7 @@ import ./account
 import ./board
 import ./calendars
 import ./cover
+import ./gaps
 import ./hires
 import ./picking
 import ./pool
@@ -25,6 +26,7 @@ pub type Query =
   | my_calendar
   | calendar_of(Staff, Text)
   | my_cover
+  | gaps_of(Staff, Text)
   | hire(Staff, Text)
   | candidates(Staff, Text)
   | pool_list(Staff)
@@ -59,6 +61,7 @@ pub fn reason_changes_no_reply(
     :my_calendar => agree(db, other, it => calendars.mine(user, it, now))
     :calendar_of(staff, id) => agree(db, other, it => calendars.of_hire(staff, it, now, id))
     :my_cover => agree(db, other, it => cover.mine(user, it, now))
+    :gaps_of(staff, id) => agree(db, other, it => gaps.list(staff, it, now, id))
     :hire(staff, id) => agree(db, other, it => hires.one(staff, it, id))
     :candidates(staff, id) => agree(db, other, it => picking.candidates(staff, it, id))
     :pool_list(staff) => agree(db, other, it => pool.list(staff, it, now))

@@ -39,12 +39,9 @@ pub fn Rota.on(self, db: State, day: Date) -> Map<Text, StandIn> {
   hire_ids = @in_turn(db, day)
   var chosen = Map<Text, StandIn>(), hire_counts = Map<Text, Int>()
   for hire_id in hire_ids {
-    arranged = arrangements.current(db, hire_id, day, @today) else continue
-    hire_counts.get_or_insert(arranged.stand_in_id, 0) += 1
-    chosen[hire_id] = StandIn {
-      id: arranged.stand_in_id,
-      stage: if arranged.is_booked { :booked } else { :asked },
-    }
+    found = arranged(db, hire_id, day, @today) else continue
+    hire_counts.get_or_insert(found.id, 0) += 1
+    chosen[hire_id] = found
   }
 
   for hire_id in hire_ids {
@@ -55,6 +52,12 @@ pub fn Rota.on(self, db: State, day: Date) -> Map<Text, StandIn> {
   }
 
   chosen
+}
+
+// Whoever is booked or asked.
+pub fn arranged(db: State, hire_id: Text, day: Date, today: Date) -> StandIn? {
+  saved = try arrangements.current(db, hire_id, day, today)
+  StandIn { id: saved.stand_in_id, stage: if saved.is_booked { :booked } else { :asked } }
 }
 
 // The new hires who have this day among their ten, by start date and then name.

@@ -6,6 +6,7 @@ import ./account_mail
 import ./board
 import ./calendars
 import ./cover
+import ./gaps
 import ./hires
 import ./notices
 import ./people
@@ -30,6 +31,7 @@ pub fn add(edit router: backend.Router) {
   board.add_routes(edit router)
   calendars.add_routes(edit router)
   cover.add_routes(edit router)
+  gaps.add_routes(edit router)
   hires.add_routes(edit router)
   people.add_routes(edit router)
   picking.add_routes(edit router)

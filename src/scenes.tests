@@ -7,6 +7,7 @@ import ../share/weekdays { Weekdays }
 import ./account { joined, mailed_code, signed_in }
 import ./calendars { companions }
 import ./cover
+import ./gaps { Slot }
 import ./hires { Details }
 import ./people { id_of, invited }
 import ./picking
@@ -165,6 +166,30 @@ pub fn intake() -> Intake {
 
 pub fn confirm(stand_in: Actor, hire: Actor, day: Int) {
   stand_in.client.send(Server.cover.confirm(hire.id, march(day)))
+}
+
+// What a coordinator's screen has for this day now.
+fn seen_slot(staff: TestClient, hire: Actor, day: Int) -> Seen<Slot> {
+  slots = staff.send(Server.gaps.list(hire.id)).map(gap => gap.slot)
+  unlisted = Slot { hire_id: hire.id, day: march(day), arranged: none }
+  Seen.of(slots.first_where(it => it.day == march(day)) else unlisted)
+}
+
+pub fn asking_stand_in(
+  staff: TestClient,
+  stand_in: Actor,
+  hire: Actor,
+  day: Int,
+) -> ExportCall<()> {
+  Server.gaps.ask(seen_slot(staff, hire, day), stand_in.id)
+}
+
+pub fn ask_stand_in(staff: TestClient, stand_in: Actor, hire: Actor, day: Int) {
+  staff.send(asking_stand_in(staff, stand_in, hire, day))
+}
+
+pub fn taking_back(staff: TestClient, hire: Actor, day: Int) -> ExportCall<()> {
+  Server.gaps.take_back(seen_slot(staff, hire, day))
 }
 
 // Who is with a new hire in that intake on March 11, 18 and 25.

@@ -14,6 +14,7 @@ view BuddyingScreen() at "/buddying" in Shell {
   live mine = await Server.requests.mine()
   live my_cover = await Server.cover.mine()
   live current = @mine.filter(request => not request.is_over)
+  live is_asked_to_stand_in = @my_cover.duties.any(duty => duty.stage is :asked)
   live earlier =
     @mine.filter(request => request.is_over and (request.terms.is_accepted or request.is_kept_on))
 
@@ -21,7 +22,7 @@ view BuddyingScreen() at "/buddying" in Shell {
   <header>
     <hgroup><h1>"Buddying"</h1><p>"The new colleagues who are counting on you."</p></hgroup>
   </header>
-  <StandingNotice standing={@standing} is_idle={@current.is_empty()}/>
+  <StandingNotice standing={@standing} is_idle={@current.is_empty() and not @is_asked_to_stand_in}/>
   <Requests
     id="asked"
     title="Waiting for your answer"

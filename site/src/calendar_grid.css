@@ -5,8 +5,8 @@ li { margin: 0; padding: .65rem .75rem; border-radius: var(--radius); break-insi
 .other-day { border: 1px dashed var(--border); font-size: .8rem; color: var(--muted-foreground) }
 .office-day { display: grid; align-content: start; gap: .45rem; min-height: 6rem; background: var(--primary-wash) }
 .office-day.gap { background: var(--sun-wash) }
-.office-day.booked { background: color-mix(in oklab, var(--success) 14%, var(--card)) }
-.office-day.nobody { background: color-mix(in oklab, var(--danger) 9%, var(--card)); box-shadow: inset 0 0 0 2px var(--danger) }
+.office-day.booked { background: var(--success-soft) }
+.office-day.nobody { background: var(--destructive-soft); box-shadow: inset 0 0 0 2px var(--destructive) }
 .office-day.past { background: var(--muted) }
 .office-day[aria-current] { outline: 2px solid var(--primary) }
 .when { display: flex; flex-wrap: wrap; justify-content: space-between; column-gap: .5rem; font-size: .8rem }

@@ -4,10 +4,12 @@ import router
 import widgets/dialog
 import ../../src/board { Progress }
 import ../../src/calendars
+import ../../src/gaps
 import ../../src/hires { NewHire }
 import ../../src/picking
 import ./calendar_grid { CalendarGrid }
 import ./dates
+import ./gap_table { GapTable }
 import ./layout { Shell }
 import ./ranking_table { RankingTable }
 import ./status_label { StatusLabel }
@@ -17,10 +19,12 @@ view HireScreen(id: Text) at "/hires/{id}" in Shell {
   live progress = await Server.board.one(id)
   live candidates = await Server.picking.candidates(id)
   live calendar = await Server.calendars.of_hire(id)
+  live coming_gaps = await Server.gaps.list(id)
 
   <title>{@hire.name}</title>
   <HireHeader hire={@hire}/>
   <PairingCard hire={@progress}/>
+  if not @coming_gaps.is_empty() { <GapTable gaps={@coming_gaps}/> }
   if @calendar.days.any(day => day.company is not :undecided) {
     <section><h2>"The calendar that they see"</h2><CalendarGrid calendar={@calendar}/></section>
   }

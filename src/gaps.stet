@@ -1,0 +1,127 @@
+// A coordinator arranges stand-ins for one new hire.
+import calls { Seen }
+import fields
+import time { Date }
+import extra/text_order
+import server/backend { Now, Staff, Tx }
+import ./access
+import ./arrangements
+import ./cover
+import ./office
+import ./roster
+import ./rota { Rota, Stage, StandIn }
+import ./saved_facts { could_be_asked, is_booked }
+import ./state { Arrangement, State }
+
+// What asking or taking back rests on. `arranged` is whoever is booked or asked.
+pub data Slot { hire_id: Text, day: Date, arranged: StandIn? }
+
+pub data Choice { key id: Text, name: Text, team: Text }
+
+// `stage` is none if there's nobody. `choices` has everyone who could be asked, by name.
+pub data Gap { slot: Slot, stand_in: Text, stage: Stage?, choices: List<Choice> }
+
+pub Gap is fields.Fields
+
+// The gaps from today on, and any booking that has outlasted the buddy.
+export query list(staff: Staff, db: State, now: Now, hire_id: Text) -> List<Gap> {
+  claim if succeeds and office.today(db, now) returns date {
+    every gap in result {
+      has_right_choices(db, hire_id, gap.slot.day, date, gap.choices)
+    }
+  }
+
+  hire = access.hire(db, staff, hire_id)
+  office_rota = rota.load(db, office.today(db, now))
+  var gaps = List<Gap>()
+  for day in hire.days() {
+    slot = slot_of(db, hire_id, day, office_rota.today)
+    if day < office_rota.today or (slot.arranged is none and not roster.is_gap(db, hire, day)) {
+      continue
+    }
+
+    chosen = office_rota.on(db, day).get(hire_id)
+    gaps.push(Gap {
+      slot,
+      stand_in: chosen.map(it => db.contact(it.id).name) else "",
+      stage: chosen?.stage,
+      choices: if slot.is_booked() { [] } else { choices(db, office_rota, hire_id, day) },
+    })
+  }
+
+  gaps
+}
+
+fn slot_of(db: State, hire_id: Text, day: Date, today: Date) -> Slot {
+  Slot { hire_id, day, arranged: rota.arranged(db, hire_id, day, today) }
+}
+
+fn Slot.is_booked(self) -> Bool { @arranged?.stage == :booked }
+
+fn choices(db: State, office_rota: Rota, hire_id: Str, day: Date) -> List<Choice> {
+  office_rota.everyone
+    .filter(it => it.can_cover(hire_id, day) and not db.is_booked_elsewhere(it.id, hire_id, day))
+    .map(it => Choice { id: it.id, name: it.name, team: db.volunteer(it.id).profile.team })
+    .sorted_by(it => text_order.sort_key(it.name))
+}
+
+// This replaces whoever was asked before, so the coordinator has to have seen who that is.
+export mutation ask(staff: Staff, edit db: State, edit tx: Tx, seen: Seen<Slot>, id: Text) {
+  claim if succeeds and office.today(old db, old tx.now) returns date {
+    could_be_asked(old db, id, seen.value.hire_id, seen.value.day, date)
+      and db.arrangements.row((seen.value.hire_id, seen.value.day))
+        == Arrangement { stand_in_id: id, is_booked: false }
+  }
+
+  // Asking never takes a booking away.
+  claim every other: Text {
+    if is_booked(old db, other, seen.value.hire_id, seen.value.day) { fails }
+  }
+
+  today = office.today(db, tx.now)
+  slot = slot_to_change(db, staff, seen, today)
+  if slot.is_booked() {
+    fail calls.invalid("Someone is already booked for that day.")
+  }
+
+  if not arrangements.may_ask(db, id, slot.hire_id, slot.day, today) {
+    fail calls.invalid("They can't be asked to stand in on that day.")
+  }
+
+  // Another coordinator has made the same choice.
+  if slot.arranged?.id == id { return }
+
+  seen.check_unchanged(slot)
+  db.arrangements.put((slot.hire_id, slot.day), Arrangement { stand_in_id: id, is_booked: false })
+}
+
+// Takes back a request or a booking.
+export mutation take_back(staff: Staff, edit db: State, edit tx: Tx, seen: Seen<Slot>) {
+  claim if succeeds and office.today(old db, old tx.now) returns date {
+    date <= seen.value.day and db.arrangements.row((seen.value.hire_id, seen.value.day)) is none
+  }
+
+  slot = slot_to_change(db, staff, seen, office.today(db, tx.now))
+  seen.check_unchanged(slot)
+  db.arrangements.remove((slot.hire_id, slot.day))
+}
+
+fn slot_to_change(db: State, staff: Staff, seen: Seen<Slot>, today: Date) -> Slot {
+  _ = access.hire(db, staff, seen.value.hire_id)
+  cover.check_not_past(seen.value.day, today)
+  slot_of(db, seen.value.hire_id, seen.value.day, today)
+}
+
+// Until someone is booked, these are everyone who could be asked, and nobody else.
+spec fn has_right_choices(
+  db: State,
+  hire_id: Text,
+  day: Date,
+  today: Date,
+  shown: [Choice],
+) -> Bool {
+  if any id: Text { is_booked(db, id, hire_id, day) } { return shown.is_empty() }
+  every id: Text {
+    shown.any(it => it.id == id) == could_be_asked(db, id, hire_id, day, today)
+  }
+}
