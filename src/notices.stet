@@ -1,11 +1,13 @@
-// Emails people when a pairing changes, since few of them will open the app every day.
+// Emails people when a pairing or a booking changes, since few of them will open the app every day.
 import error
 import json { Json }
 import smtp
+import time { Date }
 import server/jobs
 import server/mail
 import server/members { Member }
 import server/saved_state { Tx }
+import ./cover_news { CoverNews }
 import ./mail_settings { Mailer }
 import ./names
 import ./office
@@ -14,7 +16,14 @@ import ./state { Hire, State, database }
 
 // `declined` is for the coordinator who asked, and `declined_unheard` for the others in their
 // place.
-pub type News = asked | released | accepted | buddy_lost | declined | declined_unheard
+pub type News =
+  | asked
+  | released
+  | accepted
+  | buddy_lost
+  | declined
+  | declined_unheard
+  | cover(CoverNews, Date)
 
 pub News is Json { is_saved = true }
 
@@ -44,13 +53,23 @@ pub fn queue(before: State, after: State, edit tx: Tx) {
 
     true
   })
+
+  _ = after.arrangements.all_changes(before.arrangements, ((id, day), was, now) => {
+    if day < office.today(before, tx.now) { return true }
+    for (to_id, about_day) in cover_news.who_to_tell(after, id, day, was, now) {
+      (news, hire_name) = (News.cover(about_day, day), before.contact(id).name)
+      add(edit tx, Notice { to_id, news, hire_name, hire_id: id, by_id: tx.user_id })
+    }
+
+    true
+  })
 }
 
 // If the coordinator who asked is no longer one, this tells all of the others.
 fn add(edit tx: Tx, notice: Notice) {
-  if notice.is_unheard(tx.members.get(notice.to_id)) {
-    for member in tx.members.list().items.filter(it => may_hear(it, :declined_unheard)) {
-      add_unless_own(edit tx, Notice { ..notice, to_id: member.id, news: :declined_unheard })
+  if notice.for_the_others(tx.members.get(notice.to_id)) is some(news) {
+    for member in tx.members.list().items.filter(it => may_hear(it, news)) {
+      add_unless_own(edit tx, Notice { ..notice, to_id: member.id, news })
     }
   } else {
     add_unless_own(edit tx, notice)
@@ -80,7 +99,7 @@ fn who_to_tell(hire_id: Text, was: Hire, now: Hire?, was_over: Bool) -> List<(Te
 }
 
 // A mail can be days late, and can be overtaken by a later one. So each try asks this again.
-fn Notice.is_still_true(self, db: State) -> Bool {
+fn Notice.is_still_true(self, db: State, now: Moment) -> Bool {
   hire_id = @hire_id else return true
   pairing = db.hires.get(hire_id)?.pairing else :open
   match @news {
@@ -89,20 +108,29 @@ fn Notice.is_still_true(self, db: State) -> Bool {
     :accepted => pairing.committed_id() is not none
     :buddy_lost => pairing.committed_id() is none and db.hires.has(hire_id)
     :declined | :declined_unheard => pairing is :open and db.hires.has(hire_id)
+    :cover(news, day) => news.is_still_true(db, @to_id, hire_id, day, office.today(db, now))
   }
 }
 
 table least_role_for(news: News) -> Role {
-  :declined or :declined_unheard                  => :coordinator
-  :asked or :released or :accepted or :buddy_lost => :member
+  :declined or :declined_unheard                              => :coordinator
+  :cover(:uncovered | :uncovered_unheard, _)                  => :coordinator
+  :asked or :released or :accepted or :buddy_lost             => :member
+  :cover(:asked | :request_ended | :booking_ended | :lost, _) => :member
 }
 
 fn may_hear(member: Member, news: News) -> Bool {
   not member.disabled and member.role >= least_role_for(news).rank()
 }
 
-fn Notice.is_unheard(self, recipient: Member?) -> Bool {
-  @news is :declined and not (recipient is some(member) and may_hear(member, @news))
+// What the other coordinators are told, if this is for one who has gone.
+fn Notice.for_the_others(self, recipient: Member?) -> News? {
+  if recipient is some(member) and may_hear(member, @news) { return none }
+  match @news {
+    :declined => :declined_unheard
+    :cover(:uncovered, day) => :cover(:uncovered_unheard, day)
+    else => none
+  }
 }
 
 // Returns the subject, and the text that goes above the link.
@@ -126,6 +154,7 @@ fn Notice.wording(self) -> (Text, Text) {
       "A new hire needs a buddy",
       "The person you asked won't be {name}'s buddy. Ask someone else here:",
     )
+    :cover(news, day) => news.wording(name, day)
   }
 }
 
@@ -142,7 +171,7 @@ pub fn send_queued() {
       // The coordinator who asked may have gone while their mail was held up.
       recipient = database.members().get(job.value.to_id)
       if recipient is some(member) { send(mailer, site_url, member, job) }
-      job.value.is_unheard(recipient)
+      job.value.for_the_others(recipient) is not none
     },
     (_, tx, notice, is_unheard) => if is_unheard { add(edit tx, notice) },
     options: one_at_a_time,
@@ -152,7 +181,7 @@ pub fn send_queued() {
 fn send(mailer: Mailer, site_url: Href, member: Member, job: jobs.Job<Notice>) {
   notice = job.value
   if not may_hear(member, notice.news) { return }
-  if not notice.is_still_true(database.state()) { return }
+  if not notice.is_still_true(database.state(), Clock.now()) { return }
 
   address =
     smtp.Address.parse_international(member.name) else fail jobs.give_up(error.other("bad address"))

@@ -20,7 +20,7 @@ pub fn mail_after(act: fn()) -> List<Text> {
   since = checkpoint()
   act()
   wait(20s)
-  ["admin", "Ann", "Bo", "cy", "di", "maya"].filter_map(name => {
+  ["admin", "Ann", "Bo", "cy", "di", "Eve", "Gus", "maya", "noor"].filter_map(name => {
     sent = since.outgoing_calls("MAIL {name}@example.com")
     if sent.is_empty() { return none }
     expect sent.size == 1
@@ -119,10 +119,15 @@ test "someone who is no longer a coordinator isn't told what became of their req
   })
 }
 
+fn all_news() -> List<News> {
+  pairings: List<News> = [:asked, :released, :accepted, :buddy_lost, :declined, :declined_unheard]
+  pairings + CoverNews.all.map(news => News.cover(news, march(11)))
+}
+
 test "every mail shows each control character in a name as a space" (first: Text, last: Text) {
   for code in List.filled_by(33, n => 0x7f + n) + List.filled_by(32, n => n) + [0x2028, 0x2029] {
     char = Char.of(u32(code)) else panic("those are all characters")
-    for news in News.all {
+    for news in all_news() {
       notice = Notice { to_id: "ann", news, hire_name: "{first}{char}{char}{last}" }
       (subject, text) = notice.wording()
       expect (subject, text) == Notice { ..notice, hire_name: "{first}  {last}" }.wording()

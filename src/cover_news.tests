@@ -1,0 +1,218 @@
+import calls { Seen }
+import server/scenarios { checkpoint, set_peer, wait }
+import ./cover
+import ./hires
+import ./main { play }
+import ./notices { mail_after }
+import ./people
+import ./scenes {
+  Intake, accepting, add_hire, ask_stand_in, asking, confirm, declining, intake, march, pair, pause,
+  set_weekdays, skip_day, take_off, taking_back,
+}
+
+with scenarios
+
+fn asked(name: Str, hire: Str, day: Int) -> Text {
+  "{name}: You've been asked to stand in for {hire} on Thursday, March {day}"
+}
+
+fn no_longer(stage: Str, name: Str, day: Int) -> Text {
+  "{name}: You're no longer {stage} to stand in for Maya on Thursday, March {day}"
+}
+
+fn uncovered(name: Str) -> Text {
+  "{name}: Maya no longer has a confirmed stand-in on Thursday, March 11"
+}
+
+const maya_is_told = "maya: You no longer have a confirmed stand-in on Thursday, March 11"
+
+test "a volunteer is mailed when they're asked, and when somebody else ends the request" {
+  play(() => {
+    Intake { cy, ann, bo, eve, maya, noor, .. } = intake()
+    expect mail_after(() => ask_stand_in(cy.client, bo, noor, 18)) == [asked("Bo", "Noor", 18)]
+    expect mail_after(() => ask_stand_in(cy.client, bo, noor, 18)).is_empty()
+    expect mail_after(() => ask_stand_in(cy.client, bo, maya, 11)) == [asked("Bo", "Maya", 11)]
+    expect mail_after(() => ask_stand_in(cy.client, eve, maya, 11))
+      == [no_longer("asked", "Bo", 11), asked("Eve", "Maya", 11)]
+    sent = mail_after(() => if each(true, false) {
+      cy.client.send(taking_back(cy.client, maya, 11))
+    } else {
+      set_weekdays(ann.client, [:thursday])
+    })
+
+    expect sent == [no_longer("asked", "Eve", 11)]
+  })
+}
+
+test "nobody is mailed when a volunteer confirms, or ends their own request" {
+  play(() => {
+    Intake { cy, bo, eve, maya, noor, .. } = intake()
+    for hire in [maya, noor] { ask_stand_in(cy.client, bo, hire, 11) }
+    wait(1m)
+    sent = mail_after(() => match each("confirms", "passes", "break", "unasked") {
+      "confirms" => confirm(bo, maya, 11)
+      "passes" => bo.client.send(Server.cover.pass(march(11)))
+      "break" => pause(bo.client)
+      else => confirm(eve, noor, 18)
+    })
+
+    expect sent.is_empty()
+  })
+}
+
+test "whatever ended a booking, the new hire and the coordinator are sent the same words" {
+  play(() => {
+    Intake { admin, cy, bo, maya, .. } = intake()
+    confirm(bo, maya, 11)
+    (since, cause) = (checkpoint(), each("withdraws", "time off", "leaves", "taken back"))
+    match cause {
+      "withdraws" => bo.client.send(Server.cover.withdraw(maya.id, march(11)))
+      "time off" => take_off(bo.client, 11, 11)
+      "leaves" => admin.send(Server.people.set_disabled(bo.id, true))
+      else => admin.send(taking_back(cy.client, maya, 11))
+    }
+
+    wait(1m)
+    expect since.outgoing_calls("MAIL maya@example.com").map(it => it.body) == [
+      "You no longer have a confirmed stand-in on Thursday, March 11. See who will be there:{link}",
+    ]
+    expect since.outgoing_calls("MAIL cy@example.com").map(it => it.body)
+      == ["Maya no longer has a confirmed stand-in on Thursday, March 11. Ask someone here:{link}"]
+    expect since.outgoing_calls("MAIL Bo@example.com").size == Int(cause == "taken back")
+    expect since.outgoing_calls("MAIL").size == 2 + Int(cause == "taken back")
+  })
+}
+
+const link = "\n\nhttps://app.example\n"
+
+test "a coordinator who takes a booking back isn't mailed" {
+  play(() => {
+    Intake { cy, ann, gus, maya, .. } = intake()
+    take_off(ann.client, 15, 15)
+    confirm(gus, maya, 15)
+    expect mail_after(() => cy.client.send(taking_back(cy.client, maya, 15))) == [
+      "Gus: You're no longer booked to stand in for Maya on Monday, March 15",
+      "maya: You no longer have a confirmed stand-in on Monday, March 15",
+    ]
+  })
+}
+
+test "only the stand-in is mailed if the day no longer needs one" {
+  play(() => {
+    Intake { admin, cy, ann, bo, maya, .. } = intake()
+    for day in [11, 18, 25] { confirm(bo, maya, day) }
+    expect mail_after(() => skip_day(cy.client, maya.id, 18))
+      == ["Ann: You've been asked to be Maya's buddy", no_longer("booked", "Bo", 18)]
+    take_off(ann.client, 25, 25)
+    expect mail_after(() => set_weekdays(ann.client, [:monday, :tuesday, :thursday]))
+      == [no_longer("booked", "Bo", 11)]
+    removing = Server.hires.remove(Seen.of(admin.send(Server.hires.one(maya.id))))
+    expect mail_after(() => admin.send(removing))
+      == ["Ann: You're no longer needed as Maya's buddy", no_longer("booked", "Bo", 25)]
+  })
+}
+
+test "a booking that has outlasted the buddy is mailed about when it ends" {
+  play(() => {
+    Intake { cy, ann, bo, eve, maya, .. } = intake()
+    confirm(bo, maya, 11)
+    ann.client.send(declining(ann, maya.id))
+    cy.client.send(asking(cy.client, maya.id, eve.id))
+    wait(1m)
+    if each(true, false) {
+      expect mail_after(() => take_off(bo.client, 11, 11)) == [uncovered("cy"), maya_is_told]
+    } else {
+      expect mail_after(() => eve.client.send(accepting(eve, maya.id))) == [
+        no_longer("booked", "Bo", 11),
+        "maya: See who will be there on each of your first ten office days:",
+      ]
+    }
+  })
+}
+
+test "a stand-in is told when a new hire's invitation is withdrawn" {
+  play(() => {
+    Intake { admin, ann, bo, .. } = intake()
+    omar = add_hire(admin, "Omar", 36)
+    pair(admin, omar, ann)
+    bo.client.send(Server.cover.confirm(omar, march(1).plus_days(38) else never))
+    wait(1m)
+    expect mail_after(() => admin.send(Server.people.withdraw(omar)))
+      .has("Bo: You're no longer booked to stand in for Omar on Thursday, April 8")
+  })
+}
+
+test "the others hear of a lost booking if the coordinator is gone, then or by the time it's sent" {
+  play(() => {
+    Intake { admin, cy, bo, maya, .. } = intake()
+    confirm(bo, maya, 11)
+    demoting = Server.people.set_role(cy.id, :member)
+    if each(true, false) { admin.send(demoting) }
+    sent = mail_after_delay(() => {
+      take_off(bo.client, 11, 11)
+      admin.send(demoting)
+    })
+
+    expect sent == [uncovered("admin"), maya_is_told]
+  })
+}
+
+test "nobody is mailed about a past day, even if the day passes while the mail is held up" {
+  play(() => {
+    Intake { cy, bo, eve, maya, noor, .. } = intake()
+    confirm(bo, maya, 11)
+    ask_stand_in(cy.client, eve, noor, 11)
+
+    // It's now ten minutes before the end of the 11th.
+    wait(march(12).start_of_day() - Clock.now() - 10m)
+    is_held_up = each(true, false)
+    sent = mail_after_delay(() => {
+      if not is_held_up { wait(20m) }
+      set_weekdays(bo.client, [:friday])
+      skip_day(cy.client, noor.id, 11)
+      wait(20m)
+    })
+
+    expect sent == ["Gus: You've been asked to be Noor's buddy"]
+  })
+}
+
+test "late mail is dropped if it's no longer true" {
+  play(() => {
+    Intake { admin, cy, ann, bo, eve, maya, .. } = intake()
+    confirm(bo, maya, 11)
+    outcome = each("booked again", "other booked", "other asked", "buddy in")
+    sent = mail_after_delay(() => {
+      admin.send(taking_back(cy.client, maya, 11))
+      ask_stand_in(cy.client, if outcome == "booked again" { bo } else { eve }, maya, 11)
+      match outcome {
+        "booked again" => confirm(bo, maya, 11)
+        "other booked" => confirm(eve, maya, 11)
+        "other asked" => {}
+        else => set_weekdays(ann.client, [:thursday])
+      }
+    })
+
+    expect sent == match outcome {
+      "booked again" => []
+      "other booked" => [no_longer("booked", "Bo", 11)]
+      "other asked" => [
+        no_longer("booked", "Bo", 11),
+        uncovered("cy"),
+        asked("Eve", "Maya", 11),
+        maya_is_told,
+      ]
+      else => [no_longer("booked", "Bo", 11), no_longer("asked", "Eve", 11)]
+    }
+  })
+}
+
+// As `mail_after`, but no mail can be sent until `act` is over.
+fn mail_after_delay(act: fn()) -> List<Text> {
+  set_peer("smtp", :down, optional: true)
+  act()
+  mail_after(() => {
+    set_peer("smtp", :ok)
+    wait(2h)
+  })
+}
