@@ -4,12 +4,13 @@ import time { Date }
 import extra/text_order
 import server/backend { Now, Staff }
 import ./access
-import ./availability { Presence }
+import ./arrangements
+import ./availability { Availability, Presence }
 import ./office
 import ./picking { Pairing }
 import ./roster
-import ./saved_facts { is_in_office }
-import ./state { Hire, State }
+import ./saved_facts { can_stand_in, is_booked, is_day_away, is_in_office }
+import ./state { booked_id, Hire, State }
 
 pub type Status =
   | needs_buddy
@@ -20,7 +21,11 @@ pub type Status =
   | under_way
   | finished
 
-// `buddy` and `presence` are empty until someone is asked.
+// A new hire's gaps from today on, how many are booked, and how many have nobody.
+pub data GapCounts { coming: Int, booked: Int, nobody: Int }
+
+// `buddy` and `presence` are empty until someone is asked. `would_miss_day_one` warns of a buddy
+// who has yet to answer.
 pub data Progress {
   key id: Text,
   name: Text,
@@ -31,6 +36,8 @@ pub data Progress {
   pairing: Pairing,
   buddy: Text,
   presence: List<Presence>,
+  would_miss_day_one: Bool,
+  gaps: GapCounts,
 }
 
 pub Progress is fields.Fields
@@ -42,25 +49,35 @@ export query list(_staff: Staff, db: State, now: Now) -> List<Progress> {
   }
 
   claim succeeds and every shown in result { is_right_about_day_one(db, shown) }
+  claim if succeeds and office.today(db, now) returns date {
+    every shown in result { is_right_about_gaps(db, shown, date) }
+  }
 
-  today = office.today(db, now)
-  everyone = db.hires.all().map(row => progress(db, row.key(), row.value(), today))
+  (today, stand_ins) = (office.today(db, now), roster.stand_ins(db))
+  everyone = db.hires.all().map(row => progress(db, stand_ins, row.key(), row.value(), today))
   prove every shown in everyone { is_right_about_day_one(db, shown) }
+  prove every shown in everyone { is_right_about_gaps(db, shown, today) }
   everyone.sorted_by(it => (it.start, text_order.sort_key(it.name)))
 }
 
 export query one(staff: Staff, db: State, now: Now, id: Text) -> Progress {
   claim if succeeds { result.id == id and is_right_about_day_one(db, result) }
+  claim if succeeds and office.today(db, now) returns date { is_right_about_gaps(db, result, date) }
 
-  progress(db, id, access.hire(db, staff, id), office.today(db, now))
+  progress(db, roster.stand_ins(db), id, access.hire(db, staff, id), office.today(db, now))
 }
 
 // Until day one, a new hire whose buddy has accepted is ready if the buddy will be there, and is
 // flagged if not. One whose buddy is kept on is waiting for an answer. Nobody else is called ready.
+// A row is warned, until then, just if a buddy who is asked or kept on won't be there.
 spec fn is_right_about_day_one(db: State, shown: Progress) -> Bool {
   opaque
   hire = db.hires.row(shown.id) else return false
   start = hire.details.plan.start
+  is_warned = shown.days_to_go >= 0
+    and hire.pairing is :asked(asked_id) | :kept_on(asked_id, _)
+    and not is_in_office(db, asked_id, start)
+  if shown.would_miss_day_one != is_warned { return false }
   if shown.days_to_go >= 0 and hire.pairing is :accepted(id) {
     shown.status == (if is_in_office(db, id, start) { :ready } else { :away_on_day_one })
   } else if shown.days_to_go >= 0 and hire.pairing is :kept_on(_, _) {
@@ -70,21 +87,70 @@ spec fn is_right_about_day_one(db: State, shown: Progress) -> Bool {
   }
 }
 
-fn progress(db: State, id: Str, hire: Hire, today: Date) -> Progress {
+spec fn is_right_about_gaps(db: State, shown: Progress, today: Date) -> Bool {
+  opaque
+  hire = db.hires.row(shown.id) else return false
+  are_counts_of(db, shown.id, hire, today, shown.gaps)
+}
+
+spec fn are_counts_of(db: State, id: Text, hire: Hire, today: Date, counts: GapCounts) -> Bool {
+  coming = hire.details.plan.days().filter(day => today <= day and is_day_away(db, hire, day))
+  counts.coming == coming.size
+    and counts.booked == coming.count(day => has_booking(db, id, day))
+    and counts.nobody == coming.count(day => has_nobody(db, id, day))
+}
+
+spec fn has_booking(db: State, hire_id: Text, day: Date) -> Bool {
+  booked_id(db, hire_id, day) is some(id) and is_booked(db, id, hire_id, day)
+}
+
+spec fn has_nobody(db: State, hire_id: Text, day: Date) -> Bool {
+  not has_booking(db, hire_id, day) and every id: Text { not can_stand_in(db, id, hire_id, day) }
+}
+
+fn progress(db: State, stand_ins: [Availability], id: Text, hire: Hire, today: Date) -> Progress {
+  proved require roster.are_stand_ins(db, stand_ins)
   claim result.id == id
   claim if db.hires.row(id) == hire { is_right_about_day_one(db, result) }
+  claim if db.hires.row(id) == hire { is_right_about_gaps(db, result, today) }
 
-  buddy = hire.pairing.buddy_id().map(buddy_id => roster.one(db, buddy_id, id))
+  buddy = hire.pairing.buddy_id().map(buddy_id => roster.schedule(db, buddy_id))
+  start = hire.details.plan.start
+  days_to_go = time.days_between(today, start)
   Progress {
     id,
     name: db.contact(id).name,
     job: hire.details.job,
-    start: hire.details.plan.start,
-    days_to_go: time.days_between(today, hire.details.plan.start),
+    start,
+    days_to_go,
     status: status(db, id, hire, today),
     pairing: hire.pairing,
     buddy: buddy?.name else "",
     presence: buddy?.presence(hire.days()) else [],
+    would_miss_day_one: days_to_go >= 0
+      and hire.pairing.asked_id() is not none
+      and buddy?.is_in(start) == false,
+    gaps: count_gaps(db, stand_ins, id, hire, today),
+  }
+}
+
+// A gap has a suggestion whenever somebody can cover it, so this needn't work out who that is.
+fn count_gaps(
+  db: State,
+  stand_ins: [Availability],
+  id: Text,
+  hire: Hire,
+  today: Date,
+) -> GapCounts {
+  proved require roster.are_stand_ins(db, stand_ins)
+  claim are_counts_of(db, id, hire, today, result)
+
+  coming = roster.gaps_from(db, hire, today)
+  unbooked = coming.filter(day => arrangements.current(db, id, day, today)?.is_booked != true)
+  GapCounts {
+    coming: coming.size,
+    booked: coming.size - unbooked.size,
+    nobody: unbooked.count(day => not stand_ins.any(other => other.can_cover(id, day))),
   }
 }
 

@@ -1,8 +1,12 @@
 import test_tabs { css }
 import server/scenarios { wait }
 import ./account { signed_in }
+import ./cover
 import ./main { play }
-import ./scenes { add_hire, asking, buddy, move_start, pair, pause, take_off }
+import ./scenes {
+  Intake, accepting, add_hire, ask_stand_in, asking, buddy, confirm, declining, intake, march,
+  move_start, pair, pause, skip_day, take_off,
+}
 import ./people
 
 with scenarios
@@ -20,6 +24,7 @@ test "the board shows where each new hire stands, and adds them up" with test_ta
     pair(admin, add_hire(admin, "Pia", 15), bo)
     take_off(bo.client, 15, 15)
     _ = add_hire(admin, "Quinn", 2)
+    _ = buddy(admin, "Cy", [:tuesday, :thursday])  // so that every gap has somebody
     tab.reload()
     expect tab.texts(css(".person b")) == ["Quinn", "Maya", "Noor", "Pia", "Omar"]
     expect tab.texts(css(".start > *"))[..4]
@@ -49,6 +54,7 @@ test "a new hire is under way after day one, and finished after day ten" with te
     admin = signed_in("admin")
     maya = add_hire(admin, "Maya", 1)
     pair(admin, maya, buddy(admin, "Ann", [:monday]))
+    _ = buddy(admin, "Bo", [:tuesday, :thursday])  // so that every gap has somebody
     expect totals(admin) == ["0", "0", "1", "0"]
     for days in [1, 20] {
       wait(24h * days)
@@ -97,4 +103,73 @@ test "a buddy on a break is asked about new days only if the old ones aren't ove
     move_start(admin, maya, 29)
     expect admin.send(Server.board.one(maya)).status == expected
   })
+}
+
+// ## Gaps
+
+test "a row counts its coming gaps, those that are booked, and those with nobody" with test_tabs {
+  play(() => {
+    Intake { cy, ann, bo, eve, maya, noor, .. } = intake()
+    confirm(bo, maya, 11)
+    ask_stand_in(cy.client, eve, maya, 25)
+    tab = cy.client.open_tab("/hires")
+    expect tab.texts(css(".gaps > *"))
+      == ["1 of 3 gaps booked", "0 with nobody", "0 of 3 gaps booked", "0 with nobody"]
+    expect tab.texts(css(".stats dd")) == ["0", "0", "2", "0"]
+
+    // Eve has passed on the 18th, and is still booked for Maya.
+    bo.client.send(Server.cover.pass(march(18)))
+    confirm(eve, maya, 18)
+    eve.client.send(Server.cover.pass(march(18)))
+    tab.reload()
+    expect tab.texts(css(".gaps > *"))
+      == ["2 of 3 gaps booked", "0 with nobody", "0 of 3 gaps booked", "1 with nobody"]
+    expect tab.texts(css("td .status")) == ["Ready", "Ready"]
+    expect tab.texts(css(".stats dd")) == ["1", "0", "2", "0"]
+    tab.close()
+
+    wait(24h * 17)
+    expect cy.client.send(Server.board.one(noor.id)).gaps
+      == GapCounts { coming: 2, booked: 0, nobody: 1 }
+    ann.client.send(declining(ann, maya.id))
+    wait(24h)
+    later = cy.client.open_tab("/hires")
+    expect later.texts(css(".gaps > *")) == ["No coming gaps", "0 of 1 gap booked", "0 with nobody"]
+    expect later.texts(css(".stats dd")) == ["1", "0", "0", "1"]
+  })
+}
+
+test "each new hire needs attention once, however many days have nobody" with test_tabs {
+  play(() => {
+    Intake { admin, ann, gus, .. } = intake()
+    for volunteer in [ann, gus] { take_off(volunteer.client, 15, 15) }
+    expect totals(admin) == ["2", "0", "2", "0"]
+    for volunteer in [ann, gus] { take_off(volunteer.client, 8, 9) }
+    expect totals(admin) == ["2", "0", "0", "0"]
+  })
+}
+
+test "until day one, a row warns if a buddy who has yet to answer will be away then"
+    with test_tabs {
+  play(() => {
+    Intake { cy, ann, gus, eve, maya, noor, .. } = intake()
+    ann.client.send(declining(ann, maya.id))
+    cy.client.send(asking(cy.client, maya.id, eve.id))
+    skip_day(cy.client, noor.id, 18)
+    expect warnings(cy.client) == ["Eve is away on day one"]
+    take_off(gus.client, 8, 8)
+    wait(24h * 7)
+    expect warnings(cy.client) == ["Eve is away on day one", "Gus is away on day one"]
+    eve.client.send(accepting(eve, maya.id))
+    expect warnings(cy.client) == ["Gus is away on day one"]
+    wait(24h)
+    expect warnings(cy.client).is_empty()
+  })
+}
+
+fn warnings(admin: scenarios.TestClient) -> List<Text> {
+  tab = admin.open_tab("/hires")
+  shown = tab.texts(css("td small.warning"))
+  tab.close()
+  shown
 }

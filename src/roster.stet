@@ -99,3 +99,12 @@ pub fn is_gap(db: State, hire: Hire, day: Date) -> Bool {
   buddy_id = hire.pairing.committed_id() else return false
   not schedule(db, buddy_id).is_in(day) and hire.has_accepted(day)
 }
+
+// The gaps from `today` on. This reads the buddy's schedule once for them all.
+pub fn gaps_from(db: State, hire: Hire, today: Date) -> List<Date> {
+  claim result == hire.days().filter(day => today <= day and is_day_away(db, hire, day))
+
+  buddy = schedule(db, hire.pairing.committed_id() else return [])
+  accepted_days = hire.accepted_days()
+  hire.days().filter(day => today <= day and accepted_days.has(day) and not buddy.is_in(day))
+}

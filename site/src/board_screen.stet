@@ -1,7 +1,7 @@
 // The coordinator's home: every new hire, and where each one stands.
 import icons { Icon }
 import extra/data_table
-import ../../src/board { Progress }
+import ../../src/board { GapCounts, Progress }
 import ./dates
 import ./day_strip { shared_days }
 import ./layout { Shell }
@@ -15,6 +15,7 @@ view BoardScreen(edit finished: Bool = false) at "/hires" in Shell {
     data_table.column("name", "New hire", also_shows: ["job"]),
     data_table.column("start", "Day one"),
     data_table.column("buddy", "Buddy"),
+    data_table.column("gaps", "Stand-ins", sortable: false, has_data: false),
     data_table.column("status", "Status", searchable: false),
   ]
   live table = data_table.table(@shown, hire => hire.id, @columns)
@@ -41,7 +42,9 @@ view BoardScreen(edit finished: Bool = false) at "/hires" in Shell {
 }
 
 view Totals(everyone: [Progress]) {
-  urgent = everyone.count(it => it.status is :needs_buddy | :cannot_accept | :away_on_day_one)
+  urgent = everyone.count(
+    it => it.status is :needs_buddy | :cannot_accept | :away_on_day_one or it.gaps.nobody > 0
+  )
 
   <dl class="stats">
     <div><dt>"Need your attention"</dt><dd class.danger={urgent > 0}>"{urgent}"</dd></div>
@@ -73,6 +76,27 @@ view HireCell(hire: Progress, field: Str) {
         <small class="muted">"In on {shared_days(hire.presence)} days"</small>
       </div>
     }
-    else => <StatusLabel status={hire.status}/>
+    "gaps" => <GapSummary counts={hire.gaps}/>
+    else => {
+      <div>
+        <div><StatusLabel status={hire.status}/></div>
+        if hire.would_miss_day_one {
+          <small class="warning">"{hire.buddy} is away on day one"</small>
+        }
+      </div>
+    }
   }
+}
+
+view GapSummary(counts: GapCounts) {
+  <div class="gaps">
+    if counts.coming == 0 {
+      <span class="muted">"No coming gaps"</span>
+    } else {
+      <div>"{counts.booked} of {counts.coming.with_noun("gap", "gaps")} booked"</div>
+      <small class={if counts.nobody > 0 { "danger" } else { "muted" }}>
+        "{counts.nobody} with nobody"
+      </small>
+    }
+  </div>
 }
