@@ -131,7 +131,7 @@ test "a coordinator sees who could be asked, asks, and takes back" with test_tab
       == ["Thu, Mar 11", "Mon, Mar 15", "Thu, Mar 18", "Thu, Mar 25"]
     expect tab.is_visible("Nobody is free to ask")
     tab.click("Ask someone for Thu, Mar 11")
-    expect tab.texts(css("[role=menuitem] .person b")) == ["Bo", "Eve"]
+    expect tab.texts(css("[role=menuitem] b")) == ["Bo", "Eve"]
     tab.click("Ask Eve for Thu, Mar 11")
     expect tab.texts(css("#gaps td > .person b")) == ["Eve", "Bo", "Bo"]
     expect tab.texts(css("#gaps .status")) == ["Asked", "Uncovered", "Suggested", "Suggested"]

@@ -37,7 +37,7 @@ pub view CoverList(mine: Cover) {
 view CoverDay(day: Date, duties: [Duty]) {
   booking = duties.first_where(duty => duty.stage is :booked)
 
-  <li>
+  <li class="cover-day">
     <div class="stack">
       for duty in duties key duty.hire_id {
         <DutyLine duty={duty} booked_for={booking?.hire_name}/>
@@ -70,7 +70,7 @@ view DutyLine(duty: Duty, booked_for: Text?) {
   }
 
   <div class="row">
-    <PersonLabel name={duty.hire_name} detail={dates.short(duty.day)}/>
+    <div class="who"><PersonLabel name={duty.hire_name} detail={dates.short(duty.day)}/></div>
     <StageLabel stage={duty.stage}/>
     if duty.stage is :booked {
       <button

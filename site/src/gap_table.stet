@@ -68,7 +68,8 @@ view ArrangeCell(gap: Gap) {
             aria-label="Ask {choice.name} for {@day}"
             on.click={await Server.gaps.ask(@decision.seen, choice.id)}
           >
-            <PersonLabel name={choice.name} detail={choice.team}/>
+            <b>{choice.name}</b>
+            <small class="muted">{choice.team}</small>
           </menus.MenuItem>
         }
       </menus.Menu>
