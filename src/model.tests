@@ -7,15 +7,16 @@ import server/scenarios { TestClient, wait }
 import ../share/plan { Plan }
 import ../share/weekdays { Weekday, Weekdays }
 import ./account { signed_in }
-import ./board { Status }
+import ./board { GapCounts, Status }
 import ./calendars { companions }
-import ./cover
+import ./cover { Stage }
+import ./gaps { Slot }
 import ./hires { Details }
 import ./main { play }
 import ./people
 import ./picking { Offer }
 import ./pool
-import ./scenes { Actor, accepting, buddy, declining, march }
+import ./scenes { Actor, accepting, buddy, cancel_time_off, declining, march }
 import ./schedule
 import ./time_off
 
@@ -27,6 +28,9 @@ type Day = Int where 0 <= it <= 27
 type Length = Int where 1 <= it <= 9
 type LaterDay = Int where 1 <= it <= 9  // an index into the ten days
 
+// An index into a volunteer's list of days, or into the coordinator's list of a new hire's gaps.
+type Pick = Int where 0 <= it <= 2
+
 type Step =
   | set_weekdays(Who, Weekdays)
   | set_break(Who, Bool)
@@ -37,6 +41,12 @@ type Step =
   | accept(hire: Who)
   | decline(hire: Who)
   | pass_on_next(Who)
+  | undo_passes(Who)
+  | cancel_time_off(Who)
+  | confirm(Who, Pick)
+  | withdraw(Who, Pick)
+  | ask_stand_in(hire: Who, Pick, stand_in: Who)
+  | take_back(hire: Who, Pick)
   | leave_and_return(Who)
   | approve(Who)
   | wait_a_while
@@ -52,6 +62,55 @@ const opening: List<Step> = [
   :ask(:di, :ann),
   :accept(:di),
 ]
+
+// Ed then gets Cy as his buddy, and Di's days. Ann and Cy are both away from Tuesday to Thursday,
+// when Bo is in, who is booked for two of Di's days and asked for one of Ed's.
+const booking_opening: List<Step> = [
+  :plan_start(:ed, 0, [:monday, :tuesday, :wednesday, :thursday, :friday]),
+  :set_weekdays(:cy, [:monday, :friday]),
+  :ask(:ed, :cy),
+  :accept(:ed),
+  :set_weekdays(:bo, [:tuesday, :wednesday, :thursday]),
+  :confirm(:bo, 0),
+  :ask_stand_in(:di, 2, :bo),
+  :ask_stand_in(:ed, 1, :bo),
+  :confirm(:bo, 2),
+]
+
+test "the server agrees with the model once stand-ins are booked and asked" (steps: Steps)
+    with scenarios {
+  set_time_limit(5m)
+  play(() => compare_after_each(booking_opening + steps))
+}
+
+test "the server agrees with the model as bookings end in each way" with scenarios {
+  play(
+    () => compare_after_each(
+      booking_opening + [
+        :take_back(:di, 0),
+        :ask_stand_in(:ed, 0, :di),
+        :confirm(:di, 0),
+        :pass_on_next(:bo),
+        :withdraw(:bo, 1),
+        :undo_passes(:bo),
+        :confirm(:bo, 1),
+        :set_break(:bo, true),
+        :take_off(:di, 1, 1),
+        :cancel_time_off(:di),
+        :set_break(:bo, false),
+        :confirm(:bo, 0),
+        :decline(:di),
+        :skip_day(:di, 1),
+        :confirm(:di, 0),
+        :set_weekdays(:cy, [:tuesday]),
+        :wait_a_while,
+        :confirm(:bo, 0),
+        :leave_and_return(:bo),
+        :approve(:bo),
+      ]
+    )
+  )
+}
 
 test "the server agrees with a plain model" (steps: Steps) with scenarios {
   set_time_limit(5m)
@@ -129,14 +188,29 @@ fn compare(office: Office, model: Model) {
   for who in Who.all {
     actor = office.actor(who)
     duties = actor.client.send(Server.cover.mine()).duties
-    expect duties.map(it => (it.day, it.hire_name))
-      == model.duties(who).map(((day, hire)) => (date(day), Text(hire.name)))
+    expect duties.map(it => (it.day, it.hire_name, it.stage)) == model.duties(who)
+      .map(((day, hire)) => (date(day), Text(hire.name), model.stage(hire, day)))
     if model.hire(who) is none { continue }
 
     ranked = office.admin.send(Server.picking.candidates(actor.id))
     expect ranked.map(it => it.name) == model.ranking(who).map(it => Text(it.name))
     expect companions(actor) == model.days(who).map(day => model.company(who, day)).join(" ")
-    expect office.admin.send(Server.board.one(actor.id)).status == model.status(who)
+    row = office.admin.send(Server.board.one(actor.id))
+    expect (row.status, row.gaps) == (model.status(who), model.gap_counts(who))
+    listed = office.admin.send(Server.gaps.list(actor.id))
+    expect listed.map(
+      gap => (gap.slot.day, gap.stand_in, gap.stage, gap.choices.map(it => it.name))
+    )
+      == model.days_to_arrange(who).map(day => {
+        chosen = model.stand_ins(day)[Int(who)]
+        choices = if model.stage(who, day) is :booked { [] } else { model.who_to_ask(who, day) }
+        (
+          date(day),
+          Text(chosen?.name else ""),
+          chosen.map(_ => model.stage(who, day)),
+          choices.map(it => Text(it.name)),
+        )
+      })
   }
 
   expect office.admin.send(Server.board.list()).map(it => (it.name, it.buddy)).sorted()
@@ -171,7 +245,10 @@ data Person {
   hire: Hire? = none,
 }
 
-data Model { people: List<Person>, today: Int = 0 }
+// A request or a booking.
+data Promise { hire: Who, day: Int, stand_in: Who, is_booked: Bool }
+
+data Model { people: List<Person>, promises: List<Promise> = [], today: Int = 0 }
 
 fn Model.hire(self, who: Who) -> Hire? { @people[Int(who)].hire }
 fn Model.days(self, hire: Who) -> List<Int> { @hire(hire)?.days else [] }
@@ -231,6 +308,7 @@ fn Model.status(self, who: Who) -> Status {
 
 // In the words that `companions` uses.
 fn Model.company(self, hire: Who, day: Int) -> Text {
+  if @promise(hire, day) is some(it) and it.is_booked { return "{it.stand_in.name}!" }
   some(Hire { buddy: some(buddy), accepted, .. }) = @hire(hire) else return "?"
   if accepted.is_empty() { return "?" }
   if not accepted.has(day) { return "unconfirmed" }
@@ -249,8 +327,8 @@ fn Model.who_can_cover(self, hire: Who, day: Int) -> List<Who> {
 
 // Each person's stand-in on this day, if they have one.
 fn Model.stand_ins(self, day: Int) -> List<Who?> {
-  var chosen: List<Who?> = Who.all.map(_ => none)
-  waiting = Who.all.filter(hire => @is_gap(hire, day))
+  var chosen: List<Who?> = Who.all.map(hire => @promise(hire, day)?.stand_in)
+  waiting = Who.all.filter(hire => @is_gap(hire, day) and @promise(hire, day) is none)
   for hire in waiting.sorted_by(it => (@days(it)[0], it.name)) {
     buddy = @hire(hire)?.buddy else panic("a gap is a buddy's")
     chosen[Int(hire)] = @who_can_cover(hire, day).min_by(who => {
@@ -265,12 +343,66 @@ fn Model.stand_ins(self, day: Int) -> List<Who?> {
 fn Model.duties(self, who: Who) -> List<(Int, Who)> {
   all_days = Who.all.flat_map(hire => @days(hire).map(day => (day, hire)))
   all_days
-    .filter(((day, hire)) => day >= @today and @company(hire, day) == who.name)
+    .filter(((day, hire)) => day >= @today and @stand_ins(day)[Int(hire)] == who)
     .sorted_by(it => it.0)
+}
+
+fn Model.promise(self, hire: Who, day: Int) -> Promise? {
+  @promises.first_where(it => it.hire == hire and it.day == day)
+}
+
+fn Model.stage(self, hire: Who, day: Int) -> Stage {
+  promise = @promise(hire, day) else return :suggested
+  if promise.is_booked { :booked } else { :asked }
+}
+
+fn Model.is_booked_on(self, who: Who, day: Int) -> Bool {
+  @promises.any(it => it.is_booked and it.stand_in == who and it.day == day)
+}
+
+fn Model.who_to_ask(self, hire: Who, day: Int) -> List<Who> {
+  if day < @today or not @is_gap(hire, day) { return [] }
+  @who_can_cover(hire, day).filter(who => not @is_booked_on(who, day))
+}
+
+fn Model.days_to_arrange(self, hire: Who) -> List<Int> {
+  @days(hire).filter(day => day >= @today and (@is_gap(hire, day) or @stage(hire, day) is :booked))
+}
+
+fn Model.gap_counts(self, hire: Who) -> GapCounts {
+  coming = @days(hire).filter(day => day >= @today and @is_gap(hire, day))
+  GapCounts {
+    coming: coming.size,
+    booked: coming.count(day => @stage(hire, day) is :booked),
+    nobody: coming.count(day => @company(hire, day) == "nobody"),
+  }
+}
+
+fn Model.has_ended(self, promise: Promise) -> Bool {
+  Promise { hire, day, stand_in, is_booked } = promise
+  if not is_booked { return not @who_to_ask(hire, day).has(stand_in) }
+  is_buddy_in = @hire(hire)?.accepted.has(day) == true and not @is_gap(hire, day)
+  not @is_in(stand_in, day)
+    or not @people[Int(stand_in)].is_approved
+    or not @days(hire).has(day)
+    or is_buddy_in
+}
+
+fn Model.set_promise(edit self, hire: Who, day: Int, stand_in: Who?, is_booked: Bool = false) {
+  @promises.retain(it => it.hire != hire or it.day != day)
+  if stand_in is some(who) {
+    @promises.push(Promise { hire, day, stand_in: who, is_booked })
+  }
 }
 
 // Returns whether the step is allowed.
 fn Model.apply(edit self, step: Step) -> Bool {
+  is_allowed = @take_step(step)
+  @promises = @promises.filter(it => not @has_ended(it))
+  is_allowed
+}
+
+fn Model.take_step(edit self, step: Step) -> Bool {
   match step {
     :set_weekdays(who, weekdays) => @people[Int(who)].weekdays = weekdays
     :set_break(who, is_on) => @people[Int(who)].is_on_break = is_on
@@ -308,6 +440,27 @@ fn Model.apply(edit self, step: Step) -> Bool {
       (day, _) = @duties(who).first() else return false
       @people[Int(who)].passes.push(day)
     }
+    :undo_passes(who) => @people[Int(who)].passes.retain(day => day < @today)
+    :cancel_time_off(who) => @people[Int(who)].days_off = []
+    :confirm(who, pick) => {
+      (day, hire) = @duties(who).get(pick) else return false
+      if @stage(hire, day) is :booked { return true }
+      if @is_booked_on(who, day) { return false }
+      @set_promise(hire, day, who, is_booked: true)
+    }
+    :withdraw(who, pick) => {
+      (day, hire) = @duties(who).get(pick) else return false
+      if @stage(hire, day) is not :booked { return false }
+      @set_promise(hire, day, none)
+      @people[Int(who)].passes.push(day)
+    }
+    :ask_stand_in(hire, pick, who) => {
+      day = @days_to_arrange(hire).get(pick) else return false
+      if @stage(hire, day) is :booked or not @who_to_ask(hire, day).has(who) { return false }
+      @set_promise(hire, day, who)
+    }
+    :take_back(hire, pick) =>
+      @set_promise(hire, @days_to_arrange(hire).get(pick) else return false, none)
     :leave_and_return(who) => {
       @people[Int(who)].hire = none
       @people[Int(who)].is_approved = false
@@ -392,6 +545,28 @@ fn Office.send(edit self, step: Step) -> Bool {
       duty = client.send(Server.cover.mine()).duties.first() else return false
       client.send(Server.cover.pass(duty.day))
     }
+    :undo_passes(who) => {
+      client = @actor(who).client
+      for day in client.send(Server.cover.mine()).passed {
+        client.send(Server.cover.undo_pass(day))
+      }
+    }
+    :cancel_time_off(who) => cancel_time_off(@actor(who).client)
+    :confirm(who, pick) | :withdraw(who, pick) => {
+      client = @actor(who).client
+      duty = copy client.send(Server.cover.mine()).duties.get(pick) else return false
+      client.send(
+        if step is :confirm(_, _) {
+          Server.cover.confirm(duty.hire_id, duty.day)
+        } else {
+          Server.cover.withdraw(duty.hire_id, duty.day)
+        }
+      )
+    }
+    :ask_stand_in(hire, pick, who) =>
+      @admin.send(Server.gaps.ask(@slot(hire, pick) else return false, @actor(who).id))
+    :take_back(hire, pick) =>
+      @admin.send(Server.gaps.take_back(@slot(hire, pick) else return false))
     :leave_and_return(who) => {
       for is_disabled in [true, false] {
         @admin.send(Server.people.set_disabled(@actor(who).id, is_disabled))
@@ -410,6 +585,10 @@ fn Office.send(edit self, step: Step) -> Bool {
   }
 
   true
+}
+
+fn Office.slot(self, hire: Who, pick: Pick) -> Seen<Slot>? {
+  Seen.of((try @admin.send(Server.gaps.list(@actor(hire).id)).get(pick)).slot)
 }
 
 fn Office.edit_profile(self, who: Who, change: fn(edit schedule.Profile)) {
