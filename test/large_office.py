@@ -98,14 +98,46 @@ def check_calendar(calendar, buddies, chosen, days):
             assert day["company"] == "nobody"
 
 
-def check_skipping_a_day(admin, hire_id, chosen, days):
+def book_stand_ins(admin, buddies, pairs):
+    """Asks someone for every gap, who confirms. Returns who is booked for each new hire and day."""
+    booked, busy = {}, set()
+    for hire_id, chosen, days in pairs:
+        gaps = admin.call("gaps/list", hire_id=hire_id)
+        assert [gap["slot"]["day"] for gap in gaps] == [d for d in days if d not in chosen.days_in]
+        for gap in gaps:
+            day = gap["slot"]["day"]
+            free = [n for n, buddy in buddies.items() if day in buddy.days_in and (n, day) not in busy]
+            assert sorted(choice["name"] for choice in gap["choices"]) == sorted(free)
+            if free:
+                choice = rng.choice(gap["choices"])
+                admin.call("gaps/ask", seen=gap["slot"], id=choice["id"])
+                buddies[choice["name"]].call("cover/confirm", hire_id=hire_id, day=day)
+                booked[hire_id, day] = choice["name"]
+                busy.add((choice["name"], day))
+    return booked
+
+
+def check_bookings(admin, booked):
+    shown = {}
+    for row in admin.call("board/list"):
+        days = admin.call("calendars/of_hire", id=row["id"])["days"]
+        confirmed = [day for day in days if "booked" in day["company"]]
+        shown |= {(row["id"], day["date"]): day["company"]["booked"]["name"] for day in confirmed}
+        assert row["gaps"]["booked"] == len(confirmed)
+        assert row["gaps"]["nobody"] == sum(day["company"] == "nobody" for day in days)
+    assert shown == booked and booked
+
+
+def check_skipping_a_day(admin, booked, hire_id, chosen, days):
     was = admin.call("hires/one", id=hire_id)["details"]
     now = {**was, "plan": {**was["plan"], "skipped": [days[5]]}}
     admin.call("hires/update", id=hire_id, change={"was": was, "now": now})
     shown = admin.call("calendars/of_hire", id=hire_id)["days"]
     chosen.spans.remove((days[0], days[-1]))
     if any(first <= shown[-1]["date"] and days[0] <= last for first, last in chosen.spans):
-        assert all(day["company"] == "undecided" for day in shown)
+        kept = [day["date"] for day in shown if (hire_id, day["date"]) in booked]
+        assert [day["date"] for day in shown if "booked" in day["company"]] == kept
+        assert all(day["company"] == "undecided" for day in shown if day["date"] not in kept)
     else:
         chosen.spans.append((days[0], shown[-1]["date"]))
         assert [day["company"] == "unconfirmed" for day in shown] == [False] * 9 + [True]
@@ -127,7 +159,8 @@ def check_speed(admin, buddy, hire_id):
         assert best_time(admin, export) < limit, export
     for export in ["board/one", "hires/one", "calendars/of_hire"]:
         assert best_time(admin, export, id=hire_id) < limit, export
-    assert best_time(admin, "picking/candidates", hire_id=hire_id) < limit
+    for export in ["picking/candidates", "gaps/list"]:
+        assert best_time(admin, export, hire_id=hire_id) < limit, export
 
 
 def run_office(log):
@@ -150,8 +183,10 @@ def run_office(log):
         check_calendar(admin.call("calendars/of_hire", id=hire_id), buddies, chosen, days)
         pairs.append((hire_id, chosen, days))
 
+    booked = book_stand_ins(admin, buddies, pairs)
+    check_bookings(admin, booked)
     for pair in pairs[::2]:
-        check_skipping_a_day(admin, *pair)
+        check_skipping_a_day(admin, booked, *pair)
     check_speed(admin, chosen, hire_id)
 
 
