@@ -73,14 +73,38 @@ pub fn stand_in_days(db: State, user: User, today: Date) -> List<Duty> {
   var duties = List<Duty>()
   if not db.approvals.has(user.id) { return duties }
   office_rota = rota.load(db, today)
-  for day in office_rota.coming_days() {
-    for hire_id, chosen in office_rota.on(db, day) {
-      if chosen.id != user.id { continue }
-      duties.push(Duty { day, hire_id, hire_name: db.contact(hire_id).name, stage: chosen.stage })
-    }
+  days = office_rota.coming_days()
+  for done, day in days {
+    invariant every duty in duties { is_duty_of(db, user.id, today, duty) }
+    invariant every earlier in days[..done] { is_told(db, user.id, today, earlier, duties) }
+
+    duties += duties_on(db, user.id, day, today, office_rota.on(db, day))
   }
 
   duties
+}
+
+fn duties_on(
+  db: State,
+  user_id: Text,
+  day: Date,
+  today: Date,
+  all: Map<Text, StandIn>,
+) -> List<Duty> {
+  proved require today <= day
+  proved require every id: Text { rota.is_right_stand_in(db, id, day, today, all.get(id)) }
+  claim every duty in result { is_duty_of(db, user_id, today, duty) }
+  claim every hire_id, chosen in all {
+    chosen.id != user_id or result.any(duty => duty.day == day and duty.hire_id == hire_id)
+  }
+
+  hire_ids = all.keys().filter(id => all[id].id == user_id)
+  hire_ids.map(id => Duty {
+    day,
+    hire_id: id,
+    hire_name: db.contact(id).name,
+    stage: all[id].stage,
+  })
 }
 
 // Whether the rota has the user that the change is made for as this new hire's stand-in.

@@ -25,6 +25,12 @@ pub fn current(db: State, hire_id: Text, day: Date, today: Date) -> Arrangement?
   if holds { arranged } else { none }
 }
 
+pub fn has_booking(db: State, hire_id: Text, day: Date, today: Date) -> Bool {
+  claim result == saved_facts.has_booking(db, hire_id, day)
+
+  current(db, hire_id, day, today)?.is_booked == true
+}
+
 // Whether it's one of the new hire's ten days, and no buddy who has accepted it is in.
 pub fn lacks_buddy(db: State, hire_id: Str, day: Date) -> Bool {
   claim result == has_no_buddy_in(db, hire_id, day)
@@ -53,9 +59,26 @@ pub fn remove_ended(before: State, edit after: State, now: Moment) {
       or after.arrangements.row(key) == (old after).arrangements.row(key)
   }
 
-  ended = keys_at_risk(before, after)
-    .filter(((hire_id, day)) => current(after, hire_id, day, office.today(after, now)) is none)
-  for key in ended { after.arrangements.remove(key) }
+  // Nothing is removed that's still in force, so a pass or a break ends no booking.
+  claim every key: (Text, Date) {
+    if office.today(old after, now) returns date and is_in_force(old after, key.0, key.1, date) {
+      after.arrangements.row(key) is not none
+    }
+  }
+
+  keys = keys_at_risk(before, after)
+  if keys.is_empty() { return }
+
+  today = office.today(after, now)
+  ended = keys.filter(key => current(after, key.0, key.1, today) is none)
+  prove every key in ended { not is_in_force(after, key.0, key.1, today) }
+  for key in ended {
+    invariant every other: (Text, Date) {
+      ended.has(other) or after.arrangements.row(other) == (old after).arrangements.row(other)
+    }
+
+    after.arrangements.remove(key)
+  }
 }
 
 // Rows are kept for good, so a change only looks at those whose stand-in, new hire or buddy it

@@ -9,8 +9,8 @@ import ./availability { Availability, Presence }
 import ./office
 import ./picking { Pairing }
 import ./roster
-import ./saved_facts { can_stand_in, is_booked, is_day_away, is_in_office }
-import ./state { booked_id, Hire, State }
+import ./saved_facts { can_stand_in, has_booking, is_day_away, is_in_office }
+import ./state { Hire, State }
 
 pub type Status =
   | needs_buddy
@@ -100,10 +100,6 @@ spec fn are_counts_of(db: State, id: Text, hire: Hire, today: Date, counts: GapC
     and counts.nobody == coming.count(day => has_nobody(db, id, day))
 }
 
-spec fn has_booking(db: State, hire_id: Text, day: Date) -> Bool {
-  booked_id(db, hire_id, day) is some(id) and is_booked(db, id, hire_id, day)
-}
-
 spec fn has_nobody(db: State, hire_id: Text, day: Date) -> Bool {
   not has_booking(db, hire_id, day) and every id: Text { not can_stand_in(db, id, hire_id, day) }
 }
@@ -134,7 +130,6 @@ fn progress(db: State, stand_ins: [Availability], id: Text, hire: Hire, today: D
   }
 }
 
-// A gap has a suggestion whenever somebody can cover it, so this needn't work out who that is.
 fn count_gaps(
   db: State,
   stand_ins: [Availability],
@@ -146,12 +141,27 @@ fn count_gaps(
   claim are_counts_of(db, id, hire, today, result)
 
   coming = roster.gaps_from(db, hire, today)
-  unbooked = coming.filter(day => arrangements.current(db, id, day, today)?.is_booked != true)
-  GapCounts {
-    coming: coming.size,
-    booked: coming.size - unbooked.size,
-    nobody: unbooked.count(day => not stand_ins.any(other => other.can_cover(id, day))),
-  }
+  booked = coming.count(day => arrangements.has_booking(db, id, day, today))
+  nobody = coming.count(day => is_uncovered(db, stand_ins, id, day, today))
+  proof count_same(
+    coming,
+    day => arrangements.has_booking(db, id, day, today),
+    day => has_booking(db, id, day),
+  )
+  proof count_same(
+    coming,
+    day => is_uncovered(db, stand_ins, id, day, today),
+    day => has_nobody(db, id, day),
+  )
+  GapCounts { coming: coming.size, booked, nobody }
+}
+
+// A gap has a suggestion whenever somebody can cover it, so this needn't work out who that is.
+fn is_uncovered(db: State, stand_ins: [Availability], id: Text, day: Date, today: Date) -> Bool {
+  claim if roster.are_stand_ins(db, stand_ins) { result == has_nobody(db, id, day) }
+
+  not stand_ins.any(other => other.can_cover(id, day))
+    and not arrangements.has_booking(db, id, day, today)
 }
 
 fn status(db: State, id: Str, hire: Hire, today: Date) -> Status {

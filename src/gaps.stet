@@ -10,8 +10,8 @@ import ./cover
 import ./office
 import ./roster
 import ./rota { Rota, Stage, StandIn }
-import ./saved_facts { could_be_asked, is_booked }
-import ./state { Arrangement, State }
+import ./saved_facts { could_be_asked, has_booking, is_day_away, is_gap }
+import ./state { Arrangement, Hire, State }
 
 // What asking or taking back rests on. `arranged` is whoever is booked or asked.
 pub data Slot { hire_id: Text, day: Date, arranged: StandIn? }
@@ -31,25 +31,40 @@ export query list(staff: Staff, db: State, now: Now, hire_id: Text) -> List<Gap>
     }
   }
 
-  hire = access.hire(db, staff, hire_id)
-  office_rota = rota.load(db, office.today(db, now))
-  var gaps = List<Gap>()
-  for day in hire.days() {
-    slot = slot_of(db, hire_id, day, office_rota.today)
-    if day < office_rota.today or (slot.arranged is none and not roster.is_gap(db, hire, day)) {
-      continue
+  claim if succeeds and office.today(db, now) returns date {
+    every day: Date {
+      result.any(gap => gap.slot.day == day)
+        == (date <= day and (is_gap(db, hire_id, day) or has_booking(db, hire_id, day)))
     }
-
-    chosen = office_rota.on(db, day).get(hire_id)
-    gaps.push(Gap {
-      slot,
-      stand_in: chosen.map(it => db.contact(it.id).name) else "",
-      stage: chosen?.stage,
-      choices: if slot.is_booked() { [] } else { choices(db, office_rota, hire_id, day) },
-    })
   }
 
-  gaps
+  hire = access.hire(db, staff, hire_id)
+  office_rota = rota.load(db, office.today(db, now))
+  days = hire.days().filter(day => is_listed(db, hire_id, hire, day, office_rota.today))
+  days.map(day => gap_on(db, office_rota, hire_id, day))
+}
+
+fn is_listed(db: State, hire_id: Text, hire: Hire, day: Date, today: Date) -> Bool {
+  claim result == (today <= day and (is_day_away(db, hire, day) or has_booking(db, hire_id, day)))
+
+  today <= day
+    and (roster.is_gap(db, hire, day) or arrangements.has_booking(db, hire_id, day, today))
+}
+
+fn gap_on(db: State, office_rota: Rota, hire_id: Text, day: Date) -> Gap {
+  proved require rota.is_up_to_date(db, office_rota) and office_rota.today <= day
+  proved require is_gap(db, hire_id, day) or has_booking(db, hire_id, day)
+  claim result.slot.day == day
+  claim has_right_choices(db, hire_id, day, office_rota.today, result.choices)
+
+  slot = slot_of(db, hire_id, day, office_rota.today)
+  chosen = office_rota.on(db, day).get(hire_id)
+  Gap {
+    slot,
+    stand_in: chosen.map(it => db.contact(it.id).name) else "",
+    stage: chosen?.stage,
+    choices: if slot.is_booked() { [] } else { choices(db, office_rota, hire_id, day) },
+  }
 }
 
 fn slot_of(db: State, hire_id: Text, day: Date, today: Date) -> Slot {
@@ -59,6 +74,12 @@ fn slot_of(db: State, hire_id: Text, day: Date, today: Date) -> Slot {
 fn Slot.is_booked(self) -> Bool { @arranged?.stage == :booked }
 
 fn choices(db: State, office_rota: Rota, hire_id: Str, day: Date) -> List<Choice> {
+  proved require rota.is_up_to_date(db, office_rota)
+  proved require office_rota.today <= day and is_gap(db, hire_id, day)
+  claim every id: Text {
+    result.any(it => it.id == id) == could_be_asked(db, id, hire_id, day, office_rota.today)
+  }
+
   office_rota.everyone
     .filter(it => it.can_cover(hire_id, day) and not db.is_booked_elsewhere(it.id, hire_id, day))
     .map(it => Choice { id: it.id, name: it.name, team: db.volunteer(it.id).profile.team })
@@ -74,9 +95,7 @@ export mutation ask(staff: Staff, edit db: State, edit tx: Tx, seen: Seen<Slot>,
   }
 
   // Asking never takes a booking away.
-  claim every other: Text {
-    if is_booked(old db, other, seen.value.hire_id, seen.value.day) { fails }
-  }
+  claim if has_booking(old db, seen.value.hire_id, seen.value.day) { fails }
 
   today = office.today(db, tx.now)
   slot = slot_to_change(db, staff, seen, today)
@@ -120,7 +139,7 @@ spec fn has_right_choices(
   today: Date,
   shown: [Choice],
 ) -> Bool {
-  if any id: Text { is_booked(db, id, hire_id, day) } { return shown.is_empty() }
+  if has_booking(db, hire_id, day) { return shown.is_empty() }
   every id: Text {
     shown.any(it => it.id == id) == could_be_asked(db, id, hire_id, day, today)
   }

@@ -128,6 +128,10 @@ pub State is saved_state.Stored {
       checks.keeps_rule("nobody is booked for two new hires on one day", booked_once)
     proved require kept_booked_once
 
+    // As with overlaps, a start walks all the rows.
+    starts_booked_once = before.arrangements.size() > 0 or after.books_nobody_twice()
+    checks.guard_rule("no saved bookings have the same stand-in and day", starts_booked_once)
+
     // So the proved rules are true of all the saved rows, and not only of those that have just
     // changed.
     proved require if before.has_no_own_buddy() and checks.have_passed() {
@@ -205,6 +209,31 @@ fn State.has_no_clash(self) -> Bool {
     hire = row.value()
     buddy_id = hire.pairing.committed_id() else continue
     if @clash(buddy_id, row.key(), hire.span()) is not none { return false }
+  }
+
+  true
+}
+
+fn State.books_nobody_twice(self) -> Bool {
+  claim if result { @has_no_double_booking() }
+
+  for row in @arrangements.all() {
+    invariant every id: Text {
+      every other_id: Text {
+        every date: Date {
+          if not _rest.rows_left().has((id, date))
+              and id != other_id
+              and booked_id(self, id, date) is not none {
+            booked_id(self, id, date) != booked_id(self, other_id, date)
+          }
+        }
+      }
+    }
+
+    ((hire_id, day), arranged) = (row.key(), row.value())
+    if arranged.is_booked and @is_booked_elsewhere(arranged.stand_in_id, hire_id, day) {
+      return false
+    }
   }
 
   true

@@ -74,6 +74,10 @@ pub spec fn is_booked(db: State, id: Text, hire_id: Text, day: Date) -> Bool {
     and db.approvals.row(id) is not none
 }
 
+pub spec fn has_booking(db: State, hire_id: Text, day: Date) -> Bool {
+  booked_id(db, hire_id, day) is some(id) and is_booked(db, id, hire_id, day)
+}
+
 // A request or a booking is saved for this day, and nothing has ended it.
 pub spec fn is_in_force(db: State, hire_id: Text, day: Date, today: Date) -> Bool {
   arranged = db.arrangements.row((hire_id, day)) else return false

@@ -213,3 +213,14 @@ test "a start refuses saved rows that overlap, and only those" {
   saved.hires.put("noor", hire_from(29, each(Pairing.accepted("ann"), Pairing.kept_on("ann", []))))
   expect not saved.has_no_clash()
 }
+
+test "a start refuses saved bookings of one stand-in for one day, and only those" {
+  var saved = sample_state()
+  booking = Arrangement { stand_in_id: "bo", is_booked: true }
+  saved.arrangements.put(("maya", march(29)), booking)
+  saved.arrangements.put(("noor", march(30)), booking)
+  saved.arrangements.put(("omar", march(30)), Arrangement { ..booking, is_booked: false })
+  expect saved.books_nobody_twice()
+  saved.arrangements.put(("noor", march(29)), booking)
+  expect not saved.books_nobody_twice()
+}
