@@ -14,9 +14,11 @@ test "a button that has the focus keeps its meaning when a row is added above it
     admin.send(asking(admin, add_hire(admin, "Noor", 30), bo.id))
     (viewer, address, label) = each([
       (bo.client, Text("/buddying"), "Pass on Tue, Mar 16"),
+      (bo.client, "/buddying", "Confirm Maya on Tue, Mar 16"),
       (bo.client, "/buddying", "Decline Noor"),
       (bo.client, "/schedule", "Remove Mar 25, 2027"),
       (admin, "/hires/{maya.id}", "Ask Bo"),
+      (admin, "/hires/{maya.id}", "Ask someone for Thu, Mar 11"),
       (admin, "/buddies", "Approve Ed"),
       (admin, "/people", "Change Bo@example.com"),
     ])

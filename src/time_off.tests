@@ -63,7 +63,7 @@ test "no call copies a reason to where a new hire could see it" {
     }
 
     expect not maya.client.post_call(Server.calendars.mine()).contains("Surgery")
-    for table in ["contacts", "volunteers", "hires", "approvals"] {
+    for table in ["contacts", "volunteers", "hires", "approvals", "arrangements"] {
       expect stored_rows(table).all(row => not row.value.contains("Surgery"))
     }
   })
