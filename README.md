@@ -26,7 +26,7 @@ Most proofs run from the saved rows to the server's reply.
 | No name is saved with a line break or another control character, unless that very name was already there | Which characters those are, the message that refuses them, and that mail shows a saved one as a space |
 | A calendar has the new hire's ten days, and only names a buddy who has accepted or is kept on. A day shows its booked stand-in, if it has one. Otherwise a day that no buddy has accepted promises nobody, and the others show the buddy if they're in. A gap suggests someone who can cover it whenever somebody can, and that's whoever was asked, if anyone was | The order of the turns, how many new hires each volunteer has so far, and who is preferred |
 | In the saved rows, nobody is ever booked for two new hires on one day. A calendar calls a stand-in confirmed only if they themselves confirmed that day for that new hire, and are in the office on it | |
-| A new booking or request is only for a gap, today or later, that the volunteer can cover and isn't booked elsewhere on. Neither replaces a booking, and only a coordinator can ask. Withdrawing and taking back are only for today or later, and withdrawing also passes | That only the suggested stand-in can confirm, that each of these goes through when it should, and refusing a screen that's out of date |
+| A volunteer can only confirm, or be asked for, a gap that's today or later, that they can cover, and on which they aren't booked for anyone else. Neither replaces a booking, and only a coordinator can ask. Withdrawing and taking back are only for today or later, and withdrawing also passes | That only the suggested stand-in can confirm, that each of these goes through when it should, and refusing a screen that's out of date |
 | A saved request or booking is shown for just as long as NOTES.md says that it lasts, and the tidying after each change removes none before then. So a pass or a break ends no booking | That the tidying finds every one that has ended, so that none comes back when the cause is undone |
 | A coordinator is shown each coming gap and booking. For an unbooked gap they're offered everyone who could be asked, and nobody else | The names and the status in each row |
 | A volunteer is told each coming day on which a calendar names them as the stand-in, and truly whether they're booked, asked or suggested. They're only suggested for a gap that they can cover | That they aren't also told a day for which someone else was preferred, and the list's order |
