@@ -1,7 +1,7 @@
 # Notes
 
 ## Open questions
-- Should a booking count for more than a suggestion when a gap has to share its stand-in? Today each counts as one, as the ticket says. So if Bo is booked for Maya and Eve is suggested for Noor, a third new hire may be given Bo, who can't confirm, though Eve could. A coordinator can still ask Eve.
+- Should closing a day ask buddies again? The ticket doesn't say. It changes a new hire's ten days, so rules 3 and 4 apply as they do to a skipped day. One holiday can then mail many buddies, and costs a new hire their buddy if the extra day overlaps that buddy's next new hire. Reopening doesn't undo that.
 
 ## Rules that always hold
 1. A buddy who is absent on the first day never ranks above one who is present.
@@ -18,6 +18,8 @@
 12. Only someone who said no, or stepped down, is marked "Declined".
 13. Nobody is booked to stand in for two new hires on one day.
 14. A calendar calls a stand-in confirmed only if they themselves confirmed that day for that new hire, and are in the office on it.
+15. Every new hire has ten office days, and the office is open on all of them.
+16. Only a coordinator or an admin can close or reopen the office.
 
 A *gap* is one of a new hire's ten days that their buddy has accepted and is away on. A volunteer *can cover* it if they're available, are in that day, haven't passed on it, and aren't the new hire.
 
@@ -26,8 +28,8 @@ A *gap* is one of a new hire's ten days that their buddy has accepted and is awa
 |-|-|-|
 | Anyone who has joined | Their own schedule | Volunteers, by entering their office days and time off |
 | An approved volunteer | Also the new hires that they've been asked to take or have accepted, and the coming days on which they're suggested, asked or booked as a stand-in | Accepts, declines or steps down. Confirms, passes on or withdraws from a stand-in day |
-| A new hire | Their own ten days, their buddy if one has accepted or is kept on, whether the buddy is in on each accepted day, and the stand-ins, confirmed or suggested, with the desk and email address of each | |
-| A coordinator | Every new hire, ranking and calendar, and each volunteer's office days and dates off | Adds new hires, asks buddies and stand-ins, takes back a stand-in's request or booking, approves volunteers, and invites or disables members |
+| A new hire | Their own ten days, the closed days between them, their buddy if one has accepted or is kept on, whether the buddy is in on each accepted day, and the stand-ins, confirmed or suggested, with the desk and email address of each | |
+| A coordinator | Every new hire, ranking and calendar, the closed days, and each volunteer's office days and dates off | Adds new hires, closes and reopens the office, asks buddies and stand-ins, takes back a stand-in's request or booking, approves volunteers, and invites or disables members |
 | An admin | The same as a coordinator | Also gives roles |
 
 ## Other rules
@@ -39,7 +41,7 @@ A *gap* is one of a new hire's ten days that their buddy has accepted and is awa
 - A new hire may guess at time off, as when a buddy is in on one Monday and away on the next. Only the reason is secret.
 - The start date is always the first of the ten office days, whatever its weekday.
 - A new hire sees "away" both for time off and for a day that their buddy doesn't usually come in.
-- A coordinator can skip or add single days, up to 40 of each. The app doesn't know public holidays.
+- A coordinator can skip or add single days, up to 40 of each.
 - A volunteer is available once they're approved, unless they're on a break. Only those who are available are ranked, or are suggested or asked as stand-ins. A break doesn't end the new hires, the requests to be a buddy or the bookings that they already have.
 - A volunteer who is a new hire too counts as away until their own start date.
 - A tie in the ranking goes to whoever is free, then to whoever has accepted fewer new hires, and then by name.
@@ -60,8 +62,17 @@ A *gap* is one of a new hire's ten days that their buddy has accepted and is awa
 - A mail is dropped if it's no longer true by the time that it can be sent, or is for a coordinator who no longer is one.
 - Disabling an account removes that person as a new hire, takes back their approval, and releases them from every new hire who hasn't finished.
 
+### Closed days
+- Closing and reopening are only for today or later, so a closed day that has passed stays closed. Doing either twice changes nothing. Coordinators see the coming closed days, in date order.
+- A closed day is nobody's office day, even if it was added by hand. A new hire who had it among their ten gets their next office day at the end, whenever they were added.
+- Reopening gives the day back to those whose plan has it. Days that were skipped or added by hand stay as they were entered, and closed days use up none of the 40. The form's preview shows a closed day, but it can't be clicked.
+- Closing a day on which anyone starts is refused, with all of their names. So is a start date that's closed, even a past one.
+- Closing or reopening changes a new hire's ten days just as an edit does. So their buddy is asked again and may be kept on, a request or a booking for a day that they lose ends, and the same mail is sent. A new hire whose days stay the same isn't affected.
+- A calendar says "Office closed" on each closed day from Monday to Friday between day one and day ten. It says so on a Saturday or a Sunday too, if any of the ten is on a weekend.
+- No day in the year 9999 can be closed. Dates end there, so rule 15 needs it.
+
 ### Stand-ins
-- On each day, bookings and requests are counted first. The other gaps then take turns, by the new hire's start date and then name. Each gets whoever can cover it and is standing in for the fewest new hires so far that day, even someone who is booked elsewhere and so can't confirm.
+- On each day, bookings and requests are counted first. The other gaps then take turns, by the new hire's start date and then name. Each gets whoever can cover it and is standing in for the fewest new hires so far that day, even someone who is booked elsewhere and so can't confirm. A booking and a suggestion each count as one.
 - A tie goes to someone with no new hire of their own then, next to whoever covers the most of the buddy's days away, and then by name. Suggestions follow everyone's schedules, so they can change.
 - The suggested stand-in can confirm a gap, which *books* them. Having a new hire of their own is no bar.
 - For an unbooked gap, a coordinator can ask anyone who can cover it and isn't booked that day. That person becomes the suggestion, in place of anyone who was asked before. The new hire isn't shown that they were asked.
