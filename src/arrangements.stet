@@ -36,7 +36,11 @@ pub fn lacks_buddy(db: State, hire_id: Str, day: Date) -> Bool {
   claim result == has_no_buddy_in(db, hire_id, day)
 
   hire = db.hires.get(hire_id) else return false
-  if hire.has_accepted(day) { roster.is_gap(db, hire, day) } else { hire.days().has(day) }
+  if hire.has_accepted(day, db.closed) {
+    roster.is_gap(db, hire, day)
+  } else {
+    hire.days(db.closed).has(day)
+  }
 }
 
 // Whether it's a coming gap that the volunteer can cover, and they aren't booked for anyone else.

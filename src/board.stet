@@ -94,7 +94,8 @@ spec fn is_right_about_gaps(db: State, shown: Progress, today: Date) -> Bool {
 }
 
 spec fn are_counts_of(db: State, id: Text, hire: Hire, today: Date, counts: GapCounts) -> Bool {
-  coming = hire.details.plan.days().filter(day => today <= day and is_day_away(db, hire, day))
+  coming =
+    hire.details.plan.days(db.closed).filter(day => today <= day and is_day_away(db, hire, day))
   counts.coming == coming.size
     and counts.booked == coming.count(day => has_booking(db, id, day))
     and counts.nobody == coming.count(day => has_nobody(db, id, day))
@@ -122,7 +123,7 @@ fn progress(db: State, stand_ins: [Availability], id: Text, hire: Hire, today: D
     status: status(db, id, hire, today),
     pairing: hire.pairing,
     buddy: buddy?.name else "",
-    presence: buddy?.presence(hire.days()) else [],
+    presence: buddy?.presence(hire.days(db.closed)) else [],
     would_miss_day_one: days_to_go >= 0
       and hire.pairing.asked_id() is not none
       and buddy?.is_in(start) == false,
@@ -165,7 +166,7 @@ fn is_uncovered(db: State, stand_ins: [Availability], id: Text, day: Date, today
 }
 
 fn status(db: State, id: Str, hire: Hire, today: Date) -> Status {
-  span = hire.span()
+  span = hire.span(db.closed)
   if span.last < today { return :finished }
   match hire.pairing {
     :open => :needs_buddy

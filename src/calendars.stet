@@ -30,7 +30,7 @@ pub data Calendar { today: Date, span: Span, note: Text, buddy: Colleague?, days
 
 // Whether the user is a new hire whose tenth day hasn't passed.
 export query is_starting(user: User, db: State, now: Now) -> Bool {
-  access.own_hire(db, user) is some(hire) and office.today(db, now) <= hire.span().last
+  access.own_hire(db, user) is some(hire) and office.today(db, now) <= hire.span(db.closed).last
 }
 
 export query mine(user: User, db: State, now: Now) -> Calendar {
@@ -67,18 +67,18 @@ fn calendar_for(db: State, hire_id: Str, hire: Hire, now: Moment) -> Calendar {
   today = office.today(db, now)
   office_rota = rota.load(db, today)
   buddy = hire.pairing.committed_id().map(id => colleague(db, id))
-  days = hire.days().map(date => Day {
+  days = hire.days(db.closed).map(date => Day {
     date,
     company: match office_rota.on(db, date).get(hire_id) {
       some(chosen) if chosen.stage is :booked => :booked(colleague(db, chosen.id))
       some(chosen) => :stand_in(colleague(db, chosen.id))
       none if buddy is none => :undecided
-      none if not hire.has_accepted(date) => :unconfirmed
+      none if not hire.has_accepted(date, db.closed) => :unconfirmed
       none => if roster.is_gap(db, hire, date) { :nobody } else { :buddy }
     },
   })
 
-  Calendar { today, span: hire.span(), note: hire.details.note, buddy, days }
+  Calendar { today, span: hire.span(db.closed), note: hire.details.note, buddy, days }
 }
 
 fn colleague(db: State, id: Str) -> Colleague {
@@ -102,7 +102,7 @@ spec fn is_calendar_of(db: State, hire_id: Text, hire: Hire, calendar: Calendar)
   }
 
   has_right_buddy
-    and calendar.days.map(day => day.date) == hire.details.plan.days()
+    and calendar.days.map(day => day.date) == hire.details.plan.days(db.closed)
     and every day in calendar.days { has_right_company(db, hire_id, hire, day) }
 }
 
@@ -114,7 +114,7 @@ spec fn has_right_company(db: State, hire_id: Text, hire: Hire, day: Day) -> Boo
   }
 
   buddy_id = buddy_of(hire) else return day.company is :undecided
-  if not is_accepted_day(hire, day.date) { return day.company is :unconfirmed }
+  if not is_accepted_day(db, hire, day.date) { return day.company is :unconfirmed }
   if is_in_office(db, buddy_id, day.date) { return day.company is :buddy }
   match day.company {
     :undecided | :unconfirmed | :buddy | :booked(_) => false

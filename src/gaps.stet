@@ -40,7 +40,7 @@ export query list(staff: Staff, db: State, now: Now, hire_id: Text) -> List<Gap>
 
   hire = access.hire(db, staff, hire_id)
   office_rota = rota.load(db, office.today(db, now))
-  days = hire.days().filter(day => is_listed(db, hire_id, hire, day, office_rota.today))
+  days = hire.days(db.closed).filter(day => is_listed(db, hire_id, hire, day, office_rota.today))
   days.map(day => gap_on(db, office_rota, hire_id, day))
 }
 

@@ -41,7 +41,7 @@ data Arrival { name: UserName, email: Text, details: Details }
 
 Arrival is backend.Change {
   fn save(self, staff: Staff, edit db: State, edit tx: Tx) -> Text {
-    check_not_over(@details.plan, office.today(db, tx.now))
+    check_not_over(db, @details.plan, office.today(db, tx.now))
     id = people.find_or_invite(staff, edit db, edit tx, @name, @email)
     if db.hires.has(id) {
       fail calls.invalid("{db.contact(id).name} is already a new hire.", field: "email")
@@ -63,7 +63,7 @@ export mutation update(
   claim if succeeds
       and office.today(old db, old tx.now) returns date
       and (old db).hires.row(id) is some(was)
-      and result.plan.days() != was.details.plan.days() {
+      and result.plan.days(db.closed) != was.details.plan.days(db.closed) {
     db.hires.row(id) is some(now)
       and buddy_of(now)
         == (if is_to_be_kept_on(old db, id, was, result.plan, date) { buddy_of(was) } else { none })
@@ -71,9 +71,9 @@ export mutation update(
 
   var hire = access.hire(db, staff, id)
   details = change.over(hire.details)
-  if details.plan.days() != hire.days() {
+  if details.plan.days(db.closed) != hire.days(db.closed) {
     today = office.today(db, tx.now)
-    check_not_over(details.plan, today)
+    check_not_over(db, details.plan, today)
     hire.pairing = asked_again(db, id, hire, details.plan, today)
   }
 
@@ -86,11 +86,11 @@ export mutation update(
 // over, this is a new request, and they may have left or gone on a break since.
 fn asked_again(db: State, hire_id: Str, hire: Hire, plan: Plan, today: Date) -> Pairing {
   id = hire.pairing.buddy_id() else return :open
-  is_still_theirs = today <= hire.span().last and db.approvals.has(id)
-  (accepted_days, days) = (hire.accepted_days(), plan.days())
+  is_still_theirs = today <= hire.span(db.closed).last and db.approvals.has(id)
+  (accepted_days, days) = (hire.accepted_days(db.closed), plan.days(db.closed))
   if is_still_theirs
       and accepted_days.any(day => days.has(day))
-      and db.clash(id, hire_id, plan.span()) is none {
+      and db.clash(id, hire_id, plan.span(db.closed)) is none {
     return :kept_on(id, accepted_days)
   }
 
@@ -101,9 +101,14 @@ fn asked_again(db: State, hire_id: Str, hire: Hire, plan: Plan, today: Date) -> 
 // free for those. A buddy only loses their approval by leaving, which releases them.
 spec fn is_to_be_kept_on(db: State, hire_id: Text, was: Hire, plan: Plan, today: Date) -> Bool {
   buddy_id = buddy_of(was) else return false
-  last_accepted = if was.pairing is :kept_on(_, days) { days } else { was.details.plan.days() }
-  today <= was.details.plan.days()[9]
-    and last_accepted.any(day => plan.days().has(day))
+  last_accepted = if was.pairing is :kept_on(_, days) {
+    days
+  } else {
+    was.details.plan.days(db.closed)
+  }
+
+  today <= was.details.plan.days(db.closed)[9]
+    and last_accepted.any(day => plan.days(db.closed).has(day))
     and is_free(db, buddy_id, hire_id, plan)
     and db.approvals.row(buddy_id) is not none
 }
@@ -116,8 +121,8 @@ export mutation remove(staff: Staff, edit db: State, seen: Seen<NewHire>) {
   db.hires.remove(id)
 }
 
-pub fn check_not_over(plan: Plan, today: Date) {
-  if plan.span().last < today {
+pub fn check_not_over(db: State, plan: Plan, today: Date) {
+  if plan.span(db.closed).last < today {
     fail calls.invalid("Those ten office days have already passed.")
   }
 }

@@ -528,7 +528,7 @@ fn Office.send(edit self, step: Step) -> Bool {
     :plan_start(who, start, weekdays) => @plan_start(who, Plan { start: date(start), weekdays })
     :skip_day(who, index) => {
       var plan = @admin.send(Server.hires.one(@actor(who).id)).details.plan
-      plan.skipped.push(plan.days()[index])
+      plan.skipped.push(@admin.send(Server.calendars.of_hire(@actor(who).id)).days[index].date)
       @plan_start(who, plan)
     }
     :ask(hire, who) => @ask(@actor(hire).id, @actor(who).id)

@@ -44,9 +44,10 @@ Notices is jobs.Queue {
 pub fn queue(before: State, after: State, edit tx: Tx) {
   _ = after.hires.all_changes(before.hires, (id, was, now) => {
     previous = was else return true
-    was_over = previous.span().last < office.today(before, tx.now)
+    was_over = previous.span(before.closed).last < office.today(before, tx.now)
     if now is none and was_over { return true }
-    for (to_id, news) in who_to_tell(id, previous, now, was_over) {
+    has_new_days = now?.days(after.closed) != previous.days(before.closed)
+    for (to_id, news) in who_to_tell(id, previous, now, was_over, has_new_days) {
       hire_name = before.contact(id).name
       add(edit tx, Notice { to_id, news, hire_name, hire_id: id, by_id: tx.user_id })
     }
@@ -80,10 +81,16 @@ fn add_unless_own(edit tx: Tx, notice: Notice) {
   if notice.to_id != notice.by_id { Notices {}.add(edit tx, notice.to_id, notice) }
 }
 
-fn who_to_tell(hire_id: Text, was: Hire, now: Hire?, was_over: Bool) -> List<(Text, News)> {
+fn who_to_tell(
+  hire_id: Text,
+  was: Hire,
+  now: Hire?,
+  was_over: Bool,
+  has_new_days: Bool,
+) -> List<(Text, News)> {
   var told = List<(Text, News)>()
   pairing = now?.pairing else :open
-  is_asked_again = pairing.asked_id() is not none and now?.days() != was.days()
+  is_asked_again = pairing.asked_id() is not none and has_new_days
   if pairing == was.pairing and not is_asked_again { return told }
 
   if was.pairing.buddy_id() is some(id) and pairing.buddy_id() != id { told.push((id, :released)) }

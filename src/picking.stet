@@ -65,8 +65,8 @@ export query candidates(staff: Staff, db: State, hire_id: Text) -> List<Candidat
       place: index + 1,
       name: buddy.name,
       team: db.volunteer(buddy.id).profile.team,
-      offer: offer_from(buddy, hire),
-      busy_with: db.clash_name(buddy.id, hire_id, hire.span()),
+      offer: offer_from(db, buddy, hire),
+      busy_with: db.clash_name(buddy.id, hire_id, hire.span(db.closed)),
       also_asked_for: rival_requests(db, buddy.id, hire_id, hire),
       has_declined: hire.declined_by.has(buddy.id),
     })
@@ -82,29 +82,35 @@ fn best_first(db: State, hire_id: Str, plan: Plan) -> List<Availability> {
   claim every buddy in result { roster.is_as_saved(db, buddy) }
 
   everyone = roster.all(db, hire_id)
-  buddies = ranking.rank(everyone, plan)
+  buddies = ranking.rank(everyone, plan, db.closed)
   prove every buddy in buddies {
     roster.is_as_saved(db, buddy) and is_available(db, buddy.id, hire_id)
   }
 
   prove every buddy in buddies {
-    plan.days().count(day => buddy.is_in(day)) == shared_days(db, buddy.id, plan)
+    plan.days(db.closed).count(day => buddy.is_in(day)) == shared_days(db, buddy.id, plan)
   } by {
-    count_same(plan.days(), day => buddy.is_in(day), day => is_in_office(db, buddy.id, day))
+    count_same(
+      plan.days(db.closed),
+      day => buddy.is_in(day),
+      day => is_in_office(db, buddy.id, day),
+    )
   }
 
   buddies
 }
 
-fn offer_from(buddy: Availability, hire: Hire) -> Offer {
-  Offer { buddy_id: buddy.id, presence: buddy.presence(hire.days()) }
+fn offer_from(db: State, buddy: Availability, hire: Hire) -> Offer {
+  Offer { buddy_id: buddy.id, presence: buddy.presence(hire.days(db.closed)) }
 }
 
 fn rival_requests(db: State, buddy_id: Str, hire_id: Str, hire: Hire) -> List<Text> {
   var names = List<Text>()
   for row in db.hires.all_with_key(it => it.buddy, buddy_id) {
     other = row.value()
-    if row.key() != hire_id and other.pairing is :asked(_) and other.span().overlaps(hire.span()) {
+    if row.key() != hire_id
+        and other.pairing is :asked(_)
+        and other.span(db.closed).overlaps(hire.span(db.closed)) {
       names.push(db.contact(row.key()).name)
     }
   }
@@ -129,7 +135,7 @@ export mutation ask(
 
   var hire = access.hire(db, staff, hire_id)
   buddy_id = offer.value.buddy_id
-  hires.check_not_over(hire.details.plan, office.today(db, tx.now))
+  hires.check_not_over(db, hire.details.plan, office.today(db, tx.now))
   if not roster.is_candidate(db, buddy_id, hire_id) {
     fail calls.invalid("They aren't available as a buddy.")
   }
@@ -138,8 +144,8 @@ export mutation ask(
   if hire.pairing.buddy_id() == buddy_id { return }
 
   pairing.check_unchanged(hire.pairing)
-  offer.check_unchanged(offer_from(roster.one(db, buddy_id, hire_id), hire))
-  if db.clash_name(buddy_id, hire_id, hire.span()) is some(name) {
+  offer.check_unchanged(offer_from(db, roster.one(db, buddy_id, hire_id), hire))
+  if db.clash_name(buddy_id, hire_id, hire.span(db.closed)) is some(name) {
     fail calls.invalid("They've accepted {name}, whose first ten days overlap these.")
   }
 
@@ -158,7 +164,7 @@ export mutation release(
   pairing: Seen<Pairing>,
 ) {
   var hire = access.hire(db, staff, hire_id)
-  hires.check_not_over(hire.details.plan, office.today(db, tx.now))
+  hires.check_not_over(db, hire.details.plan, office.today(db, tx.now))
   pairing.check_unchanged(hire.pairing)
   hire.pairing = :open
   db.hires.put(hire_id, hire)

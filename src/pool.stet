@@ -65,7 +65,7 @@ pub fn remove(edit db: State, id: Str, today: Date) {
   db.approvals.remove(id)
   for hire_id in db.hires.all_with_key(it => it.buddy, id).keys() {
     _ = db.hires.update(hire_id, hire => {
-      if today <= hire.span().last { hire.pairing = :open }
+      if today <= hire.span(db.closed).last { hire.pairing = :open }
     })
   }
 }

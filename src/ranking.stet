@@ -1,13 +1,14 @@
 // Puts buddies in order for one new hire.
 import extra/text_order
+import ../share/closed_days { ClosedDays }
 import ../share/plan { Plan }
 import ./availability { Availability }
 
 // The best come first. A tie goes to whoever is free, and then to whoever has had fewer new hires.
-pub fn rank(buddies: [Availability], plan: Plan) -> List<Availability> {
+pub fn rank(buddies: [Availability], plan: Plan, closed: ClosedDays) -> List<Availability> {
   claim is_permutation(result, buddies)
   claim every below in 0..result.size {
-    every above in 0..below { may_rank_above(result[above], result[below], plan) }
+    every above in 0..below { may_rank_above(result[above], result[below], plan, closed) }
   }
 
   // Whoever takes the top pick never leaves a new hire alone on a day one that anyone could cover.
@@ -15,7 +16,7 @@ pub fn rank(buddies: [Availability], plan: Plan) -> List<Availability> {
     if buddy.is_in(plan.start) { result[0].is_in(plan.start) }
   }
 
-  (days, span) = (plan.days(), plan.span())
+  (days, span) = (plan.days(closed), plan.span(closed))
   buddies.sorted_by(
     buddy => (
       not buddy.is_in(plan.start),
@@ -27,9 +28,15 @@ pub fn rank(buddies: [Availability], plan: Plan) -> List<Availability> {
   )
 }
 
-spec fn may_rank_above(upper: Availability, lower: Availability, plan: Plan) -> Bool {
+spec fn may_rank_above(
+  upper: Availability,
+  lower: Availability,
+  plan: Plan,
+  closed: ClosedDays,
+) -> Bool {
   if upper.is_in(plan.start) == lower.is_in(plan.start) {
-    plan.days().count(day => upper.is_in(day)) >= plan.days().count(day => lower.is_in(day))
+    plan.days(closed).count(day => upper.is_in(day))
+      >= plan.days(closed).count(day => lower.is_in(day))
   } else {
     upper.is_in(plan.start)
   }

@@ -5,7 +5,7 @@ import ./scenes { march }
 // That's March 8, 9, 11, 15, 16, 18, 22, 23, 25 and 29.
 fn ranked(buddies: [Availability]) -> List<Text> {
   plan = Plan { start: march(8), weekdays: [:monday, :tuesday, :thursday] }
-  rank(buddies, plan).map(buddy => buddy.name)
+  rank(buddies, plan, ClosedDays {}).map(buddy => buddy.name)
 }
 
 test "being there on day one alone beats sharing all the other nine" {

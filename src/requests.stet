@@ -29,8 +29,8 @@ pub data Request {
   is_over: Bool,
 }
 
-fn terms_of(hire_id: Str, hire: Hire) -> Terms {
-  Terms { hire_id, days: hire.days(), is_accepted: hire.pairing is :accepted(_) }
+fn terms_of(db: State, hire_id: Str, hire: Hire) -> Terms {
+  Terms { hire_id, days: hire.days(db.closed), is_accepted: hire.pairing is :accepted(_) }
 }
 
 // The earliest start comes first.
@@ -55,7 +55,7 @@ fn request_for(db: State, buddy_id: Str, hire_id: Str, hire: Hire, today: Date) 
     is_request_to(db, buddy_id, result)
   }
 
-  (contact, terms) = (db.contact(hire_id), terms_of(hire_id, hire))
+  (contact, terms) = (db.contact(hire_id), terms_of(db, hire_id, hire))
   Request {
     terms,
     is_kept_on: hire.pairing is :kept_on(_, _),
@@ -63,10 +63,10 @@ fn request_for(db: State, buddy_id: Str, hire_id: Str, hire: Hire, today: Date) 
     email: if hire.pairing.committed_id() is not none { contact.email } else { none },
     job: hire.details.job,
     note: hire.details.note,
-    span: hire.span(),
+    span: hire.span(db.closed),
     presence: roster.one(db, buddy_id, hire_id).presence(terms.days),
-    busy_with: db.clash_name(buddy_id, hire_id, hire.span()),
-    is_over: hire.span().last < today,
+    busy_with: db.clash_name(buddy_id, hire_id, hire.span(db.closed)),
+    is_over: hire.span(db.closed).last < today,
   }
 }
 
@@ -79,7 +79,7 @@ spec fn is_request_to(db: State, buddy_id: Text, request: Request) -> Bool {
     and terms.is_accepted == (hire.pairing is :accepted(_))
     and request.is_kept_on == (hire.pairing is :kept_on(_, _))
     and (terms.is_accepted or request.is_kept_on or request.email is none)
-    and terms.days == plan.days()
+    and terms.days == plan.days(db.closed)
     and is_presence_of(db, buddy_id, plan, request.presence)
     and (request.busy_with is none) == is_free(db, buddy_id, terms.hire_id, plan)
 }
@@ -96,7 +96,7 @@ export mutation accept(_user: User, edit db: State, edit tx: Tx, seen: Seen<Term
 
   hire_id = seen.value.hire_id
   var hire = hire_to_answer(db, tx, seen)
-  if db.clash_name(tx.user_id, hire_id, hire.span()) is some(name) {
+  if db.clash_name(tx.user_id, hire_id, hire.span(db.closed)) is some(name) {
     fail calls.invalid("You've accepted {name}, whose first ten days overlap these.")
   }
 
@@ -121,8 +121,8 @@ export mutation decline(_user: User, edit db: State, edit tx: Tx, seen: Seen<Ter
 fn hire_to_answer(db: State, tx: Tx, seen: Seen<Terms>) -> Hire {
   hire_id = seen.value.hire_id
   hire = access.hire_of_buddy(db, tx, hire_id)
-  seen.check_unchanged(terms_of(hire_id, hire))
-  hires.check_not_over(hire.details.plan, office.today(db, tx.now))
+  seen.check_unchanged(terms_of(db, hire_id, hire))
+  hires.check_not_over(db, hire.details.plan, office.today(db, tx.now))
   hire
 }
 
@@ -130,7 +130,7 @@ spec fn may_accept(db: State, buddy_id: Text, seen: Terms, today: Date) -> Bool 
   hire = db.hires.row(seen.hire_id) else return false
   plan = hire.details.plan
   (hire.pairing == :asked(buddy_id) or (hire.pairing is :kept_on(id, _) and id == buddy_id))
-    and seen.days == plan.days()
-    and today <= plan.days()[9]
+    and seen.days == plan.days(db.closed)
+    and today <= plan.days(db.closed)[9]
     and is_free(db, buddy_id, seen.hire_id, plan)
 }

@@ -42,7 +42,7 @@ pub fn one(db: State, buddy_id: Str, hire_id: Str?) -> Availability {
   for row in db.hires.all_with_key(it => it.buddy, buddy_id) {
     hire = row.value()
     if row.key() != hire_id and hire.pairing.committed_id() is not none {
-      buddy.commitments.push(hire.span())
+      buddy.commitments.push(hire.span(db.closed))
     }
   }
 
@@ -97,14 +97,15 @@ pub fn is_gap(db: State, hire: Hire, day: Date) -> Bool {
   claim result == is_day_away(db, hire, day)
 
   buddy_id = hire.pairing.committed_id() else return false
-  not schedule(db, buddy_id).is_in(day) and hire.has_accepted(day)
+  not schedule(db, buddy_id).is_in(day) and hire.has_accepted(day, db.closed)
 }
 
 // The gaps from `today` on. This reads the buddy's schedule once for them all.
 pub fn gaps_from(db: State, hire: Hire, today: Date) -> List<Date> {
-  claim result == hire.days().filter(day => today <= day and is_day_away(db, hire, day))
+  claim result == hire.days(db.closed).filter(day => today <= day and is_day_away(db, hire, day))
 
   buddy = schedule(db, hire.pairing.committed_id() else return [])
-  accepted_days = hire.accepted_days()
-  hire.days().filter(day => today <= day and accepted_days.has(day) and not buddy.is_in(day))
+  accepted_days = hire.accepted_days(db.closed)
+  hire.days(db.closed)
+    .filter(day => today <= day and accepted_days.has(day) and not buddy.is_in(day))
 }

@@ -25,19 +25,20 @@ pub fn load(db: State, today: Date) -> Rota {
       if _rest.rows_left().has(id) {
         not days.has(id)
       } else {
-        days.get(id) == db.hires.row(id)?.details.plan.days()
+        days.get(id) == db.hires.row(id)?.details.plan.days(db.closed)
       }
     }
 
-    days[row.key()] = row.value().days()
+    days[row.key()] = row.value().days(db.closed)
   }
 
   Rota { today, everyone: roster.stand_ins(db), days }
 }
 
 pub spec fn is_up_to_date(db: State, rota: Rota) -> Bool {
-  roster.are_stand_ins(db, rota.everyone)
-    and every id: Text { rota.days.get(id) == db.hires.row(id)?.details.plan.days() }
+  roster.are_stand_ins(db, rota.everyone) and every id: Text {
+    rota.days.get(id) == db.hires.row(id)?.details.plan.days(db.closed)
+  }
 }
 
 // The stand-in of each new hire who has one on this day, by the new hire's id.
@@ -120,7 +121,7 @@ fn Rota.suggest(self, db: State, hire_id: Str, day: Date, hire_counts: Map<Text,
 
   // The preference counts every day away, so a stand-in doesn't change when the rest are accepted.
   buddy = roster.schedule(db, try hire.pairing.committed_id())
-  days_away = hire.days().filter(other => not buddy.is_in(other))
+  days_away = hire.days(db.closed).filter(other => not buddy.is_in(other))
   stand_in.suggest(@everyone, hire_id, day, days_away, hire_counts)?.id
 }
 

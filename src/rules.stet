@@ -14,7 +14,17 @@ pub State is saved_state.Stored {
 
   fn rules(before: State, after: State, edit tx: saved_state.Tx) {
     // A new table won't compile until it's listed here. Give it a rule, or write `name: _`.
-    State { contacts, volunteers, hires, approvals, arrangements, reasons, time_zone: _ } = after
+    State {
+      contacts,
+      volunteers,
+      hires,
+      approvals,
+      arrangements,
+      reasons,
+      time_zone: _,
+      closed: _,
+    } = after
+
     is_coordinator = tx.role >= Role.coordinator.rank()
 
     may_name =
@@ -67,12 +77,17 @@ pub State is saved_state.Stored {
     kept_own_no = tx.keeps_rule("only someone who said no is marked as having declined", is_own_no)
     proved require kept_own_no
 
-    is_willing =
-      hires.all_changes(before.hires, (_, was, now) => after.may_be_asked(was, now, tx.now))
+    is_willing = hires.all_changes(
+      before.hires,
+      (_, was, now) => may_be_asked(before, after, was, now, tx.now),
+    )
     kept_willing = tx.keeps_rule("only an available volunteer gets a new request", is_willing)
     proved require kept_willing
 
-    has_consent = hires.all_changes(before.hires, (_, was, now) => is_agreed(tx.user_id, was, now))
+    has_consent = hires.all_changes(
+      before.hires,
+      (_, was, now) => is_agreed(before, after, tx.user_id, was, now),
+    )
     kept_consent = tx.keeps_rule("a buddy was asked, and accepted those very days", has_consent)
     proved require kept_consent
 
@@ -107,8 +122,8 @@ pub State is saved_state.Stored {
       buddy_id = hire.pairing.committed_id() else return true
       is_unchanged = was is some(previous)
         and previous.pairing == hire.pairing
-        and previous.span() == hire.span()
-      is_unchanged or after.clash(buddy_id, id, hire.span()) is none
+        and previous.span(before.closed) == hire.span(after.closed)
+      is_unchanged or after.clash(buddy_id, id, hire.span(after.closed)) is none
     })
 
     kept_no_overlap =
@@ -166,7 +181,7 @@ spec fn State.has_no_overlap(self) -> Bool {
           and @hires.row(other_id) is some(other)
           and buddy_of(hire) is not none
           and buddy_of(hire) == buddy_of(other) {
-        are_apart(hire.details.plan, other.details.plan)
+        are_apart(hire.details.plan, other.details.plan, @closed)
       }
     }
   }
@@ -198,8 +213,8 @@ pub spec fn buddy_of(hire: Hire) -> Text? {
   }
 }
 
-pub spec fn are_apart(one: Plan, other: Plan) -> Bool {
-  one.days()[9] < other.start or other.days()[9] < one.start
+pub spec fn are_apart(one: Plan, other: Plan, closed: ClosedDays) -> Bool {
+  one.days(closed)[9] < other.start or other.days(closed)[9] < one.start
 }
 
 fn State.has_no_clash(self) -> Bool {
@@ -208,7 +223,7 @@ fn State.has_no_clash(self) -> Bool {
   for row in @hires.all() {
     hire = row.value()
     buddy_id = hire.pairing.committed_id() else continue
-    if @clash(buddy_id, row.key(), hire.span()) is not none { return false }
+    if @clash(buddy_id, row.key(), hire.span(@closed)) is not none { return false }
   }
 
   true
@@ -281,28 +296,35 @@ fn marks_only_own_no(user_id: Str, was: Hire?, now: Hire?) -> Bool {
 }
 
 // A break doesn't end what a buddy already has, so until that's over they may be asked again.
-fn State.may_be_asked(self, was: Hire?, now: Hire?, moment: Moment) -> Bool {
+fn may_be_asked(before: State, after: State, was: Hire?, now: Hire?, moment: Moment) -> Bool {
   hire = now else return true
   buddy_id = hire.pairing.asked_id() else return true
   if was is some(previous) and previous.pairing.buddy_id() == buddy_id {
-    if previous.pairing == hire.pairing and previous.days() == hire.days() { return true }
-    if office.today(self, moment) <= previous.span().last { return @approvals.has(buddy_id) }
+    if previous.pairing == hire.pairing
+        and previous.days(before.closed) == hire.days(after.closed) {
+      return true
+    }
+
+    if office.today(after, moment) <= previous.span(before.closed).last {
+      return after.approvals.has(buddy_id)
+    }
   }
 
-  @approvals.has(buddy_id) and @volunteers.get(buddy_id)?.profile.is_paused == false
+  after.approvals.has(buddy_id) and after.volunteers.get(buddy_id)?.profile.is_paused == false
 }
 
 // Whether the new hire's buddy, if they now have one, has agreed to the days that are saved as
 // accepted.
-fn is_agreed(user_id: Str, was: Hire?, now: Hire?) -> Bool {
+fn is_agreed(before: State, after: State, user_id: Str, was: Hire?, now: Hire?) -> Bool {
   hire = now else return true
   buddy_id = hire.pairing.committed_id() else return true
   previous = was else return false
   if hire.pairing is :kept_on(_, accepted_days) {
     return previous.pairing == hire.pairing
-      or (previous.pairing == :accepted(buddy_id) and previous.days() == accepted_days)
+      or (previous.pairing == :accepted(buddy_id) and previous.days(before.closed) == accepted_days)
   }
 
   is_accepting = previous.pairing.asked_id() == buddy_id and buddy_id == user_id
-  previous.days() == hire.days() and (is_accepting or previous.pairing == hire.pairing)
+  previous.days(before.closed) == hire.days(after.closed)
+    and (is_accepting or previous.pairing == hire.pairing)
 }

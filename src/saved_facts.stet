@@ -29,15 +29,15 @@ pub spec fn has_passed_on(db: State, id: Text, day: Date) -> Bool {
 }
 
 // It's one of the new hire's ten days, and their buddy has accepted that very day.
-pub spec fn is_accepted_day(hire: Hire, day: Date) -> Bool {
-  hire.details.plan.days().has(day)
+pub spec fn is_accepted_day(db: State, hire: Hire, day: Date) -> Bool {
+  hire.details.plan.days(db.closed).has(day)
     and (hire.pairing is :accepted(_) or (hire.pairing is :kept_on(_, days) and days.has(day)))
 }
 
 // The buddy has accepted this one of the ten days, and isn't in.
 pub spec fn is_day_away(db: State, hire: Hire, day: Date) -> Bool {
   buddy_id = buddy_of(hire) else return false
-  is_accepted_day(hire, day) and not is_in_office(db, buddy_id, day)
+  is_accepted_day(db, hire, day) and not is_in_office(db, buddy_id, day)
 }
 
 pub spec fn can_stand_in(db: State, id: Text, hire_id: Text, day: Date) -> Bool {
@@ -51,9 +51,9 @@ pub spec fn is_gap(db: State, hire_id: Text, day: Date) -> Bool {
 // It's one of the new hire's ten days, and no buddy who has accepted it is in.
 pub spec fn has_no_buddy_in(db: State, hire_id: Text, day: Date) -> Bool {
   hire = db.hires.row(hire_id) else return false
-  hire.details.plan.days().has(day)
+  hire.details.plan.days(db.closed).has(day)
     and not (buddy_of(hire) is some(id)
-      and is_accepted_day(hire, day)
+      and is_accepted_day(db, hire, day)
       and is_in_office(db, id, day))
 }
 
@@ -90,12 +90,12 @@ pub spec fn is_in_force(db: State, hire_id: Text, day: Date, today: Date) -> Boo
 
 // How many of the plan's ten days they're in the office.
 pub spec fn shared_days(db: State, id: Text, plan: Plan) -> Int {
-  plan.days().count(day => is_in_office(db, id, day))
+  plan.days(db.closed).count(day => is_in_office(db, id, day))
 }
 
 // Whether this lists the plan's ten days, and says truly of each whether they're in the office.
 pub spec fn is_presence_of(db: State, id: Text, plan: Plan, presence: [Presence]) -> Bool {
-  presence.map(told => told.day) == plan.days()
+  presence.map(told => told.day) == plan.days(db.closed)
     and every told in presence { told.is_in == is_in_office(db, id, told.day) }
 }
 
@@ -103,7 +103,7 @@ pub spec fn is_presence_of(db: State, id: Text, plan: Plan, presence: [Presence]
 pub spec fn is_free(db: State, id: Text, hire_id: Text, plan: Plan) -> Bool {
   every other_id: Text {
     if other_id != hire_id and db.hires.row(other_id) is some(other) and buddy_of(other) == id {
-      are_apart(other.details.plan, plan)
+      are_apart(other.details.plan, plan, db.closed)
     }
   }
 }

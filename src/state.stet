@@ -7,6 +7,7 @@ import server/members
 import server/private_rows { Private }
 import server/saved_state
 import server/store
+import ../share/closed_days { ClosedDays }
 import ../share/plan { Plan }
 import ../share/span { Span }
 import ../share/weekdays { Weekdays }
@@ -78,23 +79,25 @@ pub data Hire {
   declined_by: List<Text> = [],
 }
 
-pub fn Hire.days(self) -> List<Date> { @details.plan.days() }
+pub fn Hire.days(self, closed: ClosedDays) -> List<Date> { @details.plan.days(closed) }
 
-pub fn Hire.accepted_days(self) -> List<Date> {
+pub fn Hire.accepted_days(self, closed: ClosedDays) -> List<Date> {
   match @pairing {
     :open | :asked(_) => []
-    :accepted(_) => @days()
+    :accepted(_) => @days(closed)
     :kept_on(_, days) => days
   }
 }
 
 // Whether this is one of the ten days, and the buddy has accepted it.
-pub fn Hire.has_accepted(self, day: Date) -> Bool { @accepted_days().has(day) and @days().has(day) }
+pub fn Hire.has_accepted(self, day: Date, closed: ClosedDays) -> Bool {
+  @accepted_days(closed).has(day) and @days(closed).has(day)
+}
 
-pub fn Hire.span(self) -> Span {
-  claim result == Span { first: @details.plan.start, last: @details.plan.days()[9] }
+pub fn Hire.span(self, closed: ClosedDays) -> Span {
+  claim result == Span { first: @details.plan.start, last: @details.plan.days(closed)[9] }
 
-  @details.plan.span()
+  @details.plan.span(closed)
 }
 
 pub data HireIndexes { buddy: store.Index<Text> }
@@ -133,6 +136,10 @@ pub type State {
   // By the absence's id. Each is private to the person who is away.
   pub reasons: store.Table<Text, Private<Line>> = store.Table(),
   pub time_zone: Text = "UTC",
+
+  // This isn't a table, since every new hire's days are worked out from it as a whole, on the page
+  // too. It only grows by a few days a year.
+  pub closed: ClosedDays = ClosedDays {},
 }
 
 pub State is store.Tables
@@ -149,7 +156,7 @@ pub fn State.volunteer(self, buddy_id: Str) -> Volunteer {
 pub fn State.clash(self, buddy_id: Str, hire_id: Str, span: Span) -> Text? {
   claim (result is none) == every id: Text {
     if id != hire_id and @hires.row(id) is some(hire) and buddy_of(hire) == buddy_id {
-      not hire.span().overlaps(span)
+      not hire.span(@closed).overlaps(span)
     }
   }
 
@@ -157,7 +164,7 @@ pub fn State.clash(self, buddy_id: Str, hire_id: Str, span: Span) -> Text? {
     other = row.value()
     if row.key() != hire_id
         and other.pairing.committed_id() == buddy_id
-        and other.span().overlaps(span) {
+        and other.span(@closed).overlaps(span) {
       return row.key()
     }
   }

@@ -150,7 +150,7 @@ test "a buddy was asked, and accepted those very days" {
 
 // Cy moves the start, and saves that the buddy is kept on for the ten days from `accepted_start`.
 fn may_keep_on(buddy_id: Str, hire_id: Str, start: Int, accepted_start: Int) -> Bool {
-  pairing = Pairing.kept_on(buddy_id, details_from(accepted_start).plan.days())
+  pairing = Pairing.kept_on(buddy_id, details_from(accepted_start).plan.days(ClosedDays {}))
   is_allowed("cy", coordinator, current => current.hires.put(hire_id, hire_from(start, pairing)))
 }
 

@@ -1,6 +1,7 @@
 // The screens on which a coordinator adds a new hire, or edits one.
 import editing { Draft }
 import router
+import ../../share/closed_days { ClosedDays }
 import ../../src/hires { Details }
 import ./form_parts { Field, WeekdayPicker }
 import ./layout { Shell }
@@ -85,7 +86,7 @@ view HireFields(edit draft: Draft<Details>, children: view()) {
     <div class="card stack">
       <h2>"Their first ten office days"</h2>
       if @draft.plan.value() is some(plan) {
-        <PlanPicker plan={plan} on.change={@draft.plan.set(value)}/>
+        <PlanPicker plan={plan} closed={ClosedDays {}} on.change={@draft.plan.set(value)}/>
         <small class="muted">
           "Click a day to skip it, as for a public holiday, or to add it."
         </small>

@@ -2,6 +2,7 @@
 import calls
 import router
 import widgets/dialog
+import ../../share/span { Span }
 import ../../src/board { Progress }
 import ../../src/calendars
 import ../../src/gaps
@@ -22,7 +23,7 @@ view HireScreen(id: Text) at "/hires/{id}" in Shell {
   live coming_gaps = await Server.gaps.list(id)
 
   <title>{@hire.name}</title>
-  <HireHeader hire={@hire}/>
+  <HireHeader hire={@hire} span={@calendar.span}/>
   <PairingCard hire={@progress}/>
   if not @coming_gaps.is_empty() { <GapTable gaps={@coming_gaps}/> }
   if @calendar.days.any(day => day.company is not :undecided) {
@@ -33,7 +34,7 @@ view HireScreen(id: Text) at "/hires/{id}" in Shell {
   }
 }
 
-view HireHeader(hire: NewHire) {
+view HireHeader(hire: NewHire, span: Span) {
   live decision = calls.deciding_on(hire)
 
   fn remove() {
@@ -54,7 +55,7 @@ view HireHeader(hire: NewHire) {
       <h1>{hire.name}</h1>
       <p class="facts">
         if not hire.details.job.is_blank() { <span>{hire.details.job}</span> }
-        <span>{dates.range(hire.details.plan.span())}</span>
+        <span>{dates.range(span)}</span>
         <span>{hire.email}</span>
       </p>
     </hgroup>

@@ -1,18 +1,19 @@
 // A calendar of a plan's first ten days, on which a click skips a day or adds one.
 import locale
 import time { Date }
+import ../../share/closed_days { ClosedDays }
 import ../../share/plan { Exceptions, Plan }
 import ../../share/weekdays { Weekday }
 import ./dates
 
-pub view PlanPicker(plan: Plan, on.change: Plan) {
-  live days = plan.days()
+pub view PlanPicker(plan: Plan, closed: ClosedDays, on.change: Plan) {
+  live days = plan.days(closed)
 
   <div class="plan-picker" role="group" aria-label="The first ten office days">
     for weekday in Weekday.all {
       <small class="muted" aria-hidden="true">{weekday.short_name}</small>
     }
-    for day in dates.whole_weeks(plan.span()) key day.day_number() {
+    for day in dates.whole_weeks(plan.span(closed)) key day.day_number() {
       position = @days.find(day)
       <button
         type="button"
@@ -21,7 +22,7 @@ pub view PlanPicker(plan: Plan, on.change: Plan) {
         aria-label={dates.short(day)}
         aria-pressed={position is not none}
         disabled={day <= plan.start}
-        on.click={if toggled(plan, day) is some(changed) { on.change(changed) }}
+        on.click={if toggled(plan, day, closed) is some(changed) { on.change(changed) }}
       >
         <span>{locale.date(day, :month_and_day)}</span>
         if position is some(index) { <b>"Day {index + 1}"</b> }
@@ -31,12 +32,12 @@ pub view PlanPicker(plan: Plan, on.change: Plan) {
 }
 
 // This is none if the plan has no room for another exception.
-fn toggled(plan: Plan, day: Date) -> Plan? {
+fn toggled(plan: Plan, day: Date, closed: ClosedDays) -> Plan? {
   var skipped = plan.skipped.filter(other => other != day)
   var added = plan.added.filter(other => other != day)
   usual = Plan { ..plan, skipped, added }
-  if usual.is_office_day(day) == plan.is_office_day(day) {
-    if plan.is_office_day(day) { skipped.push(day) } else { added.push(day) }
+  if usual.is_office_day(day, closed) == plan.is_office_day(day, closed) {
+    if plan.is_office_day(day, closed) { skipped.push(day) } else { added.push(day) }
   }
 
   Plan { ..plan, skipped: try Exceptions.of(skipped), added: try Exceptions.of(added) }

@@ -1,0 +1,14 @@
+// The days on which the office is closed.
+import time { Date }
+
+// Dates end with the year 9999. Keeping that year open leaves room for any plan's ten days.
+pub type ClosableDate = Date where it.year < 9999, "Check the year."
+
+pub data ClosedDays { days: List<ClosableDate> = [] } where @days.is_sorted()
+
+// Nearly every query asks this about each day of each new hire, so it's a binary search.
+pub fn ClosedDays.has(self, day: Date) -> Bool {
+  claim result == @days.any(closed => closed == day)
+
+  @days.get(@days.partition_point(closed => closed < day)) is some(found) and found == day
+}
