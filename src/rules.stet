@@ -14,16 +14,8 @@ pub State is saved_state.Stored {
 
   fn rules(before: State, after: State, edit tx: saved_state.Tx) {
     // A new table won't compile until it's listed here. Give it a rule, or write `name: _`.
-    State {
-      contacts,
-      volunteers,
-      hires,
-      approvals,
-      arrangements,
-      reasons,
-      time_zone: _,
-      closed: _,
-    } = after
+    State { contacts, volunteers, hires, approvals, arrangements, reasons, time_zone: _, closed } =
+      after
 
     is_coordinator = tx.role >= Role.coordinator.rank()
 
@@ -67,6 +59,10 @@ pub State is saved_state.Stored {
     kept_hires = tx.keeps_rule("only a coordinator can add, change or remove a new hire", may_edit)
     proved require kept_hires
 
+    may_close = is_coordinator or closed == before.closed
+    kept_closed = tx.keeps_rule("only a coordinator can close or reopen the office", may_close)
+    proved require kept_closed
+
     may_pair = is_coordinator
       or hires.all_changes(before.hires, (_, was, now) => is_just_an_answer(tx.user_id, was, now))
     kept_pairings = tx.keeps_rule("only a coordinator chooses whom to ask", may_pair)
@@ -77,15 +73,13 @@ pub State is saved_state.Stored {
     kept_own_no = tx.keeps_rule("only someone who said no is marked as having declined", is_own_no)
     proved require kept_own_no
 
-    is_willing = hires.all_changes(
-      before.hires,
-      (_, was, now) => may_be_asked(before, after, was, now, tx.now),
-    )
+    is_willing =
+      after.all_hire_changes(before, (_, was, now) => may_be_asked(before, after, was, now, tx.now))
     kept_willing = tx.keeps_rule("only an available volunteer gets a new request", is_willing)
     proved require kept_willing
 
-    has_consent = hires.all_changes(
-      before.hires,
+    has_consent = after.all_hire_changes(
+      before,
       (_, was, now) => is_agreed(before, after, tx.user_id, was, now),
     )
     kept_consent = tx.keeps_rule("a buddy was asked, and accepted those very days", has_consent)
@@ -117,7 +111,14 @@ pub State is saved_state.Stored {
     kept_not_self = checks.keeps_rule("nobody is their own buddy", not_self)
     proved require kept_not_self
 
-    no_overlap = after.hires.all_changes(before.hires, (id, was, now) => {
+    starts_open = after.all_hire_changes(before, (_, was, now) => {
+      before.starts_closed(was) or not after.starts_closed(now)
+    })
+
+    kept_open = checks.keeps_rule("nobody starts on a day that the office is closed", starts_open)
+    proved require kept_open
+
+    no_overlap = after.all_hire_changes(before, (id, was, now) => {
       hire = now else return true
       buddy_id = hire.pairing.committed_id() else return true
       is_unchanged = was is some(previous)
@@ -153,6 +154,10 @@ pub State is saved_state.Stored {
       after.has_no_own_buddy()
     }
 
+    proved require if before.has_ten_open_days() and checks.have_passed() {
+      after.has_ten_open_days()
+    }
+
     proved require if before.has_no_overlap() and checks.have_passed() { after.has_no_overlap() }
     proved require if before.has_no_double_booking() and checks.have_passed() {
       after.has_no_double_booking()
@@ -162,12 +167,22 @@ pub State is saved_state.Stored {
 
 pub proof fn new_state_is_valid() {
   claim State {}.has_no_own_buddy() and State {}.has_no_overlap()
-  claim State {}.has_no_double_booking()
+  claim State {}.has_no_double_booking() and State {}.has_ten_open_days()
 }
 
 spec fn State.has_no_own_buddy(self) -> Bool {
   every id: Text {
     if @hires.row(id) is some(hire) { hire.pairing != :asked(id) and buddy_of(hire) != id }
+  }
+}
+
+// Every new hire has ten office days, and the office is open on all of them.
+spec fn State.has_ten_open_days(self) -> Bool {
+  every id: Text {
+    if @hires.row(id) is some(hire) {
+      days = hire.details.plan.days(@closed)
+      days.size == 10 and every day in days { not @closed.has(day) }
+    }
   }
 }
 
@@ -273,6 +288,10 @@ fn State.keeps_buddies(self, before: State) -> Bool {
   are_volunteers and @volunteers.all_changes(before.volunteers, (id, _, now) => {
     now is not none or @hires.count_by(it => it.buddy, id) == 0
   })
+}
+
+fn State.starts_closed(self, row: Hire?) -> Bool {
+  row is some(hire) and @closed.has(hire.details.plan.start)
 }
 
 fn is_own_buddy(id: Str, row: Hire?) -> Bool { row is some(hire) and hire.pairing.buddy_id() == id }

@@ -152,6 +152,16 @@ pub fn State.volunteer(self, buddy_id: Str) -> Volunteer {
   @volunteers.get(buddy_id) else panic("every buddy has volunteered")
 }
 
+// This is `all_changes` for the new hires. Closing or reopening a day can change someone's ten days
+// without editing their row, so it then tests the other rows too, each of them once.
+pub fn State.all_hire_changes(self, before: State, rule: fn(Text, Hire?, Hire?) -> Bool) -> Bool {
+  if not @hires.all_changes(before.hires, rule) { return false }
+  @closed == before.closed or @hires.all().keys().all(id => {
+    (was, now) = (before.hires.get(id), @hires.get(id))
+    was != now or rule(id, was, now)
+  })
+}
+
 // Returns the id of another new hire whom the buddy is committed to for days that overlap `span`.
 pub fn State.clash(self, buddy_id: Str, hire_id: Str, span: Span) -> Text? {
   claim (result is none) == every id: Text {

@@ -186,6 +186,46 @@ test "only a coordinator can ask a stand-in" {
 
 test "nobody is booked for two new hires on one day" { expect not may_arrange("bo", 11, true) }
 
+// Cy closes this day, and leaves Maya with this pairing.
+fn may_close(day: Int, pairing: Pairing, before: State = sample_state()) -> Bool {
+  is_allowed_on(before, "cy", coordinator, current => {
+    current.closed = closed_on(day)
+    current.hires.put("maya", hire_from(8, pairing))
+  })
+}
+
+fn closed_on(day: Int) -> ClosedDays { ClosedDays { days: [march(day)] } }
+
+test "only a coordinator can close or reopen the office" {
+  var before = sample_state()
+  (was, now) = each((ClosedDays {}, closed_on(12)), (closed_on(12), ClosedDays {}))
+  before.closed = was
+  expect is_allowed_on(before, "cy", coordinator, current => { current.closed = now })
+  expect not is_allowed_on(before, "ann", 0, current => { current.closed = now })
+}
+
+test "nobody starts on a day that the office is closed" {
+  expect may_close(31, :accepted("ann")) and not may_close(30, :accepted("ann"))
+
+  var before = sample_state()
+  before.closed = closed_on(12)
+  (id, hire) = (each("pia", "omar"), hire_from(12, :open))
+  expect not is_allowed_on(before, "cy", coordinator, current => current.hires.put(id, hire))
+}
+
+test "closing a day can't give a buddy a day that they haven't accepted" {
+  expect may_close(11, :kept_on("ann", details_from(8).plan.days(ClosedDays {})))
+  expect not may_close(11, :accepted("ann"))
+}
+
+test "closing a day can't stretch one of a buddy's new hires into another" {
+  var before = sample_state()
+  kept_on = Pairing.kept_on("ann", [march(8)])
+  before.hires.put("maya", hire_from(8, kept_on))
+  before.hires.put("omar", hire_from(30, :accepted("ann")))
+  expect may_close(11, :asked("ann"), before: before) and not may_close(11, kept_on, before: before)
+}
+
 test "each new hire and volunteer has a contact" {
   expect not is_allowed("cy", coordinator, current => current.contacts.remove(each("maya", "bo")))
   expect not is_allowed("cy", coordinator, current => current.hires.put("zed", hire_from(8, :open)))
