@@ -125,7 +125,7 @@ fn set_up_users(name: Str) -> Customer {
     staff: [copy admin, copy clerk],  // They may see every user's data.
     staff_only: [
       "/_calls/people/*", "/_calls/pool/*", "/_calls/hires/*", "/_calls/calendars/of_hire",
-      "/_calls/board/*", "/_calls/picking/*", "/_calls/gaps/*",
+      "/_calls/board/*", "/_calls/picking/*", "/_calls/gaps/*", "/_calls/closing/*",
     ],
     refused: [(signed_out, "/_calls/account/my_name"), (clerk, only_for_admins)],
     leavers: [(leaver, admin.new_call(Server.people.set_disabled(leaver_id, true)))],

@@ -2,6 +2,7 @@
 import calls { Edit, Seen }
 import time { Date }
 import server/backend { After, Staff, Tx }
+import ../share/closed_days { ClosedDays }
 import ../share/plan { Plan }
 import ./access
 import ./account { UserName }
@@ -41,6 +42,7 @@ data Arrival { name: UserName, email: Text, details: Details }
 
 Arrival is backend.Change {
   fn save(self, staff: Staff, edit db: State, edit tx: Tx) -> Text {
+    check_start_is_open(db, @details.plan)
     check_not_over(db, @details.plan, office.today(db, tx.now))
     id = people.find_or_invite(staff, edit db, edit tx, @name, @email)
     if db.hires.has(id) {
@@ -66,15 +68,16 @@ export mutation update(
       and result.plan.days(db.closed) != was.details.plan.days(db.closed) {
     db.hires.row(id) is some(now)
       and buddy_of(now)
-        == (if is_to_be_kept_on(old db, id, was, result.plan, date) { buddy_of(was) } else { none })
+        == (if is_to_be_kept_on(old db, id, was, db.closed, result.plan, date) { buddy_of(was) } else { none })
   }
 
   var hire = access.hire(db, staff, id)
   details = change.over(hire.details)
   if details.plan.days(db.closed) != hire.days(db.closed) {
     today = office.today(db, tx.now)
+    check_start_is_open(db, details.plan)
     check_not_over(db, details.plan, today)
-    hire.pairing = asked_again(db, id, hire, details.plan, today)
+    hire.pairing = asked_again(db, id, hire, db.closed, details.plan, today)
   }
 
   hire.details = details
@@ -82,12 +85,42 @@ export mutation update(
   details
 }
 
+// Saves the closed days. Each buddy whose new hire gets other days is asked again, as after an edit.
+pub fn follow_closed_days(edit db: State, closed: ClosedDays, today: Date) {
+  claim db.closed == closed
+  claim every id: Text { has_followed(old db, closed, id, db.hires.row(id), today) }
+
+  was_closed = replace(edit db.closed, closed)
+  unasked = copy db
+  for row in unasked.hires.all() {
+    (id, hire) = (row.key(), row.value())
+    if hire.days(closed) != hire.days(was_closed) {
+      pairing = asked_again(unasked, id, hire, was_closed, hire.details.plan, today)
+      db.hires.put(id, Hire { ..hire, pairing })
+    }
+  }
+}
+
+// Only the pairing can change, and only if the ten days do. The buddy is then kept on exactly when
+// the rule allows it.
+pub spec fn has_followed(before: State, closed: ClosedDays, id: Text, row: Hire?, today: Date) -> Bool {
+  was = before.hires.row(id) else return row is none
+  now = row else return false
+  plan = was.details.plan
+  if plan.days(closed) == plan.days(before.closed) { return now == was }
+  is_kept_on = is_to_be_kept_on(State { ..before, closed }, id, was, before.closed, plan, today)
+  now == Hire { ..was, pairing: now.pairing }
+    and now.pairing is not :accepted(_)
+    and buddy_of(now) == (if is_kept_on { buddy_of(was) } else { none })
+}
+
 // The buddy agreed to other days, and may have someone else on the new ones. If the old days were
-// over, this is a new request, and they may have left or gone on a break since.
-fn asked_again(db: State, hire_id: Str, hire: Hire, plan: Plan, today: Date) -> Pairing {
+// over, this is a new request, and they may have left or gone on a break since. The old days
+// come from `hire` and `was_closed`, and the new ones from `plan` and `db`.
+fn asked_again(db: State, hire_id: Str, hire: Hire, was_closed: ClosedDays, plan: Plan, today: Date) -> Pairing {
   id = hire.pairing.buddy_id() else return :open
-  is_still_theirs = today <= hire.span(db.closed).last and db.approvals.has(id)
-  (accepted_days, days) = (hire.accepted_days(db.closed), plan.days(db.closed))
+  is_still_theirs = today <= hire.span(was_closed).last and db.approvals.has(id)
+  (accepted_days, days) = (hire.accepted_days(was_closed), plan.days(db.closed))
   if is_still_theirs
       and accepted_days.any(day => days.has(day))
       and db.clash(id, hire_id, plan.span(db.closed)) is none {
@@ -99,15 +132,15 @@ fn asked_again(db: State, hire_id: Str, hire: Hire, plan: Plan, today: Date) -> 
 
 // The old days weren't over, a day that the buddy last accepted is among the new ten, and they're
 // free for those. A buddy only loses their approval by leaving, which releases them.
-spec fn is_to_be_kept_on(db: State, hire_id: Text, was: Hire, plan: Plan, today: Date) -> Bool {
+spec fn is_to_be_kept_on(db: State, hire_id: Text, was: Hire, was_closed: ClosedDays, plan: Plan, today: Date) -> Bool {
   buddy_id = buddy_of(was) else return false
   last_accepted = if was.pairing is :kept_on(_, days) {
     days
   } else {
-    was.details.plan.days(db.closed)
+    was.details.plan.days(was_closed)
   }
 
-  today <= was.details.plan.days(db.closed)[9]
+  today <= was.details.plan.days(was_closed)[9]
     and last_accepted.any(day => plan.days(db.closed).has(day))
     and is_free(db, buddy_id, hire_id, plan)
     and db.approvals.row(buddy_id) is not none
@@ -119,6 +152,12 @@ export mutation remove(staff: Staff, edit db: State, seen: Seen<NewHire>) {
   hire = access.hire(db, staff, id)
   seen.check_unchanged(shown(db, id, hire))
   db.hires.remove(id)
+}
+
+fn check_start_is_open(db: State, plan: Plan) {
+  if db.closed.has(plan.start) {
+    fail calls.invalid("The office is closed on that start date. Choose another.")
+  }
 }
 
 pub fn check_not_over(db: State, plan: Plan, today: Date) {

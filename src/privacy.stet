@@ -7,6 +7,7 @@ import server/private_rows { Private }
 import ./account
 import ./board
 import ./calendars
+import ./closing
 import ./cover
 import ./gaps
 import ./hires
@@ -25,6 +26,7 @@ pub type Query =
   | is_starting
   | my_calendar
   | calendar_of(Staff, Text)
+  | coming_closed_days(Staff)
   | my_cover
   | gaps_of(Staff, Text)
   | hire(Staff, Text)
@@ -60,6 +62,7 @@ pub fn reason_changes_no_reply(
     :is_starting => agree(db, other, it => calendars.is_starting(user, it, now))
     :my_calendar => agree(db, other, it => calendars.mine(user, it, now))
     :calendar_of(staff, id) => agree(db, other, it => calendars.of_hire(staff, it, now, id))
+    :coming_closed_days(staff) => agree(db, other, it => closing.coming(staff, it, now))
     :my_cover => agree(db, other, it => cover.mine(user, it, now))
     :gaps_of(staff, id) => agree(db, other, it => gaps.list(staff, it, now, id))
     :hire(staff, id) => agree(db, other, it => hires.one(staff, it, id))

@@ -5,6 +5,7 @@ import ./account
 import ./account_mail
 import ./board
 import ./calendars
+import ./closing
 import ./cover
 import ./gaps
 import ./hires
@@ -30,6 +31,7 @@ pub fn add(edit router: backend.Router) {
   account.add_routes(edit router)
   board.add_routes(edit router)
   calendars.add_routes(edit router)
+  closing.add_routes(edit router)
   cover.add_routes(edit router)
   gaps.add_routes(edit router)
   hires.add_routes(edit router)

@@ -2,10 +2,12 @@
 import calls { Edit, ExportCall, Seen }
 import time { Date }
 import server/scenarios { TestClient, anonymous, checkpoint, wait }
+import ../share/closed_days { ClosableDate }
 import ../share/plan { Plan }
 import ../share/weekdays { Weekdays }
 import ./account { joined, mailed_code, signed_in }
 import ./calendars { companions }
+import ./closing
 import ./cover
 import ./gaps { Slot }
 import ./hires { Details }
@@ -20,6 +22,9 @@ import ./time_off
 pub data Actor { id: Text, client: TestClient }
 
 pub fn march(day: Int) -> Date { Date.of(2027, 3, day) else panic("March has no such day") }
+
+// A day after 31 is in April, or later.
+pub fn day_of(day: Int) -> Date { march(1).plus_days(day - 1) else panic("that's no date") }
 
 // Someone who has joined and entered their office days.
 pub fn volunteered(name: Str, weekdays: Weekdays) -> TestClient {
@@ -65,8 +70,7 @@ pub fn cancel_time_off(volunteer: TestClient) {
 // New hires come in on Mondays, Tuesdays and Thursdays. From March 8, their ten days are March 8,
 // 9, 11, 15, 16, 18, 22, 23, 25 and 29. A start after 31 is in April.
 pub fn details_from(start: Int) -> Details {
-  first = march(1).plus_days(start - 1) else panic("that's no date")
-  plan = Plan { start: first, weekdays: [:monday, :tuesday, :thursday] }
+  plan = Plan { start: day_of(start), weekdays: [:monday, :tuesday, :thursday] }
   Details { job: "Analyst", note: "Come to reception at 9:30.", plan }
 }
 
@@ -87,11 +91,19 @@ pub fn move_start(admin: TestClient, hire_id: Str, start: Int) {
   _ = admin.send(Server.hires.update(hire_id, Edit.of(saved, details_from(start))))
 }
 
-pub fn skip_day(admin: TestClient, hire_id: Str, day: Int) {
+pub fn edit_plan(admin: TestClient, hire_id: Str, change: fn(edit Plan)) {
   saved = admin.send(Server.hires.one(hire_id)).details
-  plan = Plan { ..saved.plan, skipped: saved.plan.skipped + [march(day)] }
-  _ = admin.send(Server.hires.update(hire_id, Edit.of(saved, Details { ..saved, plan })))
+  var edited = copy saved
+  change(edit edited.plan)
+  _ = admin.send(Server.hires.update(hire_id, Edit.of(saved, edited)))
 }
+
+pub fn skip_day(admin: TestClient, hire_id: Str, day: Int) {
+  edit_plan(admin, hire_id, plan => plan.skipped.push(march(day)))
+}
+
+pub fn close_office(staff: TestClient, day: Int) { staff.send(Server.closing.close(day_of(day))) }
+pub fn reopen_office(staff: TestClient, day: Int) { staff.send(Server.closing.reopen(day_of(day))) }
 
 // The call that Ask would make now, for a new hire who has nobody yet.
 pub fn asking(admin: TestClient, hire_id: Str, buddy_id: Str) -> ExportCall<()> {
@@ -132,7 +144,7 @@ pub fn staffed_office() -> Staffed {
   Staffed { admin, cy, di, ann, bo, maya }
 }
 
-fn coordinator(name: Str) -> Actor {
+pub fn coordinator(name: Str) -> Actor {
   (client, id) = invited(name, :coordinator)
   Actor { id, client }
 }

@@ -1,0 +1,171 @@
+// Closing the office. These begin with the owner's cases.
+import calls { Edit }
+import tasks
+import server/scenarios { TestClient, kill, start, wait }
+import ../share/plan { Plan }
+import ./account { signed_in }
+import ./board
+import ./calendars
+import ./hires { Details }
+import ./main { play }
+import ./picking
+import ./scenes {
+  Actor, add_hire, buddy, close_office, coordinator, day_of, details_from, edit_plan, march,
+  move_start, new_hire, reopen_office, skip_day,
+}
+import ./people
+
+with scenarios
+
+pub data Unpaired { cy: TestClient, ann: Actor, maya: Actor, noor: Actor }
+
+// Maya starts on March 8. Noor comes in on Mondays, Wednesdays and Fridays from March 15 to
+// April 5. Ann is in on Mondays and Thursdays, and Bo on Mondays and Tuesdays. Nobody has been
+// asked.
+pub fn unpaired() -> Unpaired {
+  cy = coordinator("cy").client
+  admin = signed_in("admin")
+  (ann, _) = (buddy(admin, "Ann", [:monday, :thursday]), buddy(admin, "Bo", [:monday, :tuesday]))
+  (maya, noor) = (new_hire(cy, "Maya", 8), new_hire(cy, "Noor", 15))
+  edit_plan(cy, noor.id, plan => { plan.weekdays = [:monday, :wednesday, :friday] })
+  wait(1m)  // for the mail about that
+  Unpaired { cy, ann, maya, noor }
+}
+
+fn in_short(days: [Date]) -> Text { days.map(day => "{day.day}").join(" ") }
+
+fn days_of(staff: TestClient, hire_id: Str) -> Text {
+  in_short(staff.send(Server.calendars.of_hire(hire_id)).days.map(day => day.date))
+}
+
+fn listed(staff: TestClient) -> Text { in_short(staff.send(Server.closing.coming())) }
+
+test "each closed day is listed once, in order, and moves the days of everyone who had it" {
+  play(() => {
+    Unpaired { cy, maya, noor, .. } = unpaired()
+    for day in [29, 26, 29] { close_office(cy, day) }
+    expect listed(cy) == "26 29"
+    expect days_of(cy, maya.id) == "8 9 11 15 16 18 22 23 25 30"
+    expect days_of(cy, noor.id) == "15 17 19 22 24 31 2 5 7 9"
+
+    for day in [29, 29] { reopen_office(cy, day) }
+    expect listed(cy) == "26" and days_of(cy, maya.id) == "8 9 11 15 16 18 22 23 25 29"
+  })
+}
+
+test "the ranking counts the days that are open" {
+  play(() => {
+    Unpaired { cy, maya, .. } = unpaired()
+    before = cy.send(Server.picking.candidates(maya.id))
+    expect shared(cy, maya) == ["Ann 7", "Bo 7"]
+    close_office(cy, 29)
+    expect shared(cy, maya) == ["Bo 7", "Ann 6"]
+    reopen_office(cy, 29)
+    expect cy.send(Server.picking.candidates(maya.id)) == before
+  })
+}
+
+fn shared(staff: TestClient, hire: Actor) -> List<Text> {
+  ranked = staff.send(Server.picking.candidates(hire.id))
+  ranked.map(it => "{it.name} {it.offer.presence.count(day => day.is_in)}")
+}
+
+test "days that were added or skipped by hand stay as they were entered" {
+  play(() => {
+    Unpaired { cy, maya, .. } = unpaired()
+    edit_plan(cy, maya.id, plan => plan.added.push(march(10)))
+    skip_day(cy, maya.id, 18)
+    entered = cy.send(Server.hires.one(maya.id))
+    for day in [10, 18] { close_office(cy, day) }
+    expect days_of(cy, maya.id) == "8 9 11 15 16 22 23 25 29 30"
+    expect cy.send(Server.hires.one(maya.id)) == entered
+    for day in [10, 18] { reopen_office(cy, day) }
+    expect days_of(cy, maya.id) == "8 9 10 11 15 16 22 23 25 29"
+  })
+}
+
+test "a first day, a past day, a closed start and the wrong person are refused" {
+  play(() => {
+    Unpaired { cy, ann, maya, noor } = unpaired()
+    close_office(cy, 29)
+    expect close_office(cy, 8) fails e and e.message.contains("day one for Maya.")
+    february_26 = Date.of(2027, 2, 26) else never
+    expect cy.send(Server.closing.close(february_26)) fails e and e.message.contains("passed")
+    expect add_hire(cy, "Omar", 29) fails e and e.message.contains("office is closed")
+    expect move_start(cy, noor.id, 29) fails e and e.message.contains("office is closed")
+    expect close_office(ann.client, 11) fails e and e.kind is :forbidden
+    expect reopen_office(maya.client, 29) fails e and e.kind is :forbidden
+
+    expect listed(cy) == "29"
+    expect cy.send(Server.board.list()).map(row => row.name) == ["Maya", "Noor"]
+    expect not cy.send(Server.people.list()).any(person => person.name == "Omar")
+    expect days_of(cy, maya.id) == "8 9 11 15 16 18 22 23 25 30"
+    expect days_of(cy, noor.id) == "15 17 19 22 24 26 31 2 5 7"
+  })
+}
+
+test "a closed day that has passed stays closed, even after a restart" {
+  play(() => {
+    Unpaired { cy, maya, .. } = unpaired()
+    close_office(cy, 11)
+    wait(24h * 11)
+    kill()
+    start([])
+    expect listed(cy) == ""
+    expect reopen_office(cy, 11) fails e and e.message.contains("passed")
+    expect days_of(cy, maya.id) == "8 9 15 16 18 22 23 25 29 30"
+
+    // That goes for someone who is added later too.
+    expect days_of(cy, add_hire(cy, "Omar", 9)) == "9 15 16 18 22 23 25 29 30 1"
+    expect add_hire(cy, "Pia", 11) fails e and e.message.contains("office is closed")
+  })
+}
+
+test "everyone who starts on the day is named" {
+  play(() => {
+    admin = signed_in("admin")
+    for (name, day) in [("Zoe", 8), ("Omar", 9), ("Maya", 8)] { _ = add_hire(admin, name, day) }
+    expect close_office(admin, 8) fails e
+      and e.message == "That's day one for Maya, Zoe. Move their start date first."
+  })
+}
+
+test "today can be closed and reopened, and a new hire whose last day it was isn't over" {
+  play(() => {
+    admin = signed_in("admin")
+    maya = add_hire(admin, "Maya", 1)
+    wait(24h * 21)
+    close_office(admin, 22)
+    expect listed(admin) == "22" and days_of(admin, maya) == "1 2 4 8 9 11 15 16 18 23"
+    reopen_office(admin, 22)
+    expect listed(admin) == "" and days_of(admin, maya) == "1 2 4 8 9 11 15 16 18 22"
+  })
+}
+
+test "closed days use up none of the 40 that can be skipped" {
+  play(() => {
+    admin = signed_in("admin")
+    maya = add_hire(admin, "Maya", 1)
+    for day in 2..=46 { close_office(admin, day) }
+    edit_plan(admin, maya, plan => { plan.skipped = List.filled_by(40, n => day_of(47 + n)) })
+    expect days_of(admin, maya) == "1 27 31 1 3 7 8 10 14 15"
+  })
+}
+
+test "if a day is closed as someone is given it as their start, just one of the two is saved" {
+  play(() => {
+    admin = signed_in("admin")
+    requests = [
+      admin.new_call(Server.closing.close(march(8))),
+      admin.new_call(Server.hires.add("Maya", "maya@example.com", details_from(8))),
+      admin.new_call(Server.closing.close(march(9))),
+    ]
+
+    simulate(only: [], () => {
+      statuses = tasks.map_index(requests.size, i => requests[i].send().status())
+      expect statuses.sorted() == [200, 200, 400]
+    })
+
+    expect (listed(admin), admin.send(Server.board.list()).size) is ("8 9", 0) | ("9", 1)
+  })
+}
