@@ -86,7 +86,7 @@ pub fn remove_ended(before: State, edit after: State, now: Moment) {
 }
 
 // Rows are kept for good, so a change only looks at those whose stand-in, new hire or buddy it
-// touched.
+// touched. Closing or reopening a day touches every new hire.
 fn keys_at_risk(before: State, after: State) -> List<(Text, Date)> {
   var keys = List<(Text, Date)>()
   for id in people_touched(before, after) {
@@ -102,7 +102,7 @@ fn keys_at_risk(before: State, after: State) -> List<(Text, Date)> {
 
 fn people_touched(before: State, after: State) -> Set<Text> {
   var ids = Set<Text>()
-  _ = after.hires.all_changes(before.hires, (id, _, _) => note(edit ids, id))
+  _ = after.all_hire_changes(before, (id, _, _) => note(edit ids, id))
   _ = after.volunteers.all_changes(before.volunteers, (id, _, _) => note(edit ids, id))
   _ = after.approvals.all_changes(before.approvals, (id, _, _) => note(edit ids, id))
   _ = after.arrangements.all_changes(before.arrangements, (_, _, now) => {

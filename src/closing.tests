@@ -5,14 +5,16 @@ import server/scenarios { TestClient, kill, start, wait }
 import ../share/plan { Plan }
 import ./account { signed_in }
 import ./board
-import ./calendars
+import ./calendars { companions }
 import ./hires { Details }
 import ./main { play }
 import ./picking
 import ./scenes {
-  Actor, add_hire, buddy, close_office, coordinator, day_of, details_from, edit_plan, march,
-  move_start, new_hire, reopen_office, skip_day,
+  Actor, Intake, Staffed, accepting, ask_stand_in, asking, confirm, intake, pair, pause,
+  staffed_office, thursdays, add_hire, buddy, close_office, coordinator, day_of, details_from,
+  edit_plan, march, move_start, new_hire, reopen_office, skip_day,
 }
+import ./notices { mail_after, maya_has_no_buddy }
 import ./people
 
 with scenarios
@@ -167,5 +169,119 @@ test "if a day is closed as someone is given it as their start, just one of the 
     })
 
     expect (listed(admin), admin.send(Server.board.list()).size) is ("8 9", 0) | ("9", 1)
+  })
+}
+
+// ## Buddies, stand-ins and mail
+
+const ann_is_asked = "Ann: You've been asked to be Maya's buddy"
+
+test "a day that nobody has changes no days, and nobody is mailed" {
+  play(() => {
+    Staffed { cy, maya, .. } = staffed_office()
+    before = cy.client.send(Server.board.list())
+    expect mail_after(() => {
+      for day in [12, 37] { close_office(cy.client, day) }
+      reopen_office(cy.client, 12)
+    }).is_empty()
+
+    expect cy.client.send(Server.board.list()) == before
+    expect companions(maya) == "buddy buddy Bo buddy buddy Bo buddy buddy Bo buddy"
+  })
+}
+
+test "a buddy is kept on and asked again each time that the days change, even on a break" {
+  play(() => {
+    Staffed { cy, ann, maya, .. } = staffed_office()
+    pause(ann.client)
+    expect mail_after(() => close_office(cy.client, 15)) == [ann_is_asked]
+    expect companions(maya) == "buddy buddy Bo buddy Bo buddy buddy Bo buddy unconfirmed"
+    expect mail_after(() => close_office(cy.client, 15)).is_empty()
+
+    // Her row is the same after each of these, and only the closed days differ.
+    expect mail_after(() => close_office(cy.client, 16)) == [ann_is_asked]
+    expect mail_after(() => reopen_office(cy.client, 16)) == [ann_is_asked]
+
+    ann.client.send(accepting(ann, maya.id))
+    wait(1m)
+    expect mail_after(() => reopen_office(cy.client, 15)) == [ann_is_asked]
+    expect companions(maya) == "buddy buddy Bo unconfirmed buddy Bo buddy buddy Bo buddy"
+  })
+}
+
+test "a buddy who has yet to answer is asked again, and can't accept the days that she saw" {
+  play(() => {
+    Unpaired { cy, ann, maya, .. } = unpaired()
+    cy.send(asking(cy, maya.id, ann.id))
+    old_answer = accepting(ann, maya.id)
+    wait(1m)
+    expect mail_after(() => close_office(cy, 11)) == [ann_is_asked]
+    expect ann.client.send(old_answer) fails e and e.code == "changed_elsewhere"
+  })
+}
+
+test "a buddy isn't kept on if the extra day overlaps her next new hire" {
+  play(() => {
+    Staffed { cy, ann, maya, .. } = staffed_office()
+    noor = add_hire(cy.client, "Noor", 30)
+    pair(cy.client, noor, ann)
+    wait(1m)
+    expect mail_after(() => close_office(cy.client, 11)) == [ann_is_asked, maya_has_no_buddy]
+    expect cy.client.send(Server.board.list()).map(it => it.status) == [:cannot_accept, :ready]
+    reopen_office(cy.client, 11)
+    expect cy.client.send(Server.board.list()).map(it => it.status) == [:asked, :ready]
+    expect companions(maya) == "? ? ? ? ? ? ? ? ? ?"
+  })
+}
+
+test "if a day is closed as she accepts someone who then overlaps, she has just one of them" {
+  play(() => {
+    Staffed { cy, ann, .. } = staffed_office()
+    noor = add_hire(cy.client, "Noor", 30)
+    cy.client.send(asking(cy.client, noor, ann.id))
+    requests = [
+      cy.client.new_call(Server.closing.close(march(11))),
+      ann.client.new_call(accepting(ann, noor)),
+    ]
+
+    simulate(only: [], () => { _ = tasks.map_index(requests.size, i => requests[i].send()) })
+    expect cy.client.send(Server.board.list()).map(it => it.status) is [:asked, :cannot_accept]
+      | [:cannot_accept, :ready]
+  })
+}
+
+test "a request or a booking for a closed day ends for good, and the others stay" {
+  play(() => {
+    Intake { cy, bo, eve, maya, noor, .. } = intake()
+    for day in [11, 18] { confirm(bo, maya, day) }
+    ask_stand_in(cy.client, eve, noor, 18)
+
+    // With both buddies already kept on, the next change edits no new hire's row.
+    if each(false, true) { close_office(cy.client, 29) }
+    wait(1m)
+    expect mail_after(() => close_office(cy.client, 18)) == [
+      ann_is_asked,
+      "Bo: You're no longer booked to stand in for Maya on Thursday, March 18",
+      "Eve: You're no longer asked to stand in for Noor on Thursday, March 18",
+      "Gus: You've been asked to be Noor's buddy",
+    ]
+
+    reopen_office(cy.client, 18)
+    expect thursdays(maya) == "Bo! Bo Bo"
+    expect eve.client.send(Server.cover.mine()).duties.all(duty => duty.stage is :suggested)
+  })
+}
+
+test "reopening ends a booking for the extra day" {
+  play(() => {
+    Staffed { cy, ann, bo, maya, .. } = staffed_office()
+    for day in [15, 16] { close_office(cy.client, day) }
+    ann.client.send(accepting(ann, maya.id))
+    confirm(bo, maya, 32)
+    wait(1m)
+    expect mail_after(() => reopen_office(cy.client, 16))
+      == [ann_is_asked, "Bo: You're no longer booked to stand in for Maya on Thursday, April 1"]
+    close_office(cy.client, 16)
+    expect companions(maya) == "buddy buddy Bo Bo buddy buddy Bo buddy buddy Bo"
   })
 }

@@ -42,7 +42,7 @@ Notices is jobs.Queue {
 
 // This is part of every change, so no mutation can forget to tell someone.
 pub fn queue(before: State, after: State, edit tx: Tx) {
-  _ = after.hires.all_changes(before.hires, (id, was, now) => {
+  _ = after.all_hire_changes(before, (id, was, now) => {
     previous = was else return true
     was_over = previous.span(before.closed).last < office.today(before, tx.now)
     if now is none and was_over { return true }

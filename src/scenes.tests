@@ -177,7 +177,7 @@ pub fn intake() -> Intake {
 }
 
 pub fn confirm(stand_in: Actor, hire: Actor, day: Int) {
-  stand_in.client.send(Server.cover.confirm(hire.id, march(day)))
+  stand_in.client.send(Server.cover.confirm(hire.id, day_of(day)))
 }
 
 // What a coordinator's screen has for this day now.
