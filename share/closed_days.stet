@@ -1,5 +1,6 @@
 // The days on which the office is closed.
 import time { Date }
+import ./span { Span }
 
 // Dates end with the year 9999. Keeping that year open leaves room for any plan's ten days.
 pub type ClosableDate = Date where it.year < 9999, "Check the year."
@@ -11,4 +12,10 @@ pub fn ClosedDays.has(self, day: Date) -> Bool {
   claim result == @days.any(closed => closed == day)
 
   @days.get(@days.partition_point(closed => closed < day)) is some(found) and found == day
+}
+
+pub fn ClosedDays.within(self, span: Span) -> List<Date> {
+  claim every day: Date { result.has(day) == (@has(day) and span.has(day)) }
+
+  @days.filter(day => span.has(day))
 }

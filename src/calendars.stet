@@ -25,8 +25,16 @@ pub type Company =
 
 pub data Day { date: Date, company: Company }
 
-// `buddy` is none unless one has accepted or is kept on.
-pub data Calendar { today: Date, span: Span, note: Text, buddy: Colleague?, days: List<Day> }
+// `buddy` is none unless one has accepted or is kept on. `closed` has the days within `span` on
+// which the office is closed.
+pub data Calendar {
+  today: Date,
+  span: Span,
+  note: Text,
+  buddy: Colleague?,
+  days: List<Day>,
+  closed: List<Date>,
+}
 
 // Whether the user is a new hire whose tenth day hasn't passed.
 export query is_starting(user: User, db: State, now: Now) -> Bool {
@@ -78,7 +86,8 @@ fn calendar_for(db: State, hire_id: Str, hire: Hire, now: Moment) -> Calendar {
     },
   })
 
-  Calendar { today, span: hire.span(db.closed), note: hire.details.note, buddy, days }
+  span = hire.span(db.closed)
+  Calendar { today, span, note: hire.details.note, buddy, days, closed: db.closed.within(span) }
 }
 
 fn colleague(db: State, id: Str) -> Colleague {
@@ -94,7 +103,8 @@ fn colleague(db: State, id: Str) -> Colleague {
 
 // ## What the claims about a calendar mean
 
-// It has the new hire's ten days, and only names a buddy who has accepted or is kept on.
+// It has the new hire's ten days and the closed days between them, and only names a buddy who has
+// accepted or is kept on.
 spec fn is_calendar_of(db: State, hire_id: Text, hire: Hire, calendar: Calendar) -> Bool {
   has_right_buddy = match buddy_of(hire) {
     some(id) => calendar.buddy is some(shown) and describes(db, id, shown)
@@ -102,8 +112,16 @@ spec fn is_calendar_of(db: State, hire_id: Text, hire: Hire, calendar: Calendar)
   }
 
   has_right_buddy
+    and has_right_closed_days(db, hire, calendar.closed)
     and calendar.days.map(day => day.date) == hire.details.plan.days(db.closed)
     and every day in calendar.days { has_right_company(db, hire_id, hire, day) }
+}
+
+spec fn has_right_closed_days(db: State, hire: Hire, shown: [Date]) -> Bool {
+  plan = hire.details.plan
+  every day: Date {
+    shown.has(day) == (db.closed.has(day) and plan.start <= day and day <= plan.days(db.closed)[9])
+  }
 }
 
 // A booking is always shown, and nothing else is called one. Apart from that, a day that no buddy

@@ -1,8 +1,11 @@
 import test_tabs { css }
 import server/scenarios { TestClient, wait }
 import ./account { signed_in }
+import ./closing { Unpaired, unpaired }
 import ./main { play }
-import ./scenes { Actor, add_hire, asking, buddy, new_hire, pair, pause, take_off, volunteered }
+import ./scenes {
+  Actor, add_hire, asking, buddy, close_office, new_hire, pair, pause, take_off, volunteered,
+}
 
 with scenarios
 
@@ -103,6 +106,40 @@ test "a weekend start gets columns for the weekend, and today is marked" with te
     expect tab.texts(css(".past .when b")) == ["Sat, Mar 6", "Mon, Mar 8"]
     expect tab.texts(css(".office-day[aria-current] .when > *")) == ["Today", "Day 3"]
     expect tab.has_text(css(".welcome"), "We're finding you a buddy")
+  })
+}
+
+// The dates on which a new hire's calendar says "Office closed".
+fn said_closed(hire: Actor) -> List<Text> {
+  tab = hire.client.open_tab("/first-days")
+  dates = tab.texts(css(".closed-day b"))
+  expect tab.count(css(".calendar span", text: "Office closed")) == dates.size
+  dates
+}
+
+test "a calendar says which days are closed, whether or not they were the new hire's"
+    with test_tabs {
+  play(() => {
+    Unpaired { cy, maya, noor, .. } = unpaired()
+    for day in [29, 26] { close_office(cy, day) }
+    expect said_closed(each(maya, noor)) == ["Fri, Mar 26", "Mon, Mar 29"]
+  })
+}
+
+test "a calendar only has the closed days between the first and the tenth" with test_tabs {
+  play(() => {
+    Unpaired { cy, maya, noor, .. } = unpaired()
+    for day in [12, 37] { close_office(cy, day) }
+    expect said_closed(maya) == ["Fri, Mar 12"] and said_closed(noor).is_empty()
+  })
+}
+
+test "a closed Saturday only shows on a calendar that has weekends" with test_tabs {
+  play(() => {
+    admin = signed_in("admin")
+    (maya, noor) = (new_hire(admin, "Maya", 8), new_hire(admin, "Noor", 6))
+    close_office(admin, 13)
+    expect said_closed(maya).is_empty() and said_closed(noor) == ["Sat, Mar 13"]
   })
 }
 

@@ -3,6 +3,8 @@
 li { margin: 0; padding: .65rem .75rem; border-radius: var(--radius); break-inside: avoid }
 .weekday { padding-block: 0; font-size: .8rem; font-weight: 600; color: var(--muted-foreground) }
 .other-day { border: 1px dashed var(--border); font-size: .8rem; color: var(--muted-foreground) }
+.closed-day { display: grid; align-content: start; gap: .45rem; border: 1px solid var(--border); color: var(--muted-foreground) }
+.closed-day b { font-size: .8rem }
 .office-day { display: grid; align-content: start; gap: .45rem; min-height: 6rem; background: var(--primary-wash) }
 .office-day.gap { background: var(--sun-wash) }
 .office-day.booked { background: var(--success-soft) }

@@ -22,6 +22,8 @@ pub view CalendarGrid(calendar: Calendar) {
           today={calendar.today}
           buddy={calendar.buddy?.name else ""}
         />
+      } else if date.weekday() <= @width and calendar.closed.has(date) {
+        <li class="closed-day"><b>{dates.short(date)}</b><span>"Office closed"</span></li>
       } else if date.weekday() <= @width {
         <li class="other-day" aria-hidden="true">{locale.date(date, :month_and_day)}</li>
       }
