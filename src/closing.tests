@@ -1,6 +1,7 @@
 // Closing the office. These begin with the owner's cases.
 import calls { Edit }
 import tasks
+import test_tabs { css }
 import server/scenarios { TestClient, kill, start, wait }
 import ../share/plan { Plan }
 import ./account { signed_in }
@@ -283,5 +284,44 @@ test "reopening ends a booking for the extra day" {
       == [ann_is_asked, "Bo: You're no longer booked to stand in for Maya on Thursday, April 1"]
     close_office(cy.client, 16)
     expect companions(maya) == "buddy buddy Bo Bo buddy buddy Bo buddy buddy Bo"
+  })
+}
+
+// ## Through the page
+
+test "a coordinator goes from the board to the closed days, and closes and reopens some"
+    with test_tabs {
+  play(() => {
+    Unpaired { cy, maya, .. } = unpaired()
+    tab = cy.open_tab("/hires")
+    tab.click("Closed days")
+    expect tab.is_visible("There are no closed days coming up.")
+    for day in ["2028-01-03", "2027-03-29", "2027-03-26", "2027-03-29", "2027-03-08"] {
+      tab.type("Day to close", day)
+      tab.click("Close the office")
+    }
+
+    expect tab.has_text(css("form"), "That's day one for Maya.")
+    expect tab.texts(css("#coming b"))
+      == ["Fri, Mar 26, 2027", "Mon, Mar 29, 2027", "Mon, Jan 3, 2028"]
+    tab.click("Reopen Fri, Mar 26, 2027")
+    expect tab.texts(css("#coming b")) == ["Mon, Mar 29, 2027", "Mon, Jan 3, 2028"]
+
+    tab.visit("/hires/{maya.id}")
+    expect tab.is_visible("Mar 8 – Mar 30, 2027")
+    expect not maya.client.open_tab("/hires/closed-days").screen().contains("Mar 29")
+  })
+}
+
+test "the last year that there is can't be closed" with test_tabs {
+  play(() => {
+    tab = signed_in("admin").open_tab("/hires/closed-days")
+    for day in ["9998-12-31", "9999-01-01"] {
+      tab.type("Day to close", day)
+      tab.click("Close the office")
+    }
+
+    expect tab.has_text(css("form"), "Check the year.")
+    expect tab.texts(css("#coming b")) == ["Thu, Dec 31, 9998"]
   })
 }

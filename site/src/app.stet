@@ -6,6 +6,7 @@ import ./account_screen
 import ./board_screen
 import ./buddies_screen
 import ./buddying_screen
+import ./closed_days_screen
 import ./first_days_screen
 import ./hire_forms
 import ./hire_screen

@@ -25,7 +25,10 @@ view BoardScreen(edit finished: Bool = false) at "/hires" in Shell {
     <hgroup>
       <h1>"New hires"</h1><p>"Nobody should spend their first day next to an empty desk."</p>
     </hgroup>
-    <a class="button primary" href="/hires/new"><Icon name={icons.plus}/>"Add a new hire"</a>
+    <div class="row">
+      <a class="button" href="/hires/closed-days"><Icon name={icons.calendar_off}/>"Closed days"</a>
+      <a class="button primary" href="/hires/new"><Icon name={icons.plus}/>"Add a new hire"</a>
+    </div>
   </header>
   <Totals everyone={@everyone}/>
   <div class="row">
