@@ -1,4 +1,5 @@
 // The days on which the office is closed.
+import json { Json }
 import time { Date }
 import ./span { Span }
 
@@ -6,6 +7,9 @@ import ./span { Span }
 pub type ClosableDate = Date where it.year < 9999, "Check the year."
 
 pub data ClosedDays { days: List<ClosableDate> = [] } where @days.is_sorted()
+
+// A coordinator's page is sent all of them, to preview a plan.
+pub ClosedDays is Json
 
 // Nearly every query asks this about each day of each new hire, so it's a binary search.
 pub fn ClosedDays.has(self, day: Date) -> Bool {

@@ -20,6 +20,9 @@ export query coming(_staff: Staff, db: State, now: Now) -> List<Date> {
   db.closed.days.filter(day => today <= day)
 }
 
+// For previewing a plan. This has the past days too, since a new hire may have started already.
+export query all(_staff: Staff, db: State) -> ClosedDays { db.closed }
+
 export mutation close(_staff: Staff, edit db: State, edit tx: Tx, day: ClosableDate) {
   claim if office.today(old db, old tx.now) returns date {
     succeeds

@@ -68,7 +68,11 @@ export mutation update(
       and result.plan.days(db.closed) != was.details.plan.days(db.closed) {
     db.hires.row(id) is some(now)
       and buddy_of(now)
-        == (if is_to_be_kept_on(old db, id, was, db.closed, result.plan, date) { buddy_of(was) } else { none })
+        == (if is_to_be_kept_on(old db, id, was, db.closed, result.plan, date) {
+          buddy_of(was)
+        } else {
+          none
+        })
   }
 
   var hire = access.hire(db, staff, id)
@@ -85,7 +89,8 @@ export mutation update(
   details
 }
 
-// Saves the closed days. Each buddy whose new hire gets other days is asked again, as after an edit.
+// Saves the closed days. Each buddy whose new hire gets other days is asked again, as after an
+// edit.
 pub fn follow_closed_days(edit db: State, closed: ClosedDays, today: Date) {
   claim db.closed == closed
   claim every id: Text { has_followed(old db, closed, id, db.hires.row(id), today) }
@@ -103,7 +108,13 @@ pub fn follow_closed_days(edit db: State, closed: ClosedDays, today: Date) {
 
 // Only the pairing can change, and only if the ten days do. The buddy is then kept on exactly when
 // the rule allows it.
-pub spec fn has_followed(before: State, closed: ClosedDays, id: Text, row: Hire?, today: Date) -> Bool {
+pub spec fn has_followed(
+  before: State,
+  closed: ClosedDays,
+  id: Text,
+  row: Hire?,
+  today: Date,
+) -> Bool {
   was = before.hires.row(id) else return row is none
   now = row else return false
   plan = was.details.plan
@@ -117,7 +128,14 @@ pub spec fn has_followed(before: State, closed: ClosedDays, id: Text, row: Hire?
 // The buddy agreed to other days, and may have someone else on the new ones. If the old days were
 // over, this is a new request, and they may have left or gone on a break since. The old days
 // come from `hire` and `was_closed`, and the new ones from `plan` and `db`.
-fn asked_again(db: State, hire_id: Str, hire: Hire, was_closed: ClosedDays, plan: Plan, today: Date) -> Pairing {
+fn asked_again(
+  db: State,
+  hire_id: Str,
+  hire: Hire,
+  was_closed: ClosedDays,
+  plan: Plan,
+  today: Date,
+) -> Pairing {
   id = hire.pairing.buddy_id() else return :open
   is_still_theirs = today <= hire.span(was_closed).last and db.approvals.has(id)
   (accepted_days, days) = (hire.accepted_days(was_closed), plan.days(db.closed))
@@ -132,7 +150,14 @@ fn asked_again(db: State, hire_id: Str, hire: Hire, was_closed: ClosedDays, plan
 
 // The old days weren't over, a day that the buddy last accepted is among the new ten, and they're
 // free for those. A buddy only loses their approval by leaving, which releases them.
-spec fn is_to_be_kept_on(db: State, hire_id: Text, was: Hire, was_closed: ClosedDays, plan: Plan, today: Date) -> Bool {
+spec fn is_to_be_kept_on(
+  db: State,
+  hire_id: Text,
+  was: Hire,
+  was_closed: ClosedDays,
+  plan: Plan,
+  today: Date,
+) -> Bool {
   buddy_id = buddy_of(was) else return false
   last_accepted = if was.pairing is :kept_on(_, days) {
     days

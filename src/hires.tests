@@ -5,7 +5,9 @@ import ./calendars
 import ./main { play }
 import ./reset
 import ./roles { Role }
-import ./scenes { add_hire, details_from, move_start, new_hire }
+import ./scenes {
+  add_hire, close_office, reopen_office, skip_day, details_from, move_start, new_hire,
+}
 
 with scenarios
 
@@ -112,6 +114,55 @@ test "a coordinator previews the ten days, skips one and adds another" with test
     tab.click("Mon, Mar 15")
     tab.click("Save")
     expect tab.is_visible("Mar 8 – Mar 23, 2027")
+  })
+}
+
+test "the preview and the calendar of someone who is added later leave out a closed day"
+    with test_tabs {
+  play(() => {
+    (admin, omar) = (signed_in("admin"), joined("Omar"))
+    close_office(admin, 29)
+    tab = admin.open_tab("/hires/new")
+    tab.type("Name", "Omar")
+    tab.type("Email", "omar@example.com")
+    for weekday in ["Mon", "Tue", "Thu"] { tab.click(weekday) }
+    tab.type("Start date", "2027-03-29")
+    expect tab.is_visible("The office is closed on Mon, Mar 29. Choose another start date.")
+    tab.click("Add and find a buddy")
+    expect previewed(tab) == "" and tab.has_text(css("form"), "closed on that start date")
+
+    tab.type("Start date", "2027-03-22")
+    expect previewed(tab) == "22 23 25 30 Apr 1 Apr 5 Apr 6 Apr 8 Apr 12 Apr 13"
+    expect tab.is_disabled("Mon, Mar 29: closed")
+    tab.click("Add and find a buddy")
+    expect omar.open_tab("/")
+        .texts(css(".office-day .when b"))
+        .map(day => Text(day[5..]))
+        .join(" ")
+        .replace("Mar ", "")
+      == "22 23 25 30 Apr 1 Apr 5 Apr 6 Apr 8 Apr 12 Apr 13"
+  })
+}
+
+test "the preview has past closed days and follows new ones, and saves none of them as skipped"
+    with test_tabs {
+  play(() => {
+    admin = signed_in("admin")
+    maya = add_hire(admin, "Maya", 1)
+    skip_day(admin, maya, 18)
+    close_office(admin, 2)
+    wait(24h * 2)
+    tab = admin.open_tab("/hires/{maya}/edit")
+    for day in [11, 18] { close_office(admin, day) }
+    wait(15s)
+    expect previewed(tab) == "1 4 8 9 15 16 22 23 25 29"
+    tab.click("Mon, Mar 15")
+    tab.click("Save")
+    expect admin.send(Server.hires.one(maya)).details.plan.skipped.map(day => day.day) == [18, 15]
+
+    for day in [11, 18] { reopen_office(admin, day) }
+    tab.click("Edit")
+    expect previewed(tab) == "1 4 8 9 11 16 22 23 25 29"
   })
 }
 

@@ -27,6 +27,7 @@ pub type Query =
   | my_calendar
   | calendar_of(Staff, Text)
   | coming_closed_days(Staff)
+  | closed_days(Staff)
   | my_cover
   | gaps_of(Staff, Text)
   | hire(Staff, Text)
@@ -63,6 +64,7 @@ pub fn reason_changes_no_reply(
     :my_calendar => agree(db, other, it => calendars.mine(user, it, now))
     :calendar_of(staff, id) => agree(db, other, it => calendars.of_hire(staff, it, now, id))
     :coming_closed_days(staff) => agree(db, other, it => closing.coming(staff, it, now))
+    :closed_days(staff) => agree(db, other, it => closing.all(staff, it))
     :my_cover => agree(db, other, it => cover.mine(user, it, now))
     :gaps_of(staff, id) => agree(db, other, it => gaps.list(staff, it, now, id))
     :hire(staff, id) => agree(db, other, it => hires.one(staff, it, id))

@@ -2,12 +2,15 @@
 import editing { Draft }
 import router
 import ../../share/closed_days { ClosedDays }
+import ../../src/closing
 import ../../src/hires { Details }
+import ./dates
 import ./form_parts { Field, WeekdayPicker }
 import ./layout { Shell }
 import ./plan_picker { PlanPicker }
 
 view AddHire() at "/hires/new" in Shell {
+  live closed = await Server.closing.all()
   var draft = Draft<Details>.blank()
 
   <title>"Add a new hire"</title>
@@ -25,7 +28,7 @@ view AddHire() at "/hires/new" in Shell {
       router.push("/hires/{id}")
     }
   >
-    <HireFields draft={edit @draft}>
+    <HireFields draft={edit @draft} closed={@closed}>
       <div class="pair">
         <Field label="Name" name="name" required autocomplete="off"/>
         <Field label="Email" name="email" type="email" required autocomplete="off"/>
@@ -40,6 +43,7 @@ view AddHire() at "/hires/new" in Shell {
 
 view EditHire(id: Text) at "/hires/{id}/edit" in Shell {
   live hire = await Server.hires.one(id)
+  live closed = await Server.closing.all()
   var draft = Draft.of(@hire.details)
 
   <title>"Edit {@hire.name}"</title>
@@ -57,7 +61,7 @@ view EditHire(id: Text) at "/hires/{id}/edit" in Shell {
       router.push("/hires/{id}")
     }
   >
-    <HireFields draft={edit @draft}></HireFields>
+    <HireFields draft={edit @draft} closed={@closed}></HireFields>
     <footer>
       <button type="button" on.click={router.push("/hires/{id}")}>"Cancel"</button>
       <button class="primary">"Save"</button>
@@ -65,7 +69,7 @@ view EditHire(id: Text) at "/hires/{id}/edit" in Shell {
   </form>
 }
 
-view HireFields(edit draft: Draft<Details>, children: view()) {
+view HireFields(edit draft: Draft<Details>, closed: ClosedDays, children: view()) {
   <div class="columns">
     <div class="card stack">
       children()
@@ -85,10 +89,12 @@ view HireFields(edit draft: Draft<Details>, children: view()) {
     </div>
     <div class="card stack">
       <h2>"Their first ten office days"</h2>
-      if @draft.plan.value() is some(plan) {
-        <PlanPicker plan={plan} closed={ClosedDays {}} on.change={@draft.plan.set(value)}/>
+      if @draft.plan.start.value() is some(start) and closed.has(start) {
+        <p class="alert warning">"The office is closed on {dates.short(start)}. Choose another start date."</p>
+      } else if @draft.plan.value() is some(plan) {
+        <PlanPicker plan={plan} closed={closed} on.change={@draft.plan.set(value)}/>
         <small class="muted">
-          "Click a day to skip it, as for a public holiday, or to add it."
+          "Click a day to skip it, or to add it. Closed days are left out for everyone."
         </small>
       } else {
         <p class="empty">"Choose a start date and office days to see them here."</p>

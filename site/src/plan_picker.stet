@@ -1,4 +1,5 @@
-// A calendar of a plan's first ten days, on which a click skips a day or adds one.
+// A calendar of a plan's first ten days, on which a click skips a day or adds one. A closed day
+// can't be clicked, so whatever was entered for it is still there if it's reopened.
 import locale
 import time { Date }
 import ../../share/closed_days { ClosedDays }
@@ -14,18 +15,19 @@ pub view PlanPicker(plan: Plan, closed: ClosedDays, on.change: Plan) {
       <small class="muted" aria-hidden="true">{weekday.short_name}</small>
     }
     for day in dates.whole_weeks(plan.span(closed)) key day.day_number() {
-      position = @days.find(day)
+      (position, is_closed) = (@days.find(day), closed.has(day))
       <button
         type="button"
         class="plain"
         class.day-one={day == plan.start}
-        aria-label={dates.short(day)}
+        aria-label={if is_closed { "{dates.short(day)}: closed" } else { dates.short(day) }}
         aria-pressed={position is not none}
-        disabled={day <= plan.start}
+        disabled={day <= plan.start or is_closed}
         on.click={if toggled(plan, day, closed) is some(changed) { on.change(changed) }}
       >
         <span>{locale.date(day, :month_and_day)}</span>
         if position is some(index) { <b>"Day {index + 1}"</b> }
+        if is_closed { <b>"Closed"</b> }
       </button>
     }
   </div>
