@@ -9,6 +9,7 @@ import ../share/weekdays { Weekday, Weekdays }
 import ./account { signed_in }
 import ./board { GapCounts, Status }
 import ./calendars { companions }
+import ./closing
 import ./cover { Stage }
 import ./gaps { Slot }
 import ./hires { Details }
@@ -28,7 +29,7 @@ type Day = Int where 0 <= it <= 27
 type Length = Int where 1 <= it <= 9
 type LaterDay = Int where 1 <= it <= 9  // an index into the ten days
 
-// An index into a volunteer's list of days, or into the coordinator's list of a new hire's gaps.
+// An index into a volunteer's list of days, a new hire's gaps or the coming closed days.
 type Pick = Int where 0 <= it <= 2
 
 type Step =
@@ -37,6 +38,8 @@ type Step =
   | take_off(Who, first: Day, length: Length)
   | plan_start(Who, start: Day, weekdays: Weekdays)
   | skip_day(Who, LaterDay)
+  | close(Day)
+  | reopen(Pick)
   | ask(hire: Who, buddy: Who)
   | accept(hire: Who)
   | decline(hire: Who)
@@ -174,6 +177,43 @@ test "the server agrees with the model as the days change again and again" with 
   ]))
 }
 
+test "the server agrees with the model as the office closes and reopens" with scenarios {
+  play(
+    () => compare_after_each(
+      booking_opening + [
+        :close(0),
+        :close(1),
+        :close(5),
+        :close(1),
+        :accept(:di),
+        :plan_start(:bo, 5, [:monday]),
+        :reopen(0),
+        :accept(:ed),
+        // Cy then has Ed, and Bo from the day after Ed's tenth.
+        :plan_start(:bo, 12, [:monday, :tuesday]),
+        :ask(:bo, :cy),
+        :accept(:bo),
+        :skip_day(:di, 3),
+        :close(3),
+        :close(14),
+        :reopen(0),
+        :wait_a_while,
+        :close(4),
+        :close(6),
+        :plan_start(:ed, 4, [:saturday, :sunday]),
+        :reopen(1),
+      ]
+    )
+  )
+}
+
+// Closing is only two of the many kinds of step, so this begins with some days closed.
+test "the server agrees with the model once days are closed" (closed: [Day; 3], steps: Steps)
+    with scenarios {
+  set_time_limit(5m)
+  play(() => compare_after_each(booking_opening + closed.map(day => Step.close(day)) + steps))
+}
+
 fn compare_after_each(steps: [Step]) {
   admin = signed_in("admin")
   var office = Office { admin, actors: Who.all.map(who => buddy(admin, who.name, usual_days)) }
@@ -185,6 +225,7 @@ fn compare_after_each(steps: [Step]) {
 }
 
 fn compare(office: Office, model: Model) {
+  expect office.admin.send(Server.closing.coming()) == model.coming_closed().map(day => date(day))
   for who in Who.all {
     actor = office.actor(who)
     duties = actor.client.send(Server.cover.mine()).duties
@@ -195,6 +236,10 @@ fn compare(office: Office, model: Model) {
     ranked = office.admin.send(Server.picking.candidates(actor.id))
     expect ranked.map(it => it.name) == model.ranking(who).map(it => Text(it.name))
     expect companions(actor) == model.days(who).map(day => model.company(who, day)).join(" ")
+    (calendar, days) = (actor.client.send(Server.calendars.mine()), model.days(who))
+    expect calendar.days.map(day => day.date) == days.map(day => date(day))
+    expect calendar.closed
+      == model.closed.filter(day => days[0] < day < days[9]).sorted().map(day => date(day))
     row = office.admin.send(Server.board.one(actor.id))
     expect (row.status, row.gaps) == (model.status(who), model.gap_counts(who))
     listed = office.admin.send(Server.gaps.list(actor.id))
@@ -225,10 +270,11 @@ fn date(day: Int) -> Date { march(1).plus_days(day) else never }
 
 // ## The model
 
+// `planned` has a year of their plan's days, and `days` the first ten of those that are open.
 // `accepted` has the days that the buddy last accepted. One who has some and is asked is kept on.
 data Hire {
+  planned: List<Int>,
   days: List<Int>,
-  weekdays: List<Weekday>,
   buddy: Who? = none,
   accepted: List<Int> = [],
   is_asked: Bool = false,
@@ -248,11 +294,18 @@ data Person {
 // A request or a booking.
 data Promise { hire: Who, day: Int, stand_in: Who, is_booked: Bool }
 
-data Model { people: List<Person>, promises: List<Promise> = [], today: Int = 0 }
+data Model {
+  people: List<Person>,
+  promises: List<Promise> = [],
+  closed: List<Int> = [],
+  today: Int = 0,
+}
 
 fn Model.hire(self, who: Who) -> Hire? { @people[Int(who)].hire }
 fn Model.days(self, hire: Who) -> List<Int> { @hire(hire)?.days else [] }
 fn Model.is_current(self, hire: Who) -> Bool { @days(hire).any(day => day >= @today) }
+
+fn Model.coming_closed(self) -> List<Int> { @closed.filter(day => day >= @today).sorted() }
 
 fn Model.is_in(self, who: Who, day: Int) -> Bool {
   person = @people[Int(who)]
@@ -411,15 +464,24 @@ fn Model.take_step(edit self, step: Step) -> Bool {
       @people[Int(who)].days_off += List.filled_by(length, n => first + n)
     }
     :plan_start(who, start, weekdays) => {
-      weeks = List.filled_by(70, n => start + n)
-      days = weeks.filter(day => day == start or weekdays.has(Weekday.all[day % 7]))[..10].list()
-      return @change_days(who, days, weekdays)
+      if @closed.has(start) { return false }
+      year = List.filled_by(365, n => start + n)
+      return @change_days(
+        who,
+        year.filter(day => day == start or weekdays.has(Weekday.all[day % 7])),
+      )
     }
     :skip_day(who, index) => {
-      Hire { days, weekdays, .. } = @hire(who) else return false
-      next_week = List.filled_by(7, n => days[9] + 1 + n)
-      tenth = next_week.filter(day => weekdays.has(Weekday.all[day % 7]))[0]
-      return @change_days(who, days.filter(day => day != days[index]) + [tenth], weekdays)
+      Hire { planned, days, .. } = @hire(who) else return false
+      return @change_days(who, planned.filter(day => day != days[index]))
+    }
+    :close(day) => {
+      if day < @today or Who.all.any(who => @days(who).first() == day) { return false }
+      if not @closed.has(day) { @set_closed(@closed + [day]) }
+    }
+    :reopen(pick) => {
+      day = @coming_closed().get(pick) else return false
+      @set_closed(@closed.filter(other => other != day))
     }
     :ask(hire, who) => {
       if not @is_current(hire) or not @available(hire).has(who) { return false }
@@ -475,9 +537,17 @@ fn Model.take_step(edit self, step: Step) -> Bool {
   true
 }
 
-fn Model.change_days(edit self, who: Who, days: [Int], weekdays: [Weekday]) -> Bool {
-  was = @hire(who) else Hire { days: [], weekdays }
-  var hire = Hire { ..was, days, weekdays }
+fn Model.set_closed(edit self, take closed: List<Int>) {
+  @closed = closed
+  for who in Who.all {
+    if @hire(who) is some(hire) { expect @change_days(who, hire.planned) }
+  }
+}
+
+fn Model.change_days(edit self, who: Who, planned: [Int]) -> Bool {
+  days = planned.filter(day => not @closed.has(day))[..10].list()
+  was = @hire(who) else Hire { planned, days: [] }
+  var hire = Hire { ..was, planned, days }
   if days != was.days {
     if days[9] < @today { return false }
     if not @is_current(who) {
@@ -531,6 +601,10 @@ fn Office.send(edit self, step: Step) -> Bool {
       plan.skipped.push(@admin.send(Server.calendars.of_hire(@actor(who).id)).days[index].date)
       @plan_start(who, plan)
     }
+    :close(day) => @admin.send(Server.closing.close(date(day)))
+    :reopen(pick) => @admin.send(
+      Server.closing.reopen(@admin.send(Server.closing.coming()).get(pick) else return false)
+    )
     :ask(hire, who) => @ask(@actor(hire).id, @actor(who).id)
     :accept(hire) | :decline(hire) => {
       id = @actor(hire).id

@@ -143,6 +143,34 @@ def check_skipping_a_day(admin, booked, hire_id, chosen, days):
         assert [day["company"] == "unconfirmed" for day in shown] == [False] * 9 + [True]
 
 
+def check_closing(admin):
+    """Closes every day of the next three years that nobody starts on, and reopens half of them."""
+    rows = admin.call("board/list")
+    starts = {row["start"] for row in rows}
+    closed = [str(date) for date in dates_from(2, 1100) if str(date) not in starts]
+    for day in rng.sample(closed, len(closed)):
+        admin.call("closing/close", day=day)
+    for day in closed[::2]:
+        admin.call("closing/reopen", day=day)
+    closed = closed[1::2]
+    assert admin.call("closing/coming") == closed
+
+    spans = {}
+    for row in rows:
+        plan = admin.call("hires/one", id=row["id"])["details"]["plan"]
+        left_out = {*closed, *plan.get("skipped", [])}
+        planned = on_weekdays(dates_from(2, 1100), plan["weekdays"])
+        days = [plan["start"]] + [d for d in planned if d > plan["start"] and d not in left_out][:9]
+        calendar = admin.call("calendars/of_hire", id=row["id"])
+        assert [day["date"] for day in calendar["days"]] == days
+        assert calendar["closed"] == [day for day in closed if days[0] < day < days[-1]]
+        if buddy := calendar.get("buddy"):
+            others = spans.setdefault(buddy["name"], [])
+            assert not any(first <= days[-1] and days[0] <= last for first, last in others)
+            others.append((days[0], days[-1]))
+    assert spans
+
+
 def best_time(client, export, **arguments):
     seconds = min(timeit.repeat(lambda: client.call(export, **arguments), number=1, repeat=15))
     print(f"{export} took {seconds:.4f} s")
@@ -187,6 +215,8 @@ def run_office(log):
     check_bookings(admin, booked)
     for pair in pairs[::2]:
         check_skipping_a_day(admin, booked, *pair)
+    check_speed(admin, chosen, hire_id)
+    check_closing(admin)
     check_speed(admin, chosen, hire_id)
 
 
