@@ -4,6 +4,7 @@ button {
   border-radius: 8px; font-size: clamp(.65rem, 2.6vw, .8rem); text-align: center; color: var(--muted-foreground);
 }
 button:enabled:hover { box-shadow: inset 0 0 0 1px var(--primary) }
-button:disabled:not(.day-one) { opacity: .45 }
+button:disabled:not(.day-one, .closed) { opacity: .45 }
 button[aria-pressed=true] { background: var(--primary-wash); color: var(--primary-text) }
+button.closed { background: var(--muted) }
 button.day-one { background: var(--sun); color: var(--on-sun) }

@@ -20,6 +20,7 @@ pub view PlanPicker(plan: Plan, closed: ClosedDays, on.change: Plan) {
         type="button"
         class="plain"
         class.day-one={day == plan.start}
+        class.closed={is_closed}
         aria-label={if is_closed { "{dates.short(day)}: closed" } else { dates.short(day) }}
         aria-pressed={position is not none}
         disabled={day <= plan.start or is_closed}
