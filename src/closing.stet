@@ -17,7 +17,7 @@ export query coming(_staff: Staff, db: State, now: Now) -> List<Date> {
   }
 
   today = office.today(db, now)
-  db.closed.days.filter(day => today <= day)
+  db.closed.days[db.closed.days.partition_point(day => day < today)..]
 }
 
 // For previewing a plan. This has the past days too, since a new hire may have started already.

@@ -3,7 +3,6 @@ import calls { Edit }
 import tasks
 import test_tabs { css }
 import server/scenarios { TestClient, kill, start, wait }
-import ../share/plan { Plan }
 import ./account { signed_in }
 import ./board
 import ./calendars { companions }

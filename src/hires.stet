@@ -11,7 +11,7 @@ import ./names
 import ./office
 import ./people
 import ./roster
-import ./saved_facts { is_free }
+import ./saved_facts { is_available, is_free }
 import ./state { buddy_of, Hire, Pairing, State }
 
 pub type Details = state.Details
@@ -92,37 +92,74 @@ export mutation update(
 // Saves the closed days. Each buddy whose new hire gets other days is asked again, as after an
 // edit.
 pub fn follow_closed_days(edit db: State, closed: ClosedDays, today: Date) {
-  claim db.closed == closed
-  claim every id: Text { has_followed(old db, closed, id, db.hires.row(id), today) }
+  claim identical(db, State { ..old db, closed, hires: db.hires })
+  claim every id: Text {
+    has_followed(State { ..old db, closed }, (old db).closed, id, db.hires.row(id), today)
+  }
+
+  // It keeps the rules about buddies. Their proofs can't follow the loop, so they need it said.
+  claim every id: Text {
+    state.stays_apart(old db, db, id, (old db).hires.row(id), db.hires.row(id))
+  }
+
+  claim if (old db).has_no_overlap() { db.has_no_overlap() }
+  claim every id: Text {
+    every user_id: Text {
+      state.is_agreed(old db, db, user_id, (old db).hires.row(id), db.hires.row(id))
+    }
+  }
+
+  claim every id: Text {
+    every now: Moment {
+      if office.today(db, now) returns date and date == today {
+        state.may_be_asked(old db, db, (old db).hires.row(id), db.hires.row(id), now)
+      }
+    }
+  }
 
   was_closed = replace(edit db.closed, closed)
   unasked = copy db
   for row in unasked.hires.all() {
-    (id, hire) = (row.key(), row.value())
-    if hire.days(closed) != hire.days(was_closed) {
-      pairing = asked_again(unasked, id, hire, was_closed, hire.details.plan, today)
-      db.hires.put(id, Hire { ..hire, pairing })
+    invariant every id: Text {
+      if _rest.rows_left().has(id) {
+        db.hires.row(id) == unasked.hires.row(id)
+      } else {
+        has_followed(unasked, was_closed, id, db.hires.row(id), today)
+      }
     }
+
+    hire = followed(unasked, was_closed, row.key(), row.value(), today)
+    if hire != row.value() { db.hires.put(row.key(), hire) }
   }
 }
 
-// Only the pairing can change, and only if the ten days do. The buddy is then kept on exactly when
-// the rule allows it.
-pub spec fn has_followed(
-  before: State,
-  closed: ClosedDays,
-  id: Text,
-  row: Hire?,
-  today: Date,
-) -> Bool {
-  was = before.hires.row(id) else return row is none
+fn followed(db: State, was_closed: ClosedDays, id: Text, hire: Hire, today: Date) -> Hire {
+  claim if db.hires.row(id) == hire { has_followed(db, was_closed, id, result, today) }
+
+  if hire.days(db.closed) == hire.days(was_closed) { return hire }
+  Hire { ..hire, pairing: asked_again(db, id, hire, was_closed, hire.details.plan, today) }
+}
+
+// `db` has the new closed days, and the old rows. Only the pairing can change, and only if the ten
+// days do. The buddy is then kept on exactly when the rule allows it, and otherwise asked again if
+// they may be.
+spec fn has_followed(db: State, was_closed: ClosedDays, id: Text, row: Hire?, today: Date) -> Bool {
+  opaque
+  was = db.hires.row(id) else return row is none
   now = row else return false
   plan = was.details.plan
-  if plan.days(closed) == plan.days(before.closed) { return now == was }
-  is_kept_on = is_to_be_kept_on(State { ..before, closed }, id, was, before.closed, plan, today)
-  now == Hire { ..was, pairing: now.pairing }
-    and now.pairing is not :accepted(_)
-    and buddy_of(now) == (if is_kept_on { buddy_of(was) } else { none })
+  if plan.days(db.closed) == plan.days(was_closed) { return now == was }
+  buddy_id = was.pairing.buddy_id() else return now == was
+  was_current = today <= plan.days(was_closed)[9] and db.approvals.row(buddy_id) is not none
+  pairing: Pairing = if is_to_be_kept_on(db, id, was, was_closed, plan, today) {
+    :kept_on(buddy_id, was.accepted_days(was_closed))
+  } else if was_current or is_available(db, buddy_id, id) {
+    :asked(buddy_id)
+  } else {
+    :open
+  }
+
+  now == Hire { ..was, pairing }
 }
 
 // The buddy agreed to other days, and may have someone else on the new ones. If the old days were

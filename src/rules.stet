@@ -118,15 +118,8 @@ pub State is saved_state.Stored {
     kept_open = checks.keeps_rule("nobody starts on a day that the office is closed", starts_open)
     proved require kept_open
 
-    no_overlap = after.all_hire_changes(before, (id, was, now) => {
-      hire = now else return true
-      buddy_id = hire.pairing.committed_id() else return true
-      is_unchanged = was is some(previous)
-        and previous.pairing == hire.pairing
-        and previous.span(before.closed) == hire.span(after.closed)
-      is_unchanged or after.clash(buddy_id, id, hire.span(after.closed)) is none
-    })
-
+    no_overlap =
+      after.all_hire_changes(before, (id, was, now) => stays_apart(before, after, id, was, now))
     kept_no_overlap =
       checks.keeps_rule("nobody has two new hires whose first ten days overlap", no_overlap)
     proved require kept_no_overlap
@@ -188,7 +181,7 @@ spec fn State.has_ten_open_days(self) -> Bool {
 
 // Of any two new hires with the same buddy, one has had their tenth day before the other starts.
 // This doesn't use `clash`, `span` or `overlaps`, so a mistake in one of those can't change it too.
-spec fn State.has_no_overlap(self) -> Bool {
+pub spec fn State.has_no_overlap(self) -> Bool {
   every id: Text {
     every other_id: Text {
       if id != other_id
@@ -296,6 +289,16 @@ fn State.starts_closed(self, row: Hire?) -> Bool {
 
 fn is_own_buddy(id: Str, row: Hire?) -> Bool { row is some(hire) and hire.pairing.buddy_id() == id }
 
+// Whether the new hire's buddy and stretch of days are as they were, or else that buddy is free.
+pub fn stays_apart(before: State, after: State, id: Text, was: Hire?, now: Hire?) -> Bool {
+  hire = now else return true
+  buddy_id = hire.pairing.committed_id() else return true
+  is_unchanged = was is some(previous)
+    and previous.pairing == hire.pairing
+    and previous.span(before.closed) == hire.span(after.closed)
+  is_unchanged or after.clash(buddy_id, id, hire.span(after.closed)) is none
+}
+
 // Whether the row is as it was, or else the user is the chosen buddy and has said yes or no.
 fn is_just_an_answer(user_id: Str, was: Hire?, now: Hire?) -> Bool {
   previous = was else return false
@@ -315,7 +318,7 @@ fn marks_only_own_no(user_id: Str, was: Hire?, now: Hire?) -> Bool {
 }
 
 // A break doesn't end what a buddy already has, so until that's over they may be asked again.
-fn may_be_asked(before: State, after: State, was: Hire?, now: Hire?, moment: Moment) -> Bool {
+pub fn may_be_asked(before: State, after: State, was: Hire?, now: Hire?, moment: Moment) -> Bool {
   hire = now else return true
   buddy_id = hire.pairing.asked_id() else return true
   if was is some(previous) and previous.pairing.buddy_id() == buddy_id {
@@ -334,7 +337,7 @@ fn may_be_asked(before: State, after: State, was: Hire?, now: Hire?, moment: Mom
 
 // Whether the new hire's buddy, if they now have one, has agreed to the days that are saved as
 // accepted.
-fn is_agreed(before: State, after: State, user_id: Str, was: Hire?, now: Hire?) -> Bool {
+pub fn is_agreed(before: State, after: State, user_id: Str, was: Hire?, now: Hire?) -> Bool {
   hire = now else return true
   buddy_id = hire.pairing.committed_id() else return true
   previous = was else return false

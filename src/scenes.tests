@@ -2,7 +2,6 @@
 import calls { Edit, ExportCall, Seen }
 import time { Date }
 import server/scenarios { TestClient, anonymous, checkpoint, wait }
-import ../share/closed_days { ClosableDate }
 import ../share/plan { Plan }
 import ../share/weekdays { Weekdays }
 import ./account { joined, mailed_code, signed_in }

@@ -51,7 +51,11 @@ view ClosedDay(day: Date) {
 
   <li>
     <div><b>{@label}</b></div>
-    <button class="small ghost" aria-label="Reopen {@label}" on.click={await Server.closing.reopen(day)}>
+    <button
+      class="small ghost"
+      aria-label="Reopen {@label}"
+      on.click={await Server.closing.reopen(day)}
+    >
       "Reopen"
     </button>
   </li>

@@ -90,7 +90,9 @@ view HireFields(edit draft: Draft<Details>, closed: ClosedDays, children: view()
     <div class="card stack">
       <h2>"Their first ten office days"</h2>
       if @draft.plan.start.value() is some(start) and closed.has(start) {
-        <p class="alert warning">"The office is closed on {dates.short(start)}. Choose another start date."</p>
+        <p class="alert warning">
+          "The office is closed on {dates.short(start)}. Choose another start date."
+        </p>
       } else if @draft.plan.value() is some(plan) {
         <PlanPicker plan={plan} closed={closed} on.change={@draft.plan.set(value)}/>
         <small class="muted">
