@@ -23,3 +23,15 @@ pub fn ClosedDays.within(self, span: Span) -> List<Date> {
 
   @days.filter(day => span.has(day))
 }
+
+pub fn ClosedDays.adding(self, day: ClosableDate) -> ClosedDays {
+  claim every other: Date { result.has(other) == (other == day or @has(other)) }
+
+  ClosedDays { days: (@days + [day]).sorted() }
+}
+
+pub fn ClosedDays.without(self, day: Date) -> ClosedDays {
+  claim every other: Date { result.has(other) == (other != day and @has(other)) }
+
+  ClosedDays { days: @days.filter(other => other != day) }
+}

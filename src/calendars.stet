@@ -86,8 +86,11 @@ fn calendar_for(db: State, hire_id: Str, hire: Hire, now: Moment) -> Calendar {
     },
   })
 
+  prove every day in days { has_right_company(db, hire_id, hire, day) }
   span = hire.span(db.closed)
-  Calendar { today, span, note: hire.details.note, buddy, days, closed: db.closed.within(span) }
+  closed = db.closed.within(span)
+  prove has_right_closed_days(db, hire, closed)
+  Calendar { today, span, note: hire.details.note, buddy, days, closed }
 }
 
 fn colleague(db: State, id: Str) -> Colleague {
@@ -118,6 +121,7 @@ spec fn is_calendar_of(db: State, hire_id: Text, hire: Hire, calendar: Calendar)
 }
 
 spec fn has_right_closed_days(db: State, hire: Hire, shown: [Date]) -> Bool {
+  opaque
   plan = hire.details.plan
   every day: Date {
     shown.has(day) == (db.closed.has(day) and plan.start <= day and day <= plan.days(db.closed)[9])

@@ -35,6 +35,10 @@ export mutation close(_staff: Staff, edit db: State, edit tx: Tx, day: ClosableD
     }
   }
 
+  claim if succeeds and office.today(old db, old tx.now) returns date {
+    hires.have_followed(old db, db, date)
+  }
+
   // Closing a day twice changes nothing.
   claim if (old db).closed.has(day) { identical(db, old db) }
 
@@ -43,7 +47,7 @@ export mutation close(_staff: Staff, edit db: State, edit tx: Tx, day: ClosableD
   check_nobody_starts(db, day)
   if db.closed.has(day) { return }
 
-  hires.follow_closed_days(edit db, ClosedDays { days: (db.closed.days + [day]).sorted() }, today)
+  hires.follow_closed_days(edit db, db.closed.adding(day), today)
 }
 
 export mutation reopen(_staff: Staff, edit db: State, edit tx: Tx, day: Date) {
@@ -54,14 +58,17 @@ export mutation reopen(_staff: Staff, edit db: State, edit tx: Tx, day: Date) {
     }
   }
 
+  claim if succeeds and office.today(old db, old tx.now) returns date {
+    hires.have_followed(old db, db, date)
+  }
+
   claim if not (old db).closed.has(day) { identical(db, old db) }
 
   today = office.today(db, tx.now)
   cover.check_not_past(day, today)
   if not db.closed.has(day) { return }
 
-  days = db.closed.days.filter(other => other != day)
-  hires.follow_closed_days(edit db, ClosedDays { days }, today)
+  hires.follow_closed_days(edit db, db.closed.without(day), today)
 }
 
 fn check_nobody_starts(db: State, day: Date) {

@@ -93,9 +93,7 @@ export mutation update(
 // edit.
 pub fn follow_closed_days(edit db: State, closed: ClosedDays, today: Date) {
   claim identical(db, State { ..old db, closed, hires: db.hires })
-  claim every id: Text {
-    has_followed(State { ..old db, closed }, (old db).closed, id, db.hires.row(id), today)
-  }
+  claim have_followed(old db, db, today)
 
   // It keeps the rules about buddies. Their proofs can't follow the loop, so they need it said.
   claim every id: Text {
@@ -138,6 +136,13 @@ fn followed(db: State, was_closed: ClosedDays, id: Text, hire: Hire, today: Date
 
   if hire.days(db.closed) == hire.days(was_closed) { return hire }
   Hire { ..hire, pairing: asked_again(db, id, hire, was_closed, hire.details.plan, today) }
+}
+
+pub spec fn have_followed(before: State, after: State, today: Date) -> Bool {
+  unasked = State { ..before, closed: after.closed }
+  every id: Text {
+    has_followed(unasked, before.closed, id, after.hires.row(id), today)
+  }
 }
 
 // `db` has the new closed days, and the old rows. Only the pairing can change, and only if the ten
