@@ -40,7 +40,7 @@ Most proofs run from the saved rows to the server's reply.
 
 The proofs trust Stet's store, and say nothing about a call that panics, as on a missing contact. That no contact or buddy goes missing isn't proved, but is checked before each change is saved. So are the other rules in src/rules.stet, and no change may skip their proof. Rows that another release saved aren't proved: the server checks them for overlaps, double bookings, closed start dates, missing rows and someone who is their own buddy, and won't start if it finds one.
 
-Nothing about the page or the mail is proved. The tests use the page as each kind of person, and cover races, lost replies, late mail, crashes and dates that have passed. src/notices.tests checks who hears that a buddy has dropped out, and that a new hire gets the same words whatever the cause. src/cover_news.tests does the same for stand-ins, and src/closing.tests for closed days. src/names.tests starts on src/earlier_data, which an earlier release saved. src/access.tests tries each route as the wrong person, and looks for leaks. src/model.tests compares the server with a plain model over generated steps, and test/large_office.py does that for 300 rankings and calendars from the built server, with a stand-in booked for each gap and then hundreds of days closed, and fails if a query is much slower than the board.
+Nothing about the page or the mail is proved. The tests use the page as each kind of person, and cover races, lost replies, late mail, crashes and dates that have passed. src/notices.tests checks who hears that a buddy has dropped out, and that a new hire gets the same words whatever the cause. src/cover_news.tests does the same for stand-ins, and src/closing.tests for closed days. src/names.tests starts on src/earlier_data, which an earlier release saved. src/access.tests tries each route as the wrong person, and looks for leaks. src/model.tests compares the server with a plain model over generated steps, and test/large_office.py does that for 300 rankings and calendars from the built server, with a stand-in booked for each gap and then about a hundred days closed, and fails if a query is much slower than the board.
 
 ## Reading the code
 - src/state.stet has the saved data, src/rules.stet the rules for changing it, and src/access.stet who may see it.

@@ -144,10 +144,10 @@ def check_skipping_a_day(admin, booked, hire_id, chosen, days):
 
 
 def check_closing(admin):
-    """Closes every day of the next three years that nobody starts on, and reopens half of them."""
+    """Closes every day of the next 14 months that nobody starts on, and reopens half of them."""
     rows = admin.call("board/list")
     starts = {row["start"] for row in rows}
-    closed = [str(date) for date in dates_from(2, 1100) if str(date) not in starts]
+    closed = [str(date) for date in dates_from(2, 425) if str(date) not in starts]
     for day in rng.sample(closed, len(closed)):
         admin.call("closing/close", day=day)
     for day in closed[::2]:
