@@ -12,35 +12,59 @@ NOTES.md has the rules.
     stet prove --thorough
     stet test --thorough --scripts    # the scripts need Chromium and Python 3
 
-Most proofs run from the saved rows to the server's reply.
+The proofs are about what the server saves and what it replies. **The page, the mail, signing in, the wording of refusals and what today's date is are only tested,** for every rule below. NOTES.md explains *available*, *kept on*, *gap* and *can cover*.
 
+### Days
 | Proved | Only tested |
 |-|-|
 | A volunteer counts as in on exactly their usual days, apart from their time off and any days before their own start | |
-| Every plan gives its earliest ten office days, in order, beginning with the start date and leaving out closed days | That the plan which a coordinator enters is the one that's saved, and the form's preview |
-| In the saved rows, every new hire has ten office days, and the office is open on all of them | The message that refuses a closed start date |
-| A day can be closed exactly if it's today or later and nobody starts on it, and reopened exactly if it's today or later. Neither changes another day or anyone's plan, and doing either twice changes nothing. Coordinators are sent exactly the coming closed days, in order | That a refusal names everyone who starts then, and that the year 9999 is refused |
+| Days off and passes are saved as they're entered, unless they're refused. Changing office days loses neither | That office days and reasons are saved as they're entered, and which entries are refused |
+| A plan gives its earliest ten office days, in order, beginning with the start date and leaving out closed days | That the plan which a coordinator enters is the one that's saved |
+| Every new hire has ten office days, and the office is open on all of them | |
+| A day can be closed exactly if it's today or later and nobody starts on it. It can be reopened exactly if it's today or later. Doing either twice changes nothing | That no day in the year 9999 can be closed |
+| Closing or reopening changes no other closed day, and no plan as it was entered. It can still cost a new hire their buddy, as below | |
+| Coordinators are sent exactly the coming closed days, in order | |
+
+### Buddies
+| Proved | Only tested |
+|-|-|
 | A ranking has every available volunteer once, and nobody else. Nobody absent on day one is above somebody present, and shared days decide next. Each row has the right name and days, and says truly whether they're free | How ties are broken, and the rest of each row |
-| In the saved rows, no buddy, accepted or kept on, ever has two new hires whose first ten days overlap, and nobody is their own buddy | |
-| A buddy who was asked can accept exactly when they've seen the current days, are free, and the tenth day hasn't passed. Only an available volunteer gets a new request, whether from the ranking or by new days for a new hire who had finished | What today's date is, and that asking, declining and releasing go through |
-| Nobody becomes a buddy unless they were asked and accepted. When a coordinator changes the days, by an edit or by closing or reopening one, an approved buddy is kept on exactly if the old days weren't over, a day that they last accepted is left, and they're free | Refusing a coordinator's choice from a screen that's out of date |
-| Only someone who said no or stepped down is marked "Declined" in a ranking, and saying no leaves that mark | That asking them again removes it |
-| No name is saved with a line break or another control character, unless that very name was already there | Which characters those are, the message that refuses them, and that mail shows a saved one as a space |
-| A calendar has the new hire's ten days and the closed days between them, and only names a buddy who has accepted or is kept on. A day shows its booked stand-in, if it has one. Otherwise a day that no buddy has accepted promises nobody, and the others show the buddy if they're in. A gap suggests someone who can cover it whenever somebody can, and that's whoever was asked, if anyone was | The order of the turns, how many new hires each volunteer has so far, and who is preferred |
-| In the saved rows, nobody is ever booked for two new hires on one day. A calendar calls a stand-in confirmed only if they themselves confirmed that day for that new hire, and are in the office on it | |
-| A volunteer can only confirm, or be asked for, a gap that's today or later, that they can cover, and on which they aren't booked for anyone else. Neither replaces a booking, and only a coordinator can ask. Withdrawing and taking back are only for today or later, and withdrawing also passes | That only the suggested stand-in can confirm, that each of these goes through when it should, and refusing a screen that's out of date |
-| A saved request or booking is shown for just as long as NOTES.md says that it lasts, and the tidying after each change removes none before then. So a pass or a break ends no booking | That the tidying finds every one that has ended, so that none comes back when the cause is undone |
-| A coordinator is shown each coming gap and booking. For an unbooked gap they're offered everyone who could be asked, and nobody else | The names and the status in each row |
-| A volunteer is told each coming day on which a calendar names them as the stand-in, and truly whether they're booked, asked or suggested. They're only suggested for a gap that they can cover | That they aren't also told a day for which someone else was preferred, and the list's order |
+| No buddy, accepted or kept on, has two new hires whose first ten days overlap. Nobody is their own buddy | |
+| Only an available volunteer gets a new request. Nobody becomes a buddy unless they were asked and accepted | That asking, declining and releasing go through, and are refused from a screen that's out of date |
+| A buddy who was asked can accept exactly if they've seen the current days, are free, and the tenth day hasn't passed | |
+| When an edit, a closing or a reopening changes the ten days, an approved buddy is kept on exactly if the old days weren't over, a day that they last accepted is left, and they're free for the new days | |
+| Only someone who said no or stepped down is marked "Declined", and saying no leaves that mark | That asking them again removes it |
 | A buddy is sent all of their requests and nobody else's, with the right days, and no email address before they accept | The rest of each request |
-| The board has every new hire. Until day one, one whose buddy has accepted is ready if the buddy will be there, and flagged if not. One whose buddy is kept on is waiting for an answer, and a row warns exactly if a buddy who has yet to answer will be away then. Each row truly counts its coming gaps, those that are booked and those with nobody | Its totals, and its other statuses and columns, including the count of days that says whether day one has passed |
-| Office days, time off and passes are saved as they're entered, unless they're refused. Changing office days loses no time off | Which entries are refused |
-| Only you can change your schedule, and a member can't change the address that others see. Only a coordinator or an admin can edit new hires, close or reopen the office, ask a buddy or approve a volunteer | Signing in, and that only coordinators and admins can read rankings, the board, the list of closed days, and other people's calendars and schedules |
-| Adding time off saves its reason in no other table, and only its owner's list of time off can look inside a saved one. Only the exports in src/time_off.stet can call that list, and never from inside a change. A reason makes no difference to a query's reply or refusal to anyone else. That last covers the queries in src/privacy.stet, which today are all that take the State | That a reason makes no difference to the People list, or to a mutation's reply. That none of those exports reads the list by hand first, and saves from it afterward. That time off which changes none of a new hire's days changes nothing that they're sent |
+| The board has every new hire. Until day one, it says "Ready" exactly if a buddy has accepted and will be there, and warns if the chosen buddy will be away then. A kept-on buddy shows as waiting for an answer | Whether day one has passed, and the board's totals, other statuses and other columns |
 
-The proofs trust Stet's store, and say nothing about a call that panics, as on a missing contact. That no contact or buddy goes missing isn't proved, but is checked before each change is saved. So are the other rules in src/rules.stet, and no change may skip their proof. Rows that another release saved aren't proved: the server checks them for overlaps, double bookings, closed start dates, missing rows and someone who is their own buddy, and won't start if it finds one.
+### Calendars and stand-ins
+| Proved | Only tested |
+|-|-|
+| A calendar has the new hire's ten days and the closed days between them. It only names a buddy who has accepted or is kept on, and shows them on just the days that they've accepted and are in | Which weeks it draws, and the date in its heading |
+| A gap shows whoever is booked, or else whoever was asked, or else someone who can cover it, if anyone can. A day that no buddy has accepted promises nobody, unless someone is booked | Who is suggested, when several people can cover a gap |
+| Nobody is booked for two new hires on one day. A calendar calls a stand-in confirmed only if they themselves confirmed that day for that new hire, and are in the office on it | |
+| A volunteer can only confirm, or be asked for, a gap that's today or later, that they can cover, and on which they aren't booked for anyone else. Neither replaces a booking | That only the suggested stand-in can confirm. That confirming and asking go through, and are refused from a screen that's out of date |
+| Withdrawing and taking back are only for today or later, and withdrawing also passes on the day | That they go through |
+| A saved request or booking is shown for just as long as NOTES.md says that it lasts, and the automatic clean-up removes none early | That nothing else removes one, so that a pass or a break ends no booking. That one which has ended never comes back |
+| A coordinator's list for a new hire has each coming gap and booking. For an unbooked gap it offers exactly those who could be asked | That the list opens, and the name and status in each row |
+| A volunteer is told each coming day on which a calendar names them as the stand-in, and truly whether they're booked, asked or suggested. They're only suggested for a gap that they can cover | That they aren't also told a day for which someone else is suggested, and the list's order |
+| Each row on the board truly counts its coming gaps, those that are booked and those with nobody | |
 
-Nothing about the page or the mail is proved. The tests use the page as each kind of person, and cover races, lost replies, late mail, crashes and dates that have passed. src/notices.tests checks who hears that a buddy has dropped out, and that a new hire gets the same words whatever the cause. src/cover_news.tests does the same for stand-ins, and src/closing.tests for closed days. src/names.tests starts on src/earlier_data, which an earlier release saved. src/access.tests tries each route as the wrong person, and looks for leaks. src/model.tests compares the server with a plain model over generated steps, and test/large_office.py does that for 300 rankings and calendars from the built server, with a stand-in booked for each gap and then about a hundred days closed, and fails if a query is much slower than the board.
+### Access and privacy
+| Proved | Only tested |
+|-|-|
+| Only you can change your schedule, and a member can't change the address that others see | |
+| Only a coordinator or an admin can edit new hires, close or reopen the office, ask a buddy or a stand-in, or approve a volunteer | That only they can take back someone else's booking, or read rankings, the board, the list of closed days, and other people's calendars and schedules |
+| Only your own list of time off can read your reasons, and adding one saves it in no other table. A reason makes no difference to what anyone else is sent when they open a screen | The same for the People list, and for the reply when someone saves. That no code in src/time_off.stet reads your list and then saves from it. That time off on other days changes nothing that a new hire is sent |
+| No name is saved with a line break or another control character, unless that very name was already there | Which characters those are |
+
+### What the proofs leave out
+- They trust Stet's store, and say nothing about a call that panics, as it would if a contact or a buddy went missing. That none does is checked before each change is saved.
+- They don't cover data that another release saved. The server checks that for overlaps, double bookings, closed start dates, missing rows and someone who is their own buddy, and won't start if it finds one.
+- The proof that a reason makes no difference covers the queries listed in src/privacy.stet. Today that's every query that takes the State, and a new one has to be added by hand.
+
+### The tests
+The tests use the page as each kind of person, and cover races, lost replies, late mail, crashes and dates that have passed. src/notices.tests checks who hears that a buddy has dropped out, and that a new hire gets the same words whatever the cause. src/cover_news.tests does the same for stand-ins, and src/closing.tests for closed days. src/names.tests starts on src/earlier_data, which an earlier release saved. src/access.tests tries each route as the wrong person, and looks for leaks. src/model.tests compares the server with a plain model over generated steps, and test/large_office.py does that for 300 rankings and calendars from the built server, with a stand-in booked for each gap and then about a hundred days closed, and fails if a query is much slower than the board.
 
 ## Reading the code
 - src/state.stet has the saved data, src/rules.stet the rules for changing it, and src/access.stet who may see it.
