@@ -1,0 +1,92 @@
+// Inviting someone, or adding a new hire, at an address that's already somebody's.
+import test_tabs { css }
+import server/scenarios { anonymous, checkpoint, wait }
+import ./account { mailed_code, signed_in }
+import ./board
+import ./calendars { companions }
+import ./hires
+import ./main { play }
+import ./people
+import ./reset
+import ./scenes { Staffed, add_hire, confirm, details_from, staffed_office }
+
+with scenarios
+
+test "a mistaken address is refused on both forms, and its owner keeps her place and her link"
+    with test_tabs {
+  play(() => {
+    Staffed { cy, .. } = staffed_office()
+    invited = checkpoint()
+    _ = add_hire(cy.client, "Noor", 30)
+    first_code = mailed_code("noor", invited)
+
+    (tab, since) = (cy.client.open_tab("/people"), checkpoint())
+    tab.type("Their name", "Omar")
+    tab.type("Their email", "noor@example.com")
+    tab.click("Invite")
+    expect tab.has_text(css("form"), "That address is Noor's.")
+
+    tab.visit("/hires/new")
+    tab.type("Name", "Omar")
+    tab.type("Email", "NOOR@example.com")
+    tab.type("Start date", "2027-04-05")
+    tab.click("Mon")
+    tab.click("Add and find a buddy")
+    expect tab.has_text(css("form"), "That address is Noor's.")
+
+    wait(1m)
+    expect since.outgoing_calls("MAIL").is_empty()
+    expect cy.client.send(Server.board.list()).map(row => row.name) == ["Maya", "Noor"]
+    anonymous().send(Server.reset.set_password(first_code, "a-password"))
+    expect signed_in("noor").send(Server.account.my_name()) == "Noor"
+  })
+}
+
+test "someone is only invited again with their own name and role, in any capitals" with test_tabs {
+  play(() => {
+    (admin, email) = (signed_in("admin"), "dee@example.com")
+    admin.send(Server.people.invite("Dee", email, :coordinator))
+    wait(1m)
+    (tab, since) = (admin.open_tab("/people"), checkpoint())
+    step = each("another name", "another role", "other capitals", "Invite again")
+    match step {
+      "another name" => expect admin.send(Server.people.invite("Omar", email, :coordinator)) fails e
+        and e.message.contains("That address is Dee's.")
+      "another role" => expect admin.send(Server.people.invite("Dee", email, :member)) fails e
+        and e.message.contains("Dee's role is coordinator.")
+      "other capitals" => admin.send(Server.people.invite("dee", email, :coordinator))
+      else => for target in ["Change {email}", "Invite again"] { tab.click(target) }
+    }
+
+    wait(1m)
+    expect since.outgoing_calls("MAIL").size == if step.starts_with("another") { 0 } else { 1 }
+    row = admin.send(Server.people.list()).first_where(it => it.email == email)
+    expect row?.name == "Dee" and row?.role == :coordinator
+  })
+}
+
+test "a volunteer isn't made a new hire under another name, and keeps his booking" {
+  play(() => {
+    Staffed { cy, bo, maya, .. } = staffed_office()
+    confirm(bo, maya, 11)
+    april_5 = details_from(36)
+    expect cy.client.send(Server.hires.add("Bo Lin", "bo@example.com", april_5)) fails e
+      and e.message.contains("That address is Bo's.")
+    expect companions(maya) == "buddy buddy Bo! buddy buddy Bo buddy buddy Bo buddy"
+  })
+}
+
+test "someone who was invited is only added as a new hire under their own name" {
+  play(() => {
+    Staffed { cy, .. } = staffed_office()
+    cy.client.send(Server.people.invite("Gil", "gil@example.com", :member))
+    wait(1m)
+    since = checkpoint()
+    expect cy.client.send(Server.hires.add("Pia", "gil@example.com", details_from(8))) fails e
+      and e.message.contains("That address is Gil's.")
+    id = add_hire(cy.client, "Gil", 8)
+    wait(1m)
+    expect since.outgoing_calls("MAIL gil@example.com").size == 1
+    expect cy.client.send(Server.hires.one(id)).name == "Gil"
+  })
+}
