@@ -1,4 +1,5 @@
 // Inviting someone, or adding a new hire, at an address that's already somebody's.
+import tasks
 import test_tabs { css }
 import server/scenarios { anonymous, checkpoint, wait }
 import ./account { mailed_code, signed_in }
@@ -8,6 +9,7 @@ import ./hires
 import ./main { play }
 import ./people
 import ./reset
+import ./roles { Role }
 import ./scenes { Staffed, add_hire, confirm, details_from, staffed_office }
 
 with scenarios
@@ -88,5 +90,82 @@ test "someone who was invited is only added as a new hire under their own name" 
     wait(1m)
     expect since.outgoing_calls("MAIL gil@example.com").size == 1
     expect cy.client.send(Server.hires.one(id)).name == "Gil"
+  })
+}
+
+type Standing = invited | joined | disabled
+
+// Each owner's address is tried on both forms, by a coordinator and by an admin, with every role.
+test "whoever has an address keeps their name and role, and nobody else is put there" {
+  set_time_limit(5m)
+  play(() => {
+    (admin, (cy, _)) = (signed_in("admin"), people.invited("cy", :coordinator))
+    (role, standing, since) = (each(Role.all), each(Standing.all), checkpoint())
+    admin.send(Server.people.invite("Zoë Li", "zoe@example.com", role))
+    code = mailed_code("zoe", since)
+    if standing is not :invited {
+      anonymous().send(Server.reset.set_password(code, "a-password"))
+    }
+
+    if standing is :disabled {
+      admin.send(Server.people.set_disabled(people.id_of(admin, "zoe"), true))
+    }
+
+    wait(1m)
+    (everyone, quiet) = (admin.send(Server.people.list()), checkpoint())
+    for (staff, roles) in [(cy, Role.all[..1]), (admin, Role.all[..])] {
+      for (email, owner) in [("ZOE@Example.com", "Zoë Li"), ("admin@example.com", "Admin")] {
+        for name in ["Omar", "Zoë", "Zoe Li"] {
+          refusal: Text = "That address is {owner}'s."
+          expect staff.send(Server.hires.add(name, email, details_from(8))) fails e
+            and e.message.starts_with(refusal)
+          for offered in roles {
+            expect staff.send(Server.people.invite(name, email, offered)) fails e
+              and e.message.starts_with(refusal)
+          }
+        }
+      }
+
+      for other in roles.filter(it => it != role) {
+        expect staff.send(Server.people.invite("Zoë Li", "zoe@example.com", other)) fails e
+          and e.kind is :invalid
+      }
+    }
+
+    wait(1m)
+    expect quiet.outgoing_calls("MAIL").is_empty() and admin.send(Server.board.list()).is_empty()
+    expect admin.send(Server.people.list()) == everyone
+
+    // The same name, as someone else might type it.
+    name = each("ZOË LI", " zoe\u{308}  li ")
+    if standing is :invited {
+      admin.send(Server.people.invite(name, "zoe@example.com", role))
+    }
+
+    if standing is not :disabled {
+      id = cy.send(Server.hires.add(name, "zoe@example.com", details_from(8)))
+      expect id == people.id_of(admin, "zoe")
+    }
+
+    expect admin.send(Server.people.list()) == everyone
+  })
+}
+
+test "if two people are invited at one address at once, it's the first one's" {
+  play(() => {
+    admin = signed_in("admin")
+    requests = [
+      admin.new_call(Server.people.invite("Dee", "a@example.com", :coordinator)),
+      admin.new_call(Server.people.invite("Gil", "a@example.com", :member)),
+      admin.new_call(Server.hires.add("Pia", "a@example.com", details_from(8))),
+    ]
+
+    simulate(only: [], () => {
+      statuses = tasks.map_index(requests.size, i => requests[i].send().status())
+      expect statuses.sorted() == [200, 400, 400]
+      row = admin.send(Server.people.list()).first_where(it => it.email == "a@example.com")
+      expect row?.name == ["Dee", "Gil", "Pia"][statuses.find(200) else never]
+      expect (row?.role == :coordinator) == (statuses[0] == 200)
+    })
   })
 }

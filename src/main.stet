@@ -10,6 +10,7 @@ import server/compression
 import server/config
 import server/earlier_pages
 import server/http
+import server/members
 import server/private_rows
 import server/saved_state
 import ./access
@@ -32,6 +33,9 @@ claim before time_off.list inside saved_state.Database.read { true }
 
 // Nor can code make a reason of its own, to compare with someone's.
 claim never uses private_rows.Private.new except [time_off.add]
+
+// A role is only set by an admin who asks for just that, or by someone's first invitation.
+claim never uses members.set_role except [people.set_role, people.Invitation.save]
 
 fn main() {
   system.private_file_modes()  // so that this machine's other users can't read what it saves

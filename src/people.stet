@@ -72,6 +72,9 @@ data Invitation { name: UserName, email: Text, role: Role }
 
 Invitation is backend.Change {
   fn save(self, staff: Staff, edit db: State, edit tx: Tx) {
+    // Only a newcomer is given a role.
+    claim before members.set_role(_, given_id, _, _, _) { (old db).contacts.row(given_id) is none }
+
     if @role is not :member { roles.check_at_least(staff.role, :admin) }
     id = send_invitation(staff, edit db, edit tx, @name, @email)
     members.set_role(edit tx, id, @role.rank(), members.as_staff(staff), database)

@@ -24,6 +24,13 @@ pub State is saved_state.Stored {
     kept_names = tx.keeps_rule("only a coordinator can set someone else's name", may_name)
     proved require kept_names
 
+    own_name = contacts.all_changes(before.contacts, (id, was, now) => {
+      id == tx.user_id or was is none or now is none or was?.name == now?.name
+    })
+
+    kept_own_name = tx.keeps_rule("only you can change your name", own_name)
+    proved require kept_own_name
+
     // This isn't an invariant, since an earlier release may have saved any name.
     are_plain = contacts.all_new_values(
       before.contacts,

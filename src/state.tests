@@ -42,19 +42,22 @@ fn is_allowed_on(before: State, user_id: Str, role: Int, make_edit: fn(edit Stat
 const coordinator = Role.coordinator.rank()
 
 test "only a coordinator can set someone else's name" {
+  zed = Contact { name: "Zed", email: "zed@example.com" }
+  expect is_allowed("zed", current => current.contacts.put("zed", zed))
+  expect not is_allowed("bo", current => current.contacts.put("zed", zed))
+  expect is_allowed("bo", coordinator, current => current.contacts.put("zed", zed))
+}
+
+test "only you can change your name" {
   ann = Contact { name: "Ann", email: "ann@example.com" }
   expect is_allowed("ann", current => current.contacts.put("ann", ann))
-  expect not is_allowed("bo", current => current.contacts.put("ann", ann))
-  expect is_allowed("bo", coordinator, current => current.contacts.put("ann", ann))
+  expect not is_allowed("bo", each(Role.all).rank(), current => current.contacts.put("ann", ann))
 }
 
 test "a new name has no line break or control character" {
   renamed = Contact { name: "Ann\nLee", email: "ann@example.com" }
-  expect not is_allowed(
-    "bo",
-    coordinator,
-    current => current.contacts.put(each("ann", "zed"), renamed),
-  )
+  id = each("ann", "zed")
+  expect not is_allowed(id, coordinator, current => current.contacts.put(id, renamed))
 }
 
 test "a member can change only the name in their contact" {
