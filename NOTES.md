@@ -20,6 +20,7 @@
 14. A calendar calls a stand-in confirmed only if they themselves confirmed that day for that new hire, and are in the office on it.
 15. Every new hire has ten office days, and the office is open on all of them.
 16. Only a coordinator or an admin can close or reopen the office.
+17. Inviting someone, or adding a new hire, never changes the name or the role of anyone who already has an account or an invitation.
 
 A *gap* is one of a new hire's ten days that their buddy has accepted and is away on. A volunteer *can cover* it if they're available, are in that day, haven't passed on it, and aren't the new hire.
 
@@ -52,6 +53,7 @@ A *gap* is one of a new hire's ten days that their buddy has accepted and is awa
 - While a buddy is kept on, the calendar names them. The days that they accepted show them or a stand-in, and the others say that they have yet to confirm. The board says "Waiting for an answer", and their row in the ranking says "Kept on". In all else they count as having accepted the whole new stretch, and declining is stepping down.
 - If a buddy's schedule changes, they stay the buddy. The board warns if one who has accepted will miss day one.
 - Someone who has already started can be added, and buddies can be asked, answer or be released, until the tenth day has passed.
+- If an address has an account or an invitation, inviting someone or adding a new hire there under another name is refused, with the name of its owner. Capitals and spacing make no difference, but accents do. Inviting someone again with another role is refused too. A refusal changes nothing, and mails nobody.
 - Adding a new hire who hasn't used their invitation sends a new one, unless they were invited as a coordinator or an admin. Only an admin can send that again.
 - A buddy sees a new hire's email address only after accepting, which includes while they're kept on.
 - Wherever a name is entered, it's refused if it has a control character (Unicode's Cc, which has tabs and line breaks), U+2028 or U+2029. A name that was saved with one stays as it is, even on "Invite again", and mail shows each such character as a space.

@@ -6,6 +6,8 @@ A buddy picker for hybrid offices, written in Stet. Volunteers enter their offic
 
 That needs Node 22.15 or later. Open http://127.0.0.1:8081 and sign in. As the admin you can coordinate, and make others coordinators under People. Volunteers create their own accounts, and you approve them under Volunteers. With no mail settings, codes and invitations are printed in the terminal. Admins can demote or disable each other.
 
+If you invite someone or add a new hire at an address that's already somebody else's, it's refused, and you're told whose it is. That goes by the name, so two people with the same name can't be told apart in this way.
+
 NOTES.md has the rules.
 
 ## What's proved and what's tested

@@ -23,7 +23,7 @@ test "a new hire is invited by mail, and can't be added twice" {
 test "someone who has already joined keeps their account and their name" {
   play(() => {
     (admin, _) = (signed_in("admin"), joined("Maya"))
-    id = admin.send(Server.hires.add("Mia", "maya@example.com", details_from(8)))
+    id = admin.send(Server.hires.add("maya", "maya@example.com", details_from(8)))
     expect id == people.id_of(admin, "Maya") and admin.send(Server.hires.one(id)).name == "Maya"
   })
 }

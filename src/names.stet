@@ -1,5 +1,6 @@
 // A name goes into other people's mail, where a line break would let it pass for our own words.
 import calls
+import unicode
 
 // A control character, or the line or paragraph separator.
 fn is_control(char: Char) -> Bool {
@@ -26,3 +27,8 @@ pub fn on_one_line(name: Str) -> Text {
 
   line
 }
+
+// Capitals make no difference, and nor does spacing, which the page doesn't show.
+pub fn are_same(one: Str, other: Str) -> Bool { key_of(one) == key_of(other) }
+
+fn key_of(name: Str) -> Text { unicode.name_key(on_one_line(name).words().list().join(" ")) }

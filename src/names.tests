@@ -77,6 +77,14 @@ test "a saved name with a line break still opens, and mail shows a space" {
   })
 }
 
+test "someone with such a name is known by it as it's shown" {
+  play_on_earlier_data(() => {
+    admin = signed_in("admin")
+    admin.send(Server.people.invite("Maya Lee", "maya@example.com", :member))
+    expect admin.send(Server.hires.one(people.id_of(admin, "maya"))).name == "Maya\nLee"
+  })
+}
+
 test "someone with such a name can be invited again, and can correct it" with test_tabs {
   play_on_earlier_data(() => {
     (office, since) = (signed_in("admin").open_tab("/people"), checkpoint())

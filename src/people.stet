@@ -76,18 +76,18 @@ Invitation is backend.Change {
     claim before members.set_role(_, given_id, _, _, _) { (old db).contacts.row(given_id) is none }
 
     if @role is not :member { roles.check_at_least(staff.role, :admin) }
-    id = send_invitation(staff, edit db, edit tx, @name, @email)
-    members.set_role(edit tx, id, @role.rank(), members.as_staff(staff), database)
+    if owner_of(db, tx, @email, @name) is some(member) {
+      if member.role != @role.rank() {
+        (name, role) = (db.contact(member.id).name, roles.with_rank(member.role).name)
+        fail calls.invalid("{name}'s role is {role}. An invitation can't change that.")
+      }
+
+      invite_again(staff, edit tx, member)
+    } else {
+      id = invite_newcomer(staff, edit db, edit tx, @name, @email)
+      members.set_role(edit tx, id, @role.rank(), members.as_staff(staff), database)
+    }
   }
-}
-
-fn send_invitation(staff: Staff, edit db: State, edit tx: Tx, name: UserName, email: Str) -> Text {
-  member = password_reset.invite(edit tx, email, members.as_staff(staff), database)
-
-  // "Invite again" sends the saved name back, and nobody has entered that.
-  if db.contacts.get(member.id)?.name != name { names.check_entered(name) }
-  db.contacts.put(member.id, Contact { name, email: member.name })
-  member.id
 }
 
 // Returns the id of the account that has this address. Someone who has yet to use their invitation
@@ -99,15 +99,43 @@ pub fn find_or_invite(
   name: UserName,
   email: Str,
 ) -> Text {
-  if tx.members.by_name(email) is some(member) {
-    if member.disabled {
-      fail calls.invalid("That account is disabled. Enable it under People first.", field: "email")
-    }
-
-    if not member.invited or not may_change(staff, member) { return member.id }
+  member =
+    owner_of(db, tx, email, name) else return invite_newcomer(staff, edit db, edit tx, name, email)
+  if member.disabled {
+    fail calls.invalid("That account is disabled. Enable it under People first.", field: "email")
   }
 
-  send_invitation(staff, edit db, edit tx, name, email)
+  if member.invited and may_change(staff, member) { invite_again(staff, edit tx, member) }
+  member.id
+}
+
+// Returns whoever has an account or an invitation at this address, and fails unless they have this
+// name.
+fn owner_of(db: State, tx: Tx, email: Str, name: Str) -> members.Member? {
+  member = try tx.members.by_name(email)
+  saved_name = db.contact(member.id).name
+
+  // "Invite again" sends the saved name back, and nobody has entered that.
+  if name != saved_name { names.check_entered(name) }
+  if not names.are_same(name, saved_name) {
+    fail calls.invalid(
+      "That address is {saved_name}'s. Check the address and the name.",
+      field: "email",
+    )
+  }
+
+  member
+}
+
+fn invite_newcomer(staff: Staff, edit db: State, edit tx: Tx, name: UserName, email: Str) -> Text {
+  member = password_reset.invite(edit tx, email, members.as_staff(staff), database)
+  names.check_entered(name)
+  db.contacts.insert(member.id, Contact { name, email: member.name })
+  member.id
+}
+
+fn invite_again(staff: Staff, edit tx: Tx, member: members.Member) {
+  _ = password_reset.invite(edit tx, member.name, members.as_staff(staff), database)
 }
 
 // Removes someone who hasn't accepted, which ends their link and frees their address.
