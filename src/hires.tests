@@ -6,7 +6,8 @@ import ./main { play }
 import ./reset
 import ./roles { Role }
 import ./scenes {
-  add_hire, close_office, reopen_office, skip_day, details_from, move_start, new_hire,
+  add_hire, close_office, reopen_office, skip_day, details_from, edit_plan, march, move_start,
+  new_hire,
 }
 
 with scenarios
@@ -163,6 +164,39 @@ test "the preview has past closed days and follows new ones, and saves none of t
     for day in [11, 18] { reopen_office(admin, day) }
     tab.click("Edit")
     expect previewed(tab) == "1 4 8 9 11 16 22 23 25 29"
+  })
+}
+
+test "a day after the tenth can't be clicked, so nothing is saved unseen" with test_tabs {
+  play(() => {
+    admin = signed_in("admin")
+    maya = add_hire(admin, "Maya", 8)
+    tab = admin.open_tab("/hires/{maya}/edit")
+    expect tab.is_disabled("Tue, Mar 30") and tab.is_disabled("Sat, Apr 3")
+    tab.click("Mon, Mar 29")
+    expect previewed(tab) == "8 9 11 15 16 18 22 23 25 30"
+    tab.click("Tue, Mar 30")
+    expect previewed(tab) == "8 9 11 15 16 18 22 23 25 Apr 1" and tab.is_enabled("Thu, Apr 1")
+    tab.click("Wed, Mar 31")
+    expect previewed(tab) == "8 9 11 15 16 18 22 23 25 31" and tab.is_disabled("Thu, Apr 1")
+    tab.click("Cancel")
+
+    for day in [25, 29] { close_office(admin, day) }
+    tab.click("Edit")
+    expect previewed(tab) == "8 9 11 15 16 18 22 23 30 Apr 1"
+  })
+}
+
+test "days after the tenth that were skipped or added stay as they were entered" with test_tabs {
+  play(() => {
+    admin = signed_in("admin")
+    maya = add_hire(admin, "Maya", 8)
+    edit_plan(admin, maya, plan => { (plan.skipped, plan.added) = ([march(30)], [march(31)]) })
+    tab = admin.open_tab("/hires/{maya}/edit")
+    tab.click("Wed, Mar 10")
+    tab.click("Save")
+    plan = admin.send(Server.hires.one(maya)).details.plan
+    expect plan.skipped == [march(30)] and plan.added == [march(31), march(10)]
   })
 }
 
