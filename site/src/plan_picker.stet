@@ -36,6 +36,17 @@ pub view PlanPicker(plan: Plan, closed: ClosedDays, on.change: Plan) {
 
 // This is none if the plan has no room for another exception.
 fn toggled(plan: Plan, day: Date, closed: ClosedDays) -> Plan? {
+  // Nothing is saved unseen.
+  claim if result is some(changed) { changed.days(closed) != plan.days(closed) }
+
+  // What was entered for any other day stays.
+  claim every other: Date {
+    if result is some(changed) and other != day {
+      changed.skipped.has(other) == plan.skipped.has(other)
+        and changed.added.has(other) == plan.added.has(other)
+    }
+  }
+
   var skipped = plan.skipped.filter(other => other != day)
   var added = plan.added.filter(other => other != day)
   usual = Plan { ..plan, skipped, added }
