@@ -21,6 +21,7 @@
 15. Every new hire has ten office days, and the office is open on all of them.
 16. Only a coordinator or an admin can close or reopen the office.
 17. Inviting someone, or adding a new hire, never changes the name or the role of anyone who already has an account or an invitation.
+18. Every click that changes a plan in the preview changes the ten days that it shows.
 
 A *gap* is one of a new hire's ten days that their buddy has accepted and is away on. A volunteer *can cover* it if they're available, are in that day, haven't passed on it, and aren't the new hire.
 
@@ -42,7 +43,7 @@ A *gap* is one of a new hire's ten days that their buddy has accepted and is awa
 - A new hire may guess at time off, as when a buddy is in on one Monday and away on the next. Only the reason is secret.
 - The start date is always the first of the ten office days, whatever its weekday.
 - A new hire sees "away" both for time off and for a day that their buddy doesn't usually come in.
-- A coordinator can skip or add single days, up to 40 of each.
+- A coordinator can skip or add single days, up to 40 of each. In the preview, a day after the tenth is dimmed and can't be clicked. If it was skipped or added earlier, it stays as it was entered.
 - A volunteer is available once they're approved, unless they're on a break. Only those who are available are ranked, or are suggested or asked as stand-ins. A break doesn't end the new hires, the requests to be a buddy or the bookings that they already have.
 - A volunteer who is a new hire too counts as away until their own start date.
 - A tie in the ranking goes to whoever is free, then to whoever has accepted fewer new hires, and then by name.

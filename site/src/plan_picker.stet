@@ -4,17 +4,19 @@ import locale
 import time { Date }
 import ../../share/closed_days { ClosedDays }
 import ../../share/plan { Exceptions, Plan }
+import ../../share/span { Span }
 import ../../share/weekdays { Weekday }
 import ./dates
 
 pub view PlanPicker(plan: Plan, closed: ClosedDays, on.change: Plan) {
   live days = plan.days(closed)
+  live span = plan.span(closed)
 
   <div class="plan-picker" role="group" aria-label="The first ten office days">
     for weekday in Weekday.all {
       <small class="muted" aria-hidden="true">{weekday.short_name}</small>
     }
-    for day in dates.whole_weeks(plan.span(closed)) key day.day_number() {
+    for day in dates.whole_weeks(@span) key day.day_number() {
       (position, is_closed) = (@days.find(day), closed.has(day))
       <button
         type="button"
@@ -23,7 +25,7 @@ pub view PlanPicker(plan: Plan, closed: ClosedDays, on.change: Plan) {
         class.closed={is_closed}
         aria-label={if is_closed { "{dates.short(day)}: closed" } else { dates.short(day) }}
         aria-pressed={position is not none}
-        disabled={day <= plan.start or is_closed}
+        disabled={not is_clickable(day, @span, closed)}
         on.click={if toggled(plan, day, closed) is some(changed) { on.change(changed) }}
       >
         <span>{locale.date(day, :month_and_day)}</span>
@@ -34,7 +36,12 @@ pub view PlanPicker(plan: Plan, closed: ClosedDays, on.change: Plan) {
   </div>
 }
 
-// This is none if the plan has no room for another exception.
+// Skipping or adding any other day wouldn't change the ten.
+fn is_clickable(day: Date, span: Span, closed: ClosedDays) -> Bool {
+  span.first < day and day <= span.last and not closed.has(day)
+}
+
+// This is none if the day can't be clicked, or the plan has no room for another exception.
 fn toggled(plan: Plan, day: Date, closed: ClosedDays) -> Plan? {
   // Nothing is saved unseen.
   claim if result is some(changed) { changed.days(closed) != plan.days(closed) }
@@ -47,6 +54,7 @@ fn toggled(plan: Plan, day: Date, closed: ClosedDays) -> Plan? {
     }
   }
 
+  if not is_clickable(day, plan.span(closed), closed) { return none }
   var skipped = plan.skipped.filter(other => other != day)
   var added = plan.added.filter(other => other != day)
   usual = Plan { ..plan, skipped, added }
