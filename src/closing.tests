@@ -1,7 +1,7 @@
 // Closing the office. These begin with the owner's cases.
 import calls { Edit }
 import tasks
-import test_tabs { css }
+import test_tabs { BrowserTab, css }
 import server/scenarios { TestClient, kill, start, wait }
 import ./account { signed_in }
 import ./board
@@ -14,7 +14,7 @@ import ./scenes {
   staffed_office, thursdays, add_hire, buddy, close_office, coordinator, day_of, details_from,
   edit_plan, march, move_start, new_hire, reopen_office, skip_day,
 }
-import ./notices { mail_after, maya_has_no_buddy }
+import ./notices { mail_after, maya_has_no_buddy, told_of_new_days }
 import ./people
 
 with scenarios
@@ -322,5 +322,66 @@ test "the last year that there is can't be closed" with test_tabs {
 
     expect tab.has_text(css("form"), "Check the year.")
     expect tab.texts(css("#coming b")) == ["Thu, Dec 31, 9998"]
+  })
+}
+
+// ## When closing costs a new hire their buddy
+
+// Ann has also accepted Noor, who starts the day after Maya's tenth.
+pub fn back_to_back() -> Staffed {
+  staffed = staffed_office()
+  pair(staffed.cy.client, add_hire(staffed.cy.client, "Noor", 30), staffed.ann)
+  wait(1m)  // for the mail about that
+  staffed
+}
+
+fn go_to_close(staff: Actor, day: Int) -> BrowserTab {
+  tab = staff.client.open_tab("/hires/closed-days")
+  tab.type("Day to close", "{march(day)}")
+  tab.click("Close the office")
+  tab
+}
+
+test "a coordinator is told who would lose their buddy, and cancels, and then goes on"
+    with test_tabs {
+  play(() => {
+    Staffed { cy, di, ann, maya, .. } = back_to_back()
+    closer = each("di", "cy")
+    tab = go_to_close(if closer == "di" { di } else { cy }, 11)
+    expect tab.has_text(css("dialog"), "Maya would lose their buddy.")
+    expect not tab.has_text(css("dialog"), "Noor")
+    expect mail_after(() => tab.click("Cancel")).is_empty() and listed(cy.client) == ""
+    expect cy.client.send(Server.board.one(maya.id)).pairing == :accepted(ann.id)
+
+    sent = mail_after(() => for step in ["Close the office", "Close anyway"] { tab.click(step) })
+    expect tab.texts(css("#coming b")) == ["Thu, Mar 11, 2027"]
+    if closer == "di" {
+      expect sent == [ann_is_asked, told_of_new_days("cy"), maya_has_no_buddy]
+    } else {
+      expect sent == [ann_is_asked, maya_has_no_buddy]
+    }
+  })
+}
+
+test "the coordinator who asked is told when someone else's edit costs a new hire their buddy" {
+  play(() => {
+    Staffed { di, maya, .. } = back_to_back()
+    expect mail_after(() => skip_day(di.client, maya.id, 11))
+      == [ann_is_asked, told_of_new_days("cy"), maya_has_no_buddy]
+  })
+}
+
+test "nothing is asked first if nobody would lose their buddy" with test_tabs {
+  play(() => {
+    Staffed { cy, di, maya, .. } = staffed_office()
+    _ = add_hire(cy.client, "Noor", 30)
+    wait(1m)
+    sent = mail_after(() => {
+      tab = go_to_close(di, 11)
+      expect tab.count(css("dialog")) == 0 and tab.texts(css("#coming b")) == ["Thu, Mar 11, 2027"]
+    })
+
+    expect sent == [ann_is_asked]
+    expect cy.client.send(Server.board.one(maya.id)).pairing is :kept_on(_, _)
   })
 }

@@ -140,6 +140,10 @@ test "every mail shows each control character in a name as a space" (first: Text
 
 pub const maya_has_no_buddy = "maya: You have no buddy for now"
 
+pub fn told_of_new_days(name: Str) -> Text {
+  "{name}: Maya has no buddy for now, since their days have changed"
+}
+
 fn in_place_of_cy(name: Str) -> Text { "{name}: The person who was asked won't be Maya's buddy" }
 
 test "if the coordinator who asked is gone, the others hear that a buddy has dropped out" {
