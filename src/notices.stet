@@ -12,7 +12,7 @@ import ./mail_settings { Mailer }
 import ./names
 import ./office
 import ./roles { Role }
-import ./state { Hire, State, database }
+import ./state { buddy_of, Hire, State, database }
 
 // `declined` is for the coordinator who asked, and `declined_unheard` for the others in their
 // place.
@@ -88,6 +88,15 @@ fn who_to_tell(
   was_over: Bool,
   has_new_days: Bool,
 ) -> List<(Text, News)> {
+  // When new days cost a new hire their buddy, the coordinator who asked is told.
+  claim if has_new_days
+      and not was_over
+      and buddy_of(was) is not none
+      and now is some(hire)
+      and buddy_of(hire) is none {
+    result.any(it => it.0 == was.asked_by and least_role_for(it.1) is :coordinator)
+  }
+
   var told = List<(Text, News)>()
   pairing = now?.pairing else :open
   is_asked_again = pairing.asked_id() is not none and has_new_days

@@ -10,7 +10,7 @@ import ./picking
 import ./pool
 import ./scenes {
   Actor, Staffed, accepting, add_hire, asking, buddy, declining, move_start, march, new_hire, pair,
-  skip_day, staffed_office,
+  skip_day, staffed_office, close_office, reopen_office,
 }
 
 with scenarios
@@ -253,6 +253,95 @@ test "the others hear if the coordinator who asked goes while their mail is held
       maya_has_no_buddy,
     ]
   })
+}
+
+// ## When changed days cost a new hire their buddy
+
+type Cause = closing | reopening | skipping | putting_off
+
+// Gets ready, and then has `staff` make that change.
+fn mail_when_days_cost_maya_ann(staffed: Staffed, staff: TestClient, cause: Cause) -> List<Text> {
+  Staffed { admin, ann, maya, .. } = staffed
+  if cause is :reopening {
+    // Ann is then kept on for just one day that she accepted, which is Maya's tenth.
+    move_start(admin, maya.id, 30)
+    ann.client.send(accepting(ann, maya.id))
+    close_office(admin, 11)
+    move_start(admin, maya.id, 8)
+  } else {
+    pair(admin, add_hire(admin, "Noor", 30), ann)
+  }
+
+  wait(1m)
+  mail_after(() => match cause {
+    :closing => close_office(staff, 11)
+    :reopening => reopen_office(staff, 11)
+    :skipping => skip_day(staff, maya.id, 11)
+    :putting_off => move_start(staff, maya.id, 64)
+  })
+}
+
+test "however the days changed, whoever asked is told, or else the others, but not who did it" {
+  set_time_limit(5m)
+  play(() => {
+    staffed = staffed_office()
+    Staffed { admin, cy, di, .. } = staffed
+    (cause, situation) = (each(Cause.all), each("by Di", "by Cy", "Cy left", "Cy is a member"))
+    if situation == "Cy left" { admin.send(Server.people.set_disabled(cy.id, true)) }
+    if situation == "Cy is a member" { admin.send(Server.people.set_role(cy.id, :member)) }
+    staff = if situation == "by Cy" { cy.client } else { di.client }
+    ann_is_asked = "Ann: You've been asked to be Maya's buddy"
+    expected: List<Text> = match situation {
+      "by Di" => [ann_is_asked, told_of_new_days("cy"), maya_has_no_buddy]
+      "by Cy" => [ann_is_asked, maya_has_no_buddy]
+      else => [told_of_new_days("admin"), ann_is_asked, maya_has_no_buddy]
+    }
+
+    expect mail_when_days_cost_maya_ann(staffed, staff, cause) == expected
+  })
+}
+
+test "that mail is dropped once it's untrue, and goes to the others if whoever asked has gone" {
+  play(() => {
+    Staffed { admin, cy, di, ann, maya, .. } = staffed_office()
+    set_peer("smtp", :down)
+    move_start(di.client, maya.id, 36)
+    wait(1m)
+    meanwhile = each("Ann accepts", "Maya is removed", "Cy leaves")
+    match meanwhile {
+      "Ann accepts" => ann.client.send(accepting(ann, maya.id))
+      "Cy leaves" => admin.send(Server.people.set_disabled(cy.id, true))
+      else => admin.send(Server.hires.remove(Seen.of(admin.send(Server.hires.one(maya.id)))))
+    }
+
+    sent = mail_after(() => {
+      set_peer("smtp", :ok)
+      wait(15m)
+    })
+
+    expect sent.filter(it => it.contains("Maya has no buddy")).join("")
+      == if meanwhile == "Cy leaves" { told_of_new_days("admin") } else { "" }
+  })
+}
+
+test "no coordinator is told if the buddy had yet to accept, or the old days were over" {
+  play(() => {
+    Staffed { cy, di, bo, maya, .. } = staffed_office()
+    if each(true, false) {
+      cy.client.send(Server.picking.release(maya.id, Seen.of(pairing_of(cy, maya))))
+      cy.client.send(asking(cy.client, maya.id, bo.id))
+      wait(1m)
+    } else {
+      wait(24h * 29)
+    }
+
+    sent = mail_after(() => move_start(di.client, maya.id, 36))
+    expect sent.size == 1 and sent[0].ends_with("You've been asked to be Maya's buddy")
+  })
+}
+
+fn pairing_of(staff: Actor, hire: Actor) -> picking.Pairing {
+  staff.client.send(Server.board.one(hire.id)).pairing
 }
 
 // ## Mail that's late
