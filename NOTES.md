@@ -1,7 +1,7 @@
 # Notes
 
 ## Open questions
-- Should closing a day ask buddies again? The ticket doesn't say. It changes a new hire's ten days, so rules 3 and 4 apply as they do to a skipped day. One holiday can then mail many buddies, and costs a new hire their buddy if the extra day overlaps that buddy's next new hire. Reopening doesn't undo that.
+None.
 
 ## Rules that always hold
 1. A buddy who is absent on the first day never ranks above one who is present.
@@ -22,6 +22,7 @@
 16. Only a coordinator or an admin can close or reopen the office.
 17. Inviting someone, or adding a new hire, never changes the name or the role of anyone who already has an account or an invitation.
 18. Every click that changes a plan in the preview changes the ten days that it shows.
+19. When changed days cost a new hire their buddy, the coordinator who asked is told, unless they made the change.
 
 A *gap* is one of a new hire's ten days that their buddy has accepted and is away on. A volunteer *can cover* it if they're available, are in that day, haven't passed on it, and aren't the new hire.
 
@@ -61,7 +62,7 @@ A *gap* is one of a new hire's ten days that their buddy has accepted and is awa
 - Time off that's already over can't be added. A volunteer can have 200 entries.
 - A buddy is emailed when they're asked, asked again for other days or released, a new hire when a buddy accepts, and the coordinator who asked when the buddy declines, steps down or is released by someone else. Nobody is emailed about what they did themselves.
 - If the coordinator who asked is disabled or just a member, either then or by the time that their mail can be sent, every coordinator and admin is emailed in their place. That includes any who have yet to use their invitation.
-- A new hire is emailed whenever their accepted or kept-on buddy stops being that, for any cause, unless they've been removed or their days were over. It only says that they have no buddy for now.
+- A new hire is emailed whenever their accepted or kept-on buddy stops being that, for any cause, unless they've been removed or their days were over. It only says that they have no buddy for now. If the cause is that their days changed, by an edit, a closing or a reopening, the coordinator who asked is emailed that too. New days for someone whose old ones were over cost them no buddy.
 - A mail is dropped if it's no longer true by the time that it can be sent, or is for a coordinator who no longer is one.
 - Disabling an account removes that person as a new hire, takes back their approval, and releases them from every new hire who hasn't finished.
 

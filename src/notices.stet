@@ -14,8 +14,8 @@ import ./office
 import ./roles { Role }
 import ./state { buddy_of, Hire, State, database }
 
-// `declined` is for the coordinator who asked, and `declined_unheard` for the others in their
-// place.
+// `declined` and `days_cost_buddy` are for the coordinator who asked, and their `_unheard` cases
+// for the others in that one's place.
 pub type News =
   | asked
   | released
@@ -24,6 +24,8 @@ pub type News =
   | declined
   | declined_unheard
   | cover(CoverNews, Date)
+  | days_cost_buddy
+  | days_cost_buddy_unheard
 
 pub News is Json { is_saved = true }
 
@@ -104,7 +106,11 @@ fn who_to_tell(
 
   if was.pairing.buddy_id() is some(id) and pairing.buddy_id() != id { told.push((id, :released)) }
   is_lost = was.pairing.committed_id() is not none and pairing.committed_id() is none
-  if is_lost and now is not none and not was_over { told.push((hire_id, :buddy_lost)) }
+  if is_lost and now is not none and not was_over {
+    told.push((hire_id, :buddy_lost))
+    if has_new_days { told.push((was.asked_by, :days_cost_buddy)) }
+  }
+
   match pairing {
     :asked(id) | :kept_on(id, _) => told.push((id, :asked))
     :accepted(_) => told.push((hire_id, :accepted))
@@ -122,7 +128,8 @@ fn Notice.is_still_true(self, db: State, now: Moment) -> Bool {
     :asked => pairing.asked_id() == @to_id
     :released => pairing.buddy_id() != @to_id
     :accepted => pairing.committed_id() is not none
-    :buddy_lost => pairing.committed_id() is none and db.hires.has(hire_id)
+    :buddy_lost | :days_cost_buddy | :days_cost_buddy_unheard =>
+      pairing.committed_id() is none and db.hires.has(hire_id)
     :declined | :declined_unheard => pairing is :open and db.hires.has(hire_id)
     :cover(news, day) => news.is_still_true(db, @to_id, hire_id, day, office.today(db, now))
   }
@@ -130,6 +137,7 @@ fn Notice.is_still_true(self, db: State, now: Moment) -> Bool {
 
 table least_role_for(news: News) -> Role {
   :declined or :declined_unheard                              => :coordinator
+  :days_cost_buddy or :days_cost_buddy_unheard                => :coordinator
   :cover(:uncovered | :uncovered_unheard, _)                  => :coordinator
   :asked or :released or :accepted or :buddy_lost             => :member
   :cover(:asked | :request_ended | :booking_ended | :lost, _) => :member
@@ -144,6 +152,7 @@ fn Notice.for_the_others(self, recipient: Member?) -> News? {
   if recipient is some(member) and may_hear(member, @news) { return none }
   match @news {
     :declined => :declined_unheard
+    :days_cost_buddy => :days_cost_buddy_unheard
     :cover(:uncovered, day) => :cover(:uncovered_unheard, day)
     else => none
   }
@@ -169,6 +178,10 @@ fn Notice.wording(self) -> (Text, Text) {
     :declined => (
       "A new hire needs a buddy",
       "The person you asked won't be {name}'s buddy. Ask someone else here:",
+    )
+    :days_cost_buddy | :days_cost_buddy_unheard => (
+      "A new hire needs a buddy",
+      "{name} has no buddy for now, since their days have changed. See who can take them here:",
     )
     :cover(news, day) => news.wording(name, day)
   }

@@ -120,7 +120,10 @@ test "someone who is no longer a coordinator isn't told what became of their req
 }
 
 fn all_news() -> List<News> {
-  pairings: List<News> = [:asked, :released, :accepted, :buddy_lost, :declined, :declined_unheard]
+  pairings: List<News> = [
+    :asked, :released, :accepted, :buddy_lost, :declined, :declined_unheard, :days_cost_buddy,
+    :days_cost_buddy_unheard,
+  ]
   pairings + CoverNews.all.map(news => News.cover(news, march(11)))
 }
 
@@ -441,7 +444,12 @@ fn Office.check_mail_since(self, known: Progress) {
   }
 
   is_admin_told = not since.outgoing_calls("MAIL admin@example.com").is_empty()
-  is_cy_told = not since.outgoing_calls("MAIL cy@example.com").is_empty()
+  to_cy = since.outgoing_calls("MAIL cy@example.com")
+  is_cy_told = to_cy.any(it => not it.body.contains("days have changed"))
+  if to_cy.any(it => it.body.contains("days have changed")) {
+    expect not has_buddy(now) and @is_cy_coordinator()
+  }
+
   if is_admin_told { expect now.pairing is :open }
   if is_cy_told { expect now.pairing is :open and @is_cy_coordinator() }
   if @has_been_declined { expect is_admin_told or is_cy_told }
