@@ -72,6 +72,7 @@ A *gap* is one of a new hire's ten days that their buddy has accepted and is awa
 - Reopening gives the day back to those whose plan has it. Days that were skipped or added by hand stay as they were entered, and closed days use up none of the 40. The form's preview shows a closed day, but it can't be clicked.
 - Closing a day on which anyone starts is refused, with all of their names. So is a start date that's closed, even a past one.
 - Closing or reopening changes a new hire's ten days just as an edit does. So their buddy is asked again and may be kept on, a request or a booking for a day that they lose ends, and the same mail is sent. A new hire whose days stay the same isn't affected.
+- Before closing a day that would cost any new hires their accepted or kept-on buddy, the page names them all, and the coordinator can cancel. Otherwise it asks nothing, and nor does reopening. If someone who wasn't named would lose theirs by the time that the coordinator goes on, the closing is refused, and trying again names them. Reopening doesn't give a lost buddy back.
 - A calendar says "Office closed" on each closed day from Monday to Friday between day one and day ten. It says so on a Saturday or a Sunday too, if any of the ten is on a weekend.
 - No day in the year 9999 can be closed. Dates end there, so rule 15 needs it.
 

@@ -7,7 +7,7 @@ import ../share/closed_days { ClosableDate, ClosedDays }
 import ./cover
 import ./hires
 import ./office
-import ./state { State }
+import ./state { buddy_of, State }
 
 // The closed days from today on, in date order.
 export query coming(_staff: Staff, db: State, now: Now) -> List<Date> {
@@ -23,10 +23,56 @@ export query coming(_staff: Staff, db: State, now: Now) -> List<Date> {
 // For previewing a plan. This has the past days too, since a new hire may have started already.
 export query all(_staff: Staff, db: State) -> ClosedDays { db.closed }
 
-export mutation close(_staff: Staff, edit db: State, edit tx: Tx, day: ClosableDate) {
+pub data Named { id: Text, name: Text }
+
+// The new hires who would lose their buddy if this day were closed, by name. It's refused if the
+// day can't be closed.
+export query losing_buddy(_staff: Staff, db: State, now: Now, day: ClosableDate) -> List<Named> {
+  claim if office.today(db, now) returns date { succeeds == can_close(db, day, date) }
+  claim if succeeds and office.today(db, now) returns date {
+    every id: Text {
+      result.any(it => it.id == id) == would_lose_buddy(db, day, id, date)
+    }
+  }
+
+  claim if succeeds {
+    every it in result { db.contacts.row(it.id)?.name == it.name }
+  }
+
+  today = office.today(db, now)
+  cover.check_not_past(day, today)
+  check_nobody_starts(db, day)
+  if db.closed.has(day) { return [] }
+
+  ids = hires.losing_buddy(db, db.closed.adding(day), today)
+  named = ids.map(id => Named { id, name: db.contact(id).name })
+  named.sorted_by(it => text_order.sort_key(it.name))
+}
+
+// `named_ids` has the new hires who the coordinator was told would lose their buddy.
+export mutation close(
+  _staff: Staff,
+  edit db: State,
+  edit tx: Tx,
+  day: ClosableDate,
+  named_ids: List<Text>,
+) {
   claim if office.today(old db, old tx.now) returns date {
     succeeds
-      == (date <= day and every id: Text { (old db).hires.row(id)?.details.plan.start != day })
+      == (can_close(old db, day, date) and every id: Text {
+        if would_lose_buddy(old db, day, id, date) { named_ids.has(id) }
+      })
+  }
+
+  // Those who were said to lose their buddy do, and everyone else keeps theirs.
+  claim if succeeds and office.today(old db, old tx.now) returns date {
+    every id: Text {
+      if (old db).hires.row(id) is some(was) {
+        db.hires.row(id) is some(now)
+          and buddy_of(now)
+            == (if would_lose_buddy(old db, day, id, date) { none } else { buddy_of(was) })
+      }
+    }
   }
 
   claim if succeeds {
@@ -47,7 +93,20 @@ export mutation close(_staff: Staff, edit db: State, edit tx: Tx, day: ClosableD
   check_nobody_starts(db, day)
   if db.closed.has(day) { return }
 
-  hires.follow_closed_days(edit db, db.closed.adding(day), today)
+  closed = db.closed.adding(day)
+  if hires.losing_buddy(db, closed, today).any(id => not named_ids.has(id)) {
+    fail calls.invalid("Someone else would now lose their buddy. Try again, to see who.")
+  }
+
+  hires.follow_closed_days(edit db, closed, today)
+}
+
+spec fn can_close(db: State, day: Date, today: Date) -> Bool {
+  today <= day and every id: Text { db.hires.row(id)?.details.plan.start != day }
+}
+
+spec fn would_lose_buddy(db: State, day: ClosableDate, id: Text, today: Date) -> Bool {
+  not db.closed.has(day) and hires.would_lose_buddy(db, db.closed.adding(day), id, today)
 }
 
 export mutation reopen(_staff: Staff, edit db: State, edit tx: Tx, day: Date) {

@@ -91,11 +91,14 @@ test "a first day, a past day, a closed start and the wrong person are refused" 
     Unpaired { cy, ann, maya, noor } = unpaired()
     close_office(cy, 29)
     expect close_office(cy, 8) fails e and e.message.contains("day one for Maya.")
+    expect cy.send(Server.closing.losing_buddy(march(8))) fails e
+      and e.message.contains("day one for Maya.")
     february_26 = Date.of(2027, 2, 26) else never
-    expect cy.send(Server.closing.close(february_26)) fails e and e.message.contains("passed")
+    expect cy.send(Server.closing.close(february_26, [])) fails e and e.message.contains("passed")
     expect add_hire(cy, "Omar", 29) fails e and e.message.contains("office is closed")
     expect move_start(cy, noor.id, 29) fails e and e.message.contains("office is closed")
     expect close_office(ann.client, 11) fails e and e.kind is :forbidden
+    expect ann.client.send(Server.closing.losing_buddy(march(11))) fails e and e.kind is :forbidden
     expect reopen_office(maya.client, 29) fails e and e.kind is :forbidden
 
     expect listed(cy) == "29"
@@ -158,9 +161,9 @@ test "if a day is closed as someone is given it as their start, just one of the 
   play(() => {
     admin = signed_in("admin")
     requests = [
-      admin.new_call(Server.closing.close(march(8))),
+      admin.new_call(Server.closing.close(march(8), [])),
       admin.new_call(Server.hires.add("Maya", "maya@example.com", details_from(8))),
-      admin.new_call(Server.closing.close(march(9))),
+      admin.new_call(Server.closing.close(march(9), [])),
     ]
 
     simulate(only: [], () => {
@@ -236,11 +239,11 @@ test "a buddy isn't kept on if the extra day overlaps her next new hire" {
 
 test "if a day is closed as she accepts someone who then overlaps, she has just one of them" {
   play(() => {
-    Staffed { cy, ann, .. } = staffed_office()
+    Staffed { cy, ann, maya, .. } = staffed_office()
     noor = add_hire(cy.client, "Noor", 30)
     cy.client.send(asking(cy.client, noor, ann.id))
     requests = [
-      cy.client.new_call(Server.closing.close(march(11))),
+      cy.client.new_call(Server.closing.close(march(11), [maya.id])),
       ann.client.new_call(accepting(ann, noor)),
     ]
 
@@ -383,5 +386,45 @@ test "nothing is asked first if nobody would lose their buddy" with test_tabs {
 
     expect sent == [ann_is_asked]
     expect cy.client.send(Server.board.one(maya.id)).pairing is :kept_on(_, _)
+  })
+}
+
+test "everyone who would lose their buddy is named, even if that changes while the page asks"
+    with test_tabs {
+  play(() => {
+    Staffed { cy, di, bo, .. } = back_to_back()
+    (gil, zoe) = (add_hire(cy.client, "Gil", 8), add_hire(cy.client, "Zoe", 30))
+    pair(cy.client, gil, bo)
+    tab = go_to_close(di, 11)
+    expect tab.texts(css("dialog p")) == ["Maya would lose their buddy."]
+    pair(cy.client, zoe, bo)
+    tab.click("Close anyway")
+    expect tab.has_text(css("form"), "Someone else would now lose their buddy.")
+    expect listed(cy.client) == ""
+
+    tab.click("Close the office")
+    expect tab.texts(css("dialog p")) == ["Gil and Maya would lose their buddy."]
+    tab.click("Close anyway")
+    expect cy.client.send(Server.board.list()).map(it => it.status)
+      == [:cannot_accept, :cannot_accept, :ready, :away_on_day_one]
+  })
+}
+
+test "a day that's closed with nobody named costs nobody a buddy, whoever accepts meanwhile" {
+  play(() => {
+    Staffed { cy, ann, maya, .. } = staffed_office()
+    noor = add_hire(cy.client, "Noor", 30)
+    cy.client.send(asking(cy.client, noor, ann.id))
+    requests = [
+      cy.client.new_call(Server.closing.close(march(11), [])),
+      ann.client.new_call(accepting(ann, noor)),
+    ]
+
+    simulate(only: [], () => {
+      statuses = tasks.map_index(requests.size, i => requests[i].send().status())
+      expect statuses.sorted() == [200, 400]
+    })
+
+    expect cy.client.send(Server.board.one(maya.id)).pairing.committed_id() == ann.id
   })
 }

@@ -131,6 +131,27 @@ pub fn follow_closed_days(edit db: State, closed: ClosedDays, today: Date) {
   }
 }
 
+// The new hires who would lose their buddy if these were the closed days.
+pub fn losing_buddy(db: State, closed: ClosedDays, today: Date) -> List<Text> {
+  claim every id: Text { result.has(id) == would_lose_buddy(db, closed, id, today) }
+
+  var unasked = copy db
+  unasked.closed = closed
+  db.hires.all().keys().filter(id => {
+    hire = db.hires.get(id) else return false
+    hire.pairing.committed_id() is not none
+      and followed(unasked, db.closed, id, hire, today).pairing.committed_id() is none
+  })
+}
+
+pub spec fn would_lose_buddy(db: State, closed: ClosedDays, id: Text, today: Date) -> Bool {
+  hire = db.hires.row(id) else return false
+  plan = hire.details.plan
+  buddy_of(hire) is not none
+    and plan.days(closed) != plan.days(db.closed)
+    and not is_to_be_kept_on(State { ..db, closed }, id, hire, db.closed, plan, today)
+}
+
 fn followed(db: State, was_closed: ClosedDays, id: Text, hire: Hire, today: Date) -> Hire {
   claim if db.hires.row(id) == hire { has_followed(db, was_closed, id, result, today) }
 

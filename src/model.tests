@@ -17,7 +17,7 @@ import ./main { play }
 import ./people
 import ./picking { Offer }
 import ./pool
-import ./scenes { Actor, accepting, buddy, cancel_time_off, declining, march }
+import ./scenes { Actor, accepting, buddy, cancel_time_off, close_office, declining, march }
 import ./schedule
 import ./time_off
 
@@ -219,6 +219,11 @@ fn compare_after_each(steps: [Step]) {
   var office = Office { admin, actors: Who.all.map(who => buddy(admin, who.name, usual_days)) }
   var model = Model { people: Who.all.map(_ => Person {}) }
   for index, step in opening + steps {
+    if step is :close(day) and model.losing_buddy(day) is some(losing) {
+      named = admin.send(Server.closing.losing_buddy(date(day)))
+      expect named.map(it => it.name) == losing.map(who => Text(who.name))
+    }
+
     expect office.apply(step) == model.apply(step)
     if index >= opening.size { compare(office, model) }
   }
@@ -537,6 +542,13 @@ fn Model.take_step(edit self, step: Step) -> Bool {
   true
 }
 
+// This is none if the day can't be closed.
+fn Model.losing_buddy(self, day: Day) -> List<Who>? {
+  var after = copy self
+  if not after.apply(:close(day)) { return none }
+  Who.all.filter(who => @hire(who)?.has_buddy() == true and after.hire(who)?.has_buddy() == false)
+}
+
 fn Model.set_closed(edit self, take closed: List<Int>) {
   @closed = closed
   for who in Who.all {
@@ -601,7 +613,7 @@ fn Office.send(edit self, step: Step) -> Bool {
       plan.skipped.push(@admin.send(Server.calendars.of_hire(@actor(who).id)).days[index].date)
       @plan_start(who, plan)
     }
-    :close(day) => @admin.send(Server.closing.close(date(day)))
+    :close(day) => close_office(@admin, day + 1)
     :reopen(pick) => @admin.send(
       Server.closing.reopen(@admin.send(Server.closing.coming()).get(pick) else return false)
     )

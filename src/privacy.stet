@@ -4,6 +4,7 @@ import error
 import time { Date }
 import server/backend { Now, Staff, Tx, User }
 import server/private_rows { Private }
+import ../share/closed_days { ClosableDate }
 import ./account
 import ./board
 import ./calendars
@@ -28,6 +29,7 @@ pub type Query =
   | calendar_of(Staff, Text)
   | coming_closed_days(Staff)
   | closed_days(Staff)
+  | losing_buddy(Staff, ClosableDate)
   | my_cover
   | gaps_of(Staff, Text)
   | hire(Staff, Text)
@@ -65,6 +67,7 @@ pub fn reason_changes_no_reply(
     :calendar_of(staff, id) => agree(db, other, it => calendars.of_hire(staff, it, now, id))
     :coming_closed_days(staff) => agree(db, other, it => closing.coming(staff, it, now))
     :closed_days(staff) => agree(db, other, it => closing.all(staff, it))
+    :losing_buddy(staff, day) => agree(db, other, it => closing.losing_buddy(staff, it, now, day))
     :my_cover => agree(db, other, it => cover.mine(user, it, now))
     :gaps_of(staff, id) => agree(db, other, it => gaps.list(staff, it, now, id))
     :hire(staff, id) => agree(db, other, it => hires.one(staff, it, id))

@@ -101,7 +101,12 @@ pub fn skip_day(admin: TestClient, hire_id: Str, day: Int) {
   edit_plan(admin, hire_id, plan => plan.skipped.push(march(day)))
 }
 
-pub fn close_office(staff: TestClient, day: Int) { staff.send(Server.closing.close(day_of(day))) }
+// This goes on, whoever would lose their buddy. A refusal is left to the closing itself.
+pub fn close_office(staff: TestClient, day: Int) {
+  losing = staff.send(Server.closing.losing_buddy(day_of(day))) catch _ { [] }
+  staff.send(Server.closing.close(day_of(day), losing.map(it => it.id)))
+}
+
 pub fn reopen_office(staff: TestClient, day: Int) { staff.send(Server.closing.reopen(day_of(day))) }
 
 // The call that Ask would make now, for a new hire who has nobody yet.

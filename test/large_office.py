@@ -143,13 +143,21 @@ def check_skipping_a_day(admin, booked, hire_id, chosen, days):
         assert [day["company"] == "unconfirmed" for day in shown] == [False] * 9 + [True]
 
 
+def with_buddy(rows):
+    return {row["id"] for row in rows if "accepted" in row["pairing"] or "kept_on" in row["pairing"]}
+
+
 def check_closing(admin):
     """Closes every day of the next 14 months that nobody starts on, and reopens half of them."""
     rows = admin.call("board/list")
     starts = {row["start"] for row in rows}
     closed = [str(date) for date in dates_from(2, 425) if str(date) not in starts]
+    named = []
     for day in rng.sample(closed, len(closed)):
-        admin.call("closing/close", day=day)
+        losing = [hire["id"] for hire in admin.call("closing/losing_buddy", day=day)]
+        admin.call("closing/close", day=day, named_ids=losing)
+        named += losing
+    assert named and sorted(named) == sorted(with_buddy(rows) - with_buddy(admin.call("board/list")))
     for day in closed[::2]:
         admin.call("closing/reopen", day=day)
     closed = closed[1::2]

@@ -1,5 +1,8 @@
 // The coming days on which the office is closed, where a coordinator closes or reopens one.
+import locale
 import time { Date }
+import widgets/dialog
+import ../../share/closed_days { ClosableDate }
 import ../../src/closing
 import ./dates
 import ./form_parts { Field }
@@ -31,12 +34,21 @@ view ClosedDaysScreen() at "/hires/closed-days" in Shell {
 }
 
 view CloseForm() {
-  <form
-    on.submit={
-      await Server.closing.close(form)
-      form.reset()
-    }
-  >
+  // Returns false if the coordinator cancels.
+  fn close(day: ClosableDate) -> Bool {
+    losing = await Server.closing.losing_buddy(day)
+    is_sure = losing.is_empty() or await dialog.confirm(
+      "Close the office on {dates.short(day)}?",
+      "{locale.list(losing.map(it => it.name))} would lose their buddy.",
+      accept: "Close anyway",
+      is_destructive: true,
+    )
+
+    if is_sure { await Server.closing.close(day, losing.map(it => it.id)) }
+    is_sure
+  }
+
+  <form on.submit={if await close(form) { form.reset() }}>
     <Field label="Day to close" name="day" type="date" required/>
     <small class="muted">
       "If closing or reopening changes a new hire's ten days, their buddy is asked to accept again,"
