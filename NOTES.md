@@ -59,6 +59,7 @@ A *gap* is one of a new hire's ten days that their buddy has accepted and is awa
 - Adding a new hire who hasn't used their invitation sends a new one, unless they were invited as a coordinator or an admin. Only an admin can send that again.
 - A buddy sees a new hire's email address only after accepting, which includes while they're kept on.
 - Wherever a name is entered, it's refused if it has a control character (Unicode's Cc, which has tabs and line breaks), U+2028 or U+2029. A name that was saved with one stays as it is, even on "Invite again", and mail shows each such character as a space.
+- A first day's note and a volunteer's hello keep their line breaks wherever they're shown, apart from any at either end.
 - Time off that's already over can't be added. A volunteer can have 200 entries.
 - A buddy is emailed when they're asked, asked again for other days or released, a new hire when a buddy accepts, and the coordinator who asked when the buddy declines, steps down or is released by someone else. Nobody is emailed about what they did themselves.
 - If the coordinator who asked is disabled or just a member, either then or by the time that their mail can be sent, every coordinator and admin is emailed in their place. That includes any who have yet to use their invitation.

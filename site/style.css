@@ -23,6 +23,9 @@
 .flow > section { border-top: 1px solid var(--border) }
 .card.stack > p { margin: 0; overflow-wrap: anywhere }
 
+/* For whatever was typed in a textarea. */
+.keeps-lines { white-space: pre-line }
+
 .sign-in { width: 100%; max-width: 24rem; margin-inline: auto }
 .signed-out { visibility: hidden }
 .sign-in-again { width: 26rem; border: 0; background: none; box-shadow: none }

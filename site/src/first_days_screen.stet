@@ -20,7 +20,7 @@ view FirstDaysScreen() at "/first-days" in Shell {
         <b>"Day one: {dates.short(@start)}"</b>
         <span>{dates.relative(time.days_between(@calendar.today, @start))}</span>
       </p>
-      if not @calendar.note.is_blank() { <p>{@calendar.note}</p> }
+      if not @calendar.note.is_blank() { <p class="keeps-lines">{@calendar.note.trim()}</p> }
     </div>
     if @calendar.buddy is some(buddy) {
       <ColleagueCard colleague={buddy} badge="Your buddy"/>
@@ -47,7 +47,7 @@ view ColleagueCard(colleague: Colleague, badge: Str) {
       <PersonLabel name={colleague.name} detail={colleague.team}/>
       <span class="badge primary end">{badge}</span>
     </div>
-    if not colleague.greeting.is_blank() { <p class="greeting">"“{colleague.greeting}”"</p> }
+    if not colleague.greeting.is_blank() { <p class="greeting keeps-lines">"“{colleague.greeting.trim()}”"</p> }
     <div class="whereabouts">
       if not colleague.desk.is_blank() {
         <Icon name={icons.map_pin}/><span>{colleague.desk}</span>
