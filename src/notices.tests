@@ -349,6 +349,31 @@ fn pairing_of(staff: Actor, hire: Actor) -> picking.Pairing {
 
 // ## Mail that's late
 
+// Mail goes down at 23:00 on this day of March, just before `act`, and is back two hours later.
+fn mail_after_night_outage(day: Int, act: fn()) -> List<Text> {
+  wait(march(day).start_of_day() + 23h - Clock.now())
+  set_peer("smtp", :down, optional: true)
+  mail_after(() => {
+    act()
+    wait(2h)
+    set_peer("smtp", :ok)
+    wait(15m)
+  })
+}
+
+test "nobody is told after the tenth day that a buddy has stepped down" {
+  play(() => {
+    Staffed { ann, maya, .. } = staffed_office()
+    day = each(28, 29)
+    sent = mail_after_night_outage(day, () => ann.client.send(declining(ann, maya.id)))
+    if day == 28 {
+      expect sent == ["cy: The person you asked won't be Maya's buddy", maya_has_no_buddy]
+    } else {
+      expect sent.is_empty()
+    }
+  })
+}
+
 type Buddy = ann | bo
 
 type Step =
