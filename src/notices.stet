@@ -122,6 +122,15 @@ fn who_to_tell(
 
 // A mail can be days late, and can be overtaken by a later one. So each try asks this again.
 fn Notice.is_still_true(self, db: State, now: Moment) -> Bool {
+  // Nothing about a new hire's buddy is true after their tenth day.
+  claim if result
+      and @news is not :cover(_, _)
+      and @hire_id is some(id)
+      and db.hires.row(id) is some(hire)
+      and office.today(db, now) returns date {
+    date <= hire.details.plan.days(db.closed)[9]
+  }
+
   hire_id = @hire_id else return true
   pairing = db.hires.get(hire_id)?.pairing else :open
   match @news {
@@ -208,6 +217,8 @@ pub fn send_queued() {
 }
 
 fn send(mailer: Mailer, site_url: Href, member: Member, job: jobs.Job<Notice>) {
+  claim before mail.try_send_smtp { last Notice.is_still_true returned true }
+
   notice = job.value
   if not may_hear(member, notice.news) { return }
   if not notice.is_still_true(database.state(), Clock.now()) { return }

@@ -1,6 +1,8 @@
 import calls { Seen }
 import time
 import server/scenarios { TestClient, checkpoint, last_as_reply, set_peer, wait }
+import ../share/plan { Plan }
+import ../share/weekdays { Weekday }
 import ./account { signed_in }
 import ./board { Progress }
 import ./hires
@@ -10,7 +12,7 @@ import ./picking
 import ./pool
 import ./scenes {
   Actor, Staffed, accepting, add_hire, asking, buddy, declining, move_start, march, new_hire, pair,
-  skip_day, staffed_office, close_office, reopen_office,
+  skip_day, staffed_office, close_office, reopen_office, day_of, edit_plan,
 }
 
 with scenarios
@@ -329,9 +331,9 @@ test "that mail is dropped once it's untrue, and goes to the others if whoever a
 
 test "no coordinator is told if the buddy had yet to accept, or the old days were over" {
   play(() => {
-    Staffed { cy, di, bo, maya, .. } = staffed_office()
+    Staffed { cy, di, ann, bo, maya, .. } = staffed_office()
     if each(true, false) {
-      cy.client.send(Server.picking.release(maya.id, Seen.of(pairing_of(cy, maya))))
+      cy.client.send(Server.picking.release(maya.id, Seen.of(:accepted(ann.id))))
       cy.client.send(asking(cy.client, maya.id, bo.id))
       wait(1m)
     } else {
@@ -341,10 +343,6 @@ test "no coordinator is told if the buddy had yet to accept, or the old days wer
     sent = mail_after(() => move_start(di.client, maya.id, 36))
     expect sent.size == 1 and sent[0].ends_with("You've been asked to be Maya's buddy")
   })
-}
-
-fn pairing_of(staff: Actor, hire: Actor) -> picking.Pairing {
-  staff.client.send(Server.board.one(hire.id)).pairing
 }
 
 // ## Mail that's late
@@ -371,6 +369,56 @@ test "nobody is told after the tenth day that a buddy has stepped down" {
     } else {
       expect sent.is_empty()
     }
+  })
+}
+
+type Event = asking | accepting | releasing | asker_gone | removing | buddy_leaving | new_days
+
+// These end on March 29 too, but overlap Noor's, which end on March 7.
+const other_days = Plan {
+  start: march(7),
+  weekdays: [:monday, :tuesday, :thursday],
+  skipped: [march(8)],
+}
+
+fn add_noor_until_march_7(staff: TestClient) -> Text {
+  plan = Plan { start: day_of(-2), weekdays: Weekday.all }
+  staff.send(Server.hires.add("Noor", "noor@example.com", hires.Details { plan }))
+}
+
+// Each kind of mail about a buddy comes of one of these. Maya's tenth day is March 29 after each.
+test "whoever it's for, waiting mail about a buddy is sent on the tenth day, and not after it" {
+  set_time_limit(5m)
+  play(() => {
+    Staffed { admin, cy, di, ann, bo, maya } = staffed_office()
+    (event, day) = (each(Event.all), each(28, 29))
+    releasing = Server.picking.release(maya.id, Seen.of(:accepted(ann.id)))
+    if event is :asking | :accepting { di.client.send(releasing) }
+    if event is :accepting { cy.client.send(asking(cy.client, maya.id, bo.id)) }
+    if event is :new_days { pair(cy.client, add_noor_until_march_7(cy.client), ann) }
+    if event is :asker_gone { admin.send(Server.people.set_disabled(cy.id, true)) }
+    sent = mail_after_night_outage(day, () => match event {
+      :asking => cy.client.send(asking(cy.client, maya.id, bo.id))
+      :accepting => bo.client.send(accepting(bo, maya.id))
+      :releasing | :asker_gone => di.client.send(releasing)
+      :removing => admin.send(Server.hires.remove(Seen.of(admin.send(Server.hires.one(maya.id)))))
+      :buddy_leaving => admin.send(Server.people.set_disabled(ann.id, true))
+      :new_days => edit_plan(di.client, maya.id, plan => { plan = other_days })
+    })
+
+    expect sent.is_empty() == (day == 29)
+  })
+}
+
+test "waiting mail goes by the tenth day as it is when the mail can be sent" {
+  play(() => {
+    Staffed { di, ann, maya, .. } = staffed_office()
+    sent = mail_after_night_outage(29, () => {
+      ann.client.send(declining(ann, maya.id))
+      close_office(di.client, 29)
+    })
+
+    expect sent == ["cy: The person you asked won't be Maya's buddy", maya_has_no_buddy]
   })
 }
 
