@@ -64,7 +64,7 @@ A *gap* is one of a new hire's ten days that their buddy has accepted and is awa
 - A buddy is emailed when they're asked, asked again for other days or released, a new hire when a buddy accepts, and the coordinator who asked when the buddy declines, steps down or is released by someone else. Nobody is emailed about what they did themselves.
 - If the coordinator who asked is disabled or just a member, either then or by the time that their mail can be sent, every coordinator and admin is emailed in their place. That includes any who have yet to use their invitation.
 - A new hire is emailed whenever their accepted or kept-on buddy stops being that, for any cause, unless they've been removed or their days were over. It only says that they have no buddy for now. If the cause is that their days changed, by an edit, a closing or a reopening, the coordinator who asked is emailed that too. New days for someone whose old ones were over cost them no buddy.
-- A mail is dropped if it's no longer true by the time that it can be sent, or is for a coordinator who no longer is one.
+- A mail is dropped if it's no longer true by the time that it can be sent, or is for a coordinator who no longer is one. Once a new hire's tenth day has passed, any mail about their buddy that's still waiting is dropped, whoever it's for, and even if they've been removed.
 - Disabling an account removes that person as a new hire, takes back their approval, and releases them from every new hire who hasn't finished.
 
 ### Closed days

@@ -29,9 +29,16 @@ pub type News =
 
 pub News is Json { is_saved = true }
 
-// `by_id` is whoever made the change. A notice that an earlier release queued may lack the last
-// two.
-data Notice { to_id: Text, news: News, hire_name: Text, hire_id: Text? = none, by_id: Text? = none }
+// `by_id` is whoever made the change. News of a buddy has the `tenth_day`, in case the new hire has
+// been removed when it's sent. A notice that an earlier release queued may lack the last three.
+data Notice {
+  to_id: Text,
+  news: News,
+  hire_name: Text,
+  hire_id: Text? = none,
+  by_id: Text? = none,
+  tenth_day: Date? = none,
+}
 
 Notice is Json { is_saved = true }
 
@@ -51,7 +58,8 @@ pub fn queue(before: State, after: State, edit tx: Tx) {
     has_new_days = now?.days(after.closed) != previous.days(before.closed)
     for (to_id, news) in who_to_tell(id, previous, now, was_over, has_new_days) {
       hire_name = before.contact(id).name
-      add(edit tx, Notice { to_id, news, hire_name, hire_id: id, by_id: tx.user_id })
+      tenth_day = (now?.span(after.closed) else previous.span(before.closed)).last
+      add(edit tx, Notice { to_id, news, hire_name, hire_id: id, by_id: tx.user_id, tenth_day })
     }
 
     true
@@ -132,7 +140,11 @@ fn Notice.is_still_true(self, db: State, now: Moment) -> Bool {
   }
 
   hire_id = @hire_id else return true
-  pairing = db.hires.get(hire_id)?.pairing else :open
+  (current, today) = (db.hires.get(hire_id), office.today(db, now))
+  tenth_day = if current is some(it) { some(it.span(db.closed).last) } else { @tenth_day }
+  if @news is not :cover(_, _) and tenth_day is some(last) and last < today { return false }
+
+  pairing = current?.pairing else :open
   match @news {
     :asked => pairing.asked_id() == @to_id
     :released => pairing.buddy_id() != @to_id
@@ -140,7 +152,7 @@ fn Notice.is_still_true(self, db: State, now: Moment) -> Bool {
     :buddy_lost | :days_cost_buddy | :days_cost_buddy_unheard =>
       pairing.committed_id() is none and db.hires.has(hire_id)
     :declined | :declined_unheard => pairing is :open and db.hires.has(hire_id)
-    :cover(news, day) => news.is_still_true(db, @to_id, hire_id, day, office.today(db, now))
+    :cover(news, day) => news.is_still_true(db, @to_id, hire_id, day, today)
   }
 }
 
