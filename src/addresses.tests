@@ -67,6 +67,24 @@ test "someone is only invited again with their own name and role, in any capital
   })
 }
 
+test "after a refusal, correcting the name is enough" with test_tabs {
+  play(() => {
+    admin = signed_in("admin")
+    _ = add_hire(admin, "Noor", 30)
+    wait(1m)
+    (tab, since) = (admin.open_tab("/people"), checkpoint())
+    tab.type("Their email", "noor@example.com")
+    for name in ["Nor", "Noor"] {
+      tab.type("Their name", name)
+      tab.click("Invite")
+      expect tab.has_text(css("form"), "That address is Noor's.") == (name == "Nor")
+    }
+
+    wait(1m)
+    expect since.outgoing_calls("MAIL noor@example.com").size == 1
+  })
+}
+
 test "a volunteer isn't made a new hire under another name, and keeps his booking" {
   play(() => {
     Staffed { cy, bo, maya, .. } = staffed_office()
