@@ -1,6 +1,6 @@
 # There on Day One
 
-A buddy picker for hybrid offices, written in Stet. Volunteers enter their office days and time off. A coordinator adds a new hire, sees the buddies ranked by who will actually be in the building, and asks one. Once that buddy accepts, the new hire gets a calendar of their first ten office days, with a suggested stand-in for each day that the buddy is away. That person can confirm the day, which books them, or a coordinator can ask someone. If the days change, the buddy is asked again, and is usually kept on until they answer. A coordinator can close the office for a day, such as a public holiday, which takes it out of everyone's ten.
+A buddy picker for hybrid offices, written in Stet. Volunteers enter their office days and time off. A coordinator adds a new hire, sees the buddies ranked by who will actually be in the building, and asks one. Once that buddy accepts, the new hire gets a calendar of their first ten office days, with a suggested stand-in for each day that the buddy is away. That person can confirm the day, which books them, or a coordinator can ask someone. If the days change, the buddy is asked again, and is usually kept on until they answer. A coordinator can close the office for a day, such as a public holiday, which takes it out of everyone's ten. They're told first if that would cost anyone their buddy.
 
     ADMIN_EMAIL=you@example.com ADMIN_PASSWORD=a-long-password stet run --watch
 
@@ -12,9 +12,9 @@ NOTES.md has the rules.
 
 ## What's proved and what's tested
     stet prove --thorough
-    stet test --thorough --scripts    # the scripts need Chromium and Python 3
+    stet test --thorough --scripts    # this needs Chromium and Python 3
 
-The proofs are about what the server saves and what it replies. **The page, the mail, signing in, the wording of refusals and what today's date is are only tested,** for every rule below. NOTES.md explains *available*, *kept on*, *gap* and *can cover*.
+The proofs are about what the server saves and what it replies. **The page, the mail, signing in, the wording of refusals and what today's date is are only tested,** apart from what the last table says. NOTES.md explains *available*, *kept on*, *gap* and *can cover*.
 
 ### Days
 | Proved | Only tested |
@@ -23,8 +23,9 @@ The proofs are about what the server saves and what it replies. **The page, the 
 | Days off and passes are saved as they're entered, unless they're refused. Changing office days loses neither | That office days and reasons are saved as they're entered, and which entries are refused |
 | A plan gives its earliest ten office days, in order, beginning with the start date and leaving out closed days | That the plan which a coordinator enters is the one that's saved |
 | Every new hire has ten office days, and the office is open on all of them | |
-| A day can be closed exactly if it's today or later and nobody starts on it. It can be reopened exactly if it's today or later. Doing either twice changes nothing | That no day in the year 9999 can be closed |
+| A day can be closed exactly if it's today or later, nobody starts on it, and the call names everyone who would lose their buddy. It can be reopened exactly if it's today or later. Doing either twice changes nothing | That no day in the year 9999 can be closed |
 | Closing or reopening changes no other closed day, and no plan as it was entered. It can still cost a new hire their buddy, as below | |
+| Before closing a day, a coordinator is sent exactly the new hires who would lose their buddy. Closing it then takes theirs, and nobody else's | That the page shows those names, and waits for an answer |
 | Coordinators are sent exactly the coming closed days, in order | |
 
 ### Buddies
@@ -58,7 +59,15 @@ The proofs are about what the server saves and what it replies. **The page, the 
 | Only you can change your schedule, and a member can't change the address that others see | |
 | Only a coordinator or an admin can edit new hires, close or reopen the office, ask a buddy or a stand-in, or approve a volunteer | That only they can take back someone else's booking, or read rankings, the board, the list of closed days, and other people's calendars and schedules |
 | Only your own list of time off can read your reasons, and adding one saves it in no other table. A reason makes no difference to what anyone else is sent when they open a screen | The same for the People list, and for the reply when someone saves. That no code in src/time_off.stet reads your list and then saves from it. That time off on other days changes nothing that a new hire is sent |
+| Nobody can change someone else's name. Inviting someone only sets a role if they're new, and adding a new hire sets none | That another name or role at somebody's address is refused, even at your own, and which names count as the same |
 | No name is saved with a line break or another control character, unless that very name was already there | Which characters those are |
+
+### The preview and the mail
+| Proved | Only tested |
+|-|-|
+| If skipping or adding a day in the preview changes the plan, it changes the ten days. What was entered for other days stays | Which days can be clicked, and that the preview draws that plan |
+| When new days cost a new hire their buddy, and the old days weren't over, the coordinator who asked is among those to be told | Noticing that the days changed, what the mail says, and that it's sent, or goes to the others in that one's place |
+| Mail about a buddy isn't sent if the new hire's tenth day has passed when it's checked, just before each try | The same for a new hire who has been removed, and that it isn't dropped early |
 
 ### What the proofs leave out
 - They trust Stet's store, and say nothing about a call that panics, as it would if a contact or a buddy went missing. That none does is checked before each change is saved.
@@ -66,7 +75,7 @@ The proofs are about what the server saves and what it replies. **The page, the 
 - The proof that a reason makes no difference covers the queries listed in src/privacy.stet. Today that's every query that takes the State, and a new one has to be added by hand.
 
 ### The tests
-The tests use the page as each kind of person, and cover races, lost replies, late mail, crashes and dates that have passed. src/notices.tests checks who hears that a buddy has dropped out, and that a new hire gets the same words whatever the cause. src/cover_news.tests does the same for stand-ins, and src/closing.tests for closed days. src/names.tests starts on src/earlier_data, which an earlier release saved. src/access.tests tries each route as the wrong person, and looks for leaks. src/model.tests compares the server with a plain model over generated steps, and test/large_office.py does that for 300 rankings and calendars from the built server, with a stand-in booked for each gap and then about a hundred days closed, and fails if a query is much slower than the board.
+The tests use the page as each kind of person, and cover races, lost replies, late mail, crashes and dates that have passed. src/notices.tests checks who hears that a buddy has dropped out, and that a new hire gets the same words whatever the cause. src/cover_news.tests does the same for stand-ins, and src/closing.tests for closed days. src/addresses.tests tries both forms at addresses that are taken, and src/line_breaks.tests measures notes and hellos in Chromium. src/names.tests starts on src/earlier_data, which an earlier release saved. src/access.tests tries each route as the wrong person, and looks for leaks. src/model.tests compares the server with a plain model over generated steps, and test/large_office.py does that for 300 rankings and calendars from the built server, with a stand-in booked for each gap and then about a hundred days closed, and fails if a query is much slower than the board.
 
 ## Reading the code
 - src/state.stet has the saved data, src/rules.stet the rules for changing it, and src/access.stet who may see it.
