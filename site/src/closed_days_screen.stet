@@ -37,12 +37,13 @@ view CloseForm() {
   // Returns false if the coordinator cancels.
   fn close(day: ClosableDate) -> Bool {
     losing = await Server.closing.losing_buddy(day)
-    is_sure = losing.is_empty() or await dialog.confirm(
-      "Close the office on {dates.short(day)}?",
-      "{locale.list(losing.map(it => it.name))} would lose their buddy.",
-      accept: "Close anyway",
-      is_destructive: true,
-    )
+    is_sure = losing.is_empty()
+      or await dialog.confirm(
+        "Close the office on {dates.short(day)}?",
+        "{locale.list(losing.map(it => it.name))} would lose their buddy.",
+        accept: "Close anyway",
+        is_destructive: true,
+      )
 
     if is_sure { await Server.closing.close(day, losing.map(it => it.id)) }
     is_sure

@@ -47,7 +47,9 @@ view ColleagueCard(colleague: Colleague, badge: Str) {
       <PersonLabel name={colleague.name} detail={colleague.team}/>
       <span class="badge primary end">{badge}</span>
     </div>
-    if not colleague.greeting.is_blank() { <p class="greeting keeps-lines">"“{colleague.greeting.trim()}”"</p> }
+    if not colleague.greeting.is_blank() {
+      <p class="greeting keeps-lines">"“{colleague.greeting.trim()}”"</p>
+    }
     <div class="whereabouts">
       if not colleague.desk.is_blank() {
         <Icon name={icons.map_pin}/><span>{colleague.desk}</span>

@@ -18,7 +18,9 @@ pub view RequestCard(request: Request) {
       <span>{dates.range(request.span)}</span>
       <span>"You're in on {shared_days(request.presence)} days"</span>
     </p>
-    if not request.note.is_blank() { <p class="keeps-lines">"They've been told: “{request.note.trim()}”"</p> }
+    if not request.note.is_blank() {
+      <p class="keeps-lines">"They've been told: “{request.note.trim()}”"</p>
+    }
     if request.is_kept_on {
       <p class="alert">"Their days have changed. You're still their buddy, unless you decline."</p>
     }
