@@ -1,7 +1,7 @@
 # Notes
 
 ## Open questions
-None.
+- Should the two other bugs in REVIEWS.md be fixed? A tie between stand-ins puts "Zoe" before "bo" and "Émile", and searching Volunteers for "On a break" finds nobody. The ticket names neither, and keeps today's behavior for the reviews' other questions, so they're as they were.
 
 ## Rules that always hold
 1. A buddy who is absent on the first day never ranks above one who is present.
