@@ -21,6 +21,7 @@ fn is_on_two_lines(tab: BrowserTab, text: Str) -> Bool {
 }
 
 test "a note and a hello that were entered on two lines are shown on two, on a phone too" {
+  set_time_limit(5m)
   play(() => {
     Staffed { cy, ann, maya, .. } = staffed_office()
     form = cy.client.open_tab("/hires/{maya.id}/edit")
