@@ -3,9 +3,9 @@ import server/access_test { Customer }
 import server/scenarios { TestClient, anonymous }
 import server/two_worlds
 import ./account { joined, signed_in }
-import ./calendars { Office, mayas_office }
 import ./cover
 import ./main { play }
+import ./offices { PatchyCover, patchy_cover }
 import ./people { invited }
 import ./scenes {
   Actor, accepting, add_hire, asking, asking_stand_in, buddy, declining, march, new_hire,
@@ -28,13 +28,13 @@ test "each route keeps users apart" with scenarios {
 test "only staff can tell what a member's email address is" with scenarios {
   set_time_limit(5m)
   two_worlds.run(play, worlds => {
-    office = mayas_office()
-    outsiders = [office.maya.client, office.bo.client, volunteered("Di", [:monday]), anonymous()]
+    office = patchy_cover()
+    outsiders = [office.maya.client, office.bo.client, volunteered("Gus", [:monday]), anonymous()]
     _ = worlds.secretly_either(
       owner: office.admin,
       outsiders: outsiders,
-      () => office.admin.post_call(Server.people.invite("Eve", "eve@example.com", :member)),
-      () => office.admin.post_call(Server.people.invite("Eve", "eva@example.com", :member)),
+      () => office.admin.post_call(Server.people.invite("Pia", "pia@example.com", :member)),
+      () => office.admin.post_call(Server.people.invite("Pia", "pya@example.com", :member)),
     )
 
     try_each_decision(office, outsiders)
@@ -45,8 +45,8 @@ test "nobody else can tell why someone is away, neither their new hire nor an ad
     with scenarios {
   set_time_limit(5m)
   two_worlds.run(play, worlds => {
-    office = mayas_office()
-    Office { admin, maya, ann, bo, .. } = office
+    office = patchy_cover()
+    PatchyCover { admin, maya, ann, bo, .. } = office
     outsiders = [maya.client, bo.client, admin, anonymous()]
     _ = worlds.secretly_either(
       owner: ann.client,
@@ -63,8 +63,8 @@ test "nobody else can tell why someone is away, neither their new hire nor an ad
 test "a new hire can't tell time off from a day at home" with scenarios {
   set_time_limit(5m)
   two_worlds.run(play, worlds => {
-    office = mayas_office()
-    Office { maya, ann, .. } = office
+    office = patchy_cover()
+    PatchyCover { maya, ann, .. } = office
     _ = worlds.secretly(
       owner: ann.client,
       outsiders: [maya.client],
@@ -77,8 +77,8 @@ test "a new hire can't tell time off from a day at home" with scenarios {
 
 // two_worlds can't make up arguments for these writes. Noor has the same ten days as Maya, so
 // they're all about the days on which Ann is away.
-fn try_each_decision(office: Office, outsiders: [TestClient]) {
-  Office { admin, maya, ann, bo, .. } = office
+fn try_each_decision(office: PatchyCover, outsiders: [TestClient]) {
+  PatchyCover { admin, maya, ann, bo, .. } = office
   noor = add_hire(admin, "Noor", 8)
   for outsider in outsiders { _ = outsider.post_call(asking(admin, noor, ann.id)) }
   send_from_all(admin, outsiders, asking(admin, noor, bo.id))

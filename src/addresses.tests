@@ -4,13 +4,13 @@ import test_tabs { css }
 import server/scenarios { anonymous, checkpoint, wait }
 import ./account { mailed_code, signed_in }
 import ./board
-import ./calendars { companions }
 import ./hires
 import ./main { play }
+import ./offices { Staffed, staffed_office }
 import ./people
 import ./reset
 import ./roles { Role }
-import ./scenes { Staffed, add_hire, confirm, details_from, staffed_office }
+import ./scenes { add_hire, companions, confirm, details_from }
 
 with scenarios
 

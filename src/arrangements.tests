@@ -1,13 +1,13 @@
 import calls { Seen }
 import server/scenarios { stored_rows, wait }
-import ./calendars { companions }
 import ./hires
 import ./main { play }
+import ./offices { Intake, intake }
 import ./people
 import ./pool
 import ./scenes {
-  Intake, accepting, add_hire, asking, cancel_time_off, confirm, declining, intake, move_start,
-  pair, set_weekdays, skip_day, take_off, thursdays,
+  accepting, add_hire, asking, cancel_time_off, companions, confirm, declining, move_start, pair,
+  set_weekdays, skip_day, take_off, thursdays,
 }
 
 with scenarios

@@ -1,10 +1,4 @@
-import ./scenes { march }
-
-pub fn in_on(name: Str, weekdays: [Weekday]) -> Availability {
-  Availability { id: name, name, weekdays }
-}
-
-pub fn in_march(first: Int, last: Int) -> Span { Span { first: march(first), last: march(last) } }
+import ./scenes { in_march, in_on, march }
 
 test "someone is in on their usual days, apart from every day of their time off" {
   ann = Availability {

@@ -3,11 +3,12 @@ import server/scenarios { wait }
 import ./account { signed_in }
 import ./cover
 import ./main { play }
-import ./scenes {
-  Intake, accepting, add_hire, ask_stand_in, asking, buddy, confirm, declining, intake, march,
-  move_start, pair, pause, skip_day, take_off,
-}
+import ./offices { Intake, intake }
 import ./people
+import ./scenes {
+  accepting, add_hire, ask_stand_in, asking, buddy, confirm, declining, march, move_start, pair,
+  pause, skip_day, take_off,
+}
 
 with scenarios
 
@@ -24,7 +25,7 @@ test "the board shows where each new hire stands, and adds them up" with test_ta
     pair(admin, add_hire(admin, "Pia", 15), bo)
     take_off(bo.client, 15, 15)
     _ = add_hire(admin, "Quinn", 2)
-    _ = buddy(admin, "Cy", [:tuesday, :thursday])  // so that every gap has somebody
+    _ = buddy(admin, "Eve", [:tuesday, :thursday])  // so that every gap has somebody
     tab.reload()
     expect tab.texts(css(".person b")) == ["Quinn", "Maya", "Noor", "Pia", "Omar"]
     expect tab.texts(css(".start > *"))[..4]

@@ -1,52 +1,23 @@
 import test_tabs { css }
 import server/scenarios { TestClient, wait }
 import ./account { signed_in }
-import ./closing { Unpaired, unpaired }
 import ./main { play }
+import ./offices { PatchyCover, Unpaired, patchy_cover, unpaired }
 import ./scenes {
-  Actor, add_hire, asking, buddy, close_office, new_hire, pair, pause, take_off, volunteered,
+  Actor, add_hire, asking, buddy, close_office, companions, new_hire, pair, pause, volunteered,
 }
 
 with scenarios
 
-pub data Office { admin: TestClient, maya: Actor, ann: Actor, bo: Actor, cy: Actor }
-
-// Maya's buddy is Ann, who is away on Thursdays, and off on the 15th and 16th. Bo can cover
-// Tuesdays and Thursdays, apart from the 25th, and Cy only Thursdays. Nobody else comes in on
-// Mondays.
-pub fn mayas_office() -> Office {
-  admin = signed_in("admin")
-  (maya, ann) = (new_hire(admin, "Maya", 8), buddy(admin, "Ann", [:monday, :tuesday]))
-  (bo, cy) = (buddy(admin, "Bo", [:tuesday, :thursday]), buddy(admin, "Cy", [:thursday]))
-  pair(admin, maya.id, ann)
-  take_off(ann.client, 15, 16)
-  take_off(bo.client, 25, 25)
-  Office { admin, maya, ann, bo, cy }
-}
-
-// A stand-in who has confirmed gets a "!".
-pub fn companions(hire: Actor) -> Text {
-  names = hire.client.send(Server.calendars.mine()).days.map(day => match day.company {
-    :undecided => "?"
-    :unconfirmed => "unconfirmed"
-    :buddy => "buddy"
-    :stand_in(other) => other.name
-    :booked(other) => "{other.name}!"
-    :nobody => "nobody"
-  })
-
-  names.join(" ")
-}
-
 test "each day that the buddy is away has a stand-in, if anyone available is in" {
   play(() => {
-    Office { admin, maya, ann, bo, .. } = mayas_office()
+    PatchyCover { admin, maya, ann, bo, .. } = patchy_cover()
     _ = volunteered("Waiting", [:monday])
-    expect companions(maya) == "buddy buddy Bo nobody Bo Bo buddy buddy Cy buddy"
+    expect companions(maya) == "buddy buddy Bo nobody Bo Bo buddy buddy Eve buddy"
     pair(admin, add_hire(admin, "Noor", 16), bo)
-    expect companions(maya) == "buddy buddy Bo nobody Bo Cy buddy buddy Cy buddy"
+    expect companions(maya) == "buddy buddy Bo nobody Bo Eve buddy buddy Eve buddy"
     for volunteer in [ann.client, bo.client] { pause(volunteer) }
-    expect companions(maya) == "buddy buddy Cy nobody nobody Cy buddy buddy Cy buddy"
+    expect companions(maya) == "buddy buddy Eve nobody nobody Eve buddy buddy Eve buddy"
   })
 }
 
@@ -63,7 +34,7 @@ test "a new hire isn't told of a buddy who has only been asked" {
 
 test "only a coordinator can open someone else's calendar" {
   play(() => {
-    Office { maya, bo, .. } = mayas_office()
+    PatchyCover { maya, bo, .. } = patchy_cover()
     expect bo.client.send(Server.calendars.of_hire(maya.id)) fails e and e.kind is :forbidden
     expect bo.client.send(Server.calendars.mine()) fails e and e.kind is :not_found
   })
@@ -74,20 +45,20 @@ test "only a coordinator can open someone else's calendar" {
 test "a new hire sees their buddy, who is away when, and the stand-ins, but no reason"
     with test_tabs {
   play(() => {
-    Office { admin, maya, .. } = mayas_office()
+    PatchyCover { admin, maya, .. } = patchy_cover()
     tab = maya.client.open_tab("/")
     expect tab.texts(css(".welcome .facts > *")) == ["Day one: Mon, Mar 8", "in 7 days"]
     for text in ["Come to reception at 9:30.", "Hi from Ann", "Ann's desk", "Ann@example.com"] {
       expect tab.has_text(css(".welcome"), text)
     }
 
-    expect tab.texts(css(".office-day .person b")).join(" ") == "Ann Ann Bo Bo Bo Ann Ann Cy Ann"
+    expect tab.texts(css(".office-day .person b")).join(" ") == "Ann Ann Bo Bo Bo Ann Ann Eve Ann"
     expect tab.texts(css(".gap .when b"))
       == ["Thu, Mar 11", "Mon, Mar 15", "Tue, Mar 16", "Thu, Mar 18", "Thu, Mar 25"]
     expect tab.texts(css(".gap .when span")) == [3, 4, 5, 6, 9].map(n => "Day {n}")
     expect tab.count(css(".absence", text: "Ann is away")) == 5
     expect tab.is_visible("No stand-in is available") and not tab.screen().contains("Surgery")
-    expect tab.texts(css("#stand-ins .person b")) == ["Bo", "Cy"]
+    expect tab.texts(css("#stand-ins .person b")) == ["Bo", "Eve"]
 
     // Five headings and four weeks of five days.
     expect tab.count(css(".calendar li")) == 25
@@ -145,7 +116,7 @@ test "a closed Saturday only shows on a calendar that has weekends" with test_ta
 
 test "each person starts on their own screen" with test_tabs {
   play(() => {
-    Office { admin, maya, ann, .. } = mayas_office()
+    PatchyCover { admin, maya, ann, .. } = patchy_cover()
     expect admin.open_tab("/").address() == "/hires"
       and ann.client.open_tab("/").address() == "/buddying"
     expect maya.client.open_tab("/").address() == "/first-days"

@@ -5,34 +5,19 @@ import test_tabs { BrowserTab, css }
 import server/scenarios { TestClient, kill, start, wait }
 import ./account { signed_in }
 import ./board
-import ./calendars { companions }
+import ./calendars
 import ./hires { Details }
 import ./main { play }
+import ./notices { mail_after, maya_has_no_buddy, told_of_new_days }
+import ./offices { Intake, Staffed, Unpaired, back_to_back, intake, staffed_office, unpaired }
+import ./people
 import ./picking
 import ./scenes {
-  Actor, Intake, Staffed, accepting, ask_stand_in, asking, confirm, intake, pair, pause,
-  staffed_office, thursdays, add_hire, buddy, close_office, coordinator, day_of, details_from,
-  edit_plan, march, move_start, new_hire, reopen_office, skip_day,
+  Actor, accepting, add_hire, ask_stand_in, asking, close_office, companions, confirm, day_of,
+  details_from, edit_plan, march, move_start, pair, pause, reopen_office, skip_day, thursdays,
 }
-import ./notices { mail_after, maya_has_no_buddy, told_of_new_days }
-import ./people
 
 with scenarios
-
-pub data Unpaired { cy: TestClient, ann: Actor, maya: Actor, noor: Actor }
-
-// Maya starts on March 8. Noor comes in on Mondays, Wednesdays and Fridays from March 15 to
-// April 5. Ann is in on Mondays and Thursdays, and Bo on Mondays and Tuesdays. Nobody has been
-// asked.
-pub fn unpaired() -> Unpaired {
-  cy = coordinator("cy").client
-  admin = signed_in("admin")
-  (ann, _) = (buddy(admin, "Ann", [:monday, :thursday]), buddy(admin, "Bo", [:monday, :tuesday]))
-  (maya, noor) = (new_hire(cy, "Maya", 8), new_hire(cy, "Noor", 15))
-  edit_plan(cy, noor.id, plan => { plan.weekdays = [:monday, :wednesday, :friday] })
-  wait(1m)  // for the mail about that
-  Unpaired { cy, ann, maya, noor }
-}
 
 fn in_short(days: [Date]) -> Text { days.map(day => "{day.day}").join(" ") }
 
@@ -329,14 +314,6 @@ test "the last year that there is can't be closed" with test_tabs {
 }
 
 // ## When closing costs a new hire their buddy
-
-// Ann has also accepted Noor, who starts the day after Maya's tenth.
-pub fn back_to_back() -> Staffed {
-  staffed = staffed_office()
-  pair(staffed.cy.client, add_hire(staffed.cy.client, "Noor", 30), staffed.ann)
-  wait(1m)  // for the mail about that
-  staffed
-}
 
 fn go_to_close(staff: Actor, day: Int) -> BrowserTab {
   tab = staff.client.open_tab("/hires/closed-days")

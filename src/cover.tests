@@ -1,31 +1,31 @@
 import test_tabs { css }
 import server/scenarios { wait }
-import ./calendars { Office, companions, mayas_office }
 import ./main { play }
+import ./offices { Intake, PatchyCover, intake, patchy_cover }
 import ./scenes {
-  Intake, add_hire, buddy, confirm, declining, intake, march, pair, pause, take_off, thursdays,
+  add_hire, buddy, companions, confirm, declining, march, pair, pause, take_off, thursdays,
 }
 
 with scenarios
 
 test "a stand-in sees their days, and passing on one hands it to the next best" with test_tabs {
   play(() => {
-    Office { maya, bo, .. } = mayas_office()
+    PatchyCover { maya, bo, .. } = patchy_cover()
     tab = bo.client.open_tab("/buddying")
     expect tab.texts(css("#cover .person b")) == ["Maya", "Maya", "Maya"]
     expect tab.texts(css("#cover .person small")) == ["Thu, Mar 11", "Tue, Mar 16", "Thu, Mar 18"]
 
     tab.click("Pass on Thu, Mar 11")
     tab.click("Pass on Tue, Mar 16")
-    expect companions(maya) == "buddy buddy Cy nobody nobody Bo buddy buddy Cy buddy"
+    expect companions(maya) == "buddy buddy Eve nobody nobody Bo buddy buddy Eve buddy"
     tab.click("Undo Thu, Mar 11")
-    expect companions(maya) == "buddy buddy Bo nobody nobody Bo buddy buddy Cy buddy"
+    expect companions(maya) == "buddy buddy Bo nobody nobody Bo buddy buddy Eve buddy"
   })
 }
 
 test "nobody passes on a day that's over, or that isn't theirs" {
   play(() => {
-    Office { bo, .. } = mayas_office()
+    PatchyCover { bo, .. } = patchy_cover()
     wait(24h * 15)
     expect bo.client.send(Server.cover.mine()).duties.map(duty => duty.day)
       == [march(16), march(18)]
@@ -39,7 +39,7 @@ test "nobody passes on a day that's over, or that isn't theirs" {
 test "a stand-in passes on the day that they chose, though an earlier one has just been added"
     with test_tabs {
   play(() => {
-    Office { ann, bo, .. } = mayas_office()
+    PatchyCover { ann, bo, .. } = patchy_cover()
     tab = bo.client.open_tab("/buddying")
     tab.press_in("Pass on Thu, Mar 11", "shift")
     take_off(ann.client, 9, 9)
@@ -51,9 +51,9 @@ test "a stand-in passes on the day that they chose, though an earlier one has ju
 
 test "two new hires on one day share a row, and a pass" with test_tabs {
   play(() => {
-    Office { admin, bo, cy, .. } = mayas_office()
-    take_off(cy.client, 18, 18)
-    pair(admin, add_hire(admin, "Noor", 18), buddy(admin, "Di", [:monday]))
+    PatchyCover { admin, bo, eve, .. } = patchy_cover()
+    take_off(eve.client, 18, 18)
+    pair(admin, add_hire(admin, "Noor", 18), buddy(admin, "Gus", [:monday]))
     tab = bo.client.open_tab("/buddying")
     expect tab.texts(css("#cover .person b"))[..5] == ["Maya", "Maya", "Maya", "Noor", "Noor"]
     expect tab.texts(css("#cover li:nth-child(3) .person b")) == ["Maya", "Noor"]

@@ -4,10 +4,11 @@ import ./cover
 import ./hires
 import ./main { play }
 import ./notices { mail_after }
+import ./offices { Intake, intake }
 import ./people
 import ./scenes {
-  Intake, accepting, add_hire, ask_stand_in, asking, confirm, declining, intake, march, pair, pause,
-  set_weekdays, skip_day, take_off, taking_back,
+  accepting, add_hire, ask_stand_in, asking, confirm, declining, march, pair, pause, set_weekdays,
+  skip_day, take_off, taking_back,
 }
 
 with scenarios

@@ -1,15 +1,15 @@
 // The screens follow other people's changes, so rows come, go and move under the keyboard's focus.
 import test_tabs { css }
 import server/scenarios { wait }
-import ./calendars { Office, mayas_office }
 import ./main { play }
+import ./offices { PatchyCover, patchy_cover }
 import ./scenes { add_hire, asking, buddy, take_off, volunteered }
 
 with scenarios, test_tabs
 
 test "a button that has the focus keeps its meaning when a row is added above it" {
   play(() => {
-    Office { admin, maya, ann, bo, .. } = mayas_office()
+    PatchyCover { admin, maya, ann, bo, .. } = patchy_cover()
     _ = volunteered("Ed", [:friday])
     admin.send(asking(admin, add_hire(admin, "Noor", 30), bo.id))
     (viewer, address, label) = each([

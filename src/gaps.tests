@@ -3,9 +3,10 @@ import test_tabs { css }
 import server/scenarios { wait }
 import ./cover
 import ./main { play }
+import ./offices { Intake, intake }
 import ./scenes {
-  Intake, ask_stand_in, asking_stand_in, cancel_time_off, confirm, declining, edit_profile, intake,
-  march, pair, pause, set_weekdays, take_off, taking_back, thursdays,
+  ask_stand_in, asking_stand_in, cancel_time_off, confirm, declining, edit_profile, march, pair,
+  pause, set_weekdays, take_off, taking_back, thursdays,
 }
 
 with scenarios

@@ -6,8 +6,8 @@ import ./main { play }
 import ./reset
 import ./roles { Role }
 import ./scenes {
-  add_hire, close_office, reopen_office, skip_day, details_from, edit_plan, march, move_start,
-  new_hire,
+  add_hire, close_office, details_from, edit_plan, march, move_start, new_hire, reopen_office,
+  skip_day,
 }
 
 with scenarios

@@ -1,13 +1,13 @@
 // The owner's eight cases of booking a stand-in, each played from start to end.
 import test_tabs { css }
 import server/scenarios { wait }
-import ./calendars { companions }
 import ./cover
 import ./main { play }
 import ./notices { mail_after }
+import ./offices { Intake, intake }
 import ./scenes {
-  Actor, Intake, accepting, ask_stand_in, asking, asking_stand_in, cancel_time_off, confirm,
-  declining, intake, march, pause, set_weekdays, skip_day, take_off, taking_back, thursdays,
+  Actor, accepting, ask_stand_in, asking, asking_stand_in, cancel_time_off, companions, confirm,
+  declining, march, pause, set_weekdays, skip_day, take_off, taking_back, thursdays,
 }
 
 with scenarios, test_tabs

@@ -4,14 +4,15 @@ import tasks
 import test_tabs { css }
 import server/scenarios { wait }
 import ./board
-import ./calendars { companions }
+import ./calendars
 import ./cover
 import ./hires
 import ./main { play }
 import ./notices { mail_after, maya_has_no_buddy }
+import ./offices { Staffed, staffed_office }
 import ./scenes {
-  Staffed, accepting, add_hire, asking, declining, details_from, march, move_start, pair, skip_day,
-  staffed_office,
+  accepting, add_hire, asking, companions, declining, details_from, march, move_start, pair,
+  skip_day,
 }
 
 with scenarios

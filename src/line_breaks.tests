@@ -4,7 +4,8 @@ import test_tabs { BrowserTab, css }
 import server/scenarios
 import ./hires
 import ./main { play }
-import ./scenes { Actor, Staffed, edit_profile, staffed_office }
+import ./offices { Staffed, staffed_office }
+import ./scenes { Actor, edit_profile }
 
 with scenarios, test_tabs
 

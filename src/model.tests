@@ -8,7 +8,7 @@ import ../share/plan { Plan }
 import ../share/weekdays { Weekday, Weekdays }
 import ./account { signed_in }
 import ./board { GapCounts, Status }
-import ./calendars { companions }
+import ./calendars
 import ./closing
 import ./cover { Stage }
 import ./gaps { Slot }
@@ -17,7 +17,10 @@ import ./main { play }
 import ./people
 import ./picking { Offer }
 import ./pool
-import ./scenes { Actor, accepting, buddy, cancel_time_off, close_office, declining, march }
+import ./scenes {
+  Actor, accepting, ask_stand_in, buddy, cancel_time_off, close_office, companions, confirm,
+  declining, march, set_weekdays, skip_day, take_off,
+}
 import ./schedule
 import ./time_off
 

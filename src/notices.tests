@@ -7,12 +7,13 @@ import ./account { signed_in }
 import ./board { Progress }
 import ./hires
 import ./main { play }
+import ./offices { Staffed, staffed_office }
 import ./people { invited }
 import ./picking
 import ./pool
 import ./scenes {
-  Actor, Staffed, accepting, add_hire, asking, buddy, declining, move_start, march, new_hire, pair,
-  skip_day, staffed_office, close_office, reopen_office, day_of, edit_plan,
+  Actor, accepting, add_hire, asking, buddy, close_office, day_of, declining, edit_plan, march,
+  move_start, new_hire, pair, reopen_office, skip_day,
 }
 
 with scenarios
@@ -440,7 +441,7 @@ type Steps = List<Step> where 4 <= it.size <= 12
 
 // Cy does the asking for Maya, for as long as she's a coordinator.
 // The last two say what Maya and the coordinators have yet to hear.
-data Office {
+data LateMail {
   admin: TestClient,
   cy: Actor,
   buddies: List<Actor>,
@@ -456,33 +457,33 @@ test "however late the mail is, it's true when it arrives, and nobody is left ou
   set_time_limit(5m)
   play(() => {
     (admin, (client, id)) = (signed_in("admin"), invited("cy", :coordinator))
-    var office = Office {
+    var scene = LateMail {
       admin,
       cy: Actor { id, client },
       buddies: Buddy.all.map(who => buddy(admin, who.name, [:monday])),
       maya: new_hire(admin, "Maya", 8).id,
     }
 
-    var known = office.progress()
+    var known = scene.progress()
     set_peer("smtp", :down, optional: true)
     opening: List<Step> = if is_accepted { [:ask(:ann), :accept] } else { [:ask(:ann)] }
     for step in opening + steps + [Step.let_mail_through] {
-      was = office.progress()
-      office.apply(step, edit known)
-      office.note_news(step, was)
+      was = scene.progress()
+      scene.apply(step, edit known)
+      scene.note_news(step, was)
     }
   })
 }
 
-fn Office.progress(self) -> Progress { @admin.send(Server.board.one(@maya)) }
+fn LateMail.progress(self) -> Progress { @admin.send(Server.board.one(@maya)) }
 
 fn days_of(hire: Progress) -> List<time.Date> { hire.presence.map(it => it.day) }
 
-fn Office.is_cy_coordinator(self) -> Bool { @cy.client.send(Server.account.is_coordinator()) }
+fn LateMail.is_cy_coordinator(self) -> Bool { @cy.client.send(Server.account.is_coordinator()) }
 
 fn has_buddy(hire: Progress) -> Bool { hire.pairing is :accepted(_) | :kept_on(_, _) }
 
-fn Office.note_news(edit self, step: Step, was: Progress) {
+fn LateMail.note_news(edit self, step: Step, was: Progress) {
   now = @progress()
   is_settled = step is :remove_and_add | :let_mail_through
   @has_lost_buddy = (@has_lost_buddy or has_buddy(was)) and not has_buddy(now) and not is_settled
@@ -492,7 +493,7 @@ fn Office.note_news(edit self, step: Step, was: Progress) {
 }
 
 // `known` is how things stood when mail last got through.
-fn Office.check_mail_since(self, known: Progress) {
+fn LateMail.check_mail_since(self, known: Progress) {
   since = checkpoint()
   set_peer("smtp", :ok)
   wait(15m)
@@ -528,7 +529,7 @@ fn Office.check_mail_since(self, known: Progress) {
   if @has_been_declined { expect is_admin_told or is_cy_told }
 }
 
-fn Office.apply(edit self, step: Step, edit known: Progress) {
+fn LateMail.apply(edit self, step: Step, edit known: Progress) {
   now = @progress()
   start = time.days_between(march(1), now.start) + 1
   match step {

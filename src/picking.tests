@@ -2,12 +2,12 @@ import test_tabs { css }
 import server/scenarios { becomes_true, wait }
 import ./account { signed_in }
 import ./main { play }
+import ./offices { Staffed, staffed_office }
 import ./people { id_of }
-import ./scenes {
-  Staffed, staffed_office, accepting, add_hire, asking, buddy, declining, move_start, pair, pause,
-  take_off, volunteered,
-}
 import ./requests
+import ./scenes {
+  accepting, add_hire, asking, buddy, declining, move_start, pair, pause, take_off, volunteered,
+}
 
 with scenarios
 
@@ -19,12 +19,12 @@ test "nobody is ranked or asked who is waiting, on a break, gone, or the new hir
       volunteered("Bo", [:monday]),
       buddy(admin, "Maya", [:monday]),
     )
-    pause(buddy(admin, "Cy", [:monday]).client)
-    admin.send(Server.people.set_disabled(buddy(admin, "Di", [:monday]).id, true))
+    pause(buddy(admin, "Eve", [:monday]).client)
+    admin.send(Server.people.set_disabled(buddy(admin, "Gus", [:monday]).id, true))
     maya = add_hire(admin, "Maya", 8)
     expect admin.send(Server.picking.candidates(maya)).map(it => it.name) == ["Ann"]
 
-    for name in ["Bo", "Cy", "Di", "Maya"] {
+    for name in ["Bo", "Eve", "Gus", "Maya"] {
       offer = Offer { buddy_id: id_of(admin, name), presence: [] }
       expect admin.send(Server.picking.ask(maya, Seen.of(:open), Seen.of(offer))) fails e
         and e.message == "They aren't available as a buddy."
@@ -127,16 +127,16 @@ test "the ranking shows day one first, then shared days, and follows new time of
 
     take_off(buddy(admin, "Ann", [:monday, :tuesday, :thursday]).client, 5, 8)
     _ = buddy(admin, "Bo", [:monday, :wednesday, :friday])
-    cy = buddy(admin, "Cy", [:monday, :tuesday])
+    eve = buddy(admin, "Eve", [:monday, :tuesday])
     tab.reload()
-    expect tab.texts(css("#ranking .person b")) == ["Cy", "Bo", "Ann"]
+    expect tab.texts(css("#ranking .person b")) == ["Eve", "Bo", "Ann"]
     expect tab.texts(css(".place")) == ["1", "2", "3"]
     expect tab.texts(css(".shared")) == ["7 of 10", "4 of 10", "9 of 10"]
     expect tab.texts(css(".day-one")) == ["In on day one", "In on day one", "Away on day one"]
     expect tab.texts(css("tbody tr:first-child .away b")) == ["11", "18", "25"]
 
-    take_off(cy.client, 8, 8)
-    expect becomes_true(15s, () => tab.texts(css("#ranking .person b")) == ["Bo", "Ann", "Cy"])
+    take_off(eve.client, 8, 8)
+    expect becomes_true(15s, () => tab.texts(css("#ranking .person b")) == ["Bo", "Ann", "Eve"])
   })
 }
 
@@ -144,10 +144,10 @@ test "a coordinator asks a buddy, sees them decline, and is warned about the nex
   play(() => {
     admin = signed_in("admin")
     (ann, bo) = (buddy(admin, "Ann", [:monday]), buddy(admin, "Bo", [:tuesday]))
-    pair(admin, add_hire(admin, "Noor", 1), buddy(admin, "Cy", [:monday]))
+    pair(admin, add_hire(admin, "Noor", 1), buddy(admin, "Eve", [:monday]))
     maya = add_hire(admin, "Maya", 8)
     tab = admin.open_tab("/hires/{maya}")
-    expect tab.is_visible("Busy with Noor") and not tab.is_visible("Ask Cy")
+    expect tab.is_visible("Busy with Noor") and not tab.is_visible("Ask Eve")
     tab.click("Ask Ann")
     expect tab.is_visible("Ann has been asked.")
 

@@ -17,14 +17,14 @@ test "a volunteer only counts once they're approved, and not while on a break" w
 
     _ = buddy(admin, "Ann", [:tuesday, :monday])
     pause(buddy(admin, "Bo", [:monday]).client)
-    _ = volunteered("Cy", [:tuesday, :saturday])
+    _ = volunteered("Eve", [:tuesday, :saturday])
     tab.reload()
-    expect tab.texts(css("tbody .person b")) == ["Cy", "Ann", "Bo"]
+    expect tab.texts(css("tbody .person b")) == ["Eve", "Ann", "Bo"]
     expect tab.texts(css(".weekdays")) == ["Tue, Sat", "Mon, Tue", "Mon"]
     expect tab.texts(css("tbody .status")) == ["Waiting", "Available", "On a break"]
     expect tab.texts(css(".stats dd")) == ["1", "1", "0", "0", "0"]
 
-    tab.click("Approve Cy")
+    tab.click("Approve Eve")
     expect tab.texts(css(".stats dd")) == ["1", "2", "0", "0", "0", "1"]
   })
 }

@@ -1,6 +1,5 @@
 import ../share/weekdays { Weekday }
-import ./availability { in_march, in_on }
-import ./scenes { march }
+import ./scenes { in_march, in_on, march }
 
 // That's March 8, 9, 11, 15, 16, 18, 22, 23, 25 and 29.
 fn ranked(buddies: [Availability]) -> List<Text> {

@@ -1,7 +1,7 @@
 import server/scenarios
-import ./calendars { companions }
 import ./main { play }
-import ./scenes { Intake, buddy, intake, new_hire, pair, take_off }
+import ./offices { Intake, intake }
+import ./scenes { buddy, companions, new_hire, pair, take_off }
 
 with scenarios
 

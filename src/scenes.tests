@@ -3,9 +3,12 @@ import calls { Edit, ExportCall, Seen }
 import time { Date }
 import server/scenarios { TestClient, anonymous, checkpoint, wait }
 import ../share/plan { Plan }
-import ../share/weekdays { Weekdays }
+import ../share/span { Span }
+import ../share/weekdays { Weekday, Weekdays }
 import ./account { joined, mailed_code, signed_in }
-import ./calendars { companions }
+import ./availability { Availability }
+import ./calendars
+import ./calendars
 import ./closing
 import ./cover
 import ./gaps { Slot }
@@ -24,6 +27,13 @@ pub fn march(day: Int) -> Date { Date.of(2027, 3, day) else panic("March has no 
 
 // A day after 31 is in April, or later.
 pub fn day_of(day: Int) -> Date { march(1).plus_days(day - 1) else panic("that's no date") }
+
+pub fn in_march(first: Int, last: Int) -> Span { Span { first: march(first), last: march(last) } }
+
+// For testing the matching code without a server.
+pub fn in_on(name: Str, weekdays: [Weekday]) -> Availability {
+  Availability { id: name, name, weekdays }
+}
 
 // Someone who has joined and entered their office days.
 pub fn volunteered(name: Str, weekdays: Weekdays) -> TestClient {
@@ -134,50 +144,9 @@ pub fn pair(admin: TestClient, hire_id: Str, chosen: Actor) {
   chosen.client.send(accepting(chosen, hire_id))
 }
 
-pub data Staffed { admin: TestClient, cy: Actor, di: Actor, ann: Actor, bo: Actor, maya: Actor }
-
-// Cy and Di are coordinators. Cy asked Ann to take Maya from March 8, and Ann accepted. She's in on
-// Mondays and Tuesdays, and Bo on Thursdays.
-pub fn staffed_office() -> Staffed {
-  admin = signed_in("admin")
-  (cy, di) = (coordinator("cy"), coordinator("di"))
-  (ann, bo) = (buddy(admin, "Ann", [:monday, :tuesday]), buddy(admin, "Bo", [:thursday]))
-  maya = new_hire(cy.client, "Maya", 8)
-  pair(cy.client, maya.id, ann)
-  wait(1m)  // for the mail about that
-  Staffed { admin, cy, di, ann, bo, maya }
-}
-
 pub fn coordinator(name: Str) -> Actor {
   (client, id) = invited(name, :coordinator)
   Actor { id, client }
-}
-
-pub data Intake {
-  admin: TestClient,
-  cy: Actor,
-  ann: Actor,
-  gus: Actor,
-  bo: Actor,
-  eve: Actor,
-  maya: Actor,
-  noor: Actor,
-}
-
-// Maya and Noor both start on March 8. Cy, a coordinator, asked Ann for Maya and Gus for Noor, who
-// accepted. Those two are in on Mondays and Tuesdays, and Bo and Eve on Thursdays. So each new hire
-// has gaps on March 11, 18 and 25.
-pub fn intake() -> Intake {
-  (admin, cy) = (signed_in("admin"), coordinator("cy"))
-  (ann, gus) = (buddy(admin, "Ann", [:monday, :tuesday]), buddy(admin, "Gus", [:monday, :tuesday]))
-
-  // These are added out of order, so that an id can't pass for a name.
-  (eve, bo) = (buddy(admin, "Eve", [:thursday]), buddy(admin, "Bo", [:thursday]))
-  (noor, maya) = (new_hire(cy.client, "Noor", 8), new_hire(cy.client, "Maya", 8))
-  pair(cy.client, maya.id, ann)
-  pair(cy.client, noor.id, gus)
-  wait(1m)  // for the mail about that
-  Intake { admin, cy, ann, gus, bo, eve, maya, noor }
 }
 
 pub fn confirm(stand_in: Actor, hire: Actor, day: Int) {
@@ -208,7 +177,21 @@ pub fn taking_back(staff: TestClient, hire: Actor, day: Int) -> ExportCall<()> {
   Server.gaps.take_back(seen_slot(staff, hire, day))
 }
 
-// Who is with a new hire in that intake on March 11, 18 and 25.
+// Who is with a new hire on each of their ten days. A stand-in who has confirmed gets a "!".
+pub fn companions(hire: Actor) -> Text {
+  names = hire.client.send(Server.calendars.mine()).days.map(day => match day.company {
+    :undecided => "?"
+    :unconfirmed => "unconfirmed"
+    :buddy => "buddy"
+    :stand_in(other) => other.name
+    :booked(other) => "{other.name}!"
+    :nobody => "nobody"
+  })
+
+  names.join(" ")
+}
+
+// The same for March 11, 18 and 25 alone, if the new hire starts on March 8.
 pub fn thursdays(hire: Actor) -> Text {
   words = companions(hire).split(' ').list()
   [2, 5, 8].map(index => words[index]).join(" ")

@@ -1,5 +1,4 @@
-import ./availability { in_march, in_on }
-import ./scenes { march }
+import ./scenes { in_march, in_on, march }
 
 // The buddy is away on Tuesday the 9th and Thursday the 11th.
 fn for_tuesday(others: [Availability], hire_counts: [(Text, Int)] = []) -> Text? {

@@ -3,7 +3,8 @@ import server/scenarios { served_routes, stored_rows, wait }
 import ./account { joined }
 import ./calendars
 import ./main { play }
-import ./scenes { Staffed, march, staffed_office, take_off, volunteered }
+import ./offices { Staffed, staffed_office }
+import ./scenes { march, take_off, volunteered }
 
 with scenarios
 
@@ -41,7 +42,7 @@ test "time off can't be backward or over, but it can be under way" {
 test "only a volunteer has time off, and only they can remove it" {
   play(() => {
     (ann, bo) = (volunteered("Ann", [:monday]), volunteered("Bo", [:monday]))
-    expect take_off(joined("Cy"), 8, 9) fails e and e.message == "Enter your office days first."
+    expect take_off(joined("Eve"), 8, 9) fails e and e.message == "Enter your office days first."
     take_off(ann, 8, 9)
     removing = Server.time_off.remove(ann.send(Server.time_off.list())[0].id)
     expect bo.send(removing) fails e and e.kind is :not_found
