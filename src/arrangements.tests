@@ -5,10 +5,7 @@ import ./main { play }
 import ./offices { Intake, intake }
 import ./people
 import ./pool
-import ./scenes {
-  accepting, add_hire, asking, cancel_time_off, companions, confirm, declining, move_start, pair,
-  set_weekdays, skip_day, take_off, thursdays,
-}
+import ./scenes { accepting, add_hire, asking, cancel_time_off, companions, confirm, declining, move_start, pair, set_weekdays, skip_day, take_off, thursdays }
 
 with scenarios
 

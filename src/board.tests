@@ -5,10 +5,7 @@ import ./cover
 import ./main { play }
 import ./offices { Intake, intake }
 import ./people
-import ./scenes {
-  accepting, add_hire, ask_stand_in, asking, buddy, confirm, declining, march, move_start, pair,
-  pause, skip_day, take_off,
-}
+import ./scenes { accepting, add_hire, ask_stand_in, asking, buddy, confirm, declining, march, move_start, pair, pause, skip_day, take_off }
 
 with scenarios
 

@@ -7,8 +7,10 @@ import ./account { signed_in }
 import ./board
 import ./calendars
 import ./hires { Details }
+import ./mailbox {
+  ann_is_asked, asked_as_buddy, mail_after, maya_has_no_buddy, no_longer, told_of_new_days,
+}
 import ./main { play }
-import ./notices { mail_after, maya_has_no_buddy, told_of_new_days }
 import ./offices { Intake, Staffed, Unpaired, back_to_back, intake, staffed_office, unpaired }
 import ./people
 import ./picking
@@ -162,8 +164,6 @@ test "if a day is closed as someone is given it as their start, just one of the 
 
 // ## Buddies, stand-ins and mail
 
-const ann_is_asked = "Ann: You've been asked to be Maya's buddy"
-
 test "a day that nobody has changes no days, and nobody is mailed" {
   play(() => {
     Staffed { cy, maya, .. } = staffed_office()
@@ -249,9 +249,9 @@ test "a request or a booking for a closed day ends for good, and the others stay
     wait(1m)
     expect mail_after(() => close_office(cy.client, 18)) == [
       ann_is_asked,
-      "Bo: You're no longer booked to stand in for Maya on Thursday, March 18",
+      no_longer("booked", "Bo", 18),
       "Eve: You're no longer asked to stand in for Noor on Thursday, March 18",
-      "Gus: You've been asked to be Noor's buddy",
+      asked_as_buddy("Gus", "Noor"),
     ]
 
     reopen_office(cy.client, 18)

@@ -1,9 +1,12 @@
 import calls { Seen }
-import server/scenarios { checkpoint, set_peer, wait }
+import server/scenarios { checkpoint, wait }
 import ./cover
 import ./hires
+import ./mailbox {
+  ann_is_asked, ann_is_released, asked_as_buddy, asked_to_stand_in, link, mail_after,
+  mail_after_outage, maya_has_a_buddy, maya_has_no_stand_in, no_longer, told_of_no_stand_in,
+}
 import ./main { play }
-import ./notices { mail_after }
 import ./offices { Intake, intake }
 import ./people
 import ./scenes {
@@ -13,28 +16,16 @@ import ./scenes {
 
 with scenarios
 
-fn asked(name: Str, hire: Str, day: Int) -> Text {
-  "{name}: You've been asked to stand in for {hire} on Thursday, March {day}"
-}
-
-fn no_longer(stage: Str, name: Str, day: Int) -> Text {
-  "{name}: You're no longer {stage} to stand in for Maya on Thursday, March {day}"
-}
-
-fn uncovered(name: Str) -> Text {
-  "{name}: Maya no longer has a confirmed stand-in on Thursday, March 11"
-}
-
-const maya_is_told = "maya: You no longer have a confirmed stand-in on Thursday, March 11"
-
 test "a volunteer is mailed when they're asked, and when somebody else ends the request" {
   play(() => {
     Intake { cy, ann, bo, eve, maya, noor, .. } = intake()
-    expect mail_after(() => ask_stand_in(cy.client, bo, noor, 18)) == [asked("Bo", "Noor", 18)]
+    expect mail_after(() => ask_stand_in(cy.client, bo, noor, 18))
+      == [asked_to_stand_in("Bo", "Noor", 18)]
     expect mail_after(() => ask_stand_in(cy.client, bo, noor, 18)).is_empty()
-    expect mail_after(() => ask_stand_in(cy.client, bo, maya, 11)) == [asked("Bo", "Maya", 11)]
+    expect mail_after(() => ask_stand_in(cy.client, bo, maya, 11))
+      == [asked_to_stand_in("Bo", "Maya", 11)]
     expect mail_after(() => ask_stand_in(cy.client, eve, maya, 11))
-      == [no_longer("asked", "Bo", 11), asked("Eve", "Maya", 11)]
+      == [no_longer("asked", "Bo", 11), asked_to_stand_in("Eve", "Maya", 11)]
     sent = mail_after(() => if each(true, false) {
       cy.client.send(taking_back(cy.client, maya, 11))
     } else {
@@ -84,8 +75,6 @@ test "whatever ended a booking, the new hire and the coordinator are sent the sa
   })
 }
 
-const link = "\n\nhttps://app.example\n"
-
 test "a coordinator who takes a booking back isn't mailed" {
   play(() => {
     Intake { cy, ann, gus, maya, .. } = intake()
@@ -103,13 +92,13 @@ test "only the stand-in is mailed if the day no longer needs one" {
     Intake { admin, cy, ann, bo, maya, .. } = intake()
     for day in [11, 18, 25] { confirm(bo, maya, day) }
     expect mail_after(() => skip_day(cy.client, maya.id, 18))
-      == ["Ann: You've been asked to be Maya's buddy", no_longer("booked", "Bo", 18)]
+      == [ann_is_asked, no_longer("booked", "Bo", 18)]
     take_off(ann.client, 25, 25)
     expect mail_after(() => set_weekdays(ann.client, [:monday, :tuesday, :thursday]))
       == [no_longer("booked", "Bo", 11)]
     removing = Server.hires.remove(Seen.of(admin.send(Server.hires.one(maya.id))))
     expect mail_after(() => admin.send(removing))
-      == ["Ann: You're no longer needed as Maya's buddy", no_longer("booked", "Bo", 25)]
+      == [ann_is_released, no_longer("booked", "Bo", 25)]
   })
 }
 
@@ -121,12 +110,11 @@ test "a booking that has outlasted the buddy is mailed about when it ends" {
     cy.client.send(asking(cy.client, maya.id, eve.id))
     wait(1m)
     if each(true, false) {
-      expect mail_after(() => take_off(bo.client, 11, 11)) == [uncovered("cy"), maya_is_told]
+      expect mail_after(() => take_off(bo.client, 11, 11))
+        == [told_of_no_stand_in("cy"), maya_has_no_stand_in]
     } else {
-      expect mail_after(() => eve.client.send(accepting(eve, maya.id))) == [
-        no_longer("booked", "Bo", 11),
-        "maya: See who will be there on each of your first ten office days:",
-      ]
+      expect mail_after(() => eve.client.send(accepting(eve, maya.id)))
+        == [no_longer("booked", "Bo", 11), maya_has_a_buddy]
     }
   })
 }
@@ -149,12 +137,12 @@ test "the others hear of a lost booking if the coordinator is gone, then or by t
     confirm(bo, maya, 11)
     demoting = Server.people.set_role(cy.id, :member)
     if each(true, false) { admin.send(demoting) }
-    sent = mail_after_delay(() => {
+    sent = mail_after_outage(() => {
       take_off(bo.client, 11, 11)
       admin.send(demoting)
     })
 
-    expect sent == [uncovered("admin"), maya_is_told]
+    expect sent == [told_of_no_stand_in("admin"), maya_has_no_stand_in]
   })
 }
 
@@ -167,14 +155,14 @@ test "nobody is mailed about a past day, even if the day passes while the mail i
     // It's now ten minutes before the end of the 11th.
     wait(march(12).start_of_day() - Clock.now() - 10m)
     is_held_up = each(true, false)
-    sent = mail_after_delay(() => {
+    sent = mail_after_outage(() => {
       if not is_held_up { wait(20m) }
       set_weekdays(bo.client, [:friday])
       skip_day(cy.client, noor.id, 11)
       wait(20m)
     })
 
-    expect sent == ["Gus: You've been asked to be Noor's buddy"]
+    expect sent == [asked_as_buddy("Gus", "Noor")]
   })
 }
 
@@ -183,7 +171,7 @@ test "late mail is dropped if it's no longer true" {
     Intake { admin, cy, ann, bo, eve, maya, .. } = intake()
     confirm(bo, maya, 11)
     outcome = each("booked again", "other booked", "other asked", "buddy in")
-    sent = mail_after_delay(() => {
+    sent = mail_after_outage(() => {
       admin.send(taking_back(cy.client, maya, 11))
       ask_stand_in(cy.client, if outcome == "booked again" { bo } else { eve }, maya, 11)
       match outcome {
@@ -199,21 +187,11 @@ test "late mail is dropped if it's no longer true" {
       "other booked" => [no_longer("booked", "Bo", 11)]
       "other asked" => [
         no_longer("booked", "Bo", 11),
-        uncovered("cy"),
-        asked("Eve", "Maya", 11),
-        maya_is_told,
+        told_of_no_stand_in("cy"),
+        asked_to_stand_in("Eve", "Maya", 11),
+        maya_has_no_stand_in,
       ]
       else => [no_longer("booked", "Bo", 11), no_longer("asked", "Eve", 11)]
     }
-  })
-}
-
-// As `mail_after`, but no mail can be sent until `act` is over.
-fn mail_after_delay(act: fn()) -> List<Text> {
-  set_peer("smtp", :down, optional: true)
-  act()
-  mail_after(() => {
-    set_peer("smtp", :ok)
-    wait(2h)
   })
 }

@@ -5,10 +5,7 @@ import ./calendars
 import ./main { play }
 import ./reset
 import ./roles { Role }
-import ./scenes {
-  add_hire, close_office, details_from, edit_plan, march, move_start, new_hire, reopen_office,
-  skip_day,
-}
+import ./scenes { add_hire, close_office, details_from, edit_plan, march, move_start, new_hire, reopen_office, skip_day }
 
 with scenarios
 

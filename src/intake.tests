@@ -2,8 +2,8 @@
 import test_tabs { css }
 import server/scenarios { wait }
 import ./cover
+import ./mailbox { ann_is_asked, mail_after, no_longer }
 import ./main { play }
-import ./notices { mail_after }
 import ./offices { Intake, intake }
 import ./scenes {
   Actor, accepting, ask_stand_in, asking, asking_stand_in, cancel_time_off, companions, confirm,
@@ -20,10 +20,6 @@ fn on_board(coordinator: Actor, selector: Literal) -> List<Text> {
 }
 
 fn needing_attention(coordinator: Actor) -> Text { on_board(coordinator, ".stats dd")[0] }
-
-fn bo_is_released(day: Int) -> Text {
-  "Bo: You're no longer booked to stand in for Maya on Thursday, March {day}"
-}
 
 test "Bo confirms one of Maya's three gaps" {
   play(() => {
@@ -91,10 +87,10 @@ test "a booked day is skipped, and Ann comes in on the other" {
     Intake { cy, ann, bo, maya, .. } = intake()
     for day in [11, 18] { confirm(bo, maya, day) }
     expect mail_after(() => skip_day(cy.client, maya.id, 18))
-      == ["Ann: You've been asked to be Maya's buddy", bo_is_released(18)]
+      == [ann_is_asked, no_longer("booked", "Bo", 18)]
     expect companions(maya) == "buddy buddy Bo! buddy buddy buddy buddy Bo buddy unconfirmed"
     expect mail_after(() => set_weekdays(ann.client, [:monday, :tuesday, :thursday]))
-      == [bo_is_released(11)]
+      == [no_longer("booked", "Bo", 11)]
     expect companions(maya) == "buddy buddy buddy buddy buddy buddy buddy buddy buddy unconfirmed"
   })
 }
@@ -111,7 +107,8 @@ test "Bo stays booked when Ann steps down, until Eve takes her place" {
     expect on_board(cy, "td small.warning") == ["Eve is away on day one"]
 
     wait(1m)
-    expect mail_after(() => eve.client.send(accepting(eve, maya.id))).has(bo_is_released(11))
+    expect mail_after(() => eve.client.send(accepting(eve, maya.id)))
+      .has(no_longer("booked", "Bo", 11))
     expect thursdays(maya) == "buddy buddy buddy"
   })
 }

@@ -7,8 +7,8 @@ import ./board
 import ./calendars
 import ./cover
 import ./hires
+import ./mailbox { ann_is_asked, mail_after, maya_has_no_buddy, told_of_no }
 import ./main { play }
-import ./notices { mail_after, maya_has_no_buddy }
 import ./offices { Staffed, staffed_office }
 import ./scenes {
   accepting, add_hire, asking, companions, declining, details_from, march, move_start, pair,
@@ -18,7 +18,6 @@ import ./scenes {
 with scenarios
 
 const nobody_named = "? ? ? ? ? ? ? ? ? ?"
-const ann_is_asked = "Ann: You've been asked to be Maya's buddy"
 
 test "skipping a day keeps the buddy on, for the days that she accepted" {
   play(() => {
@@ -45,7 +44,7 @@ test "a buddy who is kept on can't accept overlapping days until she declines" {
 
     wait(1m)
     expect mail_after(() => ann.client.send(declining(ann, maya.id)))
-      == ["cy: The person you asked won't be Maya's buddy", maya_has_no_buddy]
+      == [told_of_no("cy"), maya_has_no_buddy]
     ann.client.send(accepting(ann, noor))
     expect companions(maya) == nobody_named
   })

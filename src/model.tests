@@ -17,10 +17,7 @@ import ./main { play }
 import ./people
 import ./picking { Offer }
 import ./pool
-import ./scenes {
-  Actor, accepting, ask_stand_in, buddy, cancel_time_off, close_office, companions, confirm,
-  declining, march, set_weekdays, skip_day, take_off,
-}
+import ./scenes { Actor, accepting, ask_stand_in, buddy, cancel_time_off, close_office, companions, confirm, declining, march, set_weekdays, skip_day, take_off }
 import ./schedule
 import ./time_off
 

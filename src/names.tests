@@ -3,8 +3,8 @@ import test_tabs
 import server/scenarios { anonymous, checkpoint }
 import ./account { joined, mailed_code, signed_in }
 import ./hires
+import ./mailbox { asked_as_buddy, mail_after }
 import ./main { play, play_with_files }
-import ./notices { mail_after }
 import ./people
 import ./reset
 import ./scenes { asking, buddy, details_from }
@@ -73,7 +73,7 @@ test "a saved name with a line break still opens, and mail shows a space" {
     (ann, maya) = (buddy(admin, "Ann", [:monday]), people.id_of(admin, "maya"))
     expect admin.send(Server.hires.one(maya)).name == "Maya\nLee"
     expect mail_after(() => admin.send(asking(admin, maya, ann.id)))
-      == ["Ann: You've been asked to be Maya Lee's buddy"]
+      == [asked_as_buddy("Ann", "Maya Lee")]
   })
 }
 

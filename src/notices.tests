@@ -6,6 +6,11 @@ import ../share/weekdays { Weekday }
 import ./account { signed_in }
 import ./board { Progress }
 import ./hires
+import ./mailbox {
+  ann_is_asked, ann_is_released, asked_as_buddy, let_mail_through, mail_after, mail_after_outage,
+  maya_has_a_buddy, maya_has_no_buddy, no_buddy_mail, stop_mail, told_of_new_days, told_of_no,
+  told_of_no_in_place_of_asker,
+}
 import ./main { play }
 import ./offices { Staffed, staffed_office }
 import ./people { invited }
@@ -18,30 +23,15 @@ import ./scenes {
 
 with scenarios
 
-// Does something, and returns the first sentence of the mail that each person then gets.
-pub fn mail_after(act: fn()) -> List<Text> {
-  since = checkpoint()
-  act()
-  wait(20s)
-  ["admin", "Ann", "Bo", "cy", "di", "Eve", "Gus", "maya", "noor"].filter_map(name => {
-    sent = since.outgoing_calls("MAIL {name}@example.com")
-    if sent.is_empty() { return none }
-    expect sent.size == 1
-    some(Text("{name}: {last_as_reply(sent).body.lines()[0].cut('.').0}"))
-  })
-}
-
 test "each change to a pairing is mailed to whoever has to know" {
   play(() => {
     admin = signed_in("admin")
     (ann, maya) = (buddy(admin, "Ann", [:monday]), new_hire(admin, "Maya", 8).id)
-    asked = "Ann: You've been asked to be Maya's buddy"
-    expect mail_after(() => admin.send(asking(admin, maya, ann.id))) == [asked]
-    expect mail_after(() => ann.client.send(accepting(ann, maya)))
-      == ["maya: See who will be there on each of your first ten office days:"]
-    expect mail_after(() => move_start(admin, maya, 15)) == [asked]
+    expect mail_after(() => admin.send(asking(admin, maya, ann.id))) == [ann_is_asked]
+    expect mail_after(() => ann.client.send(accepting(ann, maya))) == [maya_has_a_buddy]
+    expect mail_after(() => move_start(admin, maya, 15)) == [ann_is_asked]
     expect mail_after(() => ann.client.send(declining(ann, maya)))
-      == ["admin: The person you asked won't be Maya's buddy", maya_has_no_buddy]
+      == [told_of_no("admin"), maya_has_no_buddy]
   })
 }
 
@@ -54,8 +44,7 @@ test "a buddy is told when their new hire is removed, unless the ten days are ov
     wait(24h * days)
     sent =
       mail_after(() => admin.send(Server.hires.remove(Seen.of(admin.send(Server.hires.one(maya))))))
-    expect sent.join("")
-      == if days == 21 { "Ann: You're no longer needed as Maya's buddy" } else { "" }
+    expect sent.join("") == if days == 21 { ann_is_released } else { "" }
   })
 }
 
@@ -65,8 +54,7 @@ test "a buddy who let a request run out is mailed when it comes back with new da
     (ann, maya) = (buddy(admin, "Ann", [:monday]), new_hire(admin, "Maya", 1).id)
     admin.send(asking(admin, maya, ann.id))
     wait(24h * 22)
-    expect mail_after(() => move_start(admin, maya, 29))
-      == ["Ann: You've been asked to be Maya's buddy"]
+    expect mail_after(() => move_start(admin, maya, 29)) == [ann_is_asked]
   })
 }
 
@@ -76,15 +64,13 @@ test "a buddy who has accepted again isn't told afterward that they're no longer
     (ann, maya) = (buddy(admin, "Ann", [:monday]), new_hire(admin, "Maya", 8).id)
     pair(admin, maya, ann)
     wait(1m)
-    set_peer("smtp", :down)
-    admin.send(Server.picking.release(maya, Seen.of(:accepted(ann.id))))
-    wait(30m)
-    set_peer("smtp", :ok)
-    pair(admin, maya, ann)
+    sent = mail_after_outage(() => {
+      admin.send(Server.picking.release(maya, Seen.of(:accepted(ann.id))))
+      wait(30m)
+      pair(admin, maya, ann)
+    })
 
-    since = checkpoint()
-    wait(30m)
-    expect not since.outgoing_calls("MAIL").any(sent => sent.body.contains("no longer needed"))
+    expect sent == [maya_has_a_buddy]
   })
 }
 
@@ -144,27 +130,21 @@ test "every mail shows each control character in a name as a space" (first: Text
 
 // ## When a buddy drops out
 
-pub const maya_has_no_buddy = "maya: You have no buddy for now"
-
-pub fn told_of_new_days(name: Str) -> Text {
-  "{name}: Maya has no buddy for now, since their days have changed"
-}
-
-fn in_place_of_cy(name: Str) -> Text { "{name}: The person who was asked won't be Maya's buddy" }
-
 test "if the coordinator who asked is gone, the others hear that a buddy has dropped out" {
   play(() => {
     Staffed { admin, cy, di, ann, bo, maya } = staffed_office()
     admin.send(
       each(Server.people.set_disabled(cy.id, true), Server.people.set_role(cy.id, :member))
     )
-    expect mail_after(() => ann.client.send(declining(ann, maya.id)))
-      == [in_place_of_cy("admin"), in_place_of_cy("di"), maya_has_no_buddy]
+    expect mail_after(() => ann.client.send(declining(ann, maya.id))) == [
+      told_of_no_in_place_of_asker("admin"),
+      told_of_no_in_place_of_asker("di"),
+      maya_has_no_buddy,
+    ]
 
     di.client.send(asking(di.client, maya.id, bo.id))
     wait(1m)
-    expect mail_after(() => bo.client.send(declining(bo, maya.id)))
-      == ["di: The person you asked won't be Maya's buddy"]
+    expect mail_after(() => bo.client.send(declining(bo, maya.id))) == [told_of_no("di")]
   })
 }
 
@@ -190,9 +170,6 @@ test "whatever took their buddy, a new hire is sent the same words" {
   })
 }
 
-const no_buddy_mail =
-  "You have no buddy for now. Once you have one, they'll appear here:\n\nhttps://app.example\n"
-
 test "a new hire isn't told that they have no buddy if they're removed, or their days were over" {
   play(() => {
     Staffed { cy, maya, .. } = staffed_office()
@@ -216,14 +193,16 @@ test "whoever releases a buddy isn't mailed in the asker's place, or as the new 
     Staffed { admin, cy, di, ann, maya, .. } = staffed_office()
     admin.send(Server.people.set_disabled(cy.id, true))
     releasing = Server.picking.release(maya.id, Seen.of(:accepted(ann.id)))
-    released = "Ann: You're no longer needed as Maya's buddy"
     if each(true, false) {
       expect mail_after(() => di.client.send(releasing))
-        == [in_place_of_cy("admin"), released, maya_has_no_buddy]
+        == [told_of_no_in_place_of_asker("admin"), ann_is_released, maya_has_no_buddy]
     } else {
       admin.send(Server.people.set_role(maya.id, :coordinator))
-      expect mail_after(() => signed_in("Maya").send(releasing))
-        == [in_place_of_cy("admin"), released, in_place_of_cy("di")]
+      expect mail_after(() => signed_in("Maya").send(releasing)) == [
+        told_of_no_in_place_of_asker("admin"),
+        ann_is_released,
+        told_of_no_in_place_of_asker("di"),
+      ]
     }
   })
 }
@@ -237,27 +216,20 @@ test "the others hear when a buddy steps down who asked herself, and is now just
     admin.send(Server.people.set_role(ann.id, :member))
     wait(1m)
     expect mail_after(() => ann.client.send(declining(ann, maya)))
-      == [in_place_of_cy("admin"), maya_has_no_buddy]
+      == [told_of_no_in_place_of_asker("admin"), maya_has_no_buddy]
   })
 }
 
 test "the others hear if the coordinator who asked goes while their mail is held up" {
   play(() => {
     Staffed { admin, cy, di, ann, maya, .. } = staffed_office()
-    set_peer("smtp", :down)
-    di.client.send(Server.picking.release(maya.id, Seen.of(:accepted(ann.id))))
-    wait(1m)
-    admin.send(Server.people.set_disabled(cy.id, true))
-    sent = mail_after(() => {
-      set_peer("smtp", :ok)
-      wait(15m)
+    sent = mail_after_outage(() => {
+      di.client.send(Server.picking.release(maya.id, Seen.of(:accepted(ann.id))))
+      wait(1m)
+      admin.send(Server.people.set_disabled(cy.id, true))
     })
 
-    expect sent == [
-      in_place_of_cy("admin"),
-      "Ann: You're no longer needed as Maya's buddy",
-      maya_has_no_buddy,
-    ]
+    expect sent == [told_of_no_in_place_of_asker("admin"), ann_is_released, maya_has_no_buddy]
   })
 }
 
@@ -296,7 +268,6 @@ test "however the days changed, whoever asked is told, or else the others, but n
     if situation == "Cy left" { admin.send(Server.people.set_disabled(cy.id, true)) }
     if situation == "Cy is a member" { admin.send(Server.people.set_role(cy.id, :member)) }
     staff = if situation == "by Cy" { cy.client } else { di.client }
-    ann_is_asked = "Ann: You've been asked to be Maya's buddy"
     expected: List<Text> = match situation {
       "by Di" => [ann_is_asked, told_of_new_days("cy"), maya_has_no_buddy]
       "by Cy" => [ann_is_asked, maya_has_no_buddy]
@@ -310,19 +281,15 @@ test "however the days changed, whoever asked is told, or else the others, but n
 test "that mail is dropped once it's untrue, and goes to the others if whoever asked has gone" {
   play(() => {
     Staffed { admin, cy, di, ann, maya, .. } = staffed_office()
-    set_peer("smtp", :down)
-    move_start(di.client, maya.id, 36)
-    wait(1m)
     meanwhile = each("Ann accepts", "Maya is removed", "Cy leaves")
-    match meanwhile {
-      "Ann accepts" => ann.client.send(accepting(ann, maya.id))
-      "Cy leaves" => admin.send(Server.people.set_disabled(cy.id, true))
-      else => admin.send(Server.hires.remove(Seen.of(admin.send(Server.hires.one(maya.id)))))
-    }
-
-    sent = mail_after(() => {
-      set_peer("smtp", :ok)
-      wait(15m)
+    sent = mail_after_outage(() => {
+      move_start(di.client, maya.id, 36)
+      wait(1m)
+      match meanwhile {
+        "Ann accepts" => ann.client.send(accepting(ann, maya.id))
+        "Cy leaves" => admin.send(Server.people.set_disabled(cy.id, true))
+        else => admin.send(Server.hires.remove(Seen.of(admin.send(Server.hires.one(maya.id)))))
+      }
     })
 
     expect sent.filter(it => it.contains("Maya has no buddy")).join("")
@@ -333,7 +300,8 @@ test "that mail is dropped once it's untrue, and goes to the others if whoever a
 test "no coordinator is told if the buddy had yet to accept, or the old days were over" {
   play(() => {
     Staffed { cy, di, ann, bo, maya, .. } = staffed_office()
-    if each(true, false) {
+    has_yet_to_accept = each(true, false)
+    if has_yet_to_accept {
       cy.client.send(Server.picking.release(maya.id, Seen.of(:accepted(ann.id))))
       cy.client.send(asking(cy.client, maya.id, bo.id))
       wait(1m)
@@ -342,7 +310,7 @@ test "no coordinator is told if the buddy had yet to accept, or the old days wer
     }
 
     sent = mail_after(() => move_start(di.client, maya.id, 36))
-    expect sent.size == 1 and sent[0].ends_with("You've been asked to be Maya's buddy")
+    expect sent == [asked_as_buddy(if has_yet_to_accept { "Bo" } else { "Ann" }, "Maya")]
   })
 }
 
@@ -351,12 +319,9 @@ test "no coordinator is told if the buddy had yet to accept, or the old days wer
 // Mail goes down at 23:00 on this day of March, just before `act`, and is back two hours later.
 fn mail_after_night_outage(day: Int, act: fn()) -> List<Text> {
   wait(march(day).start_of_day() + 23h - Clock.now())
-  set_peer("smtp", :down, optional: true)
-  mail_after(() => {
+  mail_after_outage(() => {
     act()
     wait(2h)
-    set_peer("smtp", :ok)
-    wait(15m)
   })
 }
 
@@ -366,7 +331,7 @@ test "nobody is told after the tenth day that a buddy has stepped down" {
     day = each(28, 29)
     sent = mail_after_night_outage(day, () => ann.client.send(declining(ann, maya.id)))
     if day == 28 {
-      expect sent == ["cy: The person you asked won't be Maya's buddy", maya_has_no_buddy]
+      expect sent == [told_of_no("cy"), maya_has_no_buddy]
     } else {
       expect sent.is_empty()
     }
@@ -419,7 +384,7 @@ test "waiting mail goes by the tenth day as it is when the mail can be sent" {
       close_office(di.client, 29)
     })
 
-    expect sent == ["cy: The person you asked won't be Maya's buddy", maya_has_no_buddy]
+    expect sent == [told_of_no("cy"), maya_has_no_buddy]
   })
 }
 
@@ -465,7 +430,7 @@ test "however late the mail is, it's true when it arrives, and nobody is left ou
     }
 
     var known = scene.progress()
-    set_peer("smtp", :down, optional: true)
+    stop_mail()
     opening: List<Step> = if is_accepted { [:ask(:ann), :accept] } else { [:ask(:ann)] }
     for step in opening + steps + [Step.let_mail_through] {
       was = scene.progress()
@@ -495,9 +460,8 @@ fn LateMail.note_news(edit self, step: Step, was: Progress) {
 // `known` is how things stood when mail last got through.
 fn LateMail.check_mail_since(self, known: Progress) {
   since = checkpoint()
-  set_peer("smtp", :ok)
-  wait(15m)
-  set_peer("smtp", :down, optional: true)
+  let_mail_through()
+  stop_mail()
 
   now = @progress()
   has_changed = known.pairing != now.pairing or days_of(known) != days_of(now)
