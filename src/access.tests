@@ -7,7 +7,10 @@ import ./cover
 import ./main { play }
 import ./offices { PatchyCover, patchy_cover }
 import ./people { invited }
-import ./scenes { Actor, accepting, add_hire, asking, asking_stand_in, buddy, declining, march, new_hire, taking_back, volunteered }
+import ./scenes {
+  Actor, accepting, add_hire, asking, asking_stand_in, buddy, declining, march, new_hire,
+  taking_back, volunteered,
+}
 import ./time_off
 
 // This fails if a user can see or change what's another's, or use what's only for staff. It finds

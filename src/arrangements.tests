@@ -1,11 +1,13 @@
 import calls { Seen }
 import server/scenarios { stored_rows, wait }
-import ./hires
 import ./main { play }
 import ./offices { Intake, intake }
 import ./people
 import ./pool
-import ./scenes { accepting, add_hire, asking, cancel_time_off, companions, confirm, declining, move_start, pair, set_weekdays, skip_day, take_off, thursdays }
+import ./scenes {
+  accepting, add_hire, asking, cancel_time_off, companions, confirm, declining, move_start, pair,
+  remove_hire, set_weekdays, skip_day, take_off, thursdays,
+}
 
 with scenarios
 
@@ -39,7 +41,7 @@ test "a booking that has ended doesn't come back when the cause is undone" {
         for start in [15, 8] { move_start(admin, maya.id, start) }
       }
       "removed" => {
-        admin.send(Server.hires.remove(Seen.of(admin.send(Server.hires.one(maya.id)))))
+        remove_hire(admin, maya.id)
         pair(admin, add_hire(admin, "Maya", 8), ann)
       }
       else => {

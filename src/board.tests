@@ -5,9 +5,15 @@ import ./cover
 import ./main { play }
 import ./offices { Intake, intake }
 import ./people
-import ./scenes { accepting, add_hire, ask_stand_in, asking, buddy, confirm, declining, march, move_start, pair, pause, skip_day, take_off }
+import ./scenes {
+  accepting, add_hire, ask_stand_in, asking, buddy, confirm, declining, march, move_start, on_board,
+  pair, pause, skip_day, take_off,
+}
 
 with scenarios
+
+const totals: Literal = ".stats dd"
+const warnings: Literal = "td small.warning"
 
 test "the board shows where each new hire stands, and adds them up" with test_tabs {
   play(() => {
@@ -36,15 +42,8 @@ test "the board shows where each new hire stands, and adds them up" with test_ta
       "Buddy is away on day one",
       "Waiting for an answer",
     ]
-    expect tab.texts(css(".stats dd")) == ["3", "1", "1", "0"]
+    expect tab.texts(css(totals)) == ["3", "1", "1", "0"]
   })
-}
-
-fn totals(admin: scenarios.TestClient) -> List<Text> {
-  tab = admin.open_tab("/hires")
-  shown = tab.texts(css(".stats dd"))
-  tab.close()
-  shown
 }
 
 test "a new hire is under way after day one, and finished after day ten" with test_tabs {
@@ -53,10 +52,10 @@ test "a new hire is under way after day one, and finished after day ten" with te
     maya = add_hire(admin, "Maya", 1)
     pair(admin, maya, buddy(admin, "Ann", [:monday]))
     _ = buddy(admin, "Bo", [:tuesday, :thursday])  // so that every gap has somebody
-    expect totals(admin) == ["0", "0", "1", "0"]
+    expect on_board(admin, totals) == ["0", "0", "1", "0"]
     for days in [1, 20] {
       wait(24h * days)
-      expect totals(admin) == ["0", "0", "0", "1"]
+      expect on_board(admin, totals) == ["0", "0", "0", "1"]
     }
 
     wait(24h)
@@ -113,7 +112,7 @@ test "a row counts its coming gaps, those that are booked, and those with nobody
     tab = cy.client.open_tab("/hires")
     expect tab.texts(css(".gaps > *"))
       == ["1 of 3 gaps booked", "0 with nobody", "0 of 3 gaps booked", "0 with nobody"]
-    expect tab.texts(css(".stats dd")) == ["0", "0", "2", "0"]
+    expect tab.texts(css(totals)) == ["0", "0", "2", "0"]
 
     // Eve has passed on the 18th, and is still booked for Maya.
     bo.client.send(Server.cover.pass(march(18)))
@@ -123,7 +122,7 @@ test "a row counts its coming gaps, those that are booked, and those with nobody
     expect tab.texts(css(".gaps > *"))
       == ["2 of 3 gaps booked", "0 with nobody", "0 of 3 gaps booked", "1 with nobody"]
     expect tab.texts(css("td .status")) == ["Ready", "Ready"]
-    expect tab.texts(css(".stats dd")) == ["1", "0", "2", "0"]
+    expect tab.texts(css(totals)) == ["1", "0", "2", "0"]
     tab.close()
 
     wait(24h * 17)
@@ -133,7 +132,7 @@ test "a row counts its coming gaps, those that are booked, and those with nobody
     wait(24h)
     later = cy.client.open_tab("/hires")
     expect later.texts(css(".gaps > *")) == ["No coming gaps", "0 of 1 gap booked", "0 with nobody"]
-    expect later.texts(css(".stats dd")) == ["1", "0", "0", "1"]
+    expect later.texts(css(totals)) == ["1", "0", "0", "1"]
   })
 }
 
@@ -141,9 +140,9 @@ test "each new hire needs attention once, however many days have nobody" with te
   play(() => {
     Intake { admin, ann, gus, .. } = intake()
     for volunteer in [ann, gus] { take_off(volunteer.client, 15, 15) }
-    expect totals(admin) == ["2", "0", "2", "0"]
+    expect on_board(admin, totals) == ["2", "0", "2", "0"]
     for volunteer in [ann, gus] { take_off(volunteer.client, 8, 9) }
-    expect totals(admin) == ["2", "0", "0", "0"]
+    expect on_board(admin, totals) == ["2", "0", "0", "0"]
   })
 }
 
@@ -154,20 +153,13 @@ test "until day one, a row warns if a buddy who has yet to answer will be away t
     ann.client.send(declining(ann, maya.id))
     cy.client.send(asking(cy.client, maya.id, eve.id))
     skip_day(cy.client, noor.id, 18)
-    expect warnings(cy.client) == ["Eve is away on day one"]
+    expect on_board(cy.client, warnings) == ["Eve is away on day one"]
     take_off(gus.client, 8, 8)
     wait(24h * 7)
-    expect warnings(cy.client) == ["Eve is away on day one", "Gus is away on day one"]
+    expect on_board(cy.client, warnings) == ["Eve is away on day one", "Gus is away on day one"]
     eve.client.send(accepting(eve, maya.id))
-    expect warnings(cy.client) == ["Gus is away on day one"]
+    expect on_board(cy.client, warnings) == ["Gus is away on day one"]
     wait(24h)
-    expect warnings(cy.client).is_empty()
+    expect on_board(cy.client, warnings).is_empty()
   })
-}
-
-fn warnings(admin: scenarios.TestClient) -> List<Text> {
-  tab = admin.open_tab("/hires")
-  shown = tab.texts(css("td small.warning"))
-  tab.close()
-  shown
 }

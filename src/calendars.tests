@@ -3,7 +3,9 @@ import server/scenarios { TestClient, wait }
 import ./account { signed_in }
 import ./main { play }
 import ./offices { PatchyCover, Unpaired, patchy_cover, unpaired }
-import ./scenes { Actor, add_hire, asking, buddy, close_office, companions, new_hire, pair, pause, volunteered }
+import ./scenes {
+  Actor, add_hire, asking, buddy, close_office, companions, new_hire, pair, pause, volunteered,
+}
 
 with scenarios
 

@@ -2,7 +2,9 @@ import test_tabs { css }
 import server/scenarios { wait }
 import ./main { play }
 import ./offices { Intake, PatchyCover, intake, patchy_cover }
-import ./scenes { add_hire, buddy, companions, confirm, declining, march, pair, pause, take_off, thursdays }
+import ./scenes {
+  add_hire, buddy, companions, confirm, declining, march, pair, pause, take_off, thursdays,
+}
 
 with scenarios
 

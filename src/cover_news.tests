@@ -1,7 +1,6 @@
 import calls { Seen }
 import server/scenarios { checkpoint, wait }
 import ./cover
-import ./hires
 import ./mailbox {
   ann_is_asked, ann_is_released, asked_as_buddy, asked_to_stand_in, link, mail_after,
   mail_after_outage, maya_has_a_buddy, maya_has_no_stand_in, no_longer, told_of_no_stand_in,
@@ -10,8 +9,8 @@ import ./main { play }
 import ./offices { Intake, intake }
 import ./people
 import ./scenes {
-  accepting, add_hire, ask_stand_in, asking, confirm, declining, march, pair, pause, set_weekdays,
-  skip_day, take_off, taking_back,
+  accepting, add_hire, ask_stand_in, asking, confirm, day_of, declining, march, pair, pause,
+  remove_hire, set_weekdays, skip_day, take_off, taking_back,
 }
 
 with scenarios
@@ -96,8 +95,7 @@ test "only the stand-in is mailed if the day no longer needs one" {
     take_off(ann.client, 25, 25)
     expect mail_after(() => set_weekdays(ann.client, [:monday, :tuesday, :thursday]))
       == [no_longer("booked", "Bo", 11)]
-    removing = Server.hires.remove(Seen.of(admin.send(Server.hires.one(maya.id))))
-    expect mail_after(() => admin.send(removing))
+    expect mail_after(() => remove_hire(admin, maya.id))
       == [ann_is_released, no_longer("booked", "Bo", 25)]
   })
 }
@@ -124,7 +122,7 @@ test "a stand-in is told when a new hire's invitation is withdrawn" {
     Intake { admin, ann, bo, .. } = intake()
     omar = add_hire(admin, "Omar", 36)
     pair(admin, omar, ann)
-    bo.client.send(Server.cover.confirm(omar, march(1).plus_days(38) else never))
+    bo.client.send(Server.cover.confirm(omar, day_of(39)))
     wait(1m)
     expect mail_after(() => admin.send(Server.people.withdraw(omar)))
       .has("Bo: You're no longer booked to stand in for Omar on Thursday, April 8")

@@ -4,7 +4,10 @@ import server/scenarios { wait }
 import ./cover
 import ./main { play }
 import ./offices { Intake, intake }
-import ./scenes { ask_stand_in, asking_stand_in, cancel_time_off, confirm, declining, edit_profile, march, pair, pause, set_weekdays, take_off, taking_back, thursdays }
+import ./scenes {
+  ask_stand_in, asking_stand_in, cancel_time_off, confirm, declining, edit_profile, march, pair,
+  pause, set_weekdays, take_off, taking_back, thursdays,
+}
 
 with scenarios
 

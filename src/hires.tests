@@ -3,9 +3,11 @@ import server/scenarios { anonymous, checkpoint, wait }
 import ./account { joined, mailed_code, signed_in }
 import ./calendars
 import ./main { play }
-import ./reset
 import ./roles { Role }
-import ./scenes { add_hire, close_office, details_from, edit_plan, march, move_start, new_hire, reopen_office, skip_day }
+import ./scenes {
+  add_hire, close_office, details_from, edit_plan, follow_link, march, move_start, new_hire,
+  reopen_office, skip_day,
+}
 
 with scenarios
 
@@ -40,18 +42,14 @@ test "any coordinator can add anyone, who keeps their role and can get to their 
       (signed_in("admin"), people.invited("cy", each(Role.coordinator, Role.admin)))
     (role, has_password, since) = (each(Role.all), each(false, true), checkpoint())
     admin.send(Server.people.invite("Maya", "maya@example.com", role))
-    if has_password { follow_newest_link("maya", since) }
+    if has_password { follow_link("maya", since) }
 
     id = add_hire(cy, "Maya", 8)
-    if not has_password { follow_newest_link("maya", since) }
+    wait(1m)  // for any newer link
+    if not has_password { follow_link("maya", since) }
     expect signed_in("maya").send(Server.calendars.is_starting())
     expect admin.send(Server.people.list()).first_where(it => it.id == id)?.role == role
   })
-}
-
-fn follow_newest_link(name: Str, since: scenarios.Checkpoint) {
-  wait(1m)
-  anonymous().send(Server.reset.set_password(mailed_code(name, since), "a-password"))
 }
 
 test "someone who has started can be added until their tenth day has passed" {

@@ -6,20 +6,11 @@ import ./mailbox { ann_is_asked, mail_after, no_longer }
 import ./main { play }
 import ./offices { Intake, intake }
 import ./scenes {
-  Actor, accepting, ask_stand_in, asking, asking_stand_in, cancel_time_off, companions, confirm,
-  declining, march, pause, set_weekdays, skip_day, take_off, taking_back, thursdays,
+  accepting, ask_stand_in, asking, asking_stand_in, cancel_time_off, companions, confirm, declining,
+  march, on_board, pause, set_weekdays, skip_day, take_off, taking_back, thursdays,
 }
 
 with scenarios, test_tabs
-
-fn on_board(coordinator: Actor, selector: Literal) -> List<Text> {
-  tab = coordinator.client.open_tab("/hires")
-  shown = tab.texts(css(selector))
-  tab.close()
-  shown
-}
-
-fn needing_attention(coordinator: Actor) -> Text { on_board(coordinator, ".stats dd")[0] }
 
 test "Bo confirms one of Maya's three gaps" {
   play(() => {
@@ -27,8 +18,8 @@ test "Bo confirms one of Maya's three gaps" {
     expect thursdays(maya) == "Bo Bo Bo" and thursdays(noor) == "Eve Eve Eve"
     expect mail_after(() => confirm(bo, maya, 11)).is_empty()
     expect thursdays(maya) == "Bo! Bo Bo"
-    expect on_board(cy, "td .status")[0] == "Ready"
-    expect on_board(cy, ".gaps div")[0] == "1 of 3 gaps booked"
+    expect on_board(cy.client, "td .status")[0] == "Ready"
+    expect on_board(cy.client, ".gaps div")[0] == "1 of 3 gaps booked"
   })
 }
 
@@ -47,7 +38,7 @@ test "Bo is asked and passes, and Eve can only be booked once" {
     expect ask_stand_in(cy.client, eve, noor, 18) fails e and e.kind is :invalid
     eve.client.send(Server.cover.pass(march(18)))
     expect thursdays(maya) == "Bo Eve! Bo" and thursdays(noor) == "Eve nobody Eve"
-    expect needing_attention(cy) == "1"
+    expect on_board(cy.client, ".stats dd")[0] == "1"
   })
 }
 
@@ -104,7 +95,7 @@ test "Bo stays booked when Ann steps down, until Eve takes her place" {
     pause(bo.client)
     cy.client.send(asking(cy.client, maya.id, eve.id))
     expect companions(maya) == "? ? Bo! ? ? ? ? ? ? ?"
-    expect on_board(cy, "td small.warning") == ["Eve is away on day one"]
+    expect on_board(cy.client, "td small.warning") == ["Eve is away on day one"]
 
     wait(1m)
     expect mail_after(() => eve.client.send(accepting(eve, maya.id)))
@@ -125,7 +116,8 @@ test "Gus stands in though he has Noor, and then nobody can" {
     take_off(gus.client, 15, 15)
     expect companions(maya) == "buddy buddy Bo nobody buddy Bo buddy buddy Bo buddy"
     expect companions(noor) == "buddy buddy Eve nobody buddy Eve buddy buddy Eve buddy"
-    expect on_board(cy, "td .status") == ["Ready", "Ready"] and needing_attention(cy) == "2"
+    expect on_board(cy.client, "td .status") == ["Ready", "Ready"]
+      and on_board(cy.client, ".stats dd")[0] == "2"
   })
 }
 

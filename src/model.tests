@@ -17,8 +17,10 @@ import ./main { play }
 import ./people
 import ./picking { Offer }
 import ./pool
-import ./scenes { Actor, accepting, ask_stand_in, buddy, cancel_time_off, close_office, companions, confirm, declining, march, set_weekdays, skip_day, take_off }
-import ./schedule
+import ./scenes {
+  Actor, accepting, ask_stand_in, buddy, cancel_time_off, close_office, companions, confirm,
+  declining, edit_profile, march, set_weekdays, skip_day, take_off,
+}
 import ./time_off
 
 // With so few people, a buddy is often a new hire too.
@@ -603,8 +605,9 @@ fn Office.apply(edit self, step: Step) -> Bool {
 // Returns false if the page would have no button for the step.
 fn Office.send(edit self, step: Step) -> Bool {
   match step {
-    :set_weekdays(who, weekdays) => @edit_profile(who, profile => { profile.weekdays = weekdays })
-    :set_break(who, is_on) => @edit_profile(who, profile => { profile.is_paused = is_on })
+    :set_weekdays(who, weekdays) => set_weekdays(@actor(who).client, weekdays)
+    :set_break(who, is_on) =>
+      edit_profile(@actor(who).client, profile => { profile.is_paused = is_on })
     :take_off(who, first, length) =>
       @actor(who).client.send(Server.time_off.add(date(first), date(first + length - 1), ""))
     :plan_start(who, start, weekdays) => @plan_start(who, Plan { start: date(start), weekdays })
@@ -675,14 +678,6 @@ fn Office.send(edit self, step: Step) -> Bool {
 
 fn Office.slot(self, hire: Who, pick: Pick) -> Seen<Slot>? {
   Seen.of((try @admin.send(Server.gaps.list(@actor(hire).id)).get(pick)).slot)
-}
-
-fn Office.edit_profile(self, who: Who, change: fn(edit schedule.Profile)) {
-  client = @actor(who).client
-  saved = client.send(Server.schedule.profile()) else panic("everyone here has volunteered")
-  var edited = copy saved
-  change(edit edited)
-  _ = client.send(Server.schedule.save_profile(Edit.of(some(saved), edited)))
 }
 
 fn Office.plan_start(self, who: Who, plan: Plan) {

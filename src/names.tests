@@ -6,8 +6,7 @@ import ./hires
 import ./mailbox { asked_as_buddy, mail_after }
 import ./main { play, play_with_files }
 import ./people
-import ./reset
-import ./scenes { asking, buddy, details_from }
+import ./scenes { asking, buddy, details_from, follow_link }
 import ./state
 
 with scenarios
@@ -90,7 +89,7 @@ test "someone with such a name can be invited again, and can correct it" with te
     (office, since) = (signed_in("admin").open_tab("/people"), checkpoint())
     office.click("Change maya@example.com")
     office.click("Invite again")
-    anonymous().send(Server.reset.set_password(mailed_code("maya", since), "a-password"))
+    follow_link("maya", since)
 
     maya = signed_in("maya")
     tab = maya.open_tab("/account")

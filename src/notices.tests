@@ -17,8 +17,8 @@ import ./people { invited }
 import ./picking
 import ./pool
 import ./scenes {
-  Actor, accepting, add_hire, asking, buddy, close_office, day_of, declining, edit_plan, march,
-  move_start, new_hire, pair, reopen_office, skip_day,
+  Actor, accepting, add_hire, asking, buddy, close_office, coordinator, day_of, declining,
+  edit_plan, march, move_start, new_hire, pair, remove_hire, reopen_office, skip_day,
 }
 
 with scenarios
@@ -42,8 +42,7 @@ test "a buddy is told when their new hire is removed, unless the ten days are ov
     pair(admin, maya, buddy(admin, "Ann", [:monday]))
     days = each(21, 22)
     wait(24h * days)
-    sent =
-      mail_after(() => admin.send(Server.hires.remove(Seen.of(admin.send(Server.hires.one(maya))))))
+    sent = mail_after(() => remove_hire(admin, maya))
     expect sent.join("") == if days == 21 { ann_is_released } else { "" }
   })
 }
@@ -173,9 +172,9 @@ test "whatever took their buddy, a new hire is sent the same words" {
 test "a new hire isn't told that they have no buddy if they're removed, or their days were over" {
   play(() => {
     Staffed { cy, maya, .. } = staffed_office()
-    (since, shown) = (checkpoint(), cy.client.send(Server.hires.one(maya.id)))
+    since = checkpoint()
     match each("removed", "over") {
-      "removed" => cy.client.send(Server.hires.remove(Seen.of(shown)))
+      "removed" => remove_hire(cy.client, maya.id)
       else => {
         wait(24h * 29)
         move_start(cy.client, maya.id, 29)
@@ -288,7 +287,7 @@ test "that mail is dropped once it's untrue, and goes to the others if whoever a
       match meanwhile {
         "Ann accepts" => ann.client.send(accepting(ann, maya.id))
         "Cy leaves" => admin.send(Server.people.set_disabled(cy.id, true))
-        else => admin.send(Server.hires.remove(Seen.of(admin.send(Server.hires.one(maya.id)))))
+        else => remove_hire(admin, maya.id)
       }
     })
 
@@ -367,7 +366,7 @@ test "whoever it's for, waiting mail about a buddy is sent on the tenth day, and
       :asking => cy.client.send(asking(cy.client, maya.id, bo.id))
       :accepting => bo.client.send(accepting(bo, maya.id))
       :releasing | :asker_gone => di.client.send(releasing)
-      :removing => admin.send(Server.hires.remove(Seen.of(admin.send(Server.hires.one(maya.id)))))
+      :removing => remove_hire(admin, maya.id)
       :buddy_leaving => admin.send(Server.people.set_disabled(ann.id, true))
       :new_days => edit_plan(di.client, maya.id, plan => { plan = other_days })
     })
@@ -421,10 +420,10 @@ test "however late the mail is, it's true when it arrives, and nobody is left ou
 ) {
   set_time_limit(5m)
   play(() => {
-    (admin, (client, id)) = (signed_in("admin"), invited("cy", :coordinator))
+    (admin, cy) = (signed_in("admin"), coordinator("cy"))
     var scene = LateMail {
       admin,
-      cy: Actor { id, client },
+      cy,
       buddies: Buddy.all.map(who => buddy(admin, who.name, [:monday])),
       maya: new_hire(admin, "Maya", 8).id,
     }
@@ -526,7 +525,7 @@ fn LateMail.apply(edit self, step: Step, edit known: Progress) {
       if known.pairing.buddy_id() == id { known.pairing = :open }
     }
     :remove_and_add => {
-      @admin.send(Server.hires.remove(Seen.of(@admin.send(Server.hires.one(@maya)))))
+      remove_hire(@admin, @maya)
       _ = add_hire(@admin, "Maya", start)
     }
     :set_coordinator(is_on) =>

@@ -5,7 +5,7 @@ import ./main { play }
 import ./people
 import ./reset
 import ./roles { Role }
-import ./scenes { add_hire }
+import ./scenes { add_hire, follow_link }
 
 // Returns someone whom the admin has invited, and their account's id.
 pub fn invited(name: Str, role: Role = :member) -> (TestClient, Text) {
@@ -29,7 +29,7 @@ test "an admin invites someone as a coordinator, demotes them, and disables them
     office.type("Their email", "ann@example.com")
     office.type("Their role", "coordinator")
     office.click("Invite")
-    anonymous().send(Server.reset.set_password(mailed_code("ann", since), "a-password"))
+    follow_link("ann", since)
 
     ann = signed_in("ann")
     expect ann.send(Server.people.list()).size == 2
@@ -69,7 +69,7 @@ test "a new hire whose link has expired is invited again, and keeps their calend
     (tab, since) = (admin.open_tab("/people"), checkpoint())
     tab.click("Change maya@example.com")
     tab.click("Invite again")
-    anonymous().send(Server.reset.set_password(mailed_code("maya", since), "a-password"))
+    follow_link("maya", since)
     expect signed_in("maya").open_tab("/").is_visible("Day one: Mon, Mar 15")
   })
 }

@@ -5,7 +5,9 @@ import ./main { play }
 import ./offices { Staffed, staffed_office }
 import ./people { id_of }
 import ./requests
-import ./scenes { accepting, add_hire, asking, buddy, declining, move_start, pair, pause, take_off, volunteered }
+import ./scenes {
+  accepting, add_hire, asking, buddy, declining, move_start, pair, pause, take_off, volunteered,
+}
 
 with scenarios
 

@@ -1,7 +1,9 @@
-// What the scenes share. Each of them starts on Monday, March 1, 2027.
+// The steps that scenes share, and their ways to read a result. Each scene starts on Monday,
+// March 1, 2027. offices.tests has what they start from, and mailbox.tests reads their mail.
 import calls { Edit, ExportCall, Seen }
+import test_tabs { css }
 import time { Date }
-import server/scenarios { TestClient, anonymous, checkpoint, wait }
+import server/scenarios { Checkpoint, TestClient, anonymous, checkpoint }
 import ../share/plan { Plan }
 import ../share/span { Span }
 import ../share/weekdays { Weekday, Weekdays }
@@ -23,6 +25,8 @@ import ./time_off
 
 pub data Actor { id: Text, client: TestClient }
 
+// ## Days
+
 pub fn march(day: Int) -> Date { Date.of(2027, 3, day) else panic("March has no such day") }
 
 // A day after 31 is in April, or later.
@@ -33,6 +37,13 @@ pub fn in_march(first: Int, last: Int) -> Span { Span { first: march(first), las
 // For testing the matching code without a server.
 pub fn in_on(name: Str, weekdays: [Weekday]) -> Availability {
   Availability { id: name, name, weekdays }
+}
+
+// ## Coordinators and volunteers
+
+pub fn coordinator(name: Str) -> Actor {
+  (client, id) = invited(name, :coordinator)
+  Actor { id, client }
 }
 
 // Someone who has joined and entered their office days.
@@ -76,6 +87,8 @@ pub fn cancel_time_off(volunteer: TestClient) {
   }
 }
 
+// ## New hires and closed days
+
 // New hires come in on Mondays, Tuesdays and Thursdays. From March 8, their ten days are March 8,
 // 9, 11, 15, 16, 18, 22, 23, 25 and 29. A start after 31 is in April.
 pub fn details_from(start: Int) -> Details {
@@ -87,12 +100,21 @@ pub fn add_hire(admin: TestClient, name: Str, start: Int) -> Text {
   admin.send(Server.hires.add(name, "{name.lower_ascii()}@example.com", details_from(start)))
 }
 
+// They choose a password, by the newest link that they've been mailed.
+pub fn follow_link(name: Str, since: Checkpoint) {
+  anonymous().send(Server.reset.set_password(mailed_code(name, since), "a-password"))
+}
+
 // A new hire who has followed their invitation.
 pub fn new_hire(admin: TestClient, name: Str, start: Int) -> Actor {
   since = checkpoint()
   id = add_hire(admin, name, start)
-  anonymous().send(Server.reset.set_password(mailed_code(name, since), "a-password"))
+  follow_link(name, since)
   Actor { id, client: signed_in(name) }
+}
+
+pub fn remove_hire(admin: TestClient, hire_id: Str) {
+  admin.send(Server.hires.remove(Seen.of(admin.send(Server.hires.one(hire_id)))))
 }
 
 pub fn move_start(admin: TestClient, hire_id: Str, start: Int) {
@@ -119,6 +141,8 @@ pub fn close_office(staff: TestClient, day: Int) {
 
 pub fn reopen_office(staff: TestClient, day: Int) { staff.send(Server.closing.reopen(day_of(day))) }
 
+// ## Buddies
+
 // The call that Ask would make now, for a new hire who has nobody yet.
 pub fn asking(admin: TestClient, hire_id: Str, buddy_id: Str) -> ExportCall<()> {
   offers = admin.send(Server.picking.candidates(hire_id)).map(candidate => candidate.offer)
@@ -144,10 +168,7 @@ pub fn pair(admin: TestClient, hire_id: Str, chosen: Actor) {
   chosen.client.send(accepting(chosen, hire_id))
 }
 
-pub fn coordinator(name: Str) -> Actor {
-  (client, id) = invited(name, :coordinator)
-  Actor { id, client }
-}
+// ## Stand-ins
 
 pub fn confirm(stand_in: Actor, hire: Actor, day: Int) {
   stand_in.client.send(Server.cover.confirm(hire.id, day_of(day)))
@@ -177,6 +198,8 @@ pub fn taking_back(staff: TestClient, hire: Actor, day: Int) -> ExportCall<()> {
   Server.gaps.take_back(seen_slot(staff, hire, day))
 }
 
+// ## What people see
+
 // Who is with a new hire on each of their ten days. A stand-in who has confirmed gets a "!".
 pub fn companions(hire: Actor) -> Text {
   names = hire.client.send(Server.calendars.mine()).days.map(day => match day.company {
@@ -195,4 +218,12 @@ pub fn companions(hire: Actor) -> Text {
 pub fn thursdays(hire: Actor) -> Text {
   words = companions(hire).split(' ').list()
   [2, 5, 8].map(index => words[index]).join(" ")
+}
+
+// The texts that match a selector on a coordinator's board.
+pub fn on_board(staff: TestClient, selector: Literal) -> List<Text> {
+  tab = staff.open_tab("/hires")
+  shown = tab.texts(css(selector))
+  tab.close()
+  shown
 }
