@@ -6,14 +6,14 @@ import ./people
 import ./pool
 import ./scenes {
   accepting, add_hire, asking, cancel_time_off, companions, confirm, declining, move_start, pair,
-  remove_hire, set_weekdays, skip_day, take_off, thursdays,
+  pause, remove_hire, set_weekdays, skip_day, take_off, thursdays,
 }
 
 with scenarios
 
 test "a booking that has ended doesn't come back when the cause is undone" {
   play(() => {
-    Intake { admin, ann, bo, maya, .. } = intake()
+    Intake { admin, ann, bo, maya, noor, .. } = intake()
     confirm(bo, maya, 11)
     match each(
       "time off",
@@ -26,6 +26,10 @@ test "a booking that has ended doesn't come back when the cause is undone" {
     ) {
       "time off" => {
         take_off(bo.client, 11, 11)
+
+        // Eve now covers more of the gaps than Bo does, so Maya, whose turn is first, gets her for
+        // all three.
+        expect thursdays(maya) == "Eve Eve Eve" and thursdays(noor) == "Eve Bo Bo"
         cancel_time_off(bo.client)
       }
       "other days" => {
@@ -66,13 +70,15 @@ test "a past booking ends for good too" {
   })
 }
 
-test "skipping a day ends only that day's booking" {
+test "skipping a day ends only that day's booking, and a kept-on buddy who is in ends the other" {
   play(() => {
-    Intake { cy, bo, maya, .. } = intake()
+    Intake { cy, ann, bo, maya, .. } = intake()
     for day in [11, 18] { confirm(bo, maya, day) }
     skip_day(cy.client, maya.id, 18)
     expect companions(maya) == "buddy buddy Bo! buddy buddy buddy buddy Bo buddy unconfirmed"
     expect stored_rows("arrangements").size == 1
+    set_weekdays(ann.client, [:monday, :tuesday, :thursday])
+    expect companions(maya) == "buddy buddy buddy buddy buddy buddy buddy buddy buddy unconfirmed"
   })
 }
 
@@ -81,8 +87,9 @@ test "a buddy who is in only ends a booking by accepting" {
     Intake { cy, ann, bo, eve, maya, .. } = intake()
     confirm(bo, maya, 11)
     ann.client.send(declining(ann, maya.id))
+    if each(false, true) { pause(bo.client) }
     cy.client.send(asking(cy.client, maya.id, eve.id))
-    expect thursdays(maya) == "Bo! ? ?"
+    expect companions(maya) == "? ? Bo! ? ? ? ? ? ? ?"
     eve.client.send(accepting(eve, maya.id))
     expect thursdays(maya) == "buddy buddy buddy"
     eve.client.send(declining(eve, maya.id))

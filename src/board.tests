@@ -108,6 +108,8 @@ test "a row counts its coming gaps, those that are booked, and those with nobody
   play(() => {
     Intake { cy, ann, bo, eve, maya, noor, .. } = intake()
     confirm(bo, maya, 11)
+    expect on_board(cy.client, ".gaps div")[0] == "1 of 3 gaps booked"
+    expect on_board(cy.client, "td .status")[0] == "Ready"
     ask_stand_in(cy.client, eve, maya, 25)
     tab = cy.client.open_tab("/hires")
     expect tab.texts(css(".gaps > *"))
@@ -141,6 +143,7 @@ test "each new hire needs attention once, however many days have nobody" with te
     Intake { admin, ann, gus, .. } = intake()
     for volunteer in [ann, gus] { take_off(volunteer.client, 15, 15) }
     expect on_board(admin, totals) == ["2", "0", "2", "0"]
+    expect on_board(admin, "td .status") == ["Ready", "Ready"]
     for volunteer in [ann, gus] { take_off(volunteer.client, 8, 9) }
     expect on_board(admin, totals) == ["2", "0", "0", "0"]
   })

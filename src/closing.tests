@@ -1,4 +1,3 @@
-// Closing the office. These begin with the owner's cases.
 import calls { Edit }
 import tasks
 import test_tabs { BrowserTab, css }

@@ -1,9 +1,11 @@
+import tasks
 import test_tabs { css }
 import server/scenarios { wait }
 import ./main { play }
 import ./offices { Intake, PatchyCover, intake, patchy_cover }
 import ./scenes {
-  add_hire, buddy, companions, confirm, declining, march, pair, pause, take_off, thursdays,
+  add_hire, ask_stand_in, buddy, companions, confirm, declining, march, pair, pause, take_off,
+  thursdays,
 }
 
 with scenarios
@@ -95,6 +97,7 @@ test "someone who is booked is suggested as a last resort, and can pass but not 
     confirm(eve, maya, 18)
     expect thursdays(maya) == "Bo Eve! Bo" and thursdays(noor) == "Eve Eve Eve"
     expect confirm(eve, noor, 18) fails e
+      and e.kind is :invalid
       and e.message == "You're already booked for another new hire on that day."
 
     tab = eve.client.open_tab("/buddying")
@@ -126,6 +129,7 @@ test "a booking outlasts the buddy and a break" with test_tabs {
     Intake { cy, ann, bo, maya, .. } = intake()
     confirm(bo, maya, 11)
     ann.client.send(declining(ann, maya.id))
+    expect companions(maya) == "? ? Bo! ? ? ? ? ? ? ?"
     pause(bo.client)
     expect companions(maya) == "? ? Bo! ? ? ? ? ? ? ?"
     expect bo.client.send(Server.cover.mine()).duties.map(it => (it.day, it.stage))
@@ -146,6 +150,7 @@ test "only the suggested stand-in confirms, only they withdraw, and neither once
     confirm(bo, maya, 11)
     for other in [cy, eve, maya] {
       expect confirm(other, maya, 18) fails e
+        and e.kind is :invalid
         and e.message == "You're no longer the stand-in on that day."
       expect other.client.send(Server.cover.withdraw(maya.id, march(11))) fails e
         and e.message == "You're no longer booked for that day."
@@ -154,8 +159,41 @@ test "only the suggested stand-in confirms, only they withdraw, and neither once
     wait(24h)
     too_late = "That day has already passed."
     expect bo.client.send(Server.cover.withdraw(maya.id, march(11))) fails e
+      and e.kind is :invalid
       and e.message == too_late
-    expect confirm(eve, noor, 11) fails e and e.message == too_late
+    expect confirm(eve, noor, 11) fails e and e.kind is :invalid and e.message == too_late
     expect thursdays(maya) == "Bo! Bo Bo" and thursdays(noor) == "Eve Eve Eve"
+  })
+}
+
+test "of two requests for one day that are confirmed at once, exactly one is booked" {
+  play(() => {
+    Intake { cy, bo, maya, noor, .. } = intake()
+    hires = [maya, noor]
+    for hire in hires { ask_stand_in(cy.client, bo, hire, 25) }
+    simulate(only: [], () => {
+      replies =
+        tasks.map_index(2, i => bo.client.post_call(Server.cover.confirm(hires[i].id, march(25))))
+      expect replies.map(reply => reply.status()).sorted() == [200, 400]
+      expect replies.any(reply => reply.contains("You're already booked"))
+    })
+
+    expect [thursdays(maya), thursdays(noor)] is ["Bo Bo Bo!", "Eve Eve Eve"]
+      | ["Bo Bo Eve", "Eve Eve Bo!"]
+  })
+}
+
+test "if a stand-in confirms two new hires from two tabs, the later tab says why not"
+    with test_tabs {
+  play(() => {
+    Intake { cy, bo, maya, noor, .. } = intake()
+    for hire in [maya, noor] { ask_stand_in(cy.client, bo, hire, 25) }
+    (slow, quick) = (bo.client.open_tab("/buddying"), bo.client.open_tab("/buddying"))
+    slow.set_network(:late_request(2s))
+    slow.click("Confirm Maya on Thu, Mar 25")
+    quick.click("Confirm Noor on Thu, Mar 25")
+    wait(3s)
+    expect slow.screen().contains("You're already booked for another new hire on that day.")
+    expect thursdays(maya) == "Bo Bo Eve" and thursdays(noor) == "Eve Eve Bo!"
   })
 }

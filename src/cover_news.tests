@@ -105,6 +105,7 @@ test "a booking that has outlasted the buddy is mailed about when it ends" {
     Intake { cy, ann, bo, eve, maya, .. } = intake()
     confirm(bo, maya, 11)
     ann.client.send(declining(ann, maya.id))
+    if each(false, true) { pause(bo.client) }
     cy.client.send(asking(cy.client, maya.id, eve.id))
     wait(1m)
     if each(true, false) {

@@ -1,4 +1,3 @@
-import tasks
 import test_tabs { css }
 import server/scenarios { wait }
 import ./cover
@@ -24,7 +23,9 @@ test "whoever is asked becomes the suggestion, until they pass" {
     expect thursdays(maya) == "Bo Eve Bo" and thursdays(noor) == "Eve Eve Eve"
     confirm(eve, maya, 18)
     expect cy.client.send(Server.gaps.list(noor.id)).map(gap => gap.choices.size) == [2, 0, 2]
-    expect ask_stand_in(cy.client, each(bo, eve), noor, 18) fails e and e.message == cannot_be_asked
+    expect ask_stand_in(cy.client, each(bo, eve), noor, 18) fails e
+      and e.kind is :invalid
+      and e.message == cannot_be_asked
   })
 }
 
@@ -65,23 +66,6 @@ test "a request that has ended doesn't come back when the cause is undone" {
   })
 }
 
-test "of two requests for one day that are confirmed at once, exactly one is booked" {
-  play(() => {
-    Intake { cy, bo, maya, noor, .. } = intake()
-    hires = [maya, noor]
-    for hire in hires { ask_stand_in(cy.client, bo, hire, 25) }
-    simulate(only: [], () => {
-      replies =
-        tasks.map_index(2, i => bo.client.post_call(Server.cover.confirm(hires[i].id, march(25))))
-      expect replies.map(reply => reply.status()).sorted() == [200, 400]
-      expect replies.any(reply => reply.contains("You're already booked"))
-    })
-
-    expect [thursdays(maya), thursdays(noor)] is ["Bo Bo Bo!", "Eve Eve Eve"]
-      | ["Bo Bo Eve", "Eve Eve Bo!"]
-  })
-}
-
 test "only a coordinator asks, and only for a coming, unbooked gap that the volunteer can cover" {
   play(() => {
     Intake { cy, gus, bo, eve, maya, noor, .. } = intake()
@@ -98,7 +82,9 @@ test "only a coordinator asks, and only for a coming, unbooked gap that the volu
     }
 
     for day in [16, 17, 18] {
-      expect ask_stand_in(cy.client, gus, maya, day) fails e and e.message == cannot_be_asked
+      expect ask_stand_in(cy.client, gus, maya, day) fails e
+        and e.kind is :invalid
+        and e.message == cannot_be_asked
     }
 
     expect ask_stand_in(cy.client, eve, maya, 25) fails e and e.message.contains("already booked")

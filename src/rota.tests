@@ -26,3 +26,14 @@ test "whoever starts earlier has the earlier turn, whatever their name" {
     expect companions(noor) == "buddy buddy Bo buddy buddy Bo buddy buddy Eve buddy"
   })
 }
+
+test "someone who has a new hire of their own is suggested, and otherwise there's nobody" {
+  play(() => {
+    Intake { ann, gus, maya, noor, .. } = intake()
+    take_off(ann.client, 15, 15)
+    expect companions(maya) == "buddy buddy Bo Gus buddy Bo buddy buddy Bo buddy"
+    take_off(gus.client, 15, 15)
+    expect companions(maya) == "buddy buddy Bo nobody buddy Bo buddy buddy Bo buddy"
+    expect companions(noor) == "buddy buddy Eve nobody buddy Eve buddy buddy Eve buddy"
+  })
+}
