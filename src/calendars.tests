@@ -2,9 +2,10 @@ import test_tabs { css }
 import server/scenarios { TestClient, wait }
 import ./account { signed_in }
 import ./main { play }
-import ./offices { PatchyCover, Unpaired, patchy_cover, unpaired }
+import ./offices { PatchyCover, Staffed, Unpaired, patchy_cover, staffed_office, unpaired }
 import ./scenes {
-  Actor, add_hire, asking, buddy, close_office, companions, new_hire, pair, pause, volunteered,
+  Actor, accepting, add_hire, asking, buddy, close_office, companions, new_hire, pair, pause,
+  volunteered,
 }
 
 with scenarios
@@ -67,6 +68,19 @@ test "a new hire sees their buddy, who is away when, and the stand-ins, but no r
   })
 }
 
+test "a coordinator isn't shown a calendar while its buddy has only been asked" with test_tabs {
+  play(() => {
+    Staffed { cy, ann, .. } = staffed_office()
+    noor = add_hire(cy.client, "Noor", 30)
+    cy.client.send(asking(cy.client, noor, ann.id))
+    tab = cy.client.open_tab("/hires/{noor}")
+    expect tab.is_visible("Ann has been asked.") and tab.count(css(".calendar")) == 0
+    ann.client.send(accepting(ann, noor))
+    tab.reload()
+    expect tab.count(css(".calendar .office-day")) == 10
+  })
+}
+
 test "a weekend start gets columns for the weekend, and today is marked" with test_tabs {
   play(() => {
     maya = new_hire(signed_in("admin"), "Maya", 6)
@@ -120,6 +134,18 @@ test "each person starts on their own screen" with test_tabs {
     expect admin.open_tab("/").address() == "/hires"
       and ann.client.open_tab("/").address() == "/buddying"
     expect maya.client.open_tab("/").address() == "/first-days"
+  })
+}
+
+test "after day ten, a calendar leaves the menu, and is still at its address" with test_tabs {
+  play(() => {
+    Staffed { maya, .. } = staffed_office()
+    wait(24h * 29)
+    tab = maya.client.open_tab("/")
+    expect tab.address() == "/buddying" and tab.texts(css("nav a")) == ["Buddying", "My schedule"]
+    tab.visit("/first-days")
+    expect tab.texts(css(".office-day .when b")).map(day => Text(day[9..])).join(" ")
+      == "8 9 11 15 16 18 22 23 25 29"
   })
 }
 

@@ -15,7 +15,8 @@ import ./people
 import ./picking
 import ./scenes {
   Actor, accepting, add_hire, ask_stand_in, asking, close_office, companions, confirm, day_of,
-  details_from, edit_plan, march, move_start, pair, pause, reopen_office, skip_day, thursdays,
+  details_from, edit_plan, march, move_start, on_board, pair, pause, reopen_office, skip_day,
+  thursdays,
 }
 
 with scenarios
@@ -362,6 +363,23 @@ test "nothing is asked first if nobody would lose their buddy" with test_tabs {
 
     expect sent == [ann_is_asked]
     expect cy.client.send(Server.board.one(maya.id)).pairing is :kept_on(_, _)
+  })
+}
+
+test "a buddy who is kept on is only lost to a closing that changes the ten days" with test_tabs {
+  play(() => {
+    Staffed { cy, di, ann, maya, .. } = staffed_office()
+    skip_day(cy.client, maya.id, 18)
+    april_1 = 32
+    pair(cy.client, add_hire(cy.client, "Noor", april_1), ann)
+    wait(1m)
+    expect mail_after(() => go_to_close(di, 18).close()).is_empty() and listed(di.client) == "18"
+
+    tab = go_to_close(di, 11)
+    expect tab.texts(css("dialog p")) == ["Maya would lose their buddy."]
+    expect mail_after(() => tab.click("Close anyway"))
+      == [ann_is_asked, told_of_new_days("cy"), maya_has_no_buddy]
+    expect on_board(di.client, "td .status") == ["Buddy is taken", "Buddy is away on day one"]
   })
 }
 

@@ -6,11 +6,11 @@ import ./mailbox {
   mail_after_outage, maya_has_a_buddy, maya_has_no_stand_in, no_longer, told_of_no_stand_in,
 }
 import ./main { play }
-import ./offices { Intake, intake }
+import ./offices { Intake, Staffed, intake, staffed_office }
 import ./people
 import ./scenes {
   accepting, add_hire, ask_stand_in, asking, confirm, day_of, declining, march, pair, pause,
-  remove_hire, set_weekdays, skip_day, take_off, taking_back,
+  remove_hire, set_weekdays, skip_day, take_off, taking_back, thursdays,
 }
 
 with scenarios
@@ -71,6 +71,17 @@ test "whatever ended a booking, the new hire and the coordinator are sent the sa
       == ["Maya no longer has a confirmed stand-in on Thursday, March 11. Ask someone here:{link}"]
     expect since.outgoing_calls("MAIL Bo@example.com").size == Int(cause == "taken back")
     expect since.outgoing_calls("MAIL").size == 2 + Int(cause == "taken back")
+  })
+}
+
+test "a stand-in who is added as a new hire is away until he starts, so his booking ends" {
+  play(() => {
+    Staffed { di, bo, maya, .. } = staffed_office()
+    confirm(bo, maya, 11)
+    april_5 = 36
+    expect mail_after(() => _ = add_hire(di.client, "Bo", april_5))
+      == [no_longer("booked", "Bo", 11), told_of_no_stand_in("cy"), maya_has_no_stand_in]
+    expect thursdays(maya) == "nobody nobody nobody"
   })
 }
 

@@ -1,6 +1,8 @@
 import calls { Seen }
+import json
+import test_tabs
 import time
-import server/scenarios { TestClient, checkpoint, last_as_reply, set_peer, wait }
+import server/scenarios { TestClient, checkpoint, kill, last_as_reply, set_peer, start, wait }
 import ../share/plan { Plan }
 import ../share/weekdays { Weekday }
 import ./account { signed_in }
@@ -18,7 +20,7 @@ import ./picking
 import ./pool
 import ./scenes {
   Actor, accepting, add_hire, asking, buddy, close_office, coordinator, day_of, declining,
-  edit_plan, march, move_start, new_hire, pair, remove_hire, reopen_office, skip_day,
+  edit_plan, march, move_start, new_hire, on_board, pair, remove_hire, reopen_office, skip_day,
 }
 
 with scenarios
@@ -113,6 +115,37 @@ fn all_news() -> List<News> {
     :days_cost_buddy_unheard,
   ]
   pairings + CoverNews.all.map(news => News.cover(news, march(11)))
+}
+
+// Each of `all_news`, as earlier releases have queued it.
+const saved_news = [
+  `"asked"`,
+  `"released"`,
+  `"accepted"`,
+  `"buddy_lost"`,
+  `"declined"`,
+  `"declined_unheard"`,
+  `"days_cost_buddy"`,
+  `"days_cost_buddy_unheard"`,
+  `{"cover":["asked","2027-03-11"]}`,
+  `{"cover":["request_ended","2027-03-11"]}`,
+  `{"cover":["booking_ended","2027-03-11"]}`,
+  `{"cover":["lost","2027-03-11"]}`,
+  `{"cover":["uncovered","2027-03-11"]}`,
+  `{"cover":["uncovered_unheard","2027-03-11"]}`,
+]
+
+test "every kind of mail that's already queued still opens" {
+  expect all_news().size == saved_news.size
+  for index, news in all_news() {
+    oldest = `{"to_id":"ann","news":` + saved_news[index] + `,"hire_name":"Maya"`
+    notice = Notice { to_id: "ann", news, hire_name: "Maya" }
+    expect json.decode_saved<Notice>(oldest + `}`) == notice
+
+    newest = oldest + `,"hire_id":"maya","by_id":"cy","tenth_day":"2027-03-29"}`
+    expect json.decode_saved<Notice>(newest)
+      == Notice { ..notice, hire_id: "maya", by_id: "cy", tenth_day: march(29) }
+  }
 }
 
 test "every mail shows each control character in a name as a space" (first: Text, last: Text) {
@@ -315,6 +348,38 @@ test "no coordinator is told if the buddy had yet to accept, or the old days wer
 
 // ## Mail that's late
 
+test "mail that's held up outlasts a kill, and is sent once" {
+  play(() => {
+    Staffed { ann, maya, .. } = staffed_office()
+    sent = mail_after_outage(() => {
+      ann.client.send(declining(ann, maya.id))
+      kill()
+      start([])
+    })
+
+    expect sent == [told_of_no("cy"), maya_has_no_buddy]
+  })
+}
+
+test "mail is given up after three days, and the board still says what's needed" with test_tabs {
+  play(() => {
+    Staffed { cy, ann, maya, .. } = staffed_office()
+    hours = each(60, 80)
+    sent = mail_after_outage(() => {
+      ann.client.send(declining(ann, maya.id))
+      wait(1h * hours)
+    })
+
+    if hours == 60 {
+      expect sent == [told_of_no("cy"), maya_has_no_buddy]
+    } else {
+      expect sent.is_empty()
+    }
+
+    expect on_board(cy.client, "td .status") == ["Needs a buddy"]
+  })
+}
+
 // Mail goes down at 23:00 on this day of March, just before `act`, and is back two hours later.
 fn mail_after_night_outage(day: Int, act: fn()) -> List<Text> {
   wait(march(day).start_of_day() + 23h - Clock.now())
@@ -494,7 +559,7 @@ fn LateMail.check_mail_since(self, known: Progress) {
 
 fn LateMail.apply(edit self, step: Step, edit known: Progress) {
   now = @progress()
-  start = time.days_between(march(1), now.start) + 1
+  first_day = time.days_between(march(1), now.start) + 1
   match step {
     :ask(who) => {
       asker = if @is_cy_coordinator() { @cy.client } else { @admin }
@@ -512,8 +577,8 @@ fn LateMail.apply(edit self, step: Step, edit known: Progress) {
       if step is :decline and known.pairing.buddy_id() == asked.id { known.pairing = :open }
     }
     :release => @admin.send(Server.picking.release(@maya, Seen.of(now.pairing)))
-    :move_start => move_start(@admin, @maya, start + 1)
-    :put_off => move_start(@admin, @maya, start + 28)
+    :move_start => move_start(@admin, @maya, first_day + 1)
+    :put_off => move_start(@admin, @maya, first_day + 28)
     :buddy_leaves => {
       index = @buddies.find_where(it => it.id == now.pairing.buddy_id()) else return
       id = copy @buddies[index].id
@@ -526,7 +591,7 @@ fn LateMail.apply(edit self, step: Step, edit known: Progress) {
     }
     :remove_and_add => {
       remove_hire(@admin, @maya)
-      _ = add_hire(@admin, "Maya", start)
+      _ = add_hire(@admin, "Maya", first_day)
     }
     :set_coordinator(is_on) =>
       @admin.send(Server.people.set_role(@cy.id, if is_on { :coordinator } else { :member }))

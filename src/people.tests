@@ -5,7 +5,8 @@ import ./main { play }
 import ./people
 import ./reset
 import ./roles { Role }
-import ./scenes { add_hire, follow_link }
+import ./scenes { add_hire, coordinator, follow_link }
+import ./calendars
 
 // Returns someone whom the admin has invited, and their account's id.
 pub fn invited(name: Str, role: Role = :member) -> (TestClient, Text) {
@@ -57,6 +58,22 @@ test "an admin can disable another, even the first, but not themselves" with sce
     ann.send(Server.people.set_disabled(id_of(ann, "admin"), true))
     expect first.send(Server.people.list()) fails e and e.kind is :signed_out
     expect ann.send(Server.people.set_disabled(ann_id, true)) fails e and e.kind is :forbidden
+  })
+}
+
+test "an invitation lasts a week" with scenarios {
+  play(() => {
+    (cy, since) = (coordinator("cy"), checkpoint())
+    _ = add_hire(cy.client, "Noor", 30)
+    days = each(6, 8)
+    wait(24h * days)
+    if days == 6 {
+      follow_link("noor", since)
+      expect signed_in("noor").send(Server.calendars.is_starting())
+    } else {
+      expect follow_link("noor", since) fails e
+        and e.message == "This link has been used or has expired."
+    }
   })
 }
 
