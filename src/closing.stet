@@ -4,7 +4,6 @@ import time { Date }
 import extra/text_order
 import server/backend { Now, Staff, Tx }
 import ../share/closed_days { ClosableDate, ClosedDays }
-import ./cover
 import ./hires
 import ./office
 import ./state { buddy_of, State }
@@ -40,7 +39,7 @@ export query losing_buddy(_staff: Staff, db: State, now: Now, day: ClosableDate)
   }
 
   today = office.today(db, now)
-  cover.check_not_past(day, today)
+  office.check_not_past(day, today)
   check_nobody_starts(db, day)
   if db.closed.has(day) { return [] }
 
@@ -89,7 +88,7 @@ export mutation close(
   claim if (old db).closed.has(day) { identical(db, old db) }
 
   today = office.today(db, tx.now)
-  cover.check_not_past(day, today)
+  office.check_not_past(day, today)
   check_nobody_starts(db, day)
   if db.closed.has(day) { return }
 
@@ -124,7 +123,7 @@ export mutation reopen(_staff: Staff, edit db: State, edit tx: Tx, day: Date) {
   claim if not (old db).closed.has(day) { identical(db, old db) }
 
   today = office.today(db, tx.now)
-  cover.check_not_past(day, today)
+  office.check_not_past(day, today)
   if not db.closed.has(day) { return }
 
   hires.follow_closed_days(edit db, db.closed.without(day), today)

@@ -18,6 +18,7 @@ import ./scenes {
   details_from, edit_plan, march, move_start, on_board, pair, pause, reopen_office, skip_day,
   thursdays,
 }
+import ./cover
 
 with scenarios
 

@@ -41,7 +41,7 @@ export mutation confirm(_user: User, edit db: State, edit tx: Tx, hire_id: Text,
   }
 
   today = office.today(db, tx.now)
-  check_not_past(day, today)
+  office.check_not_past(day, today)
   if db.is_booked_elsewhere(tx.user_id, hire_id, day) {
     fail calls.invalid("You're already booked for another new hire on that day.")
   }
@@ -63,17 +63,13 @@ export mutation withdraw(user: User, edit db: State, edit tx: Tx, hire_id: Text,
 
   claim if succeeds and office.today(old db, old tx.now) returns date { date <= day }
 
-  check_not_past(day, office.today(db, tx.now))
+  office.check_not_past(day, office.today(db, tx.now))
   if not access.has_booking(db, tx, hire_id, day) {
     fail calls.invalid("You're no longer booked for that day.")
   }
 
   db.arrangements.remove((hire_id, day))
   save_pass(user, edit db, day)
-}
-
-pub fn check_not_past(day: Date, today: Date) {
-  if day < today { fail calls.invalid("That day has already passed.") }
 }
 
 // The next best stand-in is then suggested for that day. A booking stays.

@@ -6,7 +6,6 @@ import extra/text_order
 import server/backend { Now, Staff, Tx }
 import ./access
 import ./arrangements
-import ./cover
 import ./office
 import ./roster
 import ./rota { Rota, Stage, StandIn }
@@ -127,7 +126,7 @@ export mutation take_back(staff: Staff, edit db: State, edit tx: Tx, seen: Seen<
 
 fn slot_to_change(db: State, staff: Staff, seen: Seen<Slot>, today: Date) -> Slot {
   _ = access.hire(db, staff, seen.value.hire_id)
-  cover.check_not_past(seen.value.day, today)
+  office.check_not_past(seen.value.day, today)
   slot_of(db, seen.value.hire_id, seen.value.day, today)
 }
 

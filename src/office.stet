@@ -1,4 +1,5 @@
 // The office's time zone, which decides when a day has passed.
+import calls
 import settings
 import time { Date }
 import tzdata
@@ -18,6 +19,10 @@ pub fn save_time_zone() {
 pub fn today(db: State, now: Moment) -> Date {
   zone = tzdata.load(db.time_zone) else panic("the zone was checked when the server started")
   zone.to_local(now).date
+}
+
+pub fn check_not_past(day: Date, today: Date) {
+  if day < today { fail calls.invalid("That day has already passed.") }
 }
 
 test "the date is the office's, and not the server's" {
