@@ -4,7 +4,7 @@ import time { Date }
 import extra/text_order
 import server/backend { Now, Staff, Tx }
 import ../share/closed_days { ClosableDate, ClosedDays }
-import ./hires
+import ./kept_on { is_right_new_row, is_to_be_kept_on }
 import ./office
 import ./state { buddy_of, State }
 
@@ -43,8 +43,7 @@ export query losing_buddy(_staff: Staff, db: State, now: Now, day: ClosableDate)
   check_nobody_starts(db, day)
   if db.closed.has(day) { return [] }
 
-  ids = hires.losing_buddy(db, db.closed.adding(day), today)
-  named = ids.map(id => Named { id, name: db.contact(id).name })
+  named = ids_losing_buddy(db, day, today).map(id => Named { id, name: db.contact(id).name })
   named.sorted_by(it => text_order.sort_key(it.name))
 }
 
@@ -81,7 +80,7 @@ export mutation close(
   }
 
   claim if succeeds and office.today(old db, old tx.now) returns date {
-    hires.have_followed(old db, db, date)
+    has_right_new_rows(old db, db, date)
   }
 
   // Closing a day twice changes nothing.
@@ -92,20 +91,11 @@ export mutation close(
   check_nobody_starts(db, day)
   if db.closed.has(day) { return }
 
-  closed = db.closed.adding(day)
-  if hires.losing_buddy(db, closed, today).any(id => not named_ids.has(id)) {
+  if ids_losing_buddy(db, day, today).any(id => not named_ids.has(id)) {
     fail calls.invalid("Someone else would now lose their buddy. Try again, to see who.")
   }
 
-  hires.follow_closed_days(edit db, closed, today)
-}
-
-spec fn can_close(db: State, day: Date, today: Date) -> Bool {
-  today <= day and every id: Text { db.hires.row(id)?.details.plan.start != day }
-}
-
-spec fn would_lose_buddy(db: State, day: ClosableDate, id: Text, today: Date) -> Bool {
-  not db.closed.has(day) and hires.would_lose_buddy(db, db.closed.adding(day), id, today)
+  save_closed_days(edit db, db.closed.adding(day), today)
 }
 
 export mutation reopen(_staff: Staff, edit db: State, edit tx: Tx, day: Date) {
@@ -117,7 +107,7 @@ export mutation reopen(_staff: Staff, edit db: State, edit tx: Tx, day: Date) {
   }
 
   claim if succeeds and office.today(old db, old tx.now) returns date {
-    hires.have_followed(old db, db, date)
+    has_right_new_rows(old db, db, date)
   }
 
   claim if not (old db).closed.has(day) { identical(db, old db) }
@@ -126,7 +116,61 @@ export mutation reopen(_staff: Staff, edit db: State, edit tx: Tx, day: Date) {
   office.check_not_past(day, today)
   if not db.closed.has(day) { return }
 
-  hires.follow_closed_days(edit db, db.closed.without(day), today)
+  save_closed_days(edit db, db.closed.without(day), today)
+}
+
+// Saves the closed days. Each buddy whose new hire gets other days is asked again, as after an
+// edit.
+fn save_closed_days(edit db: State, closed: ClosedDays, today: Date) {
+  claim identical(db, State { ..old db, closed, hires: db.hires })
+  claim has_right_new_rows(old db, db, today)
+
+  // It keeps the rules about buddies. Their proofs can't follow the loop, so they need it said.
+  claim every id: Text {
+    state.stays_apart(old db, db, id, (old db).hires.row(id), db.hires.row(id))
+  }
+
+  claim if (old db).has_no_overlap() { db.has_no_overlap() }
+  claim every id: Text {
+    every user_id: Text {
+      state.is_agreed(old db, db, user_id, (old db).hires.row(id), db.hires.row(id))
+    }
+  }
+
+  claim every id: Text {
+    every now: Moment {
+      if office.today(db, now) returns date and date == today {
+        state.may_be_asked(old db, db, (old db).hires.row(id), db.hires.row(id), now)
+      }
+    }
+  }
+
+  before = copy db
+  db.closed = closed
+  for row in before.hires.all() {
+    invariant every id: Text {
+      if _rest.rows_left().has(id) {
+        db.hires.row(id) == before.hires.row(id)
+      } else {
+        is_right_new_row(before, id, closed, today, db.hires.row(id))
+      }
+    }
+
+    hire = kept_on.asked_again_if_moved(before, row.key(), row.value(), closed, today)
+    if hire != row.value() { db.hires.put(row.key(), hire) }
+  }
+}
+
+fn ids_losing_buddy(db: State, day: ClosableDate, today: Date) -> List<Text> {
+  proved require not db.closed.has(day)
+  claim every id: Text { result.has(id) == would_lose_buddy(db, day, id, today) }
+
+  closed = db.closed.adding(day)
+  db.hires.all().keys().filter(id => {
+    hire = db.hires.get(id) else return false
+    hire.pairing.committed_id() is not none
+      and kept_on.asked_again_if_moved(db, id, hire, closed, today).pairing.committed_id() is none
+  })
 }
 
 fn check_nobody_starts(db: State, day: Date) {
@@ -137,4 +181,26 @@ fn check_nobody_starts(db: State, day: Date) {
 
   names = ids.map(id => db.contact(id).name).sorted_by(name => text_order.sort_key(name))
   fail calls.invalid("That's day one for {names.join(", ")}. Move their start date first.")
+}
+
+// ## What the claims about closing mean
+
+spec fn can_close(db: State, day: Date, today: Date) -> Bool {
+  today <= day and every id: Text { db.hires.row(id)?.details.plan.start != day }
+}
+
+// Closing the day would change the new hire's ten days, and their buddy wouldn't be kept on.
+spec fn would_lose_buddy(db: State, day: ClosableDate, id: Text, today: Date) -> Bool {
+  hire = db.hires.row(id) else return false
+  (plan, closed) = (hire.details.plan, db.closed.adding(day))
+  not db.closed.has(day)
+    and buddy_of(hire) is not none
+    and plan.days(closed) != plan.days(db.closed)
+    and not is_to_be_kept_on(db, id, hire, plan, closed, today)
+}
+
+spec fn has_right_new_rows(before: State, after: State, today: Date) -> Bool {
+  every id: Text {
+    is_right_new_row(before, id, after.closed, today, after.hires.row(id))
+  }
 }

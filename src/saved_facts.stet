@@ -1,6 +1,7 @@
 // What the saved rows mean, in the words of NOTES.md. The claims about replies are written in these
 // terms. None of this is built, and it mustn't call the matching code, or a slip would change both.
 import time { Date }
+import ../share/closed_days { ClosedDays }
 import ../share/plan { Plan }
 import ../share/weekdays { weekday_of }
 import ./availability { Presence }
@@ -101,9 +102,20 @@ pub spec fn is_presence_of(db: State, id: Text, plan: Plan, presence: [Presence]
 
 // They're the buddy of no other new hire whose first ten days overlap the plan's.
 pub spec fn is_free(db: State, id: Text, hire_id: Text, plan: Plan) -> Bool {
+  is_free_if_closed(db, db.closed, id, hire_id, plan)
+}
+
+// The same, if these were the closed days.
+pub spec fn is_free_if_closed(
+  db: State,
+  closed: ClosedDays,
+  id: Text,
+  hire_id: Text,
+  plan: Plan,
+) -> Bool {
   every other_id: Text {
     if other_id != hire_id and db.hires.row(other_id) is some(other) and buddy_of(other) == id {
-      are_apart(other.details.plan, plan, db.closed)
+      are_apart(other.details.plan, plan, closed)
     }
   }
 }

@@ -164,9 +164,20 @@ pub fn State.all_hire_changes(self, before: State, rule: fn(Text, Hire?, Hire?) 
 
 // Returns the id of another new hire whom the buddy is committed to for days that overlap `span`.
 pub fn State.clash(self, buddy_id: Str, hire_id: Str, span: Span) -> Text? {
+  @clash_if_closed(@closed, buddy_id, hire_id, span)
+}
+
+// The same, if these were the closed days.
+pub fn State.clash_if_closed(
+  self,
+  closed: ClosedDays,
+  buddy_id: Str,
+  hire_id: Str,
+  span: Span,
+) -> Text? {
   claim (result is none) == every id: Text {
     if id != hire_id and @hires.row(id) is some(hire) and buddy_of(hire) == buddy_id {
-      not hire.span(@closed).overlaps(span)
+      not hire.span(closed).overlaps(span)
     }
   }
 
@@ -174,7 +185,7 @@ pub fn State.clash(self, buddy_id: Str, hire_id: Str, span: Span) -> Text? {
     other = row.value()
     if row.key() != hire_id
         and other.pairing.committed_id() == buddy_id
-        and other.span(@closed).overlaps(span) {
+        and other.span(closed).overlaps(span) {
       return row.key()
     }
   }
