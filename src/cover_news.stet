@@ -3,14 +3,17 @@ import json { Json }
 import time { Date }
 import zone
 import ./arrangements
+import ./roles { Role }
 import ./state { Arrangement, State }
 
-// The first three are for the volunteer, `lost` is for the new hire, `uncovered` for the
-// coordinator who last asked a buddy for them, and `uncovered_unheard` for the others in that one's
-// place.
-pub type CoverNews = asked | request_ended | booking_ended | lost | uncovered | uncovered_unheard
+// The first three are for the volunteer, and `lost` is for the new hire. The rest are for the
+// coordinator who last asked a buddy for them, or for the other coordinators in that one's place.
+pub type CoverNews = asked | request_ended | booking_ended | lost | uncovered | uncovered_for_others
 
-pub CoverNews is Json { is_saved = true }
+pub CoverNews is Json {
+  is_saved = true
+  uncovered_for_others as "uncovered_unheard"
+}
 
 // `db` is as the change leaves it.
 pub fn who_to_tell(
@@ -51,9 +54,20 @@ pub fn CoverNews.is_still_true(
     :asked => is_theirs and not is_booked
     :request_ended => not is_theirs
     :booking_ended => not (is_theirs and is_booked)
-    :lost | :uncovered | :uncovered_unheard =>
+    :lost | :uncovered | :uncovered_for_others =>
       not is_booked and arrangements.lacks_buddy(db, hire_id, day)
   }
+}
+
+pub table CoverNews.least_role(self) -> Role {
+  :asked or :request_ended or :booking_ended or :lost => :member
+  :uncovered or :uncovered_for_others                 => :coordinator
+}
+
+// What the other coordinators are told, if this is for one who has gone.
+pub table CoverNews.for_others(self) -> CoverNews? {
+  :uncovered => :uncovered_for_others
+  else       => none
 }
 
 // Returns the subject, and the text that goes above the link. Nothing here knows why it ended.
@@ -72,7 +86,7 @@ pub fn CoverNews.wording(self, name: Str, date: Date) -> (Text, Text) {
       "A change of plan",
       "You no longer have a confirmed stand-in on {day}. See who will be there:",
     )
-    :uncovered | :uncovered_unheard => (
+    :uncovered | :uncovered_for_others => (
       "A new hire needs a stand-in",
       "{name} no longer has a confirmed stand-in on {day}. Ask someone here:",
     )

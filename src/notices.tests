@@ -109,15 +109,12 @@ test "someone who is no longer a coordinator isn't told what became of their req
   })
 }
 
-fn all_news() -> List<News> {
-  pairings: List<News> = [
-    :asked, :released, :accepted, :buddy_lost, :declined, :declined_unheard, :days_cost_buddy,
-    :days_cost_buddy_unheard,
-  ]
-  pairings + CoverNews.all.map(news => News.cover(news, march(11)))
+fn all_topics(tenth_day: time.Date? = none) -> List<Topic> {
+  BuddyNews.all.map(news => Topic.buddy(news, tenth_day))
+    + CoverNews.all.map(news => Topic.cover(news, march(11)))
 }
 
-// Each of `all_news`, as earlier releases have queued it.
+// Each of `all_topics`, as earlier releases have queued it.
 const saved_news = [
   `"asked"`,
   `"released"`,
@@ -136,23 +133,24 @@ const saved_news = [
 ]
 
 test "every kind of mail that's already queued still opens" {
-  expect all_news().size == saved_news.size
-  for index, news in all_news() {
+  expect all_topics().size == saved_news.size
+  for index, topic in all_topics() {
     oldest = `{"to_id":"ann","news":` + saved_news[index] + `,"hire_name":"Maya"`
-    notice = Notice { to_id: "ann", news, hire_name: "Maya" }
+    notice = Notice { to_id: "ann", topic, hire_name: "Maya" }
     expect json.decode_saved<Notice>(oldest + `}`) == notice
 
     newest = oldest + `,"hire_id":"maya","by_id":"cy","tenth_day":"2027-03-29"}`
+    dated = all_topics(tenth_day: march(29))[index]
     expect json.decode_saved<Notice>(newest)
-      == Notice { ..notice, hire_id: "maya", by_id: "cy", tenth_day: march(29) }
+      == Notice { ..notice, topic: dated, hire_id: "maya", by_id: "cy" }
   }
 }
 
 test "every mail shows each control character in a name as a space" (first: Text, last: Text) {
   for code in List.filled_by(33, n => 0x7f + n) + List.filled_by(32, n => n) + [0x2028, 0x2029] {
     char = Char.of(u32(code)) else panic("those are all characters")
-    for news in all_news() {
-      notice = Notice { to_id: "ann", news, hire_name: "{first}{char}{char}{last}" }
+    for topic in all_topics() {
+      notice = Notice { to_id: "ann", topic, hire_name: "{first}{char}{char}{last}" }
       (subject, text) = notice.wording()
       expect (subject, text) == Notice { ..notice, hire_name: "{first}  {last}" }.wording()
       expect not subject.has_controls() and not text.has_controls()
