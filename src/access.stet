@@ -112,7 +112,7 @@ pub fn is_stand_in(db: State, tx: Tx, hire_id: Str, day: Date, today: Date) -> B
   rota.load(db, today).on(db, day).get(hire_id)?.id == tx.user_id
 }
 
-pub fn has_booking(db: State, tx: Tx, hire_id: Text, day: Date) -> Bool {
+pub fn owns_booking(db: State, tx: Tx, hire_id: Text, day: Date) -> Bool {
   db.arrangements.get((hire_id, day)) == Arrangement { stand_in_id: tx.user_id, is_booked: true }
 }
 

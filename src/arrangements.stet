@@ -2,7 +2,7 @@
 import time { Date }
 import ./office
 import ./roster
-import ./saved_facts { could_be_asked, has_no_buddy_in, is_in_force }
+import ./saved_facts { has_no_buddy_in, is_in_force }
 import ./state { Arrangement, State }
 
 // The request or the booking for this day, unless it has ended.
@@ -19,7 +19,7 @@ pub fn current(db: State, hire_id: Text, day: Date, today: Date) -> Arrangement?
   holds = if arranged.is_booked {
     db.approvals.has(id) and roster.schedule(db, id).is_in(day) and lacks_buddy(db, hire_id, day)
   } else {
-    may_ask(db, id, hire_id, day, today)
+    may_ask_stand_in(db, id, hire_id, day, today)
   }
 
   if holds { arranged } else { none }
@@ -44,12 +44,12 @@ pub fn lacks_buddy(db: State, hire_id: Str, day: Date) -> Bool {
 }
 
 // Whether it's a coming gap that the volunteer can cover, and they aren't booked for anyone else.
-pub fn may_ask(db: State, id: Text, hire_id: Str, day: Date, today: Date) -> Bool {
-  claim result == could_be_asked(db, id, hire_id, day, today)
+pub fn may_ask_stand_in(db: State, id: Text, hire_id: Str, day: Date, today: Date) -> Bool {
+  claim result == saved_facts.may_ask_stand_in(db, id, hire_id, day, today)
 
   hire = db.hires.get(hire_id) else return false
   today <= day
-    and roster.is_candidate(db, id, hire_id)
+    and roster.is_available_for(db, id, hire_id)
     and roster.schedule(db, id).can_cover(hire_id, day)
     and not db.is_booked_elsewhere(id, hire_id, day)
     and roster.is_gap(db, hire, day)

@@ -9,7 +9,7 @@ import ./availability { Availability, Presence }
 import ./office
 import ./picking { Pairing }
 import ./roster
-import ./saved_facts { can_stand_in, has_booking, is_day_away, is_in_office }
+import ./saved_facts { can_stand_in, has_booking, is_gap, is_in_office }
 import ./state { Hire, State }
 
 pub type Status =
@@ -94,8 +94,7 @@ spec fn is_right_about_gaps(db: State, shown: Progress, today: Date) -> Bool {
 }
 
 spec fn are_counts_of(db: State, id: Text, hire: Hire, today: Date, counts: GapCounts) -> Bool {
-  coming =
-    hire.details.plan.days(db.closed).filter(day => today <= day and is_day_away(db, hire, day))
+  coming = hire.details.plan.days(db.closed).filter(day => today <= day and is_gap(db, hire, day))
   counts.coming == coming.size
     and counts.booked == coming.count(day => has_booking(db, id, day))
     and counts.nobody == coming.count(day => has_nobody(db, id, day))

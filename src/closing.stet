@@ -140,7 +140,7 @@ fn save_closed_days(edit db: State, closed: ClosedDays, today: Date) {
   claim every id: Text {
     every now: Moment {
       if office.today(db, now) returns date and date == today {
-        state.may_be_asked(old db, db, (old db).hires.row(id), db.hires.row(id), now)
+        state.asks_only_available_buddy(old db, db, (old db).hires.row(id), db.hires.row(id), now)
       }
     }
   }

@@ -5,7 +5,7 @@ import server/backend { Now, Tx, User }
 import ./access
 import ./office
 import ./rota
-import ./saved_facts { could_be_asked, has_passed_on, is_booked }
+import ./saved_facts { has_passed_on, is_booked, may_ask_stand_in }
 import ./state { Arrangement, booked_id, State }
 
 pub type Duty = access.Duty
@@ -36,7 +36,7 @@ export mutation confirm(_user: User, edit db: State, edit tx: Tx, hire_id: Text,
   claim if succeeds
       and office.today(old db, old tx.now) returns date
       and booked_id(old db, hire_id, day) != tx.user_id {
-    could_be_asked(old db, tx.user_id, hire_id, day, date)
+    may_ask_stand_in(old db, tx.user_id, hire_id, day, date)
       and every id: Text { not is_booked(old db, id, hire_id, day) }
   }
 
@@ -64,7 +64,7 @@ export mutation withdraw(user: User, edit db: State, edit tx: Tx, hire_id: Text,
   claim if succeeds and office.today(old db, old tx.now) returns date { date <= day }
 
   office.check_not_past(day, office.today(db, tx.now))
-  if not access.has_booking(db, tx, hire_id, day) {
+  if not access.owns_booking(db, tx, hire_id, day) {
     fail calls.invalid("You're no longer booked for that day.")
   }
 

@@ -9,7 +9,7 @@ import ./arrangements
 import ./office
 import ./roster
 import ./rota { Rota, Stage, StandIn }
-import ./saved_facts { could_be_asked, has_booking, is_day_away, is_gap }
+import ./saved_facts { has_booking, has_gap, is_gap, may_ask_stand_in }
 import ./state { Arrangement, Hire, State }
 
 // What asking or taking back rests on. `arranged` is whoever is booked or asked.
@@ -33,7 +33,7 @@ export query list(staff: Staff, db: State, now: Now, hire_id: Text) -> List<Gap>
   claim if succeeds and office.today(db, now) returns date {
     every day: Date {
       result.any(gap => gap.slot.day == day)
-        == (date <= day and (is_gap(db, hire_id, day) or has_booking(db, hire_id, day)))
+        == (date <= day and (has_gap(db, hire_id, day) or has_booking(db, hire_id, day)))
     }
   }
 
@@ -44,7 +44,7 @@ export query list(staff: Staff, db: State, now: Now, hire_id: Text) -> List<Gap>
 }
 
 fn is_listed(db: State, hire_id: Text, hire: Hire, day: Date, today: Date) -> Bool {
-  claim result == (today <= day and (is_day_away(db, hire, day) or has_booking(db, hire_id, day)))
+  claim result == (today <= day and (is_gap(db, hire, day) or has_booking(db, hire_id, day)))
 
   today <= day
     and (roster.is_gap(db, hire, day) or arrangements.has_booking(db, hire_id, day, today))
@@ -52,7 +52,7 @@ fn is_listed(db: State, hire_id: Text, hire: Hire, day: Date, today: Date) -> Bo
 
 fn gap_on(db: State, office_rota: Rota, hire_id: Text, day: Date) -> Gap {
   proved require rota.is_up_to_date(db, office_rota) and office_rota.today <= day
-  proved require is_gap(db, hire_id, day) or has_booking(db, hire_id, day)
+  proved require has_gap(db, hire_id, day) or has_booking(db, hire_id, day)
   claim result.slot.day == day
   claim has_right_choices(db, hire_id, day, office_rota.today, result.choices)
 
@@ -74,9 +74,9 @@ fn Slot.is_booked(self) -> Bool { @arranged?.stage == :booked }
 
 fn choices(db: State, office_rota: Rota, hire_id: Str, day: Date) -> List<Choice> {
   proved require rota.is_up_to_date(db, office_rota)
-  proved require office_rota.today <= day and is_gap(db, hire_id, day)
+  proved require office_rota.today <= day and has_gap(db, hire_id, day)
   claim every id: Text {
-    result.any(it => it.id == id) == could_be_asked(db, id, hire_id, day, office_rota.today)
+    result.any(it => it.id == id) == may_ask_stand_in(db, id, hire_id, day, office_rota.today)
   }
 
   office_rota.everyone
@@ -88,7 +88,7 @@ fn choices(db: State, office_rota: Rota, hire_id: Str, day: Date) -> List<Choice
 // This replaces whoever was asked before, so the coordinator has to have seen who that is.
 export mutation ask(staff: Staff, edit db: State, edit tx: Tx, seen: Seen<Slot>, id: Text) {
   claim if succeeds and office.today(old db, old tx.now) returns date {
-    could_be_asked(old db, id, seen.value.hire_id, seen.value.day, date)
+    may_ask_stand_in(old db, id, seen.value.hire_id, seen.value.day, date)
       and db.arrangements.row((seen.value.hire_id, seen.value.day))
         == Arrangement { stand_in_id: id, is_booked: false }
   }
@@ -102,7 +102,7 @@ export mutation ask(staff: Staff, edit db: State, edit tx: Tx, seen: Seen<Slot>,
     fail calls.invalid("Someone is already booked for that day.")
   }
 
-  if not arrangements.may_ask(db, id, slot.hire_id, slot.day, today) {
+  if not arrangements.may_ask_stand_in(db, id, slot.hire_id, slot.day, today) {
     fail calls.invalid("They can't be asked to stand in on that day.")
   }
 
@@ -140,6 +140,6 @@ spec fn has_right_choices(
 ) -> Bool {
   if has_booking(db, hire_id, day) { return shown.is_empty() }
   every id: Text {
-    shown.any(it => it.id == id) == could_be_asked(db, id, hire_id, day, today)
+    shown.any(it => it.id == id) == may_ask_stand_in(db, id, hire_id, day, today)
   }
 }

@@ -5,7 +5,7 @@ import time { Date }
 import ../share/closed_days { ClosedDays }
 import ../share/plan { Plan }
 import ./roster
-import ./saved_facts { is_available, is_free_if_closed }
+import ./saved_facts { is_available_for, is_free_if_closed }
 import ./state { buddy_of, Hire, Pairing, State }
 
 // The buddy agreed to other days, and may have someone else on the new ones. If the old days were
@@ -27,7 +27,7 @@ pub fn asked_again(
     return :kept_on(id, accepted_days)
   }
 
-  if is_still_theirs or roster.is_candidate(db, id, hire_id) { :asked(id) } else { :open }
+  if is_still_theirs or roster.is_available_for(db, id, hire_id) { :asked(id) } else { :open }
 }
 
 // The row that a new hire would have if these were the closed days.
@@ -84,7 +84,7 @@ pub spec fn is_right_new_row(
   was_current = today <= plan.days(db.closed)[9] and db.approvals.row(buddy_id) is not none
   pairing: Pairing = if is_to_be_kept_on(db, hire_id, was, plan, closed, today) {
     :kept_on(buddy_id, was.accepted_days(db.closed))
-  } else if was_current or is_available(db, buddy_id, hire_id) {
+  } else if was_current or is_available_for(db, buddy_id, hire_id) {
     :asked(buddy_id)
   } else {
     :open

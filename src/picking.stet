@@ -9,7 +9,7 @@ import ./hires
 import ./office
 import ./ranking
 import ./roster
-import ./saved_facts { is_available, is_free, is_in_office, is_presence_of, shared_days }
+import ./saved_facts { is_available_for, is_free, is_in_office, is_presence_of, shared_days }
 import ./state { Hire, State }
 
 pub type Pairing = state.Pairing
@@ -51,7 +51,7 @@ export query candidates(staff: Staff, db: State, hire_id: Text) -> List<Candidat
   claim every id: Text {
     if succeeds
         and db.hires.row(hire_id) is some(saved)
-        and is_available(db, id, hire_id)
+        and is_available_for(db, id, hire_id)
         and is_in_office(db, id, saved.details.plan.start) {
       ids_of(result).first() is some(top) and is_in_office(db, top, saved.details.plan.start)
     }
@@ -84,7 +84,7 @@ fn best_first(db: State, hire_id: Str, plan: Plan) -> List<Availability> {
   everyone = roster.all(db, hire_id)
   buddies = ranking.rank(everyone, plan, db.closed)
   prove every buddy in buddies {
-    roster.is_as_saved(db, buddy) and is_available(db, buddy.id, hire_id)
+    roster.is_as_saved(db, buddy) and is_available_for(db, buddy.id, hire_id)
   }
 
   prove every buddy in buddies {
@@ -130,13 +130,13 @@ export mutation ask(
   // Whoever is asked is the one who was chosen, and is available.
   claim if succeeds {
     db.hires.row(hire_id)?.pairing.buddy_id() == offer.value.buddy_id
-      and is_available(db, offer.value.buddy_id, hire_id)
+      and is_available_for(db, offer.value.buddy_id, hire_id)
   }
 
   var hire = access.hire(db, staff, hire_id)
   buddy_id = offer.value.buddy_id
   hires.check_not_over(db, hire.details.plan, office.today(db, tx.now))
-  if not roster.is_candidate(db, buddy_id, hire_id) {
+  if not roster.is_available_for(db, buddy_id, hire_id) {
     fail calls.invalid("They aren't available as a buddy.")
   }
 
@@ -176,7 +176,7 @@ spec fn ids_of(ranked: [Candidate]) -> [Text] { ranked.map(shown => shown.offer.
 
 // Every available volunteer is ranked once, and nobody else is.
 spec fn has_everyone_once(db: State, hire_id: Text, ids: [Text]) -> Bool {
-  ids.all_distinct(id => id) and every id: Text { ids.has(id) == is_available(db, id, hire_id) }
+  ids.all_distinct(id => id) and every id: Text { ids.has(id) == is_available_for(db, id, hire_id) }
 }
 
 spec fn is_in_order(db: State, plan: Plan, ids: [Text]) -> Bool {

@@ -3,7 +3,7 @@ import time { Date }
 import ../share/span { Span }
 import ./availability { Availability }
 import ./pool
-import ./saved_facts { has_passed_on, is_active, is_available, is_day_away, is_in_office }
+import ./saved_facts { has_passed_on, is_in_office }
 import ./state { Hire, State }
 
 // Whether this says what the saved rows do about a volunteer's name and days.
@@ -52,18 +52,18 @@ pub fn one(db: State, buddy_id: Str, hire_id: Str?) -> Availability {
 // Everyone who could be this new hire's buddy.
 pub fn all(db: State, hire_id: Str) -> List<Availability> {
   claim every buddy in result {
-    is_available(db, buddy.id, hire_id) and is_as_saved(db, buddy)
+    saved_facts.is_available_for(db, buddy.id, hire_id) and is_as_saved(db, buddy)
   }
 
   claim every id: Text {
-    if is_available(db, id, hire_id) {
+    if saved_facts.is_available_for(db, id, hire_id) {
       any buddy in result { buddy.id == id }
     }
   }
 
   claim result.all_distinct(buddy => buddy.id)
 
-  ids = db.approvals.all().keys().filter(id => is_candidate(db, id, hire_id))
+  ids = db.approvals.all().keys().filter(id => is_available_for(db, id, hire_id))
   ids.map(id => one(db, id, hire_id))
 }
 
@@ -71,30 +71,31 @@ pub fn all(db: State, hire_id: Str) -> List<Availability> {
 pub fn stand_ins(db: State) -> List<Availability> {
   claim are_stand_ins(db, result)
 
-  db.approvals.all().keys().filter(id => is_in_pool(db, id)).map(id => one(db, id, none))
+  db.approvals.all().keys().filter(id => is_available(db, id)).map(id => one(db, id, none))
 }
 
 pub spec fn are_stand_ins(db: State, everyone: [Availability]) -> Bool {
-  everyone.all(buddy => is_active(db, buddy.id) and is_as_saved(db, buddy)) and every id: Text {
-    if is_active(db, id) {
-      any buddy in everyone { buddy.id == id }
+  everyone.all(buddy => saved_facts.is_available(db, buddy.id) and is_as_saved(db, buddy))
+    and every id: Text {
+      if saved_facts.is_available(db, id) {
+        any buddy in everyone { buddy.id == id }
+      }
     }
-  }
 }
 
-pub fn is_candidate(db: State, buddy_id: Str, hire_id: Str) -> Bool {
-  claim result == is_available(db, buddy_id, hire_id)
+pub fn is_available_for(db: State, buddy_id: Str, hire_id: Str) -> Bool {
+  claim result == saved_facts.is_available_for(db, buddy_id, hire_id)
 
-  buddy_id != hire_id and is_in_pool(db, buddy_id)
+  buddy_id != hire_id and is_available(db, buddy_id)
 }
 
-fn is_in_pool(db: State, id: Str) -> Bool {
+fn is_available(db: State, id: Str) -> Bool {
   volunteer = db.volunteers.get(id) else return false
   pool.standing(db, id, volunteer.profile) is :available
 }
 
 pub fn is_gap(db: State, hire: Hire, day: Date) -> Bool {
-  claim result == is_day_away(db, hire, day)
+  claim result == saved_facts.is_gap(db, hire, day)
 
   buddy_id = hire.pairing.committed_id() else return false
   not schedule(db, buddy_id).is_in(day) and hire.has_accepted(day, db.closed)
@@ -102,7 +103,8 @@ pub fn is_gap(db: State, hire: Hire, day: Date) -> Bool {
 
 // The gaps from `today` on. This reads the buddy's schedule once for them all.
 pub fn gaps_from(db: State, hire: Hire, today: Date) -> List<Date> {
-  claim result == hire.days(db.closed).filter(day => today <= day and is_day_away(db, hire, day))
+  claim result
+    == hire.days(db.closed).filter(day => today <= day and saved_facts.is_gap(db, hire, day))
 
   buddy = schedule(db, hire.pairing.committed_id() else return [])
   accepted_days = hire.accepted_days(db.closed)

@@ -5,7 +5,7 @@ import extra/text_order
 import ./arrangements
 import ./availability { Availability }
 import ./roster
-import ./saved_facts { can_stand_in, is_gap, is_in_force }
+import ./saved_facts { can_stand_in, has_gap, is_in_force }
 import ./stand_in
 import ./state { State }
 
@@ -109,11 +109,11 @@ fn Rota.in_turn(self, db: State, day: Date) -> List<Text> {
 fn Rota.suggest(self, db: State, hire_id: Str, day: Date, hire_counts: Map<Text, Int>) -> Text? {
   proved require is_up_to_date(db, self)
   claim if result is some(id) {
-    is_gap(db, hire_id, day) and can_stand_in(db, id, hire_id, day)
+    has_gap(db, hire_id, day) and can_stand_in(db, id, hire_id, day)
   }
 
   claim every id: Text {
-    if is_gap(db, hire_id, day) and can_stand_in(db, id, hire_id, day) { result is not none }
+    if has_gap(db, hire_id, day) and can_stand_in(db, id, hire_id, day) { result is not none }
   }
 
   hire = try db.hires.get(hire_id)
@@ -154,8 +154,8 @@ pub spec fn is_right_stand_in(
   if arranged_as_saved(db, hire_id, day, today) is some(saved) { return found == saved }
   match found {
     some(it) =>
-      it.stage is :suggested and is_gap(db, hire_id, day) and can_stand_in(db, it.id, hire_id, day)
-    none => not is_gap(db, hire_id, day)
+      it.stage is :suggested and has_gap(db, hire_id, day) and can_stand_in(db, it.id, hire_id, day)
+    none => not has_gap(db, hire_id, day)
       or every id: Text { not can_stand_in(db, id, hire_id, day) }
   }
 }

@@ -80,8 +80,10 @@ pub State is saved_state.Stored {
     kept_own_no = tx.keeps_rule("only someone who said no is marked as having declined", is_own_no)
     proved require kept_own_no
 
-    is_willing =
-      after.all_hire_changes(before, (_, was, now) => may_be_asked(before, after, was, now, tx.now))
+    is_willing = after.all_hire_changes(
+      before,
+      (_, was, now) => asks_only_available_buddy(before, after, was, now, tx.now),
+    )
     kept_willing = tx.keeps_rule("only an available volunteer gets a new request", is_willing)
     proved require kept_willing
 
@@ -99,9 +101,9 @@ pub State is saved_state.Stored {
     kept_own_yes = tx.keeps_rule("a stand-in is only booked by their own yes", is_own_yes)
     proved require kept_own_yes
 
-    may_ask = is_coordinator
+    may_ask_stand_in = is_coordinator
       or arrangements.all_changes(before.arrangements, (_, _, now) => now?.is_booked != false)
-    kept_asking = tx.keeps_rule("only a coordinator can ask a stand-in", may_ask)
+    kept_asking = tx.keeps_rule("only a coordinator can ask a stand-in", may_ask_stand_in)
     proved require kept_asking
   }
 
@@ -325,7 +327,13 @@ fn marks_only_own_no(user_id: Str, was: Hire?, now: Hire?) -> Bool {
 }
 
 // A break doesn't end what a buddy already has, so until that's over they may be asked again.
-pub fn may_be_asked(before: State, after: State, was: Hire?, now: Hire?, moment: Moment) -> Bool {
+pub fn asks_only_available_buddy(
+  before: State,
+  after: State,
+  was: Hire?,
+  now: Hire?,
+  moment: Moment,
+) -> Bool {
   hire = now else return true
   buddy_id = hire.pairing.asked_id() else return true
   if was is some(previous) and previous.pairing.buddy_id() == buddy_id {

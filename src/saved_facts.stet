@@ -16,13 +16,14 @@ pub spec fn is_in_office(db: State, id: Text, day: Date) -> Bool {
 }
 
 // They're an approved volunteer who isn't on a break.
-pub spec fn is_active(db: State, id: Text) -> Bool {
+pub spec fn is_available(db: State, id: Text) -> Bool {
   volunteer = db.volunteers.row(id) else return false
   db.approvals.row(id) is not none and not volunteer.profile.is_paused
 }
 
-pub spec fn is_available(db: State, id: Text, hire_id: Text) -> Bool {
-  is_active(db, id) and id != hire_id
+// They're available, and aren't this new hire.
+pub spec fn is_available_for(db: State, id: Text, hire_id: Text) -> Bool {
+  is_available(db, id) and id != hire_id
 }
 
 pub spec fn has_passed_on(db: State, id: Text, day: Date) -> Bool {
@@ -36,17 +37,18 @@ pub spec fn is_accepted_day(db: State, hire: Hire, day: Date) -> Bool {
 }
 
 // The buddy has accepted this one of the ten days, and isn't in.
-pub spec fn is_day_away(db: State, hire: Hire, day: Date) -> Bool {
+pub spec fn is_gap(db: State, hire: Hire, day: Date) -> Bool {
   buddy_id = buddy_of(hire) else return false
   is_accepted_day(db, hire, day) and not is_in_office(db, buddy_id, day)
 }
 
-pub spec fn can_stand_in(db: State, id: Text, hire_id: Text, day: Date) -> Bool {
-  is_available(db, id, hire_id) and is_in_office(db, id, day) and not has_passed_on(db, id, day)
+// The same, for whichever new hire is saved under this id.
+pub spec fn has_gap(db: State, hire_id: Text, day: Date) -> Bool {
+  db.hires.row(hire_id) is some(hire) and is_gap(db, hire, day)
 }
 
-pub spec fn is_gap(db: State, hire_id: Text, day: Date) -> Bool {
-  db.hires.row(hire_id) is some(hire) and is_day_away(db, hire, day)
+pub spec fn can_stand_in(db: State, id: Text, hire_id: Text, day: Date) -> Bool {
+  is_available_for(db, id, hire_id) and is_in_office(db, id, day) and not has_passed_on(db, id, day)
 }
 
 // It's one of the new hire's ten days, and no buddy who has accepted it is in.
@@ -59,9 +61,9 @@ pub spec fn has_no_buddy_in(db: State, hire_id: Text, day: Date) -> Bool {
 }
 
 // It's a gap, today or later, that they can cover, and they aren't booked for anyone else then.
-pub spec fn could_be_asked(db: State, id: Text, hire_id: Text, day: Date, today: Date) -> Bool {
+pub spec fn may_ask_stand_in(db: State, id: Text, hire_id: Text, day: Date, today: Date) -> Bool {
   today <= day
-    and is_gap(db, hire_id, day)
+    and has_gap(db, hire_id, day)
     and can_stand_in(db, id, hire_id, day)
     and every other_id: Text { other_id == hire_id or booked_id(db, other_id, day) != id }
 }
@@ -75,6 +77,7 @@ pub spec fn is_booked(db: State, id: Text, hire_id: Text, day: Date) -> Bool {
     and db.approvals.row(id) is not none
 }
 
+// Somebody is booked for this new hire on this day.
 pub spec fn has_booking(db: State, hire_id: Text, day: Date) -> Bool {
   booked_id(db, hire_id, day) is some(id) and is_booked(db, id, hire_id, day)
 }
@@ -85,7 +88,7 @@ pub spec fn is_in_force(db: State, hire_id: Text, day: Date, today: Date) -> Boo
   if arranged.is_booked {
     is_booked(db, arranged.stand_in_id, hire_id, day)
   } else {
-    could_be_asked(db, arranged.stand_in_id, hire_id, day, today)
+    may_ask_stand_in(db, arranged.stand_in_id, hire_id, day, today)
   }
 }
 
