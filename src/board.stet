@@ -172,7 +172,7 @@ fn status(db: State, id: Str, hire: Hire, today: Date) -> Status {
     :asked(buddy_id) if db.clash(buddy_id, id, span) is not none => :cannot_accept
     :asked(_) | :kept_on(_, _) => :asked
     :accepted(_) if span.first < today => :under_way
-    :accepted(buddy_id) if roster.one(db, buddy_id, id).is_in(span.first) => :ready
+    :accepted(buddy_id) if roster.schedule(db, buddy_id).is_in(span.first) => :ready
     :accepted(_) => :away_on_day_one
   }
 }

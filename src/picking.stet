@@ -81,7 +81,7 @@ fn best_first(db: State, hire_id: Str, plan: Plan) -> List<Availability> {
   claim is_in_order(db, plan, result.map(buddy => buddy.id))
   claim every buddy in result { roster.is_as_saved(db, buddy) }
 
-  everyone = roster.all(db, hire_id)
+  everyone = roster.candidates(db, hire_id)
   buddies = ranking.rank(everyone, plan, db.closed)
   prove every buddy in buddies {
     roster.is_as_saved(db, buddy) and is_available_for(db, buddy.id, hire_id)
@@ -144,7 +144,7 @@ export mutation ask(
   if hire.pairing.buddy_id() == buddy_id { return }
 
   pairing.check_unchanged(hire.pairing)
-  offer.check_unchanged(offer_from(db, roster.one(db, buddy_id, hire_id), hire))
+  offer.check_unchanged(offer_from(db, roster.schedule(db, buddy_id), hire))
   if db.clash_name(buddy_id, hire_id, hire.span(db.closed)) is some(name) {
     fail calls.invalid("They've accepted {name}, whose first ten days overlap these.")
   }

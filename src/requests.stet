@@ -64,7 +64,7 @@ fn request_for(db: State, buddy_id: Str, hire_id: Str, hire: Hire, today: Date) 
     job: hire.details.job,
     note: hire.details.note,
     span: hire.span(db.closed),
-    presence: roster.one(db, buddy_id, hire_id).presence(terms.days),
+    presence: roster.schedule(db, buddy_id).presence(terms.days),
     busy_with: db.clash_name(buddy_id, hire_id, hire.span(db.closed)),
     is_over: hire.span(db.closed).last < today,
   }

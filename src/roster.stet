@@ -34,8 +34,8 @@ pub fn schedule(db: State, buddy_id: Str) -> Availability {
   buddy
 }
 
-// A volunteer's availability. If it's for one new hire, they aren't among the commitments.
-pub fn one(db: State, buddy_id: Str, hire_id: Str?) -> Availability {
+// Only ranking and suggesting need the commitments. `hire_id` is a new hire to leave out of them.
+fn schedule_with_commitments(db: State, buddy_id: Str, hire_id: Str?) -> Availability {
   claim result.id == buddy_id and is_as_saved(db, result)
 
   var buddy = schedule(db, buddy_id)
@@ -50,7 +50,7 @@ pub fn one(db: State, buddy_id: Str, hire_id: Str?) -> Availability {
 }
 
 // Everyone who could be this new hire's buddy.
-pub fn all(db: State, hire_id: Str) -> List<Availability> {
+pub fn candidates(db: State, hire_id: Str) -> List<Availability> {
   claim every buddy in result {
     saved_facts.is_available_for(db, buddy.id, hire_id) and is_as_saved(db, buddy)
   }
@@ -64,14 +64,15 @@ pub fn all(db: State, hire_id: Str) -> List<Availability> {
   claim result.all_distinct(buddy => buddy.id)
 
   ids = db.approvals.all().keys().filter(id => is_available_for(db, id, hire_id))
-  ids.map(id => one(db, id, hire_id))
+  ids.map(id => schedule_with_commitments(db, id, hire_id))
 }
 
 // Everyone who could stand in. This reads every pairing, so call it once for all of the new hires.
 pub fn stand_ins(db: State) -> List<Availability> {
   claim are_stand_ins(db, result)
 
-  db.approvals.all().keys().filter(id => is_available(db, id)).map(id => one(db, id, none))
+  ids = db.approvals.all().keys().filter(id => is_available(db, id))
+  ids.map(id => schedule_with_commitments(db, id, none))
 }
 
 pub spec fn are_stand_ins(db: State, everyone: [Availability]) -> Bool {
