@@ -4,7 +4,6 @@ import calls { CallError }
 import site
 import ./account_screen
 import ./board_screen
-import ./buddies_screen
 import ./buddying_screen
 import ./closed_days_screen
 import ./first_days_screen
@@ -15,6 +14,7 @@ import ./layout { Layout }
 import ./people_screen
 import ./reset_screens
 import ./schedule_screen
+import ./volunteers_screen
 import ./welcome { Welcome }
 
 // The page's settings, which an ordinary app leaves as they are.

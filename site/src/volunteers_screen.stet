@@ -12,7 +12,7 @@ table describe(standing: Standing) -> (Str, Literal) {
   :paused    => ("On a break", "muted")
 }
 
-view BuddiesScreen() at "/buddies" in Shell {
+view VolunteersScreen() at "/buddies" in Shell {
   live everyone = await Server.pool.list()
   live columns = [
     data_table.column("name", "Volunteer", also_shows: ["email"]),
@@ -37,7 +37,7 @@ view BuddiesScreen() at "/buddies" in Shell {
     label="Volunteers"
     empty="Nobody has volunteered yet. Send your colleagues this site's address."
   >
-    view cell(listed, field) { <BuddyCell listed={listed} field={field}/> }
+    view cell(listed, field) { <VolunteerCell listed={listed} field={field}/> }
   </data_table.Table>
   <data_table.Footer table={@table}/>
 }
@@ -56,7 +56,7 @@ view Coverage(available: [Listed]) {
   </dl>
 }
 
-view BuddyCell(listed: Listed, field: Str) {
+view VolunteerCell(listed: Listed, field: Str) {
   match field {
     "name" => <PersonLabel name={listed.name} detail={listed.email}/>
     "team" => "{listed.team}"
