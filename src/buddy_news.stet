@@ -2,7 +2,8 @@
 import json { Json }
 import time { Date }
 import ./roles { Role }
-import ./state { buddy_of, Hire, State }
+import ./saved_facts { buddy_of }
+import ./state { Hire, State }
 
 // The first two are for the buddy, and the next two for the new hire. The rest are for the
 // coordinator who asked, or for the other coordinators in that one's place.

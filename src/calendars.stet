@@ -7,8 +7,8 @@ import ./access
 import ./office
 import ./roster
 import ./rota
-import ./saved_facts { can_stand_in, is_accepted_day, is_booked, is_in_office }
-import ./state { booked_id, buddy_of, Hire, State }
+import ./saved_facts { booked_id, buddy_of, can_stand_in, is_accepted_day, is_booked, is_in_office }
+import ./state { Hire, State }
 
 pub data Colleague { name: Text, email: Text, team: Text, desk: Text, greeting: Text }
 

@@ -6,7 +6,8 @@ import server/backend { Now, Staff, Tx }
 import ../share/closed_days { ClosableDate, ClosedDays }
 import ./kept_on { is_right_new_row, is_to_be_kept_on }
 import ./office
-import ./state { buddy_of, State }
+import ./saved_facts { buddy_of }
+import ./state { State }
 
 // The closed days from today on, in date order.
 export query coming(_staff: Staff, db: State, now: Now) -> List<Date> {

@@ -5,8 +5,8 @@ import server/backend { Now, Tx, User }
 import ./access
 import ./office
 import ./rota
-import ./saved_facts { has_passed_on, is_booked, may_ask_stand_in }
-import ./state { Arrangement, booked_id, State }
+import ./saved_facts { booked_id, has_passed_on, is_booked, may_ask_stand_in }
+import ./state { Arrangement, State }
 
 pub type Duty = access.Duty
 pub type Stage = rota.Stage

@@ -10,7 +10,8 @@ import ./kept_on { is_to_be_kept_on }
 import ./names
 import ./office
 import ./people
-import ./state { buddy_of, Hire, State }
+import ./saved_facts { buddy_of }
+import ./state { Hire, State }
 
 pub type Details = state.Details
 pub data NewHire { id: Text, name: Text, email: Text, details: Details }

@@ -5,8 +5,8 @@ import time { Date }
 import ../share/closed_days { ClosedDays }
 import ../share/plan { Plan }
 import ./roster
-import ./saved_facts { is_available_for, is_free_if_closed }
-import ./state { buddy_of, Hire, Pairing, State }
+import ./saved_facts { buddy_of, is_available_for, is_free_if_closed }
+import ./state { Hire, Pairing, State }
 
 // The buddy agreed to other days, and may have someone else on the new ones. If the old days were
 // over, this is a new request, and they may have left or gone on a break since.

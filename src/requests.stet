@@ -8,8 +8,8 @@ import ./availability { Presence }
 import ./hires
 import ./office
 import ./roster
-import ./saved_facts { is_free, is_presence_of }
-import ./state { buddy_of, Hire, State }
+import ./saved_facts { buddy_of, is_free, is_presence_of }
+import ./state { Hire, State }
 
 // What an answer is about.
 pub data Terms { hire_id: Text, days: List<Date>, is_accepted: Bool }

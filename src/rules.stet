@@ -216,24 +216,6 @@ spec fn State.has_no_double_booking(self) -> Bool {
   }
 }
 
-// Whoever is saved as having confirmed this day for this new hire.
-pub spec fn booked_id(db: State, hire_id: Text, day: Date) -> Text? {
-  arranged = try db.arrangements.row((hire_id, day))
-  if arranged.is_booked { arranged.stand_in_id } else { none }
-}
-
-// Whoever has accepted, or is kept on.
-pub spec fn buddy_of(hire: Hire) -> Text? {
-  match hire.pairing {
-    :accepted(id) | :kept_on(id, _) => id
-    :open | :asked(_) => none
-  }
-}
-
-pub spec fn are_apart(one: Plan, other: Plan, closed: ClosedDays) -> Bool {
-  one.days(closed)[9] < other.start or other.days(closed)[9] < one.start
-}
-
 fn State.has_no_clash(self) -> Bool {
   claim result == @has_no_overlap()
 

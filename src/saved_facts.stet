@@ -5,7 +5,7 @@ import ../share/closed_days { ClosedDays }
 import ../share/plan { Plan }
 import ../share/weekdays { weekday_of }
 import ./availability { Presence }
-import ./state { are_apart, booked_id, buddy_of, Hire, State }
+import ./state { Hire, State }
 
 // It's one of their usual days, they haven't taken it off, and they've started at the company.
 pub spec fn is_in_office(db: State, id: Text, day: Date) -> Bool {
@@ -28,6 +28,14 @@ pub spec fn is_available_for(db: State, id: Text, hire_id: Text) -> Bool {
 
 pub spec fn has_passed_on(db: State, id: Text, day: Date) -> Bool {
   db.volunteers.row(id) is some(volunteer) and volunteer.passes.has(day)
+}
+
+// Whoever has accepted, or is kept on.
+pub spec fn buddy_of(hire: Hire) -> Text? {
+  match hire.pairing {
+    :accepted(id) | :kept_on(id, _) => id
+    :open | :asked(_) => none
+  }
 }
 
 // It's one of the new hire's ten days, and their buddy has accepted that very day.
@@ -58,6 +66,12 @@ pub spec fn has_no_buddy_in(db: State, hire_id: Text, day: Date) -> Bool {
     and not (buddy_of(hire) is some(id)
       and is_accepted_day(db, hire, day)
       and is_in_office(db, id, day))
+}
+
+// Whoever is saved as having confirmed this day for this new hire.
+pub spec fn booked_id(db: State, hire_id: Text, day: Date) -> Text? {
+  arranged = try db.arrangements.row((hire_id, day))
+  if arranged.is_booked { arranged.stand_in_id } else { none }
 }
 
 // It's a gap, today or later, that they can cover, and they aren't booked for anyone else then.
@@ -101,6 +115,11 @@ pub spec fn shared_days(db: State, id: Text, plan: Plan) -> Int {
 pub spec fn is_presence_of(db: State, id: Text, plan: Plan, presence: [Presence]) -> Bool {
   presence.map(told => told.day) == plan.days(db.closed)
     and every told in presence { told.is_in == is_in_office(db, id, told.day) }
+}
+
+// One has had their tenth day before the other starts.
+pub spec fn are_apart(one: Plan, other: Plan, closed: ClosedDays) -> Bool {
+  one.days(closed)[9] < other.start or other.days(closed)[9] < one.start
 }
 
 // They're the buddy of no other new hire whose first ten days overlap the plan's.

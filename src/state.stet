@@ -16,6 +16,7 @@ import ./names
 import ./notices
 import ./office
 import ./roles { Role }
+import ./saved_facts { are_apart, booked_id, buddy_of }
 
 // A form shows the message that follows each `where`.
 pub type UserName = Text
