@@ -13,98 +13,28 @@ pub State is saved_state.Stored {
   }
 
   fn rules(before: State, after: State, edit tx: saved_state.Tx) {
-    // A new table won't compile until it's listed here. Give it a rule, or write `name: _`.
-    State { contacts, volunteers, hires, approvals, arrangements, reasons, time_zone: _, closed } =
-      after
+    // A new table won't compile until it's listed here. Give it a rule in one of the groups below.
+    State {
+      contacts: _,
+      volunteers: _,
+      hires: _,
+      approvals: _,
+      arrangements: _,
+      reasons: _,
+      time_zone: _,
+      closed,
+    } = after
 
-    is_coordinator = tx.role >= Role.coordinator.rank()
+    contact_rules(before, after, edit tx)
+    volunteer_rules(before, after, edit tx)
+    hire_rules(before, after, edit tx)
+    stand_in_rules(before, after, edit tx)
 
-    may_name =
-      is_coordinator or contacts.all_changes(before.contacts, (id, _, _) => id == tx.user_id)
-    kept_names = tx.keeps_rule("only a coordinator can set someone else's name", may_name)
-    proved require kept_names
-
-    own_name = contacts.all_changes(before.contacts, (id, was, now) => {
-      id == tx.user_id or was is none or now is none or was?.name == now?.name
-    })
-
-    kept_own_name = tx.keeps_rule("only you can change your name", own_name)
-    proved require kept_own_name
-
-    // This isn't an invariant, since an earlier release may have saved any name.
-    are_plain = contacts.all_new_values(
-      before.contacts,
-      contact => contact.name,
-      name => names.is_one_line(name),
-    )
-    kept_plain = tx.keeps_rule("a new name has no line break or control character", are_plain)
-    proved require kept_plain
-
-    keeps_account = is_coordinator or contacts.all_changes(before.contacts, (_, was, now) => {
-      was is none or (was?.email == now?.email and was?.has_left == now?.has_left)
-    })
-
-    kept_account =
-      tx.keeps_rule("a member can change only the name in their contact", keeps_account)
-    proved require kept_account
-
-    may_approve = is_coordinator or approvals.all_changes(before.approvals, (_, _, _) => false)
-    kept_approvals = tx.keeps_rule("only a coordinator can approve a volunteer", may_approve)
-    proved require kept_approvals
-
-    own_days = volunteers.all_changes(before.volunteers, (id, _, _) => id == tx.user_id)
-    kept_days = tx.keeps_rule("only you can change your office days and time off", own_days)
-    proved require kept_days
-
-    own_reasons = reasons.all_old_rows(before.reasons, reason => reason.owner == tx.user_id)
-      and reasons.all_new_values(before.reasons, reason => reason.owner, id => id == tx.user_id)
-    kept_reasons = tx.keeps_rule("only you can say why you're away", own_reasons)
-    proved require kept_reasons
-
-    may_edit = is_coordinator
-      or hires.all_changes(before.hires, (_, was, now) => was?.details == now?.details)
-    kept_hires = tx.keeps_rule("only a coordinator can add, change or remove a new hire", may_edit)
-    proved require kept_hires
-
-    may_close = is_coordinator or closed == before.closed
+    // Keep at least one rule here. The groups' `proved require` lines are only passed on, to be
+    // proved for each change, by a function that has one too (stet doc SPEC.18.2).
+    may_close = tx.role >= Role.coordinator.rank() or closed == before.closed
     kept_closed = tx.keeps_rule("only a coordinator can close or reopen the office", may_close)
     proved require kept_closed
-
-    may_pair = is_coordinator
-      or hires.all_changes(before.hires, (_, was, now) => is_just_an_answer(tx.user_id, was, now))
-    kept_pairings = tx.keeps_rule("only a coordinator chooses whom to ask", may_pair)
-    proved require kept_pairings
-
-    is_own_no =
-      hires.all_changes(before.hires, (_, was, now) => marks_only_own_no(tx.user_id, was, now))
-    kept_own_no = tx.keeps_rule("only someone who said no is marked as having declined", is_own_no)
-    proved require kept_own_no
-
-    is_willing = after.all_hire_changes(
-      before,
-      (_, was, now) => asks_only_available_buddy(before, after, was, now, tx.now),
-    )
-    kept_willing = tx.keeps_rule("only an available volunteer gets a new request", is_willing)
-    proved require kept_willing
-
-    has_consent = after.all_hire_changes(
-      before,
-      (_, was, now) => is_agreed(before, after, tx.user_id, was, now),
-    )
-    kept_consent = tx.keeps_rule("a buddy was asked, and accepted those very days", has_consent)
-    proved require kept_consent
-
-    is_own_yes = arrangements.all_changes(before.arrangements, (_, _, now) => {
-      now?.is_booked != true or now?.stand_in_id == tx.user_id
-    })
-
-    kept_own_yes = tx.keeps_rule("a stand-in is only booked by their own yes", is_own_yes)
-    proved require kept_own_yes
-
-    may_ask_stand_in = is_coordinator
-      or arrangements.all_changes(before.arrangements, (_, _, now) => now?.is_booked != false)
-    kept_asking = tx.keeps_rule("only a coordinator can ask a stand-in", may_ask_stand_in)
-    proved require kept_asking
   }
 
   // A release also tests these on the rows that it starts with, all of which then count as new.
@@ -167,6 +97,176 @@ pub State is saved_state.Stored {
   }
 }
 
+// ## Contacts and volunteers
+
+fn contact_rules(before: State, after: State, edit tx: saved_state.Tx) {
+  State { contacts, .. } = after
+  is_coordinator = tx.role >= Role.coordinator.rank()
+
+  // The next two rules only cover contacts that were already there. This is the one that keeps a
+  // member from adding somebody else's.
+  is_own_contact =
+    is_coordinator or contacts.all_changes(before.contacts, (id, _, _) => id == tx.user_id)
+  kept_own_contact =
+    tx.keeps_rule("a member can add or change only their own contact", is_own_contact)
+  proved require kept_own_contact
+
+  keeps_account = is_coordinator or contacts.all_changes(before.contacts, (_, was, now) => {
+    was is none or (was?.email == now?.email and was?.has_left == now?.has_left)
+  })
+
+  kept_account = tx.keeps_rule("a member can change only the name in their contact", keeps_account)
+  proved require kept_account
+
+  // A coordinator enters a newcomer's name, but can't change it afterward.
+  own_name = contacts.all_changes(before.contacts, (id, was, now) => {
+    id == tx.user_id or was is none or now is none or was?.name == now?.name
+  })
+
+  kept_own_name = tx.keeps_rule("only you can change your name", own_name)
+  proved require kept_own_name
+
+  // This isn't an invariant, since an earlier release may have saved any name.
+  are_plain = contacts.all_new_values(
+    before.contacts,
+    contact => contact.name,
+    name => names.is_one_line(name),
+  )
+  kept_plain = tx.keeps_rule("a new name has no line break or control character", are_plain)
+  proved require kept_plain
+}
+
+fn volunteer_rules(before: State, after: State, edit tx: saved_state.Tx) {
+  State { volunteers, approvals, reasons, .. } = after
+  is_coordinator = tx.role >= Role.coordinator.rank()
+
+  may_approve = is_coordinator or approvals.all_changes(before.approvals, (_, _, _) => false)
+  kept_approvals = tx.keeps_rule("only a coordinator can approve a volunteer", may_approve)
+  proved require kept_approvals
+
+  own_days = volunteers.all_changes(before.volunteers, (id, _, _) => id == tx.user_id)
+  kept_days = tx.keeps_rule("only you can change your office days and time off", own_days)
+  proved require kept_days
+
+  own_reasons = reasons.all_old_rows(before.reasons, reason => reason.owner == tx.user_id)
+    and reasons.all_new_values(before.reasons, reason => reason.owner, id => id == tx.user_id)
+  kept_reasons = tx.keeps_rule("only you can say why you're away", own_reasons)
+  proved require kept_reasons
+}
+
+// ## New hires and their buddies
+
+fn hire_rules(before: State, after: State, edit tx: saved_state.Tx) {
+  State { hires, .. } = after
+  is_coordinator = tx.role >= Role.coordinator.rank()
+
+  may_edit =
+    is_coordinator or hires.all_changes(before.hires, (_, was, now) => was?.details == now?.details)
+  kept_hires = tx.keeps_rule("only a coordinator can add, change or remove a new hire", may_edit)
+  proved require kept_hires
+
+  may_pair = is_coordinator
+    or hires.all_changes(before.hires, (_, was, now) => is_just_an_answer(tx.user_id, was, now))
+  kept_pairings = tx.keeps_rule("only a coordinator chooses whom to ask", may_pair)
+  proved require kept_pairings
+
+  is_own_no =
+    hires.all_changes(before.hires, (_, was, now) => marks_only_own_no(tx.user_id, was, now))
+  kept_own_no = tx.keeps_rule("only someone who said no is marked as having declined", is_own_no)
+  proved require kept_own_no
+
+  is_willing = after.all_hire_changes(
+    before,
+    (_, was, now) => asks_only_available_buddy(before, after, was, now, tx.now),
+  )
+  kept_willing = tx.keeps_rule("only an available volunteer gets a new request", is_willing)
+  proved require kept_willing
+
+  has_consent =
+    after.all_hire_changes(before, (_, was, now) => is_agreed(before, after, tx.user_id, was, now))
+  kept_consent = tx.keeps_rule("a buddy was asked, and accepted those very days", has_consent)
+  proved require kept_consent
+}
+
+// Whether the row is as it was, or else the user is the chosen buddy and has said yes or no.
+fn is_just_an_answer(user_id: Str, was: Hire?, now: Hire?) -> Bool {
+  previous = was else return false
+  hire = now else return false
+  if hire == previous { return true }
+  previous.pairing.buddy_id() == user_id
+    and hire.asked_by == previous.asked_by
+    and (hire.pairing == :open or hire.pairing == :accepted(user_id))
+}
+
+// Whether anyone who is newly marked is the user, who was the chosen buddy and no longer is.
+fn marks_only_own_no(user_id: Str, was: Hire?, now: Hire?) -> Bool {
+  hire = now else return true
+  previous = was else return hire.declined_by.is_empty()
+  has_said_no = previous.pairing.buddy_id() == user_id and hire.pairing == :open
+  hire.declined_by.all(id => previous.declined_by.has(id) or (has_said_no and id == user_id))
+}
+
+// A break doesn't end what a buddy already has, so until that's over they may be asked again.
+pub fn asks_only_available_buddy(
+  before: State,
+  after: State,
+  was: Hire?,
+  now: Hire?,
+  moment: Moment,
+) -> Bool {
+  hire = now else return true
+  buddy_id = hire.pairing.asked_id() else return true
+  if was is some(previous) and previous.pairing.buddy_id() == buddy_id {
+    if previous.pairing == hire.pairing
+        and previous.days(before.closed) == hire.days(after.closed) {
+      return true
+    }
+
+    if office.today(after, moment) <= previous.span(before.closed).last {
+      return after.approvals.has(buddy_id)
+    }
+  }
+
+  after.approvals.has(buddy_id) and after.volunteers.get(buddy_id)?.profile.is_paused == false
+}
+
+// Whether the new hire's buddy, if they now have one, has agreed to the days that are saved as
+// accepted.
+pub fn is_agreed(before: State, after: State, user_id: Str, was: Hire?, now: Hire?) -> Bool {
+  hire = now else return true
+  buddy_id = hire.pairing.committed_id() else return true
+  previous = was else return false
+  if hire.pairing is :kept_on(_, accepted_days) {
+    return previous.pairing == hire.pairing
+      or (previous.pairing == :accepted(buddy_id) and previous.days(before.closed) == accepted_days)
+  }
+
+  is_accepting = previous.pairing.asked_id() == buddy_id and buddy_id == user_id
+  previous.days(before.closed) == hire.days(after.closed)
+    and (is_accepting or previous.pairing == hire.pairing)
+}
+
+// ## Stand-ins
+
+fn stand_in_rules(before: State, after: State, edit tx: saved_state.Tx) {
+  State { arrangements, .. } = after
+  is_coordinator = tx.role >= Role.coordinator.rank()
+
+  is_own_yes = arrangements.all_changes(before.arrangements, (_, _, now) => {
+    now?.is_booked != true or now?.stand_in_id == tx.user_id
+  })
+
+  kept_own_yes = tx.keeps_rule("a stand-in is only booked by their own yes", is_own_yes)
+  proved require kept_own_yes
+
+  may_ask_stand_in = is_coordinator
+    or arrangements.all_changes(before.arrangements, (_, _, now) => now?.is_booked != false)
+  kept_asking = tx.keeps_rule("only a coordinator can ask a stand-in", may_ask_stand_in)
+  proved require kept_asking
+}
+
+// ## What the invariants mean
+
 pub proof fn new_state_is_valid() {
   claim State {}.has_no_own_buddy() and State {}.has_no_overlap()
   claim State {}.has_no_double_booking() and State {}.has_ten_open_days()
@@ -215,6 +315,8 @@ spec fn State.has_no_double_booking(self) -> Bool {
     }
   }
 }
+
+// ## How the invariants are tested
 
 fn State.has_no_clash(self) -> Bool {
   claim result == @has_no_overlap()
@@ -288,62 +390,4 @@ pub fn stays_apart(before: State, after: State, id: Text, was: Hire?, now: Hire?
     and previous.pairing == hire.pairing
     and previous.span(before.closed) == hire.span(after.closed)
   is_unchanged or after.clash(buddy_id, id, hire.span(after.closed)) is none
-}
-
-// Whether the row is as it was, or else the user is the chosen buddy and has said yes or no.
-fn is_just_an_answer(user_id: Str, was: Hire?, now: Hire?) -> Bool {
-  previous = was else return false
-  hire = now else return false
-  if hire == previous { return true }
-  previous.pairing.buddy_id() == user_id
-    and hire.asked_by == previous.asked_by
-    and (hire.pairing == :open or hire.pairing == :accepted(user_id))
-}
-
-// Whether anyone who is newly marked is the user, who was the chosen buddy and no longer is.
-fn marks_only_own_no(user_id: Str, was: Hire?, now: Hire?) -> Bool {
-  hire = now else return true
-  previous = was else return hire.declined_by.is_empty()
-  has_said_no = previous.pairing.buddy_id() == user_id and hire.pairing == :open
-  hire.declined_by.all(id => previous.declined_by.has(id) or (has_said_no and id == user_id))
-}
-
-// A break doesn't end what a buddy already has, so until that's over they may be asked again.
-pub fn asks_only_available_buddy(
-  before: State,
-  after: State,
-  was: Hire?,
-  now: Hire?,
-  moment: Moment,
-) -> Bool {
-  hire = now else return true
-  buddy_id = hire.pairing.asked_id() else return true
-  if was is some(previous) and previous.pairing.buddy_id() == buddy_id {
-    if previous.pairing == hire.pairing
-        and previous.days(before.closed) == hire.days(after.closed) {
-      return true
-    }
-
-    if office.today(after, moment) <= previous.span(before.closed).last {
-      return after.approvals.has(buddy_id)
-    }
-  }
-
-  after.approvals.has(buddy_id) and after.volunteers.get(buddy_id)?.profile.is_paused == false
-}
-
-// Whether the new hire's buddy, if they now have one, has agreed to the days that are saved as
-// accepted.
-pub fn is_agreed(before: State, after: State, user_id: Str, was: Hire?, now: Hire?) -> Bool {
-  hire = now else return true
-  buddy_id = hire.pairing.committed_id() else return true
-  previous = was else return false
-  if hire.pairing is :kept_on(_, accepted_days) {
-    return previous.pairing == hire.pairing
-      or (previous.pairing == :accepted(buddy_id) and previous.days(before.closed) == accepted_days)
-  }
-
-  is_accepting = previous.pairing.asked_id() == buddy_id and buddy_id == user_id
-  previous.days(before.closed) == hire.days(after.closed)
-    and (is_accepting or previous.pairing == hire.pairing)
 }

@@ -41,7 +41,7 @@ fn is_allowed_on(before: State, user_id: Str, role: Int, make_edit: fn(edit Stat
 
 const coordinator = Role.coordinator.rank()
 
-test "only a coordinator can set someone else's name" {
+test "a member can add or change only their own contact" {
   zed = Contact { name: "Zed", email: "zed@example.com" }
   expect is_allowed("zed", current => current.contacts.put("zed", zed))
   expect not is_allowed("bo", current => current.contacts.put("zed", zed))
