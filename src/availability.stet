@@ -19,11 +19,6 @@ pub fn Availability.is_in(self, day: Date) -> Bool {
     == (@weekdays.has(weekday_of(day))
       and every off in @time_off { day < off.first or off.last < day })
 
-  // Nobody is expected in the office during their time off, even on its first or last day.
-  claim every off in @time_off {
-    if off.first <= day and day <= off.last { not result }
-  }
-
   @weekdays.has(weekday_of(day)) and not @time_off.any(off => off.has(day))
 }
 

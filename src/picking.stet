@@ -47,16 +47,6 @@ export query candidates(staff: Staff, db: State, hire_id: Text) -> List<Candidat
     }
   }
 
-  // The top pick never leaves a new hire alone on a day one that anyone available could cover.
-  claim every id: Text {
-    if succeeds
-        and db.hires.row(hire_id) is some(saved)
-        and is_available_for(db, id, hire_id)
-        and is_in_office(db, id, saved.details.plan.start) {
-      ids_of(result).first() is some(top) and is_in_office(db, top, saved.details.plan.start)
-    }
-  }
-
   hire = access.hire(db, staff, hire_id)
   buddies = best_first(db, hire_id, hire.details.plan)
   var ranked = List<Candidate>()

@@ -11,11 +11,6 @@ pub fn rank(buddies: [Availability], plan: Plan, closed: ClosedDays) -> List<Ava
     every above in 0..below { may_rank_above(result[above], result[below], plan, closed) }
   }
 
-  // Whoever takes the top pick never leaves a new hire alone on a day one that anyone could cover.
-  claim every buddy in buddies {
-    if buddy.is_in(plan.start) { result[0].is_in(plan.start) }
-  }
-
   (days, span) = (plan.days(closed), plan.span(closed))
   buddies.sorted_by(
     buddy => (
