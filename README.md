@@ -1,95 +1,65 @@
 # There on Day One
 
-A buddy picker for hybrid offices, written in Stet. Volunteers enter their office days and time off. A coordinator adds a new hire, sees the buddies ranked by who will actually be in the building, and asks one. Once that buddy accepts, the new hire gets a calendar of their first ten office days, with a suggested stand-in for each day that the buddy is away. That person can confirm the day, which books them, or a coordinator can ask someone. If the days change, the buddy is asked again, and is usually kept on until they answer. A coordinator can close the office for a day, such as a public holiday, which takes it out of everyone's ten. They're told first if that would cost anyone their buddy.
+This is a web app for hybrid offices, written in Stet. It matches each new hire with a buddy who will actually be in the building during their first ten office days.
+
+Volunteers enter their usual office days and their time off. A coordinator adds a new hire, sees the volunteers ranked by who will be there, and asks one. Once that buddy accepts, the new hire gets a calendar, with a suggested stand-in for each day that the buddy is away. A stand-in can confirm the day, which books them, and a coordinator can close the office for a day such as a public holiday.
+
+## Try it
+You need Stet, and Node 22.15 or later. Start the app from this folder:
 
     ADMIN_EMAIL=you@example.com ADMIN_PASSWORD=a-long-password stet run --watch
 
-That needs Node 22.15 or later. Open http://127.0.0.1:8081 and sign in. As the admin you can coordinate, and make others coordinators under People. Volunteers create their own accounts, and you approve them under Volunteers. With no mail settings, codes and invitations are printed in the terminal. Admins can demote or disable each other.
+Then open http://127.0.0.1:8081. Mail is printed in the terminal, and isn't sent. You'll play four people, so sign out after each step, from the menu under your name.
 
-If you invite someone or add a new hire at an address that's already somebody else's, it's refused, and you're told whose it is. That goes by the name, so two people with the same name can't be told apart in this way.
+1. **Ann volunteers.** Press "Create an account", and enter ann@example.com, the name Ann and the password a-long-password. Press Join, enter the code from the terminal, and press Join again. Under "My schedule", choose Mon and Tue, and press Volunteer.
+2. **Bo volunteers.** Do the same for Bo, at bo@example.com, and choose only Thu.
+3. **You approve them, and add Maya.** Sign in as you@example.com. You're the admin, who can do all that a coordinator can. Under Volunteers, press Approve for Ann and for Bo. Under "New hires", press "Add a new hire", and enter Maya and maya@example.com. Make next Monday her start date, choose Mon, Tue and Thu, and press "Add and find a buddy". Ann ranks first, since she's in on day one, so press Ask in her row.
+4. **Ann accepts.** Sign in as Ann, and press Accept.
+5. **Maya sees her calendar.** Find her invitation in the terminal, and open its link. Set a password, and sign in as maya@example.com. Her calendar shows Ann on seven days, and suggests Bo for the three Thursdays.
 
-NOTES.md has the rules.
+To add coordinators, invite them under People. NOTES.md has all of the rules.
 
-## What's proved and what's tested
-    stet prove --thorough
-    stet test --thorough --scripts    # this needs Chromium and Python 3
+## Limits
+- Mail that can't be sent is given up after three days, and only the log says so.
+- An invitation lasts a week, and the board can say "Ready" of someone whose link has expired. You can invite them again under People.
+- A disabled admin's invitations still work, so check People afterward.
+- The last tie between stand-ins goes by code point, so "Zoe" is before "bo" and "Émile".
+- Searching Volunteers for "On a break" finds nobody, but "paused" does.
 
-The proofs are about what the server saves and what it replies. **The page, the mail, signing in, the wording of refusals and what today's date is are only tested,** apart from what the last table says. NOTES.md explains *available*, *kept on*, *gap* and *can cover*.
+## What's proved, and what's only tested
+Stet's prover checks the claims in the code for every input. They're about what the server saves and what it replies. **The page, signing in, the wording of refusals and what today's date is are only tested, and so is nearly all of the mail.** Here are the main results, and the claims have the details.
 
-### Days
-| Proved | Only tested |
-|-|-|
-| A volunteer counts as in on exactly their usual days, apart from their time off and any days before their own start | |
-| Days off and passes are saved as they're entered, unless they're refused. Changing office days loses neither | That office days and reasons are saved as they're entered, and which entries are refused |
-| A plan gives its earliest ten office days, in order, beginning with the start date and leaving out closed days | That the plan which a coordinator enters is the one that's saved |
-| Every new hire has ten office days, and the office is open on all of them | |
-| A day can be closed exactly if it's today or later, nobody starts on it, and the call names everyone who would lose their buddy. It can be reopened exactly if it's today or later. Doing either twice changes nothing | That no day in the year 9999 can be closed |
-| Closing or reopening changes no other closed day, and no plan as it was entered. It can still cost a new hire their buddy, as below | |
-| Before closing a day, a coordinator is sent exactly the new hires who would lose their buddy. Closing it then takes theirs, and nobody else's | That the page shows those names, and waits for an answer |
-| Coordinators are sent exactly the coming closed days, in order | |
+**Days.** It's proved that every new hire has ten office days, which are the earliest that their plan gives and are never closed. It's also proved that a volunteer counts as in on just their usual days, apart from their time off and any days before their own start. That a plan and office days are saved as they were entered is only tested.
 
-### Buddies
-| Proved | Only tested |
-|-|-|
-| A ranking has every available volunteer once, and nobody else. Nobody absent on day one is above somebody present, and shared days decide next. Each row has the right name and days, and says truly whether they're free | How ties are broken, and the rest of each row |
-| No buddy, accepted or kept on, has two new hires whose first ten days overlap. Nobody is their own buddy | |
-| Only an available volunteer gets a new request. Nobody becomes a buddy unless they were asked and accepted | That asking, declining and releasing go through, and are refused from a screen that's out of date |
-| A buddy who was asked can accept exactly if they've seen the current days, are free, and the tenth day hasn't passed | |
-| When an edit, a closing or a reopening changes the ten days, an approved buddy is kept on exactly if the old days weren't over, a day that they last accepted is left, and they're free for the new days | |
-| Only someone who said no or stepped down is marked "Declined", and saying no leaves that mark | That asking them again removes it |
-| A buddy is sent all of their requests and nobody else's, with the right days, and no email address before they accept | The rest of each request |
-| The board has every new hire. Until day one, it says "Ready" exactly if a buddy has accepted and will be there, and warns if the chosen buddy will be away then. A kept-on buddy shows as waiting for an answer | Whether day one has passed, and the board's totals, other statuses and other columns |
+**The ranking.** It's proved that a ranking has each approved volunteer once, apart from those on a break and the new hire themselves. Nobody who is absent on day one is above somebody present, and shared days decide next. How ties are broken is only tested.
 
-### Calendars and stand-ins
-| Proved | Only tested |
-|-|-|
-| A calendar has the new hire's ten days and the closed days between them. It only names a buddy who has accepted or is kept on, and shows them on just the days that they've accepted and are in | Which weeks it draws, and the date in its heading |
-| A gap shows whoever is booked, or else whoever was asked, or else someone who can cover it, if anyone can. A day that no buddy has accepted promises nobody, unless someone is booked | Who is suggested, when several people can cover a gap |
-| Nobody is booked for two new hires on one day. A calendar calls a stand-in confirmed only if they themselves confirmed that day for that new hire, and are in the office on it | |
-| A volunteer can only confirm, or be asked for, a gap that's today or later, that they can cover, and on which they aren't booked for anyone else. Neither replaces a booking | That only the suggested stand-in can confirm. That confirming and asking go through, and are refused from a screen that's out of date |
-| Withdrawing and taking back are only for today or later, and withdrawing also passes on the day | That they go through |
-| A saved request or booking is shown for just as long as NOTES.md says that it lasts, and the automatic clean-up removes none early | That nothing else removes one, so that a pass or a break ends no booking. That one which has ended never comes back |
-| A coordinator's list for a new hire has each coming gap and booking. For an unbooked gap it offers exactly those who could be asked | That the list opens, and the name and status in each row |
-| A volunteer is told each coming day on which a calendar names them as the stand-in, and truly whether they're booked, asked or suggested. They're only suggested for a gap that they can cover | That they aren't also told a day for which someone else is suggested, and the list's order |
-| Each row on the board truly counts its coming gaps, those that are booked and those with nobody | |
+**Buddies.** These are proved:
+- Nobody becomes a buddy unless a coordinator asked them and they accepted, and nobody is their own buddy.
+- No buddy has two new hires whose first ten days overlap.
+- A buddy who was asked can accept exactly if they've seen the current days, they're free, and the tenth day hasn't passed.
+- When the ten days change, an approved buddy stays on while they're asked again exactly if the old days weren't over, a day that they last accepted is left, and they're free for the new days.
+- Before closing a day, a coordinator is sent exactly the new hires who would lose their buddy. Closing it then takes theirs, and nobody else's.
+- Until day one, the board says "Ready" exactly if a buddy has accepted and will be there.
 
-### Access and privacy
-| Proved | Only tested |
-|-|-|
-| Only you can change your schedule, and a member can't change the address that others see | |
-| Only a coordinator or an admin can edit new hires, close or reopen the office, ask a buddy or a stand-in, or approve a volunteer | That only they can take back someone else's booking, or read rankings, the board, the list of closed days, and other people's calendars and schedules |
-| Only your own list of time off can read your reasons, and adding one saves it in no other table. A reason makes no difference to what anyone else is sent when they open a screen | The same for the People list, and for the reply when someone saves. That no code in src/time_off.stet reads your list and then saves from it. That time off on other days changes nothing that a new hire is sent |
-| Nobody can change someone else's name. Inviting someone only sets a role if they're new, and adding a new hire sets none | That another name or role at somebody's address is refused, even at your own, and which names count as the same |
-| No name is saved with a line break or another control character, unless that very name was already there | Which characters those are |
+That asking, declining and releasing go through is only tested. So are whether day one has passed, and the board's totals and other statuses.
 
-### The preview and the mail
-| Proved | Only tested |
-|-|-|
-| If skipping or adding a day in the preview changes the plan, it changes the ten days. What was entered for other days stays | Which days can be clicked, and that the preview draws that plan |
-| When new days cost a new hire their buddy, and the old days weren't over, the coordinator who asked is among those to be told | Noticing that the days changed, what the mail says, and that it's sent, or goes to the others in that one's place |
-| Mail about a buddy isn't sent if the new hire's tenth day has passed when it's checked, just before each try | The same for a new hire who has been removed, and that it isn't dropped early |
+**Calendars and stand-ins.** These are proved:
+- A calendar has the new hire's ten days, and shows their buddy on just those that the buddy has accepted and is in for.
+- If the buddy is away on a day that they accepted, it shows a stand-in who is in the office, whenever an approved volunteer is in who isn't on a break, hasn't passed on that day and isn't the new hire.
+- A stand-in is only called confirmed if they confirmed that day for that new hire themselves, and nobody is booked for two new hires on one day.
 
-### What the proofs leave out
-- They trust Stet's store, and say nothing about a call that panics, as it would if a contact or a buddy went missing. That none does is checked before each change is saved.
-- They don't cover data that another release saved. The server checks that for overlaps, double bookings, closed start dates, missing rows and someone who is their own buddy, and won't start if it finds one.
-- The proof that a reason makes no difference covers the queries listed in src/privacy.stet. Today that's every query that takes the State, and a new one has to be added by hand.
+Which of several people is suggested is only tested. So is that only the suggested person can confirm, and that a booking which has ended never comes back.
 
-### The tests
-The tests use the page as each kind of person, and cover races, lost replies, late mail, crashes and dates that have passed. src/notices.tests checks who hears that a buddy has dropped out, and that a new hire gets the same words whatever the cause. src/cover_news.tests does the same for stand-ins, and src/closing.tests for closed days. src/addresses.tests tries both forms at addresses that are taken, and src/line_breaks.tests measures notes and hellos in Chromium. src/names.tests starts on src/earlier_data, which an earlier release saved. src/access.tests tries each route as the wrong person, and looks for leaks. src/model.tests compares the server with a plain model over generated steps, and test/large_office.py does that for 300 rankings and calendars from the built server, with a stand-in booked for each gap and then about a hundred days closed, and fails if a query is much slower than the board.
+**Access and privacy.** It's proved that only you can change your schedule or your name. Only a coordinator or an admin can edit new hires, close or reopen the office, ask a buddy or a stand-in, or approve a volunteer. That only they can read the board, the rankings and other people's calendars and schedules is only tested.
 
-## Reading the code
-- src/state.stet has the saved data, src/rules.stet the rules for changing it, and src/access.stet who may see it.
-- share/plan.stet, and availability, ranking and stand_in in src/, do the matching, as pure functions.
-- src/closing.stet closes and reopens days. That can change a new hire's days without editing their row, so code that watches for new days uses `State.all_hire_changes`.
-- src/roster.stet reads the saved rows for them. src/saved_facts.stet says what those rows mean, for the claims alone.
-- src/rota.stet works out each day's stand-ins for all the new hires at once, and src/arrangements.stet ends requests and bookings.
-- Most other files in src/ export what the screens in site/src/ call. src/scenes.tests has the tests' helpers.
-- After changing a saved type, run `stet accept`. After adding a query, list it in src/privacy.stet.
+It's proved that your reason for time off makes no difference to what anyone else is sent when they open a screen. That covers the queries listed in src/privacy.stet. The same is only tested for the People list, and for the reply when someone saves.
 
-The page uses Stet's look, data table, dialog, menus, toasts, tooltips, avatars and icons. The calendar isn't a data table, since it has no records to sort. Office days are seven checkboxes and not a MultiSelect, so that the whole week shows at once. Current and Finished aren't tabs, since they filter one table. A stand-in is asked from a menu and not a combobox, so that a coordinator sees everyone who could cover without typing. A volunteer's own days are a list, since the new hires on one day share a row and a pass. The closed days are a list too, since they're just dates in one order.
+**Mail.** It's proved that when new days cost a new hire their buddy, and the old days weren't over, the coordinator who asked is among those to be told. It's also proved that mail about a buddy isn't sent if the tenth day has passed when it's checked, as long as it has the id of a new hire who hasn't been removed. The rest is only tested, including noticing that the days changed, who else is mailed, what they're told and that it's sent.
+
+The proofs trust Stet's store, and say nothing about a call that panics. Nor do they cover data that another release saved. The server checks that for overlaps, double bookings, closed start dates, missing rows and someone who is their own buddy, and won't start if it finds one.
 
 ## Putting it online
-Stet's pages are experimental, and `stet doc KNOWN.pages` lists their known bugs.
+Stet's pages are experimental.
 
 For a hosting service, run `stet release --verify --target x86_64-linux-gnu` and then `stet deploy docker`, which adds a Dockerfile and out/backup. Ship everything in out/, and give it these settings. `stet doc DEPLOY BACKUPS` has the rest.
 - HOST=0.0.0.0 serves other machines, and PORT is 8080 by default. HOSTS lists the names that people call it by, separated by commas, such as notes.example.com or a router's nas.lan or nas.fritz.box. The server refuses any other, apart from an address or a local name such as localhost.
@@ -98,3 +68,18 @@ For a hosting service, run `stet release --verify --target x86_64-linux-gnu` and
 - ADMIN_EMAIL and ADMIN_PASSWORD add an admin. Use an address that's yours, since its mail can reset the password. If no admin can sign in, a new address adds another.
 - TIME_ZONE is the office's, such as Europe/Berlin, and decides when a day has passed. It's UTC by default.
 - SMTP is the mail relay's HOST:PORT, and SMTP_LOGIN is user:password@HOST if it needs a login. MAIL_FROM is the sender's address, and SITE_URL is where a mail's links lead.
+
+## Working on the code
+    stet prove --thorough
+    stet test --thorough --scripts    # this needs Chromium and Python 3
+
+- The page is in site/, the server is in src/, and both use share/. Most files in src/ export what a screen calls.
+- state.stet has the saved data, rules.stet the rules for changing it, and access.stet who may see it. saved_facts.stet says what the rows mean, for the claims alone.
+- roster.stet reads the rows for the matching, which is in ranking.stet, stand_in.stet and rota.stet. kept_on.stet says what new days do to a buddy, and arrangements.stet when a stand-in's request or booking ends.
+- buddy_news.stet and cover_news.stet say who is mailed what, and notices.stet queues and sends it.
+- Closing a day can change a new hire's days without editing their row, so code that watches for new days uses `State.all_hire_changes`.
+- After changing a saved type, run `stet accept`. After adding a query, list it in privacy.stet.
+
+Most tests are scenes, which run the real server and page as each kind of person, with races, late mail and crashes. A rule's tests are beside its code. They start from an office in offices.tests, take the steps in scenes.tests, and read mail with mailbox.tests. Starting the server and signing in are in Stet's own main.tests, account.tests and people.tests. model.tests compares the server with a plain model, and test/large_office.py checks the built server's answers and speed with 300 new hires.
+
+The page uses Stet's look, data table, dialog, menus, toasts, tooltips, avatars and icons. The calendar and the closed days aren't data tables, since they have nothing to sort, and nor are a stand-in's days, since the new hires on one day share a row. Office days are checkboxes and not a MultiSelect, so that the whole week shows. Current and Finished aren't tabs, since they filter one table. A stand-in is asked from a menu and not a combobox, so that everyone who could cover shows without typing.
