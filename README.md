@@ -7,9 +7,9 @@ Volunteers enter their usual office days and their time off. A coordinator adds 
 ## Try it
 You need Stet, and Node 22.15 or later. Start the app from this folder:
 
-    ADMIN_EMAIL=you@example.com ADMIN_PASSWORD=a-long-password stet run --watch
+    ADMIN_EMAIL=you@example.com ADMIN_PASSWORD=a-long-password stet run
 
-Then open http://127.0.0.1:8081. Mail is printed in the terminal, and isn't sent. You'll play four people, so sign out after each step, from the menu under your name.
+Once it says that it's listening, open http://127.0.0.1:8080. Mail is printed in the terminal, and isn't sent. You'll play four people, so sign out after each step, from the menu under your name.
 
 1. **Ann volunteers.** Press "Create an account", and enter ann@example.com, the name Ann and the password a-long-password. Press Join, enter the code from the terminal, and press Join again. Under "My schedule", choose Mon and Tue, and press Volunteer.
 2. **Bo volunteers.** Do the same for Bo, at bo@example.com, and choose only Thu.
@@ -78,6 +78,7 @@ For a hosting service, run `stet release --verify --target x86_64-linux-gnu` and
 - roster.stet reads the rows for the matching, which is in ranking.stet, stand_in.stet and rota.stet. kept_on.stet says what new days do to a buddy, and arrangements.stet when a stand-in's request or booking ends.
 - buddy_news.stet and cover_news.stet say who is mailed what, and notices.stet queues and sends it.
 - Closing a day can change a new hire's days without editing their row, so code that watches for new days uses `State.all_hire_changes`.
+- `stet run --watch` follows your edits, and serves the page on port 8081. Change the port in a mailed link to match.
 - After changing a saved type, run `stet accept`. After adding a query, list it in privacy.stet.
 
 Most tests are scenes, which run the real server and page as each kind of person, with races, late mail and crashes. A rule's tests are beside its code. They start from an office in offices.tests, take the steps in scenes.tests, and read mail with mailbox.tests. Starting the server and signing in are in Stet's own main.tests, account.tests and people.tests. model.tests compares the server with a plain model, and test/large_office.py checks the built server's answers and speed with 300 new hires.
